@@ -1,0 +1,71 @@
+// Timestamps, and the vector clocks that put them in order.
+
+// A thread's position in every vector clock.
+pub type Slot = u16
+
+// A slot in the low 16 bits, and that slot's counter in the other 48. Two stamps of one slot
+// therefore compare as their counters do, without being unpacked.
+pub type Stamp = u64
+
+const slot_bits = 16
+pub const slot_count = 1 << slot_bits
+
+// Counters start at 1, so this is before everything that happens.
+pub const before_all: Stamp = 0
+
+pub fn first_stamp(slot: Slot) -> Stamp {
+  claim slot_of(result) == slot and result > before_all
+
+  next_stamp(Stamp(slot))
+}
+
+pub fn next_stamp(stamp: Stamp) -> Stamp {
+  claim slot_of(result) == slot_of(stamp) and result > stamp
+
+  stamp + slot_count
+}
+
+pub fn slot_of(stamp: Stamp) -> Slot { Slot.wrap(stamp) }
+
+// What a thread comes after. `seen` has the latest stamp that has reached it from each other slot,
+// and is only as long as it needs to be. The thread's own counter is apart, in `now`, so a thread
+// that has heard from few others has a short vector, however high its own slot is.
+pub type Clock { pub readonly now: Stamp = before_all, seen: List<Stamp> = [] }
+
+pub fn Clock.starting_at(now: Stamp) -> Clock { Clock { now } }
+
+// Whether what was done at `stamp` is ordered before what this clock's thread does next.
+pub fn Clock.covers(self, stamp: Stamp) -> Bool {
+  slot = slot_of(stamp)
+  slot == slot_of(@now) or stamp <= (@seen.get(slot) else before_all)
+}
+
+// A thread has to tick whenever it has handed its clock on, so that the receiver doesn't cover
+// what the thread does afterward.
+pub fn Clock.tick(edit self) { @now = next_stamp(@now) }
+
+// Orders this clock after all that `other` comes after, and after `other` itself.
+pub fn Clock.absorb(edit self, other: Clock) {
+  // Each stamp is handed on once, so whoever has it already has the vector that came with it.
+  if @covers(other.now) { return }
+
+  slot = slot_of(other.now)
+  @seen.grow_to(max(other.seen.size, Int(slot) + 1), before_all)
+  raise_each(edit @seen[..other.seen.size], other.seen)
+  @seen[slot] = other.now
+}
+
+// Does what an assignment would, but reuses this clock's memory.
+pub fn Clock.assign(edit self, other: Clock) {
+  claim self == other
+
+  @now = other.now
+  @seen.clear()
+  @seen.extend(other.seen)
+}
+
+simd fn raise_each(edit stamps: [Stamp], floors: [Stamp]) {
+  require stamps.size == floors.size
+
+  for slot in 0..stamps.size { stamps[slot] = max(stamps[slot], floors[slot]) }
+}
