@@ -52,6 +52,8 @@ pub type Findings {
     any race in @races { is_between(race, pair.0, pair.1) }
   }
 
+pub fn Findings.new() -> Findings { Findings {} }
+
 // Whether `add` would keep such a race. It's much cheaper to ask than to describe the race.
 pub fn Findings.lacks(self, word: Word, a: Instruction, b: Instruction) -> Bool {
   claim result == not (@first_by_word.has(word) and @lists(a, b))

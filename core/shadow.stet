@@ -37,6 +37,8 @@ pub type Shadow {
   spare_lists: List<u32> = [],
 }
 
+pub fn Shadow.new() -> Shadow { Shadow {} }
+
 // Records a load by the thread whose clock is given, and adds what it races with to `rivals`.
 // `site` is only called if the load has to be remembered.
 pub fn Shadow.load(

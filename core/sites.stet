@@ -30,6 +30,8 @@ pub type Sites {
   cache: Box<[CacheEntry; 1 << cache_bits]> = Box.of([CacheEntry {}; 1 << cache_bits]),
 }
 
+pub fn Sites.new() -> Sites { Sites {} }
+
 pub fn Sites.site(edit self, held: Held, instruction: Instruction) -> Site {
   Site(@child(NodeId(held), instruction))
 }

@@ -1,5 +1,5 @@
 // The running threads, and the order that their starts and joins impose.
-import ./clock { Clock, Slot, before_all, first_stamp }
+import ./clock { Clock, Slot, Stamp, before_all, first_stamp, slot_of }
 import ./refusal { Refusal }
 
 // Threads are numbered in the order that they start. Use one only with the detector it came from.
@@ -53,4 +53,9 @@ pub fn Threads.join(edit self, waiter: Thread, finished: Thread) {
   last_clock = replace(edit @slots[finished.slot].clock, Clock.starting_at(before_all))
   @slots[finished.slot].number = nobody
   @slots[waiter.slot].clock.absorb(last_clock)
+}
+
+// Returns the thread that had this stamp, even if it has been joined since.
+pub fn Threads.owner_of(self, stamp: Stamp) -> Thread {
+  Thread { number: slot_of(stamp), slot: slot_of(stamp) }
 }

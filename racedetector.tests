@@ -1,0 +1,88 @@
+const x: Word = 0x100
+const y: Word = 0x101
+
+// Returns a detector, and two threads that nothing orders.
+fn with_two_threads() -> (Detector, Thread, Thread) {
+  var detector = Detector.new()
+  ann = detector.start(main_thread)
+  bob = detector.start(main_thread)
+  (detector, ann, bob)
+}
+
+fn Detector.pairs(self) -> List<(Instruction, Instruction)> {
+  @races().map(race => (race.earlier.instruction, race.later.instruction))
+}
+
+test "a report names both accesses" {
+  var (detector, ann, bob) = with_two_threads()
+  last = u64.max_value()
+  detector.store(ann, last, last)
+  detector.load(bob, last, 0)
+
+  earlier = Access { thread: ann, kind: :store, instruction: last, locks: [] }
+  later = Access { thread: bob, kind: :load, instruction: 0, locks: [] }
+  expect detector.races() == [Race { word: last, earlier, later }]
+}
+
+test "two loads, and stores to different words, aren't races" {
+  var (detector, ann, bob) = with_two_threads()
+  detector.load(ann, x, 1)
+  detector.load(bob, x, 2)
+  detector.store(ann, y, 3)
+  detector.store(bob, y + 1, 4)
+
+  expect detector.races().is_empty() and detector.first_race(x) is none
+}
+
+test "a start and a join order what's outside them, and not what's between" {
+  var detector = Detector.new()
+  detector.store(main_thread, x, 1)
+  child = detector.start(main_thread)
+  detector.store(main_thread, y, 2)
+  detector.store(child, x, 3)
+  detector.load(child, y, 4)
+  detector.join(main_thread, child)
+  detector.store(main_thread, x, 5)
+
+  expect detector.pairs() == [(2, 4)]
+}
+
+test "a store races with a load that a later load has overtaken" {
+  var (detector, ann, bob) = with_two_threads()
+  detector.load(ann, x, 1)
+  detector.load(bob, x, 2)
+  expect detector.shared_word_count() == 1
+
+  detector.join(main_thread, bob)
+  detector.store(main_thread, x, 3)
+  expect detector.pairs() == [(1, 3)]
+  expect detector.shared_word_count() == 0
+}
+
+test "a loop that races on many words is listed once, and each word has its race" {
+  var (detector, ann, bob) = with_two_threads()
+  words = List.filled_by(1000, i => Word(i))
+  for word in words {
+    detector.store(ann, word, 1)
+    detector.store(bob, word, 2)
+    detector.store(ann, word, 1)
+  }
+
+  expect detector.pairs() == [(1, 2)]
+  expect detector.racy_words() == words
+  for word in words {
+    expect detector.first_race(word) is some(race)
+      and race.word == word
+      and race.later.thread == bob
+  }
+}
+
+test "a joined thread's accesses are refused, and leave no trace" {
+  var (detector, ann, bob) = with_two_threads()
+  detector.join(main_thread, ann)
+  expect detector.store(ann, x, 1) fails Refusal.not_running(ann)
+  expect detector.load(ann, x, 2) fails Refusal.not_running(ann)
+  detector.store(bob, x, 3)
+
+  expect detector.races().is_empty()
+}
