@@ -7,9 +7,10 @@
 pub module
 
 import ./core/findings { Findings }
+import ./core/locks { Locks }
 import ./core/refusal
 import ./core/shadow { Rival, Shadow }
-import ./core/sites { Site, Sites, no_locks }
+import ./core/sites { Site, Sites }
 import ./core/threads { Threads }
 
 // The number of a word. If the machine addresses bytes, divide an address by the size of a word.
@@ -32,6 +33,7 @@ pub const main_thread: Thread = threads.main_thread
 
 pub type Detector {
   threads: Threads = Threads.new(),
+  locks: Locks = Locks.new(),
   shadow: Shadow = Shadow.new(),
   sites: Sites = Sites.new(),
   findings: Findings = Findings.new(),
@@ -46,7 +48,7 @@ pub fn Detector.new() -> Detector { Detector {} }
 pub fn Detector.load(edit self, thread: Thread, word: Word, instruction: Instruction)
     fails Refusal {
   state = @threads.running(thread)
-  @shadow.load(word, state.clock, () => @sites.site(no_locks, instruction), edit @rivals)
+  @shadow.load(word, state.clock, () => @sites.site(state.held, instruction), edit @rivals)
   if not @rivals.is_empty() { @report(thread, :load, word, instruction) }
 }
 
@@ -54,8 +56,25 @@ pub fn Detector.load(edit self, thread: Thread, word: Word, instruction: Instruc
 pub fn Detector.store(edit self, thread: Thread, word: Word, instruction: Instruction)
     fails Refusal {
   state = @threads.running(thread)
-  @shadow.store(word, state.clock, () => @sites.site(no_locks, instruction), edit @rivals)
+  @shadow.store(word, state.clock, () => @sites.site(state.held, instruction), edit @rivals)
   if not @rivals.is_empty() { @report(thread, :store, word, instruction) }
+}
+
+// Records that a thread has got a lock, which is when its wait ends and not when it begins. The
+// holder may acquire a lock again, and then has to release it as many times.
+pub fn Detector.acquire(edit self, thread: Thread, lock: Lock) fails Refusal {
+  edit state = @threads.running(thread)
+  if @locks.acquire(thread, lock, edit state.clock) {
+    state.held = @sites.with_lock(state.held, lock)
+  }
+}
+
+// Records that a thread has let go of a lock. It may release its locks in any order.
+pub fn Detector.release(edit self, thread: Thread, lock: Lock) fails Refusal {
+  edit state = @threads.running(thread)
+  if @locks.release(thread, lock, edit state.clock) {
+    state.held = @sites.without_lock(state.held, lock)
+  }
 }
 
 // Records that `parent` has started a thread, and returns the new thread.
@@ -81,7 +100,7 @@ pub fn Detector.shared_word_count(self) -> Int { @shadow.shared_word_count() }
 
 // Files a race between the current access and each of its rivals.
 fn Detector.report(edit self, thread: Thread, kind: Kind, word: Word, instruction: Instruction) {
-  site = @sites.site(no_locks, instruction)
+  site = @sites.site(@threads.running(thread).held, instruction)
   for rival in @rivals {
     if not @findings.lacks(word, @sites.instruction(rival.mark.site), instruction) { continue }
     earlier = @describe(@threads.owner_of(rival.mark.stamp), rival.kind, rival.mark.site)

@@ -1,5 +1,7 @@
 const x: Word = 0x100
 const y: Word = 0x101
+const red: Lock = 0xa
+const blue: Lock = 0xb
 
 // Returns a detector, and two threads that nothing orders.
 fn with_two_threads() -> (Detector, Thread, Thread) {
@@ -85,4 +87,59 @@ test "a joined thread's accesses are refused, and leave no trace" {
   detector.store(bob, x, 3)
 
   expect detector.races().is_empty()
+}
+
+test "a lock orders what comes before its release, and not what comes after" {
+  var (detector, ann, bob) = with_two_threads()
+  detector.store(ann, x, 1)
+  detector.acquire(ann, red)
+  detector.release(ann, red)
+  detector.store(ann, y, 2)
+  detector.acquire(bob, red)
+  detector.store(bob, x, 3)
+  detector.store(bob, y, 4)
+
+  expect detector.pairs() == [(2, 4)]
+}
+
+test "a report has the locks that were held at each access, and not those held later" {
+  var (detector, ann, bob) = with_two_threads()
+  detector.acquire(ann, blue)
+  detector.acquire(ann, red)
+  detector.store(ann, x, 1)
+  detector.release(ann, blue)
+  detector.store(ann, y, 2)
+  detector.release(ann, red)
+  detector.acquire(bob, 0xc)
+  detector.load(bob, x, 3)
+  detector.release(bob, 0xc)
+  detector.load(bob, y, 4)
+
+  expect detector.races().map(race => race.earlier.locks) == [[blue, red], [red]]
+  expect detector.races().map(race => race.later.locks) == [[0xc], []]
+}
+
+test "a lock that's acquired twice is held until its second release" {
+  var (detector, ann, bob) = with_two_threads()
+  detector.acquire(ann, red)
+  detector.acquire(ann, red)
+  detector.release(ann, red)
+  detector.store(ann, x, 1)
+  detector.load(main_thread, x, 2)
+  expect detector.acquire(bob, red) fails Refusal.held_by_other(red, ann)
+
+  detector.release(ann, red)
+  detector.acquire(bob, red)
+  detector.load(bob, x, 3)
+  expect detector.pairs() == [(1, 2)]
+  expect detector.races()[0].earlier.locks == [red]
+}
+
+test "only a lock's holder can release it" {
+  var (detector, ann, bob) = with_two_threads()
+  expect detector.release(ann, red) fails Refusal.not_held(red, ann)
+  detector.acquire(ann, red)
+  expect detector.release(bob, red) fails Refusal.not_held(red, bob)
+  detector.release(ann, red)
+  expect detector.release(ann, red) fails Refusal.not_held(red, ann)
 }

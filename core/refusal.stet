@@ -1,13 +1,21 @@
 // The reasons to refuse an event. A refused event changes nothing.
+import ./findings { Lock }
 import ./threads { Thread }
 
-pub type Refusal = not_running(Thread) | joins_itself(Thread) | too_many_threads
+pub type Refusal =
+  | not_running(Thread)
+  | joins_itself(Thread)
+  | held_by_other(Lock, Thread)
+  | not_held(Lock, Thread)
+  | too_many_threads
 
 pub Refusal is Shown {
   fn text(self) -> Text {
     match self {
       :not_running(thread) => "{thread} has been joined, or belongs to another detector"
       :joins_itself(thread) => "{thread} can't join itself"
+      :held_by_other(lock, holder) => "lock 0x{lock.hex(1)} is already held by {holder}"
+      :not_held(lock, thread) => "lock 0x{lock.hex(1)} isn't held by {thread}"
       :too_many_threads => "a timestamp has no room for another thread"
     }
   }

@@ -1,6 +1,7 @@
 // The running threads, and the order that their starts and joins impose.
 import ./clock { Clock, Slot, Stamp, before_all, first_stamp, slot_of }
 import ./refusal { Refusal }
+import ./sites { Held, no_locks }
 
 // Threads are numbered in the order that they start. Use one only with the detector it came from.
 pub type Thread { pub readonly number: Int, slot: Slot }
@@ -17,7 +18,7 @@ pub const main_thread = Thread { number: 0, slot: 0 }
 const nobody = -1
 
 // `number` is that of the thread that's running in this slot, or `nobody`.
-pub type ThreadState { number: Int, pub clock: Clock }
+pub type ThreadState { number: Int, pub clock: Clock, pub held: Held = no_locks }
 
 pub type Threads { slots: List<ThreadState>, started: Int }
 
