@@ -1,0 +1,136 @@
+// Gives the same events to the detector and to the model, and checks every rule after each one.
+import racedetector { Access, Detector, Race, Thread, main_thread }
+import random
+import ./model { Model, Visit }
+
+// With so few words, locks and instructions, steps often share them.
+type Few = u8 where it < 4
+
+type Action = load(u8, Few) | store(u8, Few) | acquire(Few) | release(Few) | start | join(u8)
+
+type Trial {
+  detector: Detector = Detector.new(),
+  model: Model = Model.new(),
+  threads: List<Thread> = [main_thread],
+  first_races: Map<u64, Race> = Map(),
+}
+
+// The detector has to refuse just what the model does. After a refusal the model is unchanged, so
+// later steps would show any change that the detector had made.
+fn Trial.perform(edit self, number: Int, action: Action) {
+  thread = @threads[number]
+  match action {
+    :load(word, instruction) => @access(number, u64(word), false, u64(instruction))
+    :store(word, instruction) => @access(number, u64(word), true, u64(instruction))
+    :acquire(lock) => {
+      expect is_accepted(() => @detector.acquire(thread, lock)) == @model.acquire(number, lock)
+    }
+    :release(lock) => {
+      expect is_accepted(() => @detector.release(thread, lock)) == @model.release(number, lock)
+    }
+    :start => {
+      expect is_accepted(() => @threads.push(@detector.start(thread))) == @model.start(number)
+    }
+    :join(choice) => {
+      other = Int(choice) % @threads.size
+      expect is_accepted(() => @detector.join(thread, @threads[other]))
+        == @model.join(number, other)
+    }
+  }
+}
+
+fn Trial.access(edit self, number: Int, word: u64, is_store: Bool, instruction: u64) {
+  listed_before = copy @detector.races()
+  thread = @threads[number]
+  was_accepted = is_accepted(() => {
+    if is_store {
+      @detector.store(thread, word, instruction)
+    } else {
+      @detector.load(thread, word, instruction)
+    }
+  })
+
+  expect was_accepted == @model.is_running(number)
+  if not was_accepted {
+    expect @detector.races() == listed_before
+    return
+  }
+
+  // Whatever is newly listed is a real race, and its pair of instructions is new.
+  (visit, rivals) = @model.access(number, word, is_store, instruction)
+  listed = @detector.races()
+  expect listed[..listed_before.size] == listed_before
+  for race in listed[listed_before.size..] { expect_real(race, visit, rivals) }
+  expect Set.of(listed.map(pair_of)).size == listed.size
+
+  // A word's first race is found as it happens, and its pair is in the list.
+  if not rivals.is_empty() and not @first_races.has(word) {
+    race = @detector.first_race(word) else panic("the first race on word {word} was missed")
+    expect_real(race, visit, rivals)
+    expect listed.map(pair_of).has(pair_of(race))
+    @first_races[word] = race
+  }
+
+  expect @detector.first_race(word) == @first_races.get(word)
+  expect @detector.racy_words() == @first_races.keys()
+}
+
+fn expect_real(race: Race, visit: Visit, rivals: [Visit]) {
+  expect as_visit(race.word, race.later) == visit
+  expect rivals.has(as_visit(race.word, race.earlier))
+}
+
+fn as_visit(word: u64, access: Access) -> Visit {
+  Visit {
+    thread: access.thread.number,
+    word,
+    is_store: access.kind == :store,
+    instruction: access.instruction,
+    locks: access.locks,
+  }
+}
+
+fn pair_of(race: Race) -> List<u64> { [race.earlier.instruction, race.later.instruction].sorted() }
+
+fn is_accepted<E>(event: fn() fails E) -> Bool {
+  event() catch _ { return false }
+  true
+}
+
+test "any events at all agree with the model" (steps: List<(u8, Action)>) {
+  var trial = Trial {}
+  for _ in 0..2 { trial.perform(0, :start) }
+  for (choice, action) in steps { trial.perform(Int(choice) % trial.threads.size, action) }
+}
+
+// Arbitrary events race at once, which hides what happens later. These programs mostly lock what
+// they touch, so that words pass among threads, and are shared, before their first race.
+test "mostly careful programs agree with the model" {
+  set_time_limit(120s)
+  var rng = random.new(each(0..150)), trial = Trial {}
+  for _ in 0..60 {
+    running = List.filled_by(trial.threads.size, n => n).filter(n => trial.model.is_running(n))
+    thread = running[rng.below(running.size)]
+    word = u8(rng.below(8))
+    instruction = Few(rng.below(4))
+    held = trial.model.holds(thread)
+    match rng.below(16) {
+      0..=1 => trial.perform(thread, :start)
+      2 => if held.is_empty() {
+        trial.perform(running[rng.below(running.size)], :join(u8(thread)))
+      }
+      3 => trial.perform(thread, :acquire(Few(rng.below(4))))
+      4..=6 => if rng.choice(held) is some(lock) { trial.perform(thread, :release(Few(lock))) }
+      7..=9 => trial.perform(thread, :load(word, instruction))
+      else => {
+        lock = Few(word % 4)
+        trial.perform(thread, :acquire(lock))
+        trial.perform(
+          thread,
+          if rng.below(2) == 0 { :load(word, instruction) } else { :store(word, instruction) },
+        )
+        trial.perform(thread, :release(lock))
+      }
+    }
+  }
+}

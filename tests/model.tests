@@ -1,0 +1,94 @@
+// A plain detector, written from the spec's words. It has no clocks: it keeps every event, with the
+// set of all those that are ordered before it. Threads go by their numbers.
+
+pub data Visit { thread: Int, word: u64, is_store: Bool, instruction: u64, locks: List<u64> }
+
+type Event { before: Set<Int>, released: u64? = none, visit: Visit? = none }
+
+// `latest` is the thread's last event, or else the start that made it. A lock is in `holds` once
+// for each time that it's been acquired.
+type ModelThread { latest: Int, holds: List<u64> = [], is_joined: Bool = false }
+
+pub type Model { events: List<Event>, threads: List<ModelThread> }
+
+pub fn Model.new() -> Model {
+  Model { events: [Event { before: Set() }], threads: [ModelThread { latest: 0 }] }
+}
+
+pub fn Model.is_running(self, thread: Int) -> Bool { not @threads[thread].is_joined }
+
+pub fn Model.holds(self, thread: Int) -> List<u64> { @threads[thread].holds }
+
+// Each of the next four returns false, and does nothing, if the event is impossible.
+pub fn Model.start(edit self, parent: Int) -> Bool {
+  if not @is_running(parent) { return false }
+  @threads.push(ModelThread { latest: @add_event(parent, []) })
+  true
+}
+
+pub fn Model.join(edit self, waiter: Int, finished: Int) -> Bool {
+  if waiter == finished or not @is_running(waiter) or not @is_running(finished) { return false }
+  _ = @add_event(waiter, [@threads[finished].latest])
+  @threads[finished].is_joined = true
+  true
+}
+
+pub fn Model.acquire(edit self, thread: Int, lock: u64) -> Bool {
+  if not @is_running(thread) { return false }
+  for number, other in @threads {
+    if number != thread and other.holds.has(lock) { return false }
+  }
+
+  var releases = List<Int>()
+  for id, event in @events {
+    if event.released == lock { releases.push(id) }
+  }
+
+  _ = @add_event(thread, releases)
+  @threads[thread].holds.push(lock)
+  true
+}
+
+pub fn Model.release(edit self, thread: Int, lock: u64) -> Bool {
+  if not @is_running(thread) { return false }
+  at = @threads[thread].holds.find_last_where(held => held == lock) else return false
+  _ = @threads[thread].holds.remove(at)
+  id = @add_event(thread, [])
+  @events[id].released = lock
+  true
+}
+
+// Returns the access, and every earlier one that it races with.
+pub fn Model.access(
+  edit self,
+  thread: Int,
+  word: u64,
+  is_store: Bool,
+  instruction: u64,
+) -> (Visit, List<Visit>) {
+  locks = Set.of(@threads[thread].holds).keys()
+  visit = Visit { thread, word, is_store, instruction, locks }
+  id = @add_event(thread, [])
+  var rivals = List<Visit>()
+  for other_id, event in @events {
+    other = event.visit else continue
+    is_conflict = other.word == word and (other.is_store or is_store)
+    if is_conflict and not @events[id].before.has(other_id) { rivals.push(other) }
+  }
+
+  @events[id].visit = visit
+  (visit, rivals)
+}
+
+// Adds an event that follows its thread's last one and each of `causes`, and returns its position.
+fn Model.add_event(edit self, thread: Int, causes: [Int]) -> Int {
+  var before = Set<Int>()
+  for cause in causes + [@threads[thread].latest] {
+    before.add(cause)
+    before.add_all(@events[cause].before)
+  }
+
+  @events.push(Event { before })
+  @threads[thread].latest = @events.size - 1
+  @events.size - 1
+}
