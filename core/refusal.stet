@@ -1,4 +1,5 @@
 // The reasons to refuse an event. A refused event changes nothing.
+import ./clock { slot_count }
 import ./findings { Lock }
 import ./threads { Thread }
 
@@ -16,7 +17,7 @@ pub Refusal is Shown {
       :joins_itself(thread) => "{thread} can't join itself"
       :held_by_other(lock, holder) => "lock 0x{lock.hex(1)} is already held by {holder}"
       :not_held(lock, thread) => "lock 0x{lock.hex(1)} isn't held by {thread}"
-      :too_many_threads => "a timestamp has no room for another thread"
+      :too_many_threads => "all {slot_count} thread slots are in use, so join a thread first"
     }
   }
 }

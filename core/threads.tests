@@ -45,3 +45,36 @@ test "a start is refused once every slot is taken" {
   expect threads.start(main_thread) fails Refusal.too_many_threads
   expect threads.now(main_thread) == before
 }
+
+test "threads that run one after another share a slot, and keep their own names" {
+  var threads = Threads.new(), stamps = List<(Stamp, Thread)>()
+  for _ in 0..=slot_count {
+    child = threads.start(main_thread)
+    stamps.push((threads.now(child), child))
+    threads.join(main_thread, child)
+  }
+
+  expect threads.slots.size == 2
+  for (stamp, child) in stamps { expect threads.owner_of(stamp) == child }
+}
+
+test "a slot isn't reused by a parent that doesn't come after its last thread" {
+  var threads = Threads.new()
+  finished = threads.start(main_thread)
+  stranger = threads.start(main_thread)
+  last = threads.now(finished)
+  threads.join(main_thread, finished)
+  child = threads.start(stranger)
+
+  expect not threads.sees(child, last)
+}
+
+test "a joined thread stays refused when another has its slot" {
+  var threads = Threads.new()
+  first = threads.start(main_thread)
+  threads.join(main_thread, first)
+  second = threads.start(main_thread)
+
+  expect second.slot == first.slot
+  expect threads.start(first) fails Refusal.not_running(first)
+}
