@@ -6,6 +6,7 @@
 
 pub module
 
+import hint
 import ./core/findings { Findings }
 import ./core/locks { Locks }
 import ./core/refusal
@@ -50,6 +51,7 @@ pub fn Detector.load(edit self, thread: Thread, word: Word, instruction: Instruc
   state = @threads.running(thread)
   @shadow.load(word, state.clock, () => @sites.site(state.held, instruction), edit @rivals)
   if not @rivals.is_empty() { @report(thread, :load, word, instruction) }
+  @collect_sites_if_due()
 }
 
 // Records that a thread has written a word.
@@ -58,6 +60,7 @@ pub fn Detector.store(edit self, thread: Thread, word: Word, instruction: Instru
   state = @threads.running(thread)
   @shadow.store(word, state.clock, () => @sites.site(state.held, instruction), edit @rivals)
   if not @rivals.is_empty() { @report(thread, :store, word, instruction) }
+  @collect_sites_if_due()
 }
 
 // Records that a thread has got a lock, which is when its wait ends and not when it begins. The
@@ -67,6 +70,8 @@ pub fn Detector.acquire(edit self, thread: Thread, lock: Lock) fails Refusal {
   if @locks.acquire(thread, lock, edit state.clock) {
     state.held = @sites.with_lock(state.held, lock)
   }
+
+  @collect_sites_if_due()
 }
 
 // Records that a thread has let go of a lock. It may release its locks in any order.
@@ -75,6 +80,8 @@ pub fn Detector.release(edit self, thread: Thread, lock: Lock) fails Refusal {
   if @locks.release(thread, lock, edit state.clock) {
     state.held = @sites.without_lock(state.held, lock)
   }
+
+  @collect_sites_if_due()
 }
 
 // Records that `parent` has started a thread, and returns the new thread.
@@ -112,4 +119,17 @@ fn Detector.report(edit self, thread: Thread, kind: Kind, word: Word, instructio
 
 fn Detector.describe(self, thread: Thread, kind: Kind, site: Site) -> Access {
   Access { thread, kind, instruction: @sites.instruction(site), locks: @sites.locks(site) }
+}
+
+// This has to be the last step of an event, when every name in use has been stored.
+fn Detector.collect_sites_if_due(edit self) {
+  if @sites.is_collection_due() { @collect_sites() }
+}
+
+fn Detector.collect_sites(edit self) {
+  hint.no_inline()
+  var survivors = @sites.no_survivors()
+  @shadow.each_site(site => @sites.keep_site(site, edit survivors))
+  @threads.each_held(held => @sites.keep_held(held, edit survivors))
+  @sites.sweep(survivors)
 }

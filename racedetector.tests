@@ -143,3 +143,36 @@ test "only a lock's holder can release it" {
   detector.release(ann, red)
   expect detector.release(ann, red) fails Refusal.not_held(red, ann)
 }
+
+test "old accesses and held locks are still named after a collection" {
+  var (detector, ann, bob) = with_two_threads()
+  shared_word = y + 1
+  detector.acquire(ann, red)
+  detector.store(ann, x, 1)
+  detector.load(ann, y, 2)
+  detector.load(ann, shared_word, 3)
+  detector.load(bob, shared_word, 4)
+  detector.release(ann, red)
+  detector.acquire(main_thread, blue)
+
+  // The new sites take over whichever nodes the collection has freed.
+  detector.collect_sites()
+  for n in 10..100 { detector.store(bob, Word(n), Instruction(n)) }
+  for word in [x, y, shared_word] { detector.store(main_thread, word, 5) }
+
+  expect detector.pairs() == [(1, 5), (2, 5), (3, 5), (4, 5)]
+  expect detector.races().map(race => race.earlier.locks) == [[red], [red], [red], []]
+  expect detector.races().all(race => race.later.locks == [blue])
+}
+
+test "a site from before a collection isn't handed out after it" {
+  var (detector, ann, bob) = with_two_threads()
+  detector.acquire(ann, red)
+  detector.release(ann, red)
+  detector.collect_sites()
+  detector.store(bob, y, 1)
+  detector.acquire(ann, red)
+  detector.store(ann, y, 2)
+
+  expect detector.races().map(race => race.later.locks) == [[red]]
+}

@@ -94,6 +94,18 @@ pub fn Shadow.store(
   cell = Cell { stored: clock.now, store_site: site() }
 }
 
+// Calls `visit` with every site that a word remembers, and with `no_site` for each that it lacks.
+pub fn Shadow.each_site(self, visit: fn(Site)) {
+  for cell in @pages.cells {
+    visit(cell.store_site)
+    if cell.loaded != shared_loads { visit(cell.load_site) }
+  }
+
+  for loads in @load_lists {
+    for mark in loads { visit(mark.site) }
+  }
+}
+
 // Returns how many words need more than one timestamp for their loads.
 pub fn Shadow.shared_word_count(self) -> Int { @load_lists.size - @spare_lists.size }
 

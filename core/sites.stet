@@ -3,6 +3,9 @@
 //
 // The names are those of nodes in a tree. A path from the root spells out some locks, in the order
 // that they were acquired, and may end with an instruction.
+//
+// A program with many locks keeps making new paths, so the nodes that nothing names any longer are
+// collected from time to time, by marking and sweeping.
 import ./findings { Instruction, Lock }
 
 type NodeId = u32
@@ -19,16 +22,25 @@ pub const no_site = Site(root)
 
 const cache_bits = 12
 
+// The fewest nodes to make between two collections.
+const min_allowance = 1 << 16
+
 type Node { value: u64, parent: NodeId }
 
 // An entry whose id is the root's is empty.
 type CacheEntry { value: u64 = 0, parent: NodeId = root, id: NodeId = root }
 
-// The cache finds a node that was made lately. A miss only costs a duplicate node.
+// The cache finds a node that was made lately. A miss only costs a duplicate node. `allowance` is
+// how many more nodes may be made before a collection is due.
 pub type Sites {
   nodes: List<Node> = [Node { value: 0, parent: root }],
+  unused: List<NodeId> = [],
+  allowance: Int = min_allowance,
   cache: Box<[CacheEntry; 1 << cache_bits]> = Box.of([CacheEntry {}; 1 << cache_bits]),
 }
+
+// The nodes that a collection has been told to keep, and how many names it has been shown.
+pub type Survivors { is_kept: List<Bool>, names_seen: Int = 0 }
 
 pub fn Sites.new() -> Sites { Sites {} }
 
@@ -68,13 +80,59 @@ pub fn Sites.without_lock(edit self, held: Held, lock: Lock) -> Held {
   Held(id)
 }
 
+pub fn Sites.is_collection_due(self) -> Bool { @allowance <= 0 }
+
+// To collect, call this, then `keep_site` and `keep_held` with every name in use, and then `sweep`.
+pub fn Sites.no_survivors(self) -> Survivors {
+  var is_kept = List.filled(@nodes.size, false)
+  is_kept[root] = true
+  Survivors { is_kept }
+}
+
+pub fn Sites.keep_site(self, site: Site, edit survivors: Survivors) {
+  @keep(NodeId(site), edit survivors)
+}
+
+pub fn Sites.keep_held(self, held: Held, edit survivors: Survivors) {
+  @keep(NodeId(held), edit survivors)
+}
+
+pub fn Sites.sweep(edit self, survivors: Survivors) {
+  require survivors.is_kept.size == @nodes.size
+
+  @unused.clear()
+  for id, is_kept in reverse survivors.is_kept {
+    if not is_kept { @unused.push(NodeId(id)) }
+  }
+
+  @cache.value.fill(CacheEntry {})
+
+  // A collection takes time for each name and node, so the next waits in proportion to both.
+  @allowance = max(min_allowance, max(survivors.names_seen / 8, @nodes.size / 2))
+}
+
+fn Sites.keep(self, leaf: NodeId, edit survivors: Survivors) {
+  survivors.names_seen += 1
+  var id = leaf
+  while not survivors.is_kept[id] {
+    survivors.is_kept[id] = true
+    id = @nodes[id].parent
+  }
+}
+
 fn Sites.child(edit self, parent: NodeId, value: u64) -> NodeId {
   at = cache_position(parent, value)
   entry = @cache.value[at]
   if entry.value == value and entry.parent == parent and entry.id != root { return entry.id }
 
-  id = NodeId(@nodes.size)
-  @nodes.push(Node { value, parent })
+  id = @unused.pop() else NodeId(@nodes.size)
+  if id < @nodes.size {
+    @nodes[id] = Node { value, parent }
+  } else {
+    @nodes.push(Node { value, parent })
+  }
+
+  @allowance -= 1
   @cache.value[at] = CacheEntry { value, parent, id }
   id
 }

@@ -30,3 +30,23 @@ test "sites that share a cache entry aren't confused" {
     expect sites.locks(site) == [Lock(n)] and sites.instruction(site) == 5
   }
 }
+
+test "collections keep what's in use, and stop the tree from growing" {
+  set_time_limit(120s)
+  var sites = Sites {}
+  kept_held = sites.with_lock(no_locks, 7)
+  kept_site = sites.site(sites.with_lock(no_locks, 8), 9)
+  for n in 0..3 * min_allowance {
+    _ = sites.with_lock(kept_held, Lock(n))
+    if not sites.is_collection_due() { continue }
+    var survivors = sites.no_survivors()
+    sites.keep_held(kept_held, edit survivors)
+    sites.keep_site(kept_site, edit survivors)
+    sites.sweep(survivors)
+  }
+
+  expect sites.nodes.size <= min_allowance + 4
+  expect sites.locks(kept_site) == [8] and sites.instruction(kept_site) == 9
+  new_site = sites.site(kept_held, 1)
+  expect sites.locks(new_site) == [7]
+}

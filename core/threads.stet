@@ -77,6 +77,11 @@ pub fn Threads.owner_of(self, stamp: Stamp) -> Thread {
   Thread { number: tenants[at].number, slot: slot_of(stamp) }
 }
 
+// Calls `visit` with the locks of each slot's thread.
+pub fn Threads.each_held(self, visit: fn(Held)) {
+  for state in @slots { visit(state.held) }
+}
+
 // Takes a vacant slot for a child of `parent`, and returns the child's first stamp. The parent has
 // to come after the slot's last thread. Then so does the child, and to every clock the two look
 // like one thread. With any other slot, the races between them would be missed.
