@@ -5,7 +5,7 @@
 // races with an earlier one races with the last too. In the same way a store stands for the loads
 // before it, and a load for those that it comes after. So a word only needs more than one load when
 // threads load it with nothing to order them.
-import ./clock { Clock, Stamp, before_all, slot_of }
+import ./clock { Clock, Slot, Stamp, before_all, slot_of }
 import ./findings { Kind, Word }
 import ./pages { Pages }
 import ./sites { Site, no_site }
@@ -132,10 +132,21 @@ fn add_list(edit lists: List<List<Mark>>) -> u32 {
 
 fn put_load(edit loads: List<Mark>, mark: Mark) {
   slot = slot_of(mark.stamp)
-  at = loads.partition_point(load => slot_of(load.stamp) < slot)
+  at = position_for(loads, slot)
   if at < loads.size and slot_of(loads[at].stamp) == slot {
     loads[at] = mark
   } else {
     loads.insert(at, mark)
   }
+}
+
+// Returns where a slot's load is, or where it belongs.
+fn position_for(loads: [Mark], slot: Slot) -> Int {
+  first = loads.first() else return 0
+
+  // Workers that were started together have consecutive slots, so this usually saves the search.
+  guess = Int(slot) - slot_of(first.stamp)
+  if loads.get(guess) is some(load) and slot_of(load.stamp) == slot { return guess }
+
+  loads.partition_point(load => slot_of(load.stamp) < slot)
 }

@@ -57,3 +57,15 @@ test "a list that's used again has none of its old loads" {
   expect shadow.load_lists.size == 1
   expect shadow.access(:store, writer, 9) == [(:load, 3), (:load, 4)]
 }
+
+test "a list has the last load from each slot, in order" (visits: List<(u8, u32)>) {
+  var loads = List<Mark>(), latest = Map<Slot, Mark>()
+  for (choice, site) in visits {
+    slot = Slot(choice % 8)
+    mark = Mark { stamp: first_stamp(slot), site: Site(site) }
+    put_load(edit loads, mark)
+    latest[slot] = mark
+  }
+
+  expect loads == latest.keys().sorted().map(slot => latest[slot])
+}
