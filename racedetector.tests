@@ -176,3 +176,18 @@ test "a site from before a collection isn't handed out after it" {
 
   expect detector.races().map(race => race.later.locks) == [[red]]
 }
+
+test "no event leaves a collection overdue" {
+  set_time_limit(120s)
+  var detector = Detector.new()
+  event = each(0..3)
+  for n in 0..70_000 {
+    match event {
+      0 => detector.load(main_thread, Word(n), Instruction(n))
+      1 => detector.store(main_thread, Word(n), Instruction(n))
+      else => detector.acquire(main_thread, Lock(n))
+    }
+
+    expect not detector.sites.is_collection_due()
+  }
+}
