@@ -50,3 +50,13 @@ test "collections keep what's in use, and stop the tree from growing" {
   new_site = sites.site(kept_held, 1)
   expect sites.locks(new_site) == [7]
 }
+
+test "a node that two collections find unused is only handed out once" {
+  var sites = Sites {}
+  _ = sites.site(no_locks, 1)
+  for _ in 0..2 { sites.sweep(sites.no_survivors()) }
+  first = sites.site(no_locks, 2)
+  second = sites.site(no_locks, 3)
+
+  expect sites.instruction(first) == 2 and sites.instruction(second) == 3
+}
