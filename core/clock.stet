@@ -46,6 +46,16 @@ pub fn Clock.tick(edit self) { @now = next_stamp(@now) }
 
 // Orders this clock after all that `other` comes after, and after `other` itself.
 pub fn Clock.absorb(edit self, other: Clock) {
+  // No order is lost, and none is made up.
+  claim @now == old @now and @covers(other.now)
+  claim every stamp: Stamp {
+    if (old self).covers(stamp) { @covers(stamp) }
+  }
+
+  claim every stamp: Stamp {
+    if @covers(stamp) { (old self).covers(stamp) or other.covers(stamp) }
+  }
+
   // Each stamp is handed on once, so whoever has it already has the vector that came with it.
   if @covers(other.now) { return }
 
@@ -66,6 +76,7 @@ pub fn Clock.assign(edit self, other: Clock) {
 
 simd fn raise_each(edit stamps: [Stamp], floors: [Stamp]) {
   require stamps.size == floors.size
+  claim every slot in 0..stamps.size { stamps[slot] == max(old stamps[slot], floors[slot]) }
 
   for slot in 0..stamps.size { stamps[slot] = max(stamps[slot], floors[slot]) }
 }

@@ -48,6 +48,11 @@ pub fn Shadow.load(
   site: fn() -> Site,
   edit rivals: List<Rival>,
 ) {
+  // A load never races with a load, or with anything that's ordered before it.
+  claim every rival in rivals {
+    (old rivals).has(rival) or (rival.kind == :store and not clock.covers(rival.mark.stamp))
+  }
+
   edit cell = @pages.cell(word)
 
   // The thread hasn't handed its clock on since that access, so it stands for this one.
@@ -75,6 +80,10 @@ pub fn Shadow.store(
   site: fn() -> Site,
   edit rivals: List<Rival>,
 ) {
+  claim every rival in rivals {
+    (old rivals).has(rival) or not clock.covers(rival.mark.stamp)
+  }
+
   edit cell = @pages.cell(word)
   if cell.stored == clock.now and cell.loaded == before_all { return }
 
