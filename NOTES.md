@@ -11,3 +11,12 @@
 4. No pair of instructions is listed twice, in either order, and no pair that was found is left out.
 5. A report names two accesses that really happened, each with the locks that its thread held at that moment.
 6. An event that no machine could produce is refused, and changes nothing.
+
+## Other rules
+- A report's earlier access is one of those that the later one races with, and not always the latest. If a thread repeats an access with no release or start in between, the first is the one that's named.
+- A store that races with the loads of several threads makes a report for each new pair of instructions.
+- An instruction can race with itself, in two threads.
+- A report lists each lock once, in the order that they were acquired.
+- Locks and words are numbered apart, so lock 5 has nothing to do with word 5.
+- A thread that's joined while it holds a lock keeps it, so nobody can acquire that lock again.
+- A Thread from another detector is only refused if this one has no running thread with its number and slot.

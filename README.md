@@ -1,2 +1,70 @@
 # racedetector
-A Stet package that finds data races among the threads of a simulated machine.
+A Stet package that finds data races among the threads of a simulated machine. Two accesses race if they touch the same word, at least one is a store, and no lock, start or join puts them in order. The detector finds that even in a run whose results came out right.
+
+Add it to a program with `stet add PATH/TO/THIS/FOLDER local/racedetector`. Then tell it of each event, in the order that your machine performs them:
+
+```stet
+import local/racedetector { Detector, main_thread }
+
+fn main() {
+  var detector = Detector.new()
+  worker = detector.start(main_thread)
+
+  detector.acquire(worker, lock: 0xa)
+  detector.store(worker, word: 0x100, instruction: 0x40)
+  detector.release(worker, lock: 0xa)
+  detector.load(main_thread, word: 0x100, instruction: 0x18)  // This doesn't take the lock.
+
+  for race in detector.races() { Console.print("{race}") }
+}
+```
+```text
+race on word 0x100
+  earlier: store by thread 1 at instruction 0x40, holding lock 0xa
+  later:   load by thread 0 at instruction 0x18, holding no locks
+```
+
+demo/main.stet connects it to a tiny machine. Build that with `stet build demo/main.stet -o tmp/demo`, and run `tmp/demo`.
+
+| Call | What it does |
+|-|-|
+| `load(thread, word, instruction)`, `store(…)` | Checks an access, and records it. |
+| `acquire(thread, lock)`, `release(thread, lock)` | Records that a thread has got a lock, or let it go. The holder may acquire it again, and may release its locks in any order. |
+| `start(parent)` | Returns a new thread. Its `number` counts up from `main_thread`'s 0. |
+| `join(waiter, finished)` | Records that one thread has waited for another to end. A thread can be joined once. |
+| `races()` | Returns one `Race` for each pair of instructions. A Race has a `word`, and an `earlier` and a `later` access, each with its `thread`, `kind`, `instruction` and `locks`. |
+| `first_race(word)`, `racy_words()` | Return a word's first race, and all the words that have one, even where `races()` lists the pair under another word. |
+| `shared_word_count()` | Says how many words are keeping a timestamp for each of several readers. |
+
+Words, instructions and locks are any `u64`s that you choose. If your machine addresses bytes, divide an address by the size of a word. An impossible event, such as the release of a lock that isn't held, fails with a `Refusal` and changes nothing.
+
+Only the observed run is judged, so another schedule may have other races. After a word's first race, its later ones are real when they're reported, but some may go unreported.
+
+## Size and speed
+The method is FastTrack's. A word keeps one packed 64-bit timestamp for its last store and one for its last load, and with the names of their instructions and locks that's 24 bytes. Words are kept in pages of 256. Only while unordered threads are reading a word does it keep a timestamp for each of them, until its next store.
+
+A timestamp has room for 65,536 thread slots, and for 2^48 releases and starts in each. A joined thread's slot is used again by a parent that's ordered after the join, so a run can have millions of short threads. Passing a lock between threads takes time in proportion to the slots in use, and n threads that all share a lock take about 8n² bytes.
+
+bench/main.stet builds as the demo does. These are from one x86-64 core:
+
+| Workload | An event | Peak memory |
+|-|-:|-:|
+| 8 threads update their own arrays, a million words in all | 7 ns | 26 MB |
+| 16 threads read one table | 12 ns | 15 MB |
+| 8 threads count under one lock | 10 ns | 13 MB |
+| Transfers among 10,000 accounts with a lock each | 23 ns | 13 MB |
+| A million short threads | 18 ns | 17 MB |
+| Every access races, on a million words | 60 ns | 170 MB |
+| Random stores among 16 million words | 120 ns | 390 MB |
+| 4,096 threads count under one lock | 1,300 ns | 165 MB |
+
+## What's proved
+- No pair of instructions is listed twice, in either order.
+- Once a race is handed to the list, its pair is listed for good, and if it's the first on its word, it's kept as that word's and never replaced.
+- A load is only matched with what's remembered as a store, and no access is matched with one that its thread's clock says came before it.
+- Merging one clock into another loses none of the order that the receiver had, and adds none that neither had.
+
+## What's only tested
+The rest is tested, including the rules as a whole: that ordered accesses and pairs of loads are never reported, that each word's first race is found, that a report names the right threads, instructions and locks, and that a refused event changes nothing. The tests check each event of generated programs against a model with no clocks, which keeps every event and all that came before it (tests/). test/large.stet runs 65,536 threads, and 300,000 locks.
+
+Indexes and sums are checked at run time, so a counter that ran out would panic and not wrap.
