@@ -6,7 +6,6 @@
 
 pub module
 
-import hint
 import ./core/findings { Findings }
 import ./core/locks { Locks }
 import ./core/refusal
@@ -127,7 +126,6 @@ fn Detector.collect_sites_if_due(edit self) {
 }
 
 fn Detector.collect_sites(edit self) {
-  hint.no_inline()
   var survivors = @sites.no_survivors()
   @shadow.each_site(site => @sites.keep_site(site, edit survivors))
   @threads.each_held(held => @sites.keep_held(held, edit survivors))
