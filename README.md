@@ -43,16 +43,16 @@ Only the observed run is judged, so another schedule may have other races. After
 ## Size and speed
 The method is FastTrack's. A word keeps one packed 64-bit timestamp for its last store and one for its last load, and with the names of their instructions and locks that's 24 bytes. Words are kept in pages of 256. Only while unordered threads are reading a word does it keep a timestamp for each of them, until its next store.
 
-A timestamp has room for 65,536 thread slots, and for 2^48 releases and starts in each. A joined thread's slot is used again by a parent that's ordered after the join, so a run can have millions of short threads. Passing a lock between threads takes time in proportion to the slots in use, and n threads that all share a lock take about 8n² bytes.
+A timestamp has room for 65,536 thread slots, and for 2^48 releases and starts in each. A joined thread's slot is used again by a parent that's ordered after the join, so a run can have millions of short threads. Passing a lock between threads takes time in proportion to the slots in use, and n threads that all share a lock take about 10n² bytes, which is 4 GB for 20,000. Releasing a lock takes longer for each newer one that its thread still holds.
 
-bench/main.stet builds as the demo does. These are from one x86-64 core:
+bench/main.stet builds as the demo does. These are rough times on one x86-64 core:
 
 | Workload | An event | Peak memory |
 |-|-:|-:|
-| 8 threads update their own arrays, a million words in all | 7 ns | 26 MB |
+| 8 threads update their own arrays, a million words in all | 8 ns | 26 MB |
 | 16 threads read one table | 12 ns | 15 MB |
 | 8 threads count under one lock | 10 ns | 13 MB |
-| Transfers among 10,000 accounts with a lock each | 23 ns | 13 MB |
+| Transfers among 10,000 accounts with a lock each | 25 ns | 13 MB |
 | A million short threads | 18 ns | 17 MB |
 | Every access races, on a million words | 60 ns | 170 MB |
 | Random stores among 16 million words | 120 ns | 390 MB |
@@ -61,7 +61,7 @@ bench/main.stet builds as the demo does. These are from one x86-64 core:
 ## What's proved
 - No pair of instructions is listed twice, in either order.
 - Once a race is handed to the list, its pair is listed for good, and if it's the first on its word, it's kept as that word's and never replaced.
-- A load is only matched with what's remembered as a store, and no access is matched with one that its thread's clock says came before it.
+- The check of a word only matches a load with what it remembers as a store, and never matches an access with one that the clock it's given says came before. That each thread has the right clock is only tested.
 - Merging one clock into another loses none of the order that the receiver had, and adds none that neither had.
 
 ## What's only tested
