@@ -1,3 +1,6 @@
+import random
+import ./tests/twins
+
 const x: Word = 0x100
 const y: Word = 0x101
 const red: Lock = 0xa
@@ -190,4 +193,15 @@ test "no event leaves a collection overdue" {
 
     expect not detector.sites.is_collection_due()
   }
+}
+
+test "a collection at every step changes no answer" {
+  set_time_limit(120s)
+  var rng = random.new(each(0..12))
+  twins.compare(
+    twins.any_shape(edit rng),
+    rng,
+    steps: 150,
+    (edit detector) => detector.collect_sites(),
+  )
 }

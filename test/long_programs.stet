@@ -1,0 +1,10 @@
+// Compares the detector with the plain version on longer programs than the tests have time for.
+import random
+import /tests/twins
+
+fn main() {
+  for seed in 0..200 {
+    var rng = random.new(seed)
+    twins.compare(twins.any_shape(edit rng), rng, steps: 10_000, (edit _) => {})
+  }
+}

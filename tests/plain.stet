@@ -1,0 +1,119 @@
+// FastTrack in its plainest form, with nothing packed, cached or put off. The model says which
+// answers are allowed, and this says exactly which the detector gives. Threads go by their numbers,
+// and every event has to be a possible one.
+
+pub data Visit { thread: Int, word: u64, is_store: Bool, instruction: u64, locks: List<u64> }
+
+pub data PlainRace { earlier: Visit, later: Visit }
+
+// A slot's counter is 0 if the clock has no entry for it.
+type Clock = Map<Int, Int>
+
+type Epoch { slot: Int, counter: Int }
+type Mark { epoch: Epoch, visit: Visit }
+
+// `loads` has one for each slot, in their order. A word with more than one is shared.
+type Cell { store: Mark? = none, loads: List<Mark> = [] }
+
+// A lock is in `holds` once for each time that it's been acquired.
+type PlainThread { slot: Int, clock: Clock, holds: List<u64> = [] }
+
+pub type PlainDetector {
+  pub readonly races: List<PlainRace> = [],
+  pub readonly first_races: Map<u64, PlainRace> = Map(),
+  pub readonly shared_word_count: Int = 0,
+  pairs: Set<(u64, u64)> = Set(),
+  threads: List<PlainThread> = [PlainThread { slot: 0, clock: Map.of_pairs([(0, 1)]) }],
+  slot_count: Int = 1,
+  vacated: List<Epoch> = [],
+  released: Map<u64, Clock> = Map(),
+  cells: Map<u64, Cell> = Map(),
+}
+
+pub fn PlainDetector.new() -> PlainDetector { PlainDetector {} }
+
+pub fn PlainDetector.holds(self, thread: Int) -> [u64] { @threads[thread].holds }
+
+pub fn PlainDetector.start(edit self, parent: Int) {
+  var last = Epoch { slot: @slot_count, counter: 0 }
+  if @vacated.find_last_where(epoch => @threads[parent].covers(epoch)) is some(at) {
+    last = @vacated.swap_remove(at)
+  } else {
+    @slot_count += 1
+  }
+
+  var clock = copy @threads[parent].clock
+  clock[last.slot] = last.counter + 1
+  @threads.push(PlainThread { slot: last.slot, clock })
+  @threads[parent].tick()
+}
+
+pub fn PlainDetector.join(edit self, waiter: Int, finished: Int) {
+  @vacated.push(@threads[finished].now())
+  clock = replace(edit @threads[finished].clock, Map())
+  @threads[waiter].absorb(clock)
+}
+
+pub fn PlainDetector.acquire(edit self, thread: Int, lock: u64) {
+  @threads[thread].holds.push(lock)
+  if @released.get(lock) is some(clock) { @threads[thread].absorb(clock) }
+}
+
+pub fn PlainDetector.release(edit self, thread: Int, lock: u64) {
+  edit state = @threads[thread]
+  at = state.holds.find_last_where(held => held == lock) else panic("the lock is held")
+  state.holds.remove(at)
+  if state.holds.has(lock) { return }
+
+  @released[lock] = state.clock
+  state.tick()
+}
+
+pub fn PlainDetector.access(edit self, thread: Int, word: u64, is_store: Bool, instruction: u64) {
+  state = @threads[thread]
+  now = state.now()
+  edit cell = @cells.get_or_insert(word, Cell {})
+  has_stored = cell.store?.epoch == now
+  has_loaded = cell.loads is [load] and load.epoch == now
+  is_repeat = if is_store { has_stored and cell.loads.is_empty() } else { has_stored or has_loaded }
+  if is_repeat { return }
+
+  visit = Visit { thread, word, is_store, instruction, locks: Set.of(state.holds).keys() }
+  var rivals = List<Visit>()
+  if cell.store is some(store) and not state.covers(store.epoch) { rivals.push(store.visit) }
+
+  @shared_word_count -= Int(cell.loads.size > 1)
+  if is_store {
+    for other in cell.loads {
+      if not state.covers(other.epoch) { rivals.push(other.visit) }
+    }
+
+    cell = Cell { store: Mark { epoch: now, visit } }
+  } else {
+    if cell.loads is [only] and state.covers(only.epoch) { cell.loads.clear() }
+    cell.loads.retain(other => other.epoch.slot != now.slot)
+    at = cell.loads.partition_point(other => other.epoch.slot < now.slot)
+    cell.loads.insert(at, Mark { epoch: now, visit })
+  }
+
+  @shared_word_count += Int(cell.loads.size > 1)
+  for earlier in rivals { @report(PlainRace { earlier, later: visit }) }
+}
+
+fn PlainDetector.report(edit self, race: PlainRace) {
+  (a, b) = (race.earlier.instruction, race.later.instruction)
+  if @pairs.add((min(a, b), max(a, b))) { @races.push(race) }
+  if not @first_races.has(race.later.word) { @first_races[race.later.word] = race }
+}
+
+fn PlainThread.now(self) -> Epoch { Epoch { slot: @slot, counter: @clock[@slot] } }
+
+fn PlainThread.covers(self, epoch: Epoch) -> Bool {
+  epoch.counter <= (@clock.get(epoch.slot) else 0)
+}
+
+fn PlainThread.tick(edit self) { @clock.increment(@slot) }
+
+fn PlainThread.absorb(edit self, other: Clock) {
+  for slot, counter in other { @clock[slot] = max(counter, @clock.get(slot) else 0) }
+}
