@@ -8,9 +8,9 @@ pub module
 
 import ./core/findings { Findings }
 import ./core/locks { Locks }
+import ./core/marks { Marks, Trace }
 import ./core/refusal
 import ./core/shadow { Rival, Shadow }
-import ./core/sites { Site, Sites }
 import ./core/threads { Threads }
 
 // The number of a word. If the machine addresses bytes, divide an address by the size of a word.
@@ -35,7 +35,7 @@ pub type Detector {
   threads: Threads = Threads.new(),
   locks: Locks = Locks.new(),
   shadow: Shadow = Shadow.new(),
-  sites: Sites = Sites.new(),
+  marks: Marks = Marks.new(),
   findings: Findings = Findings.new(),
 
   // What the current access races with. This is empty between calls.
@@ -48,8 +48,9 @@ pub fn Detector.new() -> Detector { Detector {} }
 pub fn Detector.load(edit self, thread: Thread, word: Word, instruction: Instruction)
     fails Refusal {
   state = @threads.running(thread)
-  @shadow.load(word, state.clock, () => @sites.site(state.held, instruction), edit @rivals)
-  if not @rivals.is_empty() { @report(thread, :load, word, instruction) }
+  trace = @marks.trace(state.clock.now, state.held, instruction)
+  @shadow.load(word, trace, state.clock, @marks, edit @rivals)
+  if not @rivals.is_empty() { @report(:load, word, trace) }
   @collect_sites_if_due()
 }
 
@@ -57,8 +58,9 @@ pub fn Detector.load(edit self, thread: Thread, word: Word, instruction: Instruc
 pub fn Detector.store(edit self, thread: Thread, word: Word, instruction: Instruction)
     fails Refusal {
   state = @threads.running(thread)
-  @shadow.store(word, state.clock, () => @sites.site(state.held, instruction), edit @rivals)
-  if not @rivals.is_empty() { @report(thread, :store, word, instruction) }
+  trace = @marks.trace(state.clock.now, state.held, instruction)
+  @shadow.store(word, trace, state.clock, @marks, edit @rivals)
+  if not @rivals.is_empty() { @report(:store, word, trace) }
   @collect_sites_if_due()
 }
 
@@ -67,7 +69,7 @@ pub fn Detector.store(edit self, thread: Thread, word: Word, instruction: Instru
 pub fn Detector.acquire(edit self, thread: Thread, lock: Lock) fails Refusal {
   edit state = @threads.running(thread)
   if @locks.acquire(thread, lock, edit state.clock) {
-    state.held = @sites.with_lock(state.held, lock)
+    state.held = @marks.sites.with_lock(state.held, lock)
   }
 
   @collect_sites_if_due()
@@ -77,7 +79,7 @@ pub fn Detector.acquire(edit self, thread: Thread, lock: Lock) fails Refusal {
 pub fn Detector.release(edit self, thread: Thread, lock: Lock) fails Refusal {
   edit state = @threads.running(thread)
   if @locks.release(thread, lock, edit state.clock) {
-    state.held = @sites.without_lock(state.held, lock)
+    state.held = @marks.sites.without_lock(state.held, lock)
   }
 
   @collect_sites_if_due()
@@ -105,29 +107,40 @@ pub fn Detector.racy_words(self) -> List<Word> { @findings.first_by_word.keys() 
 pub fn Detector.shared_word_count(self) -> Int { @shadow.shared_word_count() }
 
 // Files a race between the current access and each of its rivals.
-fn Detector.report(edit self, thread: Thread, kind: Kind, word: Word, instruction: Instruction) {
-  site = @sites.site(@threads.running(thread).held, instruction)
+fn Detector.report(edit self, kind: Kind, word: Word, trace: Trace) {
+  instruction = @marks.instruction(trace.mark)
   for rival in @rivals {
-    if not @findings.lacks(word, @sites.instruction(rival.mark.site), instruction) { continue }
-    earlier = @describe(@threads.owner_of(rival.mark.stamp), rival.kind, rival.mark.site)
-    @findings.add(Race { word, earlier, later: @describe(thread, kind, site) })
+    if not @findings.lacks(word, @marks.instruction(rival.trace.mark), instruction) { continue }
+    earlier = @describe(rival.kind, rival.trace)
+    @findings.add(Race { word, earlier, later: @describe(kind, trace) })
   }
 
   @rivals.clear()
 }
 
-fn Detector.describe(self, thread: Thread, kind: Kind, site: Site) -> Access {
-  Access { thread, kind, instruction: @sites.instruction(site), locks: @sites.locks(site) }
+fn Detector.describe(self, kind: Kind, trace: Trace) -> Access {
+  Access {
+    thread: @threads.owner_of(@marks.stamp(trace.mark)),
+    kind,
+    instruction: @marks.instruction(trace.mark),
+    locks: @marks.sites.locks(@marks.held(trace)),
+  }
 }
 
 // This has to be the last step of an event, when every name in use has been stored.
 fn Detector.collect_sites_if_due(edit self) {
-  if @sites.is_collection_due() { @collect_sites() }
+  if @marks.sites.is_collection_due() { @collect_sites() }
 }
 
 fn Detector.collect_sites(edit self) {
-  var survivors = @sites.no_survivors()
-  @shadow.each_site(site => @sites.keep_site(site, edit survivors))
-  @threads.each_held(held => @sites.keep_held(held, edit survivors))
-  @sites.sweep(survivors)
+  var survivors = @marks.sites.no_survivors()
+  @shadow.each_held(held => @marks.sites.keep_held(held, edit survivors))
+  @threads.each_held(held => @marks.sites.keep_held(held, edit survivors))
+
+  // Most programs spill no marks, and so are spared a look at every word.
+  if @marks.sites.has_made_sites {
+    @shadow.each_site(site => @marks.sites.keep_site(site, edit survivors))
+  }
+
+  @marks.sites.sweep(survivors)
 }

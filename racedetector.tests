@@ -191,7 +191,7 @@ test "no event leaves a collection overdue" {
       else => detector.acquire(main_thread, Lock(n))
     }
 
-    expect not detector.sites.is_collection_due()
+    expect not detector.marks.sites.is_collection_due()
   }
 }
 

@@ -27,6 +27,10 @@ pub fn next_stamp(stamp: Stamp) -> Stamp {
 
 pub fn slot_of(stamp: Stamp) -> Slot { Slot.wrap(stamp) }
 
+pub fn counter_of(stamp: Stamp) -> u64 { stamp >> slot_bits }
+
+pub fn stamp_of(slot: Slot, counter: u64) -> Stamp { (counter << slot_bits) | Stamp(slot) }
+
 // What a thread comes after. `seen` has the latest stamp that has reached it from each other slot,
 // and is only as long as it needs to be. The thread's own counter is apart, in `now`, so a thread
 // that has heard from few others has a short vector, however high its own slot is.

@@ -1,38 +1,55 @@
-// Keeps a cell for each word of a 64-bit address space, with memory only for the pages in use.
+// Keeps an entry for each page of a 64-bit address space, with memory only for the regions in use.
+//
+// A region's entries lie side by side, so those of a large program still fit in the processor's
+// cache, as the entries of a hash table wouldn't.
 import ./findings { Word }
 
 const page_bits = 8
-const page_size = 1 << page_bits
-const cache_size = 256
+pub const page_size = 1 << page_bits
 
-// No word has this page number, since one has lost its low bits.
-const no_page: u64 = 0xffff_ffff_ffff_ffff
+const region_bits = 16
+const pages_per_region = 1 << (region_bits - page_bits)
+const cache_bits = 10
 
-type CacheEntry { page: u64 = no_page, start: Size = 0 }
+// No word has this region number, since one has lost its low bits.
+const no_region: u64 = 0xffff_ffff_ffff_ffff
 
-// The pages lie end to end in `cells`, and `starts` says where each begins. The cache saves most
-// lookups in `starts`, as a TLB does.
-pub type Pages<Cell: Plain> {
-  pub readonly cells: List<Cell>,
-  blank: Cell,
+type CacheEntry { region: u64 = no_region, start: Size = 0 }
+
+// The regions lie end to end in `entries`, and `starts` says where each begins. The cache saves
+// most lookups in `starts`, as a TLB does.
+pub type PageTable<Entry: Plain> {
+  entries: List<Entry>,
+  blank: Entry,
   starts: Map<u64, Size>,
-  cache: [CacheEntry; cache_size],
+  cache: [CacheEntry; 1 << cache_bits],
 }
 
-// Every word's cell starts as `blank`.
-pub fn Pages.new(blank: Cell) -> Pages<Cell> {
-  Pages { cells: [], blank, starts: Map(), cache: [CacheEntry {}; cache_size] }
+// Every page's entry starts as `blank`.
+pub fn PageTable.new(blank: Entry) -> PageTable<Entry> {
+  PageTable { entries: [], blank, starts: Map(), cache: [CacheEntry {}; 1 << cache_bits] }
 }
 
-pub fn Pages.cell(edit self, word: Word) -> edit Cell {
-  page = word >> page_bits
-  at = page % cache_size
-  if @cache[at].page != page { @cache[at] = CacheEntry { page, start: @find_or_add(page) } }
-  @cells[@cache[at].start + Int(word % page_size)]
+// Returns the entry of the page that a word is in.
+pub inline fn PageTable.entry(edit self, word: Word) -> edit Entry {
+  region = word >> region_bits
+  at = cache_position(region)
+  if @cache[at].region != region {
+    @cache[at] = CacheEntry { region, start: @find_or_add(region) }
+  }
+
+  @entries[@cache[at].start + page_in_region(word)]
 }
 
-fn Pages.find_or_add(edit self, page: u64) -> Size {
-  start = @starts.get_or_insert(page, @cells.size)
-  if start == @cells.size { @cells.grow_by(page_size, @blank) }
+pub fn word_in_page(word: Word) -> Int { Int(word % page_size) }
+
+fn page_in_region(word: Word) -> Int { Int((word >> page_bits) % pages_per_region) }
+
+fn PageTable.find_or_add(edit self, region: u64) -> Size {
+  start = @starts.get_or_insert(region, @entries.size)
+  if start == @entries.size { @entries.grow_by(pages_per_region, @blank) }
   start
 }
+
+// Fibonacci hashing, which spreads out regions that are evenly spaced.
+fn cache_position(region: u64) -> u64 { (region *% 0x9e37_79b9_7f4a_7c15) >> (64 - cache_bits) }

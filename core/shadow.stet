@@ -5,70 +5,61 @@
 // races with an earlier one races with the last too. In the same way a store stands for the loads
 // before it, and a load for those that it comes after. So a word only needs more than one load when
 // threads load it with nothing to order them.
-import ./clock { Clock, Slot, Stamp, before_all, slot_of }
+import ./cells { Cells, PageId, load_position, store_position }
+import ./clock { Clock, slot_of }
 import ./findings { Kind, Word }
-import ./pages { Pages }
-import ./sites { Site, no_site }
-
-// When and where an access happened.
-pub data Mark { stamp: Stamp, site: Site }
+import ./marks { Marks, Trace, blank, is_shared, list_of, shared_mark, spilled_site }
+import ./pages { PageTable }
+import ./readers { Readers }
+import ./sites { Held, Site, no_site }
 
 // An earlier access that the current one races with.
-pub data Rival { kind: Kind, mark: Mark }
+pub data Rival { kind: Kind, trace: Trace }
 
-// A word's last store, and its last load since then. Two Marks would take 32 bytes, and this takes
-// 24. While the loads are shared, `loaded` is `shared_loads`, and `load_site` holds the position of
-// their list.
-type Cell {
-  stored: Stamp = before_all,
-  loaded: Stamp = before_all,
-  store_site: Site = no_site,
-  load_site: Site = no_site,
-}
-
-// No access has this stamp, since its counter is 0.
-const shared_loads: Stamp = 1
-
-// Each of `load_lists` has a word's last load from each slot that has loaded it, sorted by slot.
-// `spare_lists` has the positions of those that no word is using, which are empty.
 pub type Shadow {
-  pages: Pages<Cell> = Pages.new(Cell {}),
-  load_lists: List<List<Mark>> = [],
-  spare_lists: List<u32> = [],
+  pages: PageTable<PageId?> = PageTable.new(none),
+  cells: Cells = Cells.new(),
+  readers: Readers = Readers.new(),
 }
 
 pub fn Shadow.new() -> Shadow { Shadow {} }
 
 // Records a load by the thread whose clock is given, and adds what it races with to `rivals`.
-// `site` is only called if the load has to be remembered.
 pub fn Shadow.load(
   edit self,
   word: Word,
+  trace: Trace,
   clock: Clock,
-  site: fn() -> Site,
+  marks: Marks,
   edit rivals: List<Rival>,
 ) {
   // A load never races with a load, or with anything that's ordered before it.
-  claim every rival in rivals {
-    (old rivals).has(rival) or (rival.kind == :store and not clock.covers(rival.mark.stamp))
+  tested claim every rival in rivals {
+    (old rivals).has(rival)
+      or (rival.kind == :store and not clock.covers(marks.stamp(rival.trace.mark)))
   }
 
-  edit cell = @pages.cell(word)
+  page = @page_of(word)
+  (store_at, load_at) = (store_position(page, word), load_position(page, word))
+  (stored, last_load) = (marks.stamp(@cells.mark(store_at)), @cells.mark(load_at))
 
   // The thread hasn't handed its clock on since that access, so it stands for this one.
-  if cell.loaded == clock.now or cell.stored == clock.now { return }
+  if stored == clock.now { return }
+  if not is_shared(last_load) and marks.stamp(last_load) == clock.now { return }
 
-  if not clock.covers(cell.stored) { rivals.push(cell.last_store()) }
-  mark = Mark { stamp: clock.now, site: site() }
-  if cell.loaded == shared_loads {
-    put_load(edit @load_lists[cell.load_list()], mark)
-  } else if clock.covers(cell.loaded) {
-    (cell.loaded, cell.load_site) = (mark.stamp, mark.site)
+  if not clock.covers(stored) {
+    rivals.push(Rival { kind: :store, trace: @cells.trace(store_at) })
+  }
+
+  if is_shared(last_load) {
+    @readers.put(list_of(last_load), slot_of(clock.now), trace)
+  } else if clock.covers(marks.stamp(last_load)) {
+    @cells.put(load_at, trace)
   } else {
-    list = @spare_lists.pop() else add_list(edit @load_lists)
-    put_load(edit @load_lists[list], cell.last_load().mark)
-    put_load(edit @load_lists[list], mark)
-    (cell.loaded, cell.load_site) = (shared_loads, Site(list))
+    list = @readers.add_list()
+    @readers.put(list, slot_of(marks.stamp(last_load)), @cells.trace(load_at))
+    @readers.put(list, slot_of(clock.now), trace)
+    @cells.put(load_at, Trace { mark: shared_mark(list) })
   }
 }
 
@@ -76,86 +67,58 @@ pub fn Shadow.load(
 pub fn Shadow.store(
   edit self,
   word: Word,
+  trace: Trace,
   clock: Clock,
-  site: fn() -> Site,
+  marks: Marks,
   edit rivals: List<Rival>,
 ) {
-  claim every rival in rivals {
-    (old rivals).has(rival) or not clock.covers(rival.mark.stamp)
+  tested claim every rival in rivals {
+    (old rivals).has(rival) or not clock.covers(marks.stamp(rival.trace.mark))
   }
 
-  edit cell = @pages.cell(word)
-  if cell.stored == clock.now and cell.loaded == before_all { return }
+  page = @page_of(word)
+  (store_at, load_at) = (store_position(page, word), load_position(page, word))
+  (stored, last_load) = (marks.stamp(@cells.mark(store_at)), @cells.mark(load_at))
+  if stored == clock.now and last_load == blank { return }
 
-  if not clock.covers(cell.stored) { rivals.push(cell.last_store()) }
-  if cell.loaded == shared_loads {
-    edit loads = @load_lists[cell.load_list()]
-    for mark in loads {
-      if not clock.covers(mark.stamp) { rivals.push(Rival { kind: :load, mark }) }
-    }
-
-    loads.clear()
-    @spare_lists.push(cell.load_list())
-  } else if not clock.covers(cell.loaded) {
-    rivals.push(cell.last_load())
+  if not clock.covers(stored) {
+    rivals.push(Rival { kind: :store, trace: @cells.trace(store_at) })
   }
 
-  cell = Cell { stored: clock.now, store_site: site() }
+  if is_shared(last_load) {
+    @readers.each_in(list_of(last_load), load => {
+      if not clock.covers(marks.stamp(load.mark)) {
+        rivals.push(Rival { kind: :load, trace: load })
+      }
+    })
+
+    @readers.remove_list(list_of(last_load))
+  } else if not clock.covers(marks.stamp(last_load)) {
+    rivals.push(Rival { kind: :load, trace: @cells.trace(load_at) })
+  }
+
+  @cells.put(store_at, trace)
+  @cells.put(load_at, Trace { mark: blank })
 }
 
-// Calls `visit` with every site that a word remembers, and with `no_site` for each that it lacks.
+// Calls `visit` with the site of every spilled mark, and with `no_site` for each of the others.
 pub fn Shadow.each_site(self, visit: fn(Site)) {
-  for cell in @pages.cells {
-    visit(cell.store_site)
-    if cell.loaded != shared_loads { visit(cell.load_site) }
-  }
+  @cells.each_mark(mark => visit(spilled_site(mark) else no_site))
+  @readers.each_trace(trace => visit(spilled_site(trace.mark) else no_site))
+}
 
-  for loads in @load_lists {
-    for mark in loads { visit(mark.site) }
-  }
+// Calls `visit` with the locks of every packed mark that has any.
+pub fn Shadow.each_held(self, visit: fn(Held)) {
+  @cells.each_held(visit)
+  @readers.each_trace(trace => visit(trace.held))
 }
 
 // Returns how many words need more than one timestamp for their loads.
-pub fn Shadow.shared_word_count(self) -> Int { @load_lists.size - @spare_lists.size }
+pub fn Shadow.shared_word_count(self) -> Int { @readers.list_count() }
 
-fn Cell.last_store(self) -> Rival {
-  Rival { kind: :store, mark: Mark { stamp: @stored, site: @store_site } }
-}
-
-fn Cell.last_load(self) -> Rival {
-  require @loaded != shared_loads
-
-  Rival { kind: :load, mark: Mark { stamp: @loaded, site: @load_site } }
-}
-
-fn Cell.load_list(self) -> u32 {
-  require @loaded == shared_loads
-
-  u32(@load_site)
-}
-
-fn add_list(edit lists: List<List<Mark>>) -> u32 {
-  lists.push([])
-  u32(lists.size - 1)
-}
-
-fn put_load(edit loads: List<Mark>, mark: Mark) {
-  slot = slot_of(mark.stamp)
-  at = position_for(loads, slot)
-  if at < loads.size and slot_of(loads[at].stamp) == slot {
-    loads[at] = mark
-  } else {
-    loads.insert(at, mark)
-  }
-}
-
-// Returns where a slot's load is, or where it belongs.
-fn position_for(loads: [Mark], slot: Slot) -> Int {
-  first = loads.first() else return 0
-
-  // Workers that were started together have consecutive slots, so this usually saves the search.
-  guess = Int(slot) - slot_of(first.stamp)
-  if loads.get(guess) is some(load) and slot_of(load.stamp) == slot { return guess }
-
-  loads.partition_point(load => slot_of(load.stamp) < slot)
+inline fn Shadow.page_of(edit self, word: Word) -> PageId {
+  edit entry = @pages.entry(word)
+  page = entry else @cells.add_page()
+  entry = page
+  page
 }

@@ -1,11 +1,12 @@
-// Gives a 32-bit name to an instruction together with the locks that were held as it ran, so that a
-// word can remember both beside a timestamp.
+// Gives a 32-bit name to the locks that a thread holds, so that a word can remember them, and to
+// all that's known of an access that's too large for a packed mark.
 //
 // The names are those of nodes in a tree. A path from the root spells out some locks, in the order
-// that they were acquired, and may end with an instruction.
+// that they were acquired, and may end with an instruction and a stamp.
 //
 // A program with many locks keeps making new paths, so the nodes that nothing names any longer are
 // collected from time to time, by marking and sweeping.
+import ./clock { Stamp }
 import ./findings { Instruction, Lock }
 
 type NodeId = u32
@@ -13,7 +14,7 @@ type NodeId = u32
 // A path of locks alone.
 pub type Held = distinct u32
 
-// A path that ends with an instruction.
+// A path that ends with an instruction and a stamp.
 pub type Site = distinct u32
 
 const root: NodeId = 0
@@ -33,6 +34,7 @@ type CacheEntry { value: u64 = 0, parent: NodeId = root, id: NodeId = root }
 // The cache finds a node that was made lately. A miss only costs a duplicate node. `allowance` is
 // how many more nodes may be made before a collection is due.
 pub type Sites {
+  pub readonly has_made_sites: Bool = false,
   nodes: List<Node> = [Node { value: 0, parent: root }],
   unused: List<NodeId> = [],
   allowance: Int = min_allowance,
@@ -44,15 +46,20 @@ pub type Survivors { is_kept: List<Bool>, names_seen: Int = 0 }
 
 pub fn Sites.new() -> Sites { Sites {} }
 
-pub fn Sites.site(edit self, held: Held, instruction: Instruction) -> Site {
-  Site(@child(NodeId(held), instruction))
+pub fn Sites.site(edit self, held: Held, instruction: Instruction, stamp: Stamp) -> Site {
+  @has_made_sites = true
+  Site(@child(@child(NodeId(held), instruction), stamp))
 }
 
-pub fn Sites.instruction(self, site: Site) -> Instruction { @nodes[NodeId(site)].value }
+pub fn Sites.stamp(self, site: Site) -> Stamp { @nodes[NodeId(site)].value }
+
+pub fn Sites.instruction(self, site: Site) -> Instruction { @parent_of(site).value }
+
+pub fn Sites.held(self, site: Site) -> Held { Held(@parent_of(site).parent) }
 
 // Lists the locks in the order that they were acquired.
-pub fn Sites.locks(self, site: Site) -> List<Lock> {
-  var locks = List<Lock>(), id = @nodes[NodeId(site)].parent
+pub fn Sites.locks(self, held: Held) -> List<Lock> {
+  var locks = List<Lock>(), id = NodeId(held)
   while id != root {
     locks.push(@nodes[id].value)
     id = @nodes[id].parent
@@ -110,6 +117,8 @@ pub fn Sites.sweep(edit self, survivors: Survivors) {
   // A collection takes time for each name and node, so the next waits in proportion to both.
   @allowance = max(min_allowance, max(survivors.names_seen / 8, @nodes.size / 2))
 }
+
+fn Sites.parent_of(self, site: Site) -> Node { @nodes[@nodes[NodeId(site)].parent] }
 
 fn Sites.keep(self, leaf: NodeId, edit survivors: Survivors) {
   survivors.names_seen += 1

@@ -1,24 +1,26 @@
+const noon: Stamp = 0x12_0003
+
 test "a site gives back its instruction and locks" (locks: List<Lock>, instruction: Instruction) {
   var sites = Sites {}, held = no_locks
   for lock in locks { held = sites.with_lock(held, lock) }
-  site = sites.site(held, instruction)
+  site = sites.site(held, instruction, noon)
 
-  expect sites.instruction(site) == instruction
-  expect sites.locks(site) == locks
-  expect sites.site(held, instruction) == site
+  expect sites.instruction(site) == instruction and sites.stamp(site) == noon
+  expect sites.locks(sites.held(site)) == locks
+  expect sites.site(held, instruction, noon) == site
 }
 
 test "any lock can be dropped, and earlier sites still have it" {
   locks: List<Lock> = [0, 7, 3]
   var sites = Sites {}, held = no_locks
   for lock in locks { held = sites.with_lock(held, lock) }
-  before = sites.site(held, 1)
+  before = sites.site(held, 1, noon)
   dropped = each(locks)
   held = sites.without_lock(held, dropped)
-  after = sites.site(held, 1)
+  after = sites.site(held, 1, noon)
 
-  expect sites.locks(after) == locks.filter(lock => lock != dropped)
-  expect sites.locks(before) == locks
+  expect sites.locks(sites.held(after)) == locks.filter(lock => lock != dropped)
+  expect sites.locks(sites.held(before)) == locks
 }
 
 test "sites that share a cache entry aren't confused" {
@@ -26,8 +28,8 @@ test "sites that share a cache entry aren't confused" {
   var sites = Sites {}
   for n in 0..count {
     held = sites.with_lock(no_locks, Lock(n))
-    site = sites.site(held, 5)
-    expect sites.locks(site) == [Lock(n)] and sites.instruction(site) == 5
+    site = sites.site(held, 5, noon)
+    expect sites.locks(sites.held(site)) == [Lock(n)] and sites.instruction(site) == 5
   }
 }
 
@@ -35,7 +37,7 @@ test "collections keep what's in use, and stop the tree from growing" {
   set_time_limit(120s)
   var sites = Sites {}
   kept_held = sites.with_lock(no_locks, 7)
-  kept_site = sites.site(sites.with_lock(no_locks, 8), 9)
+  kept_site = sites.site(sites.with_lock(no_locks, 8), 9, noon)
   for n in 0..3 * min_allowance {
     _ = sites.with_lock(kept_held, Lock(n))
     if not sites.is_collection_due() { continue }
@@ -45,18 +47,18 @@ test "collections keep what's in use, and stop the tree from growing" {
     sites.sweep(survivors)
   }
 
-  expect sites.nodes.size <= min_allowance + 4
-  expect sites.locks(kept_site) == [8] and sites.instruction(kept_site) == 9
-  new_site = sites.site(kept_held, 1)
-  expect sites.locks(new_site) == [7]
+  expect sites.nodes.size <= min_allowance + 5
+  expect sites.locks(sites.held(kept_site)) == [8] and sites.instruction(kept_site) == 9
+  new_site = sites.site(kept_held, 1, noon)
+  expect sites.locks(sites.held(new_site)) == [7]
 }
 
 test "a node that two collections find unused is only handed out once" {
   var sites = Sites {}
-  _ = sites.site(no_locks, 1)
+  _ = sites.site(no_locks, 1, noon)
   for _ in 0..2 { sites.sweep(sites.no_survivors()) }
-  first = sites.site(no_locks, 2)
-  second = sites.site(no_locks, 3)
+  first = sites.site(no_locks, 2, noon)
+  second = sites.site(no_locks, 3, noon)
 
   expect sites.instruction(first) == 2 and sites.instruction(second) == 3
 }

@@ -1,0 +1,118 @@
+// Packs when and where an access happened into 64 bits.
+//
+// From its high bits down, a packed mark has its stamp's counter and slot, which together are its
+// epoch, a flag that's set if locks were held, and a code for its instruction. The locks are kept
+// beside the mark, since most accesses hold none. An access that doesn't fit is spilled: its mark
+// is the name of a site that has everything.
+import ./clock { Stamp, counter_of, slot_of, stamp_of }
+import ./findings { Instruction }
+import ./sites { Held, Site, Sites, no_locks }
+
+pub type Mark = u64
+
+// A mark, and the locks that were held if it's flagged.
+pub data Trace { mark: Mark, held: Held = no_locks }
+
+const code_bits = 26
+const locked_flag: Mark = 1 << code_bits
+const slot_shift = code_bits + 1
+const counter_shift = slot_shift + 10
+const packed_slots = 1 << (counter_shift - slot_shift)
+const packed_counters = 1 << (64 - counter_shift)
+
+// Counters start at 1, so the marks with a counter of 0 are free for other uses. This one stands
+// for no access, and its stamp is `before_all`.
+pub const blank: Mark = 0
+
+// These have a 32-bit number below their tag.
+const spilled_tag: Mark = 1 << 32
+const shared_tag: Mark = 2 << 32
+
+// An instruction in a window around the first one has its offset there as its code. Others are
+// numbered as they come, up to a count that keeps their table small.
+const window_size: u64 = 1 << (code_bits - 1)
+const max_distant = 1 << 16
+
+pub type Marks {
+  pub sites: Sites = Sites.new(),
+  window_start: Instruction? = none,
+  distant: List<Instruction> = [],
+  distant_codes: Map<Instruction, u64> = Map(),
+}
+
+pub fn Marks.new() -> Marks { Marks {} }
+
+pub inline fn Marks.trace(edit self, stamp: Stamp, held: Held, instruction: Instruction) -> Trace {
+  if epoch_of(stamp) is some(epoch) and @code_of(instruction) is some(code) {
+    return Trace { mark: epoch | (if held == no_locks { 0 } else { locked_flag }) | code, held }
+  }
+
+  Trace { mark: spilled_tag | u64(u32(@sites.site(held, instruction, stamp))) }
+}
+
+// This and the next two don't apply to a mark that `is_shared`.
+pub inline fn Marks.stamp(self, mark: Mark) -> Stamp {
+  if spilled_site(mark) is some(site) { return @sites.stamp(site) }
+  stamp_of(u16((mark >> slot_shift) % packed_slots), mark >> counter_shift)
+}
+
+pub fn Marks.instruction(self, mark: Mark) -> Instruction {
+  if spilled_site(mark) is some(site) { return @sites.instruction(site) }
+  code = mark % locked_flag
+  if code >= window_size { return @distant[code - window_size] }
+  (@window_start else panic("the first mark places the window")) +% code
+}
+
+pub fn Marks.held(self, trace: Trace) -> Held {
+  if spilled_site(trace.mark) is some(site) { @sites.held(site) } else { trace.held }
+}
+
+// Whether the mark needs its locks to be kept beside it.
+pub fn is_locked(mark: Mark) -> Bool { mark & locked_flag != 0 and is_packed(mark) }
+
+pub fn spilled_site(mark: Mark) -> Site? {
+  if mark >> 32 == spilled_tag >> 32 { Site(u32.wrap(mark)) } else { none }
+}
+
+// A word with unordered loads has this in place of its last load, with the position of their list.
+pub fn shared_mark(list: u32) -> Mark { shared_tag | u64(list) }
+
+pub fn is_shared(mark: Mark) -> Bool { mark >> 32 == shared_tag >> 32 }
+
+pub fn list_of(mark: Mark) -> u32 {
+  require is_shared(mark)
+
+  u32.wrap(mark)
+}
+
+fn is_packed(mark: Mark) -> Bool { mark >> counter_shift != 0 }
+
+fn epoch_of(stamp: Stamp) -> Mark? {
+  (slot, counter) = (u64(slot_of(stamp)), counter_of(stamp))
+  if slot >= packed_slots or counter >= packed_counters { return none }
+  (counter << counter_shift) | (slot << slot_shift)
+}
+
+// Offsets wrap, so that the window can lie across either end of the address space.
+inline fn Marks.code_of(edit self, instruction: Instruction) -> u64? {
+  if @window_start is some(start) and instruction -% start < window_size {
+    return instruction -% start
+  }
+
+  @unusual_code_of(instruction)
+}
+
+fn Marks.unusual_code_of(edit self, instruction: Instruction) -> u64? {
+  if @window_start is none {
+    @window_start = instruction -% window_size / 2
+    return window_size / 2
+  }
+
+  if @distant_codes.get(instruction) is some(code) { return code }
+  if @distant.size == max_distant { return none }
+
+  code = window_size + u64(@distant.size)
+  @distant.push(instruction)
+  @distant_codes[instruction] = code
+  code
+}
