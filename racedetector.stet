@@ -8,9 +8,10 @@ pub module
 
 import ./core/findings { Findings }
 import ./core/locks { Locks }
-import ./core/marks { Marks, Trace }
+import ./core/marks { Marks, Stencil, Trace, blank_stencil }
 import ./core/refusal
 import ./core/shadow { Rival, Shadow }
+import ./core/sites { no_locks }
 import ./core/threads { Threads }
 
 // The number of a word. If the machine addresses bytes, divide an address by the size of a word.
@@ -31,7 +32,12 @@ pub type Refusal = refusal.Refusal
 // The thread that's running when a detector is made. Its number is 0.
 pub const main_thread: Thread = threads.main_thread
 
+// The thread that made the last access, while it holds no locks and its stamp is the same. Its next
+// accesses can then skip the table of threads.
+type Runner { thread: Thread = threads.no_thread, stencil: Stencil = blank_stencil }
+
 pub type Detector {
+  runner: Runner = Runner {},
   threads: Threads = Threads.new(),
   locks: Locks = Locks.new(),
   shadow: Shadow = Shadow.new(),
@@ -45,28 +51,23 @@ pub type Detector {
 pub fn Detector.new() -> Detector { Detector {} }
 
 // Records that a thread has read a word.
-pub fn Detector.load(edit self, thread: Thread, word: Word, instruction: Instruction)
+pub inline fn Detector.load(edit self, thread: Thread, word: Word, instruction: Instruction)
     fails Refusal {
-  state = @threads.running(thread)
-  trace = @marks.trace(state.clock.now, state.held, instruction)
-  @shadow.load(word, trace, state.clock, @marks, edit @rivals)
-  if not @rivals.is_empty() { @report(:load, word, trace) }
-  @collect_sites_if_due()
+  if not @try_quickly(:load, thread, word, instruction) { @check(:load, thread, word, instruction) }
 }
 
 // Records that a thread has written a word.
-pub fn Detector.store(edit self, thread: Thread, word: Word, instruction: Instruction)
+pub inline fn Detector.store(edit self, thread: Thread, word: Word, instruction: Instruction)
     fails Refusal {
-  state = @threads.running(thread)
-  trace = @marks.trace(state.clock.now, state.held, instruction)
-  @shadow.store(word, trace, state.clock, @marks, edit @rivals)
-  if not @rivals.is_empty() { @report(:store, word, trace) }
-  @collect_sites_if_due()
+  if not @try_quickly(:store, thread, word, instruction) {
+    @check(:store, thread, word, instruction)
+  }
 }
 
 // Records that a thread has got a lock, which is when its wait ends and not when it begins. The
 // holder may acquire a lock again, and then has to release it as many times.
 pub fn Detector.acquire(edit self, thread: Thread, lock: Lock) fails Refusal {
+  @runner = Runner {}
   edit state = @threads.running(thread)
   if @locks.acquire(thread, lock, edit state.clock) {
     state.held = @marks.sites.with_lock(state.held, lock)
@@ -77,6 +78,7 @@ pub fn Detector.acquire(edit self, thread: Thread, lock: Lock) fails Refusal {
 
 // Records that a thread has let go of a lock. It may release its locks in any order.
 pub fn Detector.release(edit self, thread: Thread, lock: Lock) fails Refusal {
+  @runner = Runner {}
   edit state = @threads.running(thread)
   if @locks.release(thread, lock, edit state.clock) {
     state.held = @marks.sites.without_lock(state.held, lock)
@@ -86,11 +88,15 @@ pub fn Detector.release(edit self, thread: Thread, lock: Lock) fails Refusal {
 }
 
 // Records that `parent` has started a thread, and returns the new thread.
-pub fn Detector.start(edit self, parent: Thread) -> Thread fails Refusal { @threads.start(parent) }
+pub fn Detector.start(edit self, parent: Thread) -> Thread fails Refusal {
+  @runner = Runner {}
+  @threads.start(parent)
+}
 
 // Records that `waiter` has waited for `finished` to end. A thread can be joined once, and can do
 // nothing afterward.
 pub fn Detector.join(edit self, waiter: Thread, finished: Thread) fails Refusal {
+  @runner = Runner {}
   @threads.join(waiter, finished)
 }
 
@@ -105,6 +111,36 @@ pub fn Detector.racy_words(self) -> List<Word> { @findings.first_by_word.keys() 
 
 // Returns how many words are being read by unordered threads, and so keep a timestamp for each.
 pub fn Detector.shared_word_count(self) -> Int { @shadow.shared_word_count() }
+
+// Records an access and returns true, if it's one of the many that plainly can't race.
+inline fn Detector.try_quickly(
+  edit self,
+  kind: Kind,
+  thread: Thread,
+  word: Word,
+  instruction: Instruction,
+) -> Bool {
+  if thread != @runner.thread { return false }
+  mark = @runner.stencil.mark(instruction) else return false
+  @shadow.try_quickly(kind, word, threads.slot_for(thread), mark)
+}
+
+// Checks and records any access.
+fn Detector.check(edit self, kind: Kind, thread: Thread, word: Word, instruction: Instruction) {
+  state = @threads.running(thread)
+  trace = @marks.trace(state.clock.now, state.held, instruction)
+  if state.held == no_locks and @marks.stencil(state.clock.now) is some(stencil) {
+    @runner = Runner { thread, stencil }
+  }
+
+  match kind {
+    :load => @shadow.load(word, trace, state.clock, @marks, edit @rivals)
+    :store => @shadow.store(word, trace, state.clock, @marks, edit @rivals)
+  }
+
+  if not @rivals.is_empty() { @report(kind, word, trace) }
+  @collect_sites_if_due()
+}
 
 // Files a race between the current access and each of its rivals.
 fn Detector.report(edit self, kind: Kind, word: Word, trace: Trace) {

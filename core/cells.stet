@@ -1,6 +1,10 @@
 // Holds two marks for each word of the pages in use: its last store, and its last load since then.
-import ./findings { Word }
-import ./marks { Mark, Trace, blank, is_locked }
+//
+// Most of a large program's marks aren't in the processor's cache. So an access that's known not to
+// race only asks for its mark to be fetched, and waits in a queue until many can be written at
+// once.
+import ./findings { Kind, Word }
+import ./marks { Mark, Trace, blank, has_same_epoch, is_locked, is_packed }
 import ./pages { page_size, word_in_page }
 import ./sites { Held, no_locks }
 
@@ -9,16 +13,24 @@ pub type PageId = u32
 
 const marks_per_page = 2 * page_size
 
+const queue_size = 256
+
+type Pending { at: Size = 0, mark: Mark = blank }
+
 // The pages lie end to end in `marks`. One that has had a locked mark also has a block of `locks`,
 // with an item for each mark, and `lock_blocks` says which.
-pub type Cells { marks: List<Mark> = [], locks: List<Held> = [], lock_blocks: List<u32?> = [] }
-
-// Where a word's marks are.
-pub fn store_position(page: PageId, word: Word) -> Size {
-  Int(page) * marks_per_page + 2 * word_in_page(word)
+pub type Cells {
+  marks: List<Mark> = [],
+  locks: List<Held> = [],
+  lock_blocks: List<u32?> = [],
+  queued: Int where 0 <= it < queue_size = 0,
+  queue: [Pending; queue_size] = [Pending {}; queue_size],
 }
 
-pub fn load_position(page: PageId, word: Word) -> Size { store_position(page, word) + 1 }
+// Returns where a word's last load or store is. The load comes just after the store.
+pub inline fn position(page: PageId, word: Word, kind: Kind) -> Size {
+  Int(page) * marks_per_page + 2 * word_in_page(word) + Int(kind == :load)
+}
 
 pub fn Cells.new() -> Cells { Cells {} }
 
@@ -28,7 +40,23 @@ pub fn Cells.add_page(edit self) -> PageId {
   PageId(@lock_blocks.size - 1)
 }
 
-pub fn Cells.mark(self, at: Size) -> Mark { @marks[at] }
+// Records an access whose mark is plain, and which comes after both of its word's marks. Nothing
+// else may be done with that word until `flush` has been called.
+pub inline fn Cells.enqueue(edit self, at: Size, mark: Mark) {
+  @marks.prefetch(at)
+  @queue[@queued] = Pending { at, mark }
+  if @queued == queue_size - 1 { @write_queue(queue_size) } else { @queued += 1 }
+}
+
+pub fn Cells.flush(edit self) { @write_queue(@queued) }
+
+// Returns a word's last store, and its last load since then.
+pub inline fn Cells.word(self, store_at: Size) -> (Mark, Mark) {
+  (store, load) = (@marks[store_at], @marks[store_at + 1])
+
+  // A store stands for the loads that follow it in its epoch, but the queue writes them anyway.
+  (store, if has_same_epoch(store, load) and is_packed(store) { blank } else { load })
+}
 
 pub fn Cells.trace(self, at: Size) -> Trace {
   mark = @marks[at]
@@ -51,6 +79,19 @@ pub fn Cells.each_mark(self, visit: fn(Mark)) {
 // This includes the locks of some marks that have been replaced.
 pub fn Cells.each_held(self, visit: fn(Held)) {
   for held in @locks { visit(held) }
+}
+
+// Loads and stores take the same steps here, so that there's no branch to guess. Each clears the
+// word's last load, which a load then writes again. Of an epoch's accesses the first is kept.
+fn Cells.write_queue(edit self, count: Int) {
+  edit marks = @marks[..]
+  for pending in @queue[..count] {
+    last = marks[pending.at]
+    marks[pending.at | 1] = blank
+    marks[pending.at] = if has_same_epoch(last, pending.mark) { last } else { pending.mark }
+  }
+
+  @queued = 0
 }
 
 fn Cells.add_lock_block(edit self, page: Int) -> u32 {

@@ -40,6 +40,11 @@ pub type Marks {
   distant_codes: Map<Instruction, u64> = Map(),
 }
 
+// Makes one thread's marks in a few instructions, for as long as its stamp stays the same.
+pub type Stencil { epoch: Mark, window_start: Instruction }
+
+pub const blank_stencil = Stencil { epoch: blank, window_start: 0 }
+
 pub fn Marks.new() -> Marks { Marks {} }
 
 pub inline fn Marks.trace(edit self, stamp: Stamp, held: Held, instruction: Instruction) -> Trace {
@@ -48,6 +53,16 @@ pub inline fn Marks.trace(edit self, stamp: Stamp, held: Held, instruction: Inst
   }
 
   Trace { mark: spilled_tag | u64(u32(@sites.site(held, instruction, stamp))) }
+}
+
+// Returns what makes plain marks with this stamp, if they can be packed.
+pub fn Marks.stencil(self, stamp: Stamp) -> Stencil? {
+  Stencil { epoch: try epoch_of(stamp), window_start: try @window_start }
+}
+
+pub inline fn Stencil.mark(self, instruction: Instruction) -> Mark? {
+  code = instruction -% @window_start
+  if code < window_size { @epoch | code } else { none }
 }
 
 // This and the next two don't apply to a mark that `is_shared`.
@@ -70,6 +85,12 @@ pub fn Marks.held(self, trace: Trace) -> Held {
 // Whether the mark needs its locks to be kept beside it.
 pub fn is_locked(mark: Mark) -> Bool { mark & locked_flag != 0 and is_packed(mark) }
 
+// A plain mark is packed and holds no locks, so it needs nothing beside it.
+pub fn is_plain(mark: Mark) -> Bool { mark & locked_flag == 0 and is_packed(mark) }
+
+// Whether two marks have the same stamp, given that one of them is packed.
+pub fn has_same_epoch(a: Mark, b: Mark) -> Bool { a ^ b < 1 << slot_shift }
+
 pub fn spilled_site(mark: Mark) -> Site? {
   if mark >> 32 == spilled_tag >> 32 { Site(u32.wrap(mark)) } else { none }
 }
@@ -85,7 +106,7 @@ pub fn list_of(mark: Mark) -> u32 {
   u32.wrap(mark)
 }
 
-fn is_packed(mark: Mark) -> Bool { mark >> counter_shift != 0 }
+pub fn is_packed(mark: Mark) -> Bool { mark >> counter_shift != 0 }
 
 fn epoch_of(stamp: Stamp) -> Mark? {
   (slot, counter) = (u64(slot_of(stamp)), counter_of(stamp))

@@ -41,6 +41,14 @@ pub inline fn PageTable.entry(edit self, word: Word) -> edit Entry {
   @entries[@cache[at].start + page_in_region(word)]
 }
 
+// Returns the same entry, or none if it would take a search.
+pub inline fn PageTable.cached_entry(self, word: Word) -> Entry? {
+  region = word >> region_bits
+  cached = @cache[cache_position(region)]
+  if cached.region != region { return none }
+  @entries[cached.start + page_in_region(word)]
+}
+
 pub fn word_in_page(word: Word) -> Int { Int(word % page_size) }
 
 fn page_in_region(word: Word) -> Int { Int((word >> page_bits) % pages_per_region) }

@@ -5,24 +5,59 @@
 // races with an earlier one races with the last too. In the same way a store stands for the loads
 // before it, and a load for those that it comes after. So a word only needs more than one load when
 // threads load it with nothing to order them.
-import ./cells { Cells, PageId, load_position, store_position }
-import ./clock { Clock, slot_of }
+//
+// Most pages are only used by one thread, which owns them. A page's owner comes after all of its
+// marks, so the owner's accesses can't race, and are recorded without a look at the word.
+import ./cells { Cells, PageId, position }
+import ./clock { Clock, Slot, slot_of }
 import ./findings { Kind, Word }
-import ./marks { Marks, Trace, blank, is_shared, list_of, shared_mark, spilled_site }
-import ./pages { PageTable }
+import ./marks {
+  Mark, Marks, Trace, blank, is_packed, is_plain, is_shared, list_of, shared_mark, spilled_site,
+}
+import ./pages { PageTable, page_size }
 import ./readers { Readers }
 import ./sites { Held, Site, no_site }
 
 // An earlier access that the current one races with.
 pub data Rival { kind: Kind, trace: Trace }
 
+// An owner is a slot, or one of these.
+const nobody: u32 = 1 << 16
+const unused: u32 = nobody + 1
+
+// What the quick path needs to know about a page. Its `id` means nothing while it's unused.
+type Entry { id: PageId = 0, owner: u32 = unused }
+
+// A slot that has made `patience` accesses in a row to a page tries to own it. That takes a look at
+// every word, so the next try has to wait longer.
+type Streak { slot: Slot = 0, length: u16 = 0, patience: u16 = 16 }
+
+const max_patience = page_size
+
+// `streaks` has one for each page.
 pub type Shadow {
-  pages: PageTable<PageId?> = PageTable.new(none),
+  pages: PageTable<Entry> = PageTable.new(Entry {}),
+  streaks: List<Streak> = [],
   cells: Cells = Cells.new(),
   readers: Readers = Readers.new(),
 }
 
 pub fn Shadow.new() -> Shadow { Shadow {} }
+
+// Records an access whose mark is plain, if it's quick to see that it can't race. Otherwise this
+// returns false, and does nothing.
+pub inline fn Shadow.try_quickly(
+  edit self,
+  kind: Kind,
+  word: Word,
+  slot: Slot,
+  mark: Mark,
+) -> Bool {
+  entry = @pages.cached_entry(word) else return false
+  if entry.owner != slot { return false }
+  @cells.enqueue(position(entry.id, word, kind), mark)
+  true
+}
 
 // Records a load by the thread whose clock is given, and adds what it races with to `rivals`.
 pub fn Shadow.load(
@@ -39,9 +74,10 @@ pub fn Shadow.load(
       or (rival.kind == :store and not clock.covers(marks.stamp(rival.trace.mark)))
   }
 
-  page = @page_of(word)
-  (store_at, load_at) = (store_position(page, word), load_position(page, word))
-  (stored, last_load) = (marks.stamp(@cells.mark(store_at)), @cells.mark(load_at))
+  page = @enter_page(:load, word, trace.mark, clock, marks) else return
+  (store_at, load_at) = (position(page, word, :store), position(page, word, :load))
+  (last_store, last_load) = @cells.word(store_at)
+  stored = marks.stamp(last_store)
 
   // The thread hasn't handed its clock on since that access, so it stands for this one.
   if stored == clock.now { return }
@@ -76,9 +112,10 @@ pub fn Shadow.store(
     (old rivals).has(rival) or not clock.covers(marks.stamp(rival.trace.mark))
   }
 
-  page = @page_of(word)
-  (store_at, load_at) = (store_position(page, word), load_position(page, word))
-  (stored, last_load) = (marks.stamp(@cells.mark(store_at)), @cells.mark(load_at))
+  page = @enter_page(:store, word, trace.mark, clock, marks) else return
+  (store_at, load_at) = (position(page, word, :store), position(page, word, :load))
+  (last_store, last_load) = @cells.word(store_at)
+  stored = marks.stamp(last_store)
   if stored == clock.now and last_load == blank { return }
 
   if not clock.covers(stored) {
@@ -116,9 +153,62 @@ pub fn Shadow.each_held(self, visit: fn(Held)) {
 // Returns how many words need more than one timestamp for their loads.
 pub fn Shadow.shared_word_count(self) -> Int { @readers.list_count() }
 
-inline fn Shadow.page_of(edit self, word: Word) -> PageId {
+// Settles who owns a word's page, and returns the page with none of its accesses in the queue. If
+// this access could join the queue, it does, and the result is none.
+inline fn Shadow.enter_page(
+  edit self,
+  kind: Kind,
+  word: Word,
+  mark: Mark,
+  clock: Clock,
+  marks: Marks,
+) -> PageId? {
+  slot = slot_of(clock.now)
   edit entry = @pages.entry(word)
-  page = entry else @cells.add_page()
-  entry = page
-  page
+  if entry.owner == unused {
+    entry = Entry { id: @cells.add_page(), owner: slot }
+    @streaks.push(Streak {})
+  }
+
+  if entry.owner == slot and is_plain(mark) {
+    @cells.enqueue(position(entry.id, word, kind), mark)
+    return none
+  }
+
+  if entry.owner != nobody {
+    @cells.flush()
+    if entry.owner != slot or not is_packed(mark) { entry.owner = nobody }
+  } else if @streaks[entry.id].extend(slot) and is_packed(mark) {
+    if can_own(@cells, entry.id, clock, marks) { entry.owner = slot }
+  }
+
+  entry.id
+}
+
+// Counts an access, and returns whether its slot should now try to own the page.
+fn Streak.extend(edit self, slot: Slot) -> Bool {
+  @length = if slot == @slot { @length + 1 } else { 1 }
+  @slot = slot
+  if @length < @patience { return false }
+
+  (@length, @patience) = (0, min(2 * @patience, max_patience))
+  true
+}
+
+// Whether the queue would do just what `load` and `store` do, for any access to the page by this
+// clock's slot, now or later.
+fn can_own(cells: Cells, page: PageId, clock: Clock, marks: Marks) -> Bool {
+  for n in 0..page_size {
+    (store, load) = cells.word(position(page, Word(n), :store))
+    if is_shared(load) { return false }
+
+    (stored, loaded) = (marks.stamp(store), marks.stamp(load))
+    if not clock.covers(stored) or not clock.covers(loaded) { return false }
+
+    // The queue only knows a repeat by its packed epoch, and takes every such store for one.
+    if stored == clock.now and (load != blank or not is_packed(store)) { return false }
+    if loaded == clock.now and not is_packed(load) { return false }
+  }
+
+  true
 }

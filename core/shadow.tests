@@ -60,3 +60,38 @@ test "a list that's used again has none of its old loads" {
 
   expect rig.access(:store, writer, 9) == [(:load, 3), (:load, 4)]
 }
+
+fn Rig.is_quick(edit self, clock: Clock) -> Bool {
+  mark = @marks.trace(clock.now, no_locks, 99).mark
+  @shadow.try_quickly(:load, 1, slot_of(clock.now), mark)
+}
+
+test "a page's first user owns it until another comes" {
+  var rig = Rig {}
+  _ = rig.access(:store, clock_in(1), 10)
+  expect rig.is_quick(clock_in(1)) and not rig.is_quick(clock_in(2))
+
+  expect rig.access(:store, clock_in(2), 11) == [(:store, 10)]
+  expect not rig.is_quick(clock_in(1)) and not rig.is_quick(clock_in(2))
+}
+
+test "a page passes to a thread that keeps using it, if that comes after all of its marks" {
+  is_ordered = each(true, false)
+  var rig = Rig {}, heir = clock_in(2)
+  _ = rig.access(:store, clock_in(1), 10)
+  if is_ordered { heir.absorb(clock_in(1)) }
+  for _ in 0..max_patience { _ = rig.access(:load, heir, 11) }
+
+  expect rig.is_quick(heir) == is_ordered
+}
+
+test "a store that follows another thread's load isn't taken for a repeat" {
+  var rig = Rig {}, writer = clock_in(1)
+  _ = rig.access(:store, writer, 10)
+  _ = rig.access(:load, clock_in(2), 11)
+  writer.absorb(clock_in(2))
+  for _ in 0..max_patience { _ = rig.access(:load, writer, 12) }
+  _ = rig.access(:store, writer, 13)
+
+  expect rig.access(:load, clock_in(3), 14) == [(:store, 13)]
+}

@@ -17,6 +17,9 @@ pub const main_thread = Thread { number: 0, slot: 0 }
 
 const nobody = -1
 
+// This is equal to no thread that's ever started.
+pub const no_thread = Thread { number: nobody, slot: 0 }
+
 // `number` is that of the thread that's running in this slot, or `nobody`.
 pub type ThreadState { number: Int, pub clock: Clock, pub held: Held = no_locks }
 
@@ -31,6 +34,9 @@ pub type Threads {
   vacated: List<Stamp> = [],
   started: Int = 1,
 }
+
+// This isn't a method, since the package's callers would then have it too.
+pub fn slot_for(thread: Thread) -> Slot { thread.slot }
 
 pub fn Threads.new() -> Threads {
   since = first_stamp(main_thread.slot)
