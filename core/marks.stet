@@ -24,9 +24,10 @@ const packed_counters = 1 << (64 - counter_shift)
 // for no access, and its stamp is `before_all`.
 pub const blank: Mark = 0
 
-// These have a 32-bit number below their tag.
+// The first two have a 32-bit number below their tag.
 const spilled_tag: Mark = 1 << 32
-const shared_tag: Mark = 2 << 32
+const listed_tag: Mark = 2 << 32
+const unlisted_tag: Mark = 3 << 32
 
 // An instruction in a window around the first one has its offset there as its code. Others are
 // numbered as they come, up to a count that keeps their table small.
@@ -95,15 +96,17 @@ pub fn spilled_site(mark: Mark) -> Site? {
   if mark >> 32 == spilled_tag >> 32 { Site(u32.wrap(mark)) } else { none }
 }
 
-// A word with unordered loads has this in place of its last load, with the position of their list.
-pub fn shared_mark(list: u32) -> Mark { shared_tag | u64(list) }
+// A word with unordered loads has this in place of its last load, with its list if it has one.
+pub fn shared_mark(list: u32?) -> Mark {
+  if list is some(id) { listed_tag | u64(id) } else { unlisted_tag }
+}
 
-pub fn is_shared(mark: Mark) -> Bool { mark >> 32 == shared_tag >> 32 }
+pub fn is_shared(mark: Mark) -> Bool { listed_tag <= mark <= unlisted_tag }
 
-pub fn list_of(mark: Mark) -> u32 {
+pub fn list_of(mark: Mark) -> u32? {
   require is_shared(mark)
 
-  u32.wrap(mark)
+  if mark == unlisted_tag { none } else { u32.wrap(mark) }
 }
 
 pub fn is_packed(mark: Mark) -> Bool { mark >> counter_shift != 0 }

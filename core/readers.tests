@@ -1,20 +1,73 @@
-test "a list has the last load from each slot, in order" (visits: List<(u8, Mark)>) {
-  var readers = Readers.new(), latest = Map<Slot, Mark>(), found = List<Mark>()
-  list = readers.add_list()
-  for (choice, mark) in visits {
-    slot = Slot(choice % 8)
-    readers.put(list, slot, Trace { mark })
-    latest[slot] = mark
+import ./clock { first_stamp, next_stamp }
+import ./marks { Marks }
+
+const crowd: CrowdId = 0
+
+fn clock_in(slot: Slot) -> Clock { Clock.starting_at(first_stamp(slot)) }
+
+// Returns Readers with one crowd, whose first words are shared.
+fn sharing(count: Int, stored: Stamp = before_all) -> Readers {
+  var readers = Readers.new()
+  _ = readers.add_crowd()
+  for word in 0..count { readers.share(crowd, Word(word), stored) }
+  readers
+}
+
+fn Readers.keep_loading(edit self, clock: Clock) {
+  for _ in 0..min_loads_in_round { @count_load(crowd, clock) }
+}
+
+fn Readers.is_quick(edit self, word: Word, slot: Slot) -> Bool {
+  @try_quickly(crowd, word, slot, Marks.new().trace(first_stamp(slot), no_locks, 1).mark)
+}
+
+test "a word has the last load from each slot, in order" (visits: List<(u8, Bool, u8)>) {
+  var readers = sharing(min_shared_words), marks = Marks.new(), list: ListId? = none
+  var latest = Map<Slot, Trace>(), found = List<Trace>()
+  one_lock = marks.sites.with_lock(no_locks, 7)
+  for (choice, has_lock, instruction) in visits {
+    slot = Slot(choice % 4) * 50
+    if instruction % 4 == 0 { readers.keep_loading(clock_in(slot)) }
+    trace = marks.trace(first_stamp(slot), if has_lock { one_lock } else { no_locks }, instruction)
+    list = readers.put(crowd, 0, list, slot, trace)
+    latest[slot] = trace
   }
 
-  readers.each_in(list, trace => found.push(trace.mark))
+  readers.unshare(crowd, 0, list, trace => found.push(trace))
   expect found == latest.keys().sorted().map(slot => latest[slot])
+  expect readers.sheets.all(mark => mark == blank)
 }
 
 test "a list that's removed is used again" {
-  var readers = Readers.new()
-  readers.remove_list(readers.add_list())
-  _ = readers.add_list()
+  var readers = sharing(2)
+  for word in [Word(0), 1] {
+    readers.unshare(crowd, word, readers.put(crowd, word, none, 1, Trace { mark: blank }), _ => {})
+  }
 
   expect readers.lists.size == 1
+}
+
+test "a page with few shared words gets no sheets" {
+  count = each(min_shared_words - 1, min_shared_words)
+  var readers = sharing(count)
+  readers.keep_loading(clock_in(1))
+
+  expect readers.is_quick(0, 1) == (count == min_shared_words)
+}
+
+test "the shortcut is only for shared words whose stores a slot comes after" {
+  stored = first_stamp(5)
+  var readers = sharing(min_shared_words, stored), follower = clock_in(1)
+  follower.absorb(clock_in(5))
+  for clock in [follower, clock_in(2), clock_in(5)] { readers.keep_loading(clock) }
+  expect readers.is_quick(0, 1) and not readers.is_quick(100, 1)
+  expect not readers.is_quick(0, 2) and not readers.is_quick(0, 5)
+
+  readers.share(crowd, 100, first_stamp(6))
+  readers.unshare(crowd, 1, none, _ => {})
+  expect readers.is_quick(0, 1) and not readers.is_quick(100, 1) and not readers.is_quick(1, 1)
+
+  readers.share(crowd, 101, next_stamp(stored))
+  readers.keep_loading(follower)
+  expect not readers.is_quick(101, 1)
 }

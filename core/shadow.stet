@@ -15,18 +15,19 @@ import ./marks {
   Mark, Marks, Trace, blank, is_packed, is_plain, is_shared, list_of, shared_mark, spilled_site,
 }
 import ./pages { PageTable, page_size }
-import ./readers { Readers }
+import ./readers { CrowdId, Readers }
 import ./sites { Held, Site, no_site }
 
 // An earlier access that the current one races with.
 pub data Rival { kind: Kind, trace: Trace }
 
-// An owner is a slot, or one of these.
-const nobody: u32 = 1 << 16
-const unused: u32 = nobody + 1
+// A page's role is its owner's slot, or one of these, or `first_crowd` more than its crowd.
+const unused: u32 = 1 << 16
+const unowned: u32 = unused + 1
+const first_crowd: u32 = unused + 2
 
 // What the quick path needs to know about a page. Its `id` means nothing while it's unused.
-type Entry { id: PageId = 0, owner: u32 = unused }
+type Entry { id: PageId = 0, role: u32 = unused }
 
 // A slot that has made `patience` accesses in a row to a page tries to own it. That takes a look at
 // every word, so the next try has to wait longer.
@@ -34,10 +35,12 @@ type Streak { slot: Slot = 0, length: u16 = 0, patience: u16 = 16 }
 
 const max_patience = page_size
 
-// `streaks` has one for each page.
+// A page keeps its crowd even while it has an owner, and so no shared words.
+type Page { streak: Streak = Streak {}, crowd: CrowdId? = none }
+
 pub type Shadow {
-  pages: PageTable<Entry> = PageTable.new(Entry {}),
-  streaks: List<Streak> = [],
+  entries: PageTable<Entry> = PageTable.new(Entry {}),
+  pages: List<Page> = [],
   cells: Cells = Cells.new(),
   readers: Readers = Readers.new(),
 }
@@ -53,10 +56,15 @@ pub inline fn Shadow.try_quickly(
   slot: Slot,
   mark: Mark,
 ) -> Bool {
-  entry = @pages.cached_entry(word) else return false
-  if entry.owner != slot { return false }
-  @cells.enqueue(position(entry.id, word, kind), mark)
-  true
+  entry = @entries.cached_entry(word) else return false
+  if entry.role == slot {
+    @cells.enqueue(position(entry.id, word, kind), mark)
+    return true
+  }
+
+  kind == :load
+    and entry.role >= first_crowd
+    and @readers.try_quickly(entry.role - first_crowd, word, slot, mark)
 }
 
 // Records a load by the thread whose clock is given, and adds what it races with to `rivals`.
@@ -77,6 +85,7 @@ pub fn Shadow.load(
   page = @enter_page(:load, word, trace.mark, clock, marks) else return
   (store_at, load_at) = (position(page, word, :store), position(page, word, :load))
   (last_store, last_load) = @cells.word(store_at)
+  if @pages[page].crowd is some(crowd) { @readers.count_load(crowd, clock) }
   stored = marks.stamp(last_store)
 
   // The thread hasn't handed its clock on since that access, so it stands for this one.
@@ -87,16 +96,21 @@ pub fn Shadow.load(
     rivals.push(Rival { kind: :store, trace: @cells.trace(store_at) })
   }
 
-  if is_shared(last_load) {
-    @readers.put(list_of(last_load), slot_of(clock.now), trace)
-  } else if clock.covers(marks.stamp(last_load)) {
+  if not is_shared(last_load) and clock.covers(marks.stamp(last_load)) {
     @cells.put(load_at, trace)
-  } else {
-    list = @readers.add_list()
-    @readers.put(list, slot_of(marks.stamp(last_load)), @cells.trace(load_at))
-    @readers.put(list, slot_of(clock.now), trace)
-    @cells.put(load_at, Trace { mark: shared_mark(list) })
+    return
   }
+
+  crowd = @pages[page].crowd else @add_crowd(word)
+  var list = if is_shared(last_load) {
+    list_of(last_load)
+  } else {
+    @readers.share(crowd, word, stored)
+    @readers.put(crowd, word, none, slot_of(marks.stamp(last_load)), @cells.trace(load_at))
+  }
+
+  list = @readers.put(crowd, word, list, slot_of(clock.now), trace)
+  @cells.put(load_at, Trace { mark: shared_mark(list) })
 }
 
 // Records a store, as `load` does a load.
@@ -123,13 +137,12 @@ pub fn Shadow.store(
   }
 
   if is_shared(last_load) {
-    @readers.each_in(list_of(last_load), load => {
+    crowd = @pages[page].crowd else panic("a shared word's page has a crowd")
+    @readers.unshare(crowd, word, list_of(last_load), load => {
       if not clock.covers(marks.stamp(load.mark)) {
         rivals.push(Rival { kind: :load, trace: load })
       }
     })
-
-    @readers.remove_list(list_of(last_load))
   } else if not clock.covers(marks.stamp(last_load)) {
     rivals.push(Rival { kind: :load, trace: @cells.trace(load_at) })
   }
@@ -141,17 +154,17 @@ pub fn Shadow.store(
 // Calls `visit` with the site of every spilled mark, and with `no_site` for each of the others.
 pub fn Shadow.each_site(self, visit: fn(Site)) {
   @cells.each_mark(mark => visit(spilled_site(mark) else no_site))
-  @readers.each_trace(trace => visit(spilled_site(trace.mark) else no_site))
+  @readers.each_listed(trace => visit(spilled_site(trace.mark) else no_site))
 }
 
 // Calls `visit` with the locks of every packed mark that has any.
 pub fn Shadow.each_held(self, visit: fn(Held)) {
   @cells.each_held(visit)
-  @readers.each_trace(trace => visit(trace.held))
+  @readers.each_listed(trace => visit(trace.held))
 }
 
 // Returns how many words need more than one timestamp for their loads.
-pub fn Shadow.shared_word_count(self) -> Int { @readers.list_count() }
+pub fn Shadow.shared_word_count(self) -> Int { @readers.word_count }
 
 // Settles who owns a word's page, and returns the page with none of its accesses in the queue. If
 // this access could join the queue, it does, and the result is none.
@@ -164,25 +177,37 @@ inline fn Shadow.enter_page(
   marks: Marks,
 ) -> PageId? {
   slot = slot_of(clock.now)
-  edit entry = @pages.entry(word)
-  if entry.owner == unused {
-    entry = Entry { id: @cells.add_page(), owner: slot }
-    @streaks.push(Streak {})
+  edit entry = @entries.entry(word)
+  if entry.role == unused {
+    entry = Entry { id: @cells.add_page(), role: slot }
+    @pages.push(Page {})
   }
 
-  if entry.owner == slot and is_plain(mark) {
+  if entry.role == slot and is_plain(mark) {
     @cells.enqueue(position(entry.id, word, kind), mark)
     return none
   }
 
-  if entry.owner != nobody {
+  if entry.role < unused {
     @cells.flush()
-    if entry.owner != slot or not is_packed(mark) { entry.owner = nobody }
-  } else if @streaks[entry.id].extend(slot) and is_packed(mark) {
-    if can_own(@cells, entry.id, clock, marks) { entry.owner = slot }
+    if entry.role != slot or not is_packed(mark) {
+      entry.role = if @pages[entry.id].crowd is some(crowd) { first_crowd + crowd } else { unowned }
+    }
+  } else if @pages[entry.id].streak.extend(slot) and is_packed(mark) {
+    if can_own(@cells, entry.id, clock, marks) { entry.role = slot }
   }
 
   entry.id
+}
+
+// Gives a crowd to a word's page, which can't have an owner, since two threads are loading the
+// word.
+fn Shadow.add_crowd(edit self, word: Word) -> CrowdId {
+  crowd = @readers.add_crowd()
+  edit entry = @entries.entry(word)
+  entry.role = first_crowd + crowd
+  @pages[entry.id].crowd = crowd
+  crowd
 }
 
 // Counts an access, and returns whether its slot should now try to own the page.
