@@ -44,6 +44,10 @@ pub type Detector {
   marks: Marks = Marks.new(),
   findings: Findings = Findings.new(),
 
+  // Acquisitions that can't be refused, and are put off while their locks' states are fetched.
+  // There is no runner while this has any.
+  reserved: List<(Thread, Lock)> = [],
+
   // What the current access races with. This is empty between calls.
   rivals: List<Rival> = [],
 }
@@ -67,36 +71,35 @@ pub inline fn Detector.store(edit self, thread: Thread, word: Word, instruction:
 // Records that a thread has got a lock, which is when its wait ends and not when it begins. The
 // holder may acquire a lock again, and then has to release it as many times.
 pub fn Detector.acquire(edit self, thread: Thread, lock: Lock) fails Refusal {
+  _ = @threads.running(thread)
   @runner = Runner {}
-  edit state = @threads.running(thread)
-  if @locks.acquire(thread, lock, edit state.clock) {
-    state.held = @marks.sites.with_lock(state.held, lock)
+  if @locks.reserve(lock) {
+    @reserved.push((thread, lock))
+    return
   }
 
+  @settle()
+  @locks.acquire(thread, lock, edit @threads.running(thread), edit @marks.sites)
   @collect_sites_if_due()
 }
 
 // Records that a thread has let go of a lock. It may release its locks in any order.
 pub fn Detector.release(edit self, thread: Thread, lock: Lock) fails Refusal {
-  @runner = Runner {}
-  edit state = @threads.running(thread)
-  if @locks.release(thread, lock, edit state.clock) {
-    state.held = @marks.sites.without_lock(state.held, lock)
-  }
-
+  @settle()
+  @locks.release(thread, lock, edit @threads.running(thread), edit @marks.sites)
   @collect_sites_if_due()
 }
 
 // Records that `parent` has started a thread, and returns the new thread.
 pub fn Detector.start(edit self, parent: Thread) -> Thread fails Refusal {
-  @runner = Runner {}
+  @settle()
   @threads.start(parent)
 }
 
 // Records that `waiter` has waited for `finished` to end. A thread can be joined once, and can do
 // nothing afterward.
 pub fn Detector.join(edit self, waiter: Thread, finished: Thread) fails Refusal {
-  @runner = Runner {}
+  @settle()
   @threads.join(waiter, finished)
 }
 
@@ -127,6 +130,12 @@ inline fn Detector.try_quickly(
 
 // Checks and records any access.
 fn Detector.check(edit self, kind: Kind, thread: Thread, word: Word, instruction: Instruction) {
+  if not @reserved.is_empty() {
+    // A lock and the word that it guards are both likely to be far away, so fetch them together.
+    @shadow.prepare_for(word)
+    @settle()
+  }
+
   state = @threads.running(thread)
   trace = @marks.trace(state.clock.now, state.held, instruction)
   if state.held == no_locks and @marks.stencil(state.clock.now) is some(stencil) {
@@ -139,6 +148,22 @@ fn Detector.check(edit self, kind: Kind, thread: Thread, word: Word, instruction
   }
 
   if not @rivals.is_empty() { @report(kind, word, trace) }
+  @collect_sites_if_due()
+}
+
+// Brings every thread's state up to date, for an event that may change it.
+inline fn Detector.settle(edit self) {
+  @runner = Runner {}
+  if not @reserved.is_empty() { @acquire_reserved() }
+}
+
+fn Detector.acquire_reserved(edit self) {
+  for (thread, lock) in @reserved {
+    edit state = @threads.running(thread) catch _ { panic("a join settles first") }
+    @locks.acquire_reserved(thread, lock, edit state, edit @marks.sites)
+  }
+
+  @reserved.clear()
   @collect_sites_if_due()
 }
 
@@ -171,6 +196,7 @@ fn Detector.collect_sites_if_due(edit self) {
 fn Detector.collect_sites(edit self) {
   var survivors = @marks.sites.no_survivors()
   @shadow.each_held(held => @marks.sites.keep_held(held, edit survivors))
+  @locks.each_held(held => @marks.sites.keep_held(held, edit survivors))
   @threads.each_held(held => @marks.sites.keep_held(held, edit survivors))
 
   // Most programs spill no marks, and so are spared a look at every word.

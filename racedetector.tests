@@ -205,3 +205,22 @@ test "a collection at every step changes no answer" {
     (edit detector) => detector.collect_sites(),
   )
 }
+
+test "a lock is held from the moment that it's acquired, whatever comes next" {
+  var (detector, ann, bob) = with_two_threads()
+  detector.acquire(ann, red)
+  if each(true, false) { detector.join(main_thread, ann) }
+
+  expect detector.acquire(bob, red) fails Refusal.held_by_other(red, ann)
+}
+
+test "a thread that's started under a lock comes after the lock's last release" {
+  var (detector, ann, bob) = with_two_threads()
+  detector.acquire(ann, red)
+  detector.store(ann, x, 1)
+  detector.release(ann, red)
+  detector.acquire(bob, red)
+  detector.store(detector.start(bob), x, 2)
+
+  expect detector.races().is_empty()
+}

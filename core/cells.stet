@@ -48,6 +48,13 @@ pub inline fn Cells.enqueue(edit self, at: Size, mark: Mark) {
   if @queued == queue_size - 1 { @write_queue(queue_size) } else { @queued += 1 }
 }
 
+// Starts to fetch a mark, the next few and their locks.
+pub inline fn Cells.prefetch(self, at: Size) {
+  @marks.prefetch(at)
+  @marks.prefetch(at + 7)
+  if @lock_blocks[at / marks_per_page] is some(block) { @locks.prefetch(lock_position(block, at)) }
+}
+
 pub fn Cells.flush(edit self) { @write_queue(@queued) }
 
 // Returns a word's last store, and its last load since then.

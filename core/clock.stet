@@ -69,6 +69,11 @@ pub fn Clock.absorb(edit self, other: Clock) {
   @seen[slot] = other.now
 }
 
+// Starts to bring the vector into the processor's cache.
+pub inline fn Clock.prefetch(self) {
+  for slot in 0..min(@seen.size, 64) by 8 { @seen.prefetch(slot) }
+}
+
 // Does what an assignment would, but reuses this clock's memory.
 pub fn Clock.assign(edit self, other: Clock) {
   claim self == other

@@ -67,6 +67,15 @@ pub inline fn Shadow.try_quickly(
     and @readers.try_quickly(entry.role - first_crowd, word, slot, mark)
 }
 
+// Starts to fetch a word's marks, and empties the queue in the meantime.
+pub fn Shadow.prepare_for(edit self, word: Word) {
+  if @entries.cached_entry(word) is some(entry) and entry.role != unused {
+    @cells.prefetch(position(entry.id, word, :store))
+  }
+
+  @cells.flush()
+}
+
 // Records a load by the thread whose clock is given, and adds what it races with to `rivals`.
 pub fn Shadow.load(
   edit self,

@@ -97,7 +97,7 @@ pub fn PlainDetector.access(edit self, thread: Int, word: u64, is_store: Bool, i
   }
 
   @shared_word_count += Int(cell.loads.size > 1)
-  for earlier in rivals { @report(PlainRace { earlier, later: visit }) }
+  for earlier in rivals { @report(PlainRace { earlier, later: copy visit }) }
 }
 
 fn PlainDetector.report(edit self, race: PlainRace) {
