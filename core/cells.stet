@@ -6,6 +6,7 @@
 import ./findings { Kind, Word }
 import ./marks { Mark, Trace, blank, has_same_epoch, is_locked, is_packed }
 import ./pages { page_size, word_in_page }
+import ./queue { Queue }
 import ./sites { Held, no_locks }
 
 // Pages are numbered in the order that they're first used.
@@ -13,18 +14,13 @@ pub type PageId = u32
 
 const marks_per_page = 2 * page_size
 
-const queue_size = 256
-
-type Pending { at: Size = 0, mark: Mark = blank }
-
 // The pages lie end to end in `marks`. One that has had a locked mark also has a block of `locks`,
 // with an item for each mark, and `lock_blocks` says which.
 pub type Cells {
   marks: List<Mark> = [],
   locks: List<Held> = [],
   lock_blocks: List<u32?> = [],
-  queued: Int where 0 <= it < queue_size = 0,
-  queue: [Pending; queue_size] = [Pending {}; queue_size],
+  queue: Queue = Queue.new(),
 }
 
 // Returns where a word's last load or store is. The load comes just after the store.
@@ -42,10 +38,9 @@ pub fn Cells.add_page(edit self) -> PageId {
 
 // Records an access whose mark is plain, and which comes after both of its word's marks. Nothing
 // else may be done with that word until `flush` has been called.
-pub inline fn Cells.enqueue(edit self, at: Size, mark: Mark) {
-  @marks.prefetch(at)
-  @queue[@queued] = Pending { at, mark }
-  if @queued == queue_size - 1 { @write_queue(queue_size) } else { @queued += 1 }
+// Returns false, and does nothing, if the queue is full.
+pub inline fn Cells.try_enqueue(edit self, at: Size, mark: Mark) -> Bool {
+  @queue.try_push(@marks, at, mark)
 }
 
 // Starts to fetch a mark, the next few and their locks.
@@ -55,7 +50,16 @@ pub inline fn Cells.prefetch(self, at: Size) {
   if @lock_blocks[at / marks_per_page] is some(block) { @locks.prefetch(lock_position(block, at)) }
 }
 
-pub fn Cells.flush(edit self) { @write_queue(@queued) }
+// Loads and stores take the same steps here, so that there's no branch to guess. Each clears the
+// word's last load, which a load then writes again. Of an epoch's accesses the first is kept.
+pub fn Cells.flush(edit self) {
+  edit marks = @marks[..]
+  @queue.drain((at, mark) => {
+    last = marks[at]
+    marks[at | 1] = blank
+    marks[at] = if has_same_epoch(last, mark) { last } else { mark }
+  })
+}
 
 // Returns a word's last store, and its last load since then.
 pub inline fn Cells.word(self, store_at: Size) -> (Mark, Mark) {
@@ -86,19 +90,6 @@ pub fn Cells.each_mark(self, visit: fn(Mark)) {
 // This includes the locks of some marks that have been replaced.
 pub fn Cells.each_held(self, visit: fn(Held)) {
   for held in @locks { visit(held) }
-}
-
-// Loads and stores take the same steps here, so that there's no branch to guess. Each clears the
-// word's last load, which a load then writes again. Of an epoch's accesses the first is kept.
-fn Cells.write_queue(edit self, count: Int) {
-  edit marks = @marks[..]
-  for pending in @queue[..count] {
-    last = marks[pending.at]
-    marks[pending.at | 1] = blank
-    marks[pending.at] = if has_same_epoch(last, pending.mark) { last } else { pending.mark }
-  }
-
-  @queued = 0
 }
 
 fn Cells.add_lock_block(edit self, page: Int) -> u32 {

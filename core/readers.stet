@@ -7,6 +7,7 @@ import ./clock { Clock, Slot, Stamp, before_all, slot_of }
 import ./findings { Word }
 import ./marks { Mark, Trace, blank, is_plain }
 import ./pages { page_size, word_in_page }
+import ./queue { Queue }
 import ./sites { Held, no_locks }
 
 // A page that has had a shared word has a crowd.
@@ -26,31 +27,22 @@ const min_loads_in_round = round_size / sheet_slots
 // The first sheet in `sheets` is never used, so that 0 can mean none.
 const no_sheet: u32 = 0
 
-const queue_size = 64
+// Some of a page's words.
+type WordSet { bits: [u64; page_size / 64] = [0; page_size / 64] }
 
-type Bits<n> { words: [u64; n] = [0; n] }
-
-// A load of one of `quick_words` by one of `quick_slots` can't race, and goes on that slot's sheet.
-// Those words are shared, and one slot stored them all, no later than `stored`. Those slots have
-// sheets, and come after `stored`.
-type Shortcut {
-  quick_words: Bits<page_size / 64> = Bits {},
-  quick_slots: Bits<sheet_slots / 64> = Bits {},
+// One slot stored all of the crowd's quick words, no later than `stored`. `loads` counts each
+// slot's loads in this round.
+type Crowd {
   stored: Stamp = before_all,
   shared_words: u16 = 0,
   round_loads: u16 = 0,
   has_sheets: Bool = false,
-}
-
-type Crowd {
-  sheets: [u32; sheet_slots] = [no_sheet; sheet_slots],
   loads: [u8; sheet_slots] = [0; sheet_slots],
+  sheets: [u32; sheet_slots] = [no_sheet; sheet_slots],
 }
 
 // A Trace and its slot. With a Trace as a field, this would take 24 bytes and not 16.
 type Load { mark: Mark, held: Held, slot: Slot }
-
-type Pending { at: Size = 0, mark: Mark = blank }
 
 // Each list is one word's, and is sorted by slot. `spare` has the positions of those that no word
 // is using, which are empty. If a slot has a word's load both in a list and on a sheet, the sheet's
@@ -59,22 +51,26 @@ pub type Readers {
   pub readonly word_count: Int = 0,
   lists: List<List<Load>> = [],
   spare: List<ListId> = [],
-  shortcuts: List<Shortcut> = [],
   crowds: List<Crowd> = [],
   sheets: List<Mark> = List.filled(page_size, blank),
-  queued: Int where 0 <= it < queue_size = 0,
-  queue: [Pending; queue_size] = [Pending {}; queue_size],
+  queue: Queue = Queue.new(),
+
+  // These are all that a quick load reads, and are kept dense. Each crowd has a set of its shared
+  // words. Each slot has its sheet for each crowd whose `stored` it's known to come after.
+  quick_words: List<WordSet> = [],
+  quick_sheets: List<List<u32>> = [],
 }
 
 pub fn Readers.new() -> Readers { Readers {} }
 
 pub fn Readers.add_crowd(edit self) -> CrowdId {
-  @shortcuts.push(Shortcut {})
+  @quick_words.push(WordSet {})
   @crowds.push(Crowd {})
   CrowdId(@crowds.size - 1)
 }
 
-// Records a load whose mark is plain, if the crowd's shortcut applies, and otherwise returns false.
+// Records a load whose mark is plain, if its word is shared and it plainly can't race. Otherwise
+// this returns false, and does nothing.
 pub inline fn Readers.try_quickly(
   edit self,
   crowd: CrowdId,
@@ -82,35 +78,31 @@ pub inline fn Readers.try_quickly(
   slot: Slot,
   mark: Mark,
 ) -> Bool {
-  if slot >= sheet_slots { return false }
-  shortcut = @shortcuts[crowd]
-  if not shortcut.quick_slots.has(slot) or not shortcut.quick_words.has(word_in_page(word)) {
-    return false
-  }
-
-  @enqueue(@crowds[crowd].sheets[slot], word, mark)
-  true
+  sheet = @quick_sheet(crowd, slot)
+  sheet != no_sheet
+    and @quick_words[crowd].has(word)
+    and @queue.try_push(@sheets, position(sheet, word), mark)
 }
 
 // Notes that a word has become shared. `stored` is the stamp of its last store.
-pub fn Readers.share(edit self, crowd: CrowdId, word: Word, stored: Stamp) {
+pub fn Readers.share(edit self, id: CrowdId, word: Word, stored: Stamp) {
   @word_count += 1
-  edit shortcut = @shortcuts[crowd]
-  shortcut.shared_words += 1
+  edit crowd = @crowds[id]
+  crowd.shared_words += 1
 
-  is_same_writer = slot_of(stored) == slot_of(shortcut.stored)
-  if stored != before_all and (not is_same_writer or stored > shortcut.stored) {
-    if not is_same_writer
-        and shortcut.stored != before_all
-        and not shortcut.quick_words.is_empty() {
+  is_same_writer = slot_of(stored) == slot_of(crowd.stored)
+  if stored != before_all and (not is_same_writer or stored > crowd.stored) {
+    if not is_same_writer and crowd.stored != before_all and not @quick_words[id].is_empty() {
       return
     }
 
-    shortcut.stored = stored
-    shortcut.quick_slots = Bits {}
+    crowd.stored = stored
+    for edit sheets in @quick_sheets {
+      if id < sheets.size { sheets[id] = no_sheet }
+    }
   }
 
-  shortcut.quick_words.add(word_in_page(word))
+  @quick_words[id].add(word)
 }
 
 // Records a slot's last load of a shared word, and returns the word's list if it has one.
@@ -136,44 +128,36 @@ pub fn Readers.put(
   id
 }
 
-// Counts a load of any word of the crowd's page, and gives its slot a sheet and the shortcut when
-// it qualifies for them.
+// Counts a load of any word of the crowd's page. Its slot gets a sheet once it has earned one, and
+// may use that quickly once it comes after the stores.
 pub fn Readers.count_load(edit self, id: CrowdId, clock: Clock) {
   slot = slot_of(clock.now)
-  edit shortcut = @shortcuts[id]
-  if slot >= sheet_slots or shortcut.quick_slots.has(slot) { return }
+  if slot >= sheet_slots or @quick_sheet(id, slot) != no_sheet { return }
 
   edit crowd = @crowds[id]
-  if crowd.sheets[slot] == no_sheet {
-    if shortcut.round_loads == round_size {
-      (shortcut.round_loads, crowd.loads) = (0, [0; sheet_slots])
-    }
-
-    shortcut.round_loads += 1
-    if crowd.loads[slot] < min_loads_in_round { crowd.loads[slot] += 1 }
-    if crowd.loads[slot] < min_loads_in_round or shortcut.shared_words < min_shared_words { return }
-
-    crowd.sheets[slot] = u32(@sheets.size / page_size)
-    shortcut.has_sheets = true
+  if not crowd.has_sheets or crowd.sheets[slot] == no_sheet {
+    if not crowd.earns_sheet(slot) { return }
+    (crowd.sheets[slot], crowd.has_sheets) = (u32(@sheets.size / page_size), true)
     @sheets.grow_by(page_size, blank)
   }
 
   // In the epoch of its own store, a thread's load isn't recorded at all.
-  if clock.covers(shortcut.stored) and clock.now != shortcut.stored {
-    shortcut.quick_slots.add(slot)
+  if clock.covers(crowd.stored) and clock.now != crowd.stored {
+    @quick_sheets.grow_to(Int(slot) + 1, [])
+    @quick_sheets[slot].grow_to(Int(id) + 1, no_sheet)
+    @quick_sheets[slot][id] = crowd.sheets[slot]
   }
 }
 
 // Forgets a shared word's loads, and visits them in the order of their slots.
 pub fn Readers.unshare(edit self, crowd: CrowdId, word: Word, list: ListId?, visit: fn(Trace)) {
   @word_count -= 1
-  edit shortcut = @shortcuts[crowd]
-  shortcut.shared_words -= 1
-  shortcut.round_loads = round_size
-  shortcut.quick_words.remove(word_in_page(word))
+  @crowds[crowd].shared_words -= 1
+  @crowds[crowd].round_loads = round_size
+  @quick_words[crowd].remove(word)
 
   id = list else @add_list()
-  if @shortcuts[crowd].has_sheets { @move_to_list(crowd, word, id) }
+  if @crowds[crowd].has_sheets { @move_to_list(crowd, word, id) }
   for load in @lists[id] { visit(load.trace()) }
   @lists[id].clear()
   @spare.push(id)
@@ -193,7 +177,7 @@ fn Readers.add_list(edit self) -> ListId {
 }
 
 fn Readers.move_to_list(edit self, crowd: CrowdId, word: Word, list: ListId) {
-  @write_queue(@queued)
+  @flush()
   for slot, sheet in @crowds[crowd].sheets {
     if sheet == no_sheet { continue }
     mark = replace(edit @sheets[position(sheet, word)], blank)
@@ -203,17 +187,26 @@ fn Readers.move_to_list(edit self, crowd: CrowdId, word: Word, list: ListId) {
   }
 }
 
-inline fn Readers.enqueue(edit self, sheet: u32, word: Word, mark: Mark) {
-  at = position(sheet, word)
-  @sheets.prefetch(at)
-  @queue[@queued] = Pending { at, mark }
-  if @queued == queue_size - 1 { @write_queue(queue_size) } else { @queued += 1 }
+inline fn Readers.quick_sheet(self, crowd: CrowdId, slot: Slot) -> u32 {
+  sheets = @quick_sheets.get(slot) else return no_sheet
+  sheets.get(crowd) else no_sheet
 }
 
-fn Readers.write_queue(edit self, count: Int) {
+fn Readers.enqueue(edit self, sheet: u32, word: Word, mark: Mark) {
+  while not @queue.try_push(@sheets, position(sheet, word), mark) { @flush() }
+}
+
+fn Readers.flush(edit self) {
   edit sheets = @sheets[..]
-  for pending in @queue[..count] { sheets[pending.at] = pending.mark }
-  @queued = 0
+  @queue.drain((at, mark) => { sheets[at] = mark })
+}
+
+// Counts a load by a slot that has no sheet.
+fn Crowd.earns_sheet(edit self, slot: Slot) -> Bool {
+  if @round_loads == round_size { (@round_loads, @loads) = (0, [0; sheet_slots]) }
+  @round_loads += 1
+  if @loads[slot] < min_loads_in_round { @loads[slot] += 1 }
+  @loads[slot] == min_loads_in_round and @shared_words >= min_shared_words
 }
 
 fn position(sheet: u32, word: Word) -> Size { Int(sheet) * page_size + word_in_page(word) }
@@ -236,10 +229,14 @@ fn position_for(loads: [Load], slot: Slot) -> Int {
   loads.partition_point(load => load.slot < slot)
 }
 
-fn Bits.has(self, i: Size) -> Bool { (@words[i >> 6] >> (i & 63)) & 1 != 0 }
+fn WordSet.has(self, word: Word) -> Bool {
+  (@bits[word_in_page(word) / 64] >> (word % 64)) & 1 != 0
+}
 
-fn Bits.add(edit self, i: Size) { @words[i >> 6] |= u64(1) << (i & 63) }
+fn WordSet.add(edit self, word: Word) { @bits[word_in_page(word) / 64] |= u64(1) << (word % 64) }
 
-fn Bits.remove(edit self, i: Size) { @words[i >> 6] &= ~(u64(1) << (i & 63)) }
+fn WordSet.remove(edit self, word: Word) {
+  @bits[word_in_page(word) / 64] &= ~(u64(1) << (word % 64))
+}
 
-fn Bits.is_empty(self) -> Bool { @words.all(word => word == 0) }
+fn WordSet.is_empty(self) -> Bool { @bits.all(chunk => chunk == 0) }

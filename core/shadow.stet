@@ -58,8 +58,7 @@ pub inline fn Shadow.try_quickly(
 ) -> Bool {
   entry = @entries.cached_entry(word) else return false
   if entry.role == slot {
-    @cells.enqueue(position(entry.id, word, kind), mark)
-    return true
+    return @cells.try_enqueue(position(entry.id, word, kind), mark)
   }
 
   kind == :load
@@ -193,7 +192,7 @@ inline fn Shadow.enter_page(
   }
 
   if entry.role == slot and is_plain(mark) {
-    @cells.enqueue(position(entry.id, word, kind), mark)
+    while not @cells.try_enqueue(position(entry.id, word, kind), mark) { @cells.flush() }
     return none
   }
 
