@@ -14,6 +14,9 @@ pub type PageId = u32
 
 const marks_per_page = 2 * page_size
 
+// The position of a page's first mark.
+pub type PageStart = Int where 0 <= it < marks_per_page << 32
+
 // The pages lie end to end in `marks`. One that has had a locked mark also has a block of `locks`,
 // with an item for each mark, and `lock_blocks` says which.
 pub type Cells {
@@ -24,9 +27,11 @@ pub type Cells {
 }
 
 // Returns where a word's last load or store is. The load comes just after the store.
-pub inline fn position(page: PageId, word: Word, kind: Kind) -> Size {
-  Int(page) * marks_per_page + 2 * word_in_page(word) + Int(kind == :load)
+pub inline fn position(start: PageStart, word: Word, kind: Kind) -> Size {
+  start + 2 * word_in_page(word) + Int(kind == :load)
 }
+
+pub inline fn start_of(page: PageId) -> PageStart { Int(page) * marks_per_page }
 
 pub fn Cells.new() -> Cells { Cells {} }
 

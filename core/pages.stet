@@ -49,9 +49,11 @@ pub inline fn PageTable.cached_entry(self, word: Word) -> Entry? {
   @entries[cached.start + page_in_region(word)]
 }
 
+pub fn page_of(word: Word) -> u64 { word >> page_bits }
+
 pub fn word_in_page(word: Word) -> Int { Int(word % page_size) }
 
-fn page_in_region(word: Word) -> Int { Int((word >> page_bits) % pages_per_region) }
+fn page_in_region(word: Word) -> Int { Int(page_of(word) % pages_per_region) }
 
 fn PageTable.find_or_add(edit self, region: u64) -> Size {
   start = @starts.get_or_insert(region, @entries.size)

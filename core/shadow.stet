@@ -8,7 +8,7 @@
 //
 // Most pages are only used by one thread, which owns them. A page's owner comes after all of its
 // marks, so the owner's accesses can't race, and are recorded without a look at the word.
-import ./cells { Cells, PageId, position }
+import ./cells { Cells, PageId, position, start_of }
 import ./clock { Clock, Slot, slot_of }
 import ./findings { Kind, Word }
 import ./marks {
@@ -16,6 +16,7 @@ import ./marks {
 }
 import ./pages { PageTable, page_size }
 import ./readers { CrowdId, Readers }
+import ./recent { RecentPages }
 import ./sites { Held, Site, no_site }
 
 // An earlier access that the current one races with.
@@ -39,6 +40,7 @@ const max_patience = page_size
 type Page { streak: Streak = Streak {}, crowd: CrowdId? = none }
 
 pub type Shadow {
+  recent: RecentPages = RecentPages.new(),
   entries: PageTable<Entry> = PageTable.new(Entry {}),
   pages: List<Page> = [],
   cells: Cells = Cells.new(),
@@ -56,20 +58,25 @@ pub inline fn Shadow.try_quickly(
   slot: Slot,
   mark: Mark,
 ) -> Bool {
-  entry = @entries.cached_entry(word) else return false
-  if entry.role == slot {
-    return @cells.try_enqueue(position(entry.id, word, kind), mark)
+  start = @recent.start(word, slot) else {
+    entry = @entries.cached_entry(word) else return false
+    if entry.role != slot {
+      return kind == :load
+        and entry.role >= first_crowd
+        and @readers.try_quickly(entry.role - first_crowd, word, slot, mark)
+    }
+
+    @recent.remember(word, slot, start_of(entry.id))
+    start_of(entry.id)
   }
 
-  kind == :load
-    and entry.role >= first_crowd
-    and @readers.try_quickly(entry.role - first_crowd, word, slot, mark)
+  @cells.try_enqueue(position(start, word, kind), mark)
 }
 
 // Starts to fetch a word's marks, and empties the queue in the meantime.
 pub fn Shadow.prepare_for(edit self, word: Word) {
   if @entries.cached_entry(word) is some(entry) and entry.role != unused {
-    @cells.prefetch(position(entry.id, word, :store))
+    @cells.prefetch(position(start_of(entry.id), word, :store))
   }
 
   @cells.flush()
@@ -91,7 +98,8 @@ pub fn Shadow.load(
   }
 
   page = @enter_page(:load, word, trace.mark, clock, marks) else return
-  (store_at, load_at) = (position(page, word, :store), position(page, word, :load))
+  (store_at, load_at) =
+    (position(start_of(page), word, :store), position(start_of(page), word, :load))
   (last_store, last_load) = @cells.word(store_at)
   if @pages[page].crowd is some(crowd) { @readers.count_load(crowd, clock) }
   stored = marks.stamp(last_store)
@@ -135,7 +143,8 @@ pub fn Shadow.store(
   }
 
   page = @enter_page(:store, word, trace.mark, clock, marks) else return
-  (store_at, load_at) = (position(page, word, :store), position(page, word, :load))
+  (store_at, load_at) =
+    (position(start_of(page), word, :store), position(start_of(page), word, :load))
   (last_store, last_load) = @cells.word(store_at)
   stored = marks.stamp(last_store)
   if stored == clock.now and last_load == blank { return }
@@ -192,13 +201,14 @@ inline fn Shadow.enter_page(
   }
 
   if entry.role == slot and is_plain(mark) {
-    while not @cells.try_enqueue(position(entry.id, word, kind), mark) { @cells.flush() }
+    while not @cells.try_enqueue(position(start_of(entry.id), word, kind), mark) { @cells.flush() }
     return none
   }
 
   if entry.role < unused {
     @cells.flush()
     if entry.role != slot or not is_packed(mark) {
+      @recent.forget(word)
       entry.role = if @pages[entry.id].crowd is some(crowd) { first_crowd + crowd } else { unowned }
     }
   } else if @pages[entry.id].streak.extend(slot) and is_packed(mark) {
@@ -232,7 +242,7 @@ fn Streak.extend(edit self, slot: Slot) -> Bool {
 // clock's slot, now or later.
 fn can_own(cells: Cells, page: PageId, clock: Clock, marks: Marks) -> Bool {
   for n in 0..page_size {
-    (store, load) = cells.word(position(page, Word(n), :store))
+    (store, load) = cells.word(position(start_of(page), Word(n), :store))
     if is_shared(load) { return false }
 
     (stored, loaded) = (marks.stamp(store), marks.stamp(load))

@@ -70,6 +70,8 @@ test "a page's first user owns it until another comes" {
   var rig = Rig {}
   _ = rig.access(:store, clock_in(1), 10)
   expect rig.is_quick(clock_in(1)) and not rig.is_quick(clock_in(2))
+  expect rig.shadow.recent.start(0, 1) == 0
+  expect rig.shadow.recent.start(1 << 40, 1) is none
 
   expect rig.access(:store, clock_in(2), 11) == [(:store, 10)]
   expect not rig.is_quick(clock_in(1)) and not rig.is_quick(clock_in(2))
