@@ -57,15 +57,13 @@ pub fn Detector.new() -> Detector { Detector {} }
 // Records that a thread has read a word.
 pub inline fn Detector.load(edit self, thread: Thread, word: Word, instruction: Instruction)
     fails Refusal {
-  if not @try_quickly(:load, thread, word, instruction) { @check(:load, thread, word, instruction) }
+  if not @try_quickly(:load, thread, word, instruction) { @check_load(thread, word, instruction) }
 }
 
 // Records that a thread has written a word.
 pub inline fn Detector.store(edit self, thread: Thread, word: Word, instruction: Instruction)
     fails Refusal {
-  if not @try_quickly(:store, thread, word, instruction) {
-    @check(:store, thread, word, instruction)
-  }
+  if not @try_quickly(:store, thread, word, instruction) { @check_store(thread, word, instruction) }
 }
 
 // Records that a thread has got a lock, which is when its wait ends and not when it begins. The
@@ -128,8 +126,23 @@ inline fn Detector.try_quickly(
   @shadow.try_quickly(kind, word, threads.slot_for(thread), mark)
 }
 
+// Each kind of access has its own copy of `check`, which all of its callers share.
+fn Detector.check_load(edit self, thread: Thread, word: Word, instruction: Instruction) {
+  @check(:load, thread, word, instruction)
+}
+
+fn Detector.check_store(edit self, thread: Thread, word: Word, instruction: Instruction) {
+  @check(:store, thread, word, instruction)
+}
+
 // Checks and records any access.
-fn Detector.check(edit self, kind: Kind, thread: Thread, word: Word, instruction: Instruction) {
+inline fn Detector.check(
+  edit self,
+  kind: Kind,
+  thread: Thread,
+  word: Word,
+  instruction: Instruction,
+) {
   if not @reserved.is_empty() {
     // A lock and the word that it guards are both likely to be far away, so fetch them together.
     @shadow.prepare_for(word)
@@ -189,7 +202,7 @@ fn Detector.describe(self, kind: Kind, trace: Trace) -> Access {
 }
 
 // This has to be the last step of an event, when every name in use has been stored.
-fn Detector.collect_sites_if_due(edit self) {
+inline fn Detector.collect_sites_if_due(edit self) {
   if @marks.sites.is_collection_due() { @collect_sites() }
 }
 

@@ -83,7 +83,7 @@ pub fn Shadow.prepare_for(edit self, word: Word) {
 }
 
 // Records a load by the thread whose clock is given, and adds what it races with to `rivals`.
-pub fn Shadow.load(
+pub inline fn Shadow.load(
   edit self,
   word: Word,
   trace: Trace,
@@ -114,23 +114,13 @@ pub fn Shadow.load(
 
   if not is_shared(last_load) and clock.covers(marks.stamp(last_load)) {
     @cells.put(load_at, trace)
-    return
-  }
-
-  crowd = @pages[page].crowd else @add_crowd(word)
-  var list = if is_shared(last_load) {
-    list_of(last_load)
   } else {
-    @readers.share(crowd, word, stored)
-    @readers.put(crowd, word, none, slot_of(marks.stamp(last_load)), @cells.trace(load_at))
+    @add_shared_load(page, word, trace, marks)
   }
-
-  list = @readers.put(crowd, word, list, slot_of(clock.now), trace)
-  @cells.put(load_at, Trace { mark: shared_mark(list) })
 }
 
 // Records a store, as `load` does a load.
-pub fn Shadow.store(
+pub inline fn Shadow.store(
   edit self,
   word: Word,
   trace: Trace,
@@ -218,6 +208,23 @@ inline fn Shadow.enter_page(
   entry.id
 }
 
+// Records a load that the word's last load doesn't come before, or one of a word that's shared.
+fn Shadow.add_shared_load(edit self, page: PageId, word: Word, trace: Trace, marks: Marks) {
+  store_at = position(start_of(page), word, :store)
+  load_at = position(start_of(page), word, :load)
+  (last_store, last_load) = @cells.word(store_at)
+  crowd = @pages[page].crowd else @add_crowd(word)
+  var list = if is_shared(last_load) {
+    list_of(last_load)
+  } else {
+    @readers.share(crowd, word, marks.stamp(last_store))
+    @readers.put(crowd, word, none, slot_of(marks.stamp(last_load)), @cells.trace(load_at))
+  }
+
+  list = @readers.put(crowd, word, list, slot_of(marks.stamp(trace.mark)), trace)
+  @cells.put(load_at, Trace { mark: shared_mark(list) })
+}
+
 // Gives a crowd to a word's page, which can't have an owner, since two threads are loading the
 // word.
 fn Shadow.add_crowd(edit self, word: Word) -> CrowdId {
@@ -229,7 +236,7 @@ fn Shadow.add_crowd(edit self, word: Word) -> CrowdId {
 }
 
 // Counts an access, and returns whether its slot should now try to own the page.
-fn Streak.extend(edit self, slot: Slot) -> Bool {
+inline fn Streak.extend(edit self, slot: Slot) -> Bool {
   @length = if slot == @slot { @length + 1 } else { 1 }
   @slot = slot
   if @length < @patience { return false }
