@@ -8,7 +8,7 @@ pub module
 
 import ./core/findings { Findings }
 import ./core/locks { Locks }
-import ./core/marks { Marks, Stencil, Trace, blank_stencil }
+import ./core/marks { Marks, Stencil, Trace, blank_stencil, locked_trace }
 import ./core/refusal
 import ./core/shadow { Rival, Shadow }
 import ./core/sites { no_locks }
@@ -126,29 +126,42 @@ inline fn Detector.try_quickly(
   @shadow.try_quickly(kind, word, threads.slot_for(thread), mark)
 }
 
-// Each kind of access has its own copy of `check`, which all of its callers share.
+// Each kind of access has its own copy of `try_under_lock`, which all of its callers share.
 fn Detector.check_load(edit self, thread: Thread, word: Word, instruction: Instruction) {
-  @check(:load, thread, word, instruction)
+  if not @try_under_lock(:load, thread, word, instruction) {
+    @check(:load, thread, word, instruction)
+  }
 }
 
 fn Detector.check_store(edit self, thread: Thread, word: Word, instruction: Instruction) {
-  @check(:store, thread, word, instruction)
+  if not @try_under_lock(:store, thread, word, instruction) {
+    @check(:store, thread, word, instruction)
+  }
 }
 
-// Checks and records any access.
-inline fn Detector.check(
+// Records an access and returns true, if its thread holds a lock and it's quick to see that it
+// doesn't race.
+inline fn Detector.try_under_lock(
   edit self,
   kind: Kind,
   thread: Thread,
   word: Word,
   instruction: Instruction,
-) {
+) -> Bool {
   if not @reserved.is_empty() {
     // A lock and the word that it guards are both likely to be far away, so fetch them together.
     @shadow.prepare_for(word)
-    @settle()
+    @acquire_reserved()
   }
 
+  state = @threads.running(thread)
+  if state.held == no_locks { return false }
+  mark = @marks.stencil(state.clock.now)?.mark(instruction) else return false
+  @shadow.try_in_order(kind, word, locked_trace(mark, state.held), state.clock)
+}
+
+// Checks and records any access, once no lock is reserved.
+fn Detector.check(edit self, kind: Kind, thread: Thread, word: Word, instruction: Instruction) {
   state = @threads.running(thread)
   trace = @marks.trace(state.clock.now, state.held, instruction)
   if state.held == no_locks and @marks.stencil(state.clock.now) is some(stencil) {

@@ -31,6 +31,11 @@ pub inline fn position(start: PageStart, word: Word, kind: Kind) -> Size {
   start + 2 * word_in_page(word) + Int(kind == :load)
 }
 
+// Returns where a word's last store is, and where its last load is.
+pub inline fn positions(page: PageId, word: Word) -> (Size, Size) {
+  (position(start_of(page), word, :store), position(start_of(page), word, :load))
+}
+
 pub inline fn start_of(page: PageId) -> PageStart { Int(page) * marks_per_page }
 
 pub fn Cells.new() -> Cells { Cells {} }
@@ -65,6 +70,8 @@ pub fn Cells.flush(edit self) {
     marks[at] = if has_same_epoch(last, mark) { last } else { mark }
   })
 }
+
+pub fn Cells.mark(self, at: Size) -> Mark { @marks[at] }
 
 // Returns a word's last store, and its last load since then.
 pub inline fn Cells.word(self, store_at: Size) -> (Mark, Mark) {

@@ -80,6 +80,7 @@ pub fn Clock.assign(edit self, other: Clock) {
 
   @now = other.now
   @seen.clear()
+  @seen.reserve_exact(other.seen.size)
   @seen.extend(other.seen)
 }
 

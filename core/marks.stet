@@ -4,7 +4,7 @@
 // epoch, a flag that's set if locks were held, and a code for its instruction. The locks are kept
 // beside the mark, since most accesses hold none. An access that doesn't fit is spilled: its mark
 // is the name of a site that has everything.
-import ./clock { Stamp, counter_of, slot_of, stamp_of }
+import ./clock { Clock, Stamp, counter_of, slot_of, stamp_of }
 import ./findings { Instruction }
 import ./sites { Held, Site, Sites, no_locks }
 
@@ -57,7 +57,7 @@ pub inline fn Marks.trace(edit self, stamp: Stamp, held: Held, instruction: Inst
 }
 
 // Returns what makes plain marks with this stamp, if they can be packed.
-pub fn Marks.stencil(self, stamp: Stamp) -> Stencil? {
+pub inline fn Marks.stencil(self, stamp: Stamp) -> Stencil? {
   Stencil { epoch: try epoch_of(stamp), window_start: try @window_start }
 }
 
@@ -69,7 +69,7 @@ pub inline fn Stencil.mark(self, instruction: Instruction) -> Mark? {
 // This and the next two don't apply to a mark that `is_shared`.
 pub inline fn Marks.stamp(self, mark: Mark) -> Stamp {
   if spilled_site(mark) is some(site) { return @sites.stamp(site) }
-  stamp_of(u16((mark >> slot_shift) % packed_slots), mark >> counter_shift)
+  packed_stamp(mark)
 }
 
 pub fn Marks.instruction(self, mark: Mark) -> Instruction {
@@ -83,11 +83,25 @@ pub fn Marks.held(self, trace: Trace) -> Held {
   if spilled_site(trace.mark) is some(site) { @sites.held(site) } else { trace.held }
 }
 
+pub fn locked_trace(plain: Mark, held: Held) -> Trace { Trace { mark: plain | locked_flag, held } }
+
+// Whether a mark is blank, or is packed and comes before what the clock's thread does next.
+pub inline fn is_plainly_before(mark: Mark, clock: Clock) -> Bool {
+  (is_packed(mark) or mark == blank) and clock.covers(packed_stamp(mark))
+}
+
 // Whether the mark needs its locks to be kept beside it.
 pub fn is_locked(mark: Mark) -> Bool { mark & locked_flag != 0 and is_packed(mark) }
 
 // A plain mark is packed and holds no locks, so it needs nothing beside it.
 pub fn is_plain(mark: Mark) -> Bool { mark & locked_flag == 0 and is_packed(mark) }
+
+// Whether a mark is blank, or is from an earlier epoch of the same slot as the packed mark `now`.
+// This has no branches, since a page's blank marks are hard to guess.
+pub inline fn is_own_past(mark: Mark, now: Mark) -> Bool {
+  is_same_slot = ((mark ^ now) >> slot_shift) % packed_slots == 0
+  (mark == blank) | (is_packed(mark) & is_same_slot & (not has_same_epoch(mark, now)))
+}
 
 // Whether two marks have the same stamp, given that one of them is packed.
 pub fn has_same_epoch(a: Mark, b: Mark) -> Bool { a ^ b < 1 << slot_shift }
@@ -110,6 +124,10 @@ pub fn list_of(mark: Mark) -> u32? {
 }
 
 pub fn is_packed(mark: Mark) -> Bool { mark >> counter_shift != 0 }
+
+inline fn packed_stamp(mark: Mark) -> Stamp {
+  stamp_of(u16((mark >> slot_shift) % packed_slots), mark >> counter_shift)
+}
 
 fn epoch_of(stamp: Stamp) -> Mark? {
   (slot, counter) = (u64(slot_of(stamp)), counter_of(stamp))

@@ -8,11 +8,12 @@
 //
 // Most pages are only used by one thread, which owns them. A page's owner comes after all of its
 // marks, so the owner's accesses can't race, and are recorded without a look at the word.
-import ./cells { Cells, PageId, position, start_of }
+import ./cells { Cells, PageId, position, positions, start_of }
 import ./clock { Clock, Slot, slot_of }
 import ./findings { Kind, Word }
 import ./marks {
-  Mark, Marks, Trace, blank, is_packed, is_plain, is_shared, list_of, shared_mark, spilled_site,
+  Mark, Marks, Trace, blank, has_same_epoch, is_own_past, is_packed, is_plainly_before, is_plain,
+  is_shared, list_of, shared_mark, spilled_site,
 }
 import ./pages { PageTable, page_size }
 import ./readers { CrowdId, Readers }
@@ -31,10 +32,11 @@ const first_crowd: u32 = unused + 2
 type Entry { id: PageId = 0, role: u32 = unused }
 
 // A slot that has made `patience` accesses in a row to a page tries to own it. That takes a look at
-// every word, so the next try has to wait longer.
-type Streak { slot: Slot = 0, length: u16 = 0, patience: u16 = 16 }
+// every word, so after a failure the next try has to wait longer.
+type Streak { slot: Slot = 0, length: u16 = 0, patience: u16 = min_patience }
 
-const max_patience = page_size
+const min_patience = 24
+const max_patience = 1024
 
 // A page keeps its crowd even while it has an owner, and so no shared words.
 type Page { streak: Streak = Streak {}, crowd: CrowdId? = none }
@@ -73,6 +75,33 @@ pub inline fn Shadow.try_quickly(
   @cells.try_enqueue(position(start, word, kind), mark)
 }
 
+// Records an access whose mark is packed, if its page has no owner and the word's marks plainly
+// come before it. Otherwise this returns false, and does nothing.
+pub inline fn Shadow.try_in_order(
+  edit self,
+  kind: Kind,
+  word: Word,
+  trace: Trace,
+  clock: Clock,
+) -> Bool {
+  entry = @entries.cached_entry(word) else return false
+  if entry.role < unowned { return false }
+
+  (store_at, load_at) = positions(entry.id, word)
+  (store, load) = @cells.word(store_at)
+  if not is_plainly_before(store, clock) or not is_plainly_before(load, clock) { return false }
+
+  has_stored = has_same_epoch(store, trace.mark)
+  if kind == :load {
+    if not has_stored and not has_same_epoch(load, trace.mark) { @cells.put(load_at, trace) }
+  } else if not has_stored or load != blank {
+    @cells.put(store_at, trace)
+    @cells.put(load_at, Trace { mark: blank })
+  }
+
+  true
+}
+
 // Starts to fetch a word's marks, and empties the queue in the meantime.
 pub fn Shadow.prepare_for(edit self, word: Word) {
   if @entries.cached_entry(word) is some(entry) and entry.role != unused {
@@ -98,8 +127,7 @@ pub inline fn Shadow.load(
   }
 
   page = @enter_page(:load, word, trace.mark, clock, marks) else return
-  (store_at, load_at) =
-    (position(start_of(page), word, :store), position(start_of(page), word, :load))
+  (store_at, load_at) = positions(page, word)
   (last_store, last_load) = @cells.word(store_at)
   if @pages[page].crowd is some(crowd) { @readers.count_load(crowd, clock) }
   stored = marks.stamp(last_store)
@@ -133,8 +161,7 @@ pub inline fn Shadow.store(
   }
 
   page = @enter_page(:store, word, trace.mark, clock, marks) else return
-  (store_at, load_at) =
-    (position(start_of(page), word, :store), position(start_of(page), word, :load))
+  (store_at, load_at) = positions(page, word)
   (last_store, last_load) = @cells.word(store_at)
   stored = marks.stamp(last_store)
   if stored == clock.now and last_load == blank { return }
@@ -201,8 +228,11 @@ inline fn Shadow.enter_page(
       @recent.forget(word)
       entry.role = if @pages[entry.id].crowd is some(crowd) { first_crowd + crowd } else { unowned }
     }
-  } else if @pages[entry.id].streak.extend(slot) and is_packed(mark) {
-    if can_own(@cells, entry.id, clock, marks) { entry.role = slot }
+  } else if is_plain(mark) and @pages[entry.id].streak.extend(slot) {
+    if can_own(@cells, entry.id, mark, clock, marks) {
+      entry.role = slot
+      @pages[entry.id].streak = Streak {}
+    }
   }
 
   entry.id
@@ -210,8 +240,7 @@ inline fn Shadow.enter_page(
 
 // Records a load that the word's last load doesn't come before, or one of a word that's shared.
 fn Shadow.add_shared_load(edit self, page: PageId, word: Word, trace: Trace, marks: Marks) {
-  store_at = position(start_of(page), word, :store)
-  load_at = position(start_of(page), word, :load)
+  (store_at, load_at) = positions(page, word)
   (last_store, last_load) = @cells.word(store_at)
   crowd = @pages[page].crowd else @add_crowd(word)
   var list = if is_shared(last_load) {
@@ -246,10 +275,15 @@ inline fn Streak.extend(edit self, slot: Slot) -> Bool {
 }
 
 // Whether the queue would do just what `load` and `store` do, for any access to the page by this
-// clock's slot, now or later.
-fn can_own(cells: Cells, page: PageId, clock: Clock, marks: Marks) -> Bool {
+// clock's slot, now or later. `now` is a mark that the slot has just made.
+fn can_own(cells: Cells, page: PageId, now: Mark, clock: Clock, marks: Marks) -> Bool {
   for n in 0..page_size {
-    (store, load) = cells.word(position(start_of(page), Word(n), :store))
+    store_at = position(start_of(page), Word(n), :store)
+    if is_own_past(cells.mark(store_at), now) & is_own_past(cells.mark(store_at + 1), now) {
+      continue
+    }
+
+    (store, load) = cells.word(store_at)
     if is_shared(load) { return false }
 
     (stored, loaded) = (marks.stamp(store), marks.stamp(load))

@@ -82,7 +82,7 @@ test "a page passes to a thread that keeps using it, if that comes after all of 
   var rig = Rig {}, heir = clock_in(2)
   _ = rig.access(:store, clock_in(1), 10)
   if is_ordered { heir.absorb(clock_in(1)) }
-  for _ in 0..max_patience { _ = rig.access(:load, heir, 11) }
+  for _ in 0..2 * min_patience { _ = rig.access(:load, heir, 11) }
 
   expect rig.is_quick(heir) == is_ordered
 }
@@ -92,7 +92,7 @@ test "a store that follows another thread's load isn't taken for a repeat" {
   _ = rig.access(:store, writer, 10)
   _ = rig.access(:load, clock_in(2), 11)
   writer.absorb(clock_in(2))
-  for _ in 0..max_patience { _ = rig.access(:load, writer, 12) }
+  for _ in 0..2 * min_patience { _ = rig.access(:load, writer, 12) }
   _ = rig.access(:store, writer, 13)
 
   expect rig.access(:load, clock_in(3), 14) == [(:store, 13)]
