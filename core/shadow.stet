@@ -121,7 +121,7 @@ pub inline fn Shadow.load(
   edit rivals: List<Rival>,
 ) {
   // A load never races with a load, or with anything that's ordered before it.
-  tested claim every rival in rivals {
+  claim every rival in rivals {
     (old rivals).has(rival)
       or (rival.kind == :store and not clock.covers(marks.stamp(rival.trace.mark)))
   }
@@ -156,7 +156,7 @@ pub inline fn Shadow.store(
   marks: Marks,
   edit rivals: List<Rival>,
 ) {
-  tested claim every rival in rivals {
+  claim every rival in rivals {
     (old rivals).has(rival) or not clock.covers(marks.stamp(rival.trace.mark))
   }
 
