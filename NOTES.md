@@ -13,7 +13,7 @@
 6. An event that no machine could produce is refused, and changes nothing.
 
 ## Other rules
-- A report's earlier access is one of those that the later one races with, and not always the latest. If a thread repeats an access with no release or start in between, the first is the one that's named.
+- A report's earlier access is one of those that the later one races with, and not always the latest. If a thread repeats an access with no release or start in between, the first is the one that's named. The exceptions are a load of a word that unordered threads are loading, and an access that another thread's has displaced, where it's the later one.
 - A store that races with the loads of several threads makes a report for each new pair of instructions.
 - An instruction can race with itself, in two threads.
 - A report lists each lock once, in the order that they were acquired.

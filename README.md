@@ -41,30 +41,32 @@ Words, instructions and locks are any `u64`s that you choose. If your machine ad
 Only the observed run is judged, so another schedule may have other races. After a word's first race, its later ones are real when they're reported, but some may go unreported.
 
 ## Size and speed
-The method is FastTrack's. A word keeps one packed 64-bit timestamp for its last store and one for its last load, and with the names of their instructions and locks that's 24 bytes. Words are kept in pages of 256. Only while unordered threads are reading a word does it keep a timestamp for each of them, until its next store.
+The method is FastTrack's. A word keeps 64 bits for its last store and 64 for its last load, each with a timestamp and an instruction, so it takes 16 bytes. Words are kept in pages of 256, and a page that's accessed under a lock takes 8 bytes more for each word. Only while unordered threads are reading a word does it keep a timestamp for each of them, until its next store. That takes 8 bytes a reader in a table that's read often, and otherwise 16.
+
+Two kinds of access are quickest, since they can't race and so needn't wait for memory: those to a page that only their thread is using, and loads from a table that many threads read. They're slower while their thread holds a lock, and table loads are slower past 128 thread slots. An access also takes longer, with the same answers, if it doesn't fit in 64 bits. That happens past 1,024 slots, past 2^27 releases and starts in one slot, or past 65,536 instructions that are over 2^24 away from the first one.
 
 A timestamp has room for 65,536 thread slots, and for 2^48 releases and starts in each. A joined thread's slot is used again by a parent that's ordered after the join, so a run can have millions of short threads. Passing a lock between threads takes time in proportion to the slots in use, and n threads that all share a lock take about 10n² bytes, which is 4 GB for 20,000. Releasing a lock takes longer for each newer one that its thread still holds.
 
-bench/main.stet builds as the demo does. These are rough times on one x86-64 core:
+bench/server.stet builds as the demo does, and simulates a server with 32 workers. Its 300 million events take about 8 s and 130 MB, and making them up is 2 s of that. bench/main.stet has the workloads below. All these are rough times on one core of a shared x86-64 machine, where a cache miss costs 140 ns.
 
 | Workload | An event | Peak memory |
 |-|-:|-:|
-| 8 threads update their own arrays, a million words in all | 8 ns | 26 MB |
-| 16 threads read one table | 12 ns | 15 MB |
-| 8 threads count under one lock | 10 ns | 13 MB |
-| Transfers among 10,000 accounts with a lock each | 25 ns | 13 MB |
-| A million short threads | 18 ns | 17 MB |
-| Every access races, on a million words | 60 ns | 170 MB |
-| Random stores among 16 million words | 120 ns | 390 MB |
-| 4,096 threads count under one lock | 1,300 ns | 165 MB |
+| 8 threads update their own arrays, a million words in all | 8 ns | 19 MB |
+| 16 threads read one table | 12 ns | 18 MB |
+| 8 threads count under one lock | 27 ns | 0.5 MB |
+| Transfers among 10,000 accounts with a lock each | 43 ns | 4 MB |
+| A million short threads | 45 ns | 17 MB |
+| Every access races, on a million words | 125 ns | 165 MB |
+| Random stores among 16 million words | 200 ns | 270 MB |
+| 4,096 threads count under one lock | 1,600 ns | 170 MB |
 
 ## What's proved
 - No pair of instructions is listed twice, in either order.
 - Once a race is handed to the list, its pair is listed for good, and if it's the first on its word, it's kept as that word's and never replaced.
-- The check of a word only matches a load with what it remembers as a store, and never matches an access with one that the clock it's given says came before. That each thread has the right clock is only tested.
+- The check of a word only matches a load with what it remembers as a store, and never matches an access with one that the clock it's given says came before. That each thread has the right clock, that a timestamp is packed and unpacked correctly, and that the accesses which skip this check have no race are only tested.
 - Merging one clock into another loses none of the order that the receiver had, and adds none that neither had.
 
 ## What's only tested
-The rest is tested, including the rules as a whole: that ordered accesses and pairs of loads are never reported, that each word's first race is found, that a report names the right threads, instructions and locks, and that a refused event changes nothing. The tests check each event of generated programs against a model with no clocks, which keeps every event and all that came before it (tests/). test/large.stet runs 65,536 threads, and 300,000 locks.
+The rest is tested, including the rules as a whole: that ordered accesses and pairs of loads are never reported, that each word's first race is found, that a report names the right threads, instructions and locks, and that a refused event changes nothing. The tests check each event of generated programs against a model with no clocks, which keeps every event and all that came before it (tests/). They also compare its exact answers with those of a plain FastTrack, tests/plain.stet, as test/long_programs.stet does on longer programs. test/large.stet runs 65,536 threads, and 300,000 locks.
 
 Indexes and sums are checked at run time, so a counter that ran out would panic and not wrap.

@@ -47,8 +47,8 @@ pub fn Cells.add_page(edit self) -> PageId {
 }
 
 // Records an access whose mark is plain, and which comes after both of its word's marks. Nothing
-// else may be done with that word until `flush` has been called.
-// Returns false, and does nothing, if the queue is full.
+// else may be done with that word until `flush` has been called. Returns false, and does nothing,
+// if the queue is full.
 pub inline fn Cells.try_enqueue(edit self, at: Size, mark: Mark) -> Bool {
   @queue.try_push(@marks, at, mark)
 }
