@@ -18,6 +18,13 @@ fn Detector.pairs(self) -> List<(Instruction, Instruction)> {
   @races().map(race => (race.earlier.instruction, race.later.instruction))
 }
 
+fn Detector.access(edit self, kind: Kind, thread: Thread, word: Word, instruction: Instruction) {
+  match kind {
+    :load => @load(thread, word, instruction)
+    :store => @store(thread, word, instruction)
+  }
+}
+
 test "a report names both accesses" {
   var (detector, ann, bob) = with_two_threads()
   last = u64.max_value()
@@ -223,4 +230,23 @@ test "a thread that's started under a lock comes after the lock's last release" 
   detector.store(detector.start(bob), x, 2)
 
   expect detector.races().is_empty()
+}
+
+// Ann makes a spilled access to x, and then enough plain ones for its page to be hers. Her repeat
+// mustn't replace the first access, though the queue can't tell that a spilled mark has its epoch.
+test "the first of a thread's repeated accesses is named, even if its mark is spilled" {
+  set_time_limit(120s)
+  var (detector, ann, bob) = with_two_threads()
+  for n in 0..=65_536 { detector.store(ann, 1000, Instruction(n) << 32) }
+  far: Instruction = 7 << 50
+  kind = each(Kind.all)
+
+  // The page is either new, or hers already.
+  if each(true, false) { detector.store(ann, y, 1) }
+  detector.access(kind, ann, x, far)
+  for _ in 0..100 { detector.store(ann, y, 1) }
+  detector.access(kind, ann, x, 2)
+  detector.store(bob, x, 3)
+
+  expect detector.pairs() == [(far, 3)]
 }
