@@ -206,6 +206,7 @@ test "a collection at every step changes no answer" {
   set_time_limit(120s)
   var rng = random.new(each(0..12))
   twins.compare(
+    Detector.new(),
     twins.any_shape(edit rng),
     rng,
     steps: 150,

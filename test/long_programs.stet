@@ -1,10 +1,11 @@
 // Compares the detector with the plain version on longer programs than the tests have time for.
+import racedetector { Detector }
 import random
 import /tests/twins
 
 fn main() {
   for seed in 0..200 {
     var rng = random.new(seed)
-    twins.compare(twins.any_shape(edit rng), rng, steps: 10_000, (edit _) => {})
+    twins.compare(Detector.new(), twins.any_shape(edit rng), rng, steps: 10_000, (edit _) => {})
   }
 }

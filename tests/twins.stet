@@ -17,6 +17,9 @@ pub data Shape {
   word_stride: u64,
   instruction_stride: u64,
   instructions: Int,
+
+  // If this isn't 0, one instruction in so many is anywhere at all.
+  stray_odds: Int = 0,
 }
 
 pub fn any_shape(edit rng: random.Rng) -> Shape {
@@ -42,15 +45,22 @@ const lock_count = 5
 type Twins {
   shape: Shape,
   rng: random.Rng,
-  detector: Detector = Detector.new(),
+  detector: Detector,
   plain: PlainDetector = PlainDetector.new(),
   threads: List<Thread> = [main_thread],
   busy: List<Int> = [0],
 }
 
-// `prepare` is called on the detector before each step, and mustn't change its answers.
-pub fn compare(shape: Shape, take rng: random.Rng, steps: Int, prepare: fn(edit Detector)) {
-  var twins = Twins { shape, rng }
+// `prepare` is called on the detector before each step, and mustn't change its answers. Nor may
+// anything that the detector has been used for already.
+pub fn compare(
+  take detector: Detector,
+  shape: Shape,
+  take rng: random.Rng,
+  steps: Int,
+  prepare: fn(edit Detector),
+) {
+  var twins = Twins { shape, rng, detector }
   stranger = twins.start(0)
   for n in 0..shape.array_words { twins.access(0, table_array, n, is_store: true) }
   for _ in 0..shape.idlers { _ = twins.start(0) }
@@ -113,7 +123,7 @@ fn Twins.run_through(edit self, thread: Int, array: Int) {
 
 fn Twins.access(edit self, thread: Int, array: Int, n: Int, is_store: Bool) {
   word = u64(array) *% @shape.word_stride +% u64(n)
-  instruction = u64(@rng.below(@shape.instructions)) *% @shape.instruction_stride
+  instruction = @any_instruction()
   if is_store {
     @detector.store(@threads[thread], word, instruction)
   } else {
@@ -124,6 +134,12 @@ fn Twins.access(edit self, thread: Int, array: Int, n: Int, is_store: Bool) {
   ensure(@detector.races().size == @plain.races.size, "the number of races")
   ensure(@detector.shared_word_count() == @plain.shared_word_count, "the number of shared words")
   ensure((@detector.first_race(word) is not none) == @plain.first_races.has(word), "a word's race")
+}
+
+fn Twins.any_instruction(edit self) -> u64 {
+  is_stray = @shape.stray_odds != 0 and @rng.below(@shape.stray_odds) == 0
+  if is_stray { return u64(@rng.below(1 << 62)) }
+  u64(@rng.below(@shape.instructions)) *% @shape.instruction_stride
 }
 
 fn Twins.start(edit self, parent: Int) -> Int {

@@ -1,5 +1,5 @@
 test "generated programs get just the plain version's answers" (seed: u32) {
   set_time_limit(120s)
   var rng = random.new(seed)
-  compare(any_shape(edit rng), rng, steps: 400, (edit _) => {})
+  compare(Detector.new(), any_shape(edit rng), rng, steps: 400, (edit _) => {})
 }

@@ -1,0 +1,67 @@
+// Wears a detector until its marks no longer fit in 64 bits, and then compares it with the plain
+// version, so that packed and spilled marks meet on the same pages and words.
+import racedetector { Detector, Instruction, Lock, Word, main_thread }
+import random
+import /tests/twins { Shape }
+
+const packed_counters = 1 << 27
+const max_distant = 1 << 16
+
+// No generated program uses these.
+const spare_lock: Lock = 0x5_0000
+const spare_word: Word = 0x5000_0000
+
+fn tick(edit detector: Detector, times: Int) {
+  for _ in 0..times {
+    detector.acquire(main_thread, spare_lock)
+    detector.release(main_thread, spare_lock)
+  }
+}
+
+// The main thread stores in each of its last packed epochs and its first spilled ones. A child
+// that's started among them races with just the stores that follow its start.
+fn cross_the_limit(worn: Detector, stores_before_start: Int) {
+  var detector = copy worn, child = main_thread
+  for n in 0..8 {
+    detector.store(main_thread, Word(n), Instruction(n))
+    if n + 1 == stores_before_start {
+      child = detector.start(main_thread)
+    } else {
+      tick(edit detector, 1)
+    }
+  }
+
+  for n in 0..8 { detector.load(child, Word(n), 9) }
+  named = detector.races().map(race => (race.earlier.thread, race.earlier.instruction))
+  expected = List.filled_by(8, n => (main_thread, Instruction(n)))
+  if named != expected[stores_before_start..] { panic("wrong races across the counter's limit") }
+}
+
+// Each program's main thread passes the limit after a different number of releases and starts.
+fn with_a_high_counter() {
+  var worn = Detector.new()
+  tick(edit worn, packed_counters - 200)
+  for seed in 0..195 {
+    var rng = random.new(seed)
+    twins.compare(worn, twins.any_shape(edit rng), rng, steps: 4_000, (edit _) => {})
+    tick(edit worn, 1)
+  }
+
+  for count in 1..=8 { cross_the_limit(worn, count) }
+}
+
+// Each stray instruction makes a spilled mark, in an epoch that has packed ones too.
+fn with_no_room_for_instructions() {
+  var worn = Detector.new()
+  for n in 0..=max_distant { worn.store(main_thread, spare_word, Instruction(n) << 32) }
+  for seed in 0..200 {
+    var rng = random.new(seed)
+    shape = Shape { ..twins.any_shape(edit rng), stray_odds: [5, 50, 500][seed % 3] }
+    twins.compare(worn, shape, rng, steps: 4_000, (edit _) => {})
+  }
+}
+
+fn main() {
+  with_a_high_counter()
+  with_no_room_for_instructions()
+}
