@@ -6,6 +6,7 @@
 
 pub module
 
+import ./core/clock { Slot }
 import ./core/findings { Findings }
 import ./core/locks { Locks }
 import ./core/marks { Marks, Stencil, Trace, blank_stencil, locked_trace }
@@ -34,7 +35,7 @@ pub const main_thread: Thread = threads.main_thread
 
 // The thread that made the last access, while it holds no locks and its stamp is the same. Its next
 // accesses can then skip the table of threads.
-type Runner { thread: Thread = threads.no_thread, stencil: Stencil = blank_stencil }
+type Runner { number: Int = threads.nobody, slot: Slot = 0, stencil: Stencil = blank_stencil }
 
 pub type Detector {
   runner: Runner = Runner {},
@@ -121,9 +122,10 @@ inline fn Detector.try_quickly(
   word: Word,
   instruction: Instruction,
 ) -> Bool {
-  if thread != @runner.thread { return false }
+  slot = threads.slot_for(thread)
+  if thread.number != @runner.number or slot != @runner.slot { return false }
   mark = @runner.stencil.mark(instruction) else return false
-  @shadow.try_quickly(kind, word, threads.slot_for(thread), mark)
+  @shadow.try_quickly(kind, word, slot, mark)
 }
 
 // Each kind of access has its own copy of `try_under_lock`, which all of its callers share.
@@ -165,7 +167,7 @@ fn Detector.check(edit self, kind: Kind, thread: Thread, word: Word, instruction
   state = @threads.running(thread)
   trace = @marks.trace(state.clock.now, state.held, instruction)
   if state.held == no_locks and @marks.stencil(state.clock.now) is some(stencil) {
-    @runner = Runner { thread, stencil }
+    @runner = Runner { number: thread.number, slot: threads.slot_for(thread), stencil }
   }
 
   match kind {

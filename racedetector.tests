@@ -251,3 +251,14 @@ test "the first of a thread's repeated accesses is named, even if its mark is sp
 
   expect detector.pairs() == [(far, 3)]
 }
+
+test "the main thread can be joined, and is then refused like any other" {
+  var (detector, ann, bob) = with_two_threads()
+  detector.store(main_thread, x, 1)
+  detector.join(ann, main_thread)
+  expect detector.store(main_thread, x, 2) fails Refusal.not_running(main_thread)
+
+  detector.store(detector.start(ann), x, 3)
+  detector.load(bob, x, 4)
+  expect detector.pairs() == [(3, 4)]
+}

@@ -3,14 +3,15 @@ import ./clock { Clock, before_all }
 import ./findings { Lock }
 import ./refusal { Refusal }
 import ./sites { Held, Sites, no_locks }
-import ./threads { Thread, ThreadState, no_thread }
+import ./threads { Thread, ThreadState, main_thread }
 
 // `depth` counts the holder's acquisitions that it hasn't released. A free lock's is 0, and its
-// `holder` is only there to show that the state is in use. `released` is the clock that the lock
+// `holder` means nothing. `released` is the clock that the lock
 // was last freed with. `alone` names this lock with no others, once a thread has held it so.
 type LockState {
   lock: Lock = 0,
-  holder: Thread = no_thread,
+  is_used: Bool = false,
+  holder: Thread = main_thread,
   depth: Int = 0,
   alone: Held = no_locks,
   released: Clock = Clock.starting_at(before_all),
@@ -109,10 +110,9 @@ inline fn LockState.give_to(edit self, thread: Thread, edit state: ThreadState, 
   state.held = @alone
 }
 
-// A state that this adds has to be given a holder.
 inline fn Locks.find_or_add(edit self, lock: Lock) -> Size {
   at = @position_for(lock)
-  if @states[at].holder != no_thread { at } else { @add(lock) }
+  if @states[at].is_used { at } else { @add(lock) }
 }
 
 fn Locks.add(edit self, lock: Lock) -> Size {
@@ -120,21 +120,19 @@ fn Locks.add(edit self, lock: Lock) -> Size {
   if 4 * @used > 3 * @states.size {
     old_states = replace(edit @states, List.filled(2 * @states.size, LockState {}))
     for state in take old_states {
-      if state.holder != no_thread { @states[@position_for(state.lock)] = state }
+      if state.is_used { @states[@position_for(state.lock)] = state }
     }
   }
 
   at = @position_for(lock)
-  @states[at].lock = lock
+  (@states[at].lock, @states[at].is_used) = (lock, true)
   at
 }
 
 // Returns where a lock's state is, or where it belongs.
 inline fn Locks.position_for(self, lock: Lock) -> Size {
   var at = @home_of(lock)
-  while @states[at].lock != lock and @states[at].holder != no_thread {
-    at = (at + 1) & (@states.size - 1)
-  }
+  while @states[at].lock != lock and @states[at].is_used { at = (at + 1) & (@states.size - 1) }
 
   at
 }

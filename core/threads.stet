@@ -4,7 +4,7 @@ import ./refusal { Refusal }
 import ./sites { Held, no_locks }
 
 // Threads are numbered in the order that they start. Use one only with the detector it came from.
-pub type Thread { pub readonly number: Int, slot: Slot }
+pub type Thread { pub readonly number: Int, slot: Slot } where number >= 0
 
 pub Thread is Equal
 
@@ -15,10 +15,8 @@ pub Thread is Shown {
 // The thread that's running when a detector is made.
 pub const main_thread = Thread { number: 0, slot: 0 }
 
-const nobody = -1
-
-// This is equal to no thread that's ever started.
-pub const no_thread = Thread { number: nobody, slot: 0 }
+// No thread has this number.
+pub const nobody = -1
 
 // `number` is that of the thread that's running in this slot, or `nobody`.
 pub type ThreadState { number: Int, pub clock: Clock, pub held: Held = no_locks }
