@@ -44,9 +44,45 @@ pub fn Clock.covers(self, stamp: Stamp) -> Bool {
   slot == slot_of(@now) or stamp <= (@seen.get(slot) else before_all)
 }
 
+// The last stamp of a slot that has reached this clock. In its own slot, that's `now`.
+pub spec fn Clock.latest(self, slot: Slot) -> Stamp {
+  if slot == slot_of(@now) { @now } else { @seen.get(slot) else before_all }
+}
+
+// This differs from `covers` only for the stamps that the clock's own slot hasn't got to yet.
+pub spec fn Clock.knows(self, stamp: Stamp) -> Bool { stamp <= @latest(slot_of(stamp)) }
+
+// Whether this clock knows all that `other` does.
+pub spec fn Clock.follows(self, other: Clock) -> Bool {
+  every slot: Slot { other.latest(slot) <= @latest(slot) }
+}
+
+// Whether this clock has all of `other`, if it has that one's own stamp.
+pub spec fn Clock.heeds(self, other: Clock) -> Bool {
+  if @knows(other.now) { @follows(other) }
+}
+
+// Whether this is `before`, with all that `other` knows and nothing more.
+pub spec fn Clock.is_merge_of(self, before: Clock, other: Clock) -> Bool {
+  @now == before.now and every slot: Slot {
+    @latest(slot) == max(before.latest(slot), other.latest(slot))
+  }
+}
+
+// Whether this is `before`, with a new stamp of its own and nothing more.
+pub spec fn Clock.is_tick_of(self, before: Clock) -> Bool {
+  @now > before.now and slot_of(@now) == slot_of(before.now) and every slot: Slot {
+    slot == slot_of(@now) or @latest(slot) == before.latest(slot)
+  }
+}
+
 // A thread has to tick whenever it has handed its clock on, so that the receiver doesn't cover
 // what the thread does afterward.
-pub fn Clock.tick(edit self) { @now = next_stamp(@now) }
+pub fn Clock.tick(edit self) {
+  claim @is_tick_of(old self)
+
+  @now = next_stamp(@now)
+}
 
 // Orders this clock after all that `other` comes after, and after `other` itself.
 pub fn Clock.absorb(edit self, other: Clock) {
@@ -58,6 +94,11 @@ pub fn Clock.absorb(edit self, other: Clock) {
 
   claim every stamp: Stamp {
     if @covers(stamp) { (old self).covers(stamp) or other.covers(stamp) }
+  }
+
+  // It's a whole merge, if `other` has nothing from this slot's future and the shortcut is fair.
+  claim if other.latest(slot_of(old @now)) <= old @now and (old self).heeds(other) {
+    @is_merge_of(old self, other)
   }
 
   // Each stamp is handed on once, so whoever has it already has the vector that came with it.

@@ -1,5 +1,7 @@
 // The running threads, and the order that their starts and joins impose.
-import ./clock { Clock, Slot, Stamp, before_all, first_stamp, next_stamp, slot_of }
+part proofs/threads
+
+import ./clock { Clock, Slot, Stamp, before_all, first_stamp, next_stamp, slot_count, slot_of }
 import ./refusal { Refusal }
 import ./sites { Held, no_locks }
 
@@ -18,8 +20,16 @@ pub const main_thread = Thread { number: 0, slot: 0 }
 // No thread has this number.
 pub const nobody = -1
 
-// `number` is that of the thread that's running in this slot, or `nobody`.
-pub type ThreadState { number: Int, pub clock: Clock, pub held: Held = no_locks }
+// `number` is that of the thread that's running in this slot, or `nobody`. Then `parting` is the
+// clock that its last thread ended with.
+pub type ThreadState {
+  pub readonly number: Int,
+  pub clock: Clock,
+  pub held: Held = no_locks,
+  parting: ProofOnly<Clock> = proof_only(blank_clock),
+}
+
+const blank_clock = Clock.starting_at(before_all)
 
 // A thread that has had a slot, and its first stamp there.
 type Tenant { number: Int, since: Stamp }
@@ -30,13 +40,40 @@ pub type Threads {
   slots: List<ThreadState>,
   tenants: List<List<Tenant>>,
   vacated: List<Stamp> = [],
-  started: Int = 1,
+  pub readonly started: Int = 1,
 }
 
 // This isn't a method, since the package's callers would then have it too.
 pub fn slot_for(thread: Thread) -> Slot { thread.slot }
 
+// The thread that's in a slot, or `nobody`.
+pub spec fn Threads.number_in(self, slot: Slot) -> Int {
+  if slot < @slots.size { @slots[slot].number } else { nobody }
+}
+
+pub spec fn Threads.is_running(self, thread: Thread) -> Bool {
+  @number_in(thread.slot) == thread.number
+}
+
+// The clock of the thread that's in a slot, or else of the last one that was.
+pub spec fn Threads.clock_in(self, slot: Slot) -> Clock {
+  if slot >= @slots.size { return blank_clock }
+  if @slots[slot].number == nobody { @slots[slot].parting } else { @slots[slot].clock }
+}
+
+// Whether there's a vacant slot whose last thread the parent comes after, or a new one.
+pub spec fn Threads.has_room_for(self, parent: Thread) -> Bool {
+  @slots.size < slot_count or any last in @vacated { @clock_in(parent.slot).covers(last) }
+}
+
+// Whether a slot has the thread and the clock that it had before.
+pub spec fn Threads.is_same_in(self, slot: Slot, before: Threads) -> Bool {
+  @number_in(slot) == before.number_in(slot) and @clock_in(slot) == before.clock_in(slot)
+}
+
 pub fn Threads.new() -> Threads {
+  claim result.is_valid() and result.admits(blank_clock)
+
   since = first_stamp(main_thread.slot)
   Threads {
     slots: [ThreadState { number: main_thread.number, clock: Clock.starting_at(since) }],
@@ -51,6 +88,21 @@ pub fn Threads.running(self, thread: Thread) -> edit ThreadState fails Refusal {
 }
 
 pub fn Threads.start(edit self, parent: Thread) -> Thread {
+  proved require @is_valid()
+  claim if fails { identical(self, old self) }
+  claim if not (old self).is_running(parent) { fails }
+  claim if (old self).is_running(parent) and (old self).has_room_for(parent) { succeeds }
+  claim if succeeds {
+    @has_started(old self, parent.slot, result.slot) and @is_running(result)
+  }
+
+  claim @is_tidy()
+
+  // Numbers are never used again, so a joined thread stays joined.
+  claim if succeeds {
+    result.number == old @started and @started == old @started + 1
+  }
+
   _ = @running(parent)
   since = @reuse_slot(parent) else @add_slot()
   child = Thread { number: @started, slot: slot_of(since) }
@@ -65,11 +117,19 @@ pub fn Threads.start(edit self, parent: Thread) -> Thread {
 }
 
 pub fn Threads.join(edit self, waiter: Thread, finished: Thread) {
+  proved require @is_valid()
+  claim if fails { identical(self, old self) }
+  claim succeeds
+    == ((old self).is_running(waiter) and (old self).is_running(finished) and waiter != finished)
+  claim if succeeds { @has_joined(old self, waiter.slot, finished.slot) }
+  claim @is_tidy() and @started == old @started
+
   _ = @running(waiter)
   _ = @running(finished)
   if waiter == finished { fail Refusal.joins_itself(waiter) }
 
   last = replace(edit @slots[finished.slot], empty_slot())
+  @slots[finished.slot].parting = proof_only(last.clock)
   @slots[waiter.slot].clock.absorb(last.clock)
   @vacated.push(last.clock.now)
 }
@@ -104,4 +164,36 @@ fn Threads.add_slot(edit self) -> Stamp {
 
 fn empty_slot() -> ThreadState {
   ThreadState { number: nobody, clock: Clock.starting_at(before_all) }
+}
+
+// What a start does. The child knows what its parent did and nothing else, even if its slot is an
+// old one. The parent was already after all that was done there, so no race is hidden.
+pub spec fn Threads.has_started(self, before: Threads, parent: Slot, child: Slot) -> Bool {
+  was = before.clock_in(parent)
+  before.number_in(parent) != nobody
+    and before.number_in(child) == nobody
+    and was.follows(before.clock_in(child))
+    and @number_in(child) != nobody
+    and slot_of(@clock_in(child).now) == child
+    and @clock_in(child).now > was.latest(child)
+    and (every slot: Slot {
+      slot == child or @clock_in(child).latest(slot) == was.latest(slot)
+    })
+    and @number_in(parent) == before.number_in(parent)
+    and @clock_in(parent).is_tick_of(was)
+    and every slot: Slot { slot == parent or slot == child or @is_same_in(slot, before) }
+}
+
+// What a join does. The waiter alone learns all that the finished thread knew.
+pub spec fn Threads.has_joined(self, before: Threads, waiter: Slot, finished: Slot) -> Bool {
+  waiter != finished
+    and before.number_in(waiter) != nobody
+    and before.number_in(finished) != nobody
+    and @number_in(finished) == nobody
+    and @clock_in(finished) == before.clock_in(finished)
+    and @number_in(waiter) == before.number_in(waiter)
+    and @clock_in(waiter).is_merge_of(before.clock_in(waiter), before.clock_in(finished))
+    and every slot: Slot {
+      slot == waiter or slot == finished or @is_same_in(slot, before)
+    }
 }
