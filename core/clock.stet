@@ -62,6 +62,11 @@ pub spec fn Clock.heeds(self, other: Clock) -> Bool {
   if @knows(other.now) { @follows(other) }
 }
 
+// Whether `absorb` would merge all of `other`, which has nothing from this slot's future.
+pub spec fn Clock.can_merge(self, other: Clock) -> Bool {
+  @heeds(other) and other.latest(slot_of(@now)) <= @now
+}
+
 // Whether this is `before`, with all that `other` knows and nothing more.
 pub spec fn Clock.is_merge_of(self, before: Clock, other: Clock) -> Bool {
   @now == before.now and every slot: Slot {
@@ -96,10 +101,7 @@ pub fn Clock.absorb(edit self, other: Clock) {
     if @covers(stamp) { (old self).covers(stamp) or other.covers(stamp) }
   }
 
-  // It's a whole merge, if `other` has nothing from this slot's future and the shortcut is fair.
-  claim if other.latest(slot_of(old @now)) <= old @now and (old self).heeds(other) {
-    @is_merge_of(old self, other)
-  }
+  claim if (old self).can_merge(other) { @is_merge_of(old self, other) }
 
   // Each stamp is handed on once, so whoever has it already has the vector that came with it.
   if @covers(other.now) { return }
