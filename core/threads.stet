@@ -71,6 +71,16 @@ pub spec fn Threads.is_same_in(self, slot: Slot, before: Threads) -> Bool {
   @number_in(slot) == before.number_in(slot) and @clock_in(slot) == before.clock_in(slot)
 }
 
+// Whether nothing has changed but the clock and the locks of the thread that's in this slot.
+pub spec fn Threads.differs_only_in(self, slot: Slot, before: Threads) -> Bool {
+  before.number_in(slot) != nobody
+    and @number_in(slot) == before.number_in(slot)
+    and (every other: Slot { other == slot or @is_same_in(other, before) })
+    and @slots.size == before.slots.size
+    and @vacated == before.vacated
+    and @started == before.started
+}
+
 pub fn Threads.new() -> Threads {
   claim result.is_valid() and result.admits(blank_clock)
 

@@ -6,6 +6,8 @@ pub spec fn Threads.is_valid(self) -> Bool { @is_tidy() and @is_in_order() }
 // Each clock is its slot's, and the vacant slots are listed once each with their last stamps.
 pub spec fn Threads.is_tidy(self) -> Bool {
   @slots.size <= slot_count
+    and @started > 0
+    and (every slot: Slot { @number_in(slot) < @started })
     and (every slot in 0..@slots.size {
       slot_of(@clock_in(Slot(slot)).now) == slot and @clock_in(Slot(slot)).now != before_all
     })

@@ -1,0 +1,106 @@
+// What holds between the threads' clocks and the locks', and why each event keeps it so. This is
+// only for proofs.
+import ./clock { Clock, Slot, Stamp, slot_of }
+import ./findings { Lock }
+import ./locks { Locks }
+import ./threads { Threads, join_keeps_order, nobody, slot_for, start_keeps_order }
+
+pub spec data Order { threads: Threads, locks: Locks }
+
+pub spec fn Order.released(self, lock: Lock) -> Clock { @locks.state_of(lock).released }
+
+// No clock has a stamp before it's handed on, and one that has a stamp has all that came with it.
+// That's why `Clock.absorb` can skip a clock whose own stamp it has.
+pub spec fn Order.is_valid(self) -> Bool {
+  @threads.is_valid()
+    and @locks.is_valid()
+    and (every lock: Lock {
+      @threads.admits(@released(lock)) and @is_followed_by_holder(lock)
+    })
+    and every a: Lock {
+      every b: Lock { @released(a).heeds(@released(b)) }
+    }
+}
+
+spec fn Order.is_followed_by_holder(self, lock: Lock) -> Bool {
+  state = @locks.state_of(lock)
+  state.depth == 0 or @threads.clock_in(slot_for(state.holder)).follows(state.released)
+}
+
+// Whether a slot has got as far as this stamp.
+pub spec fn Order.has_reached(self, stamp: Stamp) -> Bool {
+  @threads.clock_in(slot_of(stamp)).knows(stamp)
+}
+
+// Whether whatever comes after `later` also comes after `earlier`.
+pub spec fn Order.stands_for(self, later: Stamp, earlier: Stamp) -> Bool {
+  @has_reached(later)
+    and (every slot: Slot {
+      if @threads.clock_in(slot).knows(later) { @threads.clock_in(slot).knows(earlier) }
+    })
+    and every lock: Lock {
+      if @released(lock).knows(later) { @released(lock).knows(earlier) }
+    }
+}
+
+// Whether no slot's clock has gone back, and each stamp still stands for all that it did.
+pub spec fn Order.continues(self, before: Order) -> Bool {
+  (every slot: Slot {
+    @threads.clock_in(slot).follows(before.threads.clock_in(slot))
+  })
+    and every later: Stamp {
+      every earlier: Stamp {
+        if before.stands_for(later, earlier) { @stands_for(later, earlier) }
+      }
+    }
+}
+
+// Whether the threads are the same, and only this running one's clock and this lock have changed.
+pub spec fn Order.differs_only_for(self, slot: Slot, lock: Lock, before: Order) -> Bool {
+  @threads.differs_only_in(slot, before.threads)
+    and @locks.is_valid()
+    and @locks.differs_only_for(lock, before.locks)
+}
+
+pub proof fn start_continues(before: Order, after: Order, parent: Slot, child: Slot) {
+  require before.is_valid(), identical(after.locks, before.locks)
+  require after.threads.is_tidy(), after.threads.has_started(before.threads, parent, child)
+  claim after.is_valid() and after.continues(before)
+
+  start_keeps_order(before.threads, after.threads, parent, child)
+}
+
+pub proof fn join_continues(before: Order, after: Order, waiter: Slot, finished: Slot) {
+  require before.is_valid(), identical(after.locks, before.locks)
+  require after.threads.is_tidy(), after.threads.has_joined(before.threads, waiter, finished)
+  claim after.is_valid() and after.continues(before)
+
+  join_keeps_order(before.threads, after.threads, waiter, finished)
+}
+
+pub proof fn acquire_continues(before: Order, after: Order, slot: Slot, lock: Lock) {
+  require before.is_valid(), after.differs_only_for(slot, lock, before)
+  require after.threads.clock_in(slot)
+    .is_merge_of(before.threads.clock_in(slot), before.released(lock))
+  require after.released(lock) == before.released(lock)
+  require slot_for(after.locks.state_of(lock).holder) == slot
+  claim after.is_valid() and after.continues(before)
+}
+
+pub proof fn release_continues(before: Order, after: Order, slot: Slot, lock: Lock) {
+  require before.is_valid(), after.differs_only_for(slot, lock, before)
+  require after.threads.clock_in(slot).is_tick_of(before.threads.clock_in(slot))
+  require after.released(lock) == before.threads.clock_in(slot)
+  require after.locks.state_of(lock).depth == 0
+  claim after.is_valid() and after.continues(before)
+}
+
+// This is for a lock's inner acquisitions and releases, which change no clock.
+pub proof fn recount_continues(before: Order, after: Order, slot: Slot, lock: Lock) {
+  require before.is_valid(), after.differs_only_for(slot, lock, before)
+  require after.threads.clock_in(slot) == before.threads.clock_in(slot)
+  require after.released(lock) == before.released(lock)
+  require before.locks.state_of(lock).depth != 0
+  require after.locks.state_of(lock).holder == before.locks.state_of(lock).holder
+  claim after.is_valid() and after.continues(before)
+}
