@@ -6,14 +6,17 @@
 
 pub module
 
-import ./core/clock { Slot }
+part rules, proofs/racedetector
+
+import ./core/clock { Clock, Slot, Stamp }
 import ./core/findings { Findings }
 import ./core/locks { Locks }
 import ./core/marks { Marks, Stencil, Trace, blank_stencil, locked_trace }
+import ./core/order { Order }
 import ./core/refusal
 import ./core/shadow { Rival, Shadow }
 import ./core/sites { no_locks }
-import ./core/threads { Threads }
+import ./core/threads { Threads, slot_for }
 
 // The number of a word. If the machine addresses bytes, divide an address by the size of a word.
 pub type Word = findings.Word
@@ -51,9 +54,23 @@ pub type Detector {
 
   // What the current access races with. This is empty between calls.
   rivals: List<Rival> = [],
-}
 
-pub fn Detector.new() -> Detector { Detector {} }
+  // Every access so far.
+  visits: ProofOnly<List<Visit>> = proof_only([]),
+}
+  claim @order().is_valid()
+  claim can_acquire(@order(), @reserved)
+  claim every visit in @visits { @order().has_reached(visit.stamp) }
+
+pub fn Detector.new() -> Detector {
+  claim result.visits.is_empty() and result.findings.races.is_empty()
+  claim every thread: Thread { result.is_running(thread) == (thread == main_thread) }
+  claim every thread: Thread {
+    every lock: Lock { result.holds(thread, lock) == 0 }
+  }
+
+  Detector {}
+}
 
 // Records that a thread has read a word.
 pub inline fn Detector.load(edit self, thread: Thread, word: Word, instruction: Instruction)
@@ -70,36 +87,138 @@ pub inline fn Detector.store(edit self, thread: Thread, word: Word, instruction:
 // Records that a thread has got a lock, which is when its wait ends and not when it begins. The
 // holder may acquire a lock again, and then has to release it as many times.
 pub fn Detector.acquire(edit self, thread: Thread, lock: Lock) fails Refusal {
+  spec was = old self
+
+  claim fails == (not was.is_running(thread) or was.is_held_by_other(thread, lock))
+  claim if fails { @is_same_as(was) } else { @changes_holds(thread, lock, 1, was) }
+
+  // The thread now comes after the lock's releases too.
+  claim if succeeds {
+    every visit in @visits {
+      @is_after(thread, visit) == (was.is_after(thread, visit) or was.hands_on(lock, visit))
+    }
+  }
+
+  claim every other: Thread { other == thread or @keeps_thread(other, was) }
+  claim every other: Lock { @keeps_releases(other, was) }
+  claim @is_running(thread) == was.is_running(thread) and @keeps_history(was)
+
   _ = @threads.running(thread)
   @runner = Runner {}
   if @locks.reserve(lock) {
     @reserved.push((thread, lock))
+    prove @order().is_valid()
+    prove can_acquire(@order(), @reserved)
+    prove every visit in @visits { @order().has_reached(visit.stamp) }
+    prove not was.is_held_by_other(thread, lock)
     return
   }
 
+  prove @is_same_as(was)
   @settle()
+  prove @is_same_as(was)
+  spec settled = self
+  spec before = @order()
   @locks.acquire(thread, lock, edit @threads.running(thread), edit @marks.sites)
+  proof if before.locks.state_of(lock).depth == 0 {
+    order.acquire_continues(before, @order(), slot_for(thread), lock)
+  } else {
+    order.recount_continues(before, @order(), slot_for(thread), lock)
+  }
+
+  prove @order().is_valid() and @order().continues(before)
+  prove every visit in @visits { @order().has_reached(visit.stamp) }
+  prove every other: Lock { @keeps_releases(other, settled) }
+  prove every other: Thread { other == thread or @keeps_thread(other, settled) }
+  prove every visit in @visits {
+    @is_after(thread, visit) == (settled.is_after(thread, visit) or settled.hands_on(lock, visit))
+  }
+
   @collect_sites_if_due()
 }
 
 // Records that a thread has let go of a lock. It may release its locks in any order.
 pub fn Detector.release(edit self, thread: Thread, lock: Lock) fails Refusal {
+  spec was = old self
+
+  claim fails == (not was.is_running(thread) or was.holds(thread, lock) == 0)
+  claim if fails { @is_same_as(was) } else { @changes_holds(thread, lock, -1, was) }
+
+  // The last release adds all that the thread comes after to what the lock hands on.
+  claim if succeeds and was.holds(thread, lock) == 1 {
+    every visit in @visits {
+      @hands_on(lock, visit) == (was.hands_on(lock, visit) or was.is_after(thread, visit))
+    }
+  } else {
+    @keeps_releases(lock, was)
+  }
+
+  claim every other: Lock { other == lock or @keeps_releases(other, was) }
+  claim @keeps_threads(was) and @keeps_history(was)
+
   @settle()
+  spec before = @order()
   @locks.release(thread, lock, edit @threads.running(thread), edit @marks.sites)
+  proof if before.locks.state_of(lock).depth == 1 {
+    order.release_continues(before, @order(), slot_for(thread), lock)
+  } else {
+    order.recount_continues(before, @order(), slot_for(thread), lock)
+  }
+
   @collect_sites_if_due()
 }
 
 // Records that `parent` has started a thread, and returns the new thread.
 pub fn Detector.start(edit self, parent: Thread) -> Thread fails Refusal {
+  spec was = old self
+
+  claim if not was.is_running(parent) { fails }
+  claim if was.is_running(parent) and was.threads.has_room_for(parent) { succeeds }
+  claim if fails { @is_same_as(was) }
+
+  // The child comes after what its parent does and no more, even if its slot has been used before.
+  claim if succeeds {
+    @is_running(result)
+      and not was.is_running(result)
+      and (every visit in @visits { @is_after(result, visit) == was.is_after(parent, visit) })
+      and every other: Thread { other == result or @keeps_thread(other, was) }
+  }
+
+  claim @keeps_locks(was) and @keeps_history(was)
+
   @settle()
-  @threads.start(parent)
+  spec before = @order()
+  child = @threads.start(parent)
+  proof order.start_continues(before, @order(), slot_for(parent), slot_for(child))
+  child
 }
 
 // Records that `waiter` has waited for `finished` to end. A thread can be joined once, and can do
 // nothing afterward.
 pub fn Detector.join(edit self, waiter: Thread, finished: Thread) fails Refusal {
+  spec was = old self
+
+  claim succeeds == (was.is_running(waiter) and was.is_running(finished) and waiter != finished)
+  claim if fails { @is_same_as(was) }
+
+  // The waiter alone now comes after all that the finished thread did.
+  claim if succeeds {
+    @is_running(waiter)
+      and not @is_running(finished)
+      and (every visit in @visits {
+        @is_after(waiter, visit) == (was.is_after(waiter, visit) or was.is_after(finished, visit))
+      })
+      and every other: Thread {
+        other == waiter or other == finished or @keeps_thread(other, was)
+      }
+  }
+
+  claim @keeps_locks(was) and @keeps_history(was)
+
   @settle()
+  spec before = @order()
   @threads.join(waiter, finished)
+  proof order.join_continues(before, @order(), slot_for(waiter), slot_for(finished))
 }
 
 // Returns one race for each pair of instructions, in the order that they were found.
@@ -122,7 +241,7 @@ inline fn Detector.try_quickly(
   word: Word,
   instruction: Instruction,
 ) -> Bool {
-  slot = threads.slot_for(thread)
+  slot = slot_for(thread)
   if thread.number != @runner.number or slot != @runner.slot { return false }
   mark = @runner.stencil.mark(instruction) else return false
   @shadow.try_quickly(kind, word, slot, mark)
@@ -167,7 +286,7 @@ fn Detector.check(edit self, kind: Kind, thread: Thread, word: Word, instruction
   state = @threads.running(thread)
   trace = @marks.trace(state.clock.now, state.held, instruction)
   if state.held == no_locks and @marks.stencil(state.clock.now) is some(stencil) {
-    @runner = Runner { number: thread.number, slot: threads.slot_for(thread), stencil }
+    @runner = Runner { number: thread.number, slot: slot_for(thread), stencil }
   }
 
   match kind {
@@ -181,14 +300,33 @@ fn Detector.check(edit self, kind: Kind, thread: Thread, word: Word, instruction
 
 // Brings every thread's state up to date, for an event that may change it.
 inline fn Detector.settle(edit self) {
+  claim @is_same_as(old self) and @reserved.is_empty() and @runner == Runner {}
+  claim @order().continues((old self).order())
+
   @runner = Runner {}
   if not @reserved.is_empty() { @acquire_reserved() }
 }
 
 fn Detector.acquire_reserved(edit self) {
-  for (thread, lock) in @reserved {
+  claim @is_same_as(old self) and @reserved.is_empty() and @runner == old @runner
+  claim @order().continues((old self).order())
+
+  spec first = @order()
+  for done, (thread, lock) in @reserved {
+    spec before = Order { threads: @threads, locks: @locks }
+
+    invariant before.is_valid() and before.continues(first)
+    invariant can_acquire(before, @reserved[done..])
+    invariant has_acquired(before, first, @reserved[..done])
+
     edit state = @threads.running(thread) catch _ { panic("a join settles first") }
     @locks.acquire_reserved(thread, lock, edit state, edit @marks.sites)
+    proof order.acquire_continues(
+      before,
+      Order { threads: @threads, locks: @locks },
+      slot_for(thread),
+      lock,
+    )
   }
 
   @reserved.clear()
@@ -218,6 +356,8 @@ fn Detector.describe(self, kind: Kind, trace: Trace) -> Access {
 
 // This has to be the last step of an event, when every name in use has been stored.
 inline fn Detector.collect_sites_if_due(edit self) {
+  claim identical(self, Detector { ..old self, marks: @marks })
+
   if @marks.sites.is_collection_due() { @collect_sites() }
 }
 

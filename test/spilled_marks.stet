@@ -43,7 +43,7 @@ fn with_a_high_counter() {
   tick(edit worn, packed_counters - 200)
   for seed in 0..195 {
     var rng = random.new(seed)
-    twins.compare(worn, twins.any_shape(edit rng), rng, steps: 4_000, (edit _) => {})
+    twins.compare(copy worn, twins.any_shape(edit rng), rng, steps: 4_000, (edit _) => {})
     tick(edit worn, 1)
   }
 
@@ -57,7 +57,7 @@ fn with_no_room_for_instructions() {
   for seed in 0..200 {
     var rng = random.new(seed)
     shape = Shape { ..twins.any_shape(edit rng), stray_odds: [5, 50, 500][seed % 3] }
-    twins.compare(worn, shape, rng, steps: 4_000, (edit _) => {})
+    twins.compare(copy worn, shape, rng, steps: 4_000, (edit _) => {})
   }
 }
 

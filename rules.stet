@@ -1,0 +1,84 @@
+// The words that the Detector's claims are written in. None of this is in a built program.
+//
+// Those claims define order from scratch, with no clocks. A thread comes after its own accesses,
+// and a start, a join, a release and an acquire each hand on all that one party comes after.
+part of racedetector
+
+// An access that has been made. The claims don't look at its stamp.
+type Visit { word: Word, kind: Kind, stamp: Stamp }
+
+spec fn Detector.is_running(self, thread: Thread) -> Bool { @threads.is_running(thread) }
+
+// Whether an access is ordered before what a running thread does next. A lock that the thread has
+// only reserved counts as acquired.
+spec fn Detector.is_after(self, thread: Thread, visit: Visit) -> Bool {
+  @is_running(thread)
+    and (@clock_of(thread).knows(visit.stamp)
+      or any (holder, lock) in @reserved { holder == thread and @hands_on(lock, visit) })
+}
+
+// Whether an access is ordered before one of a lock's releases.
+spec fn Detector.hands_on(self, lock: Lock, visit: Visit) -> Bool {
+  @locks.state_of(lock).released.knows(visit.stamp)
+}
+
+// How many of a thread's acquisitions of a lock it hasn't released.
+spec fn Detector.holds(self, thread: Thread, lock: Lock) -> Int {
+  state = @locks.state_of(lock)
+  if @reserved.has((thread, lock)) { 1 } else if state.holder == thread { state.depth } else { 0 }
+}
+
+spec fn Detector.is_held_by_other(self, thread: Thread, lock: Lock) -> Bool {
+  any other: Thread { other != thread and @holds(other, lock) != 0 }
+}
+
+// Whether a thread is running if it was, and comes after the same ones of the accesses so far.
+spec fn Detector.keeps_thread(self, thread: Thread, before: Detector) -> Bool {
+  @is_running(thread) == before.is_running(thread)
+    and every visit in before.visits { @is_after(thread, visit) == before.is_after(thread, visit) }
+}
+
+spec fn Detector.keeps_threads(self, before: Detector) -> Bool {
+  every thread: Thread { @keeps_thread(thread, before) }
+}
+
+spec fn Detector.keeps_releases(self, lock: Lock, before: Detector) -> Bool {
+  every visit in before.visits { @hands_on(lock, visit) == before.hands_on(lock, visit) }
+}
+
+spec fn Detector.keeps_locks(self, before: Detector) -> Bool {
+  every lock: Lock {
+    @keeps_releases(lock, before)
+      and every thread: Thread { @holds(thread, lock) == before.holds(thread, lock) }
+  }
+}
+
+// Whether one thread holds one lock `change` more times, and no other count has changed.
+spec fn Detector.changes_holds(
+  self,
+  thread: Thread,
+  lock: Lock,
+  change: Int,
+  before: Detector,
+) -> Bool {
+  every holder: Thread {
+    every held: Lock {
+      @holds(holder, held)
+        == before.holds(holder, held) + if holder == thread and held == lock { change } else { 0 }
+    }
+  }
+}
+
+spec fn Detector.keeps_history(self, before: Detector) -> Bool {
+  @visits == before.visits and identical(@findings, before.findings)
+}
+
+// Whether all that the claims speak of is as it was. Work that was put off may have been done.
+spec fn Detector.is_same_as(self, before: Detector) -> Bool {
+  @keeps_threads(before)
+    and @keeps_locks(before)
+    and @keeps_history(before)
+    and @threads.started == before.threads.started
+}
+
+spec fn Detector.clock_of(self, thread: Thread) -> Clock { @threads.clock_in(slot_for(thread)) }
