@@ -15,7 +15,7 @@ import ./core/marks { Marks, Stencil, Trace, blank_stencil, locked_trace }
 import ./core/order { Order }
 import ./core/refusal
 import ./core/shadow { Rival, Shadow }
-import ./core/sites { no_locks }
+import ./core/sites { Held, no_locks }
 import ./core/threads { Threads, slot_for }
 
 // The number of a word. If the machine addresses bytes, divide an address by the size of a word.
@@ -363,14 +363,26 @@ inline fn Detector.collect_sites_if_due(edit self) {
 
 fn Detector.collect_sites(edit self) {
   var survivors = @marks.sites.no_survivors()
-  @shadow.each_held(held => @marks.sites.keep_held(held, edit survivors))
-  @locks.each_held(held => @marks.sites.keep_held(held, edit survivors))
-  @threads.each_held(held => @marks.sites.keep_held(held, edit survivors))
+  @each_held(held => {
+    invariant @marks.sites.has_whole_paths(survivors)
+
+    @marks.sites.keep_held(held, edit survivors)
+  })
 
   // Most programs spill no marks, and so are spared a look at every word.
   if @marks.sites.has_made_sites {
-    @shadow.each_site(site => @marks.sites.keep_site(site, edit survivors))
+    @shadow.each_site(site => {
+      invariant @marks.sites.has_whole_paths(survivors)
+
+      @marks.sites.keep_site(site, edit survivors)
+    })
   }
 
   @marks.sites.sweep(survivors)
+}
+
+fn Detector.each_held(self, visit: fn(Held)) {
+  @shadow.each_held(visit)
+  @locks.each_held(visit)
+  @threads.each_held(visit)
 }

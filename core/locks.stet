@@ -93,7 +93,7 @@ pub fn Locks.acquire_reserved(
   proved require @is_valid() and @claimed.has(lock)
   proved require state.clock.can_merge(was.released)
   claim @is_valid() and @differs_only_for(lock, old self) and @claimed == old @claimed
-  claim @has_state(lock, thread, 1, was.released)
+  claim @has_state(lock, thread, 1, was.released) and sites.extends(old sites)
   claim state.clock.is_merge_of(old state.clock, was.released) and state.number == old state.number
 
   at = @find_or_add(lock)
@@ -111,6 +111,7 @@ pub fn Locks.acquire(
 
   proved require @is_valid() and state.clock.can_merge(was.released)
   claim @is_valid() and @differs_only_for(lock, old self) and state.number == old state.number
+  claim sites.extends(old sites)
   claim fails == (was.depth != 0 and was.holder != thread)
   claim if fails {
     identical(self, old self) and identical(state, old state) and identical(sites, old sites)
@@ -147,6 +148,7 @@ pub fn Locks.release(
 
   proved require @is_valid()
   claim @is_valid() and @differs_only_for(lock, old self) and state.number == old state.number
+  claim sites.extends(old sites)
   claim fails == (was.depth == 0 or was.holder != thread)
   claim if fails {
     identical(self, old self) and identical(state, old state) and identical(sites, old sites)

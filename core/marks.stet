@@ -4,7 +4,9 @@
 // epoch, a flag that's set if locks were held, and a code for its instruction. The locks are kept
 // beside the mark, since most accesses hold none. An access that doesn't fit is spilled: its mark
 // is the name of a site that has everything.
-import ./clock { Clock, Stamp, counter_of, slot_of, stamp_of }
+part proofs/marks
+
+import ./clock { Clock, Stamp, counter_of, slot_count, slot_of, stamp_of }
 import ./findings { Instruction }
 import ./sites { Held, Site, Sites, no_locks }
 
@@ -40,16 +42,71 @@ pub type Marks {
   distant: List<Instruction> = [],
   distant_codes: Map<Instruction, u64> = Map(),
 }
+  claim @distant.size <= max_distant
+  claim every instruction, code in @distant_codes {
+    code >= window_size and @distant.get(code - window_size) == instruction
+  }
 
 // Makes one thread's marks in a few instructions, for as long as its stamp stays the same.
 pub type Stencil { epoch: Mark, window_start: Instruction }
 
 pub const blank_stencil = Stencil { epoch: blank, window_start: 0 }
 
+// Whether a mark stands for an access with this stamp and this instruction.
+pub spec fn Marks.is_mark_of(self, mark: Mark, stamp: Stamp, instruction: Instruction) -> Bool {
+  @can_read(mark) and @stamp_in(mark) == stamp and @instruction_in(mark) == instruction
+}
+
+// Whether a mark is that of an access, and all that it names is there.
+pub spec fn Marks.can_read(self, mark: Mark) -> Bool {
+  if spilled_site(mark) is some(site) { return @sites.has_site(site) }
+  is_packed(mark) and @window_start is not none and mark % locked_flag < window_size + @distant.size
+}
+
+// These are what `stamp`, `instruction` and `held` return, but have a value for every mark.
+pub spec fn Marks.stamp_in(self, mark: Mark) -> Stamp {
+  if spilled_site(mark) is some(site) { @sites.stamp_at(site) } else { packed_stamp(mark) }
+}
+
+pub spec fn Marks.instruction_in(self, mark: Mark) -> Instruction {
+  if spilled_site(mark) is some(site) { return @sites.instruction_at(site) }
+  code = mark % locked_flag
+  if code >= window_size { return @distant.get(code - window_size) else 0 }
+  (@window_start else 0) +% code
+}
+
+pub spec fn Marks.held_in(self, trace: Trace) -> Held {
+  if spilled_site(trace.mark) is some(site) { @sites.held_at(site) } else { trace.held }
+}
+
+// Whether a mark means what it did.
+pub spec fn Marks.keeps(self, mark: Mark, before: Marks) -> Bool {
+  @is_mark_of(mark, before.stamp_in(mark), before.instruction_in(mark))
+}
+
+// Whether every mark and stencil that had been made means what it did.
+pub spec fn Marks.extends(self, before: Marks) -> Bool {
+  @keeps_stencils(before) and every mark: Mark {
+    if before.can_read(mark) { @keeps(mark, before) }
+  }
+}
+
+pub spec fn Marks.keeps_stencils(self, before: Marks) -> Bool {
+  before.window_start is none or @window_start == before.window_start
+}
+
 pub fn Marks.new() -> Marks { Marks {} }
 
 pub inline fn Marks.trace(edit self, stamp: Stamp, held: Held, instruction: Instruction) -> Trace {
+  proved require stamp >= slot_count
+  claim @is_mark_of(result.mark, stamp, instruction) and @held_in(result) == held
+  claim @extends(old self)
+
+  // A mark that isn't flagged needs nothing beside it.
+  claim is_locked(result.mark) or result.held == no_locks
+
   if epoch_of(stamp) is some(epoch) and @code_of(instruction) is some(code) {
+    proof packing_is_undone(stamp, epoch, code)
     return Trace { mark: epoch | (if held == no_locks { 0 } else { locked_flag }) | code, held }
   }
 
@@ -68,11 +125,15 @@ pub inline fn Stencil.mark(self, instruction: Instruction) -> Mark? {
 
 // This and the next two don't apply to a mark that `is_shared`.
 pub inline fn Marks.stamp(self, mark: Mark) -> Stamp {
+  claim result == @stamp_in(mark)
+
   if spilled_site(mark) is some(site) { return @sites.stamp(site) }
   packed_stamp(mark)
 }
 
 pub fn Marks.instruction(self, mark: Mark) -> Instruction {
+  claim result == @instruction_in(mark)
+
   if spilled_site(mark) is some(site) { return @sites.instruction(site) }
   code = mark % locked_flag
   if code >= window_size { return @distant[code - window_size] }
@@ -80,6 +141,8 @@ pub fn Marks.instruction(self, mark: Mark) -> Instruction {
 }
 
 pub fn Marks.held(self, trace: Trace) -> Held {
+  claim result == @held_in(trace)
+
   if spilled_site(trace.mark) is some(site) { @sites.held(site) } else { trace.held }
 }
 
@@ -135,8 +198,21 @@ fn epoch_of(stamp: Stamp) -> Mark? {
   (counter << counter_shift) | (slot << slot_shift)
 }
 
+spec fn Marks.is_code_of(self, code: u64, instruction: Instruction) -> Bool {
+  start = @window_start else return false
+  if code < window_size {
+    start +% code == instruction
+  } else {
+    @distant.get(code - window_size) == instruction
+  }
+}
+
 // Offsets wrap, so that the window can lie across either end of the address space.
 inline fn Marks.code_of(edit self, instruction: Instruction) -> u64? {
+  claim if result is some(code) { code < locked_flag and @is_code_of(code, instruction) }
+  claim @keeps_stencils(old self) and (old @distant).is_prefix_of(@distant)
+  claim identical(@sites, old @sites)
+
   if @window_start is some(start) and instruction -% start < window_size {
     return instruction -% start
   }

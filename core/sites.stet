@@ -40,13 +40,81 @@ pub type Sites {
   allowance: Int = min_allowance,
   cache: Box<[CacheEntry; 1 << cache_bits]> = Box.of([CacheEntry {}; 1 << cache_bits]),
 }
+  // The root is never freed.
+  claim @nodes.size > 0 and @nodes[root].parent == root and not @unused.has(root)
+
+  // No node is handed out twice, and the cache only has nodes that are in use.
+  claim every i, id in @unused {
+    id < @nodes.size and every j in 0..i { @unused[j] != id }
+  }
+  claim every entry in @cache.value {
+    entry.id == root
+      or (entry.id < @nodes.size
+        and not @unused.has(entry.id)
+        and @nodes[entry.id] == Node { value: entry.value, parent: entry.parent })
+  }
 
 // The nodes that a collection has been told to keep, and how many names it has been shown.
 pub type Survivors { is_kept: List<Bool>, names_seen: Int = 0 }
+  claim @is_kept.size > 0 and @is_kept[root]
+
+// Whether a site's nodes are in use, and so won't be handed out again.
+pub spec fn Sites.has_site(self, site: Site) -> Bool {
+  @has_made_sites and @is_in_use(NodeId(site)) and @is_in_use(@node(NodeId(site)).parent)
+}
+
+pub spec fn Sites.stamp_at(self, site: Site) -> Stamp { @node(NodeId(site)).value }
+
+pub spec fn Sites.instruction_at(self, site: Site) -> Instruction {
+  @node(@node(NodeId(site)).parent).value
+}
+
+pub spec fn Sites.held_at(self, site: Site) -> Held {
+  Held(@node(@node(NodeId(site)).parent).parent)
+}
+
+// Whether a site is still there, and means what it did.
+pub spec fn Sites.keeps(self, site: Site, before: Sites) -> Bool {
+  @has_site(site)
+    and @stamp_at(site) == before.stamp_at(site)
+    and @instruction_at(site) == before.instruction_at(site)
+}
+
+// Whether every node that was in use still is, and is unchanged.
+pub spec fn Sites.extends(self, before: Sites) -> Bool {
+  (@has_made_sites or not before.has_made_sites) and every id: NodeId {
+    if before.is_in_use(id) { @is_in_use(id) and @node(id) == before.node(id) }
+  }
+}
+
+// Whether the survivors include the parent of each.
+pub spec fn Sites.has_whole_paths(self, survivors: Survivors) -> Bool {
+  survivors.is_kept.size == @nodes.size and every id: NodeId {
+    if survivors.has(id) { survivors.has(@node(id).parent) }
+  }
+}
+
+pub spec fn Survivors.has_site(self, site: Site) -> Bool { @has(NodeId(site)) }
+
+pub spec fn Survivors.has_all(self, others: Survivors) -> Bool {
+  every id: NodeId {
+    if others.has(id) { @has(id) }
+  }
+}
+
+spec fn Survivors.has(self, id: NodeId) -> Bool { id < @is_kept.size and @is_kept[id] }
+
+spec fn Sites.is_in_use(self, id: NodeId) -> Bool { id < @nodes.size and not @unused.has(id) }
+
+spec fn Sites.node(self, id: NodeId) -> Node { @nodes.get(id) else Node { value: 0, parent: root } }
 
 pub fn Sites.new() -> Sites { Sites {} }
 
 pub fn Sites.site(edit self, held: Held, instruction: Instruction, stamp: Stamp) -> Site {
+  claim @has_site(result) and @extends(old self)
+  claim @stamp_at(result) == stamp and @instruction_at(result) == instruction
+  claim @held_at(result) == held
+
   @has_made_sites = true
   Site(@child(@child(NodeId(held), instruction), stamp))
 }
@@ -55,7 +123,11 @@ pub fn Sites.stamp(self, site: Site) -> Stamp { @nodes[NodeId(site)].value }
 
 pub fn Sites.instruction(self, site: Site) -> Instruction { @parent_of(site).value }
 
-pub fn Sites.held(self, site: Site) -> Held { Held(@parent_of(site).parent) }
+pub fn Sites.held(self, site: Site) -> Held {
+  claim result == @held_at(site)
+
+  Held(@parent_of(site).parent)
+}
 
 // Lists the locks in the order that they were acquired.
 pub fn Sites.locks(self, held: Held) -> List<Lock> {
@@ -70,11 +142,15 @@ pub fn Sites.locks(self, held: Held) -> List<Lock> {
 }
 
 pub fn Sites.with_lock(edit self, held: Held, lock: Lock) -> Held {
+  claim @extends(old self)
+
   Held(@child(NodeId(held), lock))
 }
 
 // `lock` has to be among those held. The ones that were acquired after it are put on a new branch.
 pub fn Sites.without_lock(edit self, held: Held, lock: Lock) -> Held {
+  claim @extends(old self)
+
   var newer = List<Lock>(), id = NodeId(held)
   while id != root and @nodes[id].value != lock {
     newer.push(@nodes[id].value)
@@ -83,7 +159,12 @@ pub fn Sites.without_lock(edit self, held: Held, lock: Lock) -> Held {
 
   if id == root { panic("only a lock that's held is released") }
   id = @nodes[id].parent
-  for kept in reverse newer { id = @child(id, kept) }
+  for kept in reverse newer {
+    invariant @extends(old self)
+
+    id = @child(id, kept)
+  }
+
   Held(id)
 }
 
@@ -91,24 +172,42 @@ pub fn Sites.is_collection_due(self) -> Bool { @allowance <= 0 }
 
 // To collect, call this, then `keep_site` and `keep_held` with every name in use, and then `sweep`.
 pub fn Sites.no_survivors(self) -> Survivors {
+  claim @has_whole_paths(result)
+
   var is_kept = List.filled(@nodes.size, false)
   is_kept[root] = true
   Survivors { is_kept }
 }
 
 pub fn Sites.keep_site(self, site: Site, edit survivors: Survivors) {
+  proved require @has_whole_paths(survivors)
+  claim @has_whole_paths(survivors)
+    and survivors.has_site(site)
+    and survivors.has_all(old survivors)
+
   @keep(NodeId(site), edit survivors)
 }
 
 pub fn Sites.keep_held(self, held: Held, edit survivors: Survivors) {
+  proved require @has_whole_paths(survivors)
+  claim @has_whole_paths(survivors)
+
   @keep(NodeId(held), edit survivors)
 }
 
 pub fn Sites.sweep(edit self, survivors: Survivors) {
   require survivors.is_kept.size == @nodes.size
+  proved require @has_whole_paths(survivors)
+  claim every site: Site {
+    if (old self).has_site(site) and survivors.has_site(site) { @keeps(site, old self) }
+  }
 
   @unused.clear()
   for id, is_kept in reverse survivors.is_kept {
+    invariant every i, free in @unused {
+      id <= free < @nodes.size and not survivors.has(free) and every j in 0..i { @unused[j] > free }
+    }
+
     if not is_kept { @unused.push(NodeId(id)) }
   }
 
@@ -121,15 +220,29 @@ pub fn Sites.sweep(edit self, survivors: Survivors) {
 fn Sites.parent_of(self, site: Site) -> Node { @nodes[@nodes[NodeId(site)].parent] }
 
 fn Sites.keep(self, leaf: NodeId, edit survivors: Survivors) {
+  proved require @has_whole_paths(survivors)
+  claim @has_whole_paths(survivors) and survivors.has(leaf) and survivors.has_all(old survivors)
+
   survivors.names_seen += 1
   var id = leaf
   while not survivors.is_kept[id] {
+    invariant survivors.is_kept.size == @nodes.size and survivors.has_all(old survivors)
+    invariant id == leaf or survivors.has(leaf)
+    invariant every kept: NodeId {
+      if survivors.has(kept) {
+        survivors.has(@node(kept).parent) or @node(kept).parent == id
+      }
+    }
+
     survivors.is_kept[id] = true
     id = @nodes[id].parent
   }
 }
 
 fn Sites.child(edit self, parent: NodeId, value: u64) -> NodeId {
+  claim @is_in_use(result) and @node(result) == Node { value, parent }
+  claim @extends(old self)
+
   at = cache_position(parent, value)
   entry = @cache.value[at]
   if entry.value == value and entry.parent == parent and entry.id != root { return entry.id }

@@ -9,7 +9,7 @@ pub spec fn Threads.is_tidy(self) -> Bool {
     and @started > 0
     and (every slot: Slot { @number_in(slot) < @started })
     and (every slot in 0..@slots.size {
-      slot_of(@clock_in(Slot(slot)).now) == slot and @clock_in(Slot(slot)).now != before_all
+      slot_of(@clock_in(Slot(slot)).now) == slot and @clock_in(Slot(slot)).now >= slot_count
     })
     and (every last in @vacated {
       slot_of(last) < @slots.size
