@@ -4,7 +4,7 @@
 // race only asks for its mark to be fetched, and waits in a queue until many can be written at
 // once.
 import ./findings { Kind, Word }
-import ./marks { Mark, Trace, blank, has_same_epoch, is_locked, is_packed }
+import ./marks { Mark, Trace, blank, has_same_epoch, is_locked, is_packed, is_plain }
 import ./pages { page_size, word_in_page }
 import ./queue { Queue }
 import ./sites { Held, no_locks }
@@ -25,6 +25,40 @@ pub type Cells {
   lock_blocks: List<u32?> = [],
   queue: Queue = Queue.new(),
 }
+  claim @marks.size == @lock_blocks.size * marks_per_page
+  claim every (at, mark) in @queue.pending { at < @marks.size and is_plain(mark) }
+
+pub spec fn Cells.page_count(self) -> Int { @lock_blocks.size }
+
+// The mark that a position will have once the queue has been emptied.
+pub spec fn Cells.settled(self, at: Size) -> Mark {
+  replayed(@marks.get(at) else blank, at, @queue.pending)
+}
+
+// Whether the queue has nothing for the word that this position belongs to.
+pub spec fn Cells.is_quiet(self, at: Size) -> Bool {
+  every (target, _) in @queue.pending { target / 2 != at / 2 }
+}
+
+// What the mark at a position becomes when a queued access is written. A store clears its word's
+// load, and of an epoch's accesses the first is kept.
+pub spec fn written(last: Mark, at: Size, target: Size, mark: Mark) -> Mark {
+  if at == target {
+    return if has_same_epoch(last, mark) { last } else { mark }
+  }
+
+  if target % 2 == 0 and at == target + 1 { blank } else { last }
+}
+
+spec fn replayed(first: Mark, at: Size, writes: [(Size, Mark)]) -> Mark {
+  claim if every (target, _) in writes { target / 2 != at / 2 } { result == first }
+  claim if every (_, mark) in writes { is_plain(mark) } {
+    result == first or result == blank or is_plain(result)
+  }
+
+  (target, mark) = writes.last() else return first
+  written(replayed(first, at, writes[..writes.size - 1]), at, target, mark)
+}
 
 // Returns where a word's last load or store is. The load comes just after the store.
 pub inline fn position(start: PageStart, word: Word, kind: Kind) -> Size {
@@ -38,9 +72,22 @@ pub inline fn positions(page: PageId, word: Word) -> (Size, Size) {
 
 pub inline fn start_of(page: PageId) -> PageStart { Int(page) * marks_per_page }
 
-pub fn Cells.new() -> Cells { Cells {} }
+pub fn Cells.new() -> Cells {
+  claim result.page_count() == 0
+
+  Cells {}
+}
 
 pub fn Cells.add_page(edit self) -> PageId {
+  claim result == (old self).page_count() and @page_count() == result + 1
+  claim every at: Size {
+    @settled(at) == (old self).settled(at) and @is_quiet(at) == (old self).is_quiet(at)
+  }
+
+  claim every at: Size {
+    if at >= start_of(result) { @settled(at) == blank and @is_quiet(at) }
+  }
+
   @marks.grow_by(marks_per_page, blank)
   @lock_blocks.push(none)
   PageId(@lock_blocks.size - 1)
@@ -50,6 +97,16 @@ pub fn Cells.add_page(edit self) -> PageId {
 // else may be done with that word until `flush` has been called. Returns false, and does nothing,
 // if the queue is full.
 pub inline fn Cells.try_enqueue(edit self, at: Size, mark: Mark) -> Bool {
+  proved require at < @page_count() * marks_per_page and is_plain(mark)
+  claim @page_count() == (old self).page_count()
+  claim if not result { identical(self, old self) }
+  claim if result {
+    every other: Size {
+      @settled(other) == written((old self).settled(other), other, at, mark)
+        and (other / 2 == at / 2 or @is_quiet(other) == (old self).is_quiet(other))
+    }
+  }
+
   @queue.try_push(@marks, at, mark)
 }
 
@@ -63,18 +120,44 @@ pub inline fn Cells.prefetch(self, at: Size) {
 // Loads and stores take the same steps here, so that there's no branch to guess. Each clears the
 // word's last load, which a load then writes again. Of an epoch's accesses the first is kept.
 pub fn Cells.flush(edit self) {
+  claim @page_count() == (old self).page_count()
+  claim every at: Size { @settled(at) == (old self).settled(at) and @is_quiet(at) }
+
+  spec first = @marks
+  spec writes = @queue.pending
+  spec var done = 0
   edit marks = @marks[..]
   @queue.drain((at, mark) => {
+    invariant 0 <= done <= writes.size and marks.size == first.size
+    invariant every other, now in marks { now == replayed(first[other], other, writes[..done]) }
+
+    prove (at, mark) == writes[done]
+    prove at | 1 == if at % 2 == 0 { at + 1 } else { at }
+    spec done += 1
     last = marks[at]
     marks[at | 1] = blank
     marks[at] = if has_same_epoch(last, mark) { last } else { mark }
   })
 }
 
-pub fn Cells.mark(self, at: Size) -> Mark { @marks[at] }
+pub fn Cells.mark(self, at: Size) -> Mark {
+  claim if @is_quiet(at) { result == @settled(at) }
+
+  @marks[at]
+}
 
 // Returns a word's last store, and its last load since then.
 pub inline fn Cells.word(self, store_at: Size) -> (Mark, Mark) {
+  claim if @is_quiet(store_at) and store_at % 2 == 0 {
+    result.0 == @settled(store_at)
+      and result.1
+        == if has_same_epoch(result.0, @settled(store_at + 1)) and is_packed(result.0) {
+          blank
+        } else {
+          @settled(store_at + 1)
+        }
+  }
+
   (store, load) = (@marks[store_at], @marks[store_at + 1])
 
   // A store stands for the loads that follow it in its epoch, but the queue writes them anyway.
@@ -82,6 +165,8 @@ pub inline fn Cells.word(self, store_at: Size) -> (Mark, Mark) {
 }
 
 pub fn Cells.trace(self, at: Size) -> Trace {
+  claim if @is_quiet(at) { result.mark == @settled(at) }
+
   mark = @marks[at]
   if not is_locked(mark) { return Trace { mark } }
   block = @lock_blocks[at / marks_per_page] else panic("a locked mark's page has a block")
@@ -89,6 +174,13 @@ pub fn Cells.trace(self, at: Size) -> Trace {
 }
 
 pub inline fn Cells.put(edit self, at: Size, trace: Trace) {
+  proved require @is_quiet(at)
+  claim @page_count() == (old self).page_count()
+  claim every other: Size {
+    @settled(other) == (if other == at { trace.mark } else { (old self).settled(other) })
+      and @is_quiet(other) == (old self).is_quiet(other)
+  }
+
   @marks[at] = trace.mark
   if not is_locked(trace.mark) { return }
   block = @lock_blocks[at / marks_per_page] else @add_lock_block(at / marks_per_page)

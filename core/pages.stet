@@ -24,25 +24,56 @@ pub type PageTable<Entry: Plain> {
   starts: Map<u64, Size>,
   cache: [CacheEntry; 1 << cache_bits],
 }
+  // No two regions overlap, and the cache is never stale.
+  claim every region, start in @starts {
+    start + pages_per_region <= @entries.size and every other, other_start in @starts {
+      other == region
+        or start + pages_per_region <= other_start
+        or other_start + pages_per_region <= start
+    }
+  }
+
+  claim every cached in @cache {
+    cached.region == no_region or @starts.get(cached.region) == cached.start
+  }
+
+// The entry of the page that a word is in.
+pub spec fn PageTable.get(self, word: Word) -> Entry {
+  start = @starts.get(word >> region_bits) else return @blank
+  @entries[start + page_in_region(word)]
+}
 
 // Every page's entry starts as `blank`.
 pub fn PageTable.new(blank: Entry) -> PageTable<Entry> {
+  claim every word: Word { identical(result.get(word), blank) }
+
   PageTable { entries: [], blank, starts: Map(), cache: [CacheEntry {}; 1 << cache_bits] }
 }
 
 // Returns the entry of the page that a word is in.
-pub inline fn PageTable.entry(edit self, word: Word) -> edit Entry {
-  region = word >> region_bits
-  at = cache_position(region)
-  if @cache[at].region != region {
-    @cache[at] = CacheEntry { region, start: @find_or_add(region) }
-  }
+pub inline fn PageTable.entry(edit self, word: Word) -> Entry {
+  claim identical(result, @get(word))
+  claim every other: Word { identical(@get(other), (old self).get(other)) }
 
-  @entries[@cache[at].start + page_in_region(word)]
+  @entries[@position_for(word)]
 }
 
-// Returns the same entry, or none if it would take a search.
+pub inline fn PageTable.set(edit self, word: Word, entry: Entry) {
+  claim every other: Word {
+    identical(
+      @get(other),
+      if page_of(other) == page_of(word) { entry } else { (old self).get(other) },
+    )
+  }
+
+  at = @position_for(word)
+  @entries[at] = entry
+}
+
+// Returns a page's entry, or none if it would take a search.
 pub inline fn PageTable.cached_entry(self, word: Word) -> Entry? {
+  claim if result is some(entry) { identical(entry, @get(word)) }
+
   region = word >> region_bits
   cached = @cache[cache_position(region)]
   if cached.region != region { return none }
@@ -54,6 +85,19 @@ pub fn page_of(word: Word) -> u64 { word >> page_bits }
 pub fn word_in_page(word: Word) -> Int { Int(word % page_size) }
 
 fn page_in_region(word: Word) -> Int { Int(page_of(word) % pages_per_region) }
+
+inline fn PageTable.position_for(edit self, word: Word) -> Int {
+  claim @starts.get(word >> region_bits) is some(start) and result == start + page_in_region(word)
+  claim every other: Word { identical(@get(other), (old self).get(other)) }
+
+  region = word >> region_bits
+  at = cache_position(region)
+  if @cache[at].region != region {
+    @cache[at] = CacheEntry { region, start: @find_or_add(region) }
+  }
+
+  @cache[at].start + page_in_region(word)
+}
 
 fn PageTable.find_or_add(edit self, region: u64) -> Size {
   start = @starts.get_or_insert(region, @entries.size)

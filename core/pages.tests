@@ -1,7 +1,7 @@
 test "each page has an entry of its own" (words: List<Word>) {
   var pages = PageTable<Int>.new(0), model = Map<u64, Int>()
   for word in words + words {
-    pages.entry(word) += 1
+    pages.set(word, pages.entry(word) + 1)
     model.increment(word / page_size)
   }
 
@@ -14,7 +14,7 @@ test "neighbors, the last page and regions that share a cache entry are kept apa
   region_size: Word = 1 << region_bits
   words: List<Word> = [0, page_size, region_size - 1, rival * region_size, Word.max_value()]
   var pages = PageTable<Int>.new(-1)
-  for i, word in words { pages.entry(word) = i }
+  for i, word in words { pages.set(word, i) }
 
   for i, word in words { expect pages.entry(word) == i }
   expect pages.entry(page_size - 1) == 0 and pages.entry(2 * page_size) == -1

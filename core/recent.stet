@@ -17,7 +17,13 @@ pub type RecentPages {
   starts: [PageStart; capacity] = [0; capacity],
 }
 
-pub fn RecentPages.new() -> RecentPages { RecentPages {} }
+pub fn RecentPages.new() -> RecentPages {
+  claim every word: Word {
+    every slot: Slot { result.start(word, slot) is none }
+  }
+
+  RecentPages {}
+}
 
 // Returns where the marks of a word's page start, if the slot is remembered as its owner.
 pub inline fn RecentPages.start(self, word: Word, slot: Slot) -> PageStart? {
@@ -26,9 +32,31 @@ pub inline fn RecentPages.start(self, word: Word, slot: Slot) -> PageStart? {
 }
 
 pub inline fn RecentPages.remember(edit self, word: Word, owner: Slot, start: PageStart) {
+  claim every other: Word {
+    every slot: Slot {
+      if @start(other, slot) is some(found) {
+        if page_of(other) == page_of(word) {
+          slot == owner and found == start
+        } else {
+          (old self).start(other, slot) == found
+        }
+      }
+    }
+  }
+
   at = page_of(word) % capacity
   (@pages[at], @owners[at], @starts[at]) = (page_of(word), owner, start)
 }
 
 // This has to be called when a word's page loses its owner.
-pub fn RecentPages.forget(edit self, word: Word) { @pages[page_of(word) % capacity] = no_page }
+pub fn RecentPages.forget(edit self, word: Word) {
+  claim every other: Word {
+    every slot: Slot {
+      if @start(other, slot) is some(found) {
+        page_of(other) != page_of(word) and (old self).start(other, slot) == found
+      }
+    }
+  }
+
+  @pages[page_of(word) % capacity] = no_page
+}

@@ -211,9 +211,10 @@ inline fn Shadow.enter_page(
   marks: Marks,
 ) -> PageId? {
   slot = slot_of(clock.now)
-  edit entry = @entries.entry(word)
+  var entry = @entries.entry(word)
   if entry.role == unused {
     entry = Entry { id: @cells.add_page(), role: slot }
+    @entries.set(word, entry)
     @pages.push(Page {})
   }
 
@@ -226,11 +227,12 @@ inline fn Shadow.enter_page(
     @cells.flush()
     if entry.role != slot or not is_packed(mark) {
       @recent.forget(word)
-      entry.role = if @pages[entry.id].crowd is some(crowd) { first_crowd + crowd } else { unowned }
+      role = if @pages[entry.id].crowd is some(crowd) { first_crowd + crowd } else { unowned }
+      @entries.set(word, Entry { ..entry, role })
     }
   } else if is_plain(mark) and @pages[entry.id].streak.extend(slot) {
     if can_own(@cells, entry.id, mark, clock, marks) {
-      entry.role = slot
+      @entries.set(word, Entry { ..entry, role: slot })
       @pages[entry.id].streak = Streak {}
     }
   }
@@ -258,8 +260,8 @@ fn Shadow.add_shared_load(edit self, page: PageId, word: Word, trace: Trace, mar
 // word.
 fn Shadow.add_crowd(edit self, word: Word) -> CrowdId {
   crowd = @readers.add_crowd()
-  edit entry = @entries.entry(word)
-  entry.role = first_crowd + crowd
+  entry = @entries.entry(word)
+  @entries.set(word, Entry { ..entry, role: first_crowd + crowd })
   @pages[entry.id].crowd = crowd
   crowd
 }
