@@ -370,14 +370,7 @@ fn Detector.collect_sites(edit self) {
   })
 
   // Most programs spill no marks, and so are spared a look at every word.
-  if @marks.sites.has_made_sites {
-    @shadow.each_site(site => {
-      invariant @marks.sites.has_whole_paths(survivors)
-
-      @marks.sites.keep_site(site, edit survivors)
-    })
-  }
-
+  if @marks.sites.has_made_sites { @shadow.keep_marks(@marks, edit survivors) }
   @marks.sites.sweep(survivors)
 }
 

@@ -4,10 +4,12 @@
 // race only asks for its mark to be fetched, and waits in a queue until many can be written at
 // once.
 import ./findings { Kind, Word }
-import ./marks { Mark, Trace, blank, has_same_epoch, is_locked, is_packed, is_plain }
+import ./marks {
+  Mark, Marks, Trace, blank, has_same_epoch, is_locked, is_packed, is_plain, survives,
+}
 import ./pages { page_size, word_in_page }
 import ./queue { Queue }
-import ./sites { Held, no_locks }
+import ./sites { Held, Survivors, no_locks }
 
 // Pages are numbered in the order that they're first used.
 pub type PageId = u32
@@ -187,8 +189,18 @@ pub inline fn Cells.put(edit self, at: Size, trace: Trace) {
   @locks[lock_position(block, at)] = trace.held
 }
 
-pub fn Cells.each_mark(self, visit: fn(Mark)) {
-  for mark in @marks { visit(mark) }
+// Saves every spilled mark's site from the next sweep.
+pub fn Cells.keep_marks(self, marks: Marks, edit survivors: Survivors) {
+  proved require marks.sites.has_whole_paths(survivors)
+  claim marks.sites.has_whole_paths(survivors)
+  claim every at: Size { survives(@settled(at), survivors) }
+
+  for done, mark in @marks {
+    invariant marks.sites.has_whole_paths(survivors)
+    invariant every at in 0..done { survives(@marks[at], survivors) }
+
+    marks.keep(mark, edit survivors)
+  }
 }
 
 // This includes the locks of some marks that have been replaced.

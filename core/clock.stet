@@ -57,6 +57,11 @@ pub spec fn Clock.follows(self, other: Clock) -> Bool {
   every slot: Slot { other.latest(slot) <= @latest(slot) }
 }
 
+// Whether this could be a clock from after `other`, since a slot's clock never goes back.
+pub spec fn Clock.could_succeed(self, other: Clock) -> Bool {
+  slot_of(@now) != slot_of(other.now) or @follows(other)
+}
+
 // Whether this clock has all of `other`, if it has that one's own stamp.
 pub spec fn Clock.heeds(self, other: Clock) -> Bool {
   if @knows(other.now) { @follows(other) }

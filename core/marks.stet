@@ -8,7 +8,7 @@ part proofs/marks
 
 import ./clock { Clock, Stamp, counter_of, slot_count, slot_of, stamp_of }
 import ./findings { Instruction }
-import ./sites { Held, Site, Sites, no_locks }
+import ./sites { Held, Site, Sites, Survivors, no_locks, no_site }
 
 pub type Mark = u64
 
@@ -144,6 +144,19 @@ pub fn Marks.held(self, trace: Trace) -> Held {
   claim result == @held_in(trace)
 
   if spilled_site(trace.mark) is some(site) { @sites.held(site) } else { trace.held }
+}
+
+// Saves a mark's site from the next sweep, if it has one.
+pub fn Marks.keep(self, mark: Mark, edit survivors: Survivors) {
+  proved require @sites.has_whole_paths(survivors)
+  claim @sites.has_whole_paths(survivors) and survivors.has_all(old survivors)
+  claim survives(mark, survivors)
+
+  @sites.keep_site(spilled_site(mark) else no_site, edit survivors)
+}
+
+pub spec fn survives(mark: Mark, survivors: Survivors) -> Bool {
+  if spilled_site(mark) is some(site) { survivors.has_site(site) }
 }
 
 pub fn locked_trace(plain: Mark, held: Held) -> Trace { Trace { mark: plain | locked_flag, held } }

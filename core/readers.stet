@@ -3,12 +3,15 @@
 // A few such loads go in a list for each word. But a slot that keeps loading a page's shared words
 // gets a sheet, which has a mark for each word of that page. A sheet's mark is half the size, and
 // can be written without reading anything that's likely to be out of the processor's cache.
+part proofs/readers
+
 import ./clock { Clock, Slot, Stamp, before_all, slot_of }
 import ./findings { Word }
-import ./marks { Mark, Trace, blank, is_plain }
-import ./pages { page_size, word_in_page }
+import ./marks { Mark, Marks, Trace, blank, is_plain, survives }
+import ./pages { page_of, page_size, word_in_page }
 import ./queue { Queue }
-import ./sites { Held, no_locks }
+import ./shadow { Rival }
+import ./sites { Held, Survivors, no_locks }
 
 // A page that has had a shared word has a crowd.
 pub type CrowdId = u32
@@ -33,6 +36,7 @@ type WordSet { bits: [u64; page_size / 64] = [0; page_size / 64] }
 // One slot stored all of the crowd's quick words, no later than `stored`. `loads` counts each
 // slot's loads in this round.
 type Crowd {
+  page: ProofOnly<u64>,
   stored: Stamp = before_all,
   shared_words: u16 = 0,
   round_loads: u16 = 0,
@@ -43,6 +47,9 @@ type Crowd {
 
 // A Trace and its slot. With a Trace as a field, this would take 24 bytes and not 16.
 type Load { mark: Mark, held: Held, slot: Slot }
+
+// What Shadow has said of a shared word. `stored` is the stamp of its last store.
+pub data Share { crowd: CrowdId, list: ListId?, stored: Stamp }
 
 // Each list is one word's, and is sorted by slot. `spare` has the positions of those that no word
 // is using, which are empty. If a slot has a word's load both in a list and on a sheet, the sheet's
@@ -59,13 +66,77 @@ pub type Readers {
   // words. Each slot has its sheet for each crowd whose `stored` it's known to come after.
   quick_words: List<WordSet> = [],
   quick_sheets: List<List<u32>> = [],
+
+  pub readonly shares: ProofOnly<SpecMap<Word, Share>> = proof_only(SpecMap<Word, Share>()),
 }
 
-pub fn Readers.new() -> Readers { Readers {} }
+// A slot's last load of a shared word, wherever it's kept, or else a blank.
+pub spec fn Readers.load_of(self, word: Word, slot: Slot) -> Mark {
+  share = @shares.get(word) else return blank
+  on_sheet = @on_sheet(share.crowd, slot, word)
+  if on_sheet != blank { return on_sheet }
+  list = share.list else return blank
+  mark_in(@lists.get(list) else [], slot)
+}
 
-pub fn Readers.add_crowd(edit self) -> CrowdId {
+pub spec fn Readers.is_shared_as(self, word: Word, crowd: CrowdId, list: ListId?) -> Bool {
+  @shares.get(word) is some(share) and share.crowd == crowd and share.list == list
+}
+
+pub spec fn Readers.is_crowd_of(self, crowd: CrowdId, word: Word) -> Bool {
+  crowd < @crowds.size and @crowds[crowd].page == page_of(word)
+}
+
+// Whether a clock comes after all the stores that its slot's quick loads take for granted.
+pub spec fn Readers.suits(self, clock: Clock) -> Bool {
+  every id, crowd in @crowds {
+    @quick_sheet_at(id, slot_of(clock.now)) == no_sheet or clock.covers(crowd.stored)
+  }
+}
+
+// Whether every crowd has the page that it had, and every clock that suited still does.
+pub spec fn Readers.continues(self, before: Readers) -> Bool {
+  @keeps_crowds(before) and every clock: Clock {
+    if before.suits(clock) { @suits(clock) }
+  }
+}
+
+pub spec fn Readers.keeps_crowds(self, before: Readers) -> Bool {
+  @crowds.size >= before.crowds.size
+    and every id, crowd in before.crowds { @crowds[id].page == crowd.page }
+}
+
+pub spec fn Readers.keeps_word(self, word: Word, before: Readers) -> Bool {
+  @shares.get(word) == before.shares.get(word)
+    and every slot: Slot { @load_of(word, slot) == before.load_of(word, slot) }
+}
+
+pub spec fn Readers.keeps_others(self, word: Word, before: Readers) -> Bool {
+  every other: Word { other == word or @keeps_word(other, before) }
+}
+
+// Whether a word has this mark as one slot's load, and has the other slots' as they were.
+pub spec fn Readers.has_put(self, word: Word, slot: Slot, mark: Mark, before: Readers) -> Bool {
+  @keeps_others(word, before) and every other: Slot {
+    @load_of(word, other) == if other == slot { mark } else { before.load_of(word, other) }
+  }
+}
+
+pub fn Readers.new() -> Readers {
+  claim result.is_valid() and every word: Word { not result.shares.has(word) }
+  claim every clock: Clock { result.suits(clock) }
+
+  Readers {}
+}
+
+// Adds a crowd for a word's page.
+pub fn Readers.add_crowd(edit self, _word: Word) -> CrowdId {
+  proved require @is_valid()
+  claim @is_valid() and @continues(old self) and @is_crowd_of(result, _word)
+  claim every word: Word { @keeps_word(word, old self) }
+
   @quick_words.push(WordSet {})
-  @crowds.push(Crowd {})
+  @crowds.push(Crowd { page: proof_only(page_of(_word)) })
   CrowdId(@crowds.size - 1)
 }
 
@@ -78,6 +149,17 @@ pub inline fn Readers.try_quickly(
   slot: Slot,
   mark: Mark,
 ) -> Bool {
+  proved require @is_valid() and @is_crowd_of(crowd, word) and is_plain(mark)
+  claim @is_valid() and @continues(old self) and @shares == old @shares
+  claim if result { @has_put(word, slot, mark, old self) } else { identical(self, old self) }
+
+  // The load can't race with the word's last store.
+  claim if result {
+    @shares.get(word) is some(share) and every clock: Clock {
+      if slot_of(clock.now) == slot and (old self).suits(clock) { clock.covers(share.stored) }
+    }
+  }
+
   sheet = @quick_sheet(crowd, slot)
   sheet != no_sheet
     and @quick_words[crowd].has(word)
@@ -86,6 +168,12 @@ pub inline fn Readers.try_quickly(
 
 // Notes that a word has become shared. `stored` is the stamp of its last store.
 pub fn Readers.share(edit self, id: CrowdId, word: Word, stored: Stamp) {
+  proved require @is_valid() and @is_crowd_of(id, word) and not @shares.has(word)
+  claim @is_valid() and @continues(old self) and @keeps_others(word, old self)
+  claim @shares.get(word) == Share { crowd: id, list: none, stored }
+  claim every slot: Slot { @load_of(word, slot) == blank }
+
+  @shares = proof_only(@shares.with_entry(word, Share { crowd: id, list: none, stored }))
   @word_count += 1
   edit crowd = @crowds[id]
   crowd.shared_words += 1
@@ -97,9 +185,7 @@ pub fn Readers.share(edit self, id: CrowdId, word: Word, stored: Stamp) {
     }
 
     crowd.stored = stored
-    for edit sheets in @quick_sheets {
-      if id < sheets.size { sheets[id] = no_sheet }
-    }
+    forget_crowd(edit @quick_sheets, id)
   }
 
   @quick_words[id].add(word)
@@ -114,6 +200,10 @@ pub fn Readers.put(
   slot: Slot,
   trace: Trace,
 ) -> ListId? {
+  proved require @is_valid() and @is_shared_as(word, crowd, list)
+  claim @is_valid() and @continues(old self) and @has_put(word, slot, trace.mark, old self)
+  claim @is_shared_as(word, crowd, result) and @shares[word].stored == old @shares[word].stored
+
   if slot < sheet_slots and @crowds[crowd].sheets[slot] != no_sheet {
     @enqueue(
       @crowds[crowd].sheets[slot],
@@ -123,7 +213,7 @@ pub fn Readers.put(
     if is_plain(trace.mark) { return list }
   }
 
-  id = list else @add_list()
+  id = list else @add_list(word)
   put_load(edit @lists[id], Load { mark: trace.mark, held: trace.held, slot })
   id
 }
@@ -131,6 +221,12 @@ pub fn Readers.put(
 // Counts a load of any word of the crowd's page. Its slot gets a sheet once it has earned one, and
 // may use that quickly once it comes after the stores.
 pub fn Readers.count_load(edit self, id: CrowdId, clock: Clock) {
+  proved require @is_valid()
+  claim @is_valid() and @keeps_crowds(old self) and every word: Word { @keeps_word(word, old self) }
+  claim every other: Clock {
+    if (old self).suits(other) and other.could_succeed(clock) { @suits(other) }
+  }
+
   slot = slot_of(clock.now)
   if slot >= sheet_slots or @quick_sheet(id, slot) != no_sheet { return }
 
@@ -149,18 +245,72 @@ pub fn Readers.count_load(edit self, id: CrowdId, clock: Clock) {
   }
 }
 
-// Forgets a shared word's loads, and visits them in the order of their slots.
-pub fn Readers.unshare(edit self, crowd: CrowdId, word: Word, list: ListId?, visit: fn(Trace)) {
+// Forgets a shared word's loads. Those that the clock doesn't come after are added to `rivals`, in
+// the order of their slots.
+pub fn Readers.unshare(
+  edit self,
+  crowd: CrowdId,
+  word: Word,
+  list: ListId?,
+  clock: Clock,
+  marks: Marks,
+  edit rivals: List<Rival>,
+) {
+  spec was = old self
+
+  proved require @is_valid() and @is_shared_as(word, crowd, list)
+  claim @is_valid() and @continues(was) and @keeps_others(word, was) and not @shares.has(word)
+  claim every rival in old rivals { rivals.has(rival) }
+  claim every rival in rivals {
+    (old rivals).has(rival)
+      or (rival.kind == :load
+        and not clock.covers(marks.stamp_in(rival.trace.mark))
+        and any slot: Slot { rival.trace.mark == was.load_of(word, slot) })
+  }
+
+  claim every slot: Slot {
+    clock.covers(marks.stamp_in(was.load_of(word, slot))) or any rival in rivals {
+      rival.kind == :load and rival.trace.mark == was.load_of(word, slot)
+    }
+  }
+
   @word_count -= 1
   @crowds[crowd].shared_words -= 1
   @crowds[crowd].round_loads = round_size
   @quick_words[crowd].remove(word)
 
-  id = list else @add_list()
+  id = list else @add_list(word)
   if @crowds[crowd].has_sheets { @move_to_list(crowd, word, id) }
-  for load in @lists[id] { visit(load.trace()) }
+  prove every slot: Slot { was.load_of(word, slot) == mark_in(@lists[id], slot) }
+  prove every load in @lists[id] { load.mark == was.load_of(word, load.slot) }
+  add_rivals(@lists[id], clock, marks, edit rivals)
   @lists[id].clear()
   @spare.push(id)
+  @shares = proof_only(@shares.without(word))
+}
+
+// Saves every spilled mark's site from the next sweep.
+pub fn Readers.keep_marks(self, marks: Marks, edit survivors: Survivors) {
+  proved require @is_valid() and marks.sites.has_whole_paths(survivors)
+  claim marks.sites.has_whole_paths(survivors) and survivors.has_all(old survivors)
+  claim every word: Word {
+    every slot: Slot { survives(@load_of(word, slot), survivors) }
+  }
+
+  for id, loads in @lists {
+    invariant marks.sites.has_whole_paths(survivors) and survivors.has_all(old survivors)
+    invariant every done in @lists[..id] {
+      every load in done { survives(load.mark, survivors) }
+    }
+
+    spec earlier = survivors
+    for at, load in loads {
+      invariant marks.sites.has_whole_paths(survivors) and survivors.has_all(earlier)
+      invariant every done in loads[..at] { survives(done.mark, survivors) }
+
+      marks.keep(load.mark, edit survivors)
+    }
+  }
 }
 
 // Visits every load that isn't on a sheet, which includes all those that aren't plain.
@@ -170,15 +320,36 @@ pub fn Readers.each_listed(self, visit: fn(Trace)) {
   }
 }
 
-fn Readers.add_list(edit self) -> ListId {
-  if @spare.pop() is some(list) { return list }
-  @lists.push([])
-  ListId(@lists.size - 1)
+// Finds an empty list for a shared word that has none.
+fn Readers.add_list(edit self, _word: Word) -> ListId {
+  proved require @is_valid() and @shares.get(_word) is some(share) and share.list is none
+  claim @is_valid() and @shares.get(_word) == Share { ..old @shares[_word], list: result }
+  claim @keeps_others(_word, old self) and @lists[result].is_empty()
+  claim identical(self, Readers { ..old self, lists: @lists, spare: @spare, shares: @shares })
+
+  id = @spare.pop() else {
+    @lists.push([])
+    ListId(@lists.size - 1)
+  }
+
+  @shares = proof_only(@shares.with_entry(_word, Share { ..@shares[_word], list: id }))
+  id
 }
 
 fn Readers.move_to_list(edit self, crowd: CrowdId, word: Word, list: ListId) {
+  proved require @is_valid() and @is_shared_as(word, crowd, list)
+  claim @is_valid() and every other: Word { @keeps_word(other, old self) }
+  claim every slot: Slot { @on_sheet(crowd, slot, word) == blank }
+  claim identical(self, Readers { ..old self, lists: @lists, sheets: @sheets, queue: @queue })
+
   @flush()
   for slot, sheet in @crowds[crowd].sheets {
+    invariant @is_valid() and @queue.pending.is_empty()
+    invariant every other: Word { @keeps_word(other, old self) }
+    invariant every done: Slot {
+      if done < slot { @on_sheet(crowd, done, word) == blank }
+    }
+
     if sheet == no_sheet { continue }
     mark = replace(edit @sheets[position(sheet, word)], blank)
     if mark != blank {
@@ -188,17 +359,74 @@ fn Readers.move_to_list(edit self, crowd: CrowdId, word: Word, list: ListId) {
 }
 
 inline fn Readers.quick_sheet(self, crowd: CrowdId, slot: Slot) -> u32 {
+  claim result == @quick_sheet_at(crowd, slot)
+
   sheets = @quick_sheets.get(slot) else return no_sheet
   sheets.get(crowd) else no_sheet
 }
 
 fn Readers.enqueue(edit self, sheet: u32, word: Word, mark: Mark) {
-  while not @queue.try_push(@sheets, position(sheet, word), mark) { @flush() }
+  proved require @has_room() and position(sheet, word) < @sheets.size
+  claim @has_room() and @sheets.size == old @sheets.size
+  claim every at: Size {
+    @settled(at) == if at == position(sheet, word) { mark } else { (old self).settled(at) }
+  }
+
+  claim identical(self, Readers { ..old self, sheets: @sheets, queue: @queue })
+
+  while not @queue.try_push(@sheets, position(sheet, word), mark) {
+    invariant @has_room() and @sheets.size == old @sheets.size
+    invariant every at: Size { @settled(at) == (old self).settled(at) }
+
+    @flush()
+  }
 }
 
 fn Readers.flush(edit self) {
+  proved require @has_room()
+  claim @queue.pending.is_empty() and @sheets.size == old @sheets.size
+  claim every at: Size { @settled(at) == (old self).settled(at) }
+  claim identical(self, Readers { ..old self, sheets: @sheets, queue: @queue })
+
+  spec first = @sheets
+  spec writes = @queue.pending
+  spec var done = 0
   edit sheets = @sheets[..]
-  @queue.drain((at, mark) => { sheets[at] = mark })
+  @queue.drain((at, mark) => {
+    invariant 0 <= done <= writes.size and sheets.size == first.size
+    invariant every other, now in sheets { now == replayed(first[other], other, writes[..done]) }
+
+    prove (at, mark) == writes[done]
+    spec done += 1
+    sheets[at] = mark
+  })
+}
+
+fn forget_crowd(edit quick_sheets: List<List<u32>>, id: CrowdId) {
+  claim every crowd: CrowdId {
+    every slot: Slot {
+      sheet_in(quick_sheets, crowd, slot)
+        == if crowd == id { no_sheet } else { sheet_in(old quick_sheets, crowd, slot) }
+    }
+  }
+
+  for edit sheets in quick_sheets {
+    if id < sheets.size { sheets[id] = no_sheet }
+  }
+}
+
+fn add_rivals(loads: [Load], clock: Clock, marks: Marks, edit rivals: List<Rival>) {
+  claim rivals
+    == old rivals
+      + loads
+        .filter(load => not clock.covers(marks.stamp_in(load.mark)))
+        .map(load => Rival { kind: :load, trace: load.trace() })
+
+  for load in loads {
+    if not clock.covers(marks.stamp(load.mark)) {
+      rivals.push(Rival { kind: :load, trace: load.trace() })
+    }
+  }
 }
 
 // Counts a load by a slot that has no sheet.
@@ -214,12 +442,22 @@ fn position(sheet: u32, word: Word) -> Size { Int(sheet) * page_size + word_in_p
 fn Load.trace(self) -> Trace { Trace { mark: @mark, held: @held } }
 
 fn put_load(edit loads: List<Load>, load: Load) {
+  proved require is_by_slot(loads)
+  claim is_by_slot(loads)
+  claim every slot: Slot {
+    mark_in(loads, slot) == if slot == load.slot { load.mark } else { mark_in(old loads, slot) }
+  }
+
   at = position_for(loads, load.slot)
   if loads.get(at)?.slot == load.slot { loads[at] = load } else { loads.insert(at, load) }
 }
 
 // Returns where a slot's load is, or where it belongs.
 fn position_for(loads: [Load], slot: Slot) -> Int {
+  proved require is_by_slot(loads)
+  claim 0 <= result <= loads.size
+  claim every at, load in loads { (at < result) == (load.slot < slot) }
+
   first = loads.first() else return 0
 
   // Workers that were started together have consecutive slots, so this usually saves the search.
@@ -233,10 +471,26 @@ fn WordSet.has(self, word: Word) -> Bool {
   (@bits[word_in_page(word) / 64] >> (word % 64)) & 1 != 0
 }
 
-fn WordSet.add(edit self, word: Word) { @bits[word_in_page(word) / 64] |= u64(1) << (word % 64) }
+fn WordSet.add(edit self, word: Word) {
+  claim every other: Word {
+    @has(other) == ((old self).has(other) or word_in_page(other) == word_in_page(word))
+  }
+
+  @bits[word_in_page(word) / 64] |= u64(1) << (word % 64)
+}
 
 fn WordSet.remove(edit self, word: Word) {
+  claim every other: Word {
+    @has(other) == ((old self).has(other) and word_in_page(other) != word_in_page(word))
+  }
+
   @bits[word_in_page(word) / 64] &= ~(u64(1) << (word % 64))
 }
 
-fn WordSet.is_empty(self) -> Bool { @bits.all(chunk => chunk == 0) }
+fn WordSet.is_empty(self) -> Bool {
+  claim if result {
+    every word: Word { not @has(word) }
+  }
+
+  @bits.all(chunk => chunk == 0)
+}

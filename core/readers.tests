@@ -1,5 +1,4 @@
 import ./clock { first_stamp, next_stamp }
-import ./marks { Marks }
 
 const crowd: CrowdId = 0
 
@@ -8,7 +7,7 @@ fn clock_in(slot: Slot) -> Clock { Clock.starting_at(first_stamp(slot)) }
 // Returns Readers with one crowd, whose first words are shared.
 fn sharing(count: Int, stored: Stamp = before_all) -> Readers {
   var readers = Readers.new()
-  _ = readers.add_crowd()
+  _ = readers.add_crowd(0)
   for word in 0..count { readers.share(crowd, Word(word), stored) }
   readers
 }
@@ -17,13 +16,20 @@ fn Readers.keep_loading(edit self, clock: Clock) {
   for _ in 0..min_loads_in_round { @count_load(crowd, clock) }
 }
 
+// Stores to a word from a slot that comes after none of its loads, and returns those.
+fn Readers.store(edit self, word: Word, list: ListId?, marks: Marks) -> List<Trace> {
+  var rivals = List<Rival>()
+  @unshare(crowd, word, list, clock_in(999), marks, edit rivals)
+  rivals.map(rival => rival.trace)
+}
+
 fn Readers.is_quick(edit self, word: Word, slot: Slot) -> Bool {
   @try_quickly(crowd, word, slot, Marks.new().trace(first_stamp(slot), no_locks, 1).mark)
 }
 
 test "a word has the last load from each slot, in order" (visits: List<(u8, Bool, u8)>) {
   var readers = sharing(min_shared_words), marks = Marks.new(), list: ListId? = none
-  var latest = Map<Slot, Trace>(), found = List<Trace>()
+  var latest = Map<Slot, Trace>()
   one_lock = marks.sites.with_lock(no_locks, 7)
   for (choice, has_lock, instruction) in visits {
     slot = Slot(choice % 4) * 50
@@ -33,15 +39,14 @@ test "a word has the last load from each slot, in order" (visits: List<(u8, Bool
     latest[slot] = trace
   }
 
-  readers.unshare(crowd, 0, list, trace => found.push(trace))
-  expect found == latest.keys().sorted().map(slot => latest[slot])
+  expect readers.store(0, list, marks) == latest.keys().sorted().map(slot => latest[slot])
   expect readers.sheets.all(mark => mark == blank)
 }
 
 test "a list that's removed is used again" {
   var readers = sharing(2)
   for word in [Word(0), 1] {
-    readers.unshare(crowd, word, readers.put(crowd, word, none, 1, Trace { mark: blank }), _ => {})
+    _ = readers.store(word, readers.put(crowd, word, none, 1, Trace { mark: blank }), Marks.new())
   }
 
   expect readers.lists.size == 1
@@ -64,7 +69,7 @@ test "the shortcut is only for shared words whose stores a slot comes after" {
   expect not readers.is_quick(0, 2) and not readers.is_quick(0, 5)
 
   readers.share(crowd, 100, first_stamp(6))
-  readers.unshare(crowd, 1, none, _ => {})
+  _ = readers.store(1, none, Marks.new())
   expect readers.is_quick(0, 1) and not readers.is_quick(100, 1) and not readers.is_quick(1, 1)
 
   readers.share(crowd, 101, next_stamp(stored))

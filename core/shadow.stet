@@ -13,12 +13,12 @@ import ./clock { Clock, Slot, slot_of }
 import ./findings { Kind, Word }
 import ./marks {
   Mark, Marks, Trace, blank, has_same_epoch, is_own_past, is_packed, is_plainly_before, is_plain,
-  is_shared, list_of, shared_mark, spilled_site,
+  is_shared, list_of, shared_mark,
 }
 import ./pages { PageTable, page_size }
 import ./readers { CrowdId, Readers }
 import ./recent { RecentPages }
-import ./sites { Held, Site, no_site }
+import ./sites { Held, Survivors }
 
 // An earlier access that the current one races with.
 pub data Rival { kind: Kind, trace: Trace }
@@ -172,11 +172,7 @@ pub inline fn Shadow.store(
 
   if is_shared(last_load) {
     crowd = @pages[page].crowd else panic("a shared word's page has a crowd")
-    @readers.unshare(crowd, word, list_of(last_load), load => {
-      if not clock.covers(marks.stamp(load.mark)) {
-        rivals.push(Rival { kind: :load, trace: load })
-      }
-    })
+    @readers.unshare(crowd, word, list_of(last_load), clock, marks, edit rivals)
   } else if not clock.covers(marks.stamp(last_load)) {
     rivals.push(Rival { kind: :load, trace: @cells.trace(load_at) })
   }
@@ -185,10 +181,13 @@ pub inline fn Shadow.store(
   @cells.put(load_at, Trace { mark: blank })
 }
 
-// Calls `visit` with the site of every spilled mark, and with `no_site` for each of the others.
-pub fn Shadow.each_site(self, visit: fn(Site)) {
-  @cells.each_mark(mark => visit(spilled_site(mark) else no_site))
-  @readers.each_listed(trace => visit(spilled_site(trace.mark) else no_site))
+// Saves every spilled mark's site from the next sweep.
+pub fn Shadow.keep_marks(self, marks: Marks, edit survivors: Survivors) {
+  proved require marks.sites.has_whole_paths(survivors)
+  claim marks.sites.has_whole_paths(survivors)
+
+  @cells.keep_marks(marks, edit survivors)
+  @readers.keep_marks(marks, edit survivors)
 }
 
 // Calls `visit` with the locks of every packed mark that has any.
@@ -259,7 +258,7 @@ fn Shadow.add_shared_load(edit self, page: PageId, word: Word, trace: Trace, mar
 // Gives a crowd to a word's page, which can't have an owner, since two threads are loading the
 // word.
 fn Shadow.add_crowd(edit self, word: Word) -> CrowdId {
-  crowd = @readers.add_crowd()
+  crowd = @readers.add_crowd(word)
   entry = @entries.entry(word)
   @entries.set(word, Entry { ..entry, role: first_crowd + crowd })
   @pages[entry.id].crowd = crowd
