@@ -244,7 +244,7 @@ inline fn Detector.try_quickly(
   slot = slot_for(thread)
   if thread.number != @runner.number or slot != @runner.slot { return false }
   mark = @runner.stencil.mark(instruction) else return false
-  @shadow.try_quickly(kind, word, slot, mark)
+  @shadow.try_quickly(kind, word, slot, mark, proof_only(@clock_of(thread)), proof_only(@marks))
 }
 
 // Each kind of access has its own copy of `try_under_lock`, which all of its callers share.
@@ -278,7 +278,7 @@ inline fn Detector.try_under_lock(
   state = @threads.running(thread)
   if state.held == no_locks { return false }
   mark = @marks.stencil(state.clock.now)?.mark(instruction) else return false
-  @shadow.try_in_order(kind, word, locked_trace(mark, state.held), state.clock)
+  @shadow.try_in_order(kind, word, locked_trace(mark, state.held), state.clock, proof_only(@marks))
 }
 
 // Checks and records any access, once no lock is reserved.

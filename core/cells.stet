@@ -42,6 +42,13 @@ pub spec fn Cells.is_quiet(self, at: Size) -> Bool {
   every (target, _) in @queue.pending { target / 2 != at / 2 }
 }
 
+pub spec fn Cells.has_enqueued(self, at: Size, mark: Mark, before: Cells) -> Bool {
+  @page_count() == before.page_count() and every other: Size {
+    @settled(other) == written(before.settled(other), other, at, mark)
+      and (other / 2 == at / 2 or @is_quiet(other) == before.is_quiet(other))
+  }
+}
+
 // What the mark at a position becomes when a queued access is written. A store clears its word's
 // load, and of an epoch's accesses the first is kept.
 pub spec fn written(last: Mark, at: Size, target: Size, mark: Mark) -> Mark {
@@ -100,14 +107,7 @@ pub fn Cells.add_page(edit self) -> PageId {
 // if the queue is full.
 pub inline fn Cells.try_enqueue(edit self, at: Size, mark: Mark) -> Bool {
   proved require at < @page_count() * marks_per_page and is_plain(mark)
-  claim @page_count() == (old self).page_count()
-  claim if not result { identical(self, old self) }
-  claim if result {
-    every other: Size {
-      @settled(other) == written((old self).settled(other), other, at, mark)
-        and (other / 2 == at / 2 or @is_quiet(other) == (old self).is_quiet(other))
-    }
-  }
+  claim if result { @has_enqueued(at, mark, old self) } else { identical(self, old self) }
 
   @queue.try_push(@marks, at, mark)
 }

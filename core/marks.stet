@@ -163,6 +163,10 @@ pub fn locked_trace(plain: Mark, held: Held) -> Trace { Trace { mark: plain | lo
 
 // Whether a mark is blank, or is packed and comes before what the clock's thread does next.
 pub inline fn is_plainly_before(mark: Mark, clock: Clock) -> Bool {
+  claim every marks: Marks {
+    if result { not is_shared(mark) and clock.covers(marks.stamp_in(mark)) }
+  }
+
   (is_packed(mark) or mark == blank) and clock.covers(packed_stamp(mark))
 }
 
@@ -175,12 +179,22 @@ pub fn is_plain(mark: Mark) -> Bool { mark & locked_flag == 0 and is_packed(mark
 // Whether a mark is blank, or is from an earlier epoch of the same slot as the packed mark `now`.
 // This has no branches, since a page's blank marks are hard to guess.
 pub inline fn is_own_past(mark: Mark, now: Mark) -> Bool {
+  claim if result and is_packed(now) {
+    mark == blank or (is_packed(mark) and slot_of(packed_stamp(mark)) == slot_of(packed_stamp(now)))
+  } by bits
+
   is_same_slot = ((mark ^ now) >> slot_shift) % packed_slots == 0
   (mark == blank) | (is_packed(mark) & is_same_slot & (not has_same_epoch(mark, now)))
 }
 
 // Whether two marks have the same stamp, given that one of them is packed.
-pub fn has_same_epoch(a: Mark, b: Mark) -> Bool { a ^ b < 1 << slot_shift }
+pub fn has_same_epoch(a: Mark, b: Mark) -> Bool {
+  claim if is_packed(a) or is_packed(b) {
+    result == (is_packed(a) and is_packed(b) and packed_stamp(a) == packed_stamp(b))
+  } by bits
+
+  a ^ b < 1 << slot_shift
+}
 
 pub fn spilled_site(mark: Mark) -> Site? {
   if mark >> 32 == spilled_tag >> 32 { Site(u32.wrap(mark)) } else { none }
@@ -188,6 +202,8 @@ pub fn spilled_site(mark: Mark) -> Site? {
 
 // A word with unordered loads has this in place of its last load, with its list if it has one.
 pub fn shared_mark(list: u32?) -> Mark {
+  claim is_shared(result) and list_of(result) == list
+
   if list is some(id) { listed_tag | u64(id) } else { unlisted_tag }
 }
 

@@ -8,15 +8,17 @@
 //
 // Most pages are only used by one thread, which owns them. A page's owner comes after all of its
 // marks, so the owner's accesses can't race, and are recorded without a look at the word.
-import ./cells { Cells, PageId, position, positions, start_of }
-import ./clock { Clock, Slot, slot_of }
+part proofs/shadow
+
+import ./cells { Cells, PageId, PageStart, position, positions, start_of }
+import ./clock { Clock, Slot, before_all, slot_of }
 import ./findings { Kind, Word }
 import ./marks {
   Mark, Marks, Trace, blank, has_same_epoch, is_own_past, is_packed, is_plainly_before, is_plain,
-  is_shared, list_of, shared_mark,
+  is_shared, list_of, shared_mark, survives,
 }
-import ./pages { PageTable, page_size }
-import ./readers { CrowdId, Readers }
+import ./pages { PageTable, page_of, page_size, word_in_page }
+import ./readers { CrowdId, Readers, Share }
 import ./recent { RecentPages }
 import ./sites { Held, Survivors }
 
@@ -39,7 +41,7 @@ const min_patience = 24
 const max_patience = 1024
 
 // A page keeps its crowd even while it has an owner, and so no shared words.
-type Page { streak: Streak = Streak {}, crowd: CrowdId? = none }
+type Page { number: ProofOnly<u64>, streak: Streak = Streak {}, crowd: CrowdId? = none }
 
 pub type Shadow {
   recent: RecentPages = RecentPages.new(),
@@ -49,7 +51,108 @@ pub type Shadow {
   readers: Readers = Readers.new(),
 }
 
-pub fn Shadow.new() -> Shadow { Shadow {} }
+// An access that's being checked, and what it takes to read its word's marks.
+pub spec data Check { kind: Kind, word: Word, mark: Mark, clock: Clock, marks: Marks }
+
+// Whether a word has this as its last store, or among its loads since then. It makes no difference
+// whether the mark is still in a queue.
+pub spec fn Shadow.remembers(self, word: Word, kind: Kind, mark: Mark) -> Bool {
+  if mark == blank { return false }
+  if kind == :load and is_shared(@cell(word, :load)) {
+    any slot: Slot { @readers.load_of(word, slot) == mark }
+  } else {
+    @cell(word, kind) == mark
+  }
+}
+
+// Whether an access races with this one of its word's marks.
+pub spec fn Shadow.has_rival(self, check: Check, kind: Kind, mark: Mark) -> Bool {
+  @remembers(check.word, kind, mark)
+    and (kind == :store or check.kind == :store)
+    and not check.clock.covers(check.marks.stamp_in(mark))
+}
+
+pub spec fn Shadow.has_no_rival(self, check: Check) -> Bool {
+  every kind: Kind {
+    every mark: Mark { not @has_rival(check, kind, mark) }
+  }
+}
+
+// Whether the word has a mark of this kind from the access's own epoch.
+pub spec fn Shadow.has_epoch(self, check: Check, kind: Kind) -> Bool {
+  any mark: Mark {
+    @remembers(check.word, kind, mark) and check.marks.stamp_in(mark) == check.clock.now
+  }
+}
+
+// What every path does with an access. Its word gets a mark that stands for it, and no other new
+// one. Unless it races, the word only forgets marks that the new one stands for too.
+pub spec fn Shadow.has_recorded(self, check: Check, before: Shadow) -> Bool {
+  @is_valid(check.marks)
+    and @continues(before, check)
+    and (@has_epoch(check, :store) or @has_epoch(check, check.kind))
+    and every word: Word {
+      every kind: Kind {
+        every mark: Mark {
+          is_kept = @remembers(word, kind, mark)
+          was_kept = before.remembers(word, kind, mark)
+          (if is_kept and not was_kept {
+            word == check.word and kind == check.kind and mark == check.mark
+          })
+            and if was_kept and not is_kept {
+              word == check.word
+                and (kind == :load or check.kind == :store)
+                and (check.clock.covers(check.marks.stamp_in(mark))
+                  or not before.has_no_rival(check))
+            }
+        }
+      }
+    }
+}
+
+// Whether a clock comes after all the marks of the pages that its slot owns, and after the stores
+// that its quick loads take for granted.
+pub spec fn Shadow.suits(self, clock: Clock, marks: Marks) -> Bool {
+  @readers.suits(clock) and every word: Word {
+    if @entries.get(word).role == slot_of(clock.now) { @is_covered(word, clock, marks) }
+  }
+}
+
+pub spec fn Shadow.is_ready_for(self, check: Check) -> Bool {
+  @is_valid(check.marks)
+    and @suits(check.clock, check.marks)
+    and check.marks.can_read(check.mark)
+    and check.marks.stamp_in(check.mark) == check.clock.now
+    and check.clock.now != before_all
+}
+
+// Whether each clock that suited still does, unless it's older than the one that made this access.
+pub spec fn Shadow.continues(self, before: Shadow, check: Check) -> Bool {
+  every clock: Clock {
+    if before.suits(clock, check.marks) and clock.could_succeed(check.clock) {
+      @suits(clock, check.marks)
+    }
+  }
+}
+
+// Whether only caches and queues differ.
+pub spec fn Shadow.is_same_as(self, before: Shadow) -> Bool {
+  @has_same_marks(before) and every word: Word { @entries.get(word) == before.entries.get(word) }
+}
+
+pub fn Shadow.new() -> Shadow {
+  claim every marks: Marks {
+    result.is_valid(marks) and every clock: Clock { result.suits(clock, marks) }
+  }
+
+  claim every word: Word {
+    every kind: Kind {
+      every mark: Mark { not result.remembers(word, kind, mark) }
+    }
+  }
+
+  Shadow {}
+}
 
 // Records an access whose mark is plain, if it's quick to see that it can't race. Otherwise this
 // returns false, and does nothing.
@@ -59,7 +162,18 @@ pub inline fn Shadow.try_quickly(
   word: Word,
   slot: Slot,
   mark: Mark,
+  clock: ProofOnly<Clock>,
+  marks: ProofOnly<Marks>,
 ) -> Bool {
+  spec check = Check { kind, word, mark, clock, marks }
+
+  proved require @is_ready_for(check) and slot == slot_of(clock.now) and is_plain(mark)
+  claim if result {
+    (old self).has_no_rival(check) and @has_recorded(check, old self)
+  }
+
+  claim if not result { @is_valid(marks) and @is_same_as(old self) }
+
   start = @recent.start(word, slot) else {
     entry = @entries.cached_entry(word) else return false
     if entry.role != slot {
@@ -72,7 +186,7 @@ pub inline fn Shadow.try_quickly(
     start_of(entry.id)
   }
 
-  @cells.try_enqueue(position(start, word, kind), mark)
+  @try_enqueue(start, word, kind, mark, proof_only(check))
 }
 
 // Records an access whose mark is packed, if its page has no owner and the word's marks plainly
@@ -83,7 +197,17 @@ pub inline fn Shadow.try_in_order(
   word: Word,
   trace: Trace,
   clock: Clock,
+  marks: ProofOnly<Marks>,
 ) -> Bool {
+  spec check = Check { kind, word, mark: trace.mark, clock, marks }
+
+  proved require @is_ready_for(check) and is_packed(trace.mark)
+  claim if result {
+    (old self).has_no_rival(check) and @has_recorded(check, old self)
+  }
+
+  claim if not result { identical(self, old self) }
+
   entry = @entries.cached_entry(word) else return false
   if entry.role < unowned { return false }
 
@@ -104,6 +228,10 @@ pub inline fn Shadow.try_in_order(
 
 // Starts to fetch a word's marks, and empties the queue in the meantime.
 pub fn Shadow.prepare_for(edit self, word: Word) {
+  claim @is_same_as(old self) and every marks: Marks {
+    if (old self).is_valid(marks) { @is_valid(marks) }
+  }
+
   if @entries.cached_entry(word) is some(entry) and entry.role != unused {
     @cells.prefetch(position(start_of(entry.id), word, :store))
   }
@@ -120,10 +248,19 @@ pub inline fn Shadow.load(
   marks: Marks,
   edit rivals: List<Rival>,
 ) {
+  spec check = Check { kind: :load, word, mark: trace.mark, clock, marks }
+
+  proved require @is_ready_for(check) and rivals.is_empty()
+  claim @has_recorded(check, old self)
+
   // A load never races with a load, or with anything that's ordered before it.
   claim every rival in rivals {
-    (old rivals).has(rival)
-      or (rival.kind == :store and not clock.covers(marks.stamp(rival.trace.mark)))
+    rival.kind == :store and (old self).has_rival(check, :store, rival.trace.mark)
+  }
+
+  // A race that's there is found, unless this repeats a load that was checked before.
+  claim if rivals.is_empty() {
+    (old self).has_no_rival(check) or (old self).has_epoch(check, :load)
   }
 
   page = @enter_page(:load, word, trace.mark, clock, marks) else return
@@ -143,7 +280,7 @@ pub inline fn Shadow.load(
   if not is_shared(last_load) and clock.covers(marks.stamp(last_load)) {
     @cells.put(load_at, trace)
   } else {
-    @add_shared_load(page, word, trace, marks)
+    @add_shared_load(page, word, trace, marks, proof_only(clock))
   }
 }
 
@@ -156,9 +293,12 @@ pub inline fn Shadow.store(
   marks: Marks,
   edit rivals: List<Rival>,
 ) {
-  claim every rival in rivals {
-    (old rivals).has(rival) or not clock.covers(marks.stamp(rival.trace.mark))
-  }
+  spec check = Check { kind: :store, word, mark: trace.mark, clock, marks }
+
+  proved require @is_ready_for(check) and rivals.is_empty()
+  claim @has_recorded(check, old self)
+  claim every rival in rivals { (old self).has_rival(check, rival.kind, rival.trace.mark) }
+  claim if rivals.is_empty() { (old self).has_no_rival(check) }
 
   page = @enter_page(:store, word, trace.mark, clock, marks) else return
   (store_at, load_at) = positions(page, word)
@@ -183,8 +323,15 @@ pub inline fn Shadow.store(
 
 // Saves every spilled mark's site from the next sweep.
 pub fn Shadow.keep_marks(self, marks: Marks, edit survivors: Survivors) {
-  proved require marks.sites.has_whole_paths(survivors)
+  proved require @is_valid(marks) and marks.sites.has_whole_paths(survivors)
   claim marks.sites.has_whole_paths(survivors)
+  claim every word: Word {
+    every kind: Kind {
+      every mark: Mark {
+        if @remembers(word, kind, mark) { survives(mark, survivors) }
+      }
+    }
+  }
 
   @cells.keep_marks(marks, edit survivors)
   @readers.keep_marks(marks, edit survivors)
@@ -209,41 +356,145 @@ inline fn Shadow.enter_page(
   clock: Clock,
   marks: Marks,
 ) -> PageId? {
-  slot = slot_of(clock.now)
-  var entry = @entries.entry(word)
-  if entry.role == unused {
-    entry = Entry { id: @cells.add_page(), role: slot }
-    @entries.set(word, entry)
-    @pages.push(Page {})
+  spec check = Check { kind, word, mark, clock, marks }
+
+  proved require @is_ready_for(check)
+  claim if result is some(page) {
+    @is_ready_for(check)
+      and @continues(old self, check)
+      and @has_same_marks(old self)
+      and @is_open_to(slot_of(clock.now), word, page)
+  } else {
+    (old self).has_no_rival(check) and @has_recorded(check, old self)
   }
 
+  slot = slot_of(clock.now)
+  var entry = @entries.entry(word)
+  if entry.role == unused { entry = @add_page(word, slot, proof_only(marks)) }
+
   if entry.role == slot and is_plain(mark) {
-    while not @cells.try_enqueue(position(start_of(entry.id), word, kind), mark) { @cells.flush() }
+    spec owned = self
+    while not @try_enqueue(start_of(entry.id), word, kind, mark, proof_only(check)) {
+      invariant @is_ready_for(check) and @is_same_as(owned)
+
+      @cells.flush()
+    }
+
     return none
   }
 
   if entry.role < unused {
     @cells.flush()
-    if entry.role != slot or not is_packed(mark) {
-      @recent.forget(word)
-      role = if @pages[entry.id].crowd is some(crowd) { first_crowd + crowd } else { unowned }
-      @entries.set(word, Entry { ..entry, role })
-    }
+    if entry.role != slot or not is_packed(mark) { @disown(word, entry.id, proof_only(marks)) }
   } else if is_plain(mark) and @pages[entry.id].streak.extend(slot) {
-    if can_own(@cells, entry.id, mark, clock, marks) {
-      @entries.set(word, Entry { ..entry, role: slot })
-      @pages[entry.id].streak = Streak {}
-    }
+    @try_to_own(word, entry.id, mark, clock, marks)
   }
 
   entry.id
 }
 
+// Queues an access by its page's owner. Returns false, and does nothing, if the queue is full.
+inline fn Shadow.try_enqueue(
+  edit self,
+  start: PageStart,
+  word: Word,
+  kind: Kind,
+  mark: Mark,
+  check: ProofOnly<Check>,
+) -> Bool {
+  proved require check.word == word and check.kind == kind and check.mark == mark and is_plain(mark)
+  proved require @is_ready_for(check) and @entries.get(word).role == slot_of(check.clock.now)
+  proved require start == start_of(@entries.get(word).id)
+  claim (old self).has_no_rival(check)
+  claim if result { @has_recorded(check, old self) } else { identical(self, old self) }
+
+  spec before = self
+  is_queued = @cells.try_enqueue(position(start, word, kind), mark)
+  proof if is_queued { queueing_records(before, self, check) }
+  is_queued
+}
+
+// Gives a word's page its cells, and its first user as its owner.
+fn Shadow.add_page(edit self, word: Word, owner: Slot, marks: ProofOnly<Marks>) -> Entry {
+  proved require @is_valid(marks) and @entries.get(word).role == unused
+  claim @is_valid(marks) and @has_same_marks(old self)
+  claim @entries.get(word) == result and result.role == owner
+  claim every clock: Clock {
+    if (old self).suits(clock, marks) { @suits(clock, marks) }
+  }
+
+  entry = Entry { id: @cells.add_page(), role: owner }
+  @entries.set(word, entry)
+  @pages.push(Page { number: proof_only(page_of(word)) })
+  entry
+}
+
+fn Shadow.disown(edit self, word: Word, page: PageId, marks: ProofOnly<Marks>) {
+  proved require @is_valid(marks)
+    and @entries.get(word).role < unused
+    and @entries.get(word).id == page
+  proved require every at: Size { @cells.is_quiet(at) }
+  claim @is_valid(marks) and @has_same_marks(old self)
+  claim @entries.get(word).id == page and @entries.get(word).role >= unowned
+  claim every clock: Clock {
+    if (old self).suits(clock, marks) { @suits(clock, marks) }
+  }
+
+  @recent.forget(word)
+  role = if @pages[page].crowd is some(crowd) { first_crowd + crowd } else { unowned }
+  @entries.set(word, Entry { id: page, role })
+}
+
+// Gives an unowned page to the clock's slot, if that comes after all of the page's marks.
+fn Shadow.try_to_own(edit self, word: Word, page: PageId, now: Mark, clock: Clock, marks: Marks) {
+  spec check = Check { kind: :load, word, mark: now, clock, marks }
+
+  proved require @is_ready_for(check) and is_packed(now)
+  proved require @entries.get(word).role >= unowned and @entries.get(word).id == page
+  claim @is_ready_for(check) and @continues(old self, check) and @has_same_marks(old self)
+  claim @is_open_to(slot_of(clock.now), word, page)
+
+  prove every n in 0..page_size { @cells.is_quiet(position(start_of(page), Word(n), :store)) } by {
+    neighbor = Word(page_of(word) * page_size + n)
+    prove page_of(neighbor) == page_of(word) and word_in_page(neighbor) == n
+    prove @has_valid_page(neighbor)
+  }
+
+  if not can_own(@cells, page, now, clock, marks) { return }
+  prove every other: Word {
+    if page_of(other) == page_of(word) { is_ownable(@cells, page, other, clock, marks) }
+  } by {
+    prove is_ownable(@cells, page, Word(word_in_page(other)), clock, marks)
+  }
+
+  @entries.set(word, Entry { id: page, role: slot_of(clock.now) })
+  @pages[page].streak = Streak {}
+}
+
 // Records a load that the word's last load doesn't come before, or one of a word that's shared.
-fn Shadow.add_shared_load(edit self, page: PageId, word: Word, trace: Trace, marks: Marks) {
+fn Shadow.add_shared_load(
+  edit self,
+  page: PageId,
+  word: Word,
+  trace: Trace,
+  marks: Marks,
+  clock: ProofOnly<Clock>,
+) {
+  spec check = Check { kind: :load, word, mark: trace.mark, clock, marks }
+
+  proved require @is_ready_for(check) and @is_open_to(slot_of(clock.now), word, page)
+  proved require is_shared(@cell(word, :load))
+    or not clock.covers(marks.stamp_in(@cell(word, :load)))
+  proved require not (is_packed(@cell(word, :store))
+    and has_same_epoch(@cell(word, :store), @cell(word, :load)))
+  claim @has_recorded(check, old self)
+
   (store_at, load_at) = positions(page, word)
   (last_store, last_load) = @cells.word(store_at)
-  crowd = @pages[page].crowd else @add_crowd(word)
+  crowd = @pages[page].crowd else @add_crowd(word, proof_only(marks))
+  spec before = self
+  prove last_store == @cell(word, :store) and last_load == @cell(word, :load)
+  prove @is_ready_for(check) and @entries.get(word).role >= unowned
   var list = if is_shared(last_load) {
     list_of(last_load)
   } else {
@@ -253,11 +504,70 @@ fn Shadow.add_shared_load(edit self, page: PageId, word: Word, trace: Trace, mar
 
   list = @readers.put(crowd, word, list, slot_of(marks.stamp(trace.mark)), trace)
   @cells.put(load_at, Trace { mark: shared_mark(list) })
+  prove every other: Word {
+    @cell(other, :store) == before.cell(other, :store)
+      and (other == word or @cell(other, :load) == before.cell(other, :load))
+  }
+
+  prove @readers.keeps_others(word, before.readers) and @readers.continues(before.readers)
+  prove @has_valid_marks(word, marks)
+  prove @is_valid(marks)
+  prove @continues(before, check)
+  prove @readers.load_of(word, slot_of(clock.now)) == trace.mark
+    and @remembers(word, :load, trace.mark)
+  prove every slot: Slot {
+    slot == slot_of(clock.now)
+      or @readers.load_of(word, slot)
+        == if is_shared(last_load) {
+          before.readers.load_of(word, slot)
+        } else if slot == slot_of(marks.stamp_in(last_load)) {
+          last_load
+        } else {
+          blank
+        }
+  }
+
+  prove if not is_shared(last_load) {
+    @readers.load_of(word, slot_of(marks.stamp_in(last_load))) == last_load
+  }
+
+  prove @keeps_others(word, before)
+  prove before.keeps_others(word, old self)
+  prove every mark: Mark {
+    before.remembers(word, :load, mark) == (old self).remembers(word, :load, mark)
+  }
+
+  prove every mark: Mark {
+    if @remembers(word, :load, mark) { mark == trace.mark or before.remembers(word, :load, mark) }
+  }
+
+  prove every mark: Mark {
+    if before.remembers(word, :load, mark) {
+      @remembers(word, :load, mark) or clock.covers(marks.stamp_in(mark))
+    }
+  }
 }
 
 // Gives a crowd to a word's page, which can't have an owner, since two threads are loading the
 // word.
-fn Shadow.add_crowd(edit self, word: Word) -> CrowdId {
+fn Shadow.add_crowd(edit self, word: Word, marks: ProofOnly<Marks>) -> CrowdId {
+  spec page = (old @entries).get(word).id
+
+  proved require @is_valid(marks)
+    and @entries.get(word).role >= unowned
+    and @pages[page].crowd is none
+  claim @is_valid(marks) and identical(@cells, old @cells) and @pages[page].crowd == result
+  claim @entries.get(word).id == page and @entries.get(word).role >= unowned
+  claim every other: Word {
+    @cell(other, :store) == (old self).cell(other, :store)
+      and @cell(other, :load) == (old self).cell(other, :load)
+      and @readers.keeps_word(other, old @readers)
+  }
+
+  claim every clock: Clock {
+    if (old self).suits(clock, marks) { @suits(clock, marks) }
+  }
+
   crowd = @readers.add_crowd(word)
   entry = @entries.entry(word)
   @entries.set(word, Entry { ..entry, role: first_crowd + crowd })
@@ -278,7 +588,18 @@ inline fn Streak.extend(edit self, slot: Slot) -> Bool {
 // Whether the queue would do just what `load` and `store` do, for any access to the page by this
 // clock's slot, now or later. `now` is a mark that the slot has just made.
 fn can_own(cells: Cells, page: PageId, now: Mark, clock: Clock, marks: Marks) -> Bool {
+  proved require every n in 0..page_size {
+    cells.is_quiet(position(start_of(page), Word(n), :store))
+  }
+
+  proved require is_packed(now) and marks.stamp_in(now) == clock.now
+  claim if result {
+    every n in 0..page_size { is_ownable(cells, page, Word(n), clock, marks) }
+  }
+
   for n in 0..page_size {
+    invariant every done in 0..n { is_ownable(cells, page, Word(done), clock, marks) }
+
     store_at = position(start_of(page), Word(n), :store)
     if is_own_past(cells.mark(store_at), now) & is_own_past(cells.mark(store_at + 1), now) {
       continue

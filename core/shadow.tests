@@ -63,7 +63,7 @@ test "a list that's used again has none of its old loads" {
 
 fn Rig.is_quick(edit self, clock: Clock) -> Bool {
   mark = @marks.trace(clock.now, no_locks, 99).mark
-  @shadow.try_quickly(:load, 1, slot_of(clock.now), mark)
+  @shadow.try_quickly(:load, 1, slot_of(clock.now), mark, proof_only(clock), proof_only(@marks))
 }
 
 test "a page's first user owns it until another comes" {

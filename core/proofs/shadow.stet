@@ -1,0 +1,126 @@
+// What always holds of the pages and their words, and why each path keeps it so.
+part of shadow
+
+pub spec fn Shadow.is_valid(self, marks: Marks) -> Bool {
+  @readers.is_valid()
+    and @pages.size == @cells.page_count()
+    and (every word: Word { @has_valid_page(word) })
+    and (every word: Word { @has_valid_marks(word, marks) })
+    and every word: Word {
+      every slot: Slot {
+        if @recent.start(word, slot) is some(start) {
+          @entries.get(word).role == slot and start == start_of(@entries.get(word).id)
+        }
+      }
+    }
+}
+
+// A page has cells and a crowd of its own, and only an owner's accesses wait in the queue.
+spec fn Shadow.has_valid_page(self, word: Word) -> Bool {
+  entry = @entries.get(word)
+  if entry.role == unused { return true }
+  entry.id < @pages.size
+    and @pages[entry.id].number == page_of(word)
+    and (entry.role < unused or @cells.is_quiet(position(start_of(entry.id), word, :store)))
+    and (entry.role < first_crowd or @readers.is_crowd_of(entry.role - first_crowd, word))
+    and if @pages[entry.id].crowd is some(crowd) { @readers.is_crowd_of(crowd, word) }
+}
+
+// A word's marks can be read, and it's shared here just when it is among the readers.
+spec fn Shadow.has_valid_marks(self, word: Word, marks: Marks) -> Bool {
+  entry = @entries.get(word)
+  (store, load) = (@cell(word, :store), @cell(word, :load))
+  (store == blank or marks.can_read(store))
+    and if is_shared(load) {
+      entry.role >= unowned
+        and @pages.get(entry.id)?.crowd is some(crowd)
+        and @readers.shares.get(word)
+          == Share { crowd, list: list_of(load), stored: marks.stamp_in(store) }
+        and every slot: Slot {
+          mark = @readers.load_of(word, slot)
+          mark == blank or (marks.can_read(mark) and slot_of(marks.stamp_in(mark)) == slot)
+        }
+    } else {
+      not @readers.shares.has(word) and (load == blank or marks.can_read(load))
+    }
+}
+
+spec fn Shadow.cell(self, word: Word, kind: Kind) -> Mark {
+  entry = @entries.get(word)
+  if entry.role == unused {
+    blank
+  } else {
+    @cells.settled(position(start_of(entry.id), word, kind))
+  }
+}
+
+spec fn Shadow.has_same_marks(self, before: Shadow) -> Bool {
+  identical(@readers, before.readers) and every word: Word {
+    @cell(word, :store) == before.cell(word, :store)
+      and @cell(word, :load) == before.cell(word, :load)
+  }
+}
+
+spec fn Shadow.keeps_others(self, word: Word, before: Shadow) -> Bool {
+  every other: Word {
+    every kind: Kind {
+      every mark: Mark {
+        other == word or @remembers(other, kind, mark) == before.remembers(other, kind, mark)
+      }
+    }
+  }
+}
+
+spec fn Shadow.is_covered(self, word: Word, clock: Clock, marks: Marks) -> Bool {
+  clock.covers(marks.stamp_in(@cell(word, :store)))
+    and clock.covers(marks.stamp_in(@cell(word, :load)))
+}
+
+// Whether a slot may read and write a word's cells without going through the queue.
+spec fn Shadow.is_open_to(self, slot: Slot, word: Word, page: PageId) -> Bool {
+  entry = @entries.get(word)
+  entry.id == page
+    and (entry.role == slot or entry.role >= unowned)
+    and @cells.is_quiet(position(start_of(page), word, :store))
+}
+
+spec fn is_ownable(cells: Cells, page: PageId, word: Word, clock: Clock, marks: Marks) -> Bool {
+  store = cells.settled(position(start_of(page), word, :store))
+  load = cells.settled(position(start_of(page), word, :load))
+  not is_shared(load) and clock.covers(marks.stamp_in(store)) and clock.covers(marks.stamp_in(load))
+}
+
+// The queue does for an owner's access what the full check would.
+proof fn queueing_records(before: Shadow, after: Shadow, check: Check) {
+  entry = before.entries.get(check.word)
+
+  require before.is_ready_for(check), is_plain(check.mark), entry.role == slot_of(check.clock.now)
+  require identical(after, Shadow { ..before, cells: after.cells })
+  require after.cells.has_enqueued(
+    position(start_of(entry.id), check.word, check.kind),
+    check.mark,
+    before.cells,
+  )
+
+  claim after.has_recorded(check, before)
+
+  prove every word: Word {
+    word == check.word
+      or (after.cell(word, :store) == before.cell(word, :store)
+        and after.cell(word, :load) == before.cell(word, :load))
+  }
+
+  last = before.cell(check.word, check.kind)
+  prove after.cell(check.word, check.kind)
+    == if has_same_epoch(last, check.mark) { last } else { check.mark }
+  prove check.marks.stamp_in(after.cell(check.word, check.kind)) == check.clock.now
+  prove if check.kind == :load {
+    after.cell(check.word, :store) == before.cell(check.word, :store)
+  } else {
+    after.cell(check.word, :load) == blank
+  }
+
+  prove after.is_valid(check.marks)
+  prove after.continues(before, check)
+  prove after.remembers(check.word, check.kind, after.cell(check.word, check.kind))
+}
