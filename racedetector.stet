@@ -8,13 +8,13 @@ pub module
 
 part rules, proofs/racedetector
 
-import ./core/clock { Clock, Slot, Stamp }
+import ./core/clock { Clock, Slot, Stamp, slot_of }
 import ./core/findings { Findings }
 import ./core/locks { Locks }
-import ./core/marks { Marks, Stencil, Trace, blank_stencil, locked_trace }
-import ./core/order { Order }
+import ./core/marks { Marks, Stencil, Trace, Mark, blank_stencil, locked_trace, stencil_is_true }
+import ./core/order { Order, now_is_new }
 import ./core/refusal
-import ./core/shadow { Rival, Shadow }
+import ./core/shadow { Check, Rival, Shadow }
 import ./core/sites { Held, no_locks }
 import ./core/threads { Threads, slot_for }
 
@@ -58,12 +58,15 @@ pub type Detector {
   // Every access so far.
   visits: ProofOnly<List<Visit>> = proof_only([]),
 }
-  claim @order().is_valid()
+  claim @ledger().is_valid()
   claim can_acquire(@order(), @reserved)
-  claim every visit in @visits { @order().has_reached(visit.stamp) }
+  claim @has_valid_runner()
+  claim @rivals.is_empty()
 
 pub fn Detector.new() -> Detector {
-  claim result.visits.is_empty() and result.findings.races.is_empty()
+  claim result.visits.is_empty()
+    and result.races().is_empty()
+    and every word: Word { result.first_race(word) is none }
   claim every thread: Thread { result.is_running(thread) == (thread == main_thread) }
   claim every thread: Thread {
     every lock: Lock { result.holds(thread, lock) == 0 }
@@ -75,12 +78,26 @@ pub fn Detector.new() -> Detector {
 // Records that a thread has read a word.
 pub inline fn Detector.load(edit self, thread: Thread, word: Word, instruction: Instruction)
     fails Refusal {
+  claim succeeds == (old self).is_running(thread)
+  claim if fails {
+    @is_same_as(old self)
+  } else {
+    @has_handled(:load, thread, word, instruction, old self)
+  }
+
   if not @try_quickly(:load, thread, word, instruction) { @check_load(thread, word, instruction) }
 }
 
 // Records that a thread has written a word.
 pub inline fn Detector.store(edit self, thread: Thread, word: Word, instruction: Instruction)
     fails Refusal {
+  claim succeeds == (old self).is_running(thread)
+  claim if fails {
+    @is_same_as(old self)
+  } else {
+    @has_handled(:store, thread, word, instruction, old self)
+  }
+
   if not @try_quickly(:store, thread, word, instruction) { @check_store(thread, word, instruction) }
 }
 
@@ -109,7 +126,8 @@ pub fn Detector.acquire(edit self, thread: Thread, lock: Lock) fails Refusal {
     @reserved.push((thread, lock))
     prove @order().is_valid()
     prove can_acquire(@order(), @reserved)
-    prove every visit in @visits { @order().has_reached(visit.stamp) }
+    prove @order().continues(was.order())
+    proof ledger_continues(was.ledger(), @ledger())
     prove not was.is_held_by_other(thread, lock)
     return
   }
@@ -127,7 +145,7 @@ pub fn Detector.acquire(edit self, thread: Thread, lock: Lock) fails Refusal {
   }
 
   prove @order().is_valid() and @order().continues(before)
-  prove every visit in @visits { @order().has_reached(visit.stamp) }
+  proof ledger_continues(settled.ledger(), @ledger())
   prove every other: Lock { @keeps_releases(other, settled) }
   prove every other: Thread { other == thread or @keeps_thread(other, settled) }
   prove every visit in @visits {
@@ -157,6 +175,7 @@ pub fn Detector.release(edit self, thread: Thread, lock: Lock) fails Refusal {
   claim @keeps_threads(was) and @keeps_history(was)
 
   @settle()
+  spec settled = self
   spec before = @order()
   @locks.release(thread, lock, edit @threads.running(thread), edit @marks.sites)
   proof if before.locks.state_of(lock).depth == 1 {
@@ -165,6 +184,7 @@ pub fn Detector.release(edit self, thread: Thread, lock: Lock) fails Refusal {
     order.recount_continues(before, @order(), slot_for(thread), lock)
   }
 
+  proof ledger_continues(settled.ledger(), @ledger())
   @collect_sites_if_due()
 }
 
@@ -187,9 +207,10 @@ pub fn Detector.start(edit self, parent: Thread) -> Thread fails Refusal {
   claim @keeps_locks(was) and @keeps_history(was)
 
   @settle()
-  spec before = @order()
+  spec before = @ledger()
   child = @threads.start(parent)
-  proof order.start_continues(before, @order(), slot_for(parent), slot_for(child))
+  proof order.start_continues(before.order, @order(), slot_for(parent), slot_for(child))
+  proof ledger_continues(before, @ledger())
   child
 }
 
@@ -216,9 +237,10 @@ pub fn Detector.join(edit self, waiter: Thread, finished: Thread) fails Refusal 
   claim @keeps_locks(was) and @keeps_history(was)
 
   @settle()
-  spec before = @order()
+  spec before = @ledger()
   @threads.join(waiter, finished)
-  proof order.join_continues(before, @order(), slot_for(waiter), slot_for(finished))
+  proof order.join_continues(before.order, @order(), slot_for(waiter), slot_for(finished))
+  proof ledger_continues(before, @ledger())
 }
 
 // Returns one race for each pair of instructions, in the order that they were found.
@@ -228,7 +250,11 @@ pub fn Detector.races(self) -> [Race] { @findings.races }
 pub fn Detector.first_race(self, word: Word) -> read Race? { @findings.first_by_word.get(word) }
 
 // Returns every word that has had a race, in the order of their first races.
-pub fn Detector.racy_words(self) -> List<Word> { @findings.first_by_word.keys() }
+pub fn Detector.racy_words(self) -> List<Word> {
+  claim every word: Word { result.has(word) == (@first_race(word) is not none) }
+
+  @findings.first_by_word.keys()
+}
 
 // Returns how many words are being read by unordered threads, and so keep a timestamp for each.
 pub fn Detector.shared_word_count(self) -> Int { @shadow.shared_word_count() }
@@ -241,20 +267,59 @@ inline fn Detector.try_quickly(
   word: Word,
   instruction: Instruction,
 ) -> Bool {
+  spec was = old self
+
+  claim if result {
+    was.is_running(thread) and @has_handled(kind, thread, word, instruction, was)
+  } else {
+    @is_same_as(was)
+  }
+
   slot = slot_for(thread)
   if thread.number != @runner.number or slot != @runner.slot { return false }
   mark = @runner.stencil.mark(instruction) else return false
-  @shadow.try_quickly(kind, word, slot, mark, proof_only(@clock_of(thread)), proof_only(@marks))
+  spec visit = @visit(kind, thread, word, instruction)
+  proof stencil_is_true(@marks, visit.stamp, @runner.stencil, instruction)
+  proof check_is_ready(@ledger(), visit, mark)
+  if not @shadow.try_quickly(
+    kind,
+    word,
+    slot,
+    mark,
+    proof_only(@clock_of(thread)),
+    proof_only(@marks),
+  ) {
+    proof ledger_continues(was.ledger(), @ledger())
+    return false
+  }
+
+  @visits = proof_only(@visits + [visit])
+  proof access_continues(was.ledger(), @ledger(), visit, mark)
+  true
 }
 
 // Each kind of access has its own copy of `try_under_lock`, which all of its callers share.
 fn Detector.check_load(edit self, thread: Thread, word: Word, instruction: Instruction) {
+  claim succeeds == (old self).is_running(thread)
+  claim if fails {
+    @is_same_as(old self)
+  } else {
+    @has_handled(:load, thread, word, instruction, old self)
+  }
+
   if not @try_under_lock(:load, thread, word, instruction) {
     @check(:load, thread, word, instruction)
   }
 }
 
 fn Detector.check_store(edit self, thread: Thread, word: Word, instruction: Instruction) {
+  claim succeeds == (old self).is_running(thread)
+  claim if fails {
+    @is_same_as(old self)
+  } else {
+    @has_handled(:store, thread, word, instruction, old self)
+  }
+
   if not @try_under_lock(:store, thread, word, instruction) {
     @check(:store, thread, word, instruction)
   }
@@ -269,22 +334,52 @@ inline fn Detector.try_under_lock(
   word: Word,
   instruction: Instruction,
 ) -> Bool {
+  spec was = old self
+
+  claim succeeds == was.is_running(thread)
+  claim if succeeds and result {
+    @has_handled(kind, thread, word, instruction, was)
+  } else {
+    @is_same_as(was) and @reserved.is_empty()
+  }
+
   if not @reserved.is_empty() {
     // A lock and the word that it guards are both likely to be far away, so fetch them together.
     @shadow.prepare_for(word)
+    proof ledger_continues(was.ledger(), @ledger())
     @acquire_reserved()
   }
 
+  spec settled = self
+  prove @is_same_as(was)
   state = @threads.running(thread)
   if state.held == no_locks { return false }
-  mark = @marks.stencil(state.clock.now)?.mark(instruction) else return false
-  @shadow.try_in_order(kind, word, locked_trace(mark, state.held), state.clock, proof_only(@marks))
+  stencil = @marks.stencil(state.clock.now) else return false
+  trace = locked_trace(stencil.mark(instruction) else return false, state.held)
+  spec visit = @visit(kind, thread, word, instruction)
+  proof stencil_is_true(@marks, visit.stamp, stencil, instruction)
+  proof check_is_ready(@ledger(), visit, trace.mark)
+  if not @shadow.try_in_order(kind, word, trace, state.clock, proof_only(@marks)) { return false }
+
+  @visits = proof_only(@visits + [visit])
+  proof access_continues(settled.ledger(), @ledger(), visit, trace.mark)
+  prove @has_handled(kind, thread, word, instruction, settled)
+  true
 }
 
 // Checks and records any access, once no lock is reserved.
 fn Detector.check(edit self, kind: Kind, thread: Thread, word: Word, instruction: Instruction) {
+  spec was = old self
+
+  proved require @is_running(thread) and @reserved.is_empty()
+  claim succeeds and @has_handled(kind, thread, word, instruction, was)
+
+  spec visit = @visit(kind, thread, word, instruction)
   state = @threads.running(thread)
   trace = @marks.trace(state.clock.now, state.held, instruction)
+  spec before = @ledger()
+  proof ledger_continues(was.ledger(), before)
+  proof check_is_ready(before, visit, trace.mark)
   if state.held == no_locks and @marks.stencil(state.clock.now) is some(stencil) {
     @runner = Runner { number: thread.number, slot: slot_for(thread), stencil }
   }
@@ -294,7 +389,17 @@ fn Detector.check(edit self, kind: Kind, thread: Thread, word: Word, instruction
     :store => @shadow.store(word, trace, state.clock, @marks, edit @rivals)
   }
 
-  if not @rivals.is_empty() { @report(kind, word, trace) }
+  spec rivals = @rivals
+  if not @rivals.is_empty() {
+    report(edit @findings, word, Rival { kind, trace }, @rivals, @threads, @marks)
+    @rivals.clear()
+  }
+
+  @visits = proof_only(@visits + [visit])
+  proof rivals_are_races(before, visit, trace.mark, rivals)
+  proof access_continues(before, @ledger(), visit, trace.mark)
+  prove @has_judged(visit, was)
+  prove @has_handled(kind, thread, word, instruction, was)
   @collect_sites_if_due()
 }
 
@@ -308,14 +413,17 @@ inline fn Detector.settle(edit self) {
 }
 
 fn Detector.acquire_reserved(edit self) {
+  proved require @runner.number == threads.nobody
   claim @is_same_as(old self) and @reserved.is_empty() and @runner == old @runner
   claim @order().continues((old self).order())
 
   spec first = @order()
+  spec ledger = @ledger()
   for done, (thread, lock) in @reserved {
     spec before = Order { threads: @threads, locks: @locks }
 
     invariant before.is_valid() and before.continues(first)
+    invariant @marks.extends(ledger.marks)
     invariant can_acquire(before, @reserved[done..])
     invariant has_acquired(before, first, @reserved[..done])
 
@@ -330,27 +438,39 @@ fn Detector.acquire_reserved(edit self) {
   }
 
   @reserved.clear()
+  proof ledger_continues(ledger, @ledger())
   @collect_sites_if_due()
 }
 
 // Files a race between the current access and each of its rivals.
-fn Detector.report(edit self, kind: Kind, word: Word, trace: Trace) {
-  instruction = @marks.instruction(trace.mark)
-  for rival in @rivals {
-    if not @findings.lacks(word, @marks.instruction(rival.trace.mark), instruction) { continue }
-    earlier = @describe(rival.kind, rival.trace)
-    @findings.add(Race { word, earlier, later: @describe(kind, trace) })
-  }
+fn report(
+  edit findings: Findings,
+  word: Word,
+  current: Rival,
+  rivals: [Rival],
+  threads: Threads,
+  marks: Marks,
+) {
+  claim has_filed(findings, old findings, word, current, rivals, marks)
 
-  @rivals.clear()
+  instruction = marks.instruction(current.trace.mark)
+  for done, rival in rivals {
+    invariant has_filed(findings, old findings, word, current, rivals[..done], marks)
+
+    if not findings.lacks(word, marks.instruction(rival.trace.mark), instruction) { continue }
+    earlier = describe(rival, threads, marks)
+    findings.add(Race { word, earlier, later: describe(current, threads, marks) })
+  }
 }
 
-fn Detector.describe(self, kind: Kind, trace: Trace) -> Access {
+fn describe(rival: Rival, threads: Threads, marks: Marks) -> Access {
+  claim describes(result, rival, marks)
+
   Access {
-    thread: @threads.owner_of(@marks.stamp(trace.mark)),
-    kind,
-    instruction: @marks.instruction(trace.mark),
-    locks: @marks.sites.locks(@marks.held(trace)),
+    thread: threads.owner_of(marks.stamp(rival.trace.mark)),
+    kind: rival.kind,
+    instruction: marks.instruction(rival.trace.mark),
+    locks: marks.sites.locks(marks.held(rival.trace)),
   }
 }
 
@@ -362,6 +482,9 @@ inline fn Detector.collect_sites_if_due(edit self) {
 }
 
 fn Detector.collect_sites(edit self) {
+  claim identical(self, Detector { ..old self, marks: @marks })
+
+  spec before = @ledger()
   var survivors = @marks.sites.no_survivors()
   @each_held(held => {
     invariant @marks.sites.has_whole_paths(survivors)
@@ -372,6 +495,7 @@ fn Detector.collect_sites(edit self) {
   // Most programs spill no marks, and so are spared a look at every word.
   if @marks.sites.has_made_sites { @shadow.keep_marks(@marks, edit survivors) }
   @marks.sites.sweep(survivors)
+  proof ledger_continues(before, @ledger())
 }
 
 fn Detector.each_held(self, visit: fn(Held)) {

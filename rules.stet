@@ -5,7 +5,63 @@
 part of racedetector
 
 // An access that has been made. The claims don't look at its stamp.
-type Visit { word: Word, kind: Kind, stamp: Stamp }
+type Visit { thread: Thread, kind: Kind, word: Word, instruction: Instruction, stamp: Stamp }
+
+// What a load or a store does. The history has one more access, which only its own thread comes
+// after, and that's judged against all the earlier ones.
+spec fn Detector.has_handled(
+  self,
+  kind: Kind,
+  thread: Thread,
+  word: Word,
+  instruction: Instruction,
+  before: Detector,
+) -> Bool {
+  visit = @visits.last() else return false
+  visit == Visit { ..visit, thread, kind, word, instruction }
+    and @visits == before.visits + [visit]
+    and (every other: Thread { @is_after(other, visit) == (other == thread) })
+    and (every lock: Lock { not @hands_on(lock, visit) })
+    and @keeps_threads(before)
+    and @keeps_locks(before)
+    and @has_judged(visit, before)
+}
+
+// A word gets its first race just when an access races with an earlier one, and keeps it. Each new
+// report is of such a race.
+spec fn Detector.has_judged(self, later: Visit, before: Detector) -> Bool {
+  before.races().is_prefix_of(@races())
+    and (every race in @races()[before.races().size..] { before.is_true_of(race, later) })
+    and every word: Word {
+      if word == later.word
+          and before.first_race(word) is none
+          and any earlier in before.visits { before.is_race(earlier, later) } {
+        @first_race(word) is some(race) and before.is_true_of(race, later)
+      } else {
+        @first_race(word) == before.first_race(word)
+      }
+    }
+}
+
+// Whether an access that's about to be made races with an earlier one.
+spec fn Detector.is_race(self, earlier: Visit, later: Visit) -> Bool {
+  conflicts(earlier, later) and not @is_after(later.thread, earlier)
+}
+
+spec fn conflicts(a: Visit, b: Visit) -> Bool {
+  a.word == b.word and (a.kind == :store or b.kind == :store)
+}
+
+// Whether a report names this access, and an earlier one that it races with.
+spec fn Detector.is_true_of(self, race: Race, later: Visit) -> Bool {
+  race.word == later.word
+    and names(race.later, later)
+    and any earlier in @visits { names(race.earlier, earlier) and @is_race(earlier, later) }
+}
+
+spec fn names(access: Access, visit: Visit) -> Bool {
+  access.kind == visit.kind and access.instruction == visit.instruction
+}
 
 spec fn Detector.is_running(self, thread: Thread) -> Bool { @threads.is_running(thread) }
 

@@ -52,6 +52,12 @@ pub type Findings {
     any race in @races { is_between(race, pair.0, pair.1) }
   }
 
+  // Each word's first race is on that word, and its pair is in the list.
+  claim every word, race in @first_by_word {
+    race.word == word
+      and @listed_pairs.has(pair_of(race.earlier.instruction, race.later.instruction))
+  }
+
 pub fn Findings.new() -> Findings { Findings {} }
 
 // Whether `add` would keep such a race. It's much cheaper to ask than to describe the race.
@@ -80,7 +86,7 @@ pub fn Findings.add(edit self, race: Race) {
 
 fn pair_of(a: Instruction, b: Instruction) -> (Instruction, Instruction) { (min(a, b), max(a, b)) }
 
-spec fn Findings.lists(self, a: Instruction, b: Instruction) -> Bool {
+pub spec fn Findings.lists(self, a: Instruction, b: Instruction) -> Bool {
   any race in @races { is_between(race, a, b) }
 }
 

@@ -104,3 +104,20 @@ pub proof fn recount_continues(before: Order, after: Order, slot: Slot, lock: Lo
   require after.locks.state_of(lock).holder == before.locks.state_of(lock).holder
   claim after.is_valid() and after.continues(before)
 }
+
+// Only a running thread has its own stamp, so that stamp stands for all that the thread knows.
+pub proof fn now_is_new(order: Order, slot: Slot) {
+  clock = order.threads.clock_in(slot)
+
+  require order.is_valid(), order.threads.number_in(slot) != nobody
+
+  claim slot_of(clock.now) == slot
+  claim every other: Slot {
+    order.threads.clock_in(other).knows(clock.now) == (other == slot)
+  }
+
+  claim every lock: Lock { not order.released(lock).knows(clock.now) }
+  claim every stamp: Stamp {
+    if clock.knows(stamp) { order.stands_for(clock.now, stamp) }
+  }
+}

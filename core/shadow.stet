@@ -140,6 +140,17 @@ pub spec fn Shadow.is_same_as(self, before: Shadow) -> Bool {
   @has_same_marks(before) and every word: Word { @entries.get(word) == before.entries.get(word) }
 }
 
+// Whether each mark that a word remembers means what it did.
+pub spec fn Shadow.keeps_meaning(self, marks: Marks, before: Marks) -> Bool {
+  every word: Word {
+    every kind: Kind {
+      every mark: Mark {
+        if @remembers(word, kind, mark) and before.can_read(mark) { marks.keeps(mark, before) }
+      }
+    }
+  }
+}
+
 pub fn Shadow.new() -> Shadow {
   claim every marks: Marks {
     result.is_valid(marks) and every clock: Clock { result.suits(clock, marks) }

@@ -124,3 +124,38 @@ proof fn queueing_records(before: Shadow, after: Shadow, check: Check) {
   prove after.continues(before, check)
   prove after.remembers(check.word, check.kind, after.cell(check.word, check.kind))
 }
+
+pub proof fn same_marks_suit(before: Shadow, after: Shadow, marks: Marks) {
+  require after.is_same_as(before)
+  claim every clock: Clock { after.suits(clock, marks) == before.suits(clock, marks) }
+  claim every word: Word {
+    every kind: Kind {
+      every mark: Mark {
+        after.remembers(word, kind, mark) == before.remembers(word, kind, mark)
+      }
+    }
+  }
+}
+
+// Making marks and collecting sites keep a Shadow valid, so long as its own marks are left alone.
+pub proof fn meaning_is_kept(shadow: Shadow, before: Marks, after: Marks) {
+  require shadow.is_valid(before), shadow.keeps_meaning(after, before)
+  claim shadow.is_valid(after)
+  claim every clock: Clock {
+    if shadow.suits(clock, before) { shadow.suits(clock, after) }
+  }
+
+  prove every word: Word {
+    shadow.has_valid_marks(word, after) and every kind: Kind {
+      after.stamp_in(shadow.cell(word, kind)) == before.stamp_in(shadow.cell(word, kind))
+    }
+  } by {
+    (store, load) = (shadow.cell(word, :store), shadow.cell(word, :load))
+    prove store == blank or shadow.remembers(word, :store, store)
+    prove load == blank or is_shared(load) or shadow.remembers(word, :load, load)
+    prove every slot: Slot {
+      mark = shadow.readers.load_of(word, slot)
+      mark == blank or shadow.remembers(word, :load, mark)
+    }
+  }
+}
