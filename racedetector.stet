@@ -185,6 +185,18 @@ pub fn Detector.release(edit self, thread: Thread, lock: Lock) fails Refusal {
   }
 
   proof ledger_continues(settled.ledger(), @ledger())
+  prove was.holds(thread, lock) == before.locks.state_of(lock).depth
+  prove @keeps_threads(settled)
+  prove every other: Lock {
+    (other == lock and was.holds(thread, lock) == 1) or @keeps_releases(other, settled)
+  }
+
+  prove if was.holds(thread, lock) == 1 {
+    every visit in @visits {
+      @hands_on(lock, visit) == (settled.hands_on(lock, visit) or settled.is_after(thread, visit))
+    }
+  }
+
   @collect_sites_if_due()
 }
 
@@ -451,11 +463,12 @@ fn report(
   threads: Threads,
   marks: Marks,
 ) {
-  claim has_filed(findings, old findings, word, current, rivals, marks)
+  proved require threads.is_tidy()
+  claim has_filed(findings, old findings, word, current, rivals, threads, marks)
 
   instruction = marks.instruction(current.trace.mark)
   for done, rival in rivals {
-    invariant has_filed(findings, old findings, word, current, rivals[..done], marks)
+    invariant has_filed(findings, old findings, word, current, rivals[..done], threads, marks)
 
     if not findings.lacks(word, marks.instruction(rival.trace.mark), instruction) { continue }
     earlier = describe(rival, threads, marks)
@@ -464,7 +477,8 @@ fn report(
 }
 
 fn describe(rival: Rival, threads: Threads, marks: Marks) -> Access {
-  claim describes(result, rival, marks)
+  proved require threads.is_tidy()
+  claim describes(result, rival, threads, marks)
 
   Access {
     thread: threads.owner_of(marks.stamp(rival.trace.mark)),

@@ -60,7 +60,9 @@ spec fn Detector.is_true_of(self, race: Race, later: Visit) -> Bool {
 }
 
 spec fn names(access: Access, visit: Visit) -> Bool {
-  access.kind == visit.kind and access.instruction == visit.instruction
+  access.thread == visit.thread
+    and access.kind == visit.kind
+    and access.instruction == visit.instruction
 }
 
 spec fn Detector.is_running(self, thread: Thread) -> Bool { @threads.is_running(thread) }

@@ -3,7 +3,7 @@
 import ./clock { Clock, Slot, Stamp, slot_of }
 import ./findings { Lock }
 import ./locks { Locks }
-import ./threads { Threads, join_keeps_order, nobody, slot_for, start_keeps_order }
+import ./threads { Thread, Threads, join_keeps_order, nobody, slot_for, start_keeps_order }
 
 pub spec data Order { threads: Threads, locks: Locks }
 
@@ -43,11 +43,13 @@ pub spec fn Order.stands_for(self, later: Stamp, earlier: Stamp) -> Bool {
     }
 }
 
-// Whether no slot's clock has gone back, and each stamp still stands for all that it did.
+// Whether no slot's clock has gone back, and each stamp has its owner and stands for all that it
+// did.
 pub spec fn Order.continues(self, before: Order) -> Bool {
-  (every slot: Slot {
-    @threads.clock_in(slot).follows(before.threads.clock_in(slot))
-  })
+  @threads.keeps_owners(before.threads)
+    and (every slot: Slot {
+      @threads.clock_in(slot).follows(before.threads.clock_in(slot))
+    })
     and every later: Stamp {
       every earlier: Stamp {
         if before.stands_for(later, earlier) { @stands_for(later, earlier) }
@@ -65,6 +67,7 @@ pub spec fn Order.differs_only_for(self, slot: Slot, lock: Lock, before: Order) 
 pub proof fn start_continues(before: Order, after: Order, parent: Slot, child: Slot) {
   require before.is_valid(), identical(after.locks, before.locks)
   require after.threads.is_tidy(), after.threads.has_started(before.threads, parent, child)
+  require after.threads.keeps_owners(before.threads)
   claim after.is_valid() and after.continues(before)
 
   start_keeps_order(before.threads, after.threads, parent, child)
@@ -73,6 +76,7 @@ pub proof fn start_continues(before: Order, after: Order, parent: Slot, child: S
 pub proof fn join_continues(before: Order, after: Order, waiter: Slot, finished: Slot) {
   require before.is_valid(), identical(after.locks, before.locks)
   require after.threads.is_tidy(), after.threads.has_joined(before.threads, waiter, finished)
+  require after.threads.keeps_owners(before.threads)
   claim after.is_valid() and after.continues(before)
 
   join_keeps_order(before.threads, after.threads, waiter, finished)
@@ -112,6 +116,12 @@ pub proof fn now_is_new(order: Order, slot: Slot) {
   require order.is_valid(), order.threads.number_in(slot) != nobody
 
   claim slot_of(clock.now) == slot
+  claim every thread: Thread {
+    if slot_for(thread) == slot and order.threads.is_running(thread) {
+      order.threads.is_owner(thread, clock.now)
+    }
+  }
+
   claim every other: Slot {
     order.threads.clock_in(other).knows(clock.now) == (other == slot)
   }

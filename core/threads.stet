@@ -61,6 +61,27 @@ pub spec fn Threads.clock_in(self, slot: Slot) -> Clock {
   if @slots[slot].number == nobody { @slots[slot].parting } else { @slots[slot].clock }
 }
 
+// Whether this stamp falls in the time that a thread has had its slot.
+pub spec fn Threads.is_owner(self, thread: Thread, stamp: Stamp) -> Bool {
+  tenants = @tenants.get(thread.slot) else return false
+  slot_of(stamp) == thread.slot and any at, tenant in tenants {
+    tenant.number == thread.number
+      and tenant.since <= stamp
+      and every next in at + 1..tenants.size { stamp < tenants[next].since }
+  }
+}
+
+// Whether every stamp that had been used has the owner that it had.
+pub spec fn Threads.keeps_owners(self, before: Threads) -> Bool {
+  every thread: Thread {
+    every stamp: Stamp {
+      if before.is_owner(thread, stamp) and stamp <= before.clock_in(thread.slot).now {
+        @is_owner(thread, stamp)
+      }
+    }
+  }
+}
+
 // Whether there's a vacant slot whose last thread the parent comes after, or a new one.
 pub spec fn Threads.has_room_for(self, parent: Thread) -> Bool {
   @slots.size < slot_count or any last in @vacated { @clock_in(parent.slot).covers(last) }
@@ -77,6 +98,7 @@ pub spec fn Threads.differs_only_in(self, slot: Slot, before: Threads) -> Bool {
     and @number_in(slot) == before.number_in(slot)
     and (every other: Slot { other == slot or @is_same_in(other, before) })
     and @slots.size == before.slots.size
+    and @tenants == before.tenants
     and @vacated == before.vacated
     and @started == before.started
 }
@@ -106,7 +128,7 @@ pub fn Threads.start(edit self, parent: Thread) -> Thread {
     @has_started(old self, parent.slot, result.slot) and @is_running(result)
   }
 
-  claim @is_tidy()
+  claim @is_tidy() and @keeps_owners(old self)
 
   // Numbers are never used again, so a joined thread stays joined.
   claim if succeeds {
@@ -132,7 +154,7 @@ pub fn Threads.join(edit self, waiter: Thread, finished: Thread) {
   claim succeeds
     == ((old self).is_running(waiter) and (old self).is_running(finished) and waiter != finished)
   claim if succeeds { @has_joined(old self, waiter.slot, finished.slot) }
-  claim @is_tidy() and @started == old @started
+  claim @is_tidy() and @keeps_owners(old self) and @started == old @started
 
   _ = @running(waiter)
   _ = @running(finished)
@@ -146,6 +168,11 @@ pub fn Threads.join(edit self, waiter: Thread, finished: Thread) {
 
 // Returns the thread that had this stamp, even if it has been joined since.
 pub fn Threads.owner_of(self, stamp: Stamp) -> Thread {
+  proved require @is_tidy()
+  claim every thread: Thread {
+    if @is_owner(thread, stamp) { result == thread }
+  }
+
   tenants = @tenants[slot_of(stamp)]
   at = tenants.partition_point(tenant => tenant.since <= stamp) - 1
   Thread { number: tenants[at].number, slot: slot_of(stamp) }

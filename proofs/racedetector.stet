@@ -27,6 +27,7 @@ spec fn Ledger.is_valid(self) -> Bool {
     and @remembers_only_visits()
     and every visit in @visits {
       @order.has_reached(visit.stamp)
+        and @order.threads.is_owner(visit.thread, visit.stamp)
         and (@findings.first_by_word.has(visit.word)
           or (@stands_in_for(visit) and @is_in_order(visit)))
     }
@@ -115,14 +116,25 @@ spec fn has_acquired(after: Order, before: Order, done: [(Thread, Lock)]) -> Boo
     }
 }
 
-spec fn describes(access: Access, rival: Rival, marks: Marks) -> Bool {
-  access.kind == rival.kind and access.instruction == marks.instruction_in(rival.trace.mark)
+spec fn describes(access: Access, rival: Rival, threads: Threads, marks: Marks) -> Bool {
+  access.kind == rival.kind
+    and access.instruction == marks.instruction_in(rival.trace.mark)
+    and every thread: Thread {
+      if threads.is_owner(thread, marks.stamp_in(rival.trace.mark)) { access.thread == thread }
+    }
 }
 
-spec fn is_report(race: Race, word: Word, current: Rival, rivals: [Rival], marks: Marks) -> Bool {
+spec fn is_report(
+  race: Race,
+  word: Word,
+  current: Rival,
+  rivals: [Rival],
+  threads: Threads,
+  marks: Marks,
+) -> Bool {
   race.word == word
-    and describes(race.later, current, marks)
-    and any rival in rivals { describes(race.earlier, rival, marks) }
+    and describes(race.later, current, threads, marks)
+    and any rival in rivals { describes(race.earlier, rival, threads, marks) }
 }
 
 // Whether each rival's pair is listed, its word has a first race, and nothing else has been added.
@@ -132,11 +144,12 @@ spec fn has_filed(
   word: Word,
   current: Rival,
   rivals: [Rival],
+  threads: Threads,
   marks: Marks,
 ) -> Bool {
   before.races.is_prefix_of(after.races)
     and (every race in after.races[before.races.size..] {
-      is_report(race, word, current, rivals, marks)
+      is_report(race, word, current, rivals, threads, marks)
     })
     and (every rival in rivals {
       after.lists(marks.instruction_in(rival.trace.mark), marks.instruction_in(current.trace.mark))
@@ -144,7 +157,7 @@ spec fn has_filed(
     and every other: Word {
       if other == word and not before.first_by_word.has(word) and not rivals.is_empty() {
         after.first_by_word.get(word) is some(race)
-          and is_report(race, word, current, rivals, marks)
+          and is_report(race, word, current, rivals, threads, marks)
       } else {
         after.first_by_word.get(other) == before.first_by_word.get(other)
       }

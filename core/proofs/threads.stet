@@ -6,6 +6,7 @@ pub spec fn Threads.is_valid(self) -> Bool { @is_tidy() and @is_in_order() }
 // Each clock is its slot's, and the vacant slots are listed once each with their last stamps.
 pub spec fn Threads.is_tidy(self) -> Bool {
   @slots.size <= slot_count
+    and @has_valid_tenants()
     and @started > 0
     and (every slot: Slot { @number_in(slot) < @started })
     and (every slot in 0..@slots.size {
@@ -19,6 +20,16 @@ pub spec fn Threads.is_tidy(self) -> Bool {
     and every i, last in @vacated {
       every j in 0..i { @vacated[j] != last }
     }
+}
+
+// A slot's tenants are in order, and the last is the thread that's running there, if any is.
+spec fn Threads.has_valid_tenants(self) -> Bool {
+  @tenants.size == @slots.size <= slot_count and every slot, tenants in @tenants {
+    (every j, tenant in tenants {
+      tenant.since <= @clock_in(Slot(slot)).now
+        and every i in 0..j { tenants[i].since < tenant.since }
+    }) and (@slots[slot].number == nobody or tenants.last()?.number == @slots[slot].number)
+  }
 }
 
 // No clock has a stamp before it's handed on, and one that has a stamp has all that came with it.
