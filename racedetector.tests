@@ -175,6 +175,49 @@ test "old accesses and held locks are still named after a collection" {
   expect detector.races().all(race => race.later.locks == [blue])
 }
 
+// Collects, and then has new names take over whichever nodes that has freed.
+fn Detector.recycle_names(edit self) {
+  @collect_sites()
+  for lock in 100..110 {
+    @acquire(main_thread, Lock(lock))
+    @release(main_thread, Lock(lock))
+  }
+}
+
+test "a collection keeps a name that only a free lock has" {
+  var (detector, ann, bob) = with_two_threads()
+  detector.acquire(ann, red)
+  detector.release(ann, red)
+  detector.recycle_names()
+  detector.store(bob, x, 1)
+  detector.acquire(ann, red)
+  detector.store(ann, x, 2)
+
+  expect detector.races().map(race => race.later.locks) == [[red]]
+}
+
+test "a collection keeps a name that only a running thread has" {
+  var (detector, ann, bob) = with_two_threads()
+  for lock in [red, blue] { detector.acquire(ann, lock) }
+  detector.store(bob, x, 1)
+  detector.recycle_names()
+  detector.store(ann, x, 2)
+
+  expect detector.races().map(race => race.later.locks) == [[red, blue]]
+}
+
+test "a collection keeps a name that only a shared load has" {
+  var (detector, ann, bob) = with_two_threads()
+  detector.load(bob, x, 1)
+  for lock in [red, blue] { detector.acquire(ann, lock) }
+  detector.load(ann, x, 2)
+  for lock in [red, blue] { detector.release(ann, lock) }
+  detector.recycle_names()
+  detector.store(bob, x, 3)
+
+  expect detector.races().map(race => race.earlier.locks) == [[red, blue]]
+}
+
 test "a site from before a collection isn't handed out after it" {
   var (detector, ann, bob) = with_two_threads()
   detector.acquire(ann, red)
@@ -261,4 +304,28 @@ test "the main thread can be joined, and is then refused like any other" {
   detector.store(detector.start(ann), x, 3)
   detector.load(bob, x, 4)
   expect detector.pairs() == [(3, 4)]
+}
+
+// The claims don't cover the locks that a report names, so this looks at those.
+test "a refused event leaves a reserved lock with its thread" {
+  var (detector, ann, bob) = with_two_threads()
+  gone = detector.start(main_thread)
+  detector.join(main_thread, gone)
+  detector.acquire(ann, red)
+  expect not detector.reserved.is_empty()
+
+  match each(0..7) {
+    0 => expect detector.acquire(bob, red) fails Refusal.held_by_other(red, ann)
+    1 => expect detector.acquire(gone, blue) fails Refusal.not_running(gone)
+    2 => expect detector.release(bob, red) fails Refusal.not_held(red, bob)
+    3 => expect detector.release(ann, blue) fails Refusal.not_held(blue, ann)
+    4 => expect detector.store(gone, x, 9) fails Refusal.not_running(gone)
+    5 => expect detector.start(gone) fails Refusal.not_running(gone)
+    else => expect detector.join(ann, ann) fails Refusal.joins_itself(ann)
+  }
+
+  detector.store(ann, x, 1)
+  detector.acquire(bob, blue)
+  detector.store(bob, x, 2)
+  expect detector.races().map(race => (race.earlier.locks, race.later.locks)) == [([red], [blue])]
 }
