@@ -6,17 +6,13 @@
 
 pub module
 
-part rules, proofs/racedetector
-
-import ./core/clock { Clock, Slot, Stamp, slot_of }
-import ./core/findings { Findings }
-import ./core/locks { Locks }
-import ./core/marks { Marks, Stencil, Trace, Mark, blank_stencil, locked_trace, stencil_is_true }
-import ./core/order { Order, now_is_new }
+import ./core/detector
+import ./core/findings
 import ./core/refusal
-import ./core/shadow { Check, Rival, Shadow }
-import ./core/sites { Held, no_locks }
-import ./core/threads { Threads, slot_for }
+import ./core/threads
+
+// Its calls, and the claims about them, are in core/detector.stet.
+pub type Detector = detector.Detector
 
 // The number of a word. If the machine addresses bytes, divide an address by the size of a word.
 pub type Word = findings.Word
@@ -35,485 +31,3 @@ pub type Refusal = refusal.Refusal
 
 // The thread that's running when a detector is made. Its number is 0.
 pub const main_thread: Thread = threads.main_thread
-
-// The thread that made the last access, while it holds no locks and its stamp is the same. Its next
-// accesses can then skip the table of threads.
-type Runner { number: Int = threads.nobody, slot: Slot = 0, stencil: Stencil = blank_stencil }
-
-pub type Detector {
-  runner: Runner = Runner {},
-  threads: Threads = Threads.new(),
-  locks: Locks = Locks.new(),
-  shadow: Shadow = Shadow.new(),
-  marks: Marks = Marks.new(),
-  findings: Findings = Findings.new(),
-
-  // Acquisitions that can't be refused, and are put off while their locks' states are fetched.
-  // There is no runner while this has any.
-  reserved: List<(Thread, Lock)> = [],
-
-  // What the current access races with. This is empty between calls.
-  rivals: List<Rival> = [],
-
-  // Every access so far.
-  visits: ProofOnly<List<Visit>> = proof_only([]),
-}
-  claim @ledger().is_valid()
-  claim can_acquire(@order(), @reserved)
-  claim @has_valid_runner()
-  claim @rivals.is_empty()
-
-pub fn Detector.new() -> Detector {
-  claim result.visits.is_empty()
-    and result.races().is_empty()
-    and every word: Word { result.first_race(word) is none }
-  claim every thread: Thread { result.is_running(thread) == (thread == main_thread) }
-  claim every thread: Thread {
-    every lock: Lock { result.holds(thread, lock) == 0 }
-  }
-
-  Detector {}
-}
-
-// Records that a thread has read a word.
-pub inline fn Detector.load(edit self, thread: Thread, word: Word, instruction: Instruction)
-    fails Refusal {
-  claim succeeds == (old self).is_running(thread)
-  claim if fails {
-    @is_same_as(old self)
-  } else {
-    @has_handled(:load, thread, word, instruction, old self)
-  }
-
-  if not @try_quickly(:load, thread, word, instruction) { @check_load(thread, word, instruction) }
-}
-
-// Records that a thread has written a word.
-pub inline fn Detector.store(edit self, thread: Thread, word: Word, instruction: Instruction)
-    fails Refusal {
-  claim succeeds == (old self).is_running(thread)
-  claim if fails {
-    @is_same_as(old self)
-  } else {
-    @has_handled(:store, thread, word, instruction, old self)
-  }
-
-  if not @try_quickly(:store, thread, word, instruction) { @check_store(thread, word, instruction) }
-}
-
-// Records that a thread has got a lock, which is when its wait ends and not when it begins. The
-// holder may acquire a lock again, and then has to release it as many times.
-pub fn Detector.acquire(edit self, thread: Thread, lock: Lock) fails Refusal {
-  spec was = old self
-
-  claim fails == (not was.is_running(thread) or was.is_held_by_other(thread, lock))
-  claim if fails { @is_same_as(was) } else { @changes_holds(thread, lock, 1, was) }
-
-  // The thread now comes after the lock's releases too.
-  claim if succeeds {
-    every visit in @visits {
-      @is_after(thread, visit) == (was.is_after(thread, visit) or was.hands_on(lock, visit))
-    }
-  }
-
-  claim every other: Thread { other == thread or @keeps_thread(other, was) }
-  claim every other: Lock { @keeps_releases(other, was) }
-  claim @is_running(thread) == was.is_running(thread) and @keeps_history(was)
-
-  _ = @threads.running(thread)
-  @runner = Runner {}
-  if @locks.reserve(lock) {
-    @reserved.push((thread, lock))
-    prove @order().is_valid()
-    prove can_acquire(@order(), @reserved)
-    prove @order().continues(was.order())
-    proof ledger_continues(was.ledger(), @ledger())
-    prove not was.is_held_by_other(thread, lock)
-    return
-  }
-
-  prove @is_same_as(was)
-  @settle()
-  prove @is_same_as(was)
-  spec settled = self
-  spec before = @order()
-  @locks.acquire(thread, lock, edit @threads.running(thread), edit @marks.sites)
-  proof if before.locks.state_of(lock).depth == 0 {
-    order.acquire_continues(before, @order(), slot_for(thread), lock)
-  } else {
-    order.recount_continues(before, @order(), slot_for(thread), lock)
-  }
-
-  prove @order().is_valid() and @order().continues(before)
-  proof ledger_continues(settled.ledger(), @ledger())
-  prove every other: Lock { @keeps_releases(other, settled) }
-  prove every other: Thread { other == thread or @keeps_thread(other, settled) }
-  prove every visit in @visits {
-    @is_after(thread, visit) == (settled.is_after(thread, visit) or settled.hands_on(lock, visit))
-  }
-
-  @collect_sites_if_due()
-}
-
-// Records that a thread has let go of a lock. It may release its locks in any order.
-pub fn Detector.release(edit self, thread: Thread, lock: Lock) fails Refusal {
-  spec was = old self
-
-  claim fails == (not was.is_running(thread) or was.holds(thread, lock) == 0)
-  claim if fails { @is_same_as(was) } else { @changes_holds(thread, lock, -1, was) }
-
-  // The last release adds all that the thread comes after to what the lock hands on.
-  claim if succeeds and was.holds(thread, lock) == 1 {
-    every visit in @visits {
-      @hands_on(lock, visit) == (was.hands_on(lock, visit) or was.is_after(thread, visit))
-    }
-  } else {
-    @keeps_releases(lock, was)
-  }
-
-  claim every other: Lock { other == lock or @keeps_releases(other, was) }
-  claim @keeps_threads(was) and @keeps_history(was)
-
-  @settle()
-  spec settled = self
-  spec before = @order()
-  @locks.release(thread, lock, edit @threads.running(thread), edit @marks.sites)
-  proof if before.locks.state_of(lock).depth == 1 {
-    order.release_continues(before, @order(), slot_for(thread), lock)
-  } else {
-    order.recount_continues(before, @order(), slot_for(thread), lock)
-  }
-
-  proof ledger_continues(settled.ledger(), @ledger())
-  prove was.holds(thread, lock) == before.locks.state_of(lock).depth
-  prove @keeps_threads(settled)
-  prove every other: Lock {
-    (other == lock and was.holds(thread, lock) == 1) or @keeps_releases(other, settled)
-  }
-
-  prove if was.holds(thread, lock) == 1 {
-    every visit in @visits {
-      @hands_on(lock, visit) == (settled.hands_on(lock, visit) or settled.is_after(thread, visit))
-    }
-  }
-
-  @collect_sites_if_due()
-}
-
-// Records that `parent` has started a thread, and returns the new thread.
-pub fn Detector.start(edit self, parent: Thread) -> Thread fails Refusal {
-  spec was = old self
-
-  claim if not was.is_running(parent) { fails }
-  claim if was.is_running(parent) and was.threads.has_room_for(parent) { succeeds }
-  claim if fails { @is_same_as(was) }
-
-  // The child comes after what its parent does and no more, even if its slot has been used before.
-  claim if succeeds {
-    @is_running(result)
-      and not was.is_running(result)
-      and (every visit in @visits { @is_after(result, visit) == was.is_after(parent, visit) })
-      and every other: Thread { other == result or @keeps_thread(other, was) }
-  }
-
-  claim @keeps_locks(was) and @keeps_history(was)
-
-  @settle()
-  spec before = @ledger()
-  child = @threads.start(parent)
-  proof order.start_continues(before.order, @order(), slot_for(parent), slot_for(child))
-  proof ledger_continues(before, @ledger())
-  child
-}
-
-// Records that `waiter` has waited for `finished` to end. A thread can be joined once, and can do
-// nothing afterward.
-pub fn Detector.join(edit self, waiter: Thread, finished: Thread) fails Refusal {
-  spec was = old self
-
-  claim succeeds == (was.is_running(waiter) and was.is_running(finished) and waiter != finished)
-  claim if fails { @is_same_as(was) }
-
-  // The waiter alone now comes after all that the finished thread did.
-  claim if succeeds {
-    @is_running(waiter)
-      and not @is_running(finished)
-      and (every visit in @visits {
-        @is_after(waiter, visit) == (was.is_after(waiter, visit) or was.is_after(finished, visit))
-      })
-      and every other: Thread {
-        other == waiter or other == finished or @keeps_thread(other, was)
-      }
-  }
-
-  claim @keeps_locks(was) and @keeps_history(was)
-
-  @settle()
-  spec before = @ledger()
-  @threads.join(waiter, finished)
-  proof order.join_continues(before.order, @order(), slot_for(waiter), slot_for(finished))
-  proof ledger_continues(before, @ledger())
-}
-
-// Returns one race for each pair of instructions, in the order that they were found.
-pub fn Detector.races(self) -> [Race] { @findings.races }
-
-// Returns a word's first race, even if `races` lists its pair of instructions under another word.
-pub fn Detector.first_race(self, word: Word) -> read Race? { @findings.first_by_word.get(word) }
-
-// Returns every word that has had a race, in the order of their first races.
-pub fn Detector.racy_words(self) -> List<Word> {
-  claim every word: Word { result.has(word) == (@first_race(word) is not none) }
-
-  @findings.first_by_word.keys()
-}
-
-// Returns how many words are being read by unordered threads, and so keep a timestamp for each.
-pub fn Detector.shared_word_count(self) -> Int { @shadow.shared_word_count() }
-
-// Records an access and returns true, if it's one of the many that plainly can't race.
-inline fn Detector.try_quickly(
-  edit self,
-  kind: Kind,
-  thread: Thread,
-  word: Word,
-  instruction: Instruction,
-) -> Bool {
-  spec was = old self
-
-  claim if result {
-    was.is_running(thread) and @has_handled(kind, thread, word, instruction, was)
-  } else {
-    @is_same_as(was)
-  }
-
-  slot = slot_for(thread)
-  if thread.number != @runner.number or slot != @runner.slot { return false }
-  mark = @runner.stencil.mark(instruction) else return false
-  spec visit = @visit(kind, thread, word, instruction)
-  proof stencil_is_true(@marks, visit.stamp, @runner.stencil, instruction)
-  proof check_is_ready(@ledger(), visit, mark)
-  if not @shadow.try_quickly(
-    kind,
-    word,
-    slot,
-    mark,
-    proof_only(@clock_of(thread)),
-    proof_only(@marks),
-  ) {
-    proof ledger_continues(was.ledger(), @ledger())
-    return false
-  }
-
-  @visits = proof_only(@visits + [visit])
-  proof access_continues(was.ledger(), @ledger(), visit, mark)
-  true
-}
-
-// Each kind of access has its own copy of `try_under_lock`, which all of its callers share.
-fn Detector.check_load(edit self, thread: Thread, word: Word, instruction: Instruction) {
-  claim succeeds == (old self).is_running(thread)
-  claim if fails {
-    @is_same_as(old self)
-  } else {
-    @has_handled(:load, thread, word, instruction, old self)
-  }
-
-  if not @try_under_lock(:load, thread, word, instruction) {
-    @check(:load, thread, word, instruction)
-  }
-}
-
-fn Detector.check_store(edit self, thread: Thread, word: Word, instruction: Instruction) {
-  claim succeeds == (old self).is_running(thread)
-  claim if fails {
-    @is_same_as(old self)
-  } else {
-    @has_handled(:store, thread, word, instruction, old self)
-  }
-
-  if not @try_under_lock(:store, thread, word, instruction) {
-    @check(:store, thread, word, instruction)
-  }
-}
-
-// Records an access and returns true, if its thread holds a lock and it's quick to see that it
-// doesn't race.
-inline fn Detector.try_under_lock(
-  edit self,
-  kind: Kind,
-  thread: Thread,
-  word: Word,
-  instruction: Instruction,
-) -> Bool {
-  spec was = old self
-
-  claim succeeds == was.is_running(thread)
-  claim if succeeds and result {
-    @has_handled(kind, thread, word, instruction, was)
-  } else {
-    @is_same_as(was) and @reserved.is_empty()
-  }
-
-  if not @reserved.is_empty() {
-    // A lock and the word that it guards are both likely to be far away, so fetch them together.
-    @shadow.prepare_for(word)
-    proof ledger_continues(was.ledger(), @ledger())
-    @acquire_reserved()
-  }
-
-  spec settled = self
-  prove @is_same_as(was)
-  state = @threads.running(thread)
-  if state.held == no_locks { return false }
-  stencil = @marks.stencil(state.clock.now) else return false
-  trace = locked_trace(stencil.mark(instruction) else return false, state.held)
-  spec visit = @visit(kind, thread, word, instruction)
-  proof stencil_is_true(@marks, visit.stamp, stencil, instruction)
-  proof check_is_ready(@ledger(), visit, trace.mark)
-  if not @shadow.try_in_order(kind, word, trace, state.clock, proof_only(@marks)) { return false }
-
-  @visits = proof_only(@visits + [visit])
-  proof access_continues(settled.ledger(), @ledger(), visit, trace.mark)
-  prove @has_handled(kind, thread, word, instruction, settled)
-  true
-}
-
-// Checks and records any access, once no lock is reserved.
-fn Detector.check(edit self, kind: Kind, thread: Thread, word: Word, instruction: Instruction) {
-  spec was = old self
-
-  proved require @is_running(thread) and @reserved.is_empty()
-  claim succeeds and @has_handled(kind, thread, word, instruction, was)
-
-  spec visit = @visit(kind, thread, word, instruction)
-  state = @threads.running(thread)
-  trace = @marks.trace(state.clock.now, state.held, instruction)
-  spec before = @ledger()
-  proof ledger_continues(was.ledger(), before)
-  proof check_is_ready(before, visit, trace.mark)
-  if state.held == no_locks and @marks.stencil(state.clock.now) is some(stencil) {
-    @runner = Runner { number: thread.number, slot: slot_for(thread), stencil }
-  }
-
-  match kind {
-    :load => @shadow.load(word, trace, state.clock, @marks, edit @rivals)
-    :store => @shadow.store(word, trace, state.clock, @marks, edit @rivals)
-  }
-
-  spec rivals = @rivals
-  if not @rivals.is_empty() {
-    report(edit @findings, word, Rival { kind, trace }, @rivals, @threads, @marks)
-    @rivals.clear()
-  }
-
-  @visits = proof_only(@visits + [visit])
-  proof rivals_are_races(before, visit, trace.mark, rivals)
-  proof access_continues(before, @ledger(), visit, trace.mark)
-  prove @has_judged(visit, was)
-  prove @has_handled(kind, thread, word, instruction, was)
-  @collect_sites_if_due()
-}
-
-// Brings every thread's state up to date, for an event that may change it.
-inline fn Detector.settle(edit self) {
-  claim @is_same_as(old self) and @reserved.is_empty() and @runner == Runner {}
-  claim @order().continues((old self).order())
-
-  @runner = Runner {}
-  if not @reserved.is_empty() { @acquire_reserved() }
-}
-
-fn Detector.acquire_reserved(edit self) {
-  proved require @runner.number == threads.nobody
-  claim @is_same_as(old self) and @reserved.is_empty() and @runner == old @runner
-  claim @order().continues((old self).order())
-
-  spec first = @order()
-  spec ledger = @ledger()
-  for done, (thread, lock) in @reserved {
-    spec before = Order { threads: @threads, locks: @locks }
-
-    invariant before.is_valid() and before.continues(first)
-    invariant @marks.extends(ledger.marks)
-    invariant can_acquire(before, @reserved[done..])
-    invariant has_acquired(before, first, @reserved[..done])
-
-    edit state = @threads.running(thread) catch _ { panic("a join settles first") }
-    @locks.acquire_reserved(thread, lock, edit state, edit @marks.sites)
-    proof order.acquire_continues(
-      before,
-      Order { threads: @threads, locks: @locks },
-      slot_for(thread),
-      lock,
-    )
-  }
-
-  @reserved.clear()
-  proof ledger_continues(ledger, @ledger())
-  @collect_sites_if_due()
-}
-
-// Files a race between the current access and each of its rivals.
-fn report(
-  edit findings: Findings,
-  word: Word,
-  current: Rival,
-  rivals: [Rival],
-  threads: Threads,
-  marks: Marks,
-) {
-  proved require threads.is_tidy()
-  claim has_filed(findings, old findings, word, current, rivals, threads, marks)
-
-  instruction = marks.instruction(current.trace.mark)
-  for done, rival in rivals {
-    invariant has_filed(findings, old findings, word, current, rivals[..done], threads, marks)
-
-    if not findings.lacks(word, marks.instruction(rival.trace.mark), instruction) { continue }
-    earlier = describe(rival, threads, marks)
-    findings.add(Race { word, earlier, later: describe(current, threads, marks) })
-  }
-}
-
-fn describe(rival: Rival, threads: Threads, marks: Marks) -> Access {
-  proved require threads.is_tidy()
-  claim describes(result, rival, threads, marks)
-
-  Access {
-    thread: threads.owner_of(marks.stamp(rival.trace.mark)),
-    kind: rival.kind,
-    instruction: marks.instruction(rival.trace.mark),
-    locks: marks.sites.locks(marks.held(rival.trace)),
-  }
-}
-
-// This has to be the last step of an event, when every name in use has been stored.
-inline fn Detector.collect_sites_if_due(edit self) {
-  claim identical(self, Detector { ..old self, marks: @marks })
-
-  if @marks.sites.is_collection_due() { @collect_sites() }
-}
-
-fn Detector.collect_sites(edit self) {
-  claim identical(self, Detector { ..old self, marks: @marks })
-
-  spec before = @ledger()
-  var survivors = @marks.sites.no_survivors()
-  @each_held(held => {
-    invariant @marks.sites.has_whole_paths(survivors)
-
-    @marks.sites.keep_held(held, edit survivors)
-  })
-
-  // Most programs spill no marks, and so are spared a look at every word.
-  if @marks.sites.has_made_sites { @shadow.keep_marks(@marks, edit survivors) }
-  @marks.sites.sweep(survivors)
-  proof ledger_continues(before, @ledger())
-}
-
-fn Detector.each_held(self, visit: fn(Held)) {
-  @shadow.each_held(visit)
-  @locks.each_held(visit)
-  @threads.each_held(visit)
-}

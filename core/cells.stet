@@ -105,7 +105,7 @@ pub fn Cells.add_page(edit self) -> PageId {
 // Records an access whose mark is plain, and which comes after both of its word's marks. Nothing
 // else may be done with that word until `flush` has been called. Returns false, and does nothing,
 // if the queue is full.
-pub inline fn Cells.try_enqueue(edit self, at: Size, mark: Mark) -> Bool {
+internal inline fn Cells.try_enqueue(edit self, at: Size, mark: Mark) -> Bool {
   proved require at < @page_count() * marks_per_page and is_plain(mark)
   claim if result { @has_enqueued(at, mark, old self) } else { identical(self, old self) }
 
@@ -175,7 +175,7 @@ pub fn Cells.trace(self, at: Size) -> Trace {
   Trace { mark, held: @locks[lock_position(block, at)] }
 }
 
-pub inline fn Cells.put(edit self, at: Size, trace: Trace) {
+internal inline fn Cells.put(edit self, at: Size, trace: Trace) {
   proved require @is_quiet(at)
   claim @page_count() == (old self).page_count()
   claim every other: Size {
@@ -190,7 +190,7 @@ pub inline fn Cells.put(edit self, at: Size, trace: Trace) {
 }
 
 // Saves every spilled mark's site from the next sweep.
-pub fn Cells.keep_marks(self, marks: Marks, edit survivors: Survivors) {
+internal fn Cells.keep_marks(self, marks: Marks, edit survivors: Survivors) {
   proved require marks.sites.has_whole_paths(survivors)
   claim marks.sites.has_whole_paths(survivors)
   claim every at: Size { survives(@settled(at), survivors) }

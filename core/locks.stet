@@ -65,7 +65,7 @@ pub fn Locks.new() -> Locks {
 
 // Returns true if it's quick to see that a lock is free, and starts to fetch its state. The caller
 // then has to call `acquire_reserved` before anything else but another `reserve`.
-pub fn Locks.reserve(edit self, lock: Lock) -> Bool {
+internal fn Locks.reserve(edit self, lock: Lock) -> Bool {
   proved require @is_valid()
   claim @is_valid() and @states == old @states
   claim if result {
@@ -81,7 +81,7 @@ pub fn Locks.reserve(edit self, lock: Lock) -> Bool {
   true
 }
 
-pub fn Locks.acquire_reserved(
+internal fn Locks.acquire_reserved(
   edit self,
   thread: Thread,
   lock: Lock,
@@ -100,7 +100,7 @@ pub fn Locks.acquire_reserved(
   @states[at].give_to(thread, edit state, edit sites)
 }
 
-pub fn Locks.acquire(
+internal fn Locks.acquire(
   edit self,
   thread: Thread,
   lock: Lock,
@@ -137,7 +137,7 @@ pub fn Locks.acquire(
   }
 }
 
-pub fn Locks.release(
+internal fn Locks.release(
   edit self,
   thread: Thread,
   lock: Lock,

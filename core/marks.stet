@@ -97,7 +97,12 @@ pub spec fn Marks.keeps_stencils(self, before: Marks) -> Bool {
 
 pub fn Marks.new() -> Marks { Marks {} }
 
-pub inline fn Marks.trace(edit self, stamp: Stamp, held: Held, instruction: Instruction) -> Trace {
+internal inline fn Marks.trace(
+  edit self,
+  stamp: Stamp,
+  held: Held,
+  instruction: Instruction,
+) -> Trace {
   proved require stamp >= slot_count
   claim @is_mark_of(result.mark, stamp, instruction) and @held_in(result) == held
   claim @extends(old self)
@@ -147,7 +152,7 @@ pub fn Marks.held(self, trace: Trace) -> Held {
 }
 
 // Saves a mark's site from the next sweep, if it has one.
-pub fn Marks.keep(self, mark: Mark, edit survivors: Survivors) {
+internal fn Marks.keep(self, mark: Mark, edit survivors: Survivors) {
   proved require @sites.has_whole_paths(survivors)
   claim @sites.has_whole_paths(survivors) and survivors.has_all(old survivors)
   claim survives(mark, survivors)

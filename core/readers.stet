@@ -130,7 +130,7 @@ pub fn Readers.new() -> Readers {
 }
 
 // Adds a crowd for a word's page.
-pub fn Readers.add_crowd(edit self, _word: Word) -> CrowdId {
+internal fn Readers.add_crowd(edit self, _word: Word) -> CrowdId {
   proved require @is_valid()
   claim @is_valid() and @continues(old self) and @is_crowd_of(result, _word)
   claim every word: Word { @keeps_word(word, old self) }
@@ -142,7 +142,7 @@ pub fn Readers.add_crowd(edit self, _word: Word) -> CrowdId {
 
 // Records a load whose mark is plain, if its word is shared and it plainly can't race. Otherwise
 // this returns false, and does nothing.
-pub inline fn Readers.try_quickly(
+internal inline fn Readers.try_quickly(
   edit self,
   crowd: CrowdId,
   word: Word,
@@ -167,7 +167,7 @@ pub inline fn Readers.try_quickly(
 }
 
 // Notes that a word has become shared. `stored` is the stamp of its last store.
-pub fn Readers.share(edit self, id: CrowdId, word: Word, stored: Stamp) {
+internal fn Readers.share(edit self, id: CrowdId, word: Word, stored: Stamp) {
   proved require @is_valid() and @is_crowd_of(id, word) and not @shares.has(word)
   claim @is_valid() and @continues(old self) and @keeps_others(word, old self)
   claim @shares.get(word) == Share { crowd: id, list: none, stored }
@@ -192,7 +192,7 @@ pub fn Readers.share(edit self, id: CrowdId, word: Word, stored: Stamp) {
 }
 
 // Records a slot's last load of a shared word, and returns the word's list if it has one.
-pub fn Readers.put(
+internal fn Readers.put(
   edit self,
   crowd: CrowdId,
   word: Word,
@@ -220,7 +220,7 @@ pub fn Readers.put(
 
 // Counts a load of any word of the crowd's page. Its slot gets a sheet once it has earned one, and
 // may use that quickly once it comes after the stores.
-pub fn Readers.count_load(edit self, id: CrowdId, clock: Clock) {
+internal fn Readers.count_load(edit self, id: CrowdId, clock: Clock) {
   proved require @is_valid()
   claim @is_valid() and @keeps_crowds(old self) and every word: Word { @keeps_word(word, old self) }
   claim every other: Clock {
@@ -247,7 +247,7 @@ pub fn Readers.count_load(edit self, id: CrowdId, clock: Clock) {
 
 // Forgets a shared word's loads. Those that the clock doesn't come after are added to `rivals`, in
 // the order of their slots.
-pub fn Readers.unshare(
+internal fn Readers.unshare(
   edit self,
   crowd: CrowdId,
   word: Word,
@@ -290,7 +290,7 @@ pub fn Readers.unshare(
 }
 
 // Saves every spilled mark's site from the next sweep.
-pub fn Readers.keep_marks(self, marks: Marks, edit survivors: Survivors) {
+internal fn Readers.keep_marks(self, marks: Marks, edit survivors: Survivors) {
   proved require @is_valid() and marks.sites.has_whole_paths(survivors)
   claim marks.sites.has_whole_paths(survivors) and survivors.has_all(old survivors)
   claim every word: Word {

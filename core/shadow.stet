@@ -167,7 +167,7 @@ pub fn Shadow.new() -> Shadow {
 
 // Records an access whose mark is plain, if it's quick to see that it can't race. Otherwise this
 // returns false, and does nothing.
-pub inline fn Shadow.try_quickly(
+internal inline fn Shadow.try_quickly(
   edit self,
   kind: Kind,
   word: Word,
@@ -202,7 +202,7 @@ pub inline fn Shadow.try_quickly(
 
 // Records an access whose mark is packed, if its page has no owner and the word's marks plainly
 // come before it. Otherwise this returns false, and does nothing.
-pub inline fn Shadow.try_in_order(
+internal inline fn Shadow.try_in_order(
   edit self,
   kind: Kind,
   word: Word,
@@ -251,7 +251,7 @@ pub fn Shadow.prepare_for(edit self, word: Word) {
 }
 
 // Records a load by the thread whose clock is given, and adds what it races with to `rivals`.
-pub inline fn Shadow.load(
+internal inline fn Shadow.load(
   edit self,
   word: Word,
   trace: Trace,
@@ -296,7 +296,7 @@ pub inline fn Shadow.load(
 }
 
 // Records a store, as `load` does a load.
-pub inline fn Shadow.store(
+internal inline fn Shadow.store(
   edit self,
   word: Word,
   trace: Trace,
@@ -333,7 +333,7 @@ pub inline fn Shadow.store(
 }
 
 // Saves every spilled mark's site from the next sweep.
-pub fn Shadow.keep_marks(self, marks: Marks, edit survivors: Survivors) {
+internal fn Shadow.keep_marks(self, marks: Marks, edit survivors: Survivors) {
   proved require @is_valid(marks) and marks.sites.has_whole_paths(survivors)
   claim marks.sites.has_whole_paths(survivors)
   claim every word: Word {

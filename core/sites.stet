@@ -179,7 +179,7 @@ pub fn Sites.no_survivors(self) -> Survivors {
   Survivors { is_kept }
 }
 
-pub fn Sites.keep_site(self, site: Site, edit survivors: Survivors) {
+internal fn Sites.keep_site(self, site: Site, edit survivors: Survivors) {
   proved require @has_whole_paths(survivors)
   claim @has_whole_paths(survivors)
     and survivors.has_site(site)
@@ -188,14 +188,14 @@ pub fn Sites.keep_site(self, site: Site, edit survivors: Survivors) {
   @keep(NodeId(site), edit survivors)
 }
 
-pub fn Sites.keep_held(self, held: Held, edit survivors: Survivors) {
+internal fn Sites.keep_held(self, held: Held, edit survivors: Survivors) {
   proved require @has_whole_paths(survivors)
   claim @has_whole_paths(survivors)
 
   @keep(NodeId(held), edit survivors)
 }
 
-pub fn Sites.sweep(edit self, survivors: Survivors) {
+internal fn Sites.sweep(edit self, survivors: Survivors) {
   require survivors.is_kept.size == @nodes.size
   proved require @has_whole_paths(survivors)
   claim every site: Site {

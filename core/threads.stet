@@ -119,7 +119,7 @@ pub fn Threads.running(self, thread: Thread) -> edit ThreadState fails Refusal {
   state
 }
 
-pub fn Threads.start(edit self, parent: Thread) -> Thread {
+internal fn Threads.start(edit self, parent: Thread) -> Thread {
   proved require @is_valid()
   claim if fails { identical(self, old self) }
   claim if not (old self).is_running(parent) { fails }
@@ -148,7 +148,7 @@ pub fn Threads.start(edit self, parent: Thread) -> Thread {
   child
 }
 
-pub fn Threads.join(edit self, waiter: Thread, finished: Thread) {
+internal fn Threads.join(edit self, waiter: Thread, finished: Thread) {
   proved require @is_valid()
   claim if fails { identical(self, old self) }
   claim succeeds
@@ -167,7 +167,7 @@ pub fn Threads.join(edit self, waiter: Thread, finished: Thread) {
 }
 
 // Returns the thread that had this stamp, even if it has been joined since.
-pub fn Threads.owner_of(self, stamp: Stamp) -> Thread {
+internal fn Threads.owner_of(self, stamp: Stamp) -> Thread {
   proved require @is_tidy()
   claim every thread: Thread {
     if @is_owner(thread, stamp) { result == thread }

@@ -2,7 +2,7 @@
 //
 // Those claims define order from scratch, with no clocks. A thread comes after its own accesses,
 // and a start, a join, a release and an acquire each hand on all that one party comes after.
-part of racedetector
+part of detector
 
 // An access that has been made. The claims don't look at its stamp.
 type Visit { thread: Thread, kind: Kind, word: Word, instruction: Instruction, stamp: Stamp }

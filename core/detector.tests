@@ -1,5 +1,5 @@
 import random
-import ./tests/twins
+import /tests/twins
 
 const x: Word = 0x100
 const y: Word = 0x101

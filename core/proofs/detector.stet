@@ -1,5 +1,5 @@
 // What always holds inside a Detector, and why each event keeps it so.
-part of racedetector
+part of detector
 
 spec fn Detector.order(self) -> Order { Order { threads: @threads, locks: @locks } }
 
