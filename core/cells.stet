@@ -130,7 +130,6 @@ pub fn Cells.flush(edit self) {
   spec var done = 0
   edit marks = @marks[..]
   @queue.drain((at, mark) => {
-    invariant 0 <= done <= writes.size and marks.size == first.size
     invariant every other, now in marks { now == replayed(first[other], other, writes[..done]) }
 
     prove (at, mark) == writes[done]
@@ -195,12 +194,7 @@ internal fn Cells.keep_marks(self, marks: Marks, edit survivors: Survivors) {
   claim marks.sites.has_whole_paths(survivors)
   claim every at: Size { survives(@settled(at), survivors) }
 
-  for done, mark in @marks {
-    invariant marks.sites.has_whole_paths(survivors)
-    invariant every at in 0..done { survives(@marks[at], survivors) }
-
-    marks.keep(mark, edit survivors)
-  }
+  for mark in @marks { marks.keep(mark, edit survivors) }
 }
 
 // This includes the locks of some marks that have been replaced.

@@ -7,7 +7,7 @@ part rules, proofs/detector
 import ./clock { Clock, Slot, Stamp, slot_of }
 import ./findings { Access, Findings, Instruction, Kind, Lock, Race, Word }
 import ./locks { Locks }
-import ./marks { Marks, Stencil, Trace, Mark, blank_stencil, locked_trace, stencil_is_true }
+import ./marks { Mark, Marks, Stencil, Trace, blank_stencil, locked_trace, stencil_is_true }
 import ./order { Order, now_is_new }
 import ./refusal { Refusal }
 import ./shadow { Check, Rival, Shadow }
@@ -165,9 +165,6 @@ pub fn Detector.release(edit self, thread: Thread, lock: Lock) fails Refusal {
   proof ledger_continues(settled.ledger(), @ledger())
   prove was.holds(thread, lock) == before.locks.state_of(lock).depth
   prove @keeps_threads(settled)
-  prove every other: Lock {
-    (other == lock and was.holds(thread, lock) == 1) or @keeps_releases(other, settled)
-  }
 
   prove if was.holds(thread, lock) == 1 {
     every visit in @visits {
@@ -336,7 +333,6 @@ inline fn Detector.try_under_lock(
   if not @reserved.is_empty() {
     // A lock and the word that it guards are both likely to be far away, so fetch them together.
     @shadow.prepare_for(word)
-    proof ledger_continues(was.ledger(), @ledger())
     @acquire_reserved()
   }
 
@@ -412,8 +408,8 @@ fn Detector.acquire_reserved(edit self) {
   for done, (thread, lock) in @reserved {
     spec before = Order { threads: @threads, locks: @locks }
 
+    // The clocks stay in order, which is what makes the next lock's merge a whole one.
     invariant before.is_valid() and before.continues(first)
-    invariant @marks.extends(ledger.marks)
     invariant can_acquire(before, @reserved[done..])
     invariant has_acquired(before, first, @reserved[..done])
 
@@ -478,11 +474,7 @@ fn Detector.collect_sites(edit self) {
 
   spec before = @ledger()
   var survivors = @marks.sites.no_survivors()
-  @each_held(held => {
-    invariant @marks.sites.has_whole_paths(survivors)
-
-    @marks.sites.keep_held(held, edit survivors)
-  })
+  @each_held(held => @marks.sites.keep_held(held, edit survivors))
 
   // Most programs spill no marks, and so are spared a look at every word.
   if @marks.sites.has_made_sites { @shadow.keep_marks(@marks, edit survivors) }

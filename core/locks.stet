@@ -248,6 +248,7 @@ inline fn Locks.position_for(self, lock: Lock) -> Size {
 
   var at = @home_of(lock)
   while @states[at].lock != lock and @states[at].is_used {
+    // The search has only passed other locks' states, so it stops at this lock's if there is one.
     invariant at < @states.size and is_reached(@states, lock, at)
 
     proof mask_wraps(at, @states.size)

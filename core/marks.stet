@@ -111,7 +111,6 @@ internal inline fn Marks.trace(
   claim is_locked(result.mark) or result.held == no_locks
 
   if epoch_of(stamp) is some(epoch) and @code_of(instruction) is some(code) {
-    proof packing_is_undone(stamp, epoch, code)
     return Trace { mark: epoch | (if held == no_locks { 0 } else { locked_flag }) | code, held }
   }
 

@@ -304,9 +304,8 @@ internal fn Readers.keep_marks(self, marks: Marks, edit survivors: Survivors) {
     }
 
     spec earlier = survivors
-    for at, load in loads {
+    for load in loads {
       invariant marks.sites.has_whole_paths(survivors) and survivors.has_all(earlier)
-      invariant every done in loads[..at] { survives(done.mark, survivors) }
 
       marks.keep(load.mark, edit survivors)
     }
@@ -376,7 +375,6 @@ fn Readers.enqueue(edit self, sheet: u32, word: Word, mark: Mark) {
 
   while not @queue.try_push(@sheets, position(sheet, word), mark) {
     invariant @has_room() and @sheets.size == old @sheets.size
-    invariant every at: Size { @settled(at) == (old self).settled(at) }
 
     @flush()
   }
@@ -396,7 +394,6 @@ fn Readers.flush(edit self) {
     invariant 0 <= done <= writes.size and sheets.size == first.size
     invariant every other, now in sheets { now == replayed(first[other], other, writes[..done]) }
 
-    prove (at, mark) == writes[done]
     spec done += 1
     sheets[at] = mark
   })

@@ -467,7 +467,6 @@ fn Shadow.try_to_own(edit self, word: Word, page: PageId, now: Mark, clock: Cloc
 
   prove every n in 0..page_size { @cells.is_quiet(position(start_of(page), Word(n), :store)) } by {
     neighbor = Word(page_of(word) * page_size + n)
-    prove page_of(neighbor) == page_of(word) and word_in_page(neighbor) == n
     prove @has_valid_page(neighbor)
   }
 
@@ -515,6 +514,8 @@ fn Shadow.add_shared_load(
 
   list = @readers.put(crowd, word, list, slot_of(marks.stamp(trace.mark)), trace)
   @cells.put(load_at, Trace { mark: shared_mark(list) })
+
+  // Only this word's loads have changed.
   prove every other: Word {
     @cell(other, :store) == before.cell(other, :store)
       and (other == word or @cell(other, :load) == before.cell(other, :load))
@@ -524,6 +525,8 @@ fn Shadow.add_shared_load(
   prove @has_valid_marks(word, marks)
   prove @is_valid(marks)
   prove @continues(before, check)
+
+  // This slot has the new load, and every other slot has the one that it had.
   prove @readers.load_of(word, slot_of(clock.now)) == trace.mark
     and @remembers(word, :load, trace.mark)
   prove every slot: Slot {
@@ -543,15 +546,6 @@ fn Shadow.add_shared_load(
   }
 
   prove @keeps_others(word, before)
-  prove before.keeps_others(word, old self)
-  prove every mark: Mark {
-    before.remembers(word, :load, mark) == (old self).remembers(word, :load, mark)
-  }
-
-  prove every mark: Mark {
-    if @remembers(word, :load, mark) { mark == trace.mark or before.remembers(word, :load, mark) }
-  }
-
   prove every mark: Mark {
     if before.remembers(word, :load, mark) {
       @remembers(word, :load, mark) or clock.covers(marks.stamp_in(mark))

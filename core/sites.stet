@@ -159,11 +159,7 @@ pub fn Sites.without_lock(edit self, held: Held, lock: Lock) -> Held {
 
   if id == root { panic("only a lock that's held is released") }
   id = @nodes[id].parent
-  for kept in reverse newer {
-    invariant @extends(old self)
-
-    id = @child(id, kept)
-  }
+  for kept in reverse newer { id = @child(id, kept) }
 
   Held(id)
 }
@@ -226,7 +222,6 @@ fn Sites.keep(self, leaf: NodeId, edit survivors: Survivors) {
   survivors.names_seen += 1
   var id = leaf
   while not survivors.is_kept[id] {
-    invariant survivors.is_kept.size == @nodes.size and survivors.has_all(old survivors)
     invariant id == leaf or survivors.has(leaf)
     invariant every kept: NodeId {
       if survivors.has(kept) {

@@ -259,8 +259,6 @@ proof fn passing_is_safe(ledger: Ledger, visit: Visit, mark: Mark) {
       }
     }
   }
-
-  prove ledger.shadow.has_no_rival(check)
 }
 
 proof fn access_continues(before: Ledger, after: Ledger, visit: Visit, mark: Mark) {
@@ -284,21 +282,10 @@ proof fn access_continues(before: Ledger, after: Ledger, visit: Visit, mark: Mar
   now_is_new(before.order, slot_for(visit.thread))
   if not is_racy { passing_is_safe(before, visit, mark) }
   prove after.has_fair_shortcuts()
-  prove after.remembers_only_visits()
-  prove every kind: Kind {
-    every old_mark: Mark {
-      if before.shadow.remembers(visit.word, kind, old_mark) {
-        before.order.has_reached(before.marks.stamp_in(old_mark))
-      }
-    }
-  }
 
+  // The new mark stands for this access, and for all that the marks which it displaced stood for.
   prove is_racy or after.stands_in_for(visit)
   prove every earlier in before.visits {
     after.findings.first_by_word.has(earlier.word) or after.stands_in_for(earlier)
-  }
-
-  prove every earlier in after.visits {
-    after.findings.first_by_word.has(earlier.word) or after.is_in_order(earlier)
   }
 }

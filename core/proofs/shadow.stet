@@ -152,7 +152,6 @@ pub proof fn meaning_is_kept(shadow: Shadow, before: Marks, after: Marks) {
   } by {
     (store, load) = (shadow.cell(word, :store), shadow.cell(word, :load))
     prove store == blank or shadow.remembers(word, :store, store)
-    prove load == blank or is_shared(load) or shadow.remembers(word, :load, load)
     prove every slot: Slot {
       mark = shadow.readers.load_of(word, slot)
       mark == blank or shadow.remembers(word, :load, mark)
