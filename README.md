@@ -61,12 +61,21 @@ bench/server.stet builds as the demo does, and simulates a server with 32 worker
 | 4,096 threads count under one lock | 1,600 ns | 170 MB |
 
 ## What's proved
-- No pair of instructions is listed twice, in either order.
-- Once a race is handed to the list, its pair is listed for good, and if it's the first on its word, it's kept as that word's and never replaced.
-- The check of a word only matches a load with what it remembers as a store, and never matches an access with one that the clock it's given says came before. That each thread has the right clock, that a timestamp is packed and unpacked correctly, and that the accesses which skip this check have no race are only tested.
-- Merging one clock into another loses none of the order that the receiver had, and adds none that neither had.
+These hold for any run of events, whichever path an access takes, and whether or not it fits in 64 bits. The claims are on the Detector's calls in core/detector.stet, in words that core/rules.stet defines. They speak of a history of every access, which only the proofs keep.
+
+- **Order is just what the events give.** A thread comes after its own accesses. A new thread comes after what its parent does, a waiter after what the finished thread did, and a lock's new holder after what its earlier holders did up to their last releases. Nothing else orders two accesses, so reusing a slot hides no race.
+- **Each word's first race is found,** at the access that makes it, and is never replaced. A word with no race never gets one.
+- **Every report is a real race.** It names two accesses that happened, with their word, threads, kinds and instructions. At least one is a store, and nothing orders them. So ordered accesses and pairs of loads are never reported.
+- **No pair of instructions is listed twice,** in either order. The pair of each word's first race is listed, and a report stays in the list for good.
+- **Just the impossible events are refused.** Those are any event of a thread that isn't running, a join of such a thread or of oneself, an acquire of a lock that another thread holds, and a release of one that the thread doesn't hold. A start can also be refused, but only once all 65,536 slots have been used and none can be reused.
+- **A refused event changes no report, no order, no thread's running and no lock's holder,** even while a lock is only reserved.
+
+The proofs are about calls that return. That no call panics or loops forever is only tested. Indexes and sums are checked at run time, so a counter that ran out would panic and not wrap.
 
 ## What's only tested
-The rest is tested, including the rules as a whole: that ordered accesses and pairs of loads are never reported, that each word's first race is found, that a report names the right threads, instructions and locks, and that a refused event changes nothing. The tests check each event of generated programs against a model with no clocks, which keeps every event and all that came before it (tests/). They also compare its exact answers with those of a plain FastTrack, tests/plain.stet, as test/long_programs.stet does on longer programs. test/large.stet runs 65,536 threads, and 300,000 locks.
+- **The locks that a report names.** A mark is proved to give back the name of its locks when it's made. That the name lists the right locks, is stored beside its mark, and outlasts a collection or a refused event is tested.
+- **Which earlier access is named,** when several race with the later one, and which races are listed beyond each word's first. NOTES.md has the rules.
+- Which `Refusal` an event fails with, the threads' numbers, the order of `racy_words()`, `shared_word_count()`, and how a race prints.
+- That the quick paths are taken at all. The claims would hold if every access took the slow one.
 
-Indexes and sums are checked at run time, so a counter that ran out would panic and not wrap.
+The tests check each event of generated programs against a model with no clocks, which keeps every event and all that came before it (tests/). They also compare the detector's exact answers with those of a plain FastTrack, tests/plain.stet, as test/long_programs.stet does on longer programs. test/spilled_marks.stet does so while a thread's counter passes 2^27, and with the table of distant instructions full. test/large.stet runs 65,536 threads, and 300,000 locks.
