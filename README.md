@@ -63,12 +63,12 @@ bench/server.stet builds as the demo does, and simulates a server with 32 worker
 ## What's proved
 These hold for any run of events, whichever path an access takes, and whether or not it fits in 64 bits. The claims are on the Detector's calls in core/detector.stet, in words that core/rules.stet defines. They speak of a history of every access, which only the proofs keep.
 
-- **Order is just what the events give.** A thread comes after its own accesses. A new thread comes after what its parent does, a waiter after what the finished thread did, and a lock's new holder after what its earlier holders did up to their last releases. Nothing else orders two accesses, so reusing a slot hides no race.
+- **Order is just what the events give.** A thread comes after its own accesses. A start hands on all that the parent comes after, a join all that the finished thread came after, and an acquire all that the lock's earlier holders came after when they freed it. Nothing else orders two accesses, so reusing a slot hides no race.
 - **Each word's first race is found,** at the access that makes it, and is never replaced. A word with no race never gets one.
 - **Every report is a real race.** It names two accesses that happened, with their word, threads, kinds and instructions. At least one is a store, and nothing orders them. So ordered accesses and pairs of loads are never reported.
 - **No pair of instructions is listed twice,** in either order. The pair of each word's first race is listed, and a report stays in the list for good.
-- **Just the impossible events are refused.** Those are any event of a thread that isn't running, a join of such a thread or of oneself, an acquire of a lock that another thread holds, and a release of one that the thread doesn't hold. A start can also be refused, but only once all 65,536 slots have been used and none can be reused.
-- **A refused event changes no report, no order, no thread's running and no lock's holder,** even while a lock is only reserved.
+- **Just the impossible events are refused.** Those are any event of a thread that isn't running, a join of such a thread or of oneself, an acquire of a lock that another thread holds, and a release of one that the thread doesn't hold. A start can also be refused, but only once all 65,536 slots have been used. That a join then makes room is only tested.
+- **A refused event leaves the reports, the order, the running threads and the locks' holders as they were,** even while a lock is only reserved.
 
 The proofs are about calls that return. That no call panics or loops forever is only tested. Indexes and sums are checked at run time, so a counter that ran out would panic and not wrap.
 
