@@ -329,3 +329,33 @@ test "a refused event leaves a reserved lock with its thread" {
   detector.store(bob, x, 2)
   expect detector.races().map(race => (race.earlier.locks, race.later.locks)) == [([red], [blue])]
 }
+
+// Ann changes her locks and stores to a new word, over and over. Each word's race is then brought
+// out, so the locks of every moment are checked after all the later changes.
+test "a report lists the right locks, in whatever order many are acquired and released" (
+  seed: u32,
+) {
+  var (detector, ann, bob) = with_two_threads(), rng = random.new(seed)
+  var holds = List<Lock>(), expected = List<List<Lock>>()
+  most_held = rng.between(1, 24)
+  for word in 0..150 {
+    if holds.is_empty() or (holds.size < most_held and rng.below(3) != 0) {
+      lock = Lock(rng.below(2 * most_held))
+      detector.acquire(ann, lock)
+      holds.push(lock)
+    } else {
+      lock = holds[[0, holds.size - 1, rng.below(holds.size)][rng.below(3)]]
+      detector.release(ann, lock)
+      _ = holds.remove(holds.find_last_where(held => held == lock) else panic("it's held"))
+    }
+
+    detector.store(ann, Word(word), 1)
+    expected.push(Set.of(holds).keys())
+    if rng.below(50) == 0 { detector.collect_sites() }
+  }
+
+  for word, locks in expected {
+    detector.load(bob, Word(word), 2)
+    expect detector.first_race(Word(word))?.earlier.locks == locks
+  }
+}
