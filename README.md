@@ -45,7 +45,7 @@ The method is FastTrack's. A word keeps 64 bits for its last store and 64 for it
 
 Two kinds of access are quickest, since they can't race and so needn't wait for memory: those to a page that only their thread is using, and loads from a table that many threads read. They're slower while their thread holds a lock, and table loads are slower past 128 thread slots. An access also takes longer, with the same answers, if it doesn't fit in 64 bits. That happens past 1,024 slots, past 2^27 releases and starts in one slot, or past 65,536 instructions that are over 2^24 away from the first one.
 
-A timestamp has room for 65,536 thread slots, and for 2^48 releases and starts in each. A joined thread's slot is used again by a parent that's ordered after the join, so a run can have millions of short threads. Passing a lock between threads takes time in proportion to the slots in use, and n threads that all share a lock take about 10n² bytes, which is 4 GB for 20,000. Releasing a lock takes longer for each newer one that its thread still holds.
+A timestamp has room for 65,536 thread slots, and for 2^48 releases and starts in each. A joined thread's slot is used again by a parent that's ordered after the join, so a run can have millions of short threads. Passing a lock between threads takes time in proportion to the slots in use, and n threads that all share a lock take about 10n² bytes, which is 4 GB for 20,000. A thread may hold many locks at once, and release them in any order, at about the same cost for each.
 
 bench/server.stet builds as the demo does, and simulates a server with 32 workers. Its 300 million events take about 8 s and 130 MB, and making them up is 2 s of that. bench/main.stet has the workloads below. All these are rough times on one core of a shared x86-64 machine, where a cache miss costs 140 ns.
 

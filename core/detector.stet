@@ -339,9 +339,9 @@ inline fn Detector.try_under_lock(
   spec settled = self
   prove @is_same_as(was)
   state = @threads.running(thread)
-  if state.held == no_locks { return false }
+  if state.holding.name == no_locks { return false }
   stencil = @marks.stencil(state.clock.now) else return false
-  trace = locked_trace(stencil.mark(instruction) else return false, state.held)
+  trace = locked_trace(stencil.mark(instruction) else return false, state.holding.name)
   spec visit = @visit(kind, thread, word, instruction)
   proof stencil_is_true(@marks, visit.stamp, stencil, instruction)
   proof check_is_ready(@ledger(), visit, trace.mark)
@@ -362,11 +362,11 @@ fn Detector.check(edit self, kind: Kind, thread: Thread, word: Word, instruction
 
   spec visit = @visit(kind, thread, word, instruction)
   state = @threads.running(thread)
-  trace = @marks.trace(state.clock.now, state.held, instruction)
+  trace = @marks.trace(state.clock.now, state.holding.name, instruction)
   spec before = @ledger()
   proof ledger_continues(was.ledger(), before)
   proof check_is_ready(before, visit, trace.mark)
-  if state.held == no_locks and @marks.stencil(state.clock.now) is some(stencil) {
+  if state.holding.name == no_locks and @marks.stencil(state.clock.now) is some(stencil) {
     @runner = Runner { number: thread.number, slot: slot_for(thread), stencil }
   }
 

@@ -173,11 +173,7 @@ internal fn Locks.release(
   @claims[group_of(lock)] -= 1
   found.released.assign(state.clock)
   state.clock.tick()
-  state.held = if state.held == found.alone {
-    no_locks
-  } else {
-    sites.without_lock(state.held, lock)
-  }
+  state.holding.remove(lock, edit sites)
 }
 
 pub fn Locks.each_held(self, visit: fn(Held)) {
@@ -189,13 +185,7 @@ inline fn LockState.give_to(edit self, thread: Thread, edit state: ThreadState, 
   @released.prefetch()
   (@holder, @depth) = (thread, 1)
   state.clock.absorb(@released)
-  if state.held != no_locks {
-    state.held = sites.with_lock(state.held, @lock)
-    return
-  }
-
-  if @alone == no_locks { @alone = sites.with_lock(no_locks, @lock) }
-  state.held = @alone
+  state.holding.add(@lock, edit @alone, edit sites)
 }
 
 inline fn Locks.find_or_add(edit self, lock: Lock) -> Size {

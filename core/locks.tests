@@ -8,7 +8,7 @@ test "every lock keeps its state as the table grows" (others: List<Lock>) {
     locks.acquire(main_thread, lock, edit threads.running(main_thread), edit sites)
   }
 
-  expect sites.locks(threads.running(main_thread).held) == all_locks
+  expect sites.locks(threads.running(main_thread).holding.name) == all_locks
   for lock in reverse all_locks {
     expect not locks.reserve(lock)
     expect locks.acquire(

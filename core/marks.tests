@@ -12,7 +12,7 @@ fn Marks.expect_round_trip(edit self, stamp: Stamp, held: Held, instruction: Ins
 
 test "a trace gives back what it was made from" (accesses: List<(Slot, u32, Bool, Instruction)>) {
   var marks = Marks.new()
-  one_lock = marks.sites.with_lock(no_locks, 7)
+  one_lock = marks.sites.toggle(no_locks, 7)
   for (slot, count, has_lock, instruction) in accesses {
     held = if has_lock { one_lock } else { no_locks }
     _ = marks.expect_round_trip(stamp_of(slot, u64(count) + 1), held, instruction)

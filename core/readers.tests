@@ -30,7 +30,7 @@ fn Readers.is_quick(edit self, word: Word, slot: Slot) -> Bool {
 test "a word has the last load from each slot, in order" (visits: List<(u8, Bool, u8)>) {
   var readers = sharing(min_shared_words), marks = Marks.new(), list: ListId? = none
   var latest = Map<Slot, Trace>()
-  one_lock = marks.sites.with_lock(no_locks, 7)
+  one_lock = marks.sites.toggle(no_locks, 7)
   for (choice, has_lock, instruction) in visits {
     slot = Slot(choice % 4) * 50
     if instruction % 4 == 0 { readers.keep_loading(clock_in(slot)) }

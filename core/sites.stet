@@ -2,7 +2,8 @@
 // all that's known of an access that's too large for a packed mark.
 //
 // The names are those of nodes in a tree. A path from the root spells out some locks, in the order
-// that they were acquired, and may end with an instruction and a stamp.
+// that they were acquired, and may end with an instruction and a stamp. A lock that appears again
+// was released at that point, so those that are held appear an odd number of times.
 //
 // A program with many locks keeps making new paths, so the nodes that nothing names any longer are
 // collected from time to time, by marking and sweeping.
@@ -129,39 +130,33 @@ pub fn Sites.held(self, site: Site) -> Held {
   Held(@parent_of(site).parent)
 }
 
-// Lists the locks in the order that they were acquired.
+// Lists the locks that are held, in the order that they were acquired.
 pub fn Sites.locks(self, held: Held) -> List<Lock> {
-  var locks = List<Lock>(), id = NodeId(held)
+  var locks = List<Lock>(), unreleased = Set<Lock>(), id = NodeId(held)
   while id != root {
-    locks.push(@nodes[id].value)
+    lock = @nodes[id].value
+    locks.push(lock)
+    if not unreleased.add(lock) { unreleased.swap_remove(lock) }
     id = @nodes[id].parent
   }
 
+  // A lock that was acquired again belongs where that last happened, which comes first here.
+  locks.retain(lock => unreleased.swap_remove(lock))
   locks.reverse()
   locks
 }
 
-pub fn Sites.with_lock(edit self, held: Held, lock: Lock) -> Held {
+// Adds a lock to a path, which acquires it if it isn't held there, and otherwise releases it.
+pub fn Sites.toggle(edit self, held: Held, lock: Lock) -> Held {
   claim @extends(old self)
 
   Held(@child(NodeId(held), lock))
 }
 
-// `lock` has to be among those held. The ones that were acquired after it are put on a new branch.
-pub fn Sites.without_lock(edit self, held: Held, lock: Lock) -> Held {
-  claim @extends(old self)
-
-  var newer = List<Lock>(), id = NodeId(held)
-  while id != root and @nodes[id].value != lock {
-    newer.push(@nodes[id].value)
-    id = @nodes[id].parent
-  }
-
-  if id == root { panic("only a lock that's held is released") }
-  id = @nodes[id].parent
-  for kept in reverse newer { id = @child(id, kept) }
-
-  Held(id)
+// Returns the rest of a path, if it ends with this lock.
+pub fn Sites.before_last(self, held: Held, lock: Lock) -> Held? {
+  last = @nodes[NodeId(held)]
+  if held != no_locks and last.value == lock { Held(last.parent) } else { none }
 }
 
 pub fn Sites.is_collection_due(self) -> Bool { @allowance <= 0 }

@@ -1,22 +1,26 @@
 const noon: Stamp = 0x12_0003
 
 test "a site gives back its instruction and locks" (locks: List<Lock>, instruction: Instruction) {
-  var sites = Sites {}, held = no_locks
-  for lock in locks { held = sites.with_lock(held, lock) }
+  var sites = Sites {}, held = no_locks, expected = List<Lock>()
+  for lock in locks {
+    held = sites.toggle(held, lock)
+    if expected.find(lock) is some(at) { _ = expected.remove(at) } else { expected.push(lock) }
+  }
+
   site = sites.site(held, instruction, noon)
 
   expect sites.instruction(site) == instruction and sites.stamp(site) == noon
-  expect sites.locks(sites.held(site)) == locks
+  expect sites.locks(sites.held(site)) == expected
   expect sites.site(held, instruction, noon) == site
 }
 
 test "any lock can be dropped, and earlier sites still have it" {
   locks: List<Lock> = [0, 7, 3]
   var sites = Sites {}, held = no_locks
-  for lock in locks { held = sites.with_lock(held, lock) }
+  for lock in locks { held = sites.toggle(held, lock) }
   before = sites.site(held, 1, noon)
   dropped = each(locks)
-  held = sites.without_lock(held, dropped)
+  held = sites.toggle(held, dropped)
   after = sites.site(held, 1, noon)
 
   expect sites.locks(sites.held(after)) == locks.filter(lock => lock != dropped)
@@ -27,7 +31,7 @@ test "sites that share a cache entry aren't confused" {
   count = 2 << cache_bits
   var sites = Sites {}
   for n in 0..count {
-    held = sites.with_lock(no_locks, Lock(n))
+    held = sites.toggle(no_locks, Lock(n))
     site = sites.site(held, 5, noon)
     expect sites.locks(sites.held(site)) == [Lock(n)] and sites.instruction(site) == 5
   }
@@ -36,10 +40,10 @@ test "sites that share a cache entry aren't confused" {
 test "collections keep what's in use, and stop the tree from growing" {
   set_time_limit(120s)
   var sites = Sites {}
-  kept_held = sites.with_lock(no_locks, 7)
-  kept_site = sites.site(sites.with_lock(no_locks, 8), 9, noon)
+  kept_held = sites.toggle(no_locks, 7)
+  kept_site = sites.site(sites.toggle(no_locks, 8), 9, noon)
   for n in 0..3 * min_allowance {
-    _ = sites.with_lock(kept_held, Lock(n))
+    _ = sites.toggle(kept_held, Lock(n))
     if not sites.is_collection_due() { continue }
     var survivors = sites.no_survivors()
     sites.keep_held(kept_held, edit survivors)

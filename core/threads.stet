@@ -2,8 +2,9 @@
 part proofs/threads
 
 import ./clock { Clock, Slot, Stamp, before_all, first_stamp, next_stamp, slot_count, slot_of }
+import ./holding { Holding }
 import ./refusal { Refusal }
-import ./sites { Held, no_locks }
+import ./sites { Held }
 
 // Threads are numbered in the order that they start. Use one only with the detector it came from.
 pub type Thread { pub readonly number: Int, slot: Slot } where number >= 0
@@ -25,7 +26,7 @@ pub const nobody = -1
 pub type ThreadState {
   pub readonly number: Int,
   pub clock: Clock,
-  pub held: Held = no_locks,
+  pub holding: Holding = Holding.new(),
   parting: ProofOnly<Clock> = proof_only(blank_clock),
 }
 
@@ -180,7 +181,7 @@ internal fn Threads.owner_of(self, stamp: Stamp) -> Thread {
 
 // Calls `visit` with the locks of each slot's thread.
 pub fn Threads.each_held(self, visit: fn(Held)) {
-  for state in @slots { visit(state.held) }
+  for state in @slots { visit(state.holding.name) }
 }
 
 // Takes a vacant slot for a child of `parent`, and returns the child's first stamp. The parent has
