@@ -56,7 +56,17 @@ fn choose(edit held: Deque<Lock>, choice: Choice, edit rng: random.Rng) -> Lock 
   lock
 }
 
+// A transaction locks every row, and a thread that takes no locks then reads them all.
+fn scan_without_locks() {
+  var detector = Detector.new()
+  reader = detector.start(main_thread)
+  write_rows(edit detector, row_count, :newest)
+  for row in 0..row_count { detector.load(reader, Word(row), 2) }
+  if detector.racy_words().size != row_count { panic("every row has a race") }
+}
+
 fn main() {
+  within_budget("a scan", scan_without_locks)
   for most_held in [2, 30, 1_000, 30_000, row_count] {
     for choice in Choice.all {
       within_budget("holding {most_held} locks and releasing {choice.name}", () => {
