@@ -218,6 +218,24 @@ test "a collection keeps a name that only a shared load has" {
   expect detector.races().map(race => race.earlier.locks) == [[red, blue]]
 }
 
+test "a word's first race keeps its locks when nothing else has their names" {
+  var (detector, ann, bob) = with_two_threads()
+  for (thread, locks) in [(ann, [red, blue]), (bob, [Lock(1), 2])] {
+    for lock in locks { detector.acquire(thread, lock) }
+    detector.store(thread, x, 1)
+    for lock in locks { detector.release(thread, lock) }
+  }
+
+  // This replaces the name that's kept beside the word's mark.
+  detector.acquire(main_thread, 3)
+  detector.store(main_thread, x, 1)
+  detector.release(main_thread, 3)
+  detector.recycle_names()
+
+  expect detector.first_race(x).map(race => (race.earlier.locks, race.later.locks))
+    == ([red, blue], [1, 2])
+}
+
 test "a site from before a collection isn't handed out after it" {
   var (detector, ann, bob) = with_two_threads()
   detector.acquire(ann, red)

@@ -1,15 +1,18 @@
 // Checks that an event costs no more time or memory when its thread holds many locks.
-import racedetector { Detector, Lock, Refusal, Word, main_thread }
+import racedetector { Detector, Lock, Refusal, Thread, Word, main_thread }
 import random
 import tasks
 
 const row_count = 100_000
 
-// Each program here needs about a tenth of a second and 30 MB.
+// Each program here needs about a fifth of a second, and under 100 MB.
 const budget = tasks.Limits { cpu: :total(5s), memory: 256 << 20 }
 
 // Which of its locks a thread releases next.
 type Choice = newest | oldest | either_end | at_random
+
+// When another thread reads the rows that are written.
+type Scan = before | after
 
 fn within_budget(name: Str, program: concurrent fn() fails Refusal) {
   tasks.isolated(limits: budget, program) catch tasks.StopReport(report) {
@@ -56,23 +59,39 @@ fn choose(edit held: Deque<Lock>, choice: Choice, edit rng: random.Rng) -> Lock 
   lock
 }
 
-// A transaction locks every row, and a thread that takes no locks then reads them all.
-fn scan_without_locks() {
-  var detector = Detector.new()
+// A thread that takes no locks reads every row, so each has a race. The locks belong to the earlier
+// access or the later one.
+fn write_and_scan(edit detector: Detector, most_held: Int, choice: Choice, scan: Scan) {
   reader = detector.start(main_thread)
-  write_rows(edit detector, row_count, :newest)
-  for row in 0..row_count { detector.load(reader, Word(row), 2) }
+  if scan == :before { read_rows(edit detector, reader) }
+  write_rows(edit detector, most_held, choice)
+  if scan == :after { read_rows(edit detector, reader) }
+
   if detector.racy_words().size != row_count { panic("every row has a race") }
+  race = detector.first_race(Word(row_count - 1)) else panic("the last row has a race")
+  write = if scan == :before { race.later } else { race.earlier }
+  if write.locks.size != most_held { panic("the last write's locks are all named") }
+}
+
+fn read_rows(edit detector: Detector, reader: Thread) {
+  for row in 0..row_count { detector.load(reader, Word(row), 2) }
 }
 
 fn main() {
-  within_budget("a scan", scan_without_locks)
   for most_held in [2, 30, 1_000, 30_000, row_count] {
     for choice in Choice.all {
-      within_budget("holding {most_held} locks and releasing {choice.name}", () => {
+      name = "holding {most_held} locks and releasing {choice.name}"
+      within_budget(name, () => {
         var detector = Detector.new()
         write_rows(edit detector, most_held, choice)
       })
+
+      for scan in Scan.all {
+        within_budget("{name}, with a scan {scan.name}", () => {
+          var detector = Detector.new()
+          write_and_scan(edit detector, most_held, choice, scan)
+        })
+      }
     }
   }
 }
