@@ -45,7 +45,7 @@ The method is FastTrack's. A word keeps 64 bits for its last store and 64 for it
 
 Two kinds of access are quickest, since they can't race and so needn't wait for memory: those to a page that only their thread is using, and loads from a table that many threads read. They're slower while their thread holds a lock, and table loads are slower past 128 thread slots. An access also takes longer, with the same answers, if it doesn't fit in 64 bits. That happens past 1,024 slots, past 2^27 releases and starts in one slot, or past 65,536 instructions that are over 2^24 away from the first one.
 
-A timestamp has room for 65,536 thread slots, and for 2^48 releases and starts in each. A joined thread's slot is used again by a parent that's ordered after the join, so a run can have millions of short threads. Passing a lock between threads takes time in proportion to the slots in use, and n threads that all share a lock take about 10n² bytes, which is 4 GB for 20,000. A thread may hold many locks at once, and release them in any order, at about the same cost for each.
+A timestamp has room for 65,536 thread slots, and for 2^48 releases and starts in each. A joined thread's slot is used again by a parent that's ordered after the join, so a run can have millions of short threads. Passing a lock between threads takes time in proportion to the slots in use, and n threads that all share a lock take about 10n² bytes, which is 4 GB for 20,000. A thread may hold many locks at once, and release them in any order, at about the same cost for each. The locks of an access are only listed for the reports in `races()`, and each time that you call `first_race`.
 
 bench/server.stet builds as the demo does, and simulates a server with 32 workers. Its 300 million events take about 8 s and 130 MB, and making them up is 2 s of that. bench/main.stet has the workloads below. All these are rough times on one core of a shared x86-64 machine, where a cache miss costs 140 ns.
 
@@ -56,7 +56,7 @@ bench/server.stet builds as the demo does, and simulates a server with 32 worker
 | 8 threads count under one lock | 27 ns | 0.5 MB |
 | Transfers among 10,000 accounts with a lock each | 43 ns | 4 MB |
 | A million short threads | 45 ns | 17 MB |
-| Every access races, on a million words | 125 ns | 165 MB |
+| Every access races, on a million words | 125 ns | 115 MB |
 | Random stores among 16 million words | 200 ns | 270 MB |
 | 4,096 threads count under one lock | 1,600 ns | 170 MB |
 
@@ -73,7 +73,7 @@ These hold for any run of events, whichever path an access takes, and whether or
 The proofs are about calls that return. That no call panics or loops forever is only tested. Indexes and sums are checked at run time, so a counter that ran out would panic and not wrap.
 
 ## What's only tested
-- **The locks that a report names.** A mark is proved to give back the name of its locks when it's made. That the name lists the right locks, is stored beside its mark, and outlasts a collection or a refused event is tested.
+- **The locks that a report names.** A mark is proved to give back the name of its locks when it's made. That the name lists the right locks, is stored beside its mark, and outlasts a collection or a refused event is tested. So is that a word's first race goes on listing the same locks.
 - **Which earlier access is named,** when several race with the later one, and which races are listed beyond each word's first. NOTES.md has the rules.
 - Which `Refusal` an event fails with, the threads' numbers, the order of `racy_words()`, `shared_word_count()`, and how a race prints.
 - That the quick paths are taken at all. The claims would hold if every access took the slow one.

@@ -5,7 +5,9 @@
 part rules, proofs/detector
 
 import ./clock { Clock, Slot, Stamp, slot_of }
-import ./findings { Access, Findings, Instruction, Kind, Lock, Race, Word }
+import ./findings {
+  Clash, Findings, Instruction, Kind, Lock, Outline, Party, Race, Side, Word, outline_of,
+}
 import ./locks { Locks }
 import ./marks { Mark, Marks, Stencil, Trace, blank_stencil, locked_trace, stencil_is_true }
 import ./order { Order, now_is_new }
@@ -44,7 +46,7 @@ pub type Detector {
 pub fn Detector.new() -> Detector {
   claim result.visits.is_empty()
     and result.races().is_empty()
-    and every word: Word { result.first_race(word) is none }
+    and every word: Word { result.first_on(word) is none }
   claim every thread: Thread { result.is_running(thread) == (thread == main_thread) }
   claim every thread: Thread {
     every lock: Lock { result.holds(thread, lock) == 0 }
@@ -234,11 +236,19 @@ pub fn Detector.join(edit self, waiter: Thread, finished: Thread) fails Refusal 
 pub fn Detector.races(self) -> [Race] { @findings.races }
 
 // Returns a word's first race, even if `races` lists its pair of instructions under another word.
-pub fn Detector.first_race(self, word: Word) -> read Race? { @findings.first_by_word.get(word) }
+pub fn Detector.first_race(self, word: Word) -> Race? {
+  claim if @first_on(word) is some(clash) {
+    result is some(race) and outline_of(race) == clash.outline()
+  } else {
+    result is none
+  }
+
+  @findings.first_by_word.get(word).map(clash => clash.race(@marks.sites))
+}
 
 // Returns every word that has had a race, in the order of their first races.
 pub fn Detector.racy_words(self) -> List<Word> {
-  claim every word: Word { result.has(word) == (@first_race(word) is not none) }
+  claim every word: Word { result.has(word) == (@first_on(word) is not none) }
 
   @findings.first_by_word.keys()
 }
@@ -446,19 +456,19 @@ fn report(
 
     if not findings.lacks(word, marks.instruction(rival.trace.mark), instruction) { continue }
     earlier = describe(rival, threads, marks)
-    findings.add(Race { word, earlier, later: describe(current, threads, marks) })
+    findings.add(Clash { word, earlier, later: describe(current, threads, marks) }, marks.sites)
   }
 }
 
-fn describe(rival: Rival, threads: Threads, marks: Marks) -> Access {
+fn describe(rival: Rival, threads: Threads, marks: Marks) -> Party {
   proved require threads.is_tidy()
-  claim describes(result, rival, threads, marks)
+  claim describes(result.side(), rival, threads, marks)
 
-  Access {
+  Party {
     thread: threads.owner_of(marks.stamp(rival.trace.mark)),
     kind: rival.kind,
     instruction: marks.instruction(rival.trace.mark),
-    locks: marks.sites.locks(marks.held(rival.trace)),
+    held: marks.held(rival.trace),
   }
 }
 
@@ -486,4 +496,5 @@ fn Detector.each_held(self, visit: fn(Held)) {
   @shadow.each_held(visit)
   @locks.each_held(visit)
   @threads.each_held(visit)
+  @findings.each_held(visit)
 }

@@ -1,4 +1,5 @@
 import random
+import ./findings { Access }
 import /tests/twins
 
 const x: Word = 0x100

@@ -1,4 +1,5 @@
 // The races that have been found: one for each pair of instructions, and the first on each word.
+import ./sites { Held, Sites }
 import ./threads { Thread }
 
 pub type Word = u64
@@ -31,9 +32,46 @@ pub Race is Shown {
   }
 }
 
+// A Race and its accesses, with a name in place of each list of locks. A million words can race
+// under the same thousand locks, so the lists are only made for the races that are shown.
+pub data Clash { word: Word, earlier: Party, later: Party }
+
+pub data Party { thread: Thread, kind: Kind, instruction: Instruction, held: Held }
+
+pub fn Clash.race(self, sites: Sites) -> Race {
+  claim outline_of(result) == @outline()
+
+  Race { word: @word, earlier: @earlier.access(sites), later: @later.access(sites) }
+}
+
+fn Party.access(self, sites: Sites) -> Access {
+  Access { thread: @thread, kind: @kind, instruction: @instruction, locks: sites.locks(@held) }
+}
+
+// All that a report says but its locks, which the claims don't cover.
+pub spec data Outline { word: Word, earlier: Side, later: Side }
+
+pub spec data Side { thread: Thread, kind: Kind, instruction: Instruction }
+
+pub spec fn outline_of(race: Race) -> Outline {
+  Outline { word: race.word, earlier: side_of(race.earlier), later: side_of(race.later) }
+}
+
+pub spec fn Clash.outline(self) -> Outline {
+  Outline { word: @word, earlier: @earlier.side(), later: @later.side() }
+}
+
+spec fn side_of(access: Access) -> Side {
+  Side { thread: access.thread, kind: access.kind, instruction: access.instruction }
+}
+
+pub spec fn Party.side(self) -> Side {
+  Side { thread: @thread, kind: @kind, instruction: @instruction }
+}
+
 pub type Findings {
   pub readonly races: List<Race> = [],
-  pub readonly first_by_word: Map<Word, Race> = Map(),
+  pub readonly first_by_word: Map<Word, Clash> = Map(),
   listed_pairs: Set<(Instruction, Instruction)> = Set(),
 }
   // No pair of instructions is listed twice.
@@ -53,9 +91,9 @@ pub type Findings {
   }
 
   // Each word's first race is on that word, and its pair is in the list.
-  claim every word, race in @first_by_word {
-    race.word == word
-      and @listed_pairs.has(pair_of(race.earlier.instruction, race.later.instruction))
+  claim every word, clash in @first_by_word {
+    clash.word == word
+      and @listed_pairs.has(pair_of(clash.earlier.instruction, clash.later.instruction))
   }
 
 pub fn Findings.new() -> Findings { Findings {} }
@@ -67,20 +105,34 @@ pub fn Findings.lacks(self, word: Word, a: Instruction, b: Instruction) -> Bool 
   not @first_by_word.has(word) or not @listed_pairs.has(pair_of(a, b))
 }
 
-pub fn Findings.add(edit self, race: Race) {
-  spec is_repeat = (old self).lists(race.earlier.instruction, race.later.instruction)
+pub fn Findings.add(edit self, clash: Clash, sites: Sites) {
+  spec is_repeat = (old self).lists(clash.earlier.instruction, clash.later.instruction)
 
-  claim @races == if is_repeat { old @races } else { old @races + [race] }
-
-  // A word's first race is kept even if its pair is a repeat, and is never replaced.
-  claim @first_by_word.get(race.word) == ((old @first_by_word).get(race.word) else race)
-  claim every word: Word {
-    word == race.word or @first_by_word.get(word) == (old @first_by_word).get(word)
+  claim if is_repeat {
+    @races == old @races
+  } else {
+    @races.last() is some(race)
+      and @races == old @races + [race]
+      and outline_of(race) == clash.outline()
   }
 
-  if not @first_by_word.has(race.word) { @first_by_word[race.word] = race }
-  if @listed_pairs.add(pair_of(race.earlier.instruction, race.later.instruction)) {
-    @races.push(race)
+  // A word's first race is kept even if its pair is a repeat, and is never replaced.
+  claim @first_by_word.get(clash.word) == ((old @first_by_word).get(clash.word) else clash)
+  claim every word: Word {
+    word == clash.word or @first_by_word.get(word) == (old @first_by_word).get(word)
+  }
+
+  if not @first_by_word.has(clash.word) { @first_by_word[clash.word] = clash }
+  if @listed_pairs.add(pair_of(clash.earlier.instruction, clash.later.instruction)) {
+    @races.push(clash.race(sites))
+  }
+}
+
+// Calls `visit` with the locks of both accesses of each word's first race.
+pub fn Findings.each_held(self, visit: fn(Held)) {
+  for _, clash in @first_by_word {
+    visit(clash.earlier.held)
+    visit(clash.later.held)
   }
 }
 

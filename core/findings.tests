@@ -1,3 +1,4 @@
+import ./sites { no_locks }
 import ./threads { Threads, main_thread }
 
 fn store_at(instruction: Instruction) -> Access {
@@ -8,12 +9,19 @@ fn race_on(word: Word, earlier: Instruction, later: Instruction) -> Race {
   Race { word, earlier: store_at(earlier), later: store_at(later) }
 }
 
+fn clash_on(word: Word, earlier: Instruction, later: Instruction) -> Clash {
+  party = Party { thread: main_thread, kind: :store, instruction: earlier, held: no_locks }
+  Clash { word, earlier: party, later: Party { ..party, instruction: later } }
+}
+
 test "a pair is listed once in either order, and each word keeps its first race" {
   var findings = Findings {}
-  for race in [race_on(1, 10, 20), race_on(2, 20, 10), race_on(1, 10, 10)] { findings.add(race) }
+  for clash in [clash_on(1, 10, 20), clash_on(2, 20, 10), clash_on(1, 10, 10)] {
+    findings.add(clash, Sites.new())
+  }
 
   expect findings.races == [race_on(1, 10, 20), race_on(1, 10, 10)]
-  expect findings.first_by_word.values() == [race_on(1, 10, 20), race_on(2, 20, 10)]
+  expect findings.first_by_word.values() == [clash_on(1, 10, 20), clash_on(2, 20, 10)]
   expect not findings.lacks(2, 10, 20)
   expect findings.lacks(3, 10, 20) and findings.lacks(2, 20, 20)
 }

@@ -31,17 +31,22 @@ spec fn Detector.has_handled(
 // report is of such a race.
 spec fn Detector.has_judged(self, later: Visit, before: Detector) -> Bool {
   before.races().is_prefix_of(@races())
-    and (every race in @races()[before.races().size..] { before.is_true_of(race, later) })
+    and (every race in @races()[before.races().size..] {
+      before.is_true_of(outline_of(race), later)
+    })
     and every word: Word {
       if word == later.word
-          and before.first_race(word) is none
+          and before.first_on(word) is none
           and any earlier in before.visits { before.is_race(earlier, later) } {
-        @first_race(word) is some(race) and before.is_true_of(race, later)
+        @first_on(word) is some(clash) and before.is_true_of(clash.outline(), later)
       } else {
-        @first_race(word) == before.first_race(word)
+        @first_on(word) == before.first_on(word)
       }
     }
 }
+
+// What's kept of a word's first race, which `first_race` gives back.
+spec fn Detector.first_on(self, word: Word) -> Clash? { @findings.first_by_word.get(word) }
 
 // Whether an access that's about to be made races with an earlier one.
 spec fn Detector.is_race(self, earlier: Visit, later: Visit) -> Bool {
@@ -53,13 +58,13 @@ spec fn conflicts(a: Visit, b: Visit) -> Bool {
 }
 
 // Whether a report names this access, and an earlier one that it races with.
-spec fn Detector.is_true_of(self, race: Race, later: Visit) -> Bool {
+spec fn Detector.is_true_of(self, race: Outline, later: Visit) -> Bool {
   race.word == later.word
     and names(race.later, later)
     and any earlier in @visits { names(race.earlier, earlier) and @is_race(earlier, later) }
 }
 
-spec fn names(access: Access, visit: Visit) -> Bool {
+spec fn names(access: Side, visit: Visit) -> Bool {
   access.thread == visit.thread
     and access.kind == visit.kind
     and access.instruction == visit.instruction

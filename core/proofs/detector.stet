@@ -116,7 +116,7 @@ spec fn has_acquired(after: Order, before: Order, done: [(Thread, Lock)]) -> Boo
     }
 }
 
-spec fn describes(access: Access, rival: Rival, threads: Threads, marks: Marks) -> Bool {
+spec fn describes(access: Side, rival: Rival, threads: Threads, marks: Marks) -> Bool {
   access.kind == rival.kind
     and access.instruction == marks.instruction_in(rival.trace.mark)
     and every thread: Thread {
@@ -125,7 +125,7 @@ spec fn describes(access: Access, rival: Rival, threads: Threads, marks: Marks) 
 }
 
 spec fn is_report(
-  race: Race,
+  race: Outline,
   word: Word,
   current: Rival,
   rivals: [Rival],
@@ -149,15 +149,15 @@ spec fn has_filed(
 ) -> Bool {
   before.races.is_prefix_of(after.races)
     and (every race in after.races[before.races.size..] {
-      is_report(race, word, current, rivals, threads, marks)
+      is_report(outline_of(race), word, current, rivals, threads, marks)
     })
     and (every rival in rivals {
       after.lists(marks.instruction_in(rival.trace.mark), marks.instruction_in(current.trace.mark))
     })
     and every other: Word {
       if other == word and not before.first_by_word.has(word) and not rivals.is_empty() {
-        after.first_by_word.get(word) is some(race)
-          and is_report(race, word, current, rivals, threads, marks)
+        after.first_by_word.get(word) is some(clash)
+          and is_report(clash.outline(), word, current, rivals, threads, marks)
       } else {
         after.first_by_word.get(other) == before.first_by_word.get(other)
       }
