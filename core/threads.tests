@@ -46,6 +46,19 @@ test "a start is refused once every slot is taken" {
   expect threads.now(main_thread) == before
 }
 
+test "a join only makes room for a parent that comes after it, and the refusal says so" {
+  var threads = Threads.new()
+  reaper = threads.start(main_thread)
+  workers = List.filled_by(slot_count - 2, _ => threads.start(main_thread))
+  threads.join(reaper, workers[0])
+
+  expect threads.start(main_thread) fails Refusal.too_many_threads
+  expect "{Refusal.too_many_threads}"
+    == "all 65536 thread slots are taken, and one is only freed for a parent that's ordered after"
+      + " its thread's join"
+  expect threads.start(reaper).slot == workers[0].slot
+}
+
 test "threads that run one after another share a slot, and keep their own names" {
   var threads = Threads.new(), stamps = List<(Stamp, Thread)>()
   for _ in 0..=slot_count {
