@@ -67,7 +67,7 @@ These hold for any run of events, whichever path an access takes, and whether or
 - **Each word's first race is found,** at the access that makes it, and is never replaced. A word with no race never gets one.
 - **Every report is a real race.** It names two accesses that happened, with their word, threads, kinds and instructions. At least one is a store, and nothing orders them. So ordered accesses and pairs of loads are never reported.
 - **No pair of instructions is listed twice,** in either order. The pair of each word's first race is listed, and a report stays in the list for good.
-- **Just the impossible events are refused.** Those are any event of a thread that isn't running, a join of such a thread or of oneself, an acquire of a lock that another thread holds, and a release of one that the thread doesn't hold. A start can also be refused, but only once all 65,536 slots have been used. That a join then makes room is only tested.
+- **Just the impossible events are refused.** Those are any event of a thread that isn't running, a join of such a thread or of oneself, an acquire of a lock that another thread holds, and a release of one that the thread doesn't hold. A start can also be refused, but only once all 65,536 slots have been used. A join then makes room only for a parent that's ordered after it, which is only tested.
 - **A refused event leaves the reports, the order, the running threads and the locks' holders as they were,** even while a lock is only reserved.
 
 The proofs are about calls that return. That no call panics or loops forever is only tested. Indexes and sums are checked at run time, so a counter that ran out would panic and not wrap.

@@ -17,7 +17,8 @@ pub Refusal is Shown {
       :joins_itself(thread) => "{thread} can't join itself"
       :held_by_other(lock, holder) => "lock 0x{lock.hex(1)} is already held by {holder}"
       :not_held(lock, thread) => "lock 0x{lock.hex(1)} isn't held by {thread}"
-      :too_many_threads => "all {slot_count} thread slots are in use, so join a thread first"
+      :too_many_threads => "all {slot_count} thread slots are taken, and one is only freed for a"
+        + " parent that's ordered after its thread's join"
     }
   }
 }
