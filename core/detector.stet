@@ -6,7 +6,8 @@ part rules, proofs/detector
 
 import ./clock { Clock, Slot, Stamp, slot_of }
 import ./findings {
-  Clash, Findings, Instruction, Kind, Lock, Outline, Party, Race, Side, Word, outline_of,
+  Clash, Findings, Instruction, Kind, Lock, Outline, Party, Race, Side, Word, is_between,
+  outline_of,
 }
 import ./locks { Locks }
 import ./marks { Mark, Marks, Stencil, Trace, blank_stencil, locked_trace, stencil_is_true }
@@ -234,6 +235,26 @@ pub fn Detector.join(edit self, waiter: Thread, finished: Thread) fails Refusal 
 
 // Returns one race for each pair of instructions, in the order that they were found.
 pub fn Detector.races(self) -> [Race] { @findings.races }
+
+// The list has no pair twice, and has the pair of each word's first race. These aren't claims of
+// `races` itself, since they would then slow every proof that mentions it.
+internal proof fn pairs_are_listed_once(detector: Detector) {
+  races = detector.races()
+
+  claim every i, race in races {
+    every j in 0..i {
+      not is_between(races[j], race.earlier.instruction, race.later.instruction)
+    }
+  }
+
+  claim every word: Word {
+    if detector.first_on(word) is some(clash) {
+      any race in races {
+        is_between(race, clash.earlier.instruction, clash.later.instruction)
+      }
+    }
+  }
+}
 
 // Returns a word's first race, even if `races` lists its pair of instructions under another word.
 pub fn Detector.first_race(self, word: Word) -> Race? {

@@ -142,7 +142,7 @@ pub spec fn Findings.lists(self, a: Instruction, b: Instruction) -> Bool {
   any race in @races { is_between(race, a, b) }
 }
 
-spec fn is_between(race: Race, a: Instruction, b: Instruction) -> Bool {
+pub spec fn is_between(race: Race, a: Instruction, b: Instruction) -> Bool {
   (race.earlier.instruction == a and race.later.instruction == b)
     or (race.earlier.instruction == b and race.later.instruction == a)
 }
