@@ -41,11 +41,15 @@ Words, instructions and locks are any `u64`s that you choose. If your machine ad
 Only the observed run is judged, so another schedule may have other races. After a word's first race, its later ones are real when they're reported, but some may go unreported.
 
 ## Size and speed
-The method is FastTrack's. A word keeps 64 bits for its last store and 64 for its last load, each with a timestamp and an instruction, so it takes 16 bytes. Words are kept in pages of 256, and a page that's accessed under a lock takes 8 bytes more for each word. Only while unordered threads are reading a word does it keep a timestamp for each of them, until its next store. That takes 8 bytes a reader in a table that's read often, and otherwise 16.
+The method is FastTrack's. A word keeps 64 bits for its last store and 64 for its last load, each with a timestamp and an instruction, so it takes 16 bytes. Words are kept in pages of 256, and a page that's accessed under a lock takes 8 bytes more for each word. A word that's far from all others takes 6 KB, so use addresses or a count as words, and not hashes. Only while unordered threads are reading a word does it keep a timestamp for each of them, until its next store. That takes 8 bytes a reader in a table that's read often, and otherwise 16.
 
 Two kinds of access are quickest, since they can't race and so needn't wait for memory: those to a page that only their thread is using, and loads from a table that many threads read. They're slower while their thread holds a lock, and table loads are slower past 128 thread slots. An access also takes longer, with the same answers, if it doesn't fit in 64 bits. That happens past 1,024 slots, past 2^27 releases and starts in one slot, or past 65,536 instructions that are over 2^24 away from the first one.
 
-A timestamp has room for 65,536 thread slots, and for 2^48 releases and starts in each. A joined thread's slot is used again by a parent that's ordered after the join, so a run can have millions of short threads. Passing a lock between threads takes time in proportion to the slots in use, and n threads that all share a lock take about 10n² bytes, which is 4 GB for 20,000. A thread may hold many locks at once, and release them in any order, at about the same cost for each. The locks of an access are only listed for the reports in `races()`, and each time that you call `first_race`.
+A timestamp has room for 65,536 thread slots, and for 2^48 releases and starts in each. A joined thread's slot is used again by a parent that's ordered after the join, so a run can have millions of short threads. Threads that are never joined, or whose parent never hears of the join, each use up a slot for good.
+
+A clock takes 8 bytes for each slot up to the highest that it has heard from. Each running thread has one, as does each lock that was ever released. Passing a lock, a start and a join take time in proportion. So n threads that all share a lock take about 10n² bytes, which is 4 GB for 20,000, and so do n threads whose parent has joined n others. With 1,000 threads that have heard from each other, 100,000 locks take 800 MB.
+
+A thread may hold many locks at once, and release them in any order, at about the same cost for each. The locks of an access are only listed for the reports in `races()`, and each time that you call `first_race`.
 
 bench/server.stet builds as the demo does, and simulates a server with 32 workers. Its 300 million events take about 8 s and 130 MB, and making them up is 2 s of that. bench/main.stet has the workloads below. All these are rough times on one core of a shared x86-64 machine, where a cache miss costs 140 ns.
 
@@ -61,7 +65,7 @@ bench/server.stet builds as the demo does, and simulates a server with 32 worker
 | 4,096 threads count under one lock | 1,600 ns | 170 MB |
 
 ## What's proved
-These hold for any run of events, whichever path an access takes, and whether or not it fits in 64 bits. The claims are on the Detector's calls in core/detector.stet, in words that core/rules.stet defines. They speak of a history of every access, which only the proofs keep.
+These hold for any run of events, whichever path an access takes, and whether or not it fits in 64 bits. The claims are on the Detector's calls in core/detector.stet, in words that core/rules.stet defines. They speak of a history of every access, which only the proofs keep. None of them covers the locks that a report lists.
 
 - **Order is just what the events give.** A thread comes after its own accesses. A start hands on all that the parent comes after, a join all that the finished thread came after, and an acquire all that the lock's earlier holders came after when they freed it. Nothing else orders two accesses, so reusing a slot hides no race.
 - **Each word's first race is found,** at the access that makes it, and is never replaced. A word with no race never gets one.
@@ -78,4 +82,4 @@ The proofs are about calls that return. That no call panics or loops forever is 
 - Which `Refusal` an event fails with, the threads' numbers, the order of `racy_words()`, `shared_word_count()`, and how a race prints.
 - That the quick paths are taken at all. The claims would hold if every access took the slow one.
 
-The tests check each event of generated programs against a model with no clocks, which keeps every event and all that came before it (tests/). They also compare the detector's exact answers with those of a plain FastTrack, tests/plain.stet, as test/long_programs.stet does on longer programs. test/spilled_marks.stet does so while a thread's counter passes 2^27, and with the table of distant instructions full. test/large.stet runs 65,536 threads, and 300,000 locks.
+The tests check each event of generated programs against a model with no clocks, which keeps every event and all that came before it (tests/). They also compare the detector's exact answers with those of a plain FastTrack, tests/plain.stet, as test/long_programs.stet does on longer programs. test/spilled_marks.stet does so while a thread's counter passes 2^27, and with the table of distant instructions full. test/large.stet runs 65,536 threads, and 300,000 locks. test/held_locks.stet limits the time and memory of programs that hold up to 100,000 locks at once.

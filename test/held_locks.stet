@@ -5,7 +5,7 @@ import tasks
 
 const row_count = 100_000
 
-// Each program here needs about a fifth of a second, and under 100 MB.
+// Each program here needs about a fifth of a second, and about 100 MB at most.
 const budget = tasks.Limits { cpu: :total(5s), memory: 256 << 20 }
 
 // Which of its locks a thread releases next.
