@@ -38,6 +38,8 @@ demo/main.stet connects it to a tiny machine. Build that with `stet build demo/m
 
 Words, instructions and locks are any `u64`s that you choose. If your machine addresses bytes, divide an address by the size of a word. An impossible event, such as the release of a lock that isn't held, fails with a `Refusal` and changes nothing.
 
+**Use a `Thread` only with the detector that started it.** One from another detector may be taken for a local thread without warning, which can hide a race. It's only refused if no running thread has its number and slot.
+
 Only the observed run is judged, so another schedule may have other races. After a word's first race, its later ones are real when they're reported, but some may go unreported.
 
 ## Size and speed
