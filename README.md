@@ -67,10 +67,11 @@ bench/server.stet builds as the demo does, and simulates a server with 32 worker
 | 4,096 threads count under one lock | 1,600 ns | 170 MB |
 
 ## What's proved
-These hold for any run of events, whichever path an access takes, and whether or not it fits in 64 bits. The claims are on the Detector's calls in core/detector.stet, in words that core/rules.stet defines. They speak of a history of every access, which only the proofs keep. None of them covers the locks that a report lists.
+These hold for any run of events, whichever path an access takes, and whether or not it fits in 64 bits. The claims are on the Detector's calls in core/detector.stet, in words that core/rules.stet defines. They speak of a history of every access, which only the proofs keep. None of them says that a report lists the right locks.
 
 - **Order is just what the events give.** A thread comes after its own accesses. A start hands on all that the parent comes after, a join all that the finished thread came after, and an acquire all that the lock's earlier holders came after when they freed it. Nothing else orders two accesses, so reusing a slot hides no race.
-- **Each word's first race is found,** at the access that makes it, and is never replaced. A word with no race never gets one.
+- **Each word's first race is found,** at the access that makes it. A word with no race never gets one.
+- **A word's first race never changes,** its lists of locks included. It keeps a name for each list, and no collection frees those. That a name hasn't been freed before a race is given it is checked at run time.
 - **Every report is a real race.** It names two accesses that happened, with their word, threads, kinds and instructions. At least one is a store, and nothing orders them. So ordered accesses and pairs of loads are never reported.
 - **No pair of instructions is listed twice,** in either order. The pair of each word's first race is listed, and a report stays in the list for good.
 - **Just the impossible events are refused.** Those are any event of a thread that isn't running, a join of such a thread or of oneself, an acquire of a lock that another thread holds, and a release of one that the thread doesn't hold. A start can also be refused, but only once all 65,536 slots have been used. A join then makes room only for a parent that's ordered after it, which is only tested.
@@ -79,7 +80,7 @@ These hold for any run of events, whichever path an access takes, and whether or
 The proofs are about calls that return. That no call panics or loops forever is only tested. Indexes and sums are checked at run time, so a counter that ran out would panic and not wrap.
 
 ## What's only tested
-- **The locks that a report names.** A mark is proved to give back the name of its locks when it's made. That the name lists the right locks, is stored beside its mark, and outlasts a collection or a refused event is tested. So is that a word's first race goes on listing the same locks.
+- **The locks that a report names.** A mark is proved to give back the name of its locks when it's made. That the name lists the right locks, is stored beside its mark, and outlasts a collection or a refused event is tested.
 - **Which earlier access is named,** when several race with the later one, and which races are listed beyond each word's first. NOTES.md has the rules.
 - Which `Refusal` an event fails with, the threads' numbers, the order of `racy_words()`, `shared_word_count()`, and how a race prints.
 - That the quick paths are taken at all. The claims would hold if every access took the slow one.

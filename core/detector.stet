@@ -14,7 +14,7 @@ import ./marks { Mark, Marks, Stencil, Trace, blank_stencil, locked_trace, stenc
 import ./order { Order, now_is_new }
 import ./refusal { Refusal }
 import ./shadow { Check, Rival, Shadow }
-import ./sites { Held, no_locks }
+import ./sites { Held, held_on, no_locks }
 import ./threads { Thread, Threads, main_thread, slot_for }
 
 // The thread that made the last access, while it holds no locks and its stamp is the same. Its next
@@ -43,6 +43,7 @@ pub type Detector {
   claim can_acquire(@order(), @reserved)
   claim @has_valid_runner()
   claim @rivals.is_empty()
+  claim @findings.is_spelled_by(@marks.sites)
 
 pub fn Detector.new() -> Detector {
   claim result.visits.is_empty()
@@ -259,12 +260,24 @@ internal proof fn pairs_are_listed_once(detector: Detector) {
 // Returns a word's first race, even if `races` lists its pair of instructions under another word.
 pub fn Detector.first_race(self, word: Word) -> Race? {
   claim if @first_on(word) is some(clash) {
-    result is some(race) and outline_of(race) == clash.outline()
+    result is some(race)
+      and outline_of(race) == clash.outline()
+      and race.earlier.locks == held_on(clash.earlier.path)
+      and race.later.locks == held_on(clash.later.path)
   } else {
     result is none
   }
 
   @findings.first_by_word.get(word).map(clash => clash.race(@marks.sites))
+}
+
+// Every event claims to leave `first_on` as it was for a word that has had a race. So `first_race`
+// goes on giving the same answer, with the same lists of locks.
+internal proof fn first_race_never_changes(before: Detector, after: Detector, word: Word) {
+  require after.first_on(word) == before.first_on(word)
+  claim if before.first_race(word) returns first {
+    if after.first_race(word) returns again { again == first }
+  }
 }
 
 // Returns every word that has had a race, in the order of their first races.
@@ -443,6 +456,7 @@ fn Detector.acquire_reserved(edit self) {
     invariant before.is_valid() and before.continues(first)
     invariant can_acquire(before, @reserved[done..])
     invariant has_acquired(before, first, @reserved[..done])
+    invariant @marks.sites.extends(old @marks.sites)
 
     edit state = @threads.running(thread) catch _ { panic("a join settles first") }
     @locks.acquire_reserved(thread, lock, edit state, edit @marks.sites)
@@ -470,10 +484,12 @@ fn report(
 ) {
   proved require threads.is_tidy()
   claim has_filed(findings, old findings, word, current, rivals, threads, marks)
+  claim if (old findings).is_spelled_by(marks.sites) { findings.is_spelled_by(marks.sites) }
 
   instruction = marks.instruction(current.trace.mark)
   for done, rival in rivals {
     invariant has_filed(findings, old findings, word, current, rivals[..done], threads, marks)
+    invariant if (old findings).is_spelled_by(marks.sites) { findings.is_spelled_by(marks.sites) }
 
     if not findings.lacks(word, marks.instruction(rival.trace.mark), instruction) { continue }
     earlier = describe(rival, threads, marks)
@@ -484,12 +500,16 @@ fn report(
 fn describe(rival: Rival, threads: Threads, marks: Marks) -> Party {
   proved require threads.is_tidy()
   claim describes(result.side(), rival, threads, marks)
+  claim marks.sites.spells(result.held, result.path)
 
+  held = marks.held(rival.trace)
+  marks.sites.check_name(held)
   Party {
     thread: threads.owner_of(marks.stamp(rival.trace.mark)),
     kind: rival.kind,
     instruction: marks.instruction(rival.trace.mark),
-    held: marks.held(rival.trace),
+    held,
+    path: proof_only(marks.sites.path_of(held)),
   }
 }
 
@@ -509,6 +529,7 @@ fn Detector.collect_sites(edit self) {
 
   // Most programs spill no marks, and so are spared a look at every word.
   if @marks.sites.has_made_sites { @shadow.keep_marks(@marks, edit survivors) }
+  @findings.keep_locks(@marks.sites, edit survivors)
   @marks.sites.sweep(survivors)
   proof ledger_continues(before, @ledger())
 }
@@ -517,5 +538,4 @@ fn Detector.each_held(self, visit: fn(Held)) {
   @shadow.each_held(visit)
   @locks.each_held(visit)
   @threads.each_held(visit)
-  @findings.each_held(visit)
 }

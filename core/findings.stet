@@ -1,5 +1,5 @@
 // The races that have been found: one for each pair of instructions, and the first on each word.
-import ./sites { Held, Sites }
+import ./sites { Held, Sites, Survivors, held_on }
 import ./threads { Thread }
 
 pub type Word = u64
@@ -36,10 +36,20 @@ pub Race is Shown {
 // under the same thousand locks, so the lists are only made for the races that are shown.
 pub data Clash { word: Word, earlier: Party, later: Party }
 
-pub data Party { thread: Thread, kind: Kind, instruction: Instruction, held: Held }
+// `path` is what `held` spelled when the race was found.
+pub data Party {
+  thread: Thread,
+  kind: Kind,
+  instruction: Instruction,
+  held: Held,
+  path: ProofOnly<List<Lock>> = proof_only([]),
+}
 
 pub fn Clash.race(self, sites: Sites) -> Race {
   claim outline_of(result) == @outline()
+  claim if @is_spelled_by(sites) {
+    result.earlier.locks == held_on(@earlier.path) and result.later.locks == held_on(@later.path)
+  }
 
   Race { word: @word, earlier: @earlier.access(sites), later: @later.access(sites) }
 }
@@ -48,7 +58,12 @@ fn Party.access(self, sites: Sites) -> Access {
   Access { thread: @thread, kind: @kind, instruction: @instruction, locks: sites.locks(@held) }
 }
 
-// All that a report says but its locks, which the claims don't cover.
+// Whether both names still stand for the locks that they did.
+pub spec fn Clash.is_spelled_by(self, sites: Sites) -> Bool {
+  sites.spells(@earlier.held, @earlier.path) and sites.spells(@later.held, @later.path)
+}
+
+// All that a report says but its locks.
 pub spec data Outline { word: Word, earlier: Side, later: Side }
 
 pub spec data Side { thread: Thread, kind: Kind, instruction: Instruction }
@@ -128,12 +143,22 @@ pub fn Findings.add(edit self, clash: Clash, sites: Sites) {
   }
 }
 
-// Calls `visit` with the locks of both accesses of each word's first race.
-pub fn Findings.each_held(self, visit: fn(Held)) {
-  for _, clash in @first_by_word {
-    visit(clash.earlier.held)
-    visit(clash.later.held)
+// Saves the locks of both accesses of each word's first race from the next sweep.
+internal fn Findings.keep_locks(self, sites: Sites, edit survivors: Survivors) {
+  proved require sites.has_whole_paths(survivors)
+  claim sites.has_whole_paths(survivors) and survivors.has_all(old survivors)
+  claim every _, clash in @first_by_word {
+    survivors.has_held(clash.earlier.held) and survivors.has_held(clash.later.held)
   }
+
+  for _, clash in @first_by_word {
+    sites.keep_held(clash.earlier.held, edit survivors)
+    sites.keep_held(clash.later.held, edit survivors)
+  }
+}
+
+pub spec fn Findings.is_spelled_by(self, sites: Sites) -> Bool {
+  every _, clash in @first_by_word { clash.is_spelled_by(sites) }
 }
 
 fn pair_of(a: Instruction, b: Instruction) -> (Instruction, Instruction) { (min(a, b), max(a, b)) }

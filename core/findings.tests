@@ -21,7 +21,8 @@ test "a pair is listed once in either order, and each word keeps its first race"
   }
 
   expect findings.races == [race_on(1, 10, 20), race_on(1, 10, 10)]
-  expect findings.first_by_word.values() == [clash_on(1, 10, 20), clash_on(2, 20, 10)]
+  expect findings.first_by_word.values().map(clash => clash.race(Sites.new()))
+    == [race_on(1, 10, 20), race_on(2, 20, 10)]
   expect not findings.lacks(2, 10, 20)
   expect findings.lacks(3, 10, 20) and findings.lacks(2, 20, 20)
 }

@@ -105,7 +105,7 @@ internal inline fn Marks.trace(
 ) -> Trace {
   proved require stamp >= slot_count
   claim @is_mark_of(result.mark, stamp, instruction) and @held_in(result) == held
-  claim @extends(old self)
+  claim @extends(old self) and @sites.extends(old @sites)
 
   // A mark that isn't flagged needs nothing beside it.
   claim is_locked(result.mark) or result.held == no_locks

@@ -278,7 +278,13 @@ internal inline fn Shadow.load(
   (store_at, load_at) = positions(page, word)
   (last_store, last_load) = @cells.word(store_at)
   if @pages[page].crowd is some(crowd) { @readers.count_load(crowd, clock) }
+  prove @is_ready_for(check) and @continues(old self, check) and @remembers_same_as(old self)
   stored = marks.stamp(last_store)
+  prove last_store == @cell(word, :store)
+  prove if stored == clock.now { @has_epoch(check, :store) and @has_no_rival(check) }
+  prove if not is_shared(last_load) and marks.stamp_in(last_load) == clock.now {
+    @has_epoch(check, :load)
+  }
 
   // The thread hasn't handed its clock on since that access, so it stands for this one.
   if stored == clock.now { return }
@@ -288,11 +294,18 @@ internal inline fn Shadow.load(
     rivals.push(Rival { kind: :store, trace: @cells.trace(store_at) })
   }
 
+  spec entered = self
+  prove clock.covers(stored) or @has_rival(check, :store, last_store)
+  prove clock.covers(stored) == @has_no_rival(check)
+  prove every rival in rivals { rival.kind == :store and rival.trace.mark == last_store }
   if not is_shared(last_load) and clock.covers(marks.stamp(last_load)) {
     @cells.put(load_at, trace)
+    proof replacing_load_records(entered, self, check, page)
   } else {
     @add_shared_load(page, word, trace, marks, proof_only(clock))
   }
+
+  proof recording_continues(old self, entered, self, check)
 }
 
 // Records a store, as `load` does a load.

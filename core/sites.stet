@@ -27,7 +27,14 @@ const cache_bits = 12
 // The fewest nodes to make between two collections.
 const min_allowance = 1 << 16
 
-type Node { value: u64, parent: NodeId }
+// `is_free` takes no room, and catches a name that's used after it was collected. `path` has the
+// values from this node back to the root.
+type Node {
+  value: u64,
+  parent: NodeId,
+  is_free: Bool = false,
+  path: ProofOnly<List<u64>> = proof_only([]),
+}
 
 // An entry whose id is the root's is empty.
 type CacheEntry { value: u64 = 0, parent: NodeId = root, id: NodeId = root }
@@ -42,7 +49,7 @@ pub type Sites {
   cache: Box<[CacheEntry; 1 << cache_bits]> = Box.of([CacheEntry {}; 1 << cache_bits]),
 }
   // The root is never freed.
-  claim @nodes.size > 0 and @nodes[root].parent == root and not @unused.has(root)
+  claim 0 < @nodes.size <= 1 << 32 and @nodes[root].parent == root and not @unused.has(root)
 
   // No node is handed out twice, and the cache only has nodes that are in use.
   claim every i, id in @unused {
@@ -52,8 +59,13 @@ pub type Sites {
     entry.id == root
       or (entry.id < @nodes.size
         and not @unused.has(entry.id)
-        and @nodes[entry.id] == Node { value: entry.value, parent: entry.parent })
+        and @nodes[entry.id].value == entry.value
+        and @nodes[entry.id].parent == entry.parent)
   }
+
+  // A node that's in use has its whole path.
+  claim every id, node in @nodes { node.is_free == @unused.has(NodeId.wrap(id)) }
+  claim has_paths(@nodes)
 
 // The nodes that a collection has been told to keep, and how many names it has been shown.
 pub type Survivors { is_kept: List<Bool>, names_seen: Int = 0 }
@@ -72,6 +84,27 @@ pub spec fn Sites.instruction_at(self, site: Site) -> Instruction {
 
 pub spec fn Sites.held_at(self, site: Site) -> Held {
   Held(@node(@node(NodeId(site)).parent).parent)
+}
+
+// Whether a name is in use, and has this path.
+pub spec fn Sites.spells(self, held: Held, path: [Lock]) -> Bool {
+  @is_in_use(NodeId(held)) and @path_of(held) == path
+}
+
+pub spec fn Sites.path_of(self, held: Held) -> [Lock] { @node(NodeId(held)).path }
+
+spec fn has_paths(nodes: [Node]) -> Bool {
+  every id, node in nodes {
+    if id == root {
+      node.path.is_empty()
+    } else if not node.is_free {
+      node.parent < nodes.size
+        and not nodes[node.parent].is_free
+        and node.path == [node.value] + nodes[node.parent].path
+    } else {
+      true
+    }
+  }
 }
 
 // Whether a site is still there, and means what it did.
@@ -96,6 +129,8 @@ pub spec fn Sites.has_whole_paths(self, survivors: Survivors) -> Bool {
 }
 
 pub spec fn Survivors.has_site(self, site: Site) -> Bool { @has(NodeId(site)) }
+
+pub spec fn Survivors.has_held(self, held: Held) -> Bool { @has(NodeId(held)) }
 
 pub spec fn Survivors.has_all(self, others: Survivors) -> Bool {
   every id: NodeId {
@@ -132,18 +167,39 @@ pub fn Sites.held(self, site: Site) -> Held {
 
 // Lists the locks that are held, in the order that they were acquired.
 pub fn Sites.locks(self, held: Held) -> List<Lock> {
-  var locks = List<Lock>(), unreleased = Set<Lock>(), id = NodeId(held)
+  claim if @spells(held, @path_of(held)) { result == held_on(@path_of(held)) }
+
+  var path = List<Lock>(), id = NodeId(held)
   while id != root {
-    lock = @nodes[id].value
-    locks.push(lock)
-    if not unreleased.add(lock) { unreleased.swap_remove(lock) }
+    invariant if @is_in_use(NodeId(held)) {
+      @is_in_use(id) and path + @node(id).path == @path_of(held)
+    }
+
+    path.push(@nodes[id].value)
     id = @nodes[id].parent
+  }
+
+  held_on(path)
+}
+
+// Lists the locks that a path leaves held. The path has its newest step first.
+pub fn held_on(take path: List<Lock>) -> List<Lock> {
+  var locks = path, unreleased = Set<Lock>()
+  for lock in locks {
+    if not unreleased.add(lock) { unreleased.swap_remove(lock) }
   }
 
   // A lock that was acquired again belongs where that last happened, which comes first here.
   locks.retain(lock => unreleased.swap_remove(lock))
   locks.reverse()
   locks
+}
+
+// Panics if a name has been collected, since it could then come to stand for other locks.
+pub fn Sites.check_name(self, held: Held) {
+  claim @spells(held, @path_of(held))
+
+  if @nodes[NodeId(held)].is_free { panic("a collection keeps every name that's in use") }
 }
 
 // Adds a lock to a path, which acquires it if it isn't held there, and otherwise releases it.
@@ -182,6 +238,8 @@ internal fn Sites.keep_site(self, site: Site, edit survivors: Survivors) {
 internal fn Sites.keep_held(self, held: Held, edit survivors: Survivors) {
   proved require @has_whole_paths(survivors)
   claim @has_whole_paths(survivors)
+    and survivors.has_held(held)
+    and survivors.has_all(old survivors)
 
   @keep(NodeId(held), edit survivors)
 }
@@ -193,13 +251,27 @@ internal fn Sites.sweep(edit self, survivors: Survivors) {
     if (old self).has_site(site) and survivors.has_site(site) { @keeps(site, old self) }
   }
 
+  claim every held: Held {
+    path = (old self).path_of(held)
+    if (old self).spells(held, path) and survivors.has_held(held) { @spells(held, path) }
+  }
+
+  spec first = @nodes
   @unused.clear()
   for id, is_kept in reverse survivors.is_kept {
     invariant every i, free in @unused {
-      id <= free < @nodes.size and not survivors.has(free) and every j in 0..i { @unused[j] > free }
+      id <= free < @nodes.size and every j in 0..i { @unused[j] > free }
     }
 
-    if not is_kept { @unused.push(NodeId(id)) }
+    invariant @nodes.size == first.size and every at, node in @nodes {
+      node == Node {
+        ..first[at],
+        is_free: first[at].is_free or (at >= id and not survivors.is_kept[at]),
+      } and (at < id or node.is_free == @unused.has(NodeId.wrap(at)))
+    }
+
+    if not is_kept { @nodes[id].is_free = true }
+    if @nodes[id].is_free { @unused.push(NodeId(id)) }
   }
 
   @cache.value.fill(CacheEntry {})
@@ -230,19 +302,17 @@ fn Sites.keep(self, leaf: NodeId, edit survivors: Survivors) {
 }
 
 fn Sites.child(edit self, parent: NodeId, value: u64) -> NodeId {
-  claim @is_in_use(result) and @node(result) == Node { value, parent }
+  claim @is_in_use(result) and @node(result).value == value and @node(result).parent == parent
   claim @extends(old self)
 
   at = cache_position(parent, value)
   entry = @cache.value[at]
   if entry.value == value and entry.parent == parent and entry.id != root { return entry.id }
 
+  @check_name(Held(parent))
+  node = Node { value, parent, path: proof_only([value] + @nodes[parent].path) }
   id = @unused.pop() else NodeId(@nodes.size)
-  if id < @nodes.size {
-    @nodes[id] = Node { value, parent }
-  } else {
-    @nodes.push(Node { value, parent })
-  }
+  if id < @nodes.size { @nodes[id] = node } else { @nodes.push(node) }
 
   @allowance -= 1
   @cache.value[at] = CacheEntry { value, parent, id }

@@ -66,3 +66,13 @@ test "a node that two collections find unused is only handed out once" {
 
   expect sites.instruction(first) == 2 and sites.instruction(second) == 3
 }
+
+test "a node is marked as free from its collection until it's used again" {
+  var sites = Sites {}
+  held = sites.toggle(no_locks, 7)
+  sites.sweep(sites.no_survivors())
+  expect sites.nodes[NodeId(held)].is_free
+
+  expect sites.toggle(no_locks, 8) == held
+  expect not sites.nodes[NodeId(held)].is_free
+}

@@ -71,6 +71,16 @@ spec fn Shadow.keeps_others(self, word: Word, before: Shadow) -> Bool {
   }
 }
 
+spec fn Shadow.remembers_same_as(self, before: Shadow) -> Bool {
+  every word: Word {
+    every kind: Kind {
+      every mark: Mark {
+        @remembers(word, kind, mark) == before.remembers(word, kind, mark)
+      }
+    }
+  }
+}
+
 spec fn Shadow.is_covered(self, word: Word, clock: Clock, marks: Marks) -> Bool {
   clock.covers(marks.stamp_in(@cell(word, :store)))
     and clock.covers(marks.stamp_in(@cell(word, :load)))
@@ -123,6 +133,44 @@ proof fn queueing_records(before: Shadow, after: Shadow, check: Check) {
   prove after.is_valid(check.marks)
   prove after.continues(before, check)
   prove after.remembers(check.word, check.kind, after.cell(check.word, check.kind))
+}
+
+// A load that comes after its word's one load can take that one's place.
+proof fn replacing_load_records(before: Shadow, after: Shadow, check: Check, page: PageId) {
+  load_at = position(start_of(page), check.word, :load)
+  last = before.cell(check.word, :load)
+
+  require before.is_ready_for(check), check.kind == :load
+  require before.is_open_to(slot_of(check.clock.now), check.word, page)
+  require not is_shared(last)
+  require check.clock.covers(check.marks.stamp_in(last)) or not before.has_no_rival(check)
+  require identical(after, Shadow { ..before, cells: after.cells })
+  require after.cells.page_count() == before.cells.page_count()
+  require every at: Size {
+    after.cells.settled(at) == (if at == load_at { check.mark } else { before.cells.settled(at) })
+      and after.cells.is_quiet(at) == before.cells.is_quiet(at)
+  }
+
+  claim after.has_recorded(check, before)
+
+  prove every word: Word {
+    after.cell(word, :store) == before.cell(word, :store)
+      and after.cell(word, :load)
+        == if word == check.word { check.mark } else { before.cell(word, :load) }
+  }
+
+  prove after.is_valid(check.marks)
+  prove after.continues(before, check)
+  prove after.remembers(check.word, :load, check.mark)
+}
+
+// It makes no difference what was done to the caches before an access was recorded.
+proof fn recording_continues(first: Shadow, before: Shadow, after: Shadow, check: Check) {
+  require before.continues(first, check), before.remembers_same_as(first)
+  require after.has_recorded(check, before)
+  claim after.has_recorded(check, first)
+
+  prove before.has_no_rival(check) == first.has_no_rival(check)
 }
 
 pub proof fn same_marks_suit(before: Shadow, after: Shadow, marks: Marks) {
