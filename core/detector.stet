@@ -4,6 +4,7 @@
 // `pub`, the first release of every program that imports the package would prove it all again.
 part rules, proofs/detector
 
+import ./atomics { Atomics }
 import ./clock { Clock, Slot, Stamp, slot_of }
 import ./findings {
   Clash, Findings, Instruction, Kind, Lock, Outline, Party, Race, Side, Word, is_between,
@@ -26,6 +27,7 @@ pub type Detector {
   threads: Threads = Threads.new(),
   locks: Locks = Locks.new(),
   shadow: Shadow = Shadow.new(),
+  atomics: Atomics = Atomics.new(),
   marks: Marks = Marks.new(),
   findings: Findings = Findings.new(),
 
@@ -81,6 +83,24 @@ pub inline fn Detector.store(edit self, thread: Thread, word: Word, instruction:
   }
 
   if not @try_quickly(:store, thread, word, instruction) { @check_store(thread, word, instruction) }
+}
+
+// Records that a thread has read a word atomically.
+pub fn Detector.atomic_load(edit self, thread: Thread, word: Word, instruction: Instruction)
+    fails Refusal {
+  @access_atomically(:atomic_load, thread, word, instruction)
+}
+
+// Records that a thread has written a word atomically.
+pub fn Detector.atomic_store(edit self, thread: Thread, word: Word, instruction: Instruction)
+    fails Refusal {
+  @access_atomically(:atomic_store, thread, word, instruction)
+}
+
+// Records that a thread has read a word and written it, in one atomic step.
+pub fn Detector.atomic_update(edit self, thread: Thread, word: Word, instruction: Instruction)
+    fails Refusal {
+  @access_atomically(:atomic_update, thread, word, instruction)
 }
 
 // Records that a thread has got a lock, which is when its wait ends and not when it begins. The
@@ -397,6 +417,18 @@ inline fn Detector.try_under_lock(
   true
 }
 
+fn Detector.access_atomically(
+  edit self,
+  kind: Kind,
+  thread: Thread,
+  word: Word,
+  instruction: Instruction,
+) {
+  _ = @threads.running(thread)
+  @settle()
+  @check(kind, thread, word, instruction)
+}
+
 // Checks and records any access, once no lock is reserved.
 fn Detector.check(edit self, kind: Kind, thread: Thread, word: Word, instruction: Instruction) {
   spec was = old self
@@ -417,6 +449,14 @@ fn Detector.check(edit self, kind: Kind, thread: Thread, word: Word, instruction
   match kind {
     :load => @shadow.load(word, trace, state.clock, @marks, edit @rivals)
     :store => @shadow.store(word, trace, state.clock, @marks, edit @rivals)
+    :atomic_load | :atomic_store | :atomic_update => {
+      @shadow.check_atomic(kind, word, state.clock, @marks, edit @rivals)
+      @atomics.record(kind, word, slot_for(thread), trace)
+    }
+  }
+
+  if not kind.is_atomic and @atomics.has(word) {
+    @atomics.check(kind, word, state.clock, @marks, edit @rivals)
   }
 
   spec rivals = @rivals
@@ -528,7 +568,11 @@ fn Detector.collect_sites(edit self) {
   @each_held(held => @marks.sites.keep_held(held, edit survivors))
 
   // Most programs spill no marks, and so are spared a look at every word.
-  if @marks.sites.has_made_sites { @shadow.keep_marks(@marks, edit survivors) }
+  if @marks.sites.has_made_sites {
+    @shadow.keep_marks(@marks, edit survivors)
+    @atomics.keep_marks(@marks, edit survivors)
+  }
+
   @findings.keep_locks(@marks.sites, edit survivors)
   @marks.sites.sweep(survivors)
   proof ledger_continues(before, @ledger())
@@ -536,6 +580,7 @@ fn Detector.collect_sites(edit self) {
 
 fn Detector.each_held(self, visit: fn(Held)) {
   @shadow.each_held(visit)
+  @atomics.each_held(visit)
   @locks.each_held(visit)
   @threads.each_held(visit)
 }

@@ -23,6 +23,9 @@ fn Detector.access(edit self, kind: Kind, thread: Thread, word: Word, instructio
   match kind {
     :load => @load(thread, word, instruction)
     :store => @store(thread, word, instruction)
+    :atomic_load => @atomic_load(thread, word, instruction)
+    :atomic_store => @atomic_store(thread, word, instruction)
+    :atomic_update => @atomic_update(thread, word, instruction)
   }
 }
 
@@ -219,6 +222,21 @@ test "a collection keeps a name that only a shared load has" {
   expect detector.races().map(race => race.earlier.locks) == [[red, blue]]
 }
 
+test "a collection keeps a name that only an atomic access has" {
+  var (detector, ann, bob) = with_two_threads()
+
+  // Past 1,024 slots a mark is spilled, and its site has the name.
+  for _ in 0..each(0, 1_024) { ann = detector.start(main_thread) }
+  for lock in [red, blue] { detector.acquire(ann, lock) }
+  detector.access(:atomic_update, ann, x, 1)
+  for lock in [red, blue] { detector.release(ann, lock) }
+  detector.recycle_names()
+  detector.load(bob, x, 2)
+
+  expect detector.races().map(race => race.earlier)
+    == [Access { thread: ann, kind: :atomic_update, instruction: 1, locks: [red, blue] }]
+}
+
 test "a word's first race keeps its locks when nothing else has their names" {
   var (detector, ann, bob) = with_two_threads()
   for (thread, locks) in [(ann, [red, blue]), (bob, [Lock(1), 2])] {
@@ -302,7 +320,7 @@ test "the first of a thread's repeated accesses is named, even if its mark is sp
   var (detector, ann, bob) = with_two_threads()
   for n in 0..=65_536 { detector.store(ann, 1000, Instruction(n) << 32) }
   far: Instruction = 7 << 50
-  kind = each(Kind.all)
+  kind = each(Kind.load, Kind.store)
 
   // The page is either new, or hers already.
   if each(true, false) { detector.store(ann, y, 1) }

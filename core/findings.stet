@@ -5,7 +5,19 @@ import ./threads { Thread }
 pub type Word = u64
 pub type Instruction = u64
 pub type Lock = u64
-pub type Kind = load | store
+
+pub table Kind  | title: Str      | writes: Bool | is_atomic: Bool {
+  load          | "load"          | false        | false
+  store         | "store"         | true         | false
+  atomic_load   | "atomic load"   | false        | true
+  atomic_store  | "atomic store"  | true         | true
+  atomic_update | "atomic update" | true         | true
+}
+
+// Whether two accesses of one word race, if nothing orders them.
+pub inline fn kinds_conflict(a: Kind, b: Kind) -> Bool {
+  (a.writes or b.writes) and not (a.is_atomic and b.is_atomic)
+}
 
 // `locks` are those that the thread held at the time, in the order that it acquired them.
 pub data Access { thread: Thread, kind: Kind, instruction: Instruction, locks: List<Lock> }
@@ -22,7 +34,7 @@ pub Access is Shown {
       else => "locks {names}"
     }
 
-    "{@kind.name} by {@thread} at instruction 0x{@instruction.hex(1)}, holding {held}"
+    "{@kind.title} by {@thread} at instruction 0x{@instruction.hex(1)}, holding {held}"
   }
 }
 

@@ -245,8 +245,24 @@ internal fn Readers.count_load(edit self, id: CrowdId, clock: Clock) {
   }
 }
 
-// Forgets a shared word's loads. Those that the clock doesn't come after are added to `rivals`, in
-// the order of their slots.
+// Adds the loads of a shared word that the clock doesn't come after to `rivals`, in the order of
+// their slots. Returns the word's list, which then has all of its loads.
+internal inline fn Readers.find_rivals(
+  edit self,
+  crowd: CrowdId,
+  word: Word,
+  list: ListId?,
+  clock: Clock,
+  marks: Marks,
+  edit rivals: List<Rival>,
+) -> ListId {
+  id = list else @add_list(word)
+  if @crowds[crowd].has_sheets { @move_to_list(crowd, word, id) }
+  add_rivals(@lists[id], clock, marks, edit rivals)
+  id
+}
+
+// Does what `find_rivals` does, and forgets the word's loads.
 internal fn Readers.unshare(
   edit self,
   crowd: CrowdId,
@@ -279,11 +295,7 @@ internal fn Readers.unshare(
   @crowds[crowd].round_loads = round_size
   @quick_words[crowd].remove(word)
 
-  id = list else @add_list(word)
-  if @crowds[crowd].has_sheets { @move_to_list(crowd, word, id) }
-  prove every slot: Slot { was.load_of(word, slot) == mark_in(@lists[id], slot) }
-  prove every load in @lists[id] { load.mark == was.load_of(word, load.slot) }
-  add_rivals(@lists[id], clock, marks, edit rivals)
+  id = @find_rivals(crowd, word, list, clock, marks, edit rivals)
   @lists[id].clear()
   @spare.push(id)
   @shares = proof_only(@shares.without(word))

@@ -8,6 +8,9 @@
 //
 // Most pages are only used by one thread, which owns them. A page's owner comes after all of its
 // marks, so the owner's accesses can't race, and are recorded without a look at the word.
+//
+// Only plain accesses are remembered here. A page that has had an atomic one is watched from then
+// on: it has no owner and no quick paths, so the Detector sees each of its accesses.
 part proofs/shadow
 
 import ./cells { Cells, PageId, PageStart, position, positions, start_of }
@@ -28,7 +31,8 @@ pub data Rival { kind: Kind, trace: Trace }
 // A page's role is its owner's slot, or one of these, or `first_crowd` more than its crowd.
 const unused: u32 = 1 << 16
 const unowned: u32 = unused + 1
-const first_crowd: u32 = unused + 2
+const watched: u32 = unused + 2
+const first_crowd: u32 = unused + 3
 
 // What the quick path needs to know about a page. Its `id` means nothing while it's unused.
 type Entry { id: PageId = 0, role: u32 = unused }
@@ -220,7 +224,7 @@ internal inline fn Shadow.try_in_order(
   claim if not result { identical(self, old self) }
 
   entry = @entries.cached_entry(word) else return false
-  if entry.role < unowned { return false }
+  if entry.role < unowned or entry.role == watched { return false }
 
   (store_at, load_at) = positions(entry.id, word)
   (store, load) = @cells.word(store_at)
@@ -345,6 +349,33 @@ internal inline fn Shadow.store(
   @cells.put(load_at, Trace { mark: blank })
 }
 
+// Watches the page of an atomic access, and adds the plain ones that it races with to `rivals`. The
+// word forgets none of them, since an atomic access can't stand for a plain one.
+internal fn Shadow.check_atomic(
+  edit self,
+  kind: Kind,
+  word: Word,
+  clock: Clock,
+  marks: Marks,
+  edit rivals: List<Rival>,
+) {
+  page = @watch(word, proof_only(marks))
+  (store_at, load_at) = positions(page, word)
+  (last_store, last_load) = @cells.word(store_at)
+  if not clock.covers(marks.stamp(last_store)) {
+    rivals.push(Rival { kind: :store, trace: @cells.trace(store_at) })
+  }
+
+  if not kind.writes { return }
+  if is_shared(last_load) {
+    crowd = @pages[page].crowd else panic("a shared word's page has a crowd")
+    list = @readers.find_rivals(crowd, word, list_of(last_load), clock, marks, edit rivals)
+    @cells.put(load_at, Trace { mark: shared_mark(list) })
+  } else if not clock.covers(marks.stamp(last_load)) {
+    rivals.push(Rival { kind: :load, trace: @cells.trace(load_at) })
+  }
+}
+
 // Saves every spilled mark's site from the next sweep.
 internal fn Shadow.keep_marks(self, marks: Marks, edit survivors: Survivors) {
   proved require @is_valid(marks) and marks.sites.has_whole_paths(survivors)
@@ -410,7 +441,7 @@ inline fn Shadow.enter_page(
   if entry.role < unused {
     @cells.flush()
     if entry.role != slot or not is_packed(mark) { @disown(word, entry.id, proof_only(marks)) }
-  } else if is_plain(mark) and @pages[entry.id].streak.extend(slot) {
+  } else if entry.role != watched and is_plain(mark) and @pages[entry.id].streak.extend(slot) {
     @try_to_own(word, entry.id, mark, clock, marks)
   }
 
@@ -467,6 +498,21 @@ fn Shadow.disown(edit self, word: Word, page: PageId, marks: ProofOnly<Marks>) {
   @recent.forget(word)
   role = if @pages[page].crowd is some(crowd) { first_crowd + crowd } else { unowned }
   @entries.set(word, Entry { id: page, role })
+}
+
+// Returns a word's page, which is watched for good.
+fn Shadow.watch(edit self, word: Word, marks: ProofOnly<Marks>) -> PageId {
+  var entry = @entries.entry(word)
+  if entry.role == watched { return entry.id }
+
+  if entry.role == unused { entry = @add_page(word, 0, marks) }
+  if entry.role < unused {
+    @cells.flush()
+    @disown(word, entry.id, marks)
+  }
+
+  @entries.set(word, Entry { ..entry, role: watched })
+  entry.id
 }
 
 // Gives an unowned page to the clock's slot, if that comes after all of the page's marks.
@@ -588,7 +634,10 @@ fn Shadow.add_crowd(edit self, word: Word, marks: ProofOnly<Marks>) -> CrowdId {
 
   crowd = @readers.add_crowd(word)
   entry = @entries.entry(word)
-  @entries.set(word, Entry { ..entry, role: first_crowd + crowd })
+  if entry.role != watched {
+    @entries.set(word, Entry { ..entry, role: first_crowd + crowd })
+  }
+
   @pages[entry.id].crowd = crowd
   crowd
 }

@@ -12,13 +12,16 @@ fn Rig.access(edit self, kind: Kind, clock: Clock, instruction: u64) -> List<(Ki
   match kind {
     :load => @shadow.load(0, trace, clock, @marks, edit rivals)
     :store => @shadow.store(0, trace, clock, @marks, edit rivals)
+    :atomic_load | :atomic_store | :atomic_update => {
+      @shadow.check_atomic(kind, 0, clock, @marks, edit rivals)
+    }
   }
 
   rivals.map(rival => (rival.kind, @marks.instruction(rival.trace.mark)))
 }
 
 test "two accesses race if they're unordered and one is a store" {
-  first = each(Kind.all)
+  first = each(Kind.load, Kind.store)
   second = each(Kind.all)
   is_ordered = each(true, false)
   var rig = Rig {}, clock = clock_in(1)
@@ -26,7 +29,7 @@ test "two accesses race if they're unordered and one is a store" {
 
   expect rig.access(first, clock_in(0), 10).is_empty()
   rivals = rig.access(second, clock, 11)
-  if is_ordered or (first == :load and second == :load) {
+  if is_ordered or (first == :load and not second.writes) {
     expect rivals.is_empty()
   } else {
     expect rivals == [(first, 10)]
@@ -85,6 +88,19 @@ test "a page passes to a thread that keeps using it, if that comes after all of 
   for _ in 0..2 * min_patience { _ = rig.access(:load, heir, 11) }
 
   expect rig.is_quick(heir) == is_ordered
+}
+
+test "a page that has had an atomic access is never owned again, and the next page still can be" {
+  var rig = Rig {}
+  _ = rig.access(:store, clock_in(1), 10)
+  _ = rig.access(:atomic_load, clock_in(1), 11)
+  for _ in 0..2 * min_patience { _ = rig.access(:load, clock_in(1), 12) }
+  expect not rig.is_quick(clock_in(1))
+
+  var rivals = List<Rival>()
+  trace = rig.marks.trace(clock_in(1).now, no_locks, 13)
+  rig.shadow.store(page_size, trace, clock_in(1), rig.marks, edit rivals)
+  expect rig.shadow.entries.entry(page_size).role == 1
 }
 
 test "a store that follows another thread's load isn't taken for a repeat" {

@@ -1,0 +1,131 @@
+// Small programs with atomics, as a user would report them. Each access has its own instruction.
+import racedetector { Detector, Kind, Refusal, Thread, Word, main_thread }
+
+const d: Word = 0x100
+const e: Word = 0x101
+const f: Word = 0x102
+
+type Program { detector: Detector, instruction: u64 = 0 }
+
+// Returns a program whose main thread has started two others.
+fn begin() -> (Program, Thread, Thread) {
+  var detector = Detector.new()
+  a = detector.start(main_thread)
+  b = detector.start(main_thread)
+  (Program { detector }, a, b)
+}
+
+fn Program.access(edit self, thread: Thread, kind: Kind, word: Word) {
+  @instruction += 1
+  match kind {
+    :load => @detector.load(thread, word, @instruction)
+    :store => @detector.store(thread, word, @instruction)
+    :atomic_load => @detector.atomic_load(thread, word, @instruction)
+    :atomic_store => @detector.atomic_store(thread, word, @instruction)
+    :atomic_update => @detector.atomic_update(thread, word, @instruction)
+  }
+}
+
+fn Program.racing_words(self) -> List<Word> { @detector.races().map(race => race.word) }
+
+fn Program.racing_kinds(self) -> List<(Kind, Kind)> {
+  @detector.races().map(race => (race.earlier.kind, race.later.kind))
+}
+
+table races_with(first: Kind, second: Kind) -> Bool {
+  :store                          | _                               => true
+  _                               | :store                          => true
+  :load                           | :atomic_store or :atomic_update => true
+  :atomic_store or :atomic_update | :load                           => true
+  _                               | _                               => false
+}
+
+test "two unordered accesses race if one writes and one is plain" {
+  var (program, a, b) = begin()
+  (first, second) = (each(Kind.all), each(Kind.all))
+  is_joined = each(false, true)
+  program.access(a, first, f)
+  if is_joined { program.detector.join(b, a) }
+  program.access(b, second, f)
+
+  if races_with(first, second) and not is_joined {
+    expect program.racing_kinds() == [(first, second)]
+  } else {
+    expect program.racing_kinds().is_empty()
+  }
+}
+
+test "a later atomic access doesn't hide a race with an earlier access" {
+  var (program, a, b) = begin()
+  (first, between, last) = (each(Kind.all), each(Kind.all.filter(k => k.is_atomic)), each(Kind.all))
+  thread = if races_with(first, between) { a } else { each(a, b) }
+  program.access(a, first, f)
+  program.access(thread, between, f)
+  program.detector.join(main_thread, b)
+  program.access(main_thread, last, f)
+
+  has_race = races_with(first, last) or (thread == a and races_with(between, last))
+  expect program.detector.racy_words() == if has_race { [f] } else { [] }
+}
+
+test "a report names an atomic store, with its locks" {
+  var (program, a, b) = begin()
+  edit detector = program.detector
+  detector.acquire(a, 0xa)
+  detector.atomic_store(a, 0x100, 0x40)
+  detector.atomic_store(b, 0x100, 0x44)
+  detector.join(main_thread, b)
+  detector.load(main_thread, 0x100, 0x18)
+
+  expect detector.races().map(race => ("{race.earlier}", "{race.later}")) == [
+    (
+      "atomic store by thread 1 at instruction 0x40, holding lock 0xa",
+      "load by thread 0 at instruction 0x18, holding no locks",
+    ),
+  ]
+}
+
+test "a report names an atomic load and an atomic update" {
+  var (program, a, b) = begin()
+  program.access(a, :atomic_load, f)
+  program.access(b, :atomic_update, f)
+  program.access(main_thread, :store, f)
+
+  expect program.detector.races().map(race => "{race.earlier}") == [
+    "atomic load by thread 1 at instruction 0x1, holding no locks",
+    "atomic update by thread 2 at instruction 0x2, holding no locks",
+  ]
+}
+
+// B's accesses would make the page its own, or earn it quick loads, if it had no atomics.
+test "a thread that keeps using a page still races with another's atomic store there" {
+  var (program, a, b) = begin()
+  warm_up = each(Kind.load, Kind.store)
+  if warm_up == :load {
+    for word in f + 1..f + 65 { program.access(a, :load, word) }
+  }
+
+  is_store_first = each(false, true)
+  if is_store_first { program.access(a, :atomic_store, f) }
+  for n in 0..2_000 { program.access(b, warm_up, f + 1 + Word(n % 64)) }
+  if not is_store_first { program.access(a, :atomic_store, f) }
+  if each(false, true) { program.detector.acquire(b, 0xa) }
+  program.access(b, each(Kind.load, Kind.store), f)
+
+  expect program.racing_words() == [f]
+}
+
+test "an atomic write races with each of a table's readers, every time" {
+  var (program, a, b) = begin()
+  for _ in 0..20 {
+    for thread in [a, b] {
+      for word in f..f + 64 {
+        program.detector.load(thread, word, u64(100 + thread.number))
+      }
+    }
+  }
+
+  program.access(main_thread, :atomic_store, f)
+  program.access(main_thread, :atomic_update, f)
+  expect program.detector.races().map(race => race.earlier.thread) == [a, b, a, b]
+}
