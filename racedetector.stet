@@ -9,6 +9,7 @@ pub module
 import ./core/detector
 import ./core/findings
 import ./core/refusal
+import ./core/relay
 import ./core/threads
 
 // Its calls, and the claims about them, are in core/detector.stet.
@@ -22,6 +23,9 @@ pub type Instruction = findings.Instruction
 
 // Any number that tells a lock from the others, such as its address.
 pub type Lock = findings.Lock
+
+// What an atomic access or a fence orders: `relaxed`, `acquire`, `release` or `both`.
+pub type Ordering = relay.Ordering
 
 pub type Thread = threads.Thread
 pub type Kind = findings.Kind

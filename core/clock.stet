@@ -132,6 +132,37 @@ pub fn Clock.assign(edit self, other: Clock) {
   @seen.extend(other.seen)
 }
 
+// All that some clocks came after, at the times when they were handed on. Unlike a clock it has no
+// one stamp that stands for it all, so a merge is never skipped. Its first clock's slot is `home`,
+// whose `stamp` is kept apart for the same reason as a clock's `now`.
+pub type Past { home: Slot = 0, stamp: Stamp = before_all, seen: List<Stamp> = [] }
+
+pub fn Past.new() -> Past { Past {} }
+
+pub fn Past.is_empty(self) -> Bool { @stamp == before_all and @seen.is_empty() }
+
+// Adds all that a clock comes after, and its own stamp. The clock then has to tick.
+pub fn Past.add_clock(edit self, clock: Clock) { @raise(slot_of(clock.now), clock.now, clock.seen) }
+
+// Orders this clock after all of `past`.
+pub fn Clock.take_in(edit self, past: Past) {
+  raise_others(edit @seen, slot_of(@now), past.home, past.stamp, past.seen)
+}
+
+fn Past.raise(edit self, home: Slot, stamp: Stamp, seen: [Stamp]) {
+  if @is_empty() { @home = home }
+  @stamp = max(@stamp, if home == @home { stamp } else { seen.get(@home) else before_all })
+  raise_others(edit @seen, @home, home, stamp, seen)
+}
+
+// Raises every slot's stamp but `own`'s to its floor, which is `stamp` in the slot `home`.
+fn raise_others(edit seen: List<Stamp>, own: Slot, home: Slot, stamp: Stamp, floors: [Stamp]) {
+  at_home = max(stamp, seen.get(home) else before_all)
+  seen.grow_to(max(floors.size, if home == own { 0 } else { Int(home) + 1 }), before_all)
+  raise_each(edit seen[..floors.size], floors)
+  if home != own { seen[home] = at_home }
+}
+
 simd fn raise_each(edit stamps: [Stamp], floors: [Stamp]) {
   require stamps.size == floors.size
   claim every slot in 0..stamps.size { stamps[slot] == max(old stamps[slot], floors[slot]) }

@@ -31,3 +31,28 @@ test "order passes along a chain, and an older clock takes none away" {
 
   expect third.covers(first.now) and third.covers(second.now) and third.covers(stale.now)
 }
+
+test "a past has all of each clock that's added, and nothing later" {
+  var early = Clock.starting_at(first_stamp(each(0, 3, 65_535)))
+  var late = Clock.starting_at(first_stamp(each(1, 9)))
+  var past = Past.new(), receiver = Clock.starting_at(first_stamp(5))
+  past.add_clock(early)
+  early.tick()
+  late.absorb(early)
+  past.add_clock(late)
+
+  // Having one of a past's stamps is no reason to skip the rest.
+  if each(false, true) { receiver.absorb(early) }
+  receiver.take_in(past)
+  expect receiver.covers(early.now) and receiver.covers(late.now)
+  expect not receiver.covers(next_stamp(early.now)) and not receiver.covers(next_stamp(late.now))
+}
+
+test "a high slot that only hears from itself needs no vector" {
+  var clock = Clock.starting_at(first_stamp(65_535)), past = Past.new()
+  past.add_clock(clock)
+  clock.tick()
+  clock.take_in(past)
+
+  expect past.seen.is_empty() and clock.seen.is_empty()
+}

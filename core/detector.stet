@@ -14,6 +14,7 @@ import ./locks { Locks }
 import ./marks { Mark, Marks, Stencil, Trace, blank_stencil, locked_trace, stencil_is_true }
 import ./order { Order, now_is_new }
 import ./refusal { Refusal }
+import ./relay { Ordering, Relay }
 import ./shadow { Check, Rival, Shadow }
 import ./sites { Held, held_on, no_locks }
 import ./threads { Thread, Threads, main_thread, slot_for }
@@ -26,6 +27,7 @@ pub type Detector {
   runner: Runner = Runner {},
   threads: Threads = Threads.new(),
   locks: Locks = Locks.new(),
+  relay: Relay = Relay.new(),
   shadow: Shadow = Shadow.new(),
   atomics: Atomics = Atomics.new(),
   marks: Marks = Marks.new(),
@@ -85,22 +87,39 @@ pub inline fn Detector.store(edit self, thread: Thread, word: Word, instruction:
   if not @try_quickly(:store, thread, word, instruction) { @check_store(thread, word, instruction) }
 }
 
-// Records that a thread has read a word atomically.
-pub fn Detector.atomic_load(edit self, thread: Thread, word: Word, instruction: Instruction)
-    fails Refusal {
-  @access_atomically(:atomic_load, thread, word, instruction)
+// Records that a thread has read a word atomically. A load can't release.
+pub fn Detector.atomic_load(
+  edit self,
+  thread: Thread,
+  word: Word,
+  instruction: Instruction,
+  ordering: Ordering,
+) fails Refusal {
+  if ordering.releases { fail Refusal.load_releases }
+  @access_atomically(:atomic_load, thread, word, instruction, ordering)
 }
 
-// Records that a thread has written a word atomically.
-pub fn Detector.atomic_store(edit self, thread: Thread, word: Word, instruction: Instruction)
-    fails Refusal {
-  @access_atomically(:atomic_store, thread, word, instruction)
+// Records that a thread has written a word atomically. A store can't acquire.
+pub fn Detector.atomic_store(
+  edit self,
+  thread: Thread,
+  word: Word,
+  instruction: Instruction,
+  ordering: Ordering,
+) fails Refusal {
+  if ordering.acquires { fail Refusal.store_acquires }
+  @access_atomically(:atomic_store, thread, word, instruction, ordering)
 }
 
 // Records that a thread has read a word and written it, in one atomic step.
-pub fn Detector.atomic_update(edit self, thread: Thread, word: Word, instruction: Instruction)
-    fails Refusal {
-  @access_atomically(:atomic_update, thread, word, instruction)
+pub fn Detector.atomic_update(
+  edit self,
+  thread: Thread,
+  word: Word,
+  instruction: Instruction,
+  ordering: Ordering,
+) fails Refusal {
+  @access_atomically(:atomic_update, thread, word, instruction, ordering)
 }
 
 // Records that a thread has got a lock, which is when its wait ends and not when it begins. The
@@ -372,6 +391,7 @@ fn Detector.check_store(edit self, thread: Thread, word: Word, instruction: Inst
   }
 
   if not @try_under_lock(:store, thread, word, instruction) {
+    @relay.empty(word)
     @check(:store, thread, word, instruction)
   }
 }
@@ -423,10 +443,23 @@ fn Detector.access_atomically(
   thread: Thread,
   word: Word,
   instruction: Instruction,
+  ordering: Ordering,
 ) {
   _ = @threads.running(thread)
   @settle()
+  if kind == :atomic_store {
+    @relay.empty(word)
+  } else {
+    @relay.receive(word, ordering, edit @threads.running(thread).clock)
+  }
+
   @check(kind, thread, word, instruction)
+  if kind.writes {
+    @relay.publish(word, ordering, edit @threads.running(thread).clock)
+  }
+
+  // A release changes the thread's stamp, which the check may have left in the runner.
+  if ordering.releases { @runner = Runner {} }
 }
 
 // Checks and records any access, once no lock is reserved.

@@ -23,9 +23,9 @@ fn Detector.access(edit self, kind: Kind, thread: Thread, word: Word, instructio
   match kind {
     :load => @load(thread, word, instruction)
     :store => @store(thread, word, instruction)
-    :atomic_load => @atomic_load(thread, word, instruction)
-    :atomic_store => @atomic_store(thread, word, instruction)
-    :atomic_update => @atomic_update(thread, word, instruction)
+    :atomic_load => @atomic_load(thread, word, instruction, :relaxed)
+    :atomic_store => @atomic_store(thread, word, instruction, :relaxed)
+    :atomic_update => @atomic_update(thread, word, instruction, :relaxed)
   }
 }
 

@@ -9,6 +9,8 @@ pub type Refusal =
   | held_by_other(Lock, Thread)
   | not_held(Lock, Thread)
   | too_many_threads
+  | load_releases
+  | store_acquires
 
 pub Refusal is Shown {
   fn text(self) -> Text {
@@ -19,6 +21,8 @@ pub Refusal is Shown {
       :not_held(lock, thread) => "lock 0x{lock.hex(1)} isn't held by {thread}"
       :too_many_threads => "all {slot_count} thread slots are taken, and one is only freed for a"
         + " parent that's ordered after its thread's join"
+      :load_releases => "an atomic load can only be relaxed or acquire"
+      :store_acquires => "an atomic store can only be relaxed or release"
     }
   }
 }

@@ -1,5 +1,5 @@
 // Small programs with atomics, as a user would report them. Each access has its own instruction.
-import racedetector { Detector, Kind, Refusal, Thread, Word, main_thread }
+import racedetector { Detector, Kind, Ordering, Refusal, Thread, Word, main_thread }
 
 const d: Word = 0x100
 const e: Word = 0x101
@@ -15,14 +15,20 @@ fn begin() -> (Program, Thread, Thread) {
   (Program { detector }, a, b)
 }
 
-fn Program.access(edit self, thread: Thread, kind: Kind, word: Word) {
+fn Program.access(
+  edit self,
+  thread: Thread,
+  kind: Kind,
+  word: Word,
+  ordering: Ordering = :relaxed,
+) {
   @instruction += 1
   match kind {
     :load => @detector.load(thread, word, @instruction)
     :store => @detector.store(thread, word, @instruction)
-    :atomic_load => @detector.atomic_load(thread, word, @instruction)
-    :atomic_store => @detector.atomic_store(thread, word, @instruction)
-    :atomic_update => @detector.atomic_update(thread, word, @instruction)
+    :atomic_load => @detector.atomic_load(thread, word, @instruction, ordering)
+    :atomic_store => @detector.atomic_store(thread, word, @instruction, ordering)
+    :atomic_update => @detector.atomic_update(thread, word, @instruction, ordering)
   }
 }
 
@@ -72,8 +78,8 @@ test "a report names an atomic store, with its locks" {
   var (program, a, b) = begin()
   edit detector = program.detector
   detector.acquire(a, 0xa)
-  detector.atomic_store(a, 0x100, 0x40)
-  detector.atomic_store(b, 0x100, 0x44)
+  detector.atomic_store(a, 0x100, 0x40, :relaxed)
+  detector.atomic_store(b, 0x100, 0x44, :relaxed)
   detector.join(main_thread, b)
   detector.load(main_thread, 0x100, 0x18)
 
@@ -128,4 +134,100 @@ test "an atomic write races with each of a table's readers, every time" {
   program.access(main_thread, :atomic_store, f)
   program.access(main_thread, :atomic_update, f)
   expect program.detector.races().map(race => race.earlier.thread) == [a, b, a, b]
+}
+
+test "a flag hands over what came before its store, if that releases and the load acquires" {
+  var (program, a, b) = begin()
+  (giving, taking) = (each(Ordering.release, :relaxed), each(Ordering.acquire, :relaxed))
+  program.access(a, :store, d)
+  program.access(a, :atomic_store, f, giving)
+  program.access(a, :store, e)
+  program.access(b, :atomic_load, f, taking)
+  program.access(b, :load, d)
+  program.access(b, :load, e)
+
+  expect program.racing_words()
+    == if giving == :release and taking == :acquire { [e] } else { [d, e] }
+}
+
+test "bumping one counter only orders two threads if the updates acquire and release" {
+  var (program, a, b) = begin()
+  ordering = each(Ordering.all)
+  program.access(a, :store, d)
+  program.access(a, :atomic_update, f, ordering)
+  program.access(b, :atomic_update, f, ordering)
+  program.access(b, :load, d)
+
+  expect program.racing_words() == if ordering == :both { [] } else { [d] }
+}
+
+test "an update keeps what a word carries, and an atomic store replaces it" {
+  var (program, a, b) = begin()
+  kind = each(Kind.atomic_update, :atomic_store)
+  program.access(a, :store, d)
+  program.access(a, :atomic_store, f, :release)
+  program.access(b, kind, f, each(Ordering.relaxed, :release))
+  program.access(main_thread, :atomic_load, f, :acquire)
+  program.access(main_thread, :load, d)
+
+  expect program.racing_words() == if kind == :atomic_update { [] } else { [d] }
+}
+
+test "a load acquires before it's checked against the word's plain store" {
+  var (program, a, b) = begin()
+  ordering = each(Ordering.relaxed, :release)
+  program.access(a, :store, f)
+  program.access(a, :atomic_store, f, ordering)
+  program.access(b, :atomic_load, f, :acquire)
+
+  expect program.racing_kinds() == if ordering == :release { [] } else { [(:store, :atomic_load)] }
+}
+
+test "a release publishes its own access, and not the thread's next" {
+  var (program, a, b) = begin()
+  program.access(a, :atomic_store, f, :release)
+  program.access(b, :atomic_load, f, :acquire)
+  program.access(b, :load, f)
+  expect program.racing_words().is_empty()
+
+  program.access(a, :atomic_store, f)
+  expect program.racing_kinds() == [(:load, :atomic_store)]
+}
+
+test "a plain store empties a word, and a joined thread's atomics are refused" {
+  var (program, a, b) = begin()
+  program.access(a, :store, d)
+  program.access(a, :atomic_store, f, :release)
+  program.access(a, :store, f)
+  program.access(b, :atomic_load, f, :acquire)
+  program.access(b, :load, d)
+  expect program.racing_words() == [f, d]
+
+  races = copy program.detector.races()
+  program.detector.join(main_thread, a)
+  expect program.access(a, :atomic_load, f, :acquire) fails Refusal.not_running(a)
+  expect program.access(a, :atomic_store, d, :release) fails Refusal.not_running(a)
+  expect program.access(a, :atomic_update, d, :both) fails Refusal.not_running(a)
+  expect program.detector.races() == races
+}
+
+test "a load that releases and a store that acquires are refused, and change nothing" {
+  var (program, a, b) = begin()
+  program.access(a, :store, d)
+  program.access(a, :atomic_store, f, :release)
+  for word in [d, f] {
+    for ordering in [Ordering.release, :both] {
+      expect program.access(b, :atomic_load, word, ordering) fails Refusal.load_releases
+    }
+
+    for ordering in [Ordering.acquire, :both] {
+      expect program.access(b, :atomic_store, word, ordering) fails Refusal.store_acquires
+    }
+  }
+
+  expect program.racing_words().is_empty()
+  program.access(main_thread, :atomic_load, f, :acquire)
+  program.access(main_thread, :load, d)
+  program.access(b, :load, d)
+  expect program.detector.races().map(race => race.later.thread) == [b]
 }
