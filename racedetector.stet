@@ -1,8 +1,8 @@
 // Finds data races among the threads of a simulated machine.
 //
-// Tell a Detector of each load, store, lock, start and join, in the order that the machine performs
-// them, and then read its races. An event that no machine could produce fails with a Refusal, and
-// changes nothing.
+// Tell a Detector of each access, fence, lock, start and join, in the order that the machine
+// performs them, and then read its races. An event that no machine could produce fails with a
+// Refusal, and changes nothing.
 
 pub module
 

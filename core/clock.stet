@@ -144,6 +144,8 @@ pub fn Past.is_empty(self) -> Bool { @stamp == before_all and @seen.is_empty() }
 // Adds all that a clock comes after, and its own stamp. The clock then has to tick.
 pub fn Past.add_clock(edit self, clock: Clock) { @raise(slot_of(clock.now), clock.now, clock.seen) }
 
+pub fn Past.add_all(edit self, other: Past) { @raise(other.home, other.stamp, other.seen) }
+
 // Orders this clock after all of `past`.
 pub fn Clock.take_in(edit self, past: Past) {
   raise_others(edit @seen, slot_of(@now), past.home, past.stamp, past.seen)

@@ -122,6 +122,15 @@ pub fn Detector.atomic_update(
   @access_atomically(:atomic_update, thread, word, instruction, ordering)
 }
 
+// Records that a thread has passed a fence, which can't be relaxed.
+pub fn Detector.fence(edit self, thread: Thread, ordering: Ordering) fails Refusal {
+  if ordering == :relaxed { fail Refusal.relaxed_fence }
+  _ = @threads.running(thread)
+  @settle()
+  if ordering.acquires { @relay.acquire_fence(edit @threads.running(thread).clock) }
+  if ordering.releases { @relay.release_fence(edit @threads.running(thread).clock) }
+}
+
 // Records that a thread has got a lock, which is when its wait ends and not when it begins. The
 // holder may acquire a lock again, and then has to release it as many times.
 pub fn Detector.acquire(edit self, thread: Thread, lock: Lock) fails Refusal {
@@ -269,6 +278,7 @@ pub fn Detector.join(edit self, waiter: Thread, finished: Thread) fails Refusal 
   @settle()
   spec before = @ledger()
   @threads.join(waiter, finished)
+  @relay.vacate(slot_for(finished))
   proof order.join_continues(before.order, @order(), slot_for(waiter), slot_for(finished))
   proof ledger_continues(before, @ledger())
 }

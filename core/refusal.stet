@@ -11,6 +11,7 @@ pub type Refusal =
   | too_many_threads
   | load_releases
   | store_acquires
+  | relaxed_fence
 
 pub Refusal is Shown {
   fn text(self) -> Text {
@@ -23,6 +24,7 @@ pub Refusal is Shown {
         + " parent that's ordered after its thread's join"
       :load_releases => "an atomic load can only be relaxed or acquire"
       :store_acquires => "an atomic store can only be relaxed or release"
+      :relaxed_fence => "a fence has to acquire, release or do both"
     }
   }
 }

@@ -208,10 +208,11 @@ test "a plain store empties a word, and a joined thread's atomics are refused" {
   expect program.access(a, :atomic_load, f, :acquire) fails Refusal.not_running(a)
   expect program.access(a, :atomic_store, d, :release) fails Refusal.not_running(a)
   expect program.access(a, :atomic_update, d, :both) fails Refusal.not_running(a)
+  expect program.detector.fence(a, :both) fails Refusal.not_running(a)
   expect program.detector.races() == races
 }
 
-test "a load that releases and a store that acquires are refused, and change nothing" {
+test "a load that releases, a store that acquires and a relaxed fence are refused" {
   var (program, a, b) = begin()
   program.access(a, :store, d)
   program.access(a, :atomic_store, f, :release)
@@ -225,9 +226,103 @@ test "a load that releases and a store that acquires are refused, and change not
     }
   }
 
+  program.access(b, :atomic_load, f)
+  expect program.detector.fence(b, :relaxed) fails Refusal.relaxed_fence
   expect program.racing_words().is_empty()
   program.access(main_thread, :atomic_load, f, :acquire)
   program.access(main_thread, :load, d)
   program.access(b, :load, d)
   expect program.detector.races().map(race => race.later.thread) == [b]
+}
+
+test "the last owner of a counted object may free it, if its fence follows its update" {
+  var (program, a, b) = begin()
+  is_fence_early = each(false, true)
+  program.access(a, :load, d)
+  program.access(a, :atomic_update, f, :release)
+  program.access(b, :load, d)
+  if is_fence_early { program.detector.fence(b, :acquire) }
+  program.access(b, :atomic_update, f, :release)
+  if not is_fence_early { program.detector.fence(b, :acquire) }
+  program.access(b, :store, d)
+
+  expect program.detector.races().map(race => (race.word, race.earlier.thread, race.later.thread))
+    == if is_fence_early { [(d, a, b)] } else { [] }
+  if is_fence_early { expect program.racing_kinds() == [(:load, :store)] }
+}
+
+test "a relaxed store publishes its own thread's release fence, and not its parent's" {
+  var (program, a, b) = begin()
+  program.access(a, :store, d)
+  program.detector.fence(a, :release)
+  program.access(a, :store, e)
+  publisher = if each(false, true) { program.detector.start(a) } else { a }
+  program.access(publisher, :atomic_store, f)
+  program.access(b, :atomic_load, f, :acquire)
+  program.access(b, :load, d)
+  program.access(b, :load, e)
+
+  expect program.racing_words() == if publisher == a { [e] } else { [d, e] }
+}
+
+test "an acquire fence takes what the word carried at the load, and not what it carries now" {
+  var (program, a, b) = begin()
+  program.access(a, :store, d)
+  program.access(a, :atomic_store, f, :release)
+  program.access(b, :atomic_load, f)
+  program.access(a, :store, e)
+  program.access(a, :atomic_store, f, each(Ordering.relaxed, :release))
+  program.detector.fence(b, :acquire)
+  program.access(b, :load, d)
+  program.access(b, :load, e)
+
+  expect program.racing_words() == [e]
+}
+
+test "a fence that does both passes on what it acquires" {
+  var (program, a, b) = begin()
+  ordering = each(Ordering.acquire, :release, :both)
+  program.access(a, :store, d)
+  program.access(a, :atomic_store, e, :release)
+  program.access(b, :atomic_load, e)
+  program.detector.fence(b, ordering)
+  program.access(b, :atomic_store, f)
+  program.access(main_thread, :atomic_load, f, :acquire)
+  program.access(main_thread, :load, d)
+
+  expect program.racing_words() == if ordering == :both { [] } else { [d] }
+}
+
+// The second child has the first one's slot.
+test "a joined thread's fences go neither to its waiter nor to the next thread in its slot" {
+  var (program, a, b) = begin()
+  program.access(a, :store, d)
+  program.access(a, :atomic_store, f, :release)
+  first = program.detector.start(main_thread)
+  program.access(first, :store, e)
+  program.detector.fence(first, :release)
+  program.access(first, :atomic_load, f)
+  program.detector.join(main_thread, first)
+
+  heir = if each(false, true) { program.detector.start(main_thread) } else { main_thread }
+  program.detector.fence(heir, :acquire)
+  program.access(heir, :load, d)
+  program.access(heir, :atomic_store, f)
+  program.access(b, :atomic_load, f, :acquire)
+  program.access(b, :load, e)
+  expect program.racing_words() == [d, e]
+}
+
+test "a plain store empties a word even if it repeats one that its thread has just made" {
+  var (program, a, b) = begin()
+  program.access(a, :store, d)
+  program.detector.fence(a, :release)
+  if each(false, true) { program.detector.acquire(a, 0xa) }
+  program.access(a, :store, f)
+  program.access(a, :atomic_store, f)
+  program.access(a, :store, f)
+  program.access(b, :atomic_load, f, :acquire)
+  program.access(b, :load, d)
+
+  expect program.racing_words() == [f, d]
 }
