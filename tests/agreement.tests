@@ -1,12 +1,22 @@
 // Gives the same events to the detector and to the model, and checks every rule after each one.
-import racedetector { Access, Detector, Race, Thread, main_thread }
+import racedetector { Access, Detector, Kind, Ordering, Race, Thread, main_thread }
 import random
 import ./model { Model, Visit }
 
 // With so few words, locks and instructions, steps often share them.
 type Few = u8 where it < 4
 
-type Action = load(u8, Few) | store(u8, Few) | acquire(Few) | release(Few) | start | join(u8)
+type Action =
+  | load(u8, Few)
+  | store(u8, Few)
+  | atomic_load(u8, Few, Ordering)
+  | atomic_store(u8, Few, Ordering)
+  | atomic_update(u8, Few, Ordering)
+  | fence(Ordering)
+  | acquire(Few)
+  | release(Few)
+  | start
+  | join(u8)
 
 type Trial {
   detector: Detector = Detector.new(),
@@ -20,8 +30,14 @@ type Trial {
 fn Trial.perform(edit self, number: Int, action: Action) {
   thread = @threads[number]
   match action {
-    :load(word, instruction) => @access(number, u64(word), false, u64(instruction))
-    :store(word, instruction) => @access(number, u64(word), true, u64(instruction))
+    :load(word, instruction) => @access(number, word, :load, instruction, :relaxed)
+    :store(word, instruction) => @access(number, word, :store, instruction, :relaxed)
+    :atomic_load(word, at, ordering) => @access(number, word, :atomic_load, at, ordering)
+    :atomic_store(word, at, ordering) => @access(number, word, :atomic_store, at, ordering)
+    :atomic_update(word, at, ordering) => @access(number, word, :atomic_update, at, ordering)
+    :fence(ordering) => {
+      expect is_accepted(() => @detector.fence(thread, ordering)) == @model.fence(number, ordering)
+    }
     :acquire(lock) => {
       expect is_accepted(() => @detector.acquire(thread, lock)) == @model.acquire(number, lock)
     }
@@ -39,25 +55,34 @@ fn Trial.perform(edit self, number: Int, action: Action) {
   }
 }
 
-fn Trial.access(edit self, number: Int, word: u64, is_store: Bool, instruction: u64) {
+fn Trial.access(
+  edit self,
+  number: Int,
+  word: u64,
+  kind: Kind,
+  instruction: u64,
+  ordering: Ordering,
+) {
   listed_before = copy @detector.races()
   thread = @threads[number]
   was_accepted = is_accepted(() => {
-    if is_store {
-      @detector.store(thread, word, instruction)
-    } else {
-      @detector.load(thread, word, instruction)
+    match kind {
+      :load => @detector.load(thread, word, instruction)
+      :store => @detector.store(thread, word, instruction)
+      :atomic_load => @detector.atomic_load(thread, word, instruction, ordering)
+      :atomic_store => @detector.atomic_store(thread, word, instruction, ordering)
+      :atomic_update => @detector.atomic_update(thread, word, instruction, ordering)
     }
   })
 
-  expect was_accepted == @model.is_running(number)
+  expect was_accepted == @model.can_access(number, kind, ordering)
   if not was_accepted {
     expect @detector.races() == listed_before
     return
   }
 
   // Whatever is newly listed is a real race, and its pair of instructions is new.
-  (visit, rivals) = @model.access(number, word, is_store, instruction)
+  (visit, rivals) = @model.access(number, word, kind, instruction, ordering)
   listed = @detector.races()
   expect listed[..listed_before.size] == listed_before
   for race in listed[listed_before.size..] { expect_real(race, visit, rivals) }
@@ -84,7 +109,7 @@ fn as_visit(word: u64, access: Access) -> Visit {
   Visit {
     thread: access.thread.number,
     word,
-    is_store: access.kind == :store,
+    kind: access.kind,
     instruction: access.instruction,
     locks: access.locks,
   }
@@ -130,6 +155,38 @@ test "mostly careful programs agree with the model" {
           if rng.below(2) == 0 { :load(word, instruction) } else { :store(word, instruction) },
         )
         trial.perform(thread, :release(lock))
+      }
+    }
+  }
+}
+
+// These programs pass order through two flags. They only make a plain access to another word if
+// the model says that it's safe, or else rarely, so each word stays free of races for a long time.
+// Too little order then shows as a false report, and too much as a race that's missed.
+test "programs that synchronize with atomics agree with the model" {
+  set_time_limit(120s)
+  var rng = random.new(each(0..200)), trial = Trial {}
+  for _ in 0..2 { trial.perform(0, :start) }
+  for _ in 0..80 {
+    running = List.filled_by(trial.threads.size, n => n).filter(n => trial.model.is_running(n))
+    thread = running[rng.below(running.size)]
+    flag = u8(rng.below(2))
+    at = Few(rng.below(4))
+    ordering = Ordering.all[rng.below(4)]
+    match rng.below(24) {
+      0 => trial.perform(thread, :start)
+      1 => trial.perform(thread, :join(u8(running[rng.below(running.size)])))
+      2 => trial.perform(thread, if rng.below(2) == 0 { :acquire(0) } else { :release(0) })
+      3..=5 => trial.perform(thread, :atomic_load(flag, at, ordering))
+      6..=8 => trial.perform(thread, :atomic_store(flag, at, ordering))
+      9..=11 => trial.perform(thread, :atomic_update(flag, at, ordering))
+      12..=14 => trial.perform(thread, :fence(ordering))
+      else => {
+        word = u64(rng.below(8))
+        kind = if rng.below(2) == 0 { Kind.load } else { Kind.store }
+        var rehearsal = copy trial.model
+        (_, rivals) = rehearsal.access(thread, word, kind, at, :relaxed)
+        if rivals.is_empty() or rng.below(4) == 0 { trial.access(thread, word, kind, at, :relaxed) }
       }
     }
   }

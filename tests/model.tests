@@ -1,15 +1,27 @@
 // A plain detector, written from the spec's words. It has no clocks: it keeps every event, with the
 // set of all those that are ordered before it. Threads go by their numbers.
+import racedetector { Kind, Ordering }
 
-pub data Visit { thread: Int, word: u64, is_store: Bool, instruction: u64, locks: List<u64> }
+pub data Visit { thread: Int, word: u64, kind: Kind, instruction: u64, locks: List<u64> }
 
 type Event { before: Set<Int>, released: u64? = none, visit: Visit? = none }
 
 // `latest` is the thread's last event, or else the start that made it. A lock is in `holds` once
-// for each time that it's been acquired.
-type ModelThread { latest: Int, holds: List<u64> = [], is_joined: Bool = false }
+// for each time that it's been acquired. `awaited` has the events for its next acquire fence.
+type ModelThread {
+  latest: Int,
+  holds: List<u64> = [],
+  is_joined: Bool = false,
+  release_fence: Int? = none,
+  awaited: List<Int> = [],
+}
 
-pub type Model { events: List<Event>, threads: List<ModelThread> }
+// `carried` has the events that have been published on each word.
+pub type Model {
+  events: List<Event>,
+  threads: List<ModelThread>,
+  carried: Map<u64, List<Int>> = Map(),
+}
 
 pub fn Model.new() -> Model {
   Model { events: [Event { before: Set() }], threads: [ModelThread { latest: 0 }] }
@@ -19,7 +31,7 @@ pub fn Model.is_running(self, thread: Int) -> Bool { not @threads[thread].is_joi
 
 pub fn Model.holds(self, thread: Int) -> List<u64> { @threads[thread].holds }
 
-// Each of the next four returns false, and does nothing, if the event is impossible.
+// Each of the next five returns false, and does nothing, if the event is impossible.
 pub fn Model.start(edit self, parent: Int) -> Bool {
   if not @is_running(parent) { return false }
   @threads.push(ModelThread { latest: @add_event(parent, []) })
@@ -58,21 +70,58 @@ pub fn Model.release(edit self, thread: Int, lock: u64) -> Bool {
   true
 }
 
-// Returns the access, and every earlier one that it races with.
+pub fn Model.fence(edit self, thread: Int, ordering: Ordering) -> Bool {
+  if not @is_running(thread) or ordering == :relaxed { return false }
+  id = @add_event(thread, if ordering == :release { [] } else { @threads[thread].awaited })
+  if ordering != :acquire { @threads[thread].release_fence = id }
+  true
+}
+
+pub fn Model.can_access(self, thread: Int, kind: Kind, ordering: Ordering) -> Bool {
+  @is_running(thread)
+    and not (kind == :atomic_load and ordering is :release | :both)
+    and not (kind == :atomic_store and ordering is :acquire | :both)
+}
+
+// Returns the access, and every earlier one that it races with. A plain access counts as relaxed.
 pub fn Model.access(
   edit self,
   thread: Int,
   word: u64,
-  is_store: Bool,
+  kind: Kind,
   instruction: u64,
+  ordering: Ordering,
 ) -> (Visit, List<Visit>) {
   locks = Set.of(@threads[thread].holds).keys()
-  visit = Visit { thread, word, is_store, instruction, locks }
-  id = @add_event(thread, [])
+  visit = Visit { thread, word, kind, instruction, locks }
+  carried = copy (@carried.get(word) else [])
+  acquires = ordering is :acquire | :both
+  id = @add_event(thread, if acquires { carried } else { [] })
+  if not acquires and kind is :atomic_load | :atomic_update {
+    @threads[thread].awaited.extend(carried)
+  }
+
+  var published = List<Int>()
+  if ordering is :release | :both {
+    published.push(id)
+  } else if @threads[thread].release_fence is some(fence) {
+    published.push(fence)
+  }
+
+  match kind {
+    :load | :atomic_load => {}
+    :store => @carried[word] = []
+    :atomic_store => @carried[word] = published
+    :atomic_update => @carried[word] = carried + published
+  }
+
   var rivals = List<Visit>()
   for other_id, event in @events {
     other = event.visit else continue
-    is_conflict = other.word == word and (other.is_store or is_store)
+    kinds = [other.kind, kind]
+    is_conflict = other.word == word
+      and kinds.any(one => one is :store | :atomic_store | :atomic_update)
+      and kinds.any(one => one is :load | :store)
     if is_conflict and not @events[id].before.has(other_id) { rivals.push(other) }
   }
 
