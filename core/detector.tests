@@ -287,7 +287,7 @@ test "a collection at every step changes no answer" {
   var rng = random.new(each(0..12))
   twins.compare(
     Detector.new(),
-    twins.any_shape(edit rng),
+    if each(false, true) { twins.any_atomic_shape(edit rng) } else { twins.any_shape(edit rng) },
     rng,
     steps: 150,
     (edit detector) => detector.collect_sites(),

@@ -7,5 +7,7 @@ fn main() {
   for seed in 0..200 {
     var rng = random.new(seed)
     twins.compare(Detector.new(), twins.any_shape(edit rng), rng, steps: 10_000, (edit _) => {})
+    shape = twins.any_atomic_shape(edit rng)
+    twins.compare(Detector.new(), shape, rng, steps: 10_000, (edit _) => {})
   }
 }

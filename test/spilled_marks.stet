@@ -44,6 +44,7 @@ fn with_a_high_counter() {
   for seed in 0..195 {
     var rng = random.new(seed)
     twins.compare(copy worn, twins.any_shape(edit rng), rng, steps: 4_000, (edit _) => {})
+    twins.compare(copy worn, twins.any_atomic_shape(edit rng), rng, steps: 2_000, (edit _) => {})
     tick(edit worn, 1)
   }
 
@@ -58,6 +59,7 @@ fn with_no_room_for_instructions() {
     var rng = random.new(seed)
     shape = Shape { ..twins.any_shape(edit rng), stray_odds: [5, 50, 500][seed % 3] }
     twins.compare(copy worn, shape, rng, steps: 4_000, (edit _) => {})
+    twins.compare(copy worn, Shape { ..shape, atomic_odds: 5 }, rng, steps: 2_000, (edit _) => {})
   }
 }
 

@@ -1,8 +1,9 @@
 // FastTrack in its plainest form, with nothing packed, cached or put off. The model says which
 // answers are allowed, and this says exactly which the detector gives. Threads go by their numbers,
 // and every event has to be a possible one.
+import racedetector { Kind, Ordering }
 
-pub data Visit { thread: Int, word: u64, is_store: Bool, instruction: u64, locks: List<u64> }
+pub data Visit { thread: Int, word: u64, kind: Kind, instruction: u64, locks: List<u64> }
 
 pub data PlainRace { earlier: Visit, later: Visit }
 
@@ -12,11 +13,18 @@ type Clock = Map<Int, Int>
 type Epoch { slot: Int, counter: Int }
 type Mark { epoch: Epoch, visit: Visit }
 
-// `loads` has one for each slot, in their order. A word with more than one is shared.
-type Cell { store: Mark? = none, loads: List<Mark> = [] }
+// `loads` has one for each slot, in their order. A word with more than one is shared. `atomics`
+// has a load and a write for each slot, in that order.
+type Cell { store: Mark? = none, loads: List<Mark> = [], atomics: List<Mark> = [] }
 
 // A lock is in `holds` once for each time that it's been acquired.
-type PlainThread { slot: Int, clock: Clock, holds: List<u64> = [] }
+type PlainThread {
+  slot: Int,
+  clock: Clock,
+  holds: List<u64> = [],
+  fenced: Clock = Map(),
+  awaited: Clock = Map(),
+}
 
 pub type PlainDetector {
   pub readonly races: List<PlainRace> = [],
@@ -27,6 +35,7 @@ pub type PlainDetector {
   slot_count: Int = 1,
   vacated: List<Epoch> = [],
   released: Map<u64, Clock> = Map(),
+  carried: Map<u64, Clock> = Map(),
   cells: Map<u64, Cell> = Map(),
 }
 
@@ -69,36 +78,95 @@ pub fn PlainDetector.release(edit self, thread: Int, lock: u64) {
   state.tick()
 }
 
-pub fn PlainDetector.access(edit self, thread: Int, word: u64, is_store: Bool, instruction: u64) {
-  state = @threads[thread]
-  now = state.now()
+pub fn PlainDetector.fence(edit self, thread: Int, ordering: Ordering) {
+  edit state = @threads[thread]
+  if ordering != :release { merge(edit state.clock, state.awaited) }
+  if ordering != :acquire {
+    state.fenced = state.clock
+    state.tick()
+  }
+}
+
+// A plain access counts as relaxed.
+pub fn PlainDetector.access(
+  edit self,
+  thread: Int,
+  word: u64,
+  kind: Kind,
+  instruction: u64,
+  ordering: Ordering,
+) {
+  edit state = @threads[thread]
+  edit carried = @carried.get_or_insert(word, Map())
+  if kind is :store | :atomic_store { carried.clear() }
+  if ordering is :acquire | :both {
+    state.absorb(carried)
+  } else if kind != :load {
+    merge(edit state.awaited, carried)
+  }
+
+  visit = Visit { thread, word, kind, instruction, locks: Set.of(state.holds).keys() }
   edit cell = @cells.get_or_insert(word, Cell {})
-  has_stored = cell.store?.epoch == now
-  has_loaded = cell.loads is [load] and load.epoch == now
-  is_repeat = if is_store { has_stored and cell.loads.is_empty() } else { has_stored or has_loaded }
-  if is_repeat { return }
-
-  visit = Visit { thread, word, is_store, instruction, locks: Set.of(state.holds).keys() }
-  var rivals = List<Visit>()
-  if cell.store is some(store) and not state.covers(store.epoch) { rivals.push(store.visit) }
-
   @shared_word_count -= Int(cell.loads.size > 1)
-  if is_store {
-    for other in cell.loads {
-      if not state.covers(other.epoch) { rivals.push(other.visit) }
-    }
-
-    cell = Cell { store: Mark { epoch: now, visit } }
+  rivals = if kind is :load | :store {
+    cell.check(visit, state)
   } else {
-    if cell.loads is [only] and state.covers(only.epoch) { cell.loads.clear() }
-    cell.loads.retain(other => other.epoch.slot != now.slot)
-    at = cell.loads.partition_point(other => other.epoch.slot < now.slot)
-    cell.loads.insert(at, Mark { epoch: now, visit })
+    cell.check_atomic(visit, state)
   }
 
   @shared_word_count += Int(cell.loads.size > 1)
+
+  if ordering is :release | :both {
+    merge(edit carried, state.clock)
+    state.tick()
+  } else if kind is :atomic_store | :atomic_update {
+    merge(edit carried, state.fenced)
+  }
+
   for earlier in rivals { @report(PlainRace { earlier, later: copy visit }) }
 }
+
+// This and the next record an access, and return those that it races with.
+fn Cell.check(edit self, visit: Visit, state: PlainThread) -> List<Visit> {
+  is_store = visit.kind == :store
+  atomic_rivals = state.unordered(@atomics).filter(other => is_store or other.kind != :atomic_load)
+  if is_store { @atomics.clear() }
+
+  now = state.now()
+  has_stored = @store?.epoch == now
+  has_loaded = @loads is [load] and load.epoch == now
+  is_repeat = if is_store { has_stored and @loads.is_empty() } else { has_stored or has_loaded }
+  if is_repeat { return atomic_rivals }
+
+  var rivals = List<Visit>()
+  if @store is some(store) and not state.covers(store.epoch) { rivals.push(store.visit) }
+
+  if is_store {
+    rivals += state.unordered(@loads)
+    self = Cell { store: Mark { epoch: now, visit } }
+  } else {
+    if @loads is [only] and state.covers(only.epoch) { @loads.clear() }
+    @loads.retain(other => other.epoch.slot != now.slot)
+    at = @loads.partition_point(other => other.epoch.slot < now.slot)
+    @loads.insert(at, Mark { epoch: now, visit })
+  }
+
+  rivals + atomic_rivals
+}
+
+fn Cell.check_atomic(edit self, visit: Visit, state: PlainThread) -> List<Visit> {
+  mark = Mark { epoch: state.now(), visit }
+  @atomics.retain(other => other.rank() != mark.rank())
+  @atomics.push(mark)
+  @atomics.sort_by(other => other.rank())
+
+  var rivals = List<Visit>()
+  if @store is some(store) and not state.covers(store.epoch) { rivals.push(store.visit) }
+  if visit.kind != :atomic_load { rivals += state.unordered(@loads) }
+  rivals
+}
+
+fn Mark.rank(self) -> (Int, Bool) { (@epoch.slot, @visit.kind != :atomic_load) }
 
 fn PlainDetector.report(edit self, race: PlainRace) {
   (a, b) = (race.earlier.instruction, race.later.instruction)
@@ -114,6 +182,12 @@ fn PlainThread.covers(self, epoch: Epoch) -> Bool {
 
 fn PlainThread.tick(edit self) { @clock.increment(@slot) }
 
-fn PlainThread.absorb(edit self, other: Clock) {
-  for slot, counter in other { @clock[slot] = max(counter, @clock.get(slot) else 0) }
+fn PlainThread.unordered(self, marks: [Mark]) -> List<Visit> {
+  marks.filter(mark => not @covers(mark.epoch)).map(mark => mark.visit)
+}
+
+fn PlainThread.absorb(edit self, other: Clock) { merge(edit @clock, other) }
+
+fn merge(edit clock: Clock, other: Clock) {
+  for slot, counter in other { clock[slot] = max(counter, clock.get(slot) else 0) }
 }

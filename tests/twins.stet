@@ -1,6 +1,6 @@
 // Makes up a program, gives its events to the detector and to the plain version, and panics if
 // their answers ever differ.
-import racedetector { Access, Detector, Race, Thread, main_thread }
+import racedetector { Access, Detector, Kind, Ordering, Race, Thread, main_thread }
 import random
 import ./plain { PlainDetector, PlainRace, Visit }
 
@@ -20,6 +20,9 @@ pub data Shape {
 
   // If this isn't 0, one instruction in so many is anywhere at all.
   stray_odds: Int = 0,
+
+  // If this isn't 0, one step in so many is an atomic access or a fence.
+  atomic_odds: Int = 0,
 }
 
 pub fn any_shape(edit rng: random.Rng) -> Shape {
@@ -32,6 +35,10 @@ pub fn any_shape(edit rng: random.Rng) -> Shape {
     instruction_stride: one_of(edit rng, [u64(1), 4, 0x10_0000, 0x9e37_79b9_7f4a_7c15]),
     instructions: one_of(edit rng, [5, 100, 1_000_000]),
   }
+}
+
+pub fn any_atomic_shape(edit rng: random.Rng) -> Shape {
+  Shape { ..any_shape(edit rng), atomic_odds: one_of(edit rng, [2, 20, 500]) }
 }
 
 fn one_of<T: Copy>(edit rng: random.Rng, choices: [T]) -> T { choices[rng.below(choices.size)] }
@@ -62,7 +69,7 @@ pub fn compare(
 ) {
   var twins = Twins { shape, rng, detector }
   stranger = twins.start(0)
-  for n in 0..shape.array_words { twins.access(0, table_array, n, is_store: true) }
+  for n in 0..shape.array_words { twins.access(0, table_array, n, :store) }
   for _ in 0..shape.idlers { _ = twins.start(0) }
   for _ in 0..shape.workers { twins.busy.push(twins.start(0)) }
 
@@ -75,13 +82,18 @@ pub fn compare(
 
   // The stranger comes after nothing, so its stores bring out all that the words remember.
   for array in 0..first_own_array + shape.workers {
-    for n in 0..shape.array_words { twins.access(stranger, array, n, is_store: true) }
+    for n in 0..shape.array_words { twins.access(stranger, array, n, :store) }
   }
 
   twins.compare_reports()
 }
 
 fn Twins.step(edit self, thread: Int) {
+  if @shape.atomic_odds != 0 and @rng.below(@shape.atomic_odds) == 0 {
+    @step_atomically(thread)
+    return
+  }
+
   own_array = first_own_array + thread % @shape.workers
   if @rng.below(@shape.care) == 0 {
     @run_through(thread, @rng.below(first_own_array + @shape.workers))
@@ -90,14 +102,12 @@ fn Twins.step(edit self, thread: Int) {
 
   match @rng.below(32) {
     0..=11 => @run_through(thread, own_array)
-    12..=23 => @access(thread, table_array, @rng.below(@shape.array_words), is_store: false)
+    12..=23 => @access(thread, table_array, @rng.below(@shape.array_words), :load)
     24..=26 => {
       record = @rng.below(@shape.array_words)
       lock = u64(record % lock_count)
       if not @try_acquire(thread, lock) { return }
-      for _ in 0..2 {
-        @access(thread, record_array, record, is_store: @rng.below(2) == 0)
-      }
+      for _ in 0..2 { @access(thread, record_array, record, @load_or_store(2)) }
 
       @release(thread, lock)
     }
@@ -106,31 +116,68 @@ fn Twins.step(edit self, thread: Int) {
     else => {
       helper = @start(thread)
       @run_through(helper, own_array)
+      if @shape.atomic_odds != 0 and @rng.below(@shape.atomic_odds) == 0 {
+        @step_atomically(helper)
+      }
+
       if @rng.below(4) == 0 { @run_through(thread, own_array) }
-      @access(helper, table_array, @rng.below(@shape.array_words), is_store: false)
+      @access(helper, table_array, @rng.below(@shape.array_words), :load)
       @detector.join(@threads[thread], @threads[helper])
       @plain.join(thread, helper)
     }
   }
 }
 
-fn Twins.run_through(edit self, thread: Int, array: Int) {
-  first = @rng.below(@shape.array_words)
-  for n in first..min(first + @rng.between(1, 8), @shape.array_words) {
-    @access(thread, array, n, is_store: @rng.below(3) == 0)
+// Half of these accesses are to the first few records, and the rest are to any word at all.
+fn Twins.step_atomically(edit self, thread: Int) {
+  (array, n) = if @rng.below(2) == 0 {
+    (record_array, @rng.below(3))
+  } else {
+    (@rng.below(first_own_array + @shape.workers), @rng.below(@shape.array_words))
+  }
+
+  match @rng.below(4) {
+    0 => @access(thread, array, n, :atomic_load, one_of(edit @rng, [Ordering.relaxed, :acquire]))
+    1 => @access(thread, array, n, :atomic_store, one_of(edit @rng, [Ordering.relaxed, :release]))
+    2 => @access(thread, array, n, :atomic_update, one_of(edit @rng, Ordering.all))
+    else => {
+      ordering = one_of(edit @rng, [Ordering.acquire, :release, :both])
+      @detector.fence(@threads[thread], ordering)
+      @plain.fence(thread, ordering)
+    }
   }
 }
 
-fn Twins.access(edit self, thread: Int, array: Int, n: Int, is_store: Bool) {
+fn Twins.load_or_store(edit self, store_odds: Int) -> Kind {
+  if @rng.below(store_odds) == 0 { :store } else { :load }
+}
+
+fn Twins.run_through(edit self, thread: Int, array: Int) {
+  first = @rng.below(@shape.array_words)
+  for n in first..min(first + @rng.between(1, 8), @shape.array_words) {
+    @access(thread, array, n, @load_or_store(3))
+  }
+}
+
+fn Twins.access(
+  edit self,
+  thread: Int,
+  array: Int,
+  n: Int,
+  kind: Kind,
+  ordering: Ordering = :relaxed,
+) {
   word = u64(array) *% @shape.word_stride +% u64(n)
   instruction = @any_instruction()
-  if is_store {
-    @detector.store(@threads[thread], word, instruction)
-  } else {
-    @detector.load(@threads[thread], word, instruction)
+  match kind {
+    :load => @detector.load(@threads[thread], word, instruction)
+    :store => @detector.store(@threads[thread], word, instruction)
+    :atomic_load => @detector.atomic_load(@threads[thread], word, instruction, ordering)
+    :atomic_store => @detector.atomic_store(@threads[thread], word, instruction, ordering)
+    :atomic_update => @detector.atomic_update(@threads[thread], word, instruction, ordering)
   }
 
-  @plain.access(thread, word, is_store, instruction)
+  @plain.access(thread, word, kind, instruction, ordering)
   ensure(@detector.races().size == @plain.races.size, "the number of races")
   ensure(@detector.shared_word_count() == @plain.shared_word_count, "the number of shared words")
   ensure((@detector.first_race(word) is not none) == @plain.first_races.has(word), "a word's race")
@@ -181,7 +228,7 @@ fn as_visit(word: u64, access: Access) -> Visit {
   Visit {
     thread: access.thread.number,
     word,
-    is_store: access.kind == :store,
+    kind: access.kind,
     instruction: access.instruction,
     locks: access.locks,
   }
