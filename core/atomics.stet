@@ -17,8 +17,7 @@ pub type Atomics { words: Map<Word, List<Record>> = Map() }
 
 pub fn Atomics.new() -> Atomics { Atomics {} }
 
-// Whether a word has had an atomic access since its last plain store.
-pub inline fn Atomics.has(self, word: Word) -> Bool { not @words.is_empty() and @words.has(word) }
+pub inline fn Atomics.is_empty(self) -> Bool { @words.is_empty() }
 
 pub fn Atomics.record(edit self, kind: Kind, word: Word, slot: Slot, trace: Trace) {
   record = Record { mark: trace.mark, held: trace.held, slot, kind }
@@ -34,7 +33,8 @@ pub fn Atomics.check(
   marks: Marks,
   edit rivals: List<Rival>,
 ) {
-  for record in @words[word] {
+  records = @words.get(word) else return
+  for record in records {
     if kinds_conflict(record.kind, kind) and not clock.covers(marks.stamp(record.mark)) {
       rivals.push(Rival {
         kind: record.kind,

@@ -463,16 +463,33 @@ fn Detector.access_atomically(
     @relay.receive(word, ordering, edit @threads.running(thread).clock)
   }
 
-  @check(kind, thread, word, instruction)
+  @check_atomic(kind, thread, word, instruction)
   if kind.writes {
     @relay.publish(word, ordering, edit @threads.running(thread).clock)
   }
-
-  // A release changes the thread's stamp, which the check may have left in the runner.
-  if ordering.releases { @runner = Runner {} }
 }
 
-// Checks and records any access, once no lock is reserved.
+// Does for an atomic access what `check` does for a plain one.
+fn Detector.check_atomic(
+  edit self,
+  kind: Kind,
+  thread: Thread,
+  word: Word,
+  instruction: Instruction,
+) {
+  state = @threads.running(thread)
+  trace = @marks.trace(state.clock.now, state.holding.name, instruction)
+  @shadow.check_atomic(kind, word, state.clock, @marks, edit @rivals)
+  @atomics.record(kind, word, slot_for(thread), trace)
+  if not @rivals.is_empty() {
+    report(edit @findings, word, Rival { kind, trace }, @rivals, @threads, @marks)
+    @rivals.clear()
+  }
+
+  @collect_sites_if_due()
+}
+
+// Checks and records any plain access, once no lock is reserved.
 fn Detector.check(edit self, kind: Kind, thread: Thread, word: Word, instruction: Instruction) {
   spec was = old self
 
@@ -489,16 +506,13 @@ fn Detector.check(edit self, kind: Kind, thread: Thread, word: Word, instruction
     @runner = Runner { number: thread.number, slot: slot_for(thread), stencil }
   }
 
-  match kind {
-    :load => @shadow.load(word, trace, state.clock, @marks, edit @rivals)
-    :store => @shadow.store(word, trace, state.clock, @marks, edit @rivals)
-    :atomic_load | :atomic_store | :atomic_update => {
-      @shadow.check_atomic(kind, word, state.clock, @marks, edit @rivals)
-      @atomics.record(kind, word, slot_for(thread), trace)
-    }
+  if kind == :load {
+    @shadow.load(word, trace, state.clock, @marks, edit @rivals)
+  } else {
+    @shadow.store(word, trace, state.clock, @marks, edit @rivals)
   }
 
-  if not kind.is_atomic and @atomics.has(word) {
+  if not @atomics.is_empty() {
     @atomics.check(kind, word, state.clock, @marks, edit @rivals)
   }
 
