@@ -3,15 +3,20 @@
 import racedetector { Detector, Instruction, Lock, Thread, Word, main_thread }
 import random
 
-table Workload   | racy_words: Int {
-  private_arrays | 0
-  scattered      | 0
-  shared_table   | 0
-  one_lock       | 0
-  bank           | 0
-  short_threads  | 0
-  many_threads   | 0
-  all_racy       | million
+table Workload    | racy_words: Int {
+  private_arrays  | 0
+  scattered       | 0
+  shared_table    | 0
+  one_lock        | 0
+  bank            | 0
+  short_threads   | 0
+  many_threads    | 0
+  all_racy        | million
+  atomic_counter  | 0
+  spinlock        | 0
+  counted_objects | 0
+  flags_nearby    | 0
+  flags_apart     | 0
 }
 
 const million = 1 << 20
@@ -126,6 +131,56 @@ fn all_racy(edit detector: Detector) -> Int {
   8 * million
 }
 
+// Eight threads bump one counter, which orders nothing.
+fn atomic_counter(edit detector: Detector) -> Int {
+  workers = start_threads(edit detector, 8)
+  for _ in 0..million {
+    for worker in workers { detector.atomic_update(worker, 0, 1, :relaxed) }
+  }
+
+  8 * million
+}
+
+// Eight threads take turns to update one counter, under a spinlock in the next word.
+fn spinlock(edit detector: Detector) -> Int {
+  workers = start_threads(edit detector, 8)
+  for _ in 0..million / 2 {
+    for worker in workers {
+      detector.atomic_update(worker, 0, 1, :acquire)
+      detector.load(worker, 1, 2)
+      detector.store(worker, 1, 3)
+      detector.atomic_store(worker, 0, 4, :release)
+    }
+  }
+
+  16 * million
+}
+
+// Four threads read each of a million objects, and drop their references. The last then writes it.
+fn counted_objects(edit detector: Detector) -> Int {
+  workers = start_threads(edit detector, 4)
+  for n, worker in workers {
+    for count in 0..2 * million by 2 {
+      detector.load(worker, Word(count + 1), 1)
+      detector.atomic_update(worker, Word(count), 2, :release)
+      if n < 3 { continue }
+      detector.fence(worker, :acquire)
+      detector.store(worker, Word(count + 1), 3)
+    }
+  }
+
+  10 * million
+}
+
+// This is `private_arrays`, once 4,096 words from `first` on have been used as flags.
+fn arrays_with_flags(edit detector: Detector, first: Word) -> Int {
+  for n in 0..4096 {
+    detector.atomic_store(main_thread, first + 256 * Word(n), 3, :release)
+  }
+
+  4096 + private_arrays(edit detector)
+}
+
 fn run(workload: Workload, edit detector: Detector) -> Int {
   match workload {
     :private_arrays => private_arrays(edit detector)
@@ -136,6 +191,11 @@ fn run(workload: Workload, edit detector: Detector) -> Int {
     :short_threads => short_threads(edit detector)
     :many_threads => many_threads(edit detector)
     :all_racy => all_racy(edit detector)
+    :atomic_counter => atomic_counter(edit detector)
+    :spinlock => spinlock(edit detector)
+    :counted_objects => counted_objects(edit detector)
+    :flags_nearby => arrays_with_flags(edit detector, 0)
+    :flags_apart => arrays_with_flags(edit detector, million)
   }
 }
 
