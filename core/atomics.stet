@@ -3,23 +3,109 @@
 // Atomic accesses needn't be in any order, so one only stands for those of its own slot. A word
 // therefore keeps each slot's last load and its last write, until a plain store stands for them
 // all.
-import ./clock { Clock, Slot }
+import ./clock { Clock, Slot, slot_of }
 import ./findings { Kind, Word, kinds_conflict }
-import ./marks { Mark, Marks, Trace }
-import ./shadow { Rival }
+import ./marks { Mark, Marks, Trace, blank, survives }
+import ./shadow { Check, Rival }
 import ./sites { Held, Survivors }
 
 // With a Trace as a field, this would take 24 bytes and not 16.
 type Record { mark: Mark, held: Held, slot: Slot, kind: Kind }
 
-// Each word's records are sorted by their keys.
 pub type Atomics { words: Map<Word, List<Record>> = Map() }
+  // No key comes twice, so a word has at most two records for each slot.
+  claim every _, records in @words { is_by_key(records) }
+
+spec fn Atomics.records(self, word: Word) -> [Record] {
+  if @words.get(word) is some(records) { records } else { [] }
+}
+
+pub spec fn Atomics.has(self, word: Word) -> Bool { @words.has(word) }
+
+pub spec fn Atomics.remembers(self, word: Word, kind: Kind, mark: Mark) -> Bool {
+  any record in @records(word) { record.kind == kind and record.mark == mark }
+}
+
+pub spec fn Atomics.is_valid(self, marks: Marks) -> Bool {
+  every word: Word {
+    every record in @records(word) {
+      record.kind.is_atomic
+        and marks.can_read(record.mark)
+        and slot_of(marks.stamp_in(record.mark)) == record.slot
+    }
+  }
+}
+
+// Whether an access races with this one of its word's marks.
+pub spec fn Atomics.has_rival(self, check: Check, kind: Kind, mark: Mark) -> Bool {
+  @remembers(check.word, kind, mark)
+    and kinds_conflict(kind, check.kind)
+    and not check.clock.covers(check.marks.stamp_in(mark))
+}
+
+pub spec fn Atomics.has_no_rival(self, check: Check) -> Bool {
+  every kind: Kind {
+    every mark: Mark { not @has_rival(check, kind, mark) }
+  }
+}
+
+// What an atomic access does. Its mark only displaces one of its own slot's, which writes if it
+// does.
+pub spec fn Atomics.has_recorded(self, check: Check, before: Atomics) -> Bool {
+  @is_valid(check.marks) and @remembers(check.word, check.kind, check.mark) and every word: Word {
+    (word == check.word or @has(word) == before.has(word)) and every kind: Kind {
+      every mark: Mark {
+        is_kept = @remembers(word, kind, mark)
+        was_kept = before.remembers(word, kind, mark)
+        (if is_kept and not was_kept {
+          word == check.word and kind == check.kind and mark == check.mark
+        })
+          and if was_kept and not is_kept {
+            word == check.word
+              and kind.writes == check.kind.writes
+              and slot_of(check.marks.stamp_in(mark)) == slot_of(check.clock.now)
+          }
+      }
+    }
+  }
+}
+
+// What a plain access does. A store has its word forget every mark.
+pub spec fn Atomics.has_checked(self, check: Check, before: Atomics) -> Bool {
+  every word: Word {
+    is_cleared = word == check.word and check.kind == :store
+    @has(word) == (before.has(word) and not is_cleared)
+      and @records(word) == if is_cleared { [] } else { before.records(word) }
+  }
+}
+
+// Whether each mark that a word remembers means what it did.
+pub spec fn Atomics.keeps_meaning(self, marks: Marks, before: Marks) -> Bool {
+  every word: Word {
+    every record in @records(word) {
+      if before.can_read(record.mark) { marks.keeps(record.mark, before) }
+    }
+  }
+}
 
 pub fn Atomics.new() -> Atomics { Atomics {} }
 
 pub inline fn Atomics.is_empty(self) -> Bool { @words.is_empty() }
 
-pub fn Atomics.record(edit self, kind: Kind, word: Word, slot: Slot, trace: Trace) {
+internal fn Atomics.record(
+  edit self,
+  kind: Kind,
+  word: Word,
+  slot: Slot,
+  trace: Trace,
+  check: ProofOnly<Check>,
+) {
+  proved require check.kind == kind and check.word == word and check.mark == trace.mark
+  proved require @is_valid(check.marks) and kind.is_atomic and check.marks.can_read(trace.mark)
+  proved require check.marks.stamp_in(trace.mark) == check.clock.now
+    and slot_of(check.clock.now) == slot
+  claim @has_recorded(check, old self)
+
   record = Record { mark: trace.mark, held: trace.held, slot, kind }
   put_record(edit @words.get_or_insert(word, []), record)
 }
@@ -33,8 +119,27 @@ pub fn Atomics.check(
   marks: Marks,
   edit rivals: List<Rival>,
 ) {
+  spec check = Check { kind, word, mark: blank, clock, marks }
+  spec was = old self
+
+  claim @has_checked(check, was) and (old rivals).is_prefix_of(rivals)
+  claim every rival in rivals[(old rivals).size..] {
+    was.has_rival(check, rival.kind, rival.trace.mark)
+  }
+
+  claim if rivals.is_empty() { was.has_no_rival(check) }
+
   records = @words.get(word) else return
-  for record in records {
+  for done, record in records {
+    invariant (old rivals).is_prefix_of(rivals)
+    invariant every rival in rivals[(old rivals).size..] {
+      was.has_rival(check, rival.kind, rival.trace.mark)
+    }
+
+    invariant if rivals.is_empty() {
+      every other in records[..done] { not was.has_rival(check, other.kind, other.mark) }
+    }
+
     if kinds_conflict(record.kind, kind) and not clock.covers(marks.stamp(record.mark)) {
       rivals.push(Rival {
         kind: record.kind,
@@ -48,9 +153,13 @@ pub fn Atomics.check(
 
 // Saves every spilled mark's site from the next sweep.
 internal fn Atomics.keep_marks(self, marks: Marks, edit survivors: Survivors) {
-  for _, records in @words {
-    for record in records { marks.keep(record.mark, edit survivors) }
+  proved require marks.sites.has_whole_paths(survivors)
+  claim marks.sites.has_whole_paths(survivors) and survivors.has_all(old survivors)
+  claim every _, records in @words {
+    every record in records { survives(record.mark, survivors) }
   }
+
+  for _, records in @words { keep_each(records, marks, edit survivors) }
 }
 
 // Calls `visit` with the locks of every packed mark.
@@ -63,7 +172,26 @@ pub fn Atomics.each_held(self, visit: fn(Held)) {
 // A record replaces the one that has its key.
 fn Record.key(self) -> Int { 2 * Int(@slot) + Int(@kind.writes) }
 
+spec fn is_by_key(records: [Record]) -> Bool {
+  every j in 0..records.size {
+    every i in 0..j { records[i].key() < records[j].key() }
+  }
+}
+
+fn keep_each(records: [Record], marks: Marks, edit survivors: Survivors) {
+  proved require marks.sites.has_whole_paths(survivors)
+  claim marks.sites.has_whole_paths(survivors) and survivors.has_all(old survivors)
+  claim every record in records { survives(record.mark, survivors) }
+
+  for record in records { marks.keep(record.mark, edit survivors) }
+}
+
 fn put_record(edit records: List<Record>, record: Record) {
+  proved require is_by_key(records)
+  claim is_by_key(records) and records.has(record)
+  claim every other in records { other == record or (old records).has(other) }
+  claim every other in old records { other.key() == record.key() or records.has(other) }
+
   at = records.partition_point(other => other.key() < record.key())
   if at < records.size and records[at].key() == record.key() {
     records[at] = record

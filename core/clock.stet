@@ -137,21 +137,70 @@ pub fn Clock.assign(edit self, other: Clock) {
 // whose `stamp` is kept apart for the same reason as a clock's `now`.
 pub type Past { home: Slot = 0, stamp: Stamp = before_all, seen: List<Stamp> = [] }
 
+pub spec fn Past.latest(self, slot: Slot) -> Stamp {
+  if slot == @home { @stamp } else { stamp_in(@seen, slot) }
+}
+
+pub spec fn Past.knows(self, stamp: Stamp) -> Bool { stamp <= @latest(slot_of(stamp)) }
+
+// Whether this has all of a clock, if it has that one's own stamp.
+pub spec fn Past.heeds(self, clock: Clock) -> Bool {
+  if @knows(clock.now) {
+    every slot: Slot { clock.latest(slot) <= @latest(slot) }
+  }
+}
+
+// Whether this is `before`, with all that `other` knows and nothing more.
+pub spec fn Past.is_merge_of(self, before: Past, other: Past) -> Bool {
+  every slot: Slot {
+    @latest(slot) == max(before.latest(slot), other.latest(slot))
+  }
+}
+
+pub spec fn Past.has_added(self, clock: Clock, before: Past) -> Bool {
+  every slot: Slot {
+    @latest(slot) == max(before.latest(slot), clock.latest(slot))
+  }
+}
+
+pub spec fn Clock.has_taken_in(self, past: Past, before: Clock) -> Bool {
+  @now == before.now and every slot: Slot {
+    slot == slot_of(@now) or @latest(slot) == max(before.latest(slot), past.latest(slot))
+  }
+}
+
+spec fn stamp_in(seen: [Stamp], slot: Slot) -> Stamp { seen.get(slot) else before_all }
+
 pub fn Past.new() -> Past { Past {} }
 
 pub fn Past.is_empty(self) -> Bool { @stamp == before_all and @seen.is_empty() }
 
 // Adds all that a clock comes after, and its own stamp. The clock then has to tick.
-pub fn Past.add_clock(edit self, clock: Clock) { @raise(slot_of(clock.now), clock.now, clock.seen) }
+pub fn Past.add_clock(edit self, clock: Clock) {
+  claim @has_added(clock, old self)
 
-pub fn Past.add_all(edit self, other: Past) { @raise(other.home, other.stamp, other.seen) }
+  @raise(slot_of(clock.now), clock.now, clock.seen)
+}
+
+pub fn Past.add_all(edit self, other: Past) {
+  claim @is_merge_of(old self, other)
+
+  @raise(other.home, other.stamp, other.seen)
+}
 
 // Orders this clock after all of `past`.
 pub fn Clock.take_in(edit self, past: Past) {
+  claim @has_taken_in(past, old self)
+
   raise_others(edit @seen, slot_of(@now), past.home, past.stamp, past.seen)
 }
 
 fn Past.raise(edit self, home: Slot, stamp: Stamp, seen: [Stamp]) {
+  claim every slot: Slot {
+    @latest(slot)
+      == max((old self).latest(slot), if slot == home { stamp } else { stamp_in(seen, slot) })
+  }
+
   if @is_empty() { @home = home }
   @stamp = max(@stamp, if home == @home { stamp } else { seen.get(@home) else before_all })
   raise_others(edit @seen, @home, home, stamp, seen)
@@ -159,6 +208,11 @@ fn Past.raise(edit self, home: Slot, stamp: Stamp, seen: [Stamp]) {
 
 // Raises every slot's stamp but `own`'s to its floor, which is `stamp` in the slot `home`.
 fn raise_others(edit seen: List<Stamp>, own: Slot, home: Slot, stamp: Stamp, floors: [Stamp]) {
+  claim every slot: Slot {
+    floor = if slot == home { stamp } else { stamp_in(floors, slot) }
+    slot == own or stamp_in(seen, slot) == max(stamp_in(old seen, slot), floor)
+  }
+
   at_home = max(stamp, seen.get(home) else before_all)
   seen.grow_to(max(floors.size, if home == own { 0 } else { Int(home) + 1 }), before_all)
   raise_each(edit seen[..floors.size], floors)

@@ -5,7 +5,7 @@
 part rules, proofs/detector
 
 import ./atomics { Atomics }
-import ./clock { Clock, Slot, Stamp, slot_of }
+import ./clock { Clock, Slot, Stamp, before_all, slot_of }
 import ./findings {
   Clash, Findings, Instruction, Kind, Lock, Outline, Party, Race, Side, Word, is_between,
   outline_of,
@@ -14,7 +14,7 @@ import ./locks { Locks }
 import ./marks { Mark, Marks, Stencil, Trace, blank_stencil, locked_trace, stencil_is_true }
 import ./order { Order, now_is_new }
 import ./refusal { Refusal }
-import ./relay { Ordering, Relay }
+import ./relay { Ordering, Place, Relay }
 import ./shadow { Check, Rival, Shadow }
 import ./sites { Held, held_on, no_locks }
 import ./threads { Thread, Threads, main_thread, slot_for }
@@ -46,6 +46,8 @@ pub type Detector {
   claim @ledger().is_valid()
   claim can_acquire(@order(), @reserved)
   claim @has_valid_runner()
+  claim @has_valid_fences()
+  claim @watches_atomics()
   claim @rivals.is_empty()
   claim @findings.is_spelled_by(@marks.sites)
 
@@ -95,6 +97,13 @@ pub fn Detector.atomic_load(
   instruction: Instruction,
   ordering: Ordering,
 ) fails Refusal {
+  claim succeeds == ((old self).is_running(thread) and not releases(ordering))
+  claim if fails {
+    @is_same_as(old self)
+  } else {
+    @has_handled_atomic(:atomic_load, thread, word, instruction, ordering, old self)
+  }
+
   if ordering.releases { fail Refusal.load_releases }
   @access_atomically(:atomic_load, thread, word, instruction, ordering)
 }
@@ -107,6 +116,13 @@ pub fn Detector.atomic_store(
   instruction: Instruction,
   ordering: Ordering,
 ) fails Refusal {
+  claim succeeds == ((old self).is_running(thread) and not acquires(ordering))
+  claim if fails {
+    @is_same_as(old self)
+  } else {
+    @has_handled_atomic(:atomic_store, thread, word, instruction, ordering, old self)
+  }
+
   if ordering.acquires { fail Refusal.store_acquires }
   @access_atomically(:atomic_store, thread, word, instruction, ordering)
 }
@@ -119,16 +135,29 @@ pub fn Detector.atomic_update(
   instruction: Instruction,
   ordering: Ordering,
 ) fails Refusal {
+  claim succeeds == (old self).is_running(thread)
+  claim if fails {
+    @is_same_as(old self)
+  } else {
+    @has_handled_atomic(:atomic_update, thread, word, instruction, ordering, old self)
+  }
+
   @access_atomically(:atomic_update, thread, word, instruction, ordering)
 }
 
 // Records that a thread has passed a fence, which can't be relaxed.
 pub fn Detector.fence(edit self, thread: Thread, ordering: Ordering) fails Refusal {
+  spec was = old self
+
+  claim succeeds == (was.is_running(thread) and ordering != :relaxed)
+  claim if fails { @is_same_as(was) } else { @has_fenced(thread, ordering, was) }
+  claim @keeps_locks(was) and @keeps_history(was)
+
   if ordering == :relaxed { fail Refusal.relaxed_fence }
   _ = @threads.running(thread)
   @settle()
-  if ordering.acquires { @relay.acquire_fence(edit @threads.running(thread).clock) }
-  if ordering.releases { @relay.release_fence(edit @threads.running(thread).clock) }
+  if ordering.acquires { @acquire_fence(thread) }
+  if ordering.releases { @release_fence(thread) }
 }
 
 // Records that a thread has got a lock, which is when its wait ends and not when it begins. The
@@ -148,7 +177,7 @@ pub fn Detector.acquire(edit self, thread: Thread, lock: Lock) fails Refusal {
 
   claim every other: Thread { other == thread or @keeps_thread(other, was) }
   claim every other: Lock { @keeps_releases(other, was) }
-  claim @is_running(thread) == was.is_running(thread) and @keeps_history(was)
+  claim @is_running(thread) == was.is_running(thread) and @keeps_places(was) and @keeps_history(was)
 
   _ = @threads.running(thread)
   @runner = Runner {}
@@ -167,6 +196,11 @@ pub fn Detector.acquire(edit self, thread: Thread, lock: Lock) fails Refusal {
   prove @is_same_as(was)
   spec settled = self
   spec before = @order()
+  prove before.is_valid() and before.threads.admits(before.released(lock))
+  prove @clock_of(thread).can_merge(before.released(lock))
+  spec holder = before.locks.state_of(lock).holder
+  prove was.holds(holder, lock) == settled.holds(holder, lock) == before.locks.state_of(lock).depth
+  prove was.is_held_by_other(thread, lock) == (was.holds(holder, lock) != 0 and holder != thread)
   @locks.acquire(thread, lock, edit @threads.running(thread), edit @marks.sites)
   proof if before.locks.state_of(lock).depth == 0 {
     order.acquire_continues(before, @order(), slot_for(thread), lock)
@@ -175,7 +209,9 @@ pub fn Detector.acquire(edit self, thread: Thread, lock: Lock) fails Refusal {
   }
 
   prove @order().is_valid() and @order().continues(before)
+  prove @marks.extends(settled.marks)
   proof ledger_continues(settled.ledger(), @ledger())
+  prove @changes_holds(thread, lock, 1, settled)
   prove every other: Lock { @keeps_releases(other, settled) }
   prove every other: Thread { other == thread or @keeps_thread(other, settled) }
   prove every visit in @visits {
@@ -202,7 +238,7 @@ pub fn Detector.release(edit self, thread: Thread, lock: Lock) fails Refusal {
   }
 
   claim every other: Lock { other == lock or @keeps_releases(other, was) }
-  claim @keeps_threads(was) and @keeps_history(was)
+  claim @keeps_threads(was) and @keeps_places(was) and @keeps_history(was)
 
   @settle()
   spec settled = self
@@ -214,7 +250,9 @@ pub fn Detector.release(edit self, thread: Thread, lock: Lock) fails Refusal {
     order.recount_continues(before, @order(), slot_for(thread), lock)
   }
 
+  prove @marks.extends(settled.marks)
   proof ledger_continues(settled.ledger(), @ledger())
+  prove was.holds(thread, lock) == settled.holds(thread, lock)
   prove was.holds(thread, lock) == before.locks.state_of(lock).depth
   prove @keeps_threads(settled)
 
@@ -243,7 +281,14 @@ pub fn Detector.start(edit self, parent: Thread) -> Thread fails Refusal {
       and every other: Thread { other == result or @keeps_thread(other, was) }
   }
 
-  claim @keeps_locks(was) and @keeps_history(was)
+  // It has made no release fence, and nothing awaits its acquire fence.
+  claim if succeeds {
+    every visit in @visits {
+      not @carries(released_by(result), visit) and not @carries(awaited_by(result), visit)
+    }
+  }
+
+  claim @keeps_locks(was) and @keeps_places(was) and @keeps_history(was)
 
   @settle()
   spec before = @ledger()
@@ -273,14 +318,24 @@ pub fn Detector.join(edit self, waiter: Thread, finished: Thread) fails Refusal 
       }
   }
 
+  // The finished thread's fences go to nobody.
+  claim every place: Place {
+    place == released_by(finished)
+      or place == awaited_by(finished)
+      or every visit in @visits { @carries(place, visit) == was.carries(place, visit) }
+  }
+
   claim @keeps_locks(was) and @keeps_history(was)
 
   @settle()
   spec before = @ledger()
   @threads.join(waiter, finished)
+  spec joined = Ledger { ..before, order: Order { ..before.order, threads: @threads } }
+  proof order.join_continues(before.order, joined.order, slot_for(waiter), slot_for(finished))
+  proof ledger_continues(before, joined)
   @relay.vacate(slot_for(finished))
-  proof order.join_continues(before.order, @order(), slot_for(waiter), slot_for(finished))
-  proof ledger_continues(before, @ledger())
+  proof order.emptying_continues(joined.order, @order())
+  proof ledger_continues(joined, @ledger())
 }
 
 // Returns one race for each pair of instructions, in the order that they were found.
@@ -349,6 +404,7 @@ inline fn Detector.try_quickly(
 ) -> Bool {
   spec was = old self
 
+  proved require is_plain(kind)
   claim if result {
     was.is_running(thread) and @has_handled(kind, thread, word, instruction, was)
   } else {
@@ -374,7 +430,9 @@ inline fn Detector.try_quickly(
   }
 
   @visits = proof_only(@visits + [visit])
+  proof plain_access_records(was.ledger(), @ledger(), was.ledger().check_of(visit, mark))
   proof access_continues(was.ledger(), @ledger(), visit, mark)
+  proof now_is_new(@order(), slot)
   true
 }
 
@@ -401,7 +459,7 @@ fn Detector.check_store(edit self, thread: Thread, word: Word, instruction: Inst
   }
 
   if not @try_under_lock(:store, thread, word, instruction) {
-    @relay.empty(word)
+    @empty(word)
     @check(:store, thread, word, instruction)
   }
 }
@@ -417,6 +475,7 @@ inline fn Detector.try_under_lock(
 ) -> Bool {
   spec was = old self
 
+  proved require is_plain(kind)
   claim succeeds == was.is_running(thread)
   claim if succeeds and result {
     @has_handled(kind, thread, word, instruction, was)
@@ -442,6 +501,12 @@ inline fn Detector.try_under_lock(
   if not @shadow.try_in_order(kind, word, trace, state.clock, proof_only(@marks)) { return false }
 
   @visits = proof_only(@visits + [visit])
+  proof plain_access_records(
+    settled.ledger(),
+    @ledger(),
+    settled.ledger().check_of(visit, trace.mark),
+  )
+  proof now_is_new(@order(), slot_for(thread))
   proof access_continues(settled.ledger(), @ledger(), visit, trace.mark)
   prove @has_handled(kind, thread, word, instruction, settled)
   true
@@ -455,18 +520,23 @@ fn Detector.access_atomically(
   instruction: Instruction,
   ordering: Ordering,
 ) {
-  _ = @threads.running(thread)
-  @settle()
-  if kind == :atomic_store {
-    @relay.empty(word)
+  spec was = old self
+
+  proved require not is_plain(kind)
+  proved require (writes(kind) or not releases(ordering))
+    and (kind != :atomic_store or not acquires(ordering))
+  claim succeeds == was.is_running(thread)
+  claim if fails {
+    @is_same_as(was)
   } else {
-    @relay.receive(word, ordering, edit @threads.running(thread).clock)
+    @has_handled_atomic(kind, thread, word, instruction, ordering, was)
   }
 
+  _ = @threads.running(thread)
+  @settle()
+  if kind == :atomic_store { @empty(word) } else { @receive(thread, word, ordering) }
   @check_atomic(kind, thread, word, instruction)
-  if kind.writes {
-    @relay.publish(word, ordering, edit @threads.running(thread).clock)
-  }
+  if kind.writes { @publish(thread, word, ordering) }
 }
 
 // Does for an atomic access what `check` does for a plain one.
@@ -477,30 +547,145 @@ fn Detector.check_atomic(
   word: Word,
   instruction: Instruction,
 ) {
+  spec was = old self
+
+  proved require @is_settled_for(thread) and not is_plain(kind)
+  claim succeeds and @has_checked(kind, thread, word, instruction, was)
+  claim @is_settled_for(thread) and @shadow.is_watched(word)
+
+  spec visit = @visit(kind, thread, word, instruction)
   state = @threads.running(thread)
   trace = @marks.trace(state.clock.now, state.holding.name, instruction)
+  proof ledger_continues(was.ledger(), @ledger())
+  prove @findings.is_spelled_by(@marks.sites)
+  spec before = @ledger()
+  spec check = before.check_of(visit, trace.mark)
+  prove before.is_next(visit, trace.mark) and slot_of(visit.stamp) == slot_for(thread)
   @shadow.check_atomic(kind, word, state.clock, @marks, edit @rivals)
-  @atomics.record(kind, word, slot_for(thread), trace)
+  @atomics.record(kind, word, slot_for(thread), trace, proof_only(check))
+
+  spec rivals = @rivals
+  prove @shadow.keeps_watch(was.shadow)
+  prove every rival in rivals { before.has_rival(check, rival.kind, rival.trace.mark) }
+  prove if rivals.is_empty() { before.passes(check) }
   if not @rivals.is_empty() {
     report(edit @findings, word, Rival { kind, trace }, @rivals, @threads, @marks)
     @rivals.clear()
   }
 
+  @visits = proof_only(@visits + [visit])
+  proof atomic_access_records(before, @ledger(), check)
+  proof access_continues(before, @ledger(), visit, trace.mark)
+  prove @findings.is_spelled_by(@marks.sites)
+  proof access_is_judged(was, self, visit, trace, rivals)
   @collect_sites_if_due()
+}
+
+// The next five each take one of the Relay's steps, and say what it does to the order.
+inline fn Detector.empty(edit self, word: Word) {
+  spec was = old self
+
+  claim identical(self, Detector { ..was, relay: @relay })
+  claim every place: Place {
+    every visit in @visits {
+      @carries(place, visit) == (was.carries(place, visit) and place != :word(word))
+    }
+  }
+
+  @relay.empty(word)
+  proof order.emptying_continues(was.order(), @order())
+  proof ledger_continues(was.ledger(), @ledger())
+}
+
+fn Detector.receive(edit self, thread: Thread, word: Word, ordering: Ordering) {
+  spec was = old self
+  spec source = Place.word(word)
+
+  proved require @is_settled_for(thread)
+  claim succeeds and @only_reorders(thread, was)
+  claim every visit in @visits {
+    @is_after(thread, visit)
+        == (was.is_after(thread, visit) or (acquires(ordering) and was.carries(source, visit)))
+      and every place: Place {
+        is_target = place == awaited_by(thread) and not acquires(ordering)
+        @carries(place, visit)
+          == (was.carries(place, visit) or (is_target and was.carries(source, visit)))
+      }
+  }
+
+  @relay.receive(word, ordering, edit @threads.running(thread).clock)
+  proof if ordering.acquires {
+    order.taking_continues(was.order(), @order(), slot_for(thread), source)
+  } else {
+    order.passing_continues(was.order(), @order(), slot_for(thread), source, awaited_by(thread))
+  }
+
+  proof ledger_continues(was.ledger(), @ledger())
+}
+
+fn Detector.publish(edit self, thread: Thread, word: Word, ordering: Ordering) {
+  spec was = old self
+  spec target = Place.word(word)
+
+  proved require @is_settled_for(thread) and @shadow.is_watched(word)
+  claim succeeds and @only_reorders(thread, was) and @keeps_thread(thread, was)
+  claim every place: Place {
+    every visit in @visits {
+      @carries(place, visit)
+        == (was.carries(place, visit)
+          or (place == target and was.publishes(thread, ordering, visit)))
+    }
+  }
+
+  @relay.publish(word, ordering, edit @threads.running(thread).clock)
+  proof if ordering.releases {
+    order.giving_continues(was.order(), @order(), slot_for(thread), target)
+  } else {
+    order.passing_continues(was.order(), @order(), slot_for(thread), released_by(thread), target)
+  }
+
+  proof ledger_continues(was.ledger(), @ledger())
+}
+
+fn Detector.acquire_fence(edit self, thread: Thread) {
+  spec was = old self
+
+  proved require @is_settled_for(thread)
+  claim succeeds and @only_reorders(thread, was) and @has_fenced(thread, :acquire, was)
+
+  @relay.acquire_fence(edit @threads.running(thread).clock)
+  spec taken = Ledger { ..was.ledger(), order: Order { ..was.order(), threads: @threads } }
+  proof order.taking_continues(was.order(), taken.order, slot_for(thread), awaited_by(thread))
+  proof ledger_continues(was.ledger(), taken)
+  proof order.emptying_continues(taken.order, @order())
+  proof ledger_continues(taken, @ledger())
+}
+
+fn Detector.release_fence(edit self, thread: Thread) {
+  spec was = old self
+
+  proved require @is_settled_for(thread)
+  claim succeeds and @only_reorders(thread, was) and @has_fenced(thread, :release, was)
+
+  @relay.release_fence(edit @threads.running(thread).clock)
+  proof order.giving_continues(was.order(), @order(), slot_for(thread), released_by(thread))
+  proof ledger_continues(was.ledger(), @ledger())
 }
 
 // Checks and records any plain access, once no lock is reserved.
 fn Detector.check(edit self, kind: Kind, thread: Thread, word: Word, instruction: Instruction) {
   spec was = old self
 
-  proved require @is_running(thread) and @reserved.is_empty()
-  claim succeeds and @has_handled(kind, thread, word, instruction, was)
+  proved require @is_running(thread) and @reserved.is_empty() and is_plain(kind)
+  claim succeeds and @has_checked(kind, thread, word, instruction, was)
 
   spec visit = @visit(kind, thread, word, instruction)
   state = @threads.running(thread)
   trace = @marks.trace(state.clock.now, state.holding.name, instruction)
+  proof ledger_continues(was.ledger(), @ledger())
+  prove @findings.is_spelled_by(@marks.sites)
   spec before = @ledger()
-  proof ledger_continues(was.ledger(), before)
+  spec check = before.check_of(visit, trace.mark)
   proof check_is_ready(before, visit, trace.mark)
   if state.holding.name == no_locks and @marks.stencil(state.clock.now) is some(stencil) {
     @runner = Runner { number: thread.number, slot: slot_for(thread), stencil }
@@ -517,16 +702,19 @@ fn Detector.check(edit self, kind: Kind, thread: Thread, word: Word, instruction
   }
 
   spec rivals = @rivals
+  prove @shadow.keeps_watch(was.shadow)
+  prove every rival in rivals { before.has_rival(check, rival.kind, rival.trace.mark) }
+  prove if rivals.is_empty() { before.passes(check) }
   if not @rivals.is_empty() {
     report(edit @findings, word, Rival { kind, trace }, @rivals, @threads, @marks)
     @rivals.clear()
   }
 
   @visits = proof_only(@visits + [visit])
-  proof rivals_are_races(before, visit, trace.mark, rivals)
+  proof plain_access_records(before, @ledger(), check)
   proof access_continues(before, @ledger(), visit, trace.mark)
-  prove @has_judged(visit, was)
-  prove @has_handled(kind, thread, word, instruction, was)
+  prove @findings.is_spelled_by(@marks.sites)
+  proof access_is_judged(was, self, visit, trace, rivals)
   @collect_sites_if_due()
 }
 
@@ -547,7 +735,7 @@ fn Detector.acquire_reserved(edit self) {
   spec first = @order()
   spec ledger = @ledger()
   for done, (thread, lock) in @reserved {
-    spec before = Order { threads: @threads, locks: @locks }
+    spec before = Order { threads: @threads, locks: @locks, relay: @relay }
 
     // The clocks stay in order, which is what makes the next lock's merge a whole one.
     invariant before.is_valid() and before.continues(first)
@@ -559,7 +747,7 @@ fn Detector.acquire_reserved(edit self) {
     @locks.acquire_reserved(thread, lock, edit state, edit @marks.sites)
     proof order.acquire_continues(
       before,
-      Order { threads: @threads, locks: @locks },
+      Order { threads: @threads, locks: @locks, relay: @relay },
       slot_for(thread),
       lock,
     )

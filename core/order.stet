@@ -1,11 +1,12 @@
-// What holds between the threads' clocks and the locks', and why each event keeps it so. This is
-// only for proofs.
-import ./clock { Clock, Slot, Stamp, slot_of }
+// What holds between the threads' clocks, the locks' and the relay, and why each event keeps it so.
+// This is only for proofs.
+import ./clock { Clock, Past, Slot, Stamp, before_all, slot_of }
 import ./findings { Lock }
 import ./locks { Locks }
+import ./relay { Place, Relay }
 import ./threads { Thread, Threads, join_keeps_order, nobody, slot_for, start_keeps_order }
 
-pub spec data Order { threads: Threads, locks: Locks }
+pub spec data Order { threads: Threads, locks: Locks, relay: Relay }
 
 pub spec fn Order.released(self, lock: Lock) -> Clock { @locks.state_of(lock).released }
 
@@ -17,9 +18,17 @@ pub spec fn Order.is_valid(self) -> Bool {
     and (every lock: Lock {
       @threads.admits(@released(lock)) and @is_followed_by_holder(lock)
     })
-    and every a: Lock {
+    and (every a: Lock {
       every b: Lock { @released(a).heeds(@released(b)) }
-    }
+    })
+    and @admits(Past.new())
+    and every place: Place { @admits(@relay.at(place)) }
+}
+
+spec fn Order.admits(self, past: Past) -> Bool {
+  (every slot: Slot {
+    @threads.has_handed_on(slot, past.latest(slot)) and past.heeds(@threads.clock_in(slot))
+  }) and every lock: Lock { past.heeds(@released(lock)) }
 }
 
 spec fn Order.is_followed_by_holder(self, lock: Lock) -> Bool {
@@ -34,12 +43,16 @@ pub spec fn Order.has_reached(self, stamp: Stamp) -> Bool {
 
 // Whether whatever comes after `later` also comes after `earlier`.
 pub spec fn Order.stands_for(self, later: Stamp, earlier: Stamp) -> Bool {
-  @has_reached(later)
+  later != before_all
+    and @has_reached(later)
     and (every slot: Slot {
       if @threads.clock_in(slot).knows(later) { @threads.clock_in(slot).knows(earlier) }
     })
-    and every lock: Lock {
+    and (every lock: Lock {
       if @released(lock).knows(later) { @released(lock).knows(earlier) }
+    })
+    and every place: Place {
+      if @relay.at(place).knows(later) { @relay.at(place).knows(earlier) }
     }
 }
 
@@ -62,10 +75,12 @@ pub spec fn Order.differs_only_for(self, slot: Slot, lock: Lock, before: Order) 
   @threads.differs_only_in(slot, before.threads)
     and @locks.is_valid()
     and @locks.differs_only_for(lock, before.locks)
+    and identical(@relay, before.relay)
 }
 
 pub proof fn start_continues(before: Order, after: Order, parent: Slot, child: Slot) {
   require before.is_valid(), identical(after.locks, before.locks)
+  require identical(after.relay, before.relay)
   require after.threads.is_tidy(), after.threads.has_started(before.threads, parent, child)
   require after.threads.keeps_owners(before.threads)
   claim after.is_valid() and after.continues(before)
@@ -75,6 +90,7 @@ pub proof fn start_continues(before: Order, after: Order, parent: Slot, child: S
 
 pub proof fn join_continues(before: Order, after: Order, waiter: Slot, finished: Slot) {
   require before.is_valid(), identical(after.locks, before.locks)
+  require identical(after.relay, before.relay)
   require after.threads.is_tidy(), after.threads.has_joined(before.threads, waiter, finished)
   require after.threads.keeps_owners(before.threads)
   claim after.is_valid() and after.continues(before)
@@ -109,6 +125,52 @@ pub proof fn recount_continues(before: Order, after: Order, slot: Slot, lock: Lo
   claim after.is_valid() and after.continues(before)
 }
 
+// Whether the locks and the threads are the same, but for this running one's clock.
+pub spec fn Order.differs_only_in(self, slot: Slot, before: Order) -> Bool {
+  @threads.differs_only_in(slot, before.threads) and identical(@locks, before.locks)
+}
+
+// A thread takes in what's at a place.
+pub proof fn taking_continues(before: Order, after: Order, slot: Slot, source: Place) {
+  require before.is_valid(),
+    after.differs_only_in(slot, before),
+    identical(after.relay, before.relay)
+  require after.threads.clock_in(slot)
+    .has_taken_in(before.relay.at(source), before.threads.clock_in(slot))
+  claim after.is_valid() and after.continues(before)
+}
+
+// A thread adds its clock to what's at a place.
+pub proof fn giving_continues(before: Order, after: Order, slot: Slot, target: Place) {
+  require before.is_valid(), after.differs_only_in(slot, before)
+  require after.threads.clock_in(slot).is_tick_of(before.threads.clock_in(slot))
+  require after.relay.has_added(before.threads.clock_in(slot), target, before.relay)
+  claim after.is_valid() and after.continues(before)
+}
+
+// A thread passes what's at one place to another, and doesn't come after it itself.
+pub proof fn passing_continues(
+  before: Order,
+  after: Order,
+  slot: Slot,
+  source: Place,
+  target: Place,
+) {
+  require before.is_valid(), after.differs_only_in(slot, before)
+  require after.threads.clock_in(slot) == before.threads.clock_in(slot)
+  require after.relay.has_passed(source, target, before.relay)
+  claim after.is_valid() and after.continues(before)
+}
+
+pub proof fn emptying_continues(before: Order, after: Order) {
+  require before.is_valid(), identical(after, Order { ..before, relay: after.relay })
+  require every place: Place {
+    after.relay.is_empty_at(place) or after.relay.at(place) == before.relay.at(place)
+  }
+
+  claim after.is_valid() and after.continues(before)
+}
+
 // Only a running thread has its own stamp, so that stamp stands for all that the thread knows.
 pub proof fn now_is_new(order: Order, slot: Slot) {
   clock = order.threads.clock_in(slot)
@@ -127,6 +189,7 @@ pub proof fn now_is_new(order: Order, slot: Slot) {
   }
 
   claim every lock: Lock { not order.released(lock).knows(clock.now) }
+  claim every place: Place { not order.relay.at(place).knows(clock.now) }
   claim every stamp: Stamp {
     if clock.knows(stamp) { order.stands_for(clock.now, stamp) }
   }

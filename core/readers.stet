@@ -122,6 +122,30 @@ pub spec fn Readers.has_put(self, word: Word, slot: Slot, mark: Mark, before: Re
   }
 }
 
+// Whether `rivals` is `before`, with just those of a word's loads that the clock doesn't come
+// after.
+pub spec fn Readers.has_found(
+  self,
+  rivals: [Rival],
+  before: [Rival],
+  word: Word,
+  clock: Clock,
+  marks: Marks,
+) -> Bool {
+  (every rival in before { rivals.has(rival) })
+    and (every rival in rivals {
+      before.has(rival)
+        or (rival.kind == :load
+          and not clock.covers(marks.stamp_in(rival.trace.mark))
+          and any slot: Slot { rival.trace.mark == @load_of(word, slot) })
+    })
+    and every slot: Slot {
+      clock.covers(marks.stamp_in(@load_of(word, slot))) or any rival in rivals {
+        rival.kind == :load and rival.trace.mark == @load_of(word, slot)
+      }
+    }
+}
+
 pub fn Readers.new() -> Readers {
   claim result.is_valid() and every word: Word { not result.shares.has(word) }
   claim every clock: Clock { result.suits(clock) }
@@ -256,8 +280,30 @@ internal inline fn Readers.find_rivals(
   marks: Marks,
   edit rivals: List<Rival>,
 ) -> ListId {
+  spec was = old self
+
+  proved require @is_valid() and @is_shared_as(word, crowd, list)
+  claim @is_valid() and @keeps_others(word, was)
+  claim @shares.get(word) == Share { ..was.shares[word], list: result }
+  claim every slot: Slot {
+    @load_of(word, slot) == was.load_of(word, slot) and @on_sheet(crowd, slot, word) == blank
+  }
+
+  claim identical(self, Readers {
+    ..was,
+    lists: @lists,
+    spare: @spare,
+    shares: @shares,
+    sheets: @sheets,
+    queue: @queue,
+  })
+
+  claim was.has_found(rivals, old rivals, word, clock, marks)
+
   id = list else @add_list(word)
   if @crowds[crowd].has_sheets { @move_to_list(crowd, word, id) }
+  prove every slot: Slot { was.load_of(word, slot) == mark_in(@lists[id], slot) }
+  prove every load in @lists[id] { load.mark == was.load_of(word, load.slot) }
   add_rivals(@lists[id], clock, marks, edit rivals)
   id
 }
@@ -276,19 +322,7 @@ internal fn Readers.unshare(
 
   proved require @is_valid() and @is_shared_as(word, crowd, list)
   claim @is_valid() and @continues(was) and @keeps_others(word, was) and not @shares.has(word)
-  claim every rival in old rivals { rivals.has(rival) }
-  claim every rival in rivals {
-    (old rivals).has(rival)
-      or (rival.kind == :load
-        and not clock.covers(marks.stamp_in(rival.trace.mark))
-        and any slot: Slot { rival.trace.mark == was.load_of(word, slot) })
-  }
-
-  claim every slot: Slot {
-    clock.covers(marks.stamp_in(was.load_of(word, slot))) or any rival in rivals {
-      rival.kind == :load and rival.trace.mark == was.load_of(word, slot)
-    }
-  }
+  claim was.has_found(rivals, old rivals, word, clock, marks)
 
   @word_count -= 1
   @crowds[crowd].shared_words -= 1

@@ -2,14 +2,95 @@
 //
 // Those claims define order from scratch, with no clocks. A thread comes after its own accesses,
 // and a start, a join, a release and an acquire each hand on all that one party comes after.
+// Atomics and fences hand it on through places: a word, a thread's release fence, and its next
+// acquire fence.
 part of detector
 
 // An access that has been made. The claims don't look at its stamp.
 type Visit { thread: Thread, kind: Kind, word: Word, instruction: Instruction, stamp: Stamp }
 
-// What a load or a store does. The history has one more access, which only its own thread comes
-// after, and that's judged against all the earlier ones.
+// What a plain load or store does. It orders nothing, and a store empties its word.
 spec fn Detector.has_handled(
+  self,
+  kind: Kind,
+  thread: Thread,
+  word: Word,
+  instruction: Instruction,
+  before: Detector,
+) -> Bool {
+  @has_added(kind, thread, word, instruction, before)
+    and @keeps_threads(before)
+    and every place: Place {
+      not @carries(place, @visits[before.visits.size]) and every visit in before.visits {
+        @carries(place, visit)
+          == (before.carries(place, visit) and not (kind == :store and place == :word(word)))
+      }
+    }
+}
+
+// What an atomic access does. It's judged once it has acquired.
+spec fn Detector.has_handled_atomic(
+  self,
+  kind: Kind,
+  thread: Thread,
+  word: Word,
+  instruction: Instruction,
+  ordering: Ordering,
+  before: Detector,
+) -> Bool {
+  @has_added(kind, thread, word, instruction, before)
+    and (every other: Thread { other == thread or @keeps_thread(other, before) })
+    and (every visit in before.visits {
+      @is_after(thread, visit)
+        == (before.is_after(thread, visit)
+          or (acquires(ordering) and before.carries(:word(word), visit)))
+    })
+    and every place: Place {
+      @carries(place, @visits[before.visits.size]) == (place == :word(word) and releases(ordering))
+        and every visit in before.visits {
+          was_carried = before.carries(place, visit)
+          @carries(place, visit)
+            == if place == :word(word) and writes(kind) {
+              @publishes(thread, ordering, visit) or (kind == :atomic_update and was_carried)
+            } else if place == awaited_by(thread)
+                and kind != :atomic_store
+                and not acquires(ordering) {
+                  was_carried or before.carries(:word(word), visit)
+                } else {
+                  was_carried
+                }
+        }
+    }
+}
+
+// Whether an access is among those that a thread's atomic store or update publishes.
+spec fn Detector.publishes(self, thread: Thread, ordering: Ordering, visit: Visit) -> Bool {
+  if releases(ordering) { @is_after(thread, visit) } else { @carries(released_by(thread), visit) }
+}
+
+// What a fence does. One that does both acquires first.
+spec fn Detector.has_fenced(self, thread: Thread, ordering: Ordering, before: Detector) -> Bool {
+  @is_running(thread)
+    and (every other: Thread { other == thread or @keeps_thread(other, before) })
+    and every visit in @visits {
+      was_awaited = before.carries(awaited_by(thread), visit)
+      @is_after(thread, visit)
+          == (before.is_after(thread, visit) or (acquires(ordering) and was_awaited))
+        and every place: Place {
+          @carries(place, visit)
+            == if place == released_by(thread) and releases(ordering) {
+              @is_after(thread, visit)
+            } else {
+              before.carries(place, visit)
+                and not (place == awaited_by(thread) and acquires(ordering))
+            }
+        }
+    }
+}
+
+// What every access does. The history has one more, which only its own thread comes after, and
+// that's judged against all the earlier ones.
+spec fn Detector.has_added(
   self,
   kind: Kind,
   thread: Thread,
@@ -22,7 +103,6 @@ spec fn Detector.has_handled(
     and @visits == before.visits + [visit]
     and (every other: Thread { @is_after(other, visit) == (other == thread) })
     and (every lock: Lock { not @hands_on(lock, visit) })
-    and @keeps_threads(before)
     and @keeps_locks(before)
     and @has_judged(visit, before)
 }
@@ -32,13 +112,13 @@ spec fn Detector.has_handled(
 spec fn Detector.has_judged(self, later: Visit, before: Detector) -> Bool {
   before.races().is_prefix_of(@races())
     and (every race in @races()[before.races().size..] {
-      before.is_true_of(outline_of(race), later)
+      @is_true_of(outline_of(race), later, before)
     })
     and every word: Word {
       if word == later.word
           and before.first_on(word) is none
-          and any earlier in before.visits { before.is_race(earlier, later) } {
-        @first_on(word) is some(clash) and before.is_true_of(clash.outline(), later)
+          and any earlier in before.visits { @is_race(earlier, later) } {
+        @first_on(word) is some(clash) and @is_true_of(clash.outline(), later, before)
       } else {
         @first_on(word) == before.first_on(word)
       }
@@ -48,20 +128,31 @@ spec fn Detector.has_judged(self, later: Visit, before: Detector) -> Bool {
 // What's kept of a word's first race, which `first_race` gives back.
 spec fn Detector.first_on(self, word: Word) -> Clash? { @findings.first_by_word.get(word) }
 
-// Whether an access that's about to be made races with an earlier one.
+// Whether an access that has just been made races with an earlier one.
 spec fn Detector.is_race(self, earlier: Visit, later: Visit) -> Bool {
   conflicts(earlier, later) and not @is_after(later.thread, earlier)
 }
 
-spec fn conflicts(a: Visit, b: Visit) -> Bool {
-  a.word == b.word and (a.kind == :store or b.kind == :store)
+spec fn conflicts(a: Visit, b: Visit) -> Bool { a.word == b.word and can_race(a.kind, b.kind) }
+
+spec fn can_race(a: Kind, b: Kind) -> Bool {
+  (writes(a) or writes(b)) and (is_plain(a) or is_plain(b))
 }
 
+// These four don't read the tables' columns, so that the claims check those too.
+spec fn writes(kind: Kind) -> Bool { kind is :store | :atomic_store | :atomic_update }
+
+spec fn is_plain(kind: Kind) -> Bool { kind is :load | :store }
+
+spec fn acquires(ordering: Ordering) -> Bool { ordering is :acquire | :both }
+
+spec fn releases(ordering: Ordering) -> Bool { ordering is :release | :both }
+
 // Whether a report names this access, and an earlier one that it races with.
-spec fn Detector.is_true_of(self, race: Outline, later: Visit) -> Bool {
+spec fn Detector.is_true_of(self, race: Outline, later: Visit, before: Detector) -> Bool {
   race.word == later.word
     and names(race.later, later)
-    and any earlier in @visits { names(race.earlier, earlier) and @is_race(earlier, later) }
+    and any earlier in before.visits { names(race.earlier, earlier) and @is_race(earlier, later) }
 }
 
 spec fn names(access: Side, visit: Visit) -> Bool {
@@ -84,6 +175,17 @@ spec fn Detector.is_after(self, thread: Thread, visit: Visit) -> Bool {
 spec fn Detector.hands_on(self, lock: Lock, visit: Visit) -> Bool {
   @locks.state_of(lock).released.knows(visit.stamp)
 }
+
+// Whether an access is ordered before whatever acquires from a place.
+spec fn Detector.carries(self, place: Place, visit: Visit) -> Bool {
+  @relay.at(place).knows(visit.stamp)
+}
+
+// The place that has what a thread came after at its latest release fence.
+spec fn released_by(thread: Thread) -> Place { :released(slot_for(thread)) }
+
+// The place that has what awaits a thread's next acquire fence.
+spec fn awaited_by(thread: Thread) -> Place { :awaited(slot_for(thread)) }
 
 // How many of a thread's acquisitions of a lock it hasn't released.
 spec fn Detector.holds(self, thread: Thread, lock: Lock) -> Int {
@@ -132,6 +234,8 @@ spec fn Detector.changes_holds(
   }
 }
 
+spec fn Detector.keeps_places(self, before: Detector) -> Bool { identical(@relay, before.relay) }
+
 spec fn Detector.keeps_history(self, before: Detector) -> Bool {
   @visits == before.visits and identical(@findings, before.findings)
 }
@@ -140,6 +244,7 @@ spec fn Detector.keeps_history(self, before: Detector) -> Bool {
 spec fn Detector.is_same_as(self, before: Detector) -> Bool {
   @keeps_threads(before)
     and @keeps_locks(before)
+    and @keeps_places(before)
     and @keeps_history(before)
     and @threads.started == before.threads.started
 }

@@ -61,7 +61,7 @@ pub spec data Check { kind: Kind, word: Word, mark: Mark, clock: Clock, marks: M
 // Whether a word has this as its last store, or among its loads since then. It makes no difference
 // whether the mark is still in a queue.
 pub spec fn Shadow.remembers(self, word: Word, kind: Kind, mark: Mark) -> Bool {
-  if mark == blank { return false }
+  if mark == blank or kind.is_atomic { return false }
   if kind == :load and is_shared(@cell(word, :load)) {
     any slot: Slot { @readers.load_of(word, slot) == mark }
   } else {
@@ -72,7 +72,7 @@ pub spec fn Shadow.remembers(self, word: Word, kind: Kind, mark: Mark) -> Bool {
 // Whether an access races with this one of its word's marks.
 pub spec fn Shadow.has_rival(self, check: Check, kind: Kind, mark: Mark) -> Bool {
   @remembers(check.word, kind, mark)
-    and (kind == :store or check.kind == :store)
+    and (kind == :store or check.kind.writes)
     and not check.clock.covers(check.marks.stamp_in(mark))
 }
 
@@ -128,14 +128,23 @@ pub spec fn Shadow.is_ready_for(self, check: Check) -> Bool {
     and check.marks.can_read(check.mark)
     and check.marks.stamp_in(check.mark) == check.clock.now
     and check.clock.now != before_all
+    and not check.kind.is_atomic
 }
 
 // Whether each clock that suited still does, unless it's older than the one that made this access.
 pub spec fn Shadow.continues(self, before: Shadow, check: Check) -> Bool {
-  every clock: Clock {
+  @keeps_watch(before) and every clock: Clock {
     if before.suits(clock, check.marks) and clock.could_succeed(check.clock) {
       @suits(clock, check.marks)
     }
+  }
+}
+
+pub spec fn Shadow.is_watched(self, word: Word) -> Bool { @entries.get(word).role == watched }
+
+pub spec fn Shadow.keeps_watch(self, before: Shadow) -> Bool {
+  every word: Word {
+    if before.is_watched(word) { @is_watched(word) }
   }
 }
 
@@ -188,6 +197,7 @@ internal inline fn Shadow.try_quickly(
   }
 
   claim if not result { @is_valid(marks) and @is_same_as(old self) }
+  claim if (old self).is_watched(word) { not result }
 
   start = @recent.start(word, slot) else {
     entry = @entries.cached_entry(word) else return false
@@ -217,6 +227,7 @@ internal inline fn Shadow.try_in_order(
   spec check = Check { kind, word, mark: trace.mark, clock, marks }
 
   proved require @is_ready_for(check) and is_packed(trace.mark)
+  claim if (old self).is_watched(word) { not result }
   claim if result {
     (old self).has_no_rival(check) and @has_recorded(check, old self)
   }
@@ -359,6 +370,14 @@ internal fn Shadow.check_atomic(
   marks: Marks,
   edit rivals: List<Rival>,
 ) {
+  spec check = Check { kind, word, mark: blank, clock, marks }
+
+  proved require @is_valid(marks) and rivals.is_empty()
+  claim @is_valid(marks) and @continues(old self, check) and @is_watched(word)
+  claim @remembers_same_as(old self)
+  claim every rival in rivals { (old self).has_rival(check, rival.kind, rival.trace.mark) }
+  claim if rivals.is_empty() { (old self).has_no_rival(check) }
+
   page = @watch(word, proof_only(marks))
   (store_at, load_at) = positions(page, word)
   (last_store, last_load) = @cells.word(store_at)
@@ -473,7 +492,7 @@ inline fn Shadow.try_enqueue(
 fn Shadow.add_page(edit self, word: Word, owner: Slot, marks: ProofOnly<Marks>) -> Entry {
   proved require @is_valid(marks) and @entries.get(word).role == unused
   claim @is_valid(marks) and @has_same_marks(old self)
-  claim @entries.get(word) == result and result.role == owner
+  claim @entries.get(word) == result and result.role == owner and @keeps_watch(old self)
   claim every clock: Clock {
     if (old self).suits(clock, marks) { @suits(clock, marks) }
   }
@@ -489,7 +508,7 @@ fn Shadow.disown(edit self, word: Word, page: PageId, marks: ProofOnly<Marks>) {
     and @entries.get(word).role < unused
     and @entries.get(word).id == page
   proved require every at: Size { @cells.is_quiet(at) }
-  claim @is_valid(marks) and @has_same_marks(old self)
+  claim @is_valid(marks) and @has_same_marks(old self) and @keeps_watch(old self)
   claim @entries.get(word).id == page and @entries.get(word).role >= unowned
   claim every clock: Clock {
     if (old self).suits(clock, marks) { @suits(clock, marks) }
@@ -502,6 +521,13 @@ fn Shadow.disown(edit self, word: Word, page: PageId, marks: ProofOnly<Marks>) {
 
 // Returns a word's page, which is watched for good.
 fn Shadow.watch(edit self, word: Word, marks: ProofOnly<Marks>) -> PageId {
+  proved require @is_valid(marks)
+  claim @is_valid(marks) and @has_same_marks(old self) and @keeps_watch(old self)
+  claim @entries.get(word).id == result and @is_watched(word)
+  claim every clock: Clock {
+    if (old self).suits(clock, marks) { @suits(clock, marks) }
+  }
+
   var entry = @entries.entry(word)
   if entry.role == watched { return entry.id }
 
@@ -519,7 +545,7 @@ fn Shadow.watch(edit self, word: Word, marks: ProofOnly<Marks>) -> PageId {
 fn Shadow.try_to_own(edit self, word: Word, page: PageId, now: Mark, clock: Clock, marks: Marks) {
   spec check = Check { kind: :load, word, mark: now, clock, marks }
 
-  proved require @is_ready_for(check) and is_packed(now)
+  proved require @is_ready_for(check) and is_packed(now) and not @is_watched(word)
   proved require @entries.get(word).role >= unowned and @entries.get(word).id == page
   claim @is_ready_for(check) and @continues(old self, check) and @has_same_marks(old self)
   claim @is_open_to(slot_of(clock.now), word, page)
@@ -621,7 +647,9 @@ fn Shadow.add_crowd(edit self, word: Word, marks: ProofOnly<Marks>) -> CrowdId {
     and @entries.get(word).role >= unowned
     and @pages[page].crowd is none
   claim @is_valid(marks) and identical(@cells, old @cells) and @pages[page].crowd == result
-  claim @entries.get(word).id == page and @entries.get(word).role >= unowned
+  claim @entries.get(word).id == page
+    and @entries.get(word).role >= unowned
+    and @keeps_watch(old self)
   claim every other: Word {
     @cell(other, :store) == (old self).cell(other, :store)
       and @cell(other, :load) == (old self).cell(other, :load)

@@ -1,13 +1,27 @@
 // What always holds inside a Detector, and why each event keeps it so.
 part of detector
 
-spec fn Detector.order(self) -> Order { Order { threads: @threads, locks: @locks } }
+spec fn Detector.order(self) -> Order { Order { threads: @threads, locks: @locks, relay: @relay } }
 
 // All that the answers rest on. A lemma can take one of these while a Detector is partly changed.
-spec data Ledger { order: Order, shadow: Shadow, marks: Marks, visits: [Visit], findings: Findings }
+spec data Ledger {
+  order: Order,
+  shadow: Shadow,
+  atomics: Atomics,
+  marks: Marks,
+  visits: [Visit],
+  findings: Findings,
+}
 
 spec fn Detector.ledger(self) -> Ledger {
-  Ledger { order: @order(), shadow: @shadow, marks: @marks, visits: @visits, findings: @findings }
+  Ledger {
+    order: @order(),
+    shadow: @shadow,
+    atomics: @atomics,
+    marks: @marks,
+    visits: @visits,
+    findings: @findings,
+  }
 }
 
 spec fn Detector.visit(
@@ -23,10 +37,12 @@ spec fn Detector.visit(
 spec fn Ledger.is_valid(self) -> Bool {
   @order.is_valid()
     and @shadow.is_valid(@marks)
+    and @atomics.is_valid(@marks)
     and @has_fair_shortcuts()
     and @remembers_only_visits()
     and every visit in @visits {
-      @order.has_reached(visit.stamp)
+      visit.stamp != before_all
+        and @order.has_reached(visit.stamp)
         and @order.threads.is_owner(visit.thread, visit.stamp)
         and (@findings.first_by_word.has(visit.word)
           or (@stands_in_for(visit) and @is_in_order(visit)))
@@ -40,11 +56,15 @@ spec fn Ledger.has_fair_shortcuts(self) -> Bool {
   }
 }
 
+spec fn Ledger.remembers(self, word: Word, kind: Kind, mark: Mark) -> Bool {
+  @shadow.remembers(word, kind, mark) or @atomics.remembers(word, kind, mark)
+}
+
 spec fn Ledger.remembers_only_visits(self) -> Bool {
   every word: Word {
     every kind: Kind {
       every mark: Mark {
-        if @shadow.remembers(word, kind, mark) {
+        if @remembers(word, kind, mark) {
           any visit in @visits {
             visit.word == word
               and visit.kind == kind
@@ -61,11 +81,16 @@ spec fn Ledger.remembers_only_visits(self) -> Bool {
 spec fn Ledger.stands_in_for(self, visit: Visit) -> Bool {
   any kind: Kind {
     any mark: Mark {
-      @shadow.remembers(visit.word, kind, mark)
-        and (kind == :store or visit.kind == :load)
+      @remembers(visit.word, kind, mark)
+        and can_stand_for(kind, visit.kind)
         and @order.stands_for(@marks.stamp_in(mark), visit.stamp)
     }
   }
+}
+
+// Whether every kind of access that can race with the second kind can race with the first.
+spec fn can_stand_for(kind: Kind, other: Kind) -> Bool {
+  kind == :store or kind == other or (not is_plain(kind) and not is_plain(other) and writes(kind))
 }
 
 spec fn Ledger.is_in_order(self, visit: Visit) -> Bool {
@@ -76,11 +101,58 @@ spec fn Ledger.is_in_order(self, visit: Visit) -> Bool {
   }
 }
 
+// The quick paths can ignore atomics, since they never take a word that has had any.
+spec fn Detector.watches_atomics(self) -> Bool {
+  every word: Word {
+    @shadow.is_watched(word) or (not @atomics.has(word) and @relay.is_empty_at(:word(word)))
+  }
+}
+
+// A vacant slot has no fences, and a running thread comes after all that its release fence does.
+spec fn Detector.has_valid_fences(self) -> Bool {
+  every slot: Slot {
+    if @threads.number_in(slot) == threads.nobody {
+      @relay.is_empty_at(:released(slot)) and @relay.is_empty_at(:awaited(slot))
+    } else {
+      every other: Slot {
+        @relay.at(:released(slot)).latest(other) <= @threads.clock_in(slot).latest(other)
+      }
+    }
+  }
+}
+
 spec fn Detector.has_valid_runner(self) -> Bool {
   @runner.number == threads.nobody
     or (@reserved.is_empty()
       and @threads.number_in(@runner.slot) == @runner.number
       and @marks.stencil(@threads.clock_in(@runner.slot).now) == @runner.stencil)
+}
+
+// Whether a thread is running, and nothing that's cached or put off depends on its clock.
+spec fn Detector.is_settled_for(self, thread: Thread) -> Bool {
+  @is_running(thread) and @reserved.is_empty() and @runner == Runner {}
+}
+
+// Whether nothing has changed but the places, and what this thread comes after.
+spec fn Detector.only_reorders(self, thread: Thread, before: Detector) -> Bool {
+  identical(self, Detector { ..before, threads: @threads, relay: @relay })
+    and @is_running(thread)
+    and every other: Thread { other == thread or @keeps_thread(other, before) }
+}
+
+// Whether an access has been added and judged, and has changed no order.
+spec fn Detector.has_checked(
+  self,
+  kind: Kind,
+  thread: Thread,
+  word: Word,
+  instruction: Instruction,
+  before: Detector,
+) -> Bool {
+  @has_added(kind, thread, word, instruction, before)
+    and @keeps_threads(before)
+    and @keeps_places(before)
+    and every place: Place { not @carries(place, @visits[before.visits.size]) }
 }
 
 // Each reserved lock is free, is reserved once, and is for a thread that's running.
@@ -170,6 +242,8 @@ proof fn ledger_continues(before: Ledger, after: Ledger) {
   require after.visits == before.visits, identical(after.findings, before.findings)
   require after.shadow.is_valid(before.marks), after.shadow.is_same_as(before.shadow)
   require before.shadow.keeps_meaning(after.marks, before.marks)
+  require identical(after.atomics, before.atomics),
+    before.atomics.keeps_meaning(after.marks, before.marks)
   claim after.is_valid()
 
   shadow.same_marks_suit(before.shadow, after.shadow, before.marks)
@@ -179,8 +253,8 @@ proof fn ledger_continues(before: Ledger, after: Ledger) {
   prove every word: Word {
     every kind: Kind {
       every mark: Mark {
-        if before.shadow.remembers(word, kind, mark) {
-          after.shadow.remembers(word, kind, mark)
+        if before.remembers(word, kind, mark) {
+          after.remembers(word, kind, mark)
             and after.marks.stamp_in(mark) == before.marks.stamp_in(mark)
         }
       }
@@ -211,14 +285,78 @@ spec fn Ledger.is_next(self, visit: Visit, mark: Mark) -> Bool {
 }
 
 proof fn check_is_ready(ledger: Ledger, visit: Visit, mark: Mark) {
-  require ledger.is_next(visit, mark)
+  require ledger.is_next(visit, mark), is_plain(visit.kind)
   claim ledger.shadow.is_ready_for(ledger.check_of(visit, mark))
   claim slot_of(visit.stamp) == slot_for(visit.thread)
 }
 
 // Whether the word's check has nothing to report.
 spec fn Ledger.passes(self, check: Check) -> Bool {
-  @shadow.has_no_rival(check) or (check.kind == :load and @shadow.has_epoch(check, :load))
+  @atomics.has_no_rival(check)
+    and (@shadow.has_no_rival(check) or (check.kind == :load and @shadow.has_epoch(check, :load)))
+}
+
+spec fn Ledger.has_rival(self, check: Check, kind: Kind, mark: Mark) -> Bool {
+  @remembers(check.word, kind, mark)
+    and can_race(kind, check.kind)
+    and not check.clock.covers(check.marks.stamp_in(mark))
+}
+
+spec fn Ledger.has_no_rival(self, check: Check) -> Bool {
+  every kind: Kind {
+    every mark: Mark { not @has_rival(check, kind, mark) }
+  }
+}
+
+// What any access does to the marks, as `Shadow.has_recorded` says of the plain ones alone.
+spec fn Ledger.has_recorded(self, check: Check, before: Ledger) -> Bool {
+  @shadow.is_valid(check.marks)
+    and @atomics.is_valid(check.marks)
+    and @shadow.continues(before.shadow, check)
+    and (any kind: Kind {
+      any mark: Mark {
+        @remembers(check.word, kind, mark)
+          and can_stand_for(kind, check.kind)
+          and check.marks.stamp_in(mark) == check.clock.now
+      }
+    })
+    and every word: Word {
+      every kind: Kind {
+        every mark: Mark {
+          is_kept = @remembers(word, kind, mark)
+          was_kept = before.remembers(word, kind, mark)
+          (if is_kept and not was_kept {
+            word == check.word and kind == check.kind and mark == check.mark
+          })
+            and if was_kept and not is_kept {
+              word == check.word
+                and can_stand_for(check.kind, kind)
+                and (check.clock.covers(check.marks.stamp_in(mark))
+                  or not before.has_no_rival(check))
+            }
+        }
+      }
+    }
+}
+
+proof fn plain_access_records(before: Ledger, after: Ledger, check: Check) {
+  require is_plain(check.kind), before.atomics.is_valid(check.marks)
+  require after.shadow.has_recorded(check, before.shadow),
+    after.atomics.has_checked(check, before.atomics)
+  claim after.has_recorded(check, before)
+
+  prove if before.has_no_rival(check) { before.shadow.has_no_rival(check) }
+}
+
+proof fn atomic_access_records(before: Ledger, after: Ledger, check: Check) {
+  require not is_plain(check.kind), before.atomics.is_valid(check.marks)
+  require check.marks.stamp_in(check.mark) == check.clock.now
+  require after.shadow.is_valid(check.marks), after.shadow.continues(before.shadow, check)
+  require after.shadow.remembers_same_as(before.shadow),
+    after.atomics.has_recorded(check, before.atomics)
+  claim after.has_recorded(check, before)
+
+  prove after.remembers(check.word, check.kind, check.mark)
 }
 
 // Each rival is an earlier access that this one races with.
@@ -226,7 +364,7 @@ proof fn rivals_are_races(ledger: Ledger, visit: Visit, mark: Mark, rivals: [Riv
   check = ledger.check_of(visit, mark)
 
   require ledger.is_next(visit, mark)
-  require every rival in rivals { ledger.shadow.has_rival(check, rival.kind, rival.trace.mark) }
+  require every rival in rivals { ledger.has_rival(check, rival.kind, rival.trace.mark) }
 
   claim every rival in rivals {
     any earlier in ledger.visits {
@@ -246,7 +384,7 @@ proof fn passing_is_safe(ledger: Ledger, visit: Visit, mark: Mark) {
     ledger.passes(check),
     not ledger.findings.first_by_word.has(visit.word)
 
-  claim ledger.shadow.has_no_rival(check)
+  claim ledger.has_no_rival(check)
   claim every earlier in ledger.visits {
     if conflicts(earlier, visit) { check.clock.knows(earlier.stamp) }
   }
@@ -254,8 +392,38 @@ proof fn passing_is_safe(ledger: Ledger, visit: Visit, mark: Mark) {
   now_is_new(ledger.order, slot_for(visit.thread))
   prove every kind: Kind {
     every old_mark: Mark {
-      if ledger.shadow.remembers(visit.word, kind, old_mark) {
+      if ledger.remembers(visit.word, kind, old_mark) {
         ledger.order.has_reached(ledger.marks.stamp_in(old_mark))
+      }
+    }
+  }
+
+  // A repeated load's word has had no store since, which the first load didn't come after.
+  prove ledger.shadow.has_no_rival(check) by {
+    if check.kind == :load and ledger.shadow.has_epoch(check, :load) {
+      prove any first in ledger.visits {
+        first.word == visit.word and first.kind == :load and first.stamp == visit.stamp
+      }
+
+      prove every earlier in ledger.visits {
+        if earlier.word == visit.word and earlier.kind == :store {
+          check.clock.covers(earlier.stamp)
+        }
+      }
+
+      prove every stored: Mark {
+        if ledger.remembers(visit.word, :store, stored) {
+          check.clock.covers(ledger.marks.stamp_in(stored))
+        }
+      }
+    }
+  }
+
+  prove every kind: Kind {
+    every old_mark: Mark {
+      if ledger.has_rival(check, kind, old_mark) {
+        ledger.shadow.has_rival(check, kind, old_mark)
+          or ledger.atomics.has_rival(check, kind, old_mark)
       }
     }
   }
@@ -265,7 +433,7 @@ proof fn access_continues(before: Ledger, after: Ledger, visit: Visit, mark: Mar
   check = before.check_of(visit, mark)
   is_racy = after.findings.first_by_word.has(visit.word)
 
-  require before.is_next(visit, mark), after.shadow.has_recorded(check, before.shadow)
+  require before.is_next(visit, mark), after.has_recorded(check, before)
   require identical(after.order, before.order), identical(after.marks, before.marks)
   require after.visits == before.visits + [visit]
   require every word: Word {
@@ -288,4 +456,52 @@ proof fn access_continues(before: Ledger, after: Ledger, visit: Visit, mark: Mar
   prove every earlier in before.visits {
     after.findings.first_by_word.has(earlier.word) or after.stands_in_for(earlier)
   }
+}
+
+// An access whose rivals have been filed has been judged as the rules say.
+proof fn access_is_judged(
+  before: Detector,
+  after: Detector,
+  visit: Visit,
+  trace: Trace,
+  rivals: [Rival],
+) {
+  ledger = Ledger { ..before.ledger(), marks: after.marks }
+  check = ledger.check_of(visit, trace.mark)
+  current = Rival { kind: visit.kind, trace }
+
+  require ledger.is_next(visit, trace.mark), identical(after.order(), before.order())
+  require before.reserved.is_empty(), after.reserved.is_empty()
+  require after.visits == before.visits + [visit]
+  require every rival in rivals { ledger.has_rival(check, rival.kind, rival.trace.mark) }
+  require not rivals.is_empty() or ledger.passes(check)
+  require has_filed(
+    after.findings, before.findings, visit.word, current, rivals, after.threads, after.marks,
+  )
+
+  claim after.has_checked(visit.kind, visit.thread, visit.word, visit.instruction, before)
+
+  now_is_new(ledger.order, slot_for(visit.thread))
+  rivals_are_races(ledger, visit, trace.mark, rivals)
+  if rivals.is_empty() and before.first_on(visit.word) is none {
+    passing_is_safe(ledger, visit, trace.mark)
+  }
+
+  prove every earlier in before.visits {
+    after.is_race(earlier, visit)
+      == (conflicts(earlier, visit) and not check.clock.knows(earlier.stamp))
+  }
+
+  prove every side: Side {
+    if describes(side, current, after.threads, after.marks) { names(side, visit) }
+  }
+
+  prove every race: Outline {
+    if is_report(race, visit.word, current, rivals, after.threads, after.marks) {
+      after.is_true_of(race, visit, before)
+    }
+  }
+
+  prove rivals.is_empty() or any earlier in before.visits { after.is_race(earlier, visit) }
+  prove after.has_judged(visit, before)
 }

@@ -71,7 +71,7 @@ spec fn Shadow.keeps_others(self, word: Word, before: Shadow) -> Bool {
   }
 }
 
-spec fn Shadow.remembers_same_as(self, before: Shadow) -> Bool {
+pub spec fn Shadow.remembers_same_as(self, before: Shadow) -> Bool {
   every word: Word {
     every kind: Kind {
       every mark: Mark {
