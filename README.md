@@ -1,5 +1,5 @@
 # racedetector
-A Stet package that finds data races among the threads of a simulated machine. Two accesses race if they touch the same word, at least one is a store, and no lock, start or join puts them in order. The detector finds that even in a run whose results came out right.
+A Stet package that finds data races among the threads of a simulated machine. Two accesses race if they touch the same word, at least one writes, at least one is plain and not atomic, and no lock, start, join, atomic or fence puts them in order. The detector finds that even in a run whose results came out right.
 
 Add it to a program with `stet add PATH/TO/THIS/FOLDER local/racedetector`. Then tell it of each event, in the order that your machine performs them:
 
@@ -28,19 +28,43 @@ demo/main.stet connects it to a tiny machine. Build that with `stet build demo/m
 
 | Call | What it does |
 |-|-|
-| `load(thread, word, instruction)`, `store(…)` | Checks an access, and records it. |
+| `load(thread, word, instruction)`, `store(…)` | Checks a plain access, and records it. |
+| `atomic_load(thread, word, instruction, ordering)`, `atomic_store(…)`, `atomic_update(…)` | Does the same for an atomic access. An update is any read-modify-write. |
+| `fence(thread, ordering)` | Records a fence. |
 | `acquire(thread, lock)`, `release(thread, lock)` | Records that a thread has got a lock, or let it go. The holder may acquire it again, and may release its locks in any order. |
 | `start(parent)` | Returns a new thread. Its `number` counts up from `main_thread`'s 0. |
 | `join(waiter, finished)` | Records that one thread has waited for another to end. A thread can be joined once. |
 | `races()` | Returns one `Race` for each pair of instructions. A Race has a `word`, and an `earlier` and a `later` access, each with its `thread`, `kind`, `instruction` and `locks`. |
 | `first_race(word)`, `racy_words()` | Return a word's first race, and all the words that have one, even where `races()` lists the pair under another word. |
-| `shared_word_count()` | Says how many words are keeping a timestamp for each of several readers. |
+| `shared_word_count()` | Says how many words are keeping a timestamp for each of several plain readers. |
 
 Words, instructions and locks are any `u64`s that you choose. If your machine addresses bytes, divide an address by the size of a word. An impossible event, such as the release of a lock that isn't held, fails with a `Refusal` and changes nothing.
 
 **Use a `Thread` only with the detector that started it.** One from another detector may be taken for a local thread without warning, which can hide a race. It's only refused if no running thread has its number and slot.
 
 Only the observed run is judged, so another schedule may have other races. After a word's first race, its later ones are real when they're reported, but some may go unreported.
+
+## Atomics and fences
+An `Ordering` is `:relaxed`, `:acquire`, `:release` or `:both`. A load that releases, a store that acquires and a relaxed fence are refused. Atomic and plain accesses share their words, and reports call the new kinds "atomic load", "atomic store" and "atomic update".
+
+A store or update that releases publishes all that its thread comes after on the word, and a load or update that acquires comes after all that the word carries. An atomic store replaces what's there, an update adds to it, and a plain store empties it. Fences do the same through accesses that don't release or acquire themselves. NOTES.md has the exact rules. So this hand-off has no race:
+
+```stet
+detector.store(producer, message, 0x10)
+detector.atomic_store(producer, flag, 0x14, :release)
+detector.atomic_load(consumer, flag, 0x20, :acquire)
+detector.load(consumer, message, 0x24)
+```
+
+| To report | Call |
+|-|-|
+| A semaphore's post | `atomic_update(thread, semaphore, instruction, :release)`, where `semaphore` is a word of its own. |
+| A semaphore's wait | `atomic_update(thread, semaphore, instruction, :acquire)`, when the wait ends. It then comes after every post so far, and not just the one that woke it. |
+| A compare-and-swap that succeeds | `atomic_update`, with its ordering for success. |
+| A compare-and-swap that fails | `atomic_load`, with its ordering for failure, which is `:relaxed` or `:acquire`. It wrote nothing, so as an update it could give false reports and hide real ones. |
+| A sequentially consistent access | `atomic_load` with `:acquire`, `atomic_store` with `:release`, or `atomic_update` with `:both`. Such a fence is `:both` too. |
+
+A load is taken to read the word's latest store, in the order that you report them.
 
 ## Size and speed
 The method is FastTrack's. A word keeps 64 bits for its last store and 64 for its last load, each with a timestamp and an instruction, so it takes 16 bytes. Words are kept in pages of 256, and a page that's accessed under a lock takes 8 bytes more for each word. A word that's far from all others takes 6 KB, so use addresses or a count as words, and not hashes. Only while unordered threads are reading a word does it keep a timestamp for each of them, until its next store. That takes 8 bytes a reader in a table that's read often, and otherwise 16.
@@ -52,6 +76,10 @@ A timestamp has room for 65,536 thread slots, and for 2^48 releases and starts i
 A clock takes 8 bytes for each slot up to the highest that it has heard from. Each running thread has one, as does each lock that was ever released. Passing a lock, a start and a join take time in proportion. So n threads that all share a lock take about 10n² bytes, which is 4 GB for 20,000, and so do n threads whose parent has joined n others. With 1,000 threads that have heard from each other, 100,000 locks take 800 MB.
 
 A thread may hold many locks at once, and release them in any order, at about the same cost for each. The locks of an access are only listed for the reports in `races()`, and each time that you call `first_race`.
+
+A word that has had an atomic access takes about 120 bytes more, and 16 for each further slot's last atomic load or last atomic write, until its next plain store. If it carries anything, that takes about 70 bytes and a clock. None of that grows with the number of accesses. Publishing and acquiring take time in proportion to the clock, and a plain access to such a word looks at each slot's atomic accesses. A thread keeps a clock for its release fence, and one for what awaits its acquire fence. So n threads that all release-update one word and make fences take up to 16n² bytes, which is 3.5 GB for 15,000.
+
+A page that has had an atomic access loses the quick paths for good, so its plain accesses take about five times as long. Other pages keep them. A run with no atomics takes the same memory as before they were added, and at most 3% more instructions.
 
 bench/server.stet builds as the demo does, and simulates a server with 32 workers. Its 300 million events take about 8 s and 130 MB, and making them up is 2 s of that. bench/main.stet has the workloads below. All these are rough times on one core of a shared x86-64 machine, where a cache miss costs 140 ns.
 
@@ -65,17 +93,22 @@ bench/server.stet builds as the demo does, and simulates a server with 32 worker
 | Every access races, on a million words | 125 ns | 115 MB |
 | Random stores among 16 million words | 200 ns | 270 MB |
 | 4,096 threads count under one lock | 1,600 ns | 170 MB |
+| 8 threads bump a relaxed counter | 45 ns | 0.5 MB |
+| 8 threads count under a spinlock | 45 ns | 0.5 MB |
+| 4 threads drop their references to a million objects | 130 ns | 430 MB |
+| The first workload, with a flag in every page of the arrays | 25 ns | 20 MB |
+| The same, with the 4,096 flags in other pages | 5 ns | 36 MB |
 
 ## What's proved
 These hold for any run of events, whichever path an access takes, and whether or not it fits in 64 bits. The claims are on the Detector's calls in core/detector.stet, in words that core/rules.stet defines. They speak of a history of every access, which only the proofs keep. None of them says that a report lists the right locks.
 
-- **Order is just what the events give.** A thread comes after its own accesses. A start hands on all that the parent comes after, a join all that the finished thread came after, and an acquire all that the lock's earlier holders came after when they freed it. Nothing else orders two accesses, so reusing a slot hides no race.
-- **Each word's first race is found,** at the access that makes it. A word with no race never gets one.
+- **Order is just what the events give.** A thread comes after its own accesses. A start hands on all that the parent comes after, a join all that the finished thread came after, and an acquire all that the lock's earlier holders came after when they freed it. Atomic accesses and fences hand on just what NOTES.md's rules say, and a start or a join hands on no fence. Nothing else orders two accesses, so reusing a slot hides no race.
+- **Each word's first race is found,** at the access that makes it, whatever atomic accesses came between. A word with no race never gets one.
 - **A word's first race never changes,** its lists of locks included. It keeps a name for each list, and no collection frees those. That a name hasn't been freed before a race is given it is checked at run time.
-- **Every report is a real race.** It names two accesses that happened, with their word, threads, kinds and instructions. At least one is a store, and nothing orders them. So ordered accesses and pairs of loads are never reported.
+- **Every report is a real race.** It names two accesses that happened, with their word, threads, kinds and instructions. At least one writes, at least one is plain, and nothing orders them. So ordered accesses, pairs of loads and pairs of atomic accesses are never reported.
 - **No pair of instructions is listed twice,** in either order. The pair of each word's first race is listed, and a report stays in the list for good.
-- **Just the impossible events are refused.** Those are any event of a thread that isn't running, a join of such a thread or of oneself, an acquire of a lock that another thread holds, and a release of one that the thread doesn't hold. A start can also be refused, but only once all 65,536 slots have been used. A join then makes room only for a parent that's ordered after it, which is only tested.
-- **A refused event leaves the reports, the order, the running threads and the locks' holders as they were,** even while a lock is only reserved.
+- **Just the impossible events are refused.** Those are any event of a thread that isn't running, a join of such a thread or of oneself, an acquire of a lock that another thread holds, a release of one that the thread doesn't hold, an atomic load that releases, an atomic store that acquires, and a relaxed fence. A start can also be refused, but only once all 65,536 slots have been used. A join then makes room only for a parent that's ordered after it, which is only tested.
+- **A refused event leaves the reports, the order, the running threads and the locks' holders as they were,** even while a lock is only reserved. That includes what each word carries, and each thread's fences.
 
 The proofs are about calls that return. That no call panics or loops forever is only tested. Indexes and sums are checked at run time, so a counter that ran out would panic and not wrap.
 
@@ -83,6 +116,7 @@ The proofs are about calls that return. That no call panics or loops forever is 
 - **The locks that a report names.** A mark is proved to give back the name of its locks when it's made. That the name lists the right locks, is stored beside its mark, and outlasts a collection or a refused event is tested.
 - **Which earlier access is named,** when several race with the later one, and which races are listed beyond each word's first. NOTES.md has the rules.
 - Which `Refusal` an event fails with, the threads' numbers, the order of `racy_words()`, `shared_word_count()`, and how a race prints.
+- Time and memory, including that a word's doesn't grow with its accesses.
 - That the quick paths are taken at all. The claims would hold if every access took the slow one.
 
-The tests check each event of generated programs against a model with no clocks, which keeps every event and all that came before it (tests/). They also compare the detector's exact answers with those of a plain FastTrack, tests/plain.stet, as test/long_programs.stet does on longer programs. test/spilled_marks.stet does so while a thread's counter passes 2^27, and with the table of distant instructions full. test/large.stet runs 65,536 threads, and 300,000 locks. test/held_locks.stet limits the time and memory of programs that hold up to 100,000 locks at once.
+The tests check each event of generated programs against a model with no clocks, which keeps every event and all that came before it (tests/). They also compare the detector's exact answers with those of a plain FastTrack, tests/plain.stet, as test/long_programs.stet does on longer programs. test/spilled_marks.stet does so while a thread's counter passes 2^27, and with the table of distant instructions full. test/large.stet runs 65,536 threads, and 300,000 locks. test/held_locks.stet limits the time and memory of programs that hold up to 100,000 locks at once, test/hand_over_hand.stet those of a thread that locks hand over hand, and test/busy_atomics.stet those of a word with millions of atomic accesses.

@@ -285,13 +285,9 @@ test "no event leaves a collection overdue" {
 test "a collection at every step changes no answer" {
   set_time_limit(120s)
   var rng = random.new(each(0..12))
-  twins.compare(
-    Detector.new(),
-    if each(false, true) { twins.any_atomic_shape(edit rng) } else { twins.any_shape(edit rng) },
-    rng,
-    steps: 150,
-    (edit detector) => detector.collect_sites(),
-  )
+  has_atomics = each(false, true)
+  shape = if has_atomics { twins.any_atomic_shape(edit rng) } else { twins.any_shape(edit rng) }
+  twins.compare(Detector.new(), shape, rng, steps: 150, (edit detector) => detector.collect_sites())
 }
 
 test "a lock is held from the moment that it's acquired, whatever comes next" {

@@ -326,3 +326,42 @@ test "a plain store empties a word even if it repeats one that its thread has ju
 
   expect program.racing_words() == [f, d]
 }
+
+// The next three follow README's advice.
+test "a semaphore orders a wait after another thread's post, and isn't listed as a lock" {
+  var (program, a, b) = begin()
+  program.access(a, :store, d)
+  program.access(a, :atomic_update, f, :release)
+  program.access(a, :store, e)
+  program.access(b, :atomic_update, f, :acquire)
+  program.access(b, :load, d)
+  program.access(b, :load, e)
+
+  expect program.detector.races().map(race => (race.word, race.later.locks.size)) == [(e, 0)]
+}
+
+test "a compare-and-swap that fails neither writes nor publishes" {
+  var (program, a, b) = begin()
+  program.access(a, :store, d)
+  program.access(a, :atomic_load, f, :acquire)
+  program.access(b, :atomic_update, f, :both)
+  program.access(b, :load, f)
+  program.access(b, :load, d)
+
+  expect program.racing_words() == [d]
+}
+
+// In Dekker's pattern, each thread raises its flag and then looks at the other's.
+test "sequentially consistent accesses only order threads through the words that they read" {
+  var (program, a, b) = begin()
+  program.access(a, :atomic_store, e, :release)
+  program.access(a, :atomic_load, f, :acquire)
+  program.access(a, :store, d)
+  has_left = each(false, true)
+  if has_left { program.access(a, :atomic_store, e, :release) }
+  program.access(b, :atomic_store, f, :release)
+  program.access(b, :atomic_load, e, :acquire)
+  program.access(b, :store, d)
+
+  expect program.racing_words() == if has_left { [] } else { [d] }
+}
