@@ -131,11 +131,6 @@ pub fn Atomics.check(
 
   records = @words.get(word) else return
   for done, record in records {
-    invariant (old rivals).is_prefix_of(rivals)
-    invariant every rival in rivals[(old rivals).size..] {
-      was.has_rival(check, rival.kind, rival.trace.mark)
-    }
-
     invariant if rivals.is_empty() {
       every other in records[..done] { not was.has_rival(check, other.kind, other.mark) }
     }

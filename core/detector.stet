@@ -557,7 +557,6 @@ fn Detector.check_atomic(
   state = @threads.running(thread)
   trace = @marks.trace(state.clock.now, state.holding.name, instruction)
   proof ledger_continues(was.ledger(), @ledger())
-  prove @findings.is_spelled_by(@marks.sites)
   spec before = @ledger()
   spec check = before.check_of(visit, trace.mark)
   prove before.is_next(visit, trace.mark) and slot_of(visit.stamp) == slot_for(thread)
@@ -741,7 +740,6 @@ fn Detector.acquire_reserved(edit self) {
     invariant before.is_valid() and before.continues(first)
     invariant can_acquire(before, @reserved[done..])
     invariant has_acquired(before, first, @reserved[..done])
-    invariant @marks.sites.extends(old @marks.sites)
 
     edit state = @threads.running(thread) catch _ { panic("a join settles first") }
     @locks.acquire_reserved(thread, lock, edit state, edit @marks.sites)

@@ -344,7 +344,6 @@ internal fn Readers.keep_marks(self, marks: Marks, edit survivors: Survivors) {
   }
 
   for id, loads in @lists {
-    invariant marks.sites.has_whole_paths(survivors) and survivors.has_all(old survivors)
     invariant every done in @lists[..id] {
       every load in done { survives(load.mark, survivors) }
     }

@@ -355,8 +355,6 @@ proof fn atomic_access_records(before: Ledger, after: Ledger, check: Check) {
   require after.shadow.remembers_same_as(before.shadow),
     after.atomics.has_recorded(check, before.atomics)
   claim after.has_recorded(check, before)
-
-  prove after.remembers(check.word, check.kind, check.mark)
 }
 
 // Each rival is an earlier access that this one races with.
@@ -487,21 +485,11 @@ proof fn access_is_judged(
     passing_is_safe(ledger, visit, trace.mark)
   }
 
-  prove every earlier in before.visits {
-    after.is_race(earlier, visit)
-      == (conflicts(earlier, visit) and not check.clock.knows(earlier.stamp))
-  }
-
-  prove every side: Side {
-    if describes(side, current, after.threads, after.marks) { names(side, visit) }
-  }
-
   prove every race: Outline {
     if is_report(race, visit.word, current, rivals, after.threads, after.marks) {
       after.is_true_of(race, visit, before)
     }
   }
 
-  prove rivals.is_empty() or any earlier in before.visits { after.is_race(earlier, visit) }
   prove after.has_judged(visit, before)
 }

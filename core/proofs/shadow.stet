@@ -200,9 +200,5 @@ pub proof fn meaning_is_kept(shadow: Shadow, before: Marks, after: Marks) {
   } by {
     (store, load) = (shadow.cell(word, :store), shadow.cell(word, :load))
     prove store == blank or shadow.remembers(word, :store, store)
-    prove every slot: Slot {
-      mark = shadow.readers.load_of(word, slot)
-      mark == blank or shadow.remembers(word, :load, mark)
-    }
   }
 }
