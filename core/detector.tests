@@ -287,7 +287,13 @@ test "a collection at every step changes no answer" {
   var rng = random.new(each(0..12))
   has_atomics = each(false, true)
   shape = if has_atomics { twins.any_atomic_shape(edit rng) } else { twins.any_shape(edit rng) }
-  twins.compare(Detector.new(), shape, rng, steps: 150, (edit detector) => detector.collect_sites())
+  expect twins.compare(
+    Detector.new(),
+    shape,
+    rng,
+    steps: 150,
+    (edit detector) => detector.collect_sites(),
+  ) succeeds
 }
 
 test "a lock is held from the moment that it's acquired, whatever comes next" {
