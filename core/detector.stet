@@ -291,10 +291,18 @@ pub fn Detector.start(edit self, parent: Thread) -> Thread fails Refusal {
   claim @keeps_locks(was) and @keeps_places(was) and @keeps_history(was)
 
   @settle()
+  spec settled = self
   spec before = @ledger()
   child = @threads.start(parent)
   proof order.start_continues(before.order, @order(), slot_for(parent), slot_for(child))
   proof ledger_continues(before, @ledger())
+
+  // No access so far has one of the child's own stamps.
+  prove every visit in @visits {
+    @clock_of(child).knows(visit.stamp) == settled.clock_of(parent).knows(visit.stamp)
+      and settled.is_after(parent, visit) == was.is_after(parent, visit)
+  }
+
   child
 }
 

@@ -590,6 +590,7 @@ fn Shadow.add_shared_load(
   spec before = self
   prove last_store == @cell(word, :store) and last_load == @cell(word, :load)
   prove @is_ready_for(check) and @entries.get(word).role >= unowned
+  prove @remembers_same_as(old self) and @continues(old self, check)
   var list = if is_shared(last_load) {
     list_of(last_load)
   } else {
@@ -636,6 +637,10 @@ fn Shadow.add_shared_load(
       @remembers(word, :load, mark) or clock.covers(marks.stamp_in(mark))
     }
   }
+
+  // Adding a crowd changed no marks.
+  prove @has_recorded(check, before)
+  proof recording_continues(old self, before, self, check)
 }
 
 // Gives a crowd to a word's page, which can't have an owner, since two threads are loading the
