@@ -1,27 +1,30 @@
 # Notes
 
 ## Open questions about the spec
-None.
+1. Should a free also forget another thread's access that nothing orders before it? The ticket says that the next user starts clean, but rule 3 says that a word's first race is found. Such an access could as well have come after the free, so it really does race with the next user's. For now it's remembered and reported. A program that orders every access before its free sees no difference.
+2. Should a free itself be reported when it races with such an access? For now it isn't, since it has no instruction to name. So that race only shows if the word is accessed again.
 
 ## Rules that must always hold
 1. Two accesses that locks, starts, joins, atomics and fences put in order are never reported, however long the chain between them.
 2. Two accesses are never reported if neither writes, or if both are atomic.
-3. If a word has a race in the observed run, its first race is found. Atomics order nothing more than the rules below say, and a later atomic access never hides that race.
+3. If a word has a race in the observed run, its first race is found. Atomics order nothing more than the rules below say, and a later atomic access never hides that race. Nor does a free hide a race with an access that it didn't end.
 4. No pair of instructions is listed twice, in either order, and no pair that was found is left out.
 5. A report names two accesses that really happened, each with the locks that its thread held at that moment. An atomic is never listed as a lock.
-6. An event that no machine could produce is refused, and changes nothing. That includes a load that releases, a store that acquires and a relaxed fence.
-7. A word's first race never changes, and nor do its lists of locks.
+6. An event that no machine could produce is refused, and changes nothing. That includes a load that releases, a store that acquires, a relaxed fence and a free that goes past the last word.
+7. A word's first race never changes, and nor do its lists of locks, even if the word is freed.
 8. A word's memory doesn't grow with the number of accesses to it, and a thread's doesn't grow as it locks hand over hand.
+9. A free ends each access to its block that its thread comes after, plain or atomic, which includes all of that thread's own. An access that has been ended is never reported against a later one.
+10. A free leaves every word outside its block as it was, and changes no lock and nothing that a thread comes after. It takes no time or memory for each untouched word.
 
 Each word carries what has been published on it, which is nothing at first.
 - A store or update that releases publishes itself and all that its thread comes after. Any other atomic store or update publishes what its thread came after at its latest release fence, if it has made one.
-- An atomic store replaces what the word carries, an update adds to it, and a plain store empties it.
+- An atomic store replaces what the word carries, an update adds to it, and a plain store or a free empties it.
 - A load or update that acquires comes after all that the word carries, and only then is checked for races. Any other leaves what the word carried at that moment for its thread's next acquire fence.
 - An update or a fence that does both acquires first.
 - A start or a join hands on only what the thread comes after, and not its release fence or what awaits its acquire fence.
 
 ## Other rules
-- A report's earlier access is one of those that the later one races with, and not always the latest. If a thread repeats a plain access with no release or start in between, the first is the one that's named. A release fence and an atomic access that releases count as releases. The exceptions are a load of a word that unordered threads are loading, and a repeat that follows another thread's racing access to the word, where it can be the later one.
+- A report's earlier access is one of those that the later one races with, and not always the latest. If a thread repeats a plain access with no release, start or free of the word in between, the first is the one that's named. A release fence and an atomic access that releases count as releases. The exceptions are a load of a word that unordered threads are loading, and a repeat that follows another thread's racing access to the word, where it can be the later one.
 - Of a thread's atomic accesses to a word, only its last load and its last store or update can be named, and only until the word's next plain store.
 - Not every racing pair is listed. If a thread stores to a word from two instructions and another thread then races with both, one pair is listed, and the other only shows up in a run after that's mended.
 - An access that races with those of several threads makes a report for each new pair of instructions.
@@ -29,3 +32,4 @@ Each word carries what has been published on it, which is nothing at first.
 - A report lists each lock once, in the order that they were acquired.
 - Locks and words are numbered apart, so lock 5 has nothing to do with word 5.
 - A thread that's joined while it holds a lock keeps it for good.
+- What a thread has already read from a word still awaits its acquire fence after the word is freed.
