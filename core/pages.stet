@@ -3,6 +3,7 @@
 // A region's entries lie side by side, so those of a large program still fit in the processor's
 // cache, as the entries of a hash table wouldn't.
 import ./findings { Word }
+import ./page_set { PageSet }
 
 const page_bits = 8
 pub const page_size = 1 << page_bits
@@ -78,6 +79,18 @@ pub inline fn PageTable.cached_entry(self, word: Word) -> Entry? {
   cached = @cache[cache_position(region)]
   if cached.region != region { return none }
   @entries[cached.start + page_in_region(word)]
+}
+
+// Returns the pages whose entries pass a test. It only looks in the regions that have been used.
+pub fn PageTable.pages_where(self, test: pure fn(Entry) -> Bool) -> PageSet {
+  var pages = PageSet.new()
+  for region, start in @starts {
+    for n in 0..pages_per_region {
+      if test(@entries[start + n]) { pages.add((region << region_bits) + Word(n * page_size)) }
+    }
+  }
+
+  pages
 }
 
 pub fn page_of(word: Word) -> u64 { word >> page_bits }

@@ -20,6 +20,7 @@ import ./marks {
   Mark, Marks, Trace, blank, has_same_epoch, is_own_past, is_packed, is_plainly_before, is_plain,
   is_shared, list_of, shared_mark, survives,
 }
+import ./page_set { PageSet }
 import ./pages { PageTable, page_of, page_size, word_in_page }
 import ./readers { CrowdId, Readers, Share }
 import ./recent { RecentPages }
@@ -53,6 +54,9 @@ pub type Shadow {
   pages: List<Page> = [],
   cells: Cells = Cells.new(),
   readers: Readers = Readers.new(),
+
+  // The pages that aren't unused. This isn't kept until a search needs it, so most runs don't pay.
+  in_use: PageSet? = none,
 }
 
 // An access that's being checked, and what it takes to read its word's marks.
@@ -395,6 +399,17 @@ internal fn Shadow.check_atomic(
   }
 }
 
+// Returns the first word from this one on whose page is in use.
+pub fn Shadow.next_in_use(edit self, word: Word) -> Word? {
+  if @entries.cached_entry(word) is some(entry) and entry.role != unused { return word }
+
+  if @in_use is none {
+    @in_use = @entries.pages_where(entry => entry.role != unused)
+  }
+
+  (try @in_use).next_from(word)
+}
+
 // Saves every spilled mark's site from the next sweep.
 internal fn Shadow.keep_marks(self, marks: Marks, edit survivors: Survivors) {
   proved require @is_valid(marks) and marks.sites.has_whole_paths(survivors)
@@ -500,6 +515,7 @@ fn Shadow.add_page(edit self, word: Word, owner: Slot, marks: ProofOnly<Marks>) 
   entry = Entry { id: @cells.add_page(), role: owner }
   @entries.set(word, entry)
   @pages.push(Page { number: proof_only(page_of(word)) })
+  if edit @in_use is some(pages) { pages.add(word) }
   entry
 }
 

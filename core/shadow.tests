@@ -113,3 +113,20 @@ test "a store that follows another thread's load isn't taken for a repeat" {
 
   expect rig.access(:load, clock_in(3), 14) == [(:store, 13)]
 }
+
+fn Rig.store(edit self, word: Word, clock: Clock) {
+  var rivals = List<Rival>()
+  @shadow.store(word, @marks.trace(clock.now, no_locks, 1), clock, @marks, edit rivals)
+}
+
+test "a search finds the pages in use, whether they're from before its first or after" {
+  var rig = Rig {}
+  far: Word = 1 << 50
+  for word in [Word.max_value(), far + 5] { rig.store(word, clock_in(1)) }
+  expect rig.shadow.next_in_use(far + 9) == far + 9 and rig.shadow.in_use is none
+  expect rig.shadow.next_in_use(0) == far
+  expect rig.shadow.next_in_use(far + page_size) == Word.max_value() - (page_size - 1)
+
+  rig.store(3 * page_size + 1, clock_in(1))
+  expect rig.shadow.next_in_use(1) == 3 * page_size
+}
