@@ -1,6 +1,6 @@
 // Finds data races among the threads of a simulated machine.
 //
-// Tell a Detector of each access, fence, lock, start and join, in the order that the machine
+// Tell a Detector of each access, fence, lock, start, join and free, in the order that the machine
 // performs them, and then read its races. An event that no machine could produce fails with a
 // Refusal, and changes nothing.
 

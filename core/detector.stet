@@ -5,6 +5,7 @@
 part rules, proofs/detector
 
 import ./atomics { Atomics }
+import ./block { Block }
 import ./clock { Clock, Slot, Stamp, before_all, slot_of }
 import ./findings {
   Clash, Findings, Instruction, Kind, Lock, Outline, Party, Race, Side, Word, is_between,
@@ -344,6 +345,17 @@ pub fn Detector.join(edit self, waiter: Thread, finished: Thread) fails Refusal 
   @relay.vacate(slot_for(finished))
   proof order.emptying_continues(joined.order, @order())
   proof ledger_continues(joined, @ledger())
+}
+
+// Records that a thread has handed back `count` words, from `first` on. That ends the accesses to
+// them that the thread comes after. Any other can still race with the block's next user.
+pub fn Detector.free(edit self, thread: Thread, first: Word, count: u64) fails Refusal {
+  _ = @threads.running(thread)
+  if count == 0 { return }
+  last = first.checked_add(count - 1) else fail Refusal.past_last_word(first, count)
+
+  @settle()
+  free_block(Block { first, last }, @threads.running(thread).clock, @marks, edit @shadow)
 }
 
 // Returns one race for each pair of instructions, in the order that they were found.
@@ -762,6 +774,16 @@ fn Detector.acquire_reserved(edit self) {
   @reserved.clear()
   proof ledger_continues(ledger, @ledger())
   @collect_sites_if_due()
+}
+
+// Has a block's words forget the accesses that a clock comes after. It skips unused pages.
+fn free_block(block: Block, clock: Clock, marks: Marks, edit shadow: Shadow) {
+  var next = block.first
+  while shadow.next_in_use(next) is some(word) and block.span_from(word) is some(span) {
+    shadow.free(span, clock, marks)
+    if span.last() == block.last { return }
+    next = span.last() + 1
+  }
 }
 
 // Files a race between the current access and each of its rivals.

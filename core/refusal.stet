@@ -1,6 +1,6 @@
 // The reasons to refuse an event. A refused event changes nothing.
 import ./clock { slot_count }
-import ./findings { Lock }
+import ./findings { Lock, Word }
 import ./threads { Thread }
 
 pub type Refusal =
@@ -12,6 +12,7 @@ pub type Refusal =
   | load_releases
   | store_acquires
   | relaxed_fence
+  | past_last_word(Word, u64)
 
 pub Refusal is Shown {
   fn text(self) -> Text {
@@ -25,6 +26,7 @@ pub Refusal is Shown {
       :load_releases => "an atomic load can only be relaxed or acquire"
       :store_acquires => "an atomic store can only be relaxed or release"
       :relaxed_fence => "a fence has to acquire, release or do both"
+      :past_last_word(first, count) => "{count} words from 0x{first.hex(1)} go past the last word"
     }
   }
 }

@@ -13,6 +13,7 @@
 // on: it has no owner and no quick paths, so the Detector sees each of its accesses.
 part proofs/shadow
 
+import ./block { Span }
 import ./cells { Cells, PageId, PageStart, position, positions, start_of }
 import ./clock { Clock, Slot, before_all, slot_of }
 import ./findings { Kind, Word }
@@ -22,7 +23,7 @@ import ./marks {
 }
 import ./page_set { PageSet }
 import ./pages { PageTable, page_of, page_size, word_in_page }
-import ./readers { CrowdId, Readers, Share }
+import ./readers { CrowdId, ListId, Readers, Share }
 import ./recent { RecentPages }
 import ./sites { Held, Survivors }
 
@@ -410,6 +411,13 @@ pub fn Shadow.next_in_use(edit self, word: Word) -> Word? {
   (try @in_use).next_from(word)
 }
 
+// Has some words of a page that's in use forget the marks that a clock comes after.
+internal fn Shadow.free(edit self, span: Span, clock: Clock, marks: Marks) {
+  entry = @entries.entry(span.first)
+  if entry.role < unused { @cells.flush() }
+  for n in 0..span.size { @free_word(entry.id, span.word(n), clock, marks) }
+}
+
 // Saves every spilled mark's site from the next sweep.
 internal fn Shadow.keep_marks(self, marks: Marks, edit survivors: Survivors) {
   proved require @is_valid(marks) and marks.sites.has_whole_paths(survivors)
@@ -657,6 +665,38 @@ fn Shadow.add_shared_load(
   // Adding a crowd changed no marks.
   prove @has_recorded(check, before)
   proof recording_continues(old self, before, self, check)
+}
+
+inline fn Shadow.free_word(edit self, page: PageId, word: Word, clock: Clock, marks: Marks) {
+  (store_at, load_at) = positions(page, word)
+  (store, load) = (@cells.mark(store_at), @cells.mark(load_at))
+  if clock.covers(marks.stamp(store)) { @cells.put(store_at, Trace { mark: blank }) }
+
+  if is_shared(load) {
+    @free_shared_loads(page, word, clock, marks)
+  } else if clock.covers(marks.stamp(load)) {
+    @cells.put(load_at, Trace { mark: blank })
+  }
+}
+
+// Ends a word's sharing, and gives it back the loads that the clock doesn't come after.
+fn Shadow.free_shared_loads(edit self, page: PageId, word: Word, clock: Clock, marks: Marks) {
+  (store_at, load_at) = positions(page, word)
+  crowd = @pages[page].crowd else panic("a shared word's page has a crowd")
+  var loads = List<Rival>()
+  @readers.unshare(crowd, word, list_of(@cells.mark(load_at)), clock, marks, edit loads)
+  if loads.size <= 1 {
+    @cells.put(load_at, loads.first()?.trace else Trace { mark: blank })
+    return
+  }
+
+  @readers.share(crowd, word, marks.stamp(@cells.mark(store_at)))
+  var list: ListId? = none
+  for load in loads {
+    list = @readers.put(crowd, word, list, slot_of(marks.stamp(load.trace.mark)), load.trace)
+  }
+
+  @cells.put(load_at, Trace { mark: shared_mark(list) })
 }
 
 // Gives a crowd to a word's page, which can't have an owner, since two threads are loading the

@@ -1,42 +1,6 @@
-// Small programs with atomics, as a user would report them. Each access has its own instruction.
-import racedetector { Detector, Kind, Ordering, Refusal, Thread, Word, main_thread }
-
-const d: Word = 0x100
-const e: Word = 0x101
-const f: Word = 0x102
-
-type Program { detector: Detector, instruction: u64 = 0 }
-
-// Returns a program whose main thread has started two others.
-fn begin() -> (Program, Thread, Thread) {
-  var detector = Detector.new()
-  a = detector.start(main_thread)
-  b = detector.start(main_thread)
-  (Program { detector }, a, b)
-}
-
-fn Program.access(
-  edit self,
-  thread: Thread,
-  kind: Kind,
-  word: Word,
-  ordering: Ordering = :relaxed,
-) {
-  @instruction += 1
-  match kind {
-    :load => @detector.load(thread, word, @instruction)
-    :store => @detector.store(thread, word, @instruction)
-    :atomic_load => @detector.atomic_load(thread, word, @instruction, ordering)
-    :atomic_store => @detector.atomic_store(thread, word, @instruction, ordering)
-    :atomic_update => @detector.atomic_update(thread, word, @instruction, ordering)
-  }
-}
-
-fn Program.racing_words(self) -> List<Word> { @detector.races().map(race => race.word) }
-
-fn Program.racing_kinds(self) -> List<(Kind, Kind)> {
-  @detector.races().map(race => (race.earlier.kind, race.later.kind))
-}
+// Small programs with atomics.
+import racedetector { Kind, Ordering, Refusal, Word, main_thread }
+import ./program { begin, d, e, f }
 
 table races_with(first: Kind, second: Kind) -> Bool {
   :store                          | _                               => true

@@ -1,0 +1,136 @@
+// Small programs that free their memory.
+import racedetector { Kind, Refusal, Word, main_thread }
+import ./program { begin, d, e, f }
+
+const last_word = Word.max_value()
+
+test "a free ends the accesses to its own words, and no others" {
+  var (program, a, b) = begin()
+  count = each(0..=2)
+  for word in [d, e] { program.access(a, :store, word) }
+  program.detector.free(a, d, u64(count))
+  for word in [d, e] { program.access(b, :load, word) }
+
+  expect program.racing_words() == [d, e][count..]
+}
+
+test "a block can begin and end in the middle of a page" {
+  var (program, a, b) = begin()
+  for word in 0xfe..=0x202 { program.access(a, :store, Word(word)) }
+  program.detector.free(a, 0xff, 0x103)
+  for word in 0xfe..=0x202 { program.access(b, :store, Word(word)) }
+
+  expect program.racing_words() == [0xfe, 0x202]
+}
+
+test "a block can be freed twice, and its next users still race with each other" {
+  var (program, a, b) = begin()
+  program.access(a, :store, d)
+  for _ in 0..2 { program.detector.free(a, d, 1) }
+  program.access(b, :store, d)
+  program.access(main_thread, :load, d)
+
+  expect program.detector.races().map(race => (race.earlier.thread, race.later.thread))
+    == [(b, main_thread)]
+  expect program.racing_kinds() == [(:store, :load)]
+}
+
+test "a huge block is freed without a look at its untouched words" {
+  var (program, a, b) = begin()
+  words: List<Word> = [5, 1 << 39]
+  for word in words { program.access(a, :store, word) }
+  program.detector.free(a, 0, each(u64(1) << 40, u64.max_value()))
+  for word in words { program.access(b, :store, word) }
+
+  expect program.racing_words().is_empty()
+}
+
+test "a block can end at the last word, and can't go past it" {
+  var (program, a, b) = begin()
+  count = each(u64(1), 2, u64.max_value())
+  program.access(a, :store, last_word)
+  if count == 1 {
+    program.detector.free(a, last_word, count)
+  } else {
+    expect program.detector.free(a, last_word, count) fails Refusal.past_last_word(last_word, count)
+  }
+
+  program.access(b, :store, last_word)
+  expect program.racing_words() == if count == 1 { [] } else { [last_word] }
+}
+
+expect "{Refusal.past_last_word(last_word, 2)}"
+  == "2 words from 0xffffffffffffffff go past the last word"
+
+test "a free leaves locks alone, and a joined thread's is refused" {
+  var (program, a, b) = begin()
+  edit detector = program.detector
+  detector.acquire(a, 0x100)
+  detector.store(a, d, 1)
+  detector.free(a, d, 1)
+  expect detector.acquire(b, 0x100) fails Refusal.held_by_other(0x100, a)
+  detector.release(a, 0x100)
+
+  detector.store(a, e, 2)
+  detector.join(main_thread, a)
+  expect detector.free(a, e, each(u64(0), 1)) fails Refusal.not_running(a)
+  detector.store(b, e, 3)
+  expect detector.racy_words() == [e]
+}
+
+test "a free ends another thread's access just if it comes after that" {
+  var (program, a, b) = begin()
+  (kind, is_ordered) = (each(Kind.load, Kind.store), each(false, true))
+  program.detector.acquire(b, 0xa)
+  program.access(b, kind, d)
+  program.detector.release(b, 0xa)
+  if is_ordered { program.detector.acquire(a, 0xa) }
+  program.detector.free(a, d, 1)
+  program.access(main_thread, :store, d)
+
+  expect program.detector.races().map(race => (race.earlier.kind, race.earlier.locks))
+    == if is_ordered { [] } else { [(kind, [0xa])] }
+}
+
+// With many rounds, the readers' loads are kept on sheets and not in lists.
+test "a shared word keeps just the readers that its free doesn't come after" {
+  var (program, a, b) = begin()
+  edit detector = program.detector
+  readers = List.filled_by(3, _ => detector.start(main_thread))
+  for _ in 0..each(1, 20) {
+    for reader in readers {
+      for word in d..d + 64 { detector.load(reader, word, u64(reader.number)) }
+    }
+  }
+
+  joined = each(0..=3)
+  for reader in readers[..joined] { detector.join(a, reader) }
+  detector.free(a, d, 63)
+  expect detector.shared_word_count() == if joined < 2 { 64 } else { 1 }
+  detector.store(b, d, 9)
+  expect detector.races().map(race => race.earlier.thread) == readers[joined..]
+}
+
+test "a thread that uses a block again after its own free is named by its new access" {
+  var (program, a, b) = begin()
+  kind = each(Kind.load, Kind.store)
+  program.access(a, each(Kind.load, Kind.store), d)
+  program.detector.free(a, d, 1)
+  program.access(a, kind, d)
+  program.access(b, :store, d)
+
+  expect program.detector.races().map(race => (race.earlier.kind, race.earlier.instruction))
+    == [(kind, 2)]
+}
+
+test "a free keeps a word's first race, and the next user's race is listed too" {
+  var (program, a, b) = begin()
+  for thread in [a, b] { program.access(thread, :store, f) }
+  first = program.detector.first_race(f)
+  program.detector.free(b, f, 1)
+  for thread in [main_thread, a] { program.access(thread, :store, f) }
+
+  expect first is not none and program.detector.first_race(f) == first
+  expect program.detector.races().map(race => (race.earlier.instruction, race.later.instruction))
+    == [(1, 2), (3, 4)]
+}

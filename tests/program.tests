@@ -1,0 +1,39 @@
+// A small program, as a user would report it. Each access has its own instruction.
+import racedetector { Detector, Kind, Ordering, Thread, Word, main_thread }
+
+pub const d: Word = 0x100
+pub const e: Word = 0x101
+pub const f: Word = 0x102
+
+pub type Program { pub detector: Detector, instruction: u64 = 0 }
+
+// Returns a program whose main thread has started two others.
+pub fn begin() -> (Program, Thread, Thread) {
+  var detector = Detector.new()
+  a = detector.start(main_thread)
+  b = detector.start(main_thread)
+  (Program { detector }, a, b)
+}
+
+pub fn Program.access(
+  edit self,
+  thread: Thread,
+  kind: Kind,
+  word: Word,
+  ordering: Ordering = :relaxed,
+) {
+  @instruction += 1
+  match kind {
+    :load => @detector.load(thread, word, @instruction)
+    :store => @detector.store(thread, word, @instruction)
+    :atomic_load => @detector.atomic_load(thread, word, @instruction, ordering)
+    :atomic_store => @detector.atomic_store(thread, word, @instruction, ordering)
+    :atomic_update => @detector.atomic_update(thread, word, @instruction, ordering)
+  }
+}
+
+pub fn Program.racing_words(self) -> List<Word> { @detector.races().map(race => race.word) }
+
+pub fn Program.racing_kinds(self) -> List<(Kind, Kind)> {
+  @detector.races().map(race => (race.earlier.kind, race.later.kind))
+}
