@@ -3,6 +3,7 @@
 // Atomic accesses needn't be in any order, so one only stands for those of its own slot. A word
 // therefore keeps each slot's last load and its last write, until a plain store stands for them
 // all.
+import ./block { Span }
 import ./clock { Clock, Slot, slot_of }
 import ./findings { Kind, Word, kinds_conflict }
 import ./marks { Mark, Marks, Trace, blank, survives }
@@ -144,6 +145,15 @@ pub fn Atomics.check(
   }
 
   if kind == :store { @words.swap_remove(word) }
+}
+
+// Has some words forget the marks that a clock comes after.
+pub fn Atomics.free(edit self, span: Span, clock: Clock, marks: Marks) {
+  for n in 0..span.size {
+    edit records = @words.get(span.word(n)) else continue
+    records.retain(record => not clock.covers(marks.stamp(record.mark)))
+    if records.is_empty() { @words.swap_remove(span.word(n)) }
+  }
 }
 
 // Saves every spilled mark's site from the next sweep.

@@ -355,7 +355,8 @@ pub fn Detector.free(edit self, thread: Thread, first: Word, count: u64) fails R
   last = first.checked_add(count - 1) else fail Refusal.past_last_word(first, count)
 
   @settle()
-  free_block(Block { first, last }, @threads.running(thread).clock, @marks, edit @shadow)
+  clock = @threads.running(thread).clock
+  free_block(Block { first, last }, clock, @marks, edit @shadow, edit @atomics, edit @relay)
 }
 
 // Returns one race for each pair of instructions, in the order that they were found.
@@ -776,11 +777,24 @@ fn Detector.acquire_reserved(edit self) {
   @collect_sites_if_due()
 }
 
-// Has a block's words forget the accesses that a clock comes after. It skips unused pages.
-fn free_block(block: Block, clock: Clock, marks: Marks, edit shadow: Shadow) {
+// Empties a block's words, and has them forget the accesses that a clock comes after. It skips
+// unused pages.
+fn free_block(
+  block: Block,
+  clock: Clock,
+  marks: Marks,
+  edit shadow: Shadow,
+  edit atomics: Atomics,
+  edit relay: Relay,
+) {
   var next = block.first
   while shadow.next_in_use(next) is some(word) and block.span_from(word) is some(span) {
     shadow.free(span, clock, marks)
+    if shadow.watches(word) {
+      atomics.free(span, clock, marks)
+      relay.free(span)
+    }
+
     if span.last() == block.last { return }
     next = span.last() + 1
   }

@@ -1,5 +1,6 @@
 // The order that atomic accesses and fences impose, by what they publish on words and take from
 // them.
+import ./block { Span }
 import ./clock { Clock, Past, Slot, slot_of }
 import ./findings { Word }
 
@@ -92,6 +93,11 @@ pub inline fn Relay.empty(edit self, word: Word) {
   claim @has_emptied(:word(word), old self)
 
   if not @words.is_empty() { @words.swap_remove(word) }
+}
+
+// A free empties its words, whoever published on them.
+pub fn Relay.free(edit self, span: Span) {
+  for n in 0..span.size { @empty(span.word(n)) }
 }
 
 pub fn Relay.acquire_fence(edit self, edit clock: Clock) {

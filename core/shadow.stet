@@ -411,6 +411,9 @@ pub fn Shadow.next_in_use(edit self, word: Word) -> Word? {
   (try @in_use).next_from(word)
 }
 
+// Whether a word's page is watched, so that its words may have had atomic accesses.
+pub fn Shadow.watches(edit self, word: Word) -> Bool { @entries.entry(word).role == watched }
+
 // Has some words of a page that's in use forget the marks that a clock comes after.
 internal fn Shadow.free(edit self, span: Span, clock: Clock, marks: Marks) {
   entry = @entries.entry(span.first)

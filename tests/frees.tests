@@ -80,7 +80,7 @@ test "a free leaves locks alone, and a joined thread's is refused" {
 
 test "a free ends another thread's access just if it comes after that" {
   var (program, a, b) = begin()
-  (kind, is_ordered) = (each(Kind.load, Kind.store), each(false, true))
+  (kind, is_ordered) = (each(Kind.all), each(false, true))
   program.detector.acquire(b, 0xa)
   program.access(b, kind, d)
   program.detector.release(b, 0xa)
@@ -113,8 +113,8 @@ test "a shared word keeps just the readers that its free doesn't come after" {
 
 test "a thread that uses a block again after its own free is named by its new access" {
   var (program, a, b) = begin()
-  kind = each(Kind.load, Kind.store)
-  program.access(a, each(Kind.load, Kind.store), d)
+  kind = each(Kind.all)
+  program.access(a, each(Kind.all), d)
   program.detector.free(a, d, 1)
   program.access(a, kind, d)
   program.access(b, :store, d)
@@ -133,4 +133,55 @@ test "a free keeps a word's first race, and the next user's race is listed too" 
   expect first is not none and program.detector.first_race(f) == first
   expect program.detector.races().map(race => (race.earlier.instruction, race.later.instruction))
     == [(1, 2), (3, 4)]
+}
+
+test "the last owner of a counted object frees it for whoever comes next" {
+  var (program, a, b) = begin()
+  for thread in [a, b] {
+    program.access(thread, :load, d)
+    program.access(thread, :atomic_update, f, :release)
+  }
+
+  program.detector.fence(b, :acquire)
+  expect program.detector.shared_word_count() == 1
+  program.detector.free(b, d, 3)
+  expect program.detector.shared_word_count() == 0
+  for word in [d, f] { program.access(main_thread, :store, word) }
+  expect program.racing_words().is_empty()
+}
+
+test "a freed word carries nothing, whoever frees it, and its neighbor carries what it did" {
+  var (program, a, b) = begin()
+  freed = each(e, f, f + 1)
+  program.access(a, :store, d)
+  program.access(a, :atomic_store, f, :release)
+  program.detector.free(each(a, main_thread), freed, 1)
+  program.access(b, :atomic_load, f, :acquire)
+  program.access(b, :load, d)
+
+  expect program.racing_words() == if freed == f { [d] } else { [] }
+}
+
+test "what was read from a word before its free still awaits an acquire fence" {
+  var (program, a, b) = begin()
+  program.access(a, :store, d)
+  program.access(a, :atomic_store, f, :release)
+  program.access(b, :atomic_load, f)
+  program.detector.free(b, f, 1)
+  program.detector.fence(b, :acquire)
+  program.access(b, :load, d)
+
+  expect program.racing_words().is_empty()
+}
+
+test "a refused free leaves a word its atomic accesses, and what it carries" {
+  var (program, a, b) = begin()
+  program.access(a, :store, d)
+  program.access(a, :atomic_store, f, :release)
+  expect program.detector.free(a, f, u64.max_value()) fails :past_last_word(_, _)
+  program.access(b, :atomic_load, f, :acquire)
+  program.access(b, :load, d)
+  program.access(main_thread, :load, f)
+
+  expect program.racing_kinds() == [(:atomic_store, :load)]
 }
