@@ -285,8 +285,12 @@ test "no event leaves a collection overdue" {
 test "a collection at every step changes no answer" {
   set_time_limit(120s)
   var rng = random.new(each(0..12))
-  has_atomics = each(false, true)
-  shape = if has_atomics { twins.any_atomic_shape(edit rng) } else { twins.any_shape(edit rng) }
+  shape = match each(0..3) {
+    0 => twins.any_shape(edit rng)
+    1 => twins.any_atomic_shape(edit rng)
+    else => twins.any_freeing_shape(edit rng)
+  }
+
   expect twins.compare(
     Detector.new(),
     shape,

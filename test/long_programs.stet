@@ -9,5 +9,7 @@ fn main() {
     twins.compare(Detector.new(), twins.any_shape(edit rng), rng, steps: 10_000, (edit _) => {})
     shape = twins.any_atomic_shape(edit rng)
     twins.compare(Detector.new(), shape, rng, steps: 10_000, (edit _) => {})
+    freeing = twins.any_freeing_shape(edit rng)
+    twins.compare(Detector.new(), freeing, rng, steps: 10_000, (edit _) => {})
   }
 }

@@ -45,6 +45,7 @@ fn with_a_high_counter() {
     var rng = random.new(seed)
     twins.compare(copy worn, twins.any_shape(edit rng), rng, steps: 4_000, (edit _) => {})
     twins.compare(copy worn, twins.any_atomic_shape(edit rng), rng, steps: 2_000, (edit _) => {})
+    twins.compare(copy worn, twins.any_freeing_shape(edit rng), rng, steps: 1_000, (edit _) => {})
     tick(edit worn, 1)
   }
 
@@ -60,6 +61,8 @@ fn with_no_room_for_instructions() {
     shape = Shape { ..twins.any_shape(edit rng), stray_odds: [5, 50, 500][seed % 3] }
     twins.compare(copy worn, shape, rng, steps: 4_000, (edit _) => {})
     twins.compare(copy worn, Shape { ..shape, atomic_odds: 5 }, rng, steps: 2_000, (edit _) => {})
+    freeing = Shape { ..shape, atomic_odds: 20, free_odds: 20 }
+    twins.compare(copy worn, freeing, rng, steps: 1_000, (edit _) => {})
   }
 }
 

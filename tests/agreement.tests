@@ -17,6 +17,7 @@ type Action =
   | release(Few)
   | start
   | join(u8)
+  | free(u8, u64)
 
 type Trial {
   detector: Detector = Detector.new(),
@@ -51,6 +52,10 @@ fn Trial.perform(edit self, number: Int, action: Action) {
       other = Int(choice) % @threads.size
       expect is_accepted(() => @detector.join(thread, @threads[other]))
         == @model.join(number, other)
+    }
+    :free(first, count) => {
+      expect is_accepted(() => @detector.free(thread, first, count))
+        == @model.free(number, first, count)
     }
   }
 }
@@ -187,6 +192,32 @@ test "programs that synchronize with atomics agree with the model" {
         var rehearsal = copy trial.model
         (_, rivals) = rehearsal.access(thread, word, kind, at, :relaxed)
         if rivals.is_empty() or rng.below(4) == 0 { trial.access(thread, word, kind, at, :relaxed) }
+      }
+    }
+  }
+}
+
+// These programs recycle a few words, and mostly keep them free of races, as those above do. A free
+// that forgets too little then shows as a false report, and one that forgets too much as a race
+// that's missed.
+test "programs that free their words agree with the model" {
+  set_time_limit(120s)
+  var rng = random.new(each(0..200)), trial = Trial {}
+  for _ in 0..3 { trial.perform(0, :start) }
+  for _ in 0..80 {
+    thread = rng.below(4)
+    word = u8(rng.below(6))
+    match rng.below(12) {
+      0..=2 => trial.perform(thread, :free(word, u64(rng.below(4))))
+      3 => trial.perform(thread, :fence(Ordering.all[rng.below(4)]))
+      4 => for action in [Action.acquire(0), :release(0)] { trial.perform(thread, action) }
+      else => {
+        kind = Kind.all[rng.below(5)]
+        ordering = if kind.is_atomic { Ordering.all[rng.below(4)] } else { :relaxed }
+        at = u64(rng.below(100))
+        var rehearsal = copy trial.model
+        (_, rivals) = rehearsal.access(thread, word, kind, at, ordering)
+        if rivals.is_empty() or rng.below(8) == 0 { trial.access(thread, word, kind, at, ordering) }
       }
     }
   }

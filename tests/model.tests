@@ -4,6 +4,7 @@ import racedetector { Kind, Ordering }
 
 pub data Visit { thread: Int, word: u64, kind: Kind, instruction: u64, locks: List<u64> }
 
+// An event loses its `visit` when a free ends that.
 type Event { before: Set<Int>, released: u64? = none, visit: Visit? = none }
 
 // `latest` is the thread's last event, or else the start that made it. A lock is in `holds` once
@@ -31,7 +32,7 @@ pub fn Model.is_running(self, thread: Int) -> Bool { not @threads[thread].is_joi
 
 pub fn Model.holds(self, thread: Int) -> List<u64> { @threads[thread].holds }
 
-// Each of the next five returns false, and does nothing, if the event is impossible.
+// Each of the next six returns false, and does nothing, if the event is impossible.
 pub fn Model.start(edit self, parent: Int) -> Bool {
   if not @is_running(parent) { return false }
   @threads.push(ModelThread { latest: @add_event(parent, []) })
@@ -74,6 +75,21 @@ pub fn Model.fence(edit self, thread: Int, ordering: Ordering) -> Bool {
   if not @is_running(thread) or ordering == :relaxed { return false }
   id = @add_event(thread, if ordering == :release { [] } else { @threads[thread].awaited })
   if ordering != :acquire { @threads[thread].release_fence = id }
+  true
+}
+
+pub fn Model.free(edit self, thread: Int, first: u64, count: u64) -> Bool {
+  block_end = i128(first) + i128(count)
+  if not @is_running(thread) or block_end > 1 << 64 { return false }
+
+  id = @add_event(thread, [])
+  for earlier in copy @events[id].before {
+    if @events[earlier].visit is some(visit) and first <= visit.word < block_end {
+      @events[earlier].visit = none
+    }
+  }
+
+  @carried.retain((word, _) => not (first <= word < block_end))
   true
 }
 

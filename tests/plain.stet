@@ -87,6 +87,20 @@ pub fn PlainDetector.fence(edit self, thread: Int, ordering: Ordering) {
   }
 }
 
+pub fn PlainDetector.free(edit self, thread: Int, first: u64, count: u64) {
+  state = @threads[thread]
+  for word, edit cell in @cells {
+    if word < first or word - first >= count { continue }
+
+    @shared_word_count -= Int(cell.loads.size > 1)
+    if cell.store is some(store) and state.covers(store.epoch) { cell.store = none }
+    cell.loads.retain(mark => not state.covers(mark.epoch))
+    cell.atomics.retain(mark => not state.covers(mark.epoch))
+    @shared_word_count += Int(cell.loads.size > 1)
+    @carried.swap_remove(word)
+  }
+}
+
 // A plain access counts as relaxed.
 pub fn PlainDetector.access(
   edit self,

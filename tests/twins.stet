@@ -23,6 +23,9 @@ pub data Shape {
 
   // If this isn't 0, one step in so many is an atomic access or a fence.
   atomic_odds: Int = 0,
+
+  // If this isn't 0, one step in so many is a free.
+  free_odds: Int = 0,
 }
 
 pub fn any_shape(edit rng: random.Rng) -> Shape {
@@ -39,6 +42,11 @@ pub fn any_shape(edit rng: random.Rng) -> Shape {
 
 pub fn any_atomic_shape(edit rng: random.Rng) -> Shape {
   Shape { ..any_shape(edit rng), atomic_odds: one_of(edit rng, [2, 20, 500]) }
+}
+
+pub fn any_freeing_shape(edit rng: random.Rng) -> Shape {
+  shape = if rng.below(2) == 0 { any_shape(edit rng) } else { any_atomic_shape(edit rng) }
+  Shape { ..shape, free_odds: one_of(edit rng, [5, 50, 500]) }
 }
 
 fn one_of<T: Copy>(edit rng: random.Rng, choices: [T]) -> T { choices[rng.below(choices.size)] }
@@ -95,6 +103,11 @@ fn Twins.step(edit self, thread: Int) {
   }
 
   own_array = first_own_array + thread % @shape.workers
+  if @shape.free_odds != 0 and @rng.below(@shape.free_odds) == 0 {
+    @free(thread, one_of(edit @rng, [own_array, own_array, table_array, record_array]))
+    return
+  }
+
   if @rng.below(@shape.care) == 0 {
     @run_through(thread, @rng.below(first_own_array + @shape.workers))
     return
@@ -148,6 +161,18 @@ fn Twins.step_atomically(edit self, thread: Int) {
   }
 }
 
+// The block is part of an array, or all of it, or reaches far past it.
+fn Twins.free(edit self, thread: Int, array: Int) {
+  first = @word_at(array, one_of(edit @rng, [0, @rng.below(@shape.array_words)]))
+  wanted = one_of(edit @rng, [u64(@rng.below(8)), u64(@shape.array_words), 1024, 1 << 41])
+  count = min(wanted, u64.max_value() - first)
+  @detector.free(@threads[thread], first, count)
+  @plain.free(thread, first, count)
+  ensure(@detector.shared_word_count() == @plain.shared_word_count, "the number of shared words")
+}
+
+fn Twins.word_at(self, array: Int, n: Int) -> u64 { u64(array) *% @shape.word_stride +% u64(n) }
+
 fn Twins.load_or_store(edit self, store_odds: Int) -> Kind {
   if @rng.below(store_odds) == 0 { :store } else { :load }
 }
@@ -167,7 +192,7 @@ fn Twins.access(
   kind: Kind,
   ordering: Ordering = :relaxed,
 ) {
-  word = u64(array) *% @shape.word_stride +% u64(n)
+  word = @word_at(array, n)
   instruction = @any_instruction()
   match kind {
     :load => @detector.load(@threads[thread], word, instruction)
