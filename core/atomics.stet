@@ -147,13 +147,16 @@ pub fn Atomics.check(
   if kind == :store { @words.swap_remove(word) }
 }
 
-// Has some words forget the marks that a clock comes after.
-pub fn Atomics.free(edit self, span: Span, clock: Clock, marks: Marks) {
+// Has some words forget the marks that a clock comes after. Returns whether that was all of them.
+pub fn Atomics.free(edit self, span: Span, clock: Clock, marks: Marks) -> Bool {
+  var is_blank = true
   for n in 0..span.size {
     edit records = @words.get(span.word(n)) else continue
     records.retain(record => not clock.covers(marks.stamp(record.mark)))
-    if records.is_empty() { @words.swap_remove(span.word(n)) }
+    if records.is_empty() { @words.swap_remove(span.word(n)) } else { is_blank = false }
   }
+
+  is_blank
 }
 
 // Saves every spilled mark's site from the next sweep.

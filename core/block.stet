@@ -18,3 +18,5 @@ pub fn Block.span_from(self, word: Word) -> Span? {
 pub fn Span.word(self, n: Int) -> Word { @first + Word(n) }
 
 pub fn Span.last(self) -> Word { @word(@size - 1) }
+
+pub fn Span.is_whole_page(self) -> Bool { @size == page_size }

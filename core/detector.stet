@@ -789,12 +789,13 @@ fn free_block(
 ) {
   var next = block.first
   while shadow.next_in_use(next) is some(word) and block.span_from(word) is some(span) {
-    shadow.free(span, clock, marks)
+    var is_blank = shadow.free(span, clock, marks)
     if shadow.watches(word) {
-      atomics.free(span, clock, marks)
+      if not atomics.free(span, clock, marks) { is_blank = false }
       relay.free(span)
     }
 
+    if is_blank and span.is_whole_page() { shadow.retire(word) }
     if span.last() == block.last { return }
     next = span.last() + 1
   }

@@ -11,6 +11,8 @@ pub fn PageSet.new() -> PageSet { PageSet {} }
 
 pub fn PageSet.add(edit self, word: Word) { _ = @firsts.put(first_in_page(word), ()) }
 
+pub fn PageSet.remove(edit self, word: Word) { _ = @firsts.remove(first_in_page(word)) }
+
 // Returns the first word from this one on whose page is in the set.
 pub fn PageSet.next_from(self, word: Word) -> Word? {
   var rest = @firsts.iter().at_least(first_in_page(word))

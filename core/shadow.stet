@@ -11,6 +11,9 @@
 //
 // Only plain accesses are remembered here. A page that has had an atomic one is watched from then
 // on: it has no owner and no quick paths, so the Detector sees each of its accesses.
+//
+// A page that's freed whole, and remembers nothing, is retired. It's then unused again, so later
+// frees skip it and its next user owns it, but it keeps its cells and its crowd.
 part proofs/shadow
 
 import ./block { Span }
@@ -36,8 +39,11 @@ const unowned: u32 = unused + 1
 const watched: u32 = unused + 2
 const first_crowd: u32 = unused + 3
 
-// What the quick path needs to know about a page. Its `id` means nothing while it's unused.
-type Entry { id: PageId = 0, role: u32 = unused }
+// The id of a page that has never been used.
+const no_id = PageId.max_value()
+
+// What the quick path needs to know about a page.
+type Entry { id: PageId = no_id, role: u32 = unused }
 
 // A slot that has made `patience` accesses in a row to a page tries to own it. That takes a look at
 // every word, so after a failure the next try has to wait longer.
@@ -414,11 +420,25 @@ pub fn Shadow.next_in_use(edit self, word: Word) -> Word? {
 // Whether a word's page is watched, so that its words may have had atomic accesses.
 pub fn Shadow.watches(edit self, word: Word) -> Bool { @entries.entry(word).role == watched }
 
-// Has some words of a page that's in use forget the marks that a clock comes after.
-internal fn Shadow.free(edit self, span: Span, clock: Clock, marks: Marks) {
+// Has some words of a page that's in use forget the marks that a clock comes after. Returns
+// whether that was all of them.
+internal fn Shadow.free(edit self, span: Span, clock: Clock, marks: Marks) -> Bool {
   entry = @entries.entry(span.first)
   if entry.role < unused { @cells.flush() }
-  for n in 0..span.size { @free_word(entry.id, span.word(n), clock, marks) }
+
+  var is_blank = true
+  for n in 0..span.size {
+    if not @free_word(entry.id, span.word(n), clock, marks) { is_blank = false }
+  }
+
+  is_blank
+}
+
+// Makes a word's page unused. None of its words may remember anything.
+internal fn Shadow.retire(edit self, word: Word) {
+  @recent.forget(word)
+  @entries.set(word, Entry { ..@entries.entry(word), role: unused })
+  if edit @in_use is some(pages) { pages.remove(word) }
 }
 
 // Saves every spilled mark's site from the next sweep.
@@ -514,7 +534,7 @@ inline fn Shadow.try_enqueue(
   is_queued
 }
 
-// Gives a word's page its cells, and its first user as its owner.
+// Gives a word's page its first user as its owner, and its cells unless it has had some.
 fn Shadow.add_page(edit self, word: Word, owner: Slot, marks: ProofOnly<Marks>) -> Entry {
   proved require @is_valid(marks) and @entries.get(word).role == unused
   claim @is_valid(marks) and @has_same_marks(old self)
@@ -523,9 +543,13 @@ fn Shadow.add_page(edit self, word: Word, owner: Slot, marks: ProofOnly<Marks>) 
     if (old self).suits(clock, marks) { @suits(clock, marks) }
   }
 
-  entry = Entry { id: @cells.add_page(), role: owner }
+  var entry = Entry { ..@entries.entry(word), role: owner }
+  if entry.id == no_id {
+    entry.id = @cells.add_page()
+    @pages.push(Page { number: proof_only(page_of(word)) })
+  }
+
   @entries.set(word, entry)
-  @pages.push(Page { number: proof_only(page_of(word)) })
   if edit @in_use is some(pages) { pages.add(word) }
   entry
 }
@@ -546,7 +570,7 @@ fn Shadow.disown(edit self, word: Word, page: PageId, marks: ProofOnly<Marks>) {
   @entries.set(word, Entry { id: page, role })
 }
 
-// Returns a word's page, which is watched for good.
+// Returns a word's page, which is watched until it's retired.
 fn Shadow.watch(edit self, word: Word, marks: ProofOnly<Marks>) -> PageId {
   proved require @is_valid(marks)
   claim @is_valid(marks) and @has_same_marks(old self) and @keeps_watch(old self)
@@ -670,9 +694,18 @@ fn Shadow.add_shared_load(
   proof recording_continues(old self, before, self, check)
 }
 
-inline fn Shadow.free_word(edit self, page: PageId, word: Word, clock: Clock, marks: Marks) {
+// Does for one word what `free` does.
+inline fn Shadow.free_word(
+  edit self,
+  page: PageId,
+  word: Word,
+  clock: Clock,
+  marks: Marks,
+) -> Bool {
   (store_at, load_at) = positions(page, word)
   (store, load) = (@cells.mark(store_at), @cells.mark(load_at))
+  if store == blank and load == blank { return true }
+
   if clock.covers(marks.stamp(store)) { @cells.put(store_at, Trace { mark: blank }) }
 
   if is_shared(load) {
@@ -680,6 +713,8 @@ inline fn Shadow.free_word(edit self, page: PageId, word: Word, clock: Clock, ma
   } else if clock.covers(marks.stamp(load)) {
     @cells.put(load_at, Trace { mark: blank })
   }
+
+  @cells.mark(store_at) == blank and @cells.mark(load_at) == blank
 }
 
 // Ends a word's sharing, and gives it back the loads that the clock doesn't come after.

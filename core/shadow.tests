@@ -1,3 +1,4 @@
+import ./block { Block }
 import ./clock { Slot, first_stamp }
 import ./sites { no_locks }
 
@@ -129,4 +130,18 @@ test "a search finds the pages in use, whether they're from before its first or 
 
   rig.store(3 * page_size + 1, clock_in(1))
   expect rig.shadow.next_in_use(1) == 3 * page_size
+}
+
+test "a retired page is skipped, until its next user owns it and has its old cells" {
+  var rig = Rig {}
+  _ = rig.access(each(Kind.store, Kind.atomic_store), clock_in(1), 10)
+  _ = rig.is_quick(clock_in(1))
+  expect rig.shadow.next_in_use(page_size) is none
+  span = Block { first: 0, last: page_size - 1 }.span_from(0) else panic("0 is in the block")
+  expect rig.shadow.free(span, clock_in(1), rig.marks)
+  rig.shadow.retire(0)
+  expect rig.shadow.next_in_use(0) is none and not rig.is_quick(clock_in(1))
+
+  expect rig.access(:store, clock_in(2), 11).is_empty()
+  expect rig.is_quick(clock_in(2)) and rig.shadow.pages.size == 1
 }

@@ -185,3 +185,26 @@ test "a refused free leaves a word its atomic accesses, and what it carries" {
 
   expect program.racing_kinds() == [(:atomic_store, :load)]
 }
+
+test "a page that's freed whole still has an access that the free doesn't come after" {
+  var (program, a, b) = begin()
+  kind = each(Kind.all)
+  program.access(b, kind, e)
+  program.access(a, :store, d)
+  for _ in 0..2 { program.detector.free(a, d, 0x100) }
+  for word in [d, e] { program.access(main_thread, :store, word) }
+
+  expect program.racing_kinds() == [(kind, :store)]
+}
+
+test "a huge block can be used and freed over and over" {
+  var (program, a, b) = begin()
+  for thread in [a, b, main_thread, a] {
+    for word in [d, 1 << 39] { program.access(thread, :store, word) }
+    program.access(thread, :atomic_update, 1 << 30, :release)
+    program.detector.free(thread, 0, 1 << 40)
+  }
+
+  program.access(b, :store, 1 << 30)
+  expect program.racing_words().is_empty()
+}
