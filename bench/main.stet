@@ -17,6 +17,8 @@ table Workload    | racy_words: Int {
   counted_objects | 0
   flags_nearby    | 0
   flags_apart     | 0
+  small_blocks    | 0
+  large_blocks    | 0
 }
 
 const million = 1 << 20
@@ -181,6 +183,19 @@ fn arrays_with_flags(edit detector: Detector, first: Word) -> Int {
   4096 + private_arrays(edit detector)
 }
 
+// Seven threads take turns to fill a block and free it, among a million words.
+fn recycle(edit detector: Detector, size: Size) -> Int {
+  workers = start_threads(edit detector, 7)
+  rounds = 16 * million / size
+  for n in 0..rounds {
+    (worker, first) = (workers[n % 7], n * size % million)
+    for word in first..first + size { detector.store(worker, Word(word), 1) }
+    detector.free(worker, Word(first), u64(size))
+  }
+
+  rounds * (size + 1)
+}
+
 fn run(workload: Workload, edit detector: Detector) -> Int {
   match workload {
     :private_arrays => private_arrays(edit detector)
@@ -196,6 +211,8 @@ fn run(workload: Workload, edit detector: Detector) -> Int {
     :counted_objects => counted_objects(edit detector)
     :flags_nearby => arrays_with_flags(edit detector, 0)
     :flags_apart => arrays_with_flags(edit detector, million)
+    :small_blocks => recycle(edit detector, 4)
+    :large_blocks => recycle(edit detector, 4096)
   }
 }
 

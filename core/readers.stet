@@ -216,7 +216,7 @@ internal fn Readers.share(edit self, id: CrowdId, word: Word, stored: Stamp) {
 }
 
 // Records a slot's last load of a shared word, and returns the word's list if it has one.
-internal fn Readers.put(
+internal inline fn Readers.put(
   edit self,
   crowd: CrowdId,
   word: Word,
