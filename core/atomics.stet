@@ -3,7 +3,7 @@
 // Atomic accesses needn't be in any order, so one only stands for those of its own slot. A word
 // therefore keeps each slot's last load and its last write, until a plain store stands for them
 // all.
-import ./block { Span }
+import ./block { Free, Span, free_of }
 import ./clock { Clock, Slot, slot_of }
 import ./findings { Kind, Word, kinds_conflict }
 import ./marks { Mark, Marks, Trace, blank, survives }
@@ -80,6 +80,18 @@ pub spec fn Atomics.has_checked(self, check: Check, before: Atomics) -> Bool {
   }
 }
 
+// What a free does. Each word keeps just the marks that it doesn't end.
+pub spec fn Atomics.has_freed(self, free: Free, before: Atomics) -> Bool {
+  @is_valid(free.marks) and every word: Word {
+    (before.has(word) or not @has(word)) and every kind: Kind {
+      every mark: Mark {
+        @remembers(word, kind, mark)
+          == (before.remembers(word, kind, mark) and not free.ends(word, mark))
+      }
+    }
+  }
+}
+
 // Whether each mark that a word remembers means what it did.
 pub spec fn Atomics.keeps_meaning(self, marks: Marks, before: Marks) -> Bool {
   every word: Word {
@@ -148,12 +160,21 @@ pub fn Atomics.check(
 }
 
 // Has some words forget the marks that a clock comes after. Returns whether that was all of them.
-pub fn Atomics.free(edit self, span: Span, clock: Clock, marks: Marks) -> Bool {
+internal fn Atomics.free(edit self, span: Span, clock: Clock, marks: Marks) -> Bool {
+  proved require @is_valid(marks)
+  claim @has_freed(span.free(span.size, clock, marks), old self)
+  claim if result {
+    every word: Word { not (span.has(word) and @has(word)) }
+  }
+
   var is_blank = true
   for n in 0..span.size {
-    edit records = @words.get(span.word(n)) else continue
-    records.retain(record => not clock.covers(marks.stamp(record.mark)))
-    if records.is_empty() { @words.swap_remove(span.word(n)) } else { is_blank = false }
+    invariant @has_freed(span.free(n, clock, marks), old self)
+    invariant if is_blank {
+      every word: Word { not (span.first <= word < span.first + n and @has(word)) }
+    }
+
+    if not @free_word(span.word(n), clock, marks) { is_blank = false }
   }
 
   is_blank
@@ -175,6 +196,19 @@ pub fn Atomics.each_held(self, visit: fn(Held)) {
   for _, records in @words {
     for record in records { visit(record.held) }
   }
+}
+
+// Does for one word what `free` does.
+inline fn Atomics.free_word(edit self, word: Word, clock: Clock, marks: Marks) -> Bool {
+  proved require @is_valid(marks)
+  claim @has_freed(free_of(word, clock, marks), old self) and result == not @has(word)
+
+  edit records = @words.get(word) else return true
+  records.retain(record => not clock.covers(marks.stamp(record.mark)))
+  if not records.is_empty() { return false }
+
+  @words.swap_remove(word)
+  true
 }
 
 // A record replaces the one that has its key.

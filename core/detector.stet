@@ -2,10 +2,10 @@
 //
 // This is in core/ so that each function with a `proved require` can be `internal`. If one were
 // `pub`, the first release of every program that imports the package would prove it all again.
-part rules, proofs/detector
+part rules, proofs/detector, proofs/free
 
 import ./atomics { Atomics }
-import ./block { Block }
+import ./block { Block, Free, Span }
 import ./clock { Clock, Slot, Stamp, before_all, slot_of }
 import ./findings {
   Clash, Findings, Instruction, Kind, Lock, Outline, Party, Race, Side, Word, is_between,
@@ -16,7 +16,7 @@ import ./marks { Mark, Marks, Stencil, Trace, blank_stencil, locked_trace, stenc
 import ./order { Order, now_is_new }
 import ./refusal { Refusal }
 import ./relay { Ordering, Place, Relay }
-import ./shadow { Check, Rival, Shadow }
+import ./shadow { Check, Rival, Shadow, same_marks_suit }
 import ./sites { Held, held_on, no_locks }
 import ./threads { Thread, Threads, main_thread, slot_for }
 
@@ -41,14 +41,14 @@ pub type Detector {
   // What the current access races with. This is empty between calls.
   rivals: List<Rival> = [],
 
-  // Every access so far.
+  // Every access so far, but for those that a free has ended.
   visits: ProofOnly<List<Visit>> = proof_only([]),
 }
   claim @ledger().is_valid()
   claim can_acquire(@order(), @reserved)
   claim @has_valid_runner()
   claim @has_valid_fences()
-  claim @watches_atomics()
+  claim @ledger().memory().watches_atomics()
   claim @rivals.is_empty()
   claim @findings.is_spelled_by(@marks.sites)
 
@@ -350,13 +350,32 @@ pub fn Detector.join(edit self, waiter: Thread, finished: Thread) fails Refusal 
 // Records that a thread has handed back `count` words, from `first` on. That ends the accesses to
 // them that the thread comes after. Any other can still race with the block's next user.
 pub fn Detector.free(edit self, thread: Thread, first: Word, count: u64) fails Refusal {
+  spec was = old self
+
+  claim succeeds == (was.is_running(thread) and first + count <= 1 << 64)
+  claim if fails { @is_same_as(was) } else { @has_freed(thread, first, count, was) }
+
+  // Reports only name accesses that are in the history, so none can name the thread's old ones.
+  claim if succeeds {
+    every visit in @visits {
+      visit.thread != thread or not is_in_block(visit.word, first, count)
+    }
+  }
+
   _ = @threads.running(thread)
   if count == 0 { return }
   last = first.checked_add(count - 1) else fail Refusal.past_last_word(first, count)
 
   @settle()
+  spec settled = self
   clock = @threads.running(thread).clock
+  spec free = Free { first: Int(first), end: Int(first) + Int(count), clock, marks: @marks }
   free_block(Block { first, last }, clock, @marks, edit @shadow, edit @atomics, edit @relay)
+  @visits = proof_only(@visits.filter(visit => not is_ended(visit, free)))
+  proof free_continues(settled.ledger(), @ledger(), thread, free)
+  prove every visit in was.visits {
+    is_ended(visit, free) == (is_in_block(visit.word, first, count) and was.is_after(thread, visit))
+  }
 }
 
 // Returns one race for each pair of instructions, in the order that they were found.
@@ -787,18 +806,69 @@ fn free_block(
   edit atomics: Atomics,
   edit relay: Relay,
 ) {
-  var next = block.first
-  while shadow.next_in_use(next) is some(word) and block.span_from(word) is some(span) {
-    var is_blank = shadow.free(span, clock, marks)
-    if shadow.watches(word) {
-      if not atomics.free(span, clock, marks) { is_blank = false }
-      relay.free(span)
-    }
+  spec was = Memory { shadow: old shadow, atomics: old atomics, relay: old relay }
+  spec free = Free { first: Int(block.first), end: Int(block.last) + 1, clock, marks }
 
-    if is_blank and span.is_whole_page() { shadow.retire(word) }
+  proved require Memory { shadow, atomics, relay }.is_valid(marks)
+  claim Memory { shadow, atomics, relay }.has_freed(free, was)
+
+  var next = block.first
+  loop {
+    invariant block.first <= next <= block.last
+    invariant Memory { shadow, atomics, relay }.has_freed(Free { ..free, end: Int(next) }, was)
+
+    spec before = Memory { shadow, atomics, relay }
+    found = shadow.next_in_use(next, proof_only(marks))
+    spec searched = Memory { shadow, atomics, relay }
+    spec skipped = min(Int(found else block.last) + Int(found is none), free.end)
+    proof unused_words_are_freed(before, searched, Free { ..free, first: Int(next), end: skipped })
+    proof frees_add_up(was, before, searched, Free { ..free, end: skipped }, Int(next))
+    span = block.span_from(found else return) else return
+    free_span(span, clock, marks, edit shadow, edit atomics, edit relay)
+    proof frees_add_up(
+      was,
+      searched,
+      Memory { shadow, atomics, relay },
+      Free { ..free, end: skipped + span.size },
+      skipped,
+    )
     if span.last() == block.last { return }
     next = span.last() + 1
   }
+}
+
+// Does the same in one page that's in use, and retires the page if that leaves nothing in it.
+fn free_span(
+  span: Span,
+  clock: Clock,
+  marks: Marks,
+  edit shadow: Shadow,
+  edit atomics: Atomics,
+  edit relay: Relay,
+) {
+  spec was = Memory { shadow: old shadow, atomics: old atomics, relay: old relay }
+  spec free = span.free(span.size, clock, marks)
+
+  proved require Memory { shadow, atomics, relay }.is_valid(marks) and shadow.is_in_use(span.first)
+  claim Memory { shadow, atomics, relay }.has_freed(free, was)
+
+  is_watched = shadow.watches(span.first)
+  prove every word: Word {
+    if span.has(word) { was.shadow.is_watched(word) == is_watched }
+  }
+
+  proof same_marks_suit(was.shadow, shadow, marks)
+  var is_blank = shadow.free(span, clock, marks)
+  prove shadow.has_freed(free, was.shadow)
+  if is_watched {
+    if not atomics.free(span, clock, marks) { is_blank = false }
+    relay.free(span)
+  }
+
+  prove atomics.has_freed(free, was.atomics)
+  prove relay.has_freed(free.first, free.end, was.relay)
+  prove Memory { shadow, atomics, relay }.has_freed(free, was)
+  if is_blank and span.is_whole_page() { shadow.retire(span.first, proof_only(marks)) }
 }
 
 // Files a race between the current access and each of its rivals.

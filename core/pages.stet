@@ -21,7 +21,7 @@ type CacheEntry { region: u64 = no_region, start: Size = 0 }
 // most lookups in `starts`, as a TLB does.
 pub type PageTable<Entry: Plain> {
   entries: List<Entry>,
-  blank: Entry,
+  pub readonly blank: Entry,
   starts: Map<u64, Size>,
   cache: [CacheEntry; 1 << cache_bits],
 }
@@ -46,7 +46,7 @@ pub spec fn PageTable.get(self, word: Word) -> Entry {
 
 // Every page's entry starts as `blank`.
 pub fn PageTable.new(blank: Entry) -> PageTable<Entry> {
-  claim every word: Word { identical(result.get(word), blank) }
+  claim identical(result.blank, blank) and every word: Word { identical(result.get(word), blank) }
 
   PageTable { entries: [], blank, starts: Map(), cache: [CacheEntry {}; 1 << cache_bits] }
 }
@@ -83,9 +83,24 @@ pub inline fn PageTable.cached_entry(self, word: Word) -> Entry? {
 
 // Returns the pages whose entries pass a test. It only looks in the regions that have been used.
 pub fn PageTable.pages_where(self, test: pure fn(Entry) -> Bool) -> PageSet {
+  claim if not test(@blank) {
+    every word: Word { result.has(word) == test(@get(word)) }
+  }
+
   var pages = PageSet.new()
   for region, start in @starts {
+    invariant every word: Word {
+      is_done = @starts.has(word >> region_bits) and not _rest.has(word >> region_bits)
+      pages.has(word) == (is_done and test(@get(word)))
+    }
+
+    spec earlier = pages
     for n in 0..pages_per_region {
+      invariant every word: Word {
+        is_done = word >> region_bits == region and page_in_region(word) < n
+        pages.has(word) == (earlier.has(word) or (is_done and test(@get(word))))
+      }
+
       if test(@entries[start + n]) { pages.add((region << region_bits) + Word(n * page_size)) }
     }
   }

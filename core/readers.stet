@@ -146,6 +146,16 @@ pub spec fn Readers.has_found(
     }
 }
 
+// Whether a word has each of these loads in its slot, and no others.
+pub spec fn Readers.has_just(self, word: Word, loads: [Rival], marks: Marks) -> Bool {
+  (every load in loads { @load_of(word, slot_in(load, marks)) == load.trace.mark })
+    and every slot: Slot {
+      @load_of(word, slot) == blank or any load in loads { slot_in(load, marks) == slot }
+    }
+}
+
+pub spec fn slot_in(load: Rival, marks: Marks) -> Slot { slot_of(marks.stamp_in(load.trace.mark)) }
+
 pub fn Readers.new() -> Readers {
   claim result.is_valid() and every word: Word { not result.shares.has(word) }
   claim every clock: Clock { result.suits(clock) }
@@ -333,6 +343,39 @@ internal fn Readers.unshare(
   @lists[id].clear()
   @spare.push(id)
   @shares = proof_only(@shares.without(word))
+}
+
+// Shares a word again, with some of the loads that `unshare` gave. Returns its list if it has one.
+internal fn Readers.share_again(
+  edit self,
+  crowd: CrowdId,
+  word: Word,
+  stored: Stamp,
+  loads: [Rival],
+  marks: Marks,
+) -> ListId? {
+  proved require @is_valid() and @is_crowd_of(crowd, word) and not @shares.has(word)
+  proved require every a in loads {
+    every b in loads {
+      slot_in(a, marks) != slot_in(b, marks) or a.trace.mark == b.trace.mark
+    }
+  }
+
+  claim @is_valid() and @continues(old self) and @keeps_others(word, old self)
+  claim @shares.get(word) == Share { crowd, list: result, stored }
+  claim @has_just(word, loads, marks)
+
+  @share(crowd, word, stored)
+  var list: ListId? = none
+  for done, load in loads {
+    invariant @is_valid() and @continues(old self) and @keeps_others(word, old self)
+    invariant @shares.get(word) == Share { crowd, list, stored }
+    invariant @has_just(word, loads[..done], marks)
+
+    list = @put(crowd, word, list, slot_of(marks.stamp(load.trace.mark)), load.trace)
+  }
+
+  list
 }
 
 // Saves every spilled mark's site from the next sweep.

@@ -48,6 +48,14 @@ pub spec fn Relay.has_added(self, clock: Clock, target: Place, before: Relay) ->
   @differs_only_at(target, before) and @at(target).has_added(clock, before.at(target))
 }
 
+// Whether the words from `first` up to `end` have been emptied, and nothing else has changed.
+pub spec fn Relay.has_freed(self, first: Int, end: Int, before: Relay) -> Bool {
+  every place: Place {
+    is_freed = place is :word(word) and first <= word < end
+    @at(place) == if is_freed { Past.new() } else { before.at(place) }
+  }
+}
+
 pub fn Relay.new() -> Relay {
   claim every place: Place { result.is_empty_at(place) }
 
@@ -97,7 +105,13 @@ pub inline fn Relay.empty(edit self, word: Word) {
 
 // A free empties its words, whoever published on them.
 pub fn Relay.free(edit self, span: Span) {
-  for n in 0..span.size { @empty(span.word(n)) }
+  claim @has_freed(Int(span.first), Int(span.first) + span.size, old self)
+
+  for n in 0..span.size {
+    invariant @has_freed(Int(span.first), Int(span.first) + n, old self)
+
+    @empty(span.word(n))
+  }
 }
 
 pub fn Relay.acquire_fence(edit self, edit clock: Clock) {

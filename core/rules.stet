@@ -88,6 +88,32 @@ spec fn Detector.has_fenced(self, thread: Thread, ordering: Ordering, before: De
     }
 }
 
+// What a free does. The history loses just the accesses to its block that its thread comes after,
+// the block's words are emptied, and nothing else changes.
+spec fn Detector.has_freed(
+  self,
+  thread: Thread,
+  first: Word,
+  count: u64,
+  before: Detector,
+) -> Bool {
+  (every visit: Visit {
+    is_ended = is_in_block(visit.word, first, count) and before.is_after(thread, visit)
+    @visits.has(visit) == (before.visits.has(visit) and not is_ended)
+  })
+    and (every place: Place {
+      is_freed = place is :word(word) and is_in_block(word, first, count)
+      every visit in before.visits {
+        @carries(place, visit) == (before.carries(place, visit) and not is_freed)
+      }
+    })
+    and @keeps_threads(before)
+    and @keeps_locks(before)
+    and identical(@findings, before.findings)
+}
+
+spec fn is_in_block(word: Word, first: Word, count: u64) -> Bool { first <= word < first + count }
+
 // What every access does. The history has one more, which only its own thread comes after, and
 // that's judged against all the earlier ones.
 spec fn Detector.has_added(

@@ -16,7 +16,7 @@
 // frees skip it and its next user owns it, but it keeps its cells and its crowd.
 part proofs/shadow
 
-import ./block { Span }
+import ./block { Free, Span, free_of }
 import ./cells { Cells, PageId, PageStart, position, positions, start_of }
 import ./clock { Clock, Slot, before_all, slot_of }
 import ./findings { Kind, Word }
@@ -26,7 +26,7 @@ import ./marks {
 }
 import ./page_set { PageSet }
 import ./pages { PageTable, page_of, page_size, word_in_page }
-import ./readers { CrowdId, ListId, Readers, Share }
+import ./readers { CrowdId, Readers, Share }
 import ./recent { RecentPages }
 import ./sites { Held, Survivors }
 
@@ -151,6 +151,31 @@ pub spec fn Shadow.continues(self, before: Shadow, check: Check) -> Bool {
   }
 }
 
+// What a free does. Each word keeps just the marks that it doesn't end.
+pub spec fn Shadow.has_freed(self, free: Free, before: Shadow) -> Bool {
+  @is_valid(free.marks) and @suits_as(before, free.marks) and every word: Word {
+    every kind: Kind {
+      every mark: Mark {
+        @remembers(word, kind, mark)
+          == (before.remembers(word, kind, mark) and not free.ends(word, mark))
+      }
+    }
+  }
+}
+
+// Whether each clock that suited still does.
+pub spec fn Shadow.suits_as(self, before: Shadow, marks: Marks) -> Bool {
+  every clock: Clock {
+    if before.suits(clock, marks) { @suits(clock, marks) }
+  }
+}
+
+pub spec fn Shadow.is_in_use(self, word: Word) -> Bool { @entries.get(word).role != unused }
+
+pub spec fn Shadow.keeps_pages(self, before: Shadow) -> Bool {
+  every word: Word { @entries.get(word) == before.entries.get(word) }
+}
+
 pub spec fn Shadow.is_watched(self, word: Word) -> Bool { @entries.get(word).role == watched }
 
 pub spec fn Shadow.keeps_watch(self, before: Shadow) -> Bool {
@@ -161,7 +186,7 @@ pub spec fn Shadow.keeps_watch(self, before: Shadow) -> Bool {
 
 // Whether only caches and queues differ.
 pub spec fn Shadow.is_same_as(self, before: Shadow) -> Bool {
-  @has_same_marks(before) and every word: Word { @entries.get(word) == before.entries.get(word) }
+  @has_same_marks(before) and @keeps_pages(before)
 }
 
 // Whether each mark that a word remembers means what it did.
@@ -407,7 +432,14 @@ internal fn Shadow.check_atomic(
 }
 
 // Returns the first word from this one on whose page is in use.
-pub fn Shadow.next_in_use(edit self, word: Word) -> Word? {
+internal fn Shadow.next_in_use(edit self, word: Word, marks: ProofOnly<Marks>) -> Word? {
+  proved require @is_valid(marks)
+  claim @is_valid(marks) and identical(self, Shadow { ..old self, in_use: @in_use })
+  claim if result is some(found) { found >= word and @is_in_use(found) }
+  claim every other: Word {
+    if other >= word and @is_in_use(other) { result is some(found) and found <= other }
+  }
+
   if @entries.cached_entry(word) is some(entry) and entry.role != unused { return word }
 
   if @in_use is none {
@@ -418,16 +450,35 @@ pub fn Shadow.next_in_use(edit self, word: Word) -> Word? {
 }
 
 // Whether a word's page is watched, so that its words may have had atomic accesses.
-pub fn Shadow.watches(edit self, word: Word) -> Bool { @entries.entry(word).role == watched }
+pub fn Shadow.watches(edit self, word: Word) -> Bool {
+  claim result == @is_watched(word) and @is_same_as(old self)
+  claim every marks: Marks {
+    if (old self).is_valid(marks) { @is_valid(marks) }
+  }
+
+  @entries.entry(word).role == watched
+}
 
 // Has some words of a page that's in use forget the marks that a clock comes after. Returns
 // whether that was all of them.
 internal fn Shadow.free(edit self, span: Span, clock: Clock, marks: Marks) -> Bool {
+  proved require @is_valid(marks) and @is_in_use(span.first)
+  claim @has_freed(span.free(span.size, clock, marks), old self) and @keeps_pages(old self)
+  claim if result {
+    every word: Word { not span.has(word) or @is_blank(word) }
+  }
+
   entry = @entries.entry(span.first)
   if entry.role < unused { @cells.flush() }
 
   var is_blank = true
   for n in 0..span.size {
+    invariant @has_freed(span.free(n, clock, marks), old self) and @keeps_pages(old self)
+    invariant every word: Word { not span.has(word) or @is_at_rest(word, entry.id) }
+    invariant if is_blank {
+      every word: Word { not (span.first <= word < span.first + n) or @is_blank(word) }
+    }
+
     if not @free_word(entry.id, span.word(n), clock, marks) { is_blank = false }
   }
 
@@ -435,7 +486,14 @@ internal fn Shadow.free(edit self, span: Span, clock: Clock, marks: Marks) -> Bo
 }
 
 // Makes a word's page unused. None of its words may remember anything.
-internal fn Shadow.retire(edit self, word: Word) {
+internal fn Shadow.retire(edit self, word: Word, marks: ProofOnly<Marks>) {
+  proved require @is_valid(marks) and @is_in_use(word)
+  proved require every other: Word { page_of(other) != page_of(word) or @is_blank(other) }
+  claim @is_valid(marks) and @remembers_same_as(old self) and @suits_as(old self, marks)
+  claim every other: Word {
+    page_of(other) == page_of(word) or @is_watched(other) == (old self).is_watched(other)
+  }
+
   @recent.forget(word)
   @entries.set(word, Entry { ..@entries.entry(word), role: unused })
   if edit @in_use is some(pages) { pages.remove(word) }
@@ -702,39 +760,68 @@ inline fn Shadow.free_word(
   clock: Clock,
   marks: Marks,
 ) -> Bool {
+  proved require @is_valid(marks) and @is_at_rest(word, page)
+  claim @has_freed(free_of(word, clock, marks), old self) and @only_changes(word, old self)
+  claim if result { @is_blank(word) }
+
   (store_at, load_at) = positions(page, word)
   (store, load) = (@cells.mark(store_at), @cells.mark(load_at))
   if store == blank and load == blank { return true }
 
-  if clock.covers(marks.stamp(store)) { @cells.put(store_at, Trace { mark: blank }) }
-
   if is_shared(load) {
-    @free_shared_loads(page, word, clock, marks)
-  } else if clock.covers(marks.stamp(load)) {
-    @cells.put(load_at, Trace { mark: blank })
+    @free_shared_word(page, word, clock, marks)
+  } else {
+    if clock.covers(marks.stamp(store)) { @cells.put(store_at, Trace { mark: blank }) }
+    if clock.covers(marks.stamp(load)) { @cells.put(load_at, Trace { mark: blank }) }
+    prove @only_changes(word, old self)
+    proof word_is_freed(old self, self, word, clock, marks)
   }
 
   @cells.mark(store_at) == blank and @cells.mark(load_at) == blank
 }
 
-// Ends a word's sharing, and gives it back the loads that the clock doesn't come after.
-fn Shadow.free_shared_loads(edit self, page: PageId, word: Word, clock: Clock, marks: Marks) {
+// The word only stays shared if the clock doesn't come after several of its loads.
+fn Shadow.free_shared_word(edit self, page: PageId, word: Word, clock: Clock, marks: Marks) {
+  spec was = old self
+
+  proved require @is_valid(marks) and @is_at_rest(word, page) and is_shared(@cell(word, :load))
+  claim @has_freed(free_of(word, clock, marks), was) and @only_changes(word, was)
+
   (store_at, load_at) = positions(page, word)
+  if clock.covers(marks.stamp(@cells.mark(store_at))) {
+    @cells.put(store_at, Trace { mark: blank })
+  }
+
   crowd = @pages[page].crowd else panic("a shared word's page has a crowd")
   var loads = List<Rival>()
   @readers.unshare(crowd, word, list_of(@cells.mark(load_at)), clock, marks, edit loads)
-  if loads.size <= 1 {
+  prove every load in loads {
+    mark = load.trace.mark
+    marks.can_read(mark)
+      and not is_shared(mark)
+      and not clock.covers(marks.stamp_in(mark))
+      and was.readers.load_of(word, slot_of(marks.stamp_in(mark))) == mark
+  }
+
+  prove every mark: Mark {
+    (was.remembers(word, :load, mark) and not clock.covers(marks.stamp_in(mark)))
+      == any load in loads { load.trace.mark == mark }
+  }
+
+  if loads.size > 1 {
+    list = @readers.share_again(crowd, word, marks.stamp(@cells.mark(store_at)), loads, marks)
+    @cells.put(load_at, Trace { mark: shared_mark(list) })
+  } else {
     @cells.put(load_at, loads.first()?.trace else Trace { mark: blank })
-    return
   }
 
-  @readers.share(crowd, word, marks.stamp(@cells.mark(store_at)))
-  var list: ListId? = none
-  for load in loads {
-    list = @readers.put(crowd, word, list, slot_of(marks.stamp(load.trace.mark)), load.trace)
+  prove @only_changes(word, was)
+  prove @has_valid_marks(word, marks)
+  prove every mark: Mark {
+    @remembers(word, :load, mark) == any load in loads { load.trace.mark == mark }
   }
 
-  @cells.put(load_at, Trace { mark: shared_mark(list) })
+  proof word_is_freed(was, self, word, clock, marks)
 }
 
 // Gives a crowd to a word's page, which can't have an owner, since two threads are loading the

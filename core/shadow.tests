@@ -124,23 +124,25 @@ test "a search finds the pages in use, whether they're from before its first or 
   var rig = Rig {}
   far: Word = 1 << 50
   for word in [Word.max_value(), far + 5] { rig.store(word, clock_in(1)) }
-  expect rig.shadow.next_in_use(far + 9) == far + 9 and rig.shadow.in_use is none
-  expect rig.shadow.next_in_use(0) == far
-  expect rig.shadow.next_in_use(far + page_size) == Word.max_value() - (page_size - 1)
+  expect rig.shadow.next_in_use(far + 9, proof_only(rig.marks)) == far + 9
+    and rig.shadow.in_use is none
+  expect rig.shadow.next_in_use(0, proof_only(rig.marks)) == far
+  expect rig.shadow.next_in_use(far + page_size, proof_only(rig.marks))
+    == Word.max_value() - (page_size - 1)
 
   rig.store(3 * page_size + 1, clock_in(1))
-  expect rig.shadow.next_in_use(1) == 3 * page_size
+  expect rig.shadow.next_in_use(1, proof_only(rig.marks)) == 3 * page_size
 }
 
 test "a retired page is skipped, until its next user owns it and has its old cells" {
   var rig = Rig {}
   _ = rig.access(each(Kind.store, Kind.atomic_store), clock_in(1), 10)
   _ = rig.is_quick(clock_in(1))
-  expect rig.shadow.next_in_use(page_size) is none
+  expect rig.shadow.next_in_use(page_size, proof_only(rig.marks)) is none
   span = Block { first: 0, last: page_size - 1 }.span_from(0) else panic("0 is in the block")
   expect rig.shadow.free(span, clock_in(1), rig.marks)
-  rig.shadow.retire(0)
-  expect rig.shadow.next_in_use(0) is none and not rig.is_quick(clock_in(1))
+  rig.shadow.retire(0, proof_only(rig.marks))
+  expect rig.shadow.next_in_use(0, proof_only(rig.marks)) is none and not rig.is_quick(clock_in(1))
 
   expect rig.access(:store, clock_in(2), 11).is_empty()
   expect rig.is_quick(clock_in(2)) and rig.shadow.pages.size == 1

@@ -101,8 +101,15 @@ spec fn Ledger.is_in_order(self, visit: Visit) -> Bool {
   }
 }
 
+// All that's kept for each word.
+spec data Memory { shadow: Shadow, atomics: Atomics, relay: Relay }
+
+spec fn Ledger.memory(self) -> Memory {
+  Memory { shadow: @shadow, atomics: @atomics, relay: @order.relay }
+}
+
 // The quick paths can ignore atomics, since they never take a word that has had any.
-spec fn Detector.watches_atomics(self) -> Bool {
+spec fn Memory.watches_atomics(self) -> Bool {
   every word: Word {
     @shadow.is_watched(word) or (not @atomics.has(word) and @relay.is_empty_at(:word(word)))
   }

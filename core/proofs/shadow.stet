@@ -3,6 +3,7 @@ part of shadow
 
 pub spec fn Shadow.is_valid(self, marks: Marks) -> Bool {
   @readers.is_valid()
+    and @has_valid_index()
     and @pages.size == @cells.page_count()
     and (every word: Word { @has_valid_page(word) })
     and (every word: Word { @has_valid_marks(word, marks) })
@@ -15,13 +16,24 @@ pub spec fn Shadow.is_valid(self, marks: Marks) -> Bool {
     }
 }
 
-// A page has cells and a crowd of its own, and only an owner's accesses wait in the queue.
+spec fn Shadow.has_valid_index(self) -> Bool {
+  @entries.blank.role == unused
+    and if @in_use is some(pages) {
+      every word: Word { pages.has(word) == @is_in_use(word) }
+    }
+}
+
+// A page has cells and a crowd of its own, and only an owner's accesses wait in the queue. A
+// retired page's cells are blank.
 spec fn Shadow.has_valid_page(self, word: Word) -> Bool {
   entry = @entries.get(word)
-  if entry.role == unused { return true }
+  if entry.role == unused and entry.id == no_id { return true }
   entry.id < @pages.size
     and @pages[entry.id].number == page_of(word)
     and (entry.role < unused or @cells.is_quiet(position(start_of(entry.id), word, :store)))
+    and (entry.role != unused
+      or (@cells.settled(position(start_of(entry.id), word, :store)) == blank
+        and @cells.settled(position(start_of(entry.id), word, :load)) == blank))
     and (entry.role < first_crowd or @readers.is_crowd_of(entry.role - first_crowd, word))
     and if @pages[entry.id].crowd is some(crowd) { @readers.is_crowd_of(crowd, word) }
 }
@@ -81,6 +93,13 @@ pub spec fn Shadow.remembers_same_as(self, before: Shadow) -> Bool {
   }
 }
 
+// Whether a word has no marks, in its cells or in the queue.
+spec fn Shadow.is_blank(self, word: Word) -> Bool {
+  @cell(word, :store) == blank
+    and @cell(word, :load) == blank
+    and @is_at_rest(word, @entries.get(word).id)
+}
+
 spec fn Shadow.is_covered(self, word: Word, clock: Clock, marks: Marks) -> Bool {
   clock.covers(marks.stamp_in(@cell(word, :store)))
     and clock.covers(marks.stamp_in(@cell(word, :load)))
@@ -92,6 +111,24 @@ spec fn Shadow.is_open_to(self, slot: Slot, word: Word, page: PageId) -> Bool {
   entry.id == page
     and (entry.role == slot or entry.role >= unowned)
     and @cells.is_quiet(position(start_of(page), word, :store))
+}
+
+// Whether a word is in this page, which is in use, and has nothing in the queue.
+spec fn Shadow.is_at_rest(self, word: Word, page: PageId) -> Bool {
+  @is_in_use(word)
+    and @entries.get(word).id == page
+    and @cells.is_quiet(position(start_of(page), word, :store))
+}
+
+// Whether nothing has changed but the readers, and this word's cells.
+spec fn Shadow.only_changes(self, word: Word, before: Shadow) -> Bool {
+  store_at = position(start_of(@entries.get(word).id), word, :store)
+  identical(self, Shadow { ..before, cells: @cells, readers: @readers })
+    and @cells.page_count() == before.cells.page_count()
+    and every at: Size {
+      @cells.is_quiet(at) == before.cells.is_quiet(at)
+        and (at == store_at or at == store_at + 1 or @cells.settled(at) == before.cells.settled(at))
+    }
 }
 
 spec fn is_ownable(cells: Cells, page: PageId, word: Word, clock: Clock, marks: Marks) -> Bool {
@@ -162,6 +199,37 @@ proof fn replacing_load_records(before: Shadow, after: Shadow, check: Check, pag
   prove after.is_valid(check.marks)
   prove after.continues(before, check)
   prove after.remembers(check.word, :load, check.mark)
+}
+
+// A word has been freed once it has just the marks that the clock doesn't come after.
+proof fn word_is_freed(before: Shadow, after: Shadow, word: Word, clock: Clock, marks: Marks) {
+  require before.is_valid(marks), before.is_in_use(word), after.only_changes(word, before)
+  require after.readers.is_valid(), after.readers.continues(before.readers)
+  require after.readers.keeps_others(word, before.readers), after.has_valid_marks(word, marks)
+  require every kind: Kind {
+    every mark: Mark {
+      after.remembers(word, kind, mark)
+        == (before.remembers(word, kind, mark) and not clock.covers(marks.stamp_in(mark)))
+    }
+  }
+
+  claim after.has_freed(free_of(word, clock, marks), before)
+
+  prove every other: Word {
+    other == word
+      or (after.cell(other, :store) == before.cell(other, :store)
+        and after.cell(other, :load) == before.cell(other, :load))
+  }
+
+  prove every other: Word { after.has_valid_page(other) }
+  prove every other: Word { after.has_valid_marks(other, marks) }
+  prove after.keeps_others(word, before)
+  prove after.cell(word, :store) == blank or after.remembers(word, :store, after.cell(word, :store))
+  prove if before.entries.get(word).role < unused {
+    after.cell(word, :load) == blank or after.remembers(word, :load, after.cell(word, :load))
+  }
+
+  prove after.suits_as(before, marks)
 }
 
 // It makes no difference what was done to the caches before an access was recorded.
