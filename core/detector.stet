@@ -530,7 +530,6 @@ inline fn Detector.try_under_lock(
   }
 
   spec settled = self
-  prove @is_same_as(was)
   state = @threads.running(thread)
   if state.holding.name == no_locks { return false }
   stencil = @marks.stencil(state.clock.now) else return false
@@ -814,8 +813,9 @@ fn free_block(
 
   var next = block.first
   loop {
+    // The words before `next` have been freed, and the rest are as they were.
     invariant block.first <= next <= block.last
-    invariant Memory { shadow, atomics, relay }.has_freed(Free { ..free, end: Int(next) }, was)
+      and Memory { shadow, atomics, relay }.has_freed(Free { ..free, end: Int(next) }, was)
 
     spec before = Memory { shadow, atomics, relay }
     found = shadow.next_in_use(next, proof_only(marks))

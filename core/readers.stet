@@ -369,7 +369,8 @@ internal fn Readers.share_again(
   var list: ListId? = none
   for done, load in loads {
     invariant @is_valid() and @continues(old self) and @keeps_others(word, old self)
-    invariant @shares.get(word) == Share { crowd, list, stored }
+
+    // The word has the loads that have been put so far.
     invariant @has_just(word, loads[..done], marks)
 
     list = @put(crowd, word, list, slot_of(marks.stamp(load.trace.mark)), load.trace)

@@ -107,11 +107,7 @@ pub inline fn Relay.empty(edit self, word: Word) {
 pub fn Relay.free(edit self, span: Span) {
   claim @has_freed(Int(span.first), Int(span.first) + span.size, old self)
 
-  for n in 0..span.size {
-    invariant @has_freed(Int(span.first), Int(span.first) + n, old self)
-
-    @empty(span.word(n))
-  }
+  for n in 0..span.size { @empty(span.word(n)) }
 }
 
 pub fn Relay.acquire_fence(edit self, edit clock: Clock) {

@@ -460,6 +460,30 @@ proof fn access_continues(before: Ledger, after: Ledger, visit: Visit, mark: Mar
   prove is_racy or after.stands_in_for(visit)
   prove every earlier in before.visits {
     after.findings.first_by_word.has(earlier.word) or after.stands_in_for(earlier)
+  } by {
+    if not after.findings.first_by_word.has(earlier.word) {
+      stand_in_continues(before, after, check, earlier)
+    }
+  }
+}
+
+proof fn stand_in_continues(before: Ledger, after: Ledger, check: Check, earlier: Visit) {
+  require before.stands_in_for(earlier), after.has_recorded(check, before)
+  require identical(after.order, before.order), identical(after.marks, before.marks)
+  require identical(check.marks, before.marks)
+  require earlier.word != check.word or before.has_no_rival(check)
+  require check.clock == before.order.threads.clock_in(slot_of(check.clock.now))
+  require every stamp: Stamp {
+    if check.clock.knows(stamp) { before.order.stands_for(check.clock.now, stamp) }
+  }
+
+  claim after.stands_in_for(earlier)
+
+  // A displaced mark was before this access, and so was all that it stood for.
+  prove every stamp: Stamp {
+    if before.order.stands_for(stamp, earlier.stamp) and check.clock.covers(stamp) {
+      before.order.stands_for(check.clock.now, earlier.stamp)
+    }
   }
 }
 

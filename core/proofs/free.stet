@@ -49,20 +49,14 @@ proof fn free_continues(before: Ledger, after: Ledger, thread: Thread, free: Fre
   order.emptying_continues(before.order, after.order)
   now_is_new(before.order, slot_for(thread))
   prove after.has_fair_shortcuts()
-  prove every visit in before.visits {
-    free.clock.covers(visit.stamp) == free.clock.knows(visit.stamp)
-  }
 
-  prove after.has_forgotten(free, before)
   prove every visit in after.visits { before.visits.has(visit) and not is_ended(visit, free) }
-  prove every visit in before.visits { is_ended(visit, free) or after.visits.has(visit) }
   marks_outlive_free(before, after, free)
 
   prove every visit in after.visits {
     after.findings.first_by_word.has(visit.word)
       or (after.stands_in_for(visit) and after.is_in_order(visit))
   } by {
-    prove before.visits.has(visit)
     if not after.findings.first_by_word.has(visit.word) {
       visit_outlives_free(before, after, slot_for(thread), free, visit)
     }
