@@ -1,5 +1,5 @@
 # racedetector
-A Stet package that finds data races among the threads of a simulated machine. Two accesses race if they touch the same word, at least one writes, at least one is plain and not atomic, and no lock, start, join, atomic or fence puts them in order. The detector finds that even in a run whose results came out right.
+A Stet package that finds data races among the threads of a simulated machine. Two accesses race if they touch the same word, at least one writes, at least one is plain and not atomic, and no lock, start, join, atomic or fence puts them in order, and no free has ended the first. The detector finds that even in a run whose results came out right.
 
 Add it to a program with `stet add PATH/TO/THIS/FOLDER local/racedetector`. Then tell it of each event, in the order that your machine performs them:
 
@@ -34,6 +34,7 @@ demo/main.stet connects it to a tiny machine. Build that with `stet build demo/m
 | `acquire(thread, lock)`, `release(thread, lock)` | Records that a thread has got a lock, or let it go. The holder may acquire it again, and may release its locks in any order. |
 | `start(parent)` | Returns a new thread. Its `number` counts up from `main_thread`'s 0. |
 | `join(waiter, finished)` | Records that one thread has waited for another to end. A thread can be joined once. |
+| `free(thread, first, count)` | Records that a thread has handed back `count` words, from `first` on. |
 | `races()` | Returns one `Race` for each pair of instructions. A Race has a `word`, and an `earlier` and a `later` access, each with its `thread`, `kind`, `instruction` and `locks`. |
 | `first_race(word)`, `racy_words()` | Return a word's first race, and all the words that have one, even where `races()` lists the pair under another word. |
 | `shared_word_count()` | Says how many words are keeping a timestamp for each of several plain readers. |
@@ -66,6 +67,20 @@ detector.load(consumer, message, 0x24)
 
 A load is taken to read the word's latest store, in the order that you report them.
 
+## Freeing memory
+An allocator hands a freed block to whichever thread asks next. If your machine doesn't report the allocator's own locking, report each free, before the block can be handed out again. This has no race:
+
+```stet
+detector.store(old_owner, block, 0x10)
+detector.free(old_owner, first: block, count: 4)
+detector.store(new_owner, block, 0x20)
+```
+
+A free ends every access to its block that its thread comes after, whether plain or atomic, and those are never reported against the next user. In a correct program that's all of them. The block's words also stop carrying what was published on them. A free orders nothing on other words, leaves locks alone, and keeps the races that have been found. Its block may be empty, untouched, freed already or huge, as a stack is. It's refused if its thread isn't running, or if the block goes past word 2^64 - 1.
+
+- **No allocation is reported, so any access after a free counts as the next user's.** A use after free isn't found as such, and nor is a double free.
+- **Another thread's access that isn't ordered before the free isn't ended.** It's reported if the next user races with it, since it could as well have come after the free. So the last owner of a counted object has to acquire before it frees, and the others' updates have to release. The free itself is never named in a report.
+
 ## Size and speed
 The method is FastTrack's. A word keeps 64 bits for its last store and 64 for its last load, each with a timestamp and an instruction, so it takes 16 bytes. Words are kept in pages of 256, and a page that's accessed under a lock takes 8 bytes more for each word. A word that's far from all others takes 6 KB, so use addresses or a count as words, and not hashes. Only while unordered threads are reading a word does it keep a timestamp for each of them, until its next store. That takes 8 bytes a reader in a table that's read often, and otherwise 16.
 
@@ -79,7 +94,9 @@ A thread may hold many locks at once, and release them in any order, at about th
 
 A word that has had an atomic access takes about 120 bytes more, and 16 for each further slot's last atomic load or last atomic write, until its next plain store. If it carries anything, that takes about 70 bytes and a clock. None of that grows with the number of accesses. Publishing and acquiring take time in proportion to the clock, and a plain access to such a word looks at each slot's atomic accesses. A thread keeps a clock for its release fence, and one for what awaits its acquire fence. So n threads that all release-update one word and make fences take up to 16n² bytes, which is 3.5 GB for 15,000.
 
-A page that has had an atomic access loses the quick paths for good, so its plain accesses take about five times as long. Other pages keep them. A run with no atomics takes the same memory as before they were added, and at most 3% more instructions.
+A page that has had an atomic access loses the quick paths until it's freed whole, so its plain accesses take about five times as long. Other pages keep them. A run with no atomics takes the same memory as before they were added, and at most 3% more instructions.
+
+A free skips the pages that aren't in use, however many there are. In the others it takes about 8 ns for each word of its block, or up to 60 ns in a page that has had an atomic access, and more for a word with several readers. A page that's freed whole is no longer in use, unless it has an access that wasn't ended. Its memory is kept for that page's next user, and isn't given back. The first free that meets an unused page sorts those in use, which takes up to 1 µs for each, and they're then kept in order. A run with no frees takes the same memory as before they were added, and within 1% of the instructions.
 
 bench/server.stet builds as the demo does, and simulates a server with 32 workers. Its 300 million events take about 8 s and 130 MB, and making them up is 2 s of that. bench/main.stet has the workloads below. All these are rough times on one core of a shared x86-64 machine, where a cache miss costs 140 ns.
 
@@ -98,25 +115,28 @@ bench/server.stet builds as the demo does, and simulates a server with 32 worker
 | 4 threads drop their references to a million objects | 130 ns | 430 MB |
 | The first workload, with a flag in every page of the arrays | 25 ns | 20 MB |
 | The same, with the 4,096 flags in other pages | 5 ns | 36 MB |
+| 7 threads fill and free blocks of 4 words, a million words in all | 30 ns | 19 MB |
+| The same, with blocks of 4,096 words | 14 ns | 19 MB |
 
 ## What's proved
-These hold for any run of events, whichever path an access takes, and whether or not it fits in 64 bits. The claims are on the Detector's calls in core/detector.stet, in words that core/rules.stet defines. They speak of a history of every access, which only the proofs keep. None of them says that a report lists the right locks.
+These hold for any run of events, whichever path an access takes, and whether or not it fits in 64 bits. The claims are on the Detector's calls in core/detector.stet, in words that core/rules.stet defines. They speak of a history of every access that no free has ended, which only the proofs keep. None of them says that a report lists the right locks.
 
 - **Order is just what the events give.** A thread comes after its own accesses. A start hands on all that the parent comes after, a join all that the finished thread came after, and an acquire all that the lock's earlier holders came after when they freed it. Atomic accesses and fences hand on just what NOTES.md's rules say, and a start or a join hands on no fence. Nothing else orders two accesses, so reusing a slot hides no race.
-- **Each word's first race is found,** at the access that makes it, whatever atomic accesses came between. A word with no race never gets one.
+- **A free ends just the accesses to its block that its thread comes after,** which include all of that thread's own, so none of them is reported against a later access. It empties the block's words. It leaves every other word its accesses and what it carries, and leaves the reports, the order, the fences and the locks' holders as they were.
+- **Each word's first race is found,** at the access that makes it, whatever atomic accesses came between, and whatever frees that didn't end the earlier access. A word with no race never gets one.
 - **A word's first race never changes,** its lists of locks included. It keeps a name for each list, and no collection frees those. That a name hasn't been freed before a race is given it is checked at run time.
-- **Every report is a real race.** It names two accesses that happened, with their word, threads, kinds and instructions. At least one writes, at least one is plain, and nothing orders them. So ordered accesses, pairs of loads and pairs of atomic accesses are never reported.
+- **Every report is a real race.** It names two accesses that happened and hadn't been ended, with their word, threads, kinds and instructions. At least one writes, at least one is plain, and nothing orders them. So ordered accesses, pairs of loads and pairs of atomic accesses are never reported.
 - **No pair of instructions is listed twice,** in either order. The pair of each word's first race is listed, and a report stays in the list for good.
-- **Just the impossible events are refused.** Those are any event of a thread that isn't running, a join of such a thread or of oneself, an acquire of a lock that another thread holds, a release of one that the thread doesn't hold, an atomic load that releases, an atomic store that acquires, and a relaxed fence. A start can also be refused, but only once all 65,536 slots have been used. A join then makes room only for a parent that's ordered after it, which is only tested.
+- **Just the impossible events are refused.** Those are any event of a thread that isn't running, a join of such a thread or of oneself, an acquire of a lock that another thread holds, a release of one that the thread doesn't hold, an atomic load that releases, an atomic store that acquires, a relaxed fence, and a free that goes past the last word. A start can also be refused, but only once all 65,536 slots have been used. A join then makes room only for a parent that's ordered after it, which is only tested.
 - **A refused event leaves the reports, the order, the running threads and the locks' holders as they were,** even while a lock is only reserved. That includes what each word carries, and each thread's fences.
 
 The proofs are about calls that return. That no call panics or loops forever is only tested. Indexes and sums are checked at run time, so a counter that ran out would panic and not wrap.
 
 ## What's only tested
-- **The locks that a report names.** A mark is proved to give back the name of its locks when it's made. That the name lists the right locks, is stored beside its mark, and outlasts a collection or a refused event is tested.
-- **Which earlier access is named,** when several race with the later one, and which races are listed beyond each word's first. NOTES.md has the rules.
+- **The locks that a report names.** A mark is proved to give back the name of its locks when it's made. That the name lists the right locks, is stored beside its mark, and outlasts a collection, a free or a refused event is tested.
+- **Which earlier access is named,** when several race with the later one, and which races are listed beyond each word's first, even once the word has been freed. NOTES.md has the rules.
 - Which `Refusal` an event fails with, the threads' numbers, the order of `racy_words()`, `shared_word_count()`, and how a race prints.
-- Time and memory, including that a word's doesn't grow with its accesses.
+- Time and memory, including that a word's doesn't grow with its accesses, and that a free skips the pages that aren't in use.
 - That the quick paths are taken at all. The claims would hold if every access took the slow one.
 
-The tests check each event of generated programs against a model with no clocks, which keeps every event and all that came before it (tests/). They also compare the detector's exact answers with those of a plain FastTrack, tests/plain.stet, as test/long_programs.stet does on longer programs. test/spilled_marks.stet does so while a thread's counter passes 2^27, and with the table of distant instructions full. test/large.stet runs 65,536 threads, and 300,000 locks. test/held_locks.stet limits the time and memory of programs that hold up to 100,000 locks at once, test/hand_over_hand.stet those of a thread that locks hand over hand, and test/busy_atomics.stet those of a word with millions of atomic accesses.
+The tests check each event of generated programs against a model with no clocks, which keeps every event and all that came before it (tests/). They also compare the detector's exact answers with those of a plain FastTrack, tests/plain.stet, as test/long_programs.stet does on longer programs. test/spilled_marks.stet does so while a thread's counter passes 2^27, and with the table of distant instructions full. test/large.stet runs 65,536 threads, and 300,000 locks. test/held_locks.stet limits the time and memory of programs that hold up to 100,000 locks at once, test/hand_over_hand.stet those of a thread that locks hand over hand, test/busy_atomics.stet those of a word with millions of atomic accesses, and test/recycled_blocks.stet those of two million counted objects and of a huge stack that's freed over and over.

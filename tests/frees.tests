@@ -208,3 +208,12 @@ test "a huge block can be used and freed over and over" {
   program.access(b, :store, 1 << 30)
   expect program.racing_words().is_empty()
 }
+
+test "README's recycled block has no race" {
+  var (program, old_owner, new_owner) = begin()
+  program.detector.store(old_owner, d, 0x10)
+  program.detector.free(old_owner, first: d, count: 4)
+  program.detector.store(new_owner, d, 0x20)
+
+  expect program.racing_words().is_empty()
+}
