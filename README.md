@@ -96,7 +96,7 @@ A word that has had an atomic access takes about 120 bytes more, and 16 for each
 
 A page that has had an atomic access loses the quick paths until it's freed whole, so its plain accesses take about five times as long. Other pages keep them. A run with no atomics takes the same memory as before they were added, and at most 3% more instructions.
 
-A free skips the pages that aren't in use, however many there are. In the others it takes about 8 ns for each word of its block, or up to 60 ns in a page that has had an atomic access, and more for a word with several readers. A page that's freed whole is no longer in use, unless it has an access that wasn't ended. Its memory is kept for that page's next user, and isn't given back. The first free that meets an unused page sorts those in use, which takes up to 1 µs for each, and they're then kept in order. A run with no frees takes the same memory as before they were added, and within 1% of the instructions.
+A free skips the pages that aren't in use, however many there are. In the others it takes about 8 ns for each word of its block, or up to 60 ns in a page that has had an atomic access, and more for a word with several readers. A page that's freed whole is no longer in use, unless it has an access that wasn't ended. Its memory is kept for that page's next user, and isn't given back. The first free that has to search for a page sorts those in use, which takes up to 1 µs for each, and they're then kept in order. A run with no frees takes the same memory as before they were added, and within 1% of the instructions.
 
 bench/server.stet builds as the demo does, and simulates a server with 32 workers. Its 300 million events take about 8 s and 130 MB, and making them up is 2 s of that. bench/main.stet has the workloads below. All these are rough times on one core of a shared x86-64 machine, where a cache miss costs 140 ns.
 
