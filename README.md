@@ -119,24 +119,24 @@ bench/server.stet builds as the demo does, and simulates a server with 32 worker
 | The same, with blocks of 4,096 words | 14 ns | 19 MB |
 
 ## What's proved
-These hold for any run of events, whichever path an access takes, and whether or not it fits in 64 bits. The claims are on the Detector's calls in core/detector.stet, in words that core/rules.stet defines. They speak of a history of every access that no free has ended, which only the proofs keep. None of them says that a report lists the right locks.
+These hold for any run of events. The claims are on the Detector's calls in core/detector.stet, in words that core/rules.stet defines.
 
-- **Order is just what the events give.** A thread comes after its own accesses. A start hands on all that the parent comes after, a join all that the finished thread came after, and an acquire all that the lock's earlier holders came after when they freed it. Atomic accesses and fences hand on just what NOTES.md's rules say, and a start or a join hands on no fence. Nothing else orders two accesses, so reusing a slot hides no race.
-- **A free ends just the accesses to its block that its thread comes after,** which include all of that thread's own, so none of them is reported against a later access. It empties the block's words. It leaves every other word its accesses and what it carries, and leaves the reports, the order, the fences and the locks' holders as they were.
-- **Each word's first race is found,** at the access that makes it, whatever atomic accesses came between, and whatever frees that didn't end the earlier access. A word with no race never gets one.
-- **A word's first race never changes,** its lists of locks included. It keeps a name for each list, and no collection frees those. That a name hasn't been freed before a race is given it is checked at run time.
-- **Every report is a real race.** It names two accesses that happened and hadn't been ended, with their word, threads, kinds and instructions. At least one writes, at least one is plain, and nothing orders them. So ordered accesses, pairs of loads and pairs of atomic accesses are never reported.
+- **Only the events order accesses.** A thread comes after its own accesses. A start hands on all that the parent comes after, a join all that the finished thread came after, and an acquire all that the lock's earlier holders came after when they released it. Atomic accesses and fences hand on just what NOTES.md's rules say. Nothing else orders two accesses.
+- **Every report is a real race.** It names two accesses that happened, with their word, threads, kinds and instructions. At least one writes, at least one is plain, nothing orders them, and no free has ended the first. So ordered accesses, pairs of loads and pairs of atomic accesses are never reported.
+- **Each word's first race is found,** at the access that makes it. That's the word's first race in the whole run, and a free doesn't start the count again.
+- **A word's first race never changes,** and nor do its lists of locks.
 - **No pair of instructions is listed twice,** in either order. The pair of each word's first race is listed, and a report stays in the list for good.
-- **Just the impossible events are refused.** Those are any event of a thread that isn't running, a join of such a thread or of oneself, an acquire of a lock that another thread holds, a release of one that the thread doesn't hold, an atomic load that releases, an atomic store that acquires, a relaxed fence, and a free that goes past the last word. A start can also be refused, but only once all 65,536 slots have been used. A join then makes room only for a parent that's ordered after it, which is only tested.
-- **A refused event leaves the reports, the order, the running threads and the locks' holders as they were,** even while a lock is only reserved. That includes what each word carries, and each thread's fences.
-
-The proofs are about calls that return. That no call panics or loops forever is only tested. Indexes and sums are checked at run time, so a counter that ran out would panic and not wrap.
+- **A free ends just the accesses to its block that its thread comes after,** which include all of that thread's own. None of those is reported against a later access. The block's words stop carrying what was published on them. Other words, the reports, the order, the fences and who holds each lock stay as they were.
+- **Just the impossible events are refused.** Those are any event of a thread that isn't running, a join of such a thread or of oneself, an acquire of a lock that another thread holds, a release of one that the thread doesn't hold, an atomic load that releases, an atomic store that acquires, a relaxed fence, and a free that goes past the last word. A start can also be refused, but only once all 65,536 thread slots have been used.
+- **A refused event changes nothing that these rules speak of:** the accesses so far, the reports, the order, the running threads, who holds each lock, what each word carries, and the fences.
 
 ## What's only tested
-- **The locks that a report names.** A mark is proved to give back the name of its locks when it's made. That the name lists the right locks, is stored beside its mark, and outlasts a collection, a free or a refused event is tested.
-- **Which earlier access is named,** when several race with the later one, and which races are listed beyond each word's first, even once the word has been freed. NOTES.md has the rules.
+- **That a report lists the right locks** for each access.
+- **Which races are listed after a word's first.** That includes finding a race in a recycled block, on a word that raced in an earlier use.
+- **Which earlier access is named,** when several race with the later one. NOTES.md has the rules.
+- **That no call panics or loops forever.** The proofs are about calls that return. Indexes and sums are checked at run time, so a counter that ran out would panic and not wrap.
+- That a joined thread's slot is used again, by a parent that's ordered after the join.
 - Which `Refusal` an event fails with, the threads' numbers, the order of `racy_words()`, `shared_word_count()`, and how a race prints.
-- Time and memory, including that a word's doesn't grow with its accesses, and that a free skips the pages that aren't in use.
-- That the quick paths are taken at all. The claims would hold if every access took the slow one.
+- Time and memory, including that the quick paths are taken, that a word's memory doesn't grow with its accesses, and that a free skips the pages that aren't in use.
 
 The tests check each event of generated programs against a model with no clocks, which keeps every event and all that came before it (tests/). They also compare the detector's exact answers with those of a plain FastTrack, tests/plain.stet, as test/long_programs.stet does on longer programs. test/spilled_marks.stet does so while a thread's counter passes 2^27, and with the table of distant instructions full. test/large.stet runs 65,536 threads, and 300,000 locks. test/held_locks.stet limits the time and memory of programs that hold up to 100,000 locks at once, test/hand_over_hand.stet those of a thread that locks hand over hand, test/busy_atomics.stet those of a word with millions of atomic accesses, and test/recycled_blocks.stet those of two million counted objects and of a huge stack that's freed over and over.
