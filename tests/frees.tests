@@ -217,3 +217,66 @@ test "README's recycled block has no race" {
 
   expect program.racing_words().is_empty()
 }
+
+test "an object that's dropped through fences isn't reported against its block's next user" {
+  var (program, a, b) = begin()
+  has_fences = each(true, false)
+  for thread in [a, b] {
+    program.access(thread, :load, d)
+    if has_fences { program.detector.fence(thread, :release) }
+    program.access(thread, :atomic_load, f)
+    program.access(thread, :atomic_update, f)
+  }
+
+  if has_fences { program.detector.fence(b, :acquire) }
+  program.detector.free(b, d, 3)
+  for word in [d, f] { program.access(main_thread, :store, word) }
+
+  expect program.racing_words() == if has_fences { [] } else { [d] }
+}
+
+test "a flag that's set after a fence can be used again, if its reader frees it" {
+  var (program, a, b) = begin()
+  count = each(u64(3), 1)
+  program.access(a, :store, d)
+  program.detector.fence(a, :release)
+  program.access(a, :atomic_store, f)
+  program.access(b, :atomic_load, f)
+  program.detector.fence(b, :acquire)
+  program.access(b, :load, d)
+  program.detector.free(b, d, count)
+  program.access(b, :store, f)
+
+  expect program.racing_words() == if count == 3 { [] } else { [f] }
+}
+
+test "a free doesn't end an update that its thread hasn't read since" {
+  var (program, a, b) = begin()
+  for thread in [b, a] { program.access(thread, :atomic_update, f) }
+  program.detector.free(b, f, 1)
+  program.access(main_thread, :store, f)
+
+  expect program.detector.races().map(race => (race.earlier.thread, race.earlier.kind))
+    == [(a, :atomic_update)]
+}
+
+test "a free doesn't end an atomic load whose thread wrote nothing" {
+  var (program, a, b) = begin()
+  program.access(a, :atomic_load, f)
+  program.access(b, :atomic_update, f)
+  program.detector.free(b, f, 1)
+  program.access(main_thread, :store, f)
+
+  expect program.detector.races().map(race => (race.earlier.thread, race.earlier.kind))
+    == [(a, :atomic_load)]
+}
+
+test "reading one word of a block ends nothing on another" {
+  var (program, a, b) = begin()
+  for word in [e, f] { program.access(a, :atomic_update, word) }
+  program.access(b, :atomic_load, f)
+  program.detector.free(b, d, 3)
+  for word in [e, f] { program.access(main_thread, :store, word) }
+
+  expect program.racing_words() == [e]
+}
