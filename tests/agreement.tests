@@ -222,3 +222,38 @@ test "programs that free their words agree with the model" {
     }
   }
 }
+
+// These programs only use one word, and atomically, so they have no race of their own. Their
+// threads come and go, and so share slots. After each free, every thread in turn tries a plain
+// access on a copy, which shows whether the free has ended too little or too much.
+test "what a free leaves of a word's atomic accesses agrees with the model" {
+  set_time_limit(120s)
+  var rng = random.new(each(0..400)), trial = Trial {}
+  for _ in 0..2 { trial.perform(0, :start) }
+
+  // The last is replaced now and then, and the main thread only starts and joins it.
+  var workers = [1, 2]
+  for at in 0..30 {
+    thread = workers[rng.below(2)]
+    match rng.below(12) {
+      0..=1 => {
+        trial.perform(0, :join(u8(workers[1])))
+        workers[1] = trial.threads.size
+        trial.perform(0, :start)
+      }
+      2 => for action in [Action.acquire(0), :release(0)] { trial.perform(thread, action) }
+      3..=5 => trial.access(thread, 0, :atomic_load, u64(at), :relaxed)
+      6..=7 => trial.access(thread, 0, :atomic_store, u64(at), :relaxed)
+      8 => trial.access(thread, 0, :atomic_update, u64(at), :relaxed)
+      else => {
+        trial.perform(thread, :free(0, 1))
+        for next_user in [0, workers[0], workers[1]] {
+          for kind in [Kind.load, Kind.store] {
+            var branch = copy trial
+            branch.access(next_user, 0, kind, 99, :relaxed)
+          }
+        }
+      }
+    }
+  }
+}

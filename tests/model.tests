@@ -4,8 +4,8 @@ import racedetector { Kind, Ordering }
 
 pub data Visit { thread: Int, word: u64, kind: Kind, instruction: u64, locks: List<u64> }
 
-// An event loses its `visit` when a free ends that.
-type Event { before: Set<Int>, released: u64? = none, visit: Visit? = none }
+// `is_ended` says that a free has ended the event's access.
+type Event { before: Set<Int>, released: u64? = none, visit: Visit? = none, is_ended: Bool = false }
 
 // `latest` is the thread's last event, or else the start that made it. A lock is in `holds` once
 // for each time that it's been acquired. `awaited` has the events for its next acquire fence.
@@ -83,9 +83,20 @@ pub fn Model.free(edit self, thread: Int, first: u64, count: u64) -> Bool {
   if not @is_running(thread) or block_end > 1 << 64 { return false }
 
   id = @add_event(thread, [])
-  for earlier in copy @events[id].before {
-    if @events[earlier].visit is some(visit) and first <= visit.word < block_end {
-      @events[earlier].visit = none
+  for earlier in 0..id {
+    visit = @events[earlier].visit else continue
+    if not (first <= visit.word < block_end) { continue }
+    if @events[id].before.has(earlier) { @events[earlier].is_ended = true }
+    if visit.kind is not :atomic_store | :atomic_update { continue }
+
+    is_read = @events[earlier + 1..].any(event => {
+      event.is_access(thread, visit.word, [:atomic_load, :atomic_update])
+    })
+
+    if not is_read { continue }
+    @events[earlier].is_ended = true
+    for edit event in @events[..earlier] {
+      if event.is_access(visit.thread, visit.word, [:atomic_load]) { event.is_ended = true }
     }
   }
 
@@ -133,6 +144,7 @@ pub fn Model.access(
 
   var rivals = List<Visit>()
   for other_id, event in @events {
+    if event.is_ended { continue }
     other = event.visit else continue
     kinds = [other.kind, kind]
     is_conflict = other.word == word
@@ -156,4 +168,8 @@ fn Model.add_event(edit self, thread: Int, causes: [Int]) -> Int {
   @events.push(Event { before })
   @threads[thread].latest = @events.size - 1
   @events.size - 1
+}
+
+fn Event.is_access(self, thread: Int, word: u64, kinds: [Kind]) -> Bool {
+  @visit is some(visit) and visit.thread == thread and visit.word == word and kinds.has(visit.kind)
 }
