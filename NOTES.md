@@ -1,8 +1,7 @@
 # Notes
 
 ## Open questions about the spec
-1. Should a free also forget another thread's access that nothing orders before it? The ticket says that the next user starts clean, but rule 3 says that a word's first race is found. Such an access could as well have come after the free, so it really does race with the next user's. For now it's remembered and reported. A program that orders every access before its free sees no difference.
-2. Should a free itself be reported when it races with such an access? For now it isn't, since it has no instruction to name. So that race only shows if the word is accessed again.
+None.
 
 ## Rules that must always hold
 1. Two accesses that locks, starts, joins, atomics and fences put in order are never reported, however long the chain between them.
@@ -13,7 +12,7 @@
 6. An event that no machine could produce is refused, and changes nothing. That includes a load that releases, a store that acquires, a relaxed fence and a free that goes past the last word.
 7. A word's first race never changes, and nor do its lists of locks, even if the word is freed.
 8. A word's memory doesn't grow with the number of accesses to it, and a thread's doesn't grow as it locks hand over hand.
-9. A free ends each access to its block that its thread comes after, plain or atomic, which includes all of that thread's own. An access that has been ended is never reported against a later one.
+9. A free ends each access to its block that its thread comes after, plain or atomic, which includes all of that thread's own. It also ends an atomic store or update of a word in its block if its thread has since read that word, by an atomic load or update, and with it the writer's earlier atomic loads of that word. It ends nothing else. An access that has been ended is never reported against a later one, and a free is never named in a report.
 10. A free leaves every word outside its block as it was, and changes no lock and nothing that a thread comes after. It takes no time or memory for each untouched word.
 
 Each word carries what has been published on it, which is nothing at first.

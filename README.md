@@ -76,10 +76,14 @@ detector.free(old_owner, first: block, count: 4)
 detector.store(new_owner, block, 0x20)
 ```
 
-A free ends every access to its block that its thread comes after, whether plain or atomic, and those are never reported against the next user. In a correct program that's all of them. The block's words also stop carrying what was published on them. A free orders nothing on other words, leaves locks alone, and keeps the races that have been found. Its block may be empty, untouched, freed already or huge, as a stack is. It's refused if its thread isn't running, or if the block goes past word 2^64 - 1.
+A free ends every access to its block that its thread comes after, whether plain or atomic, and those are never reported against the next user.
+
+It also ends an atomic store or update of a word in its block if its thread has since read that word, by an atomic load or update. The writer's earlier atomic loads of that word end with it. So an object can be dropped by a release fence and a relaxed update. This orders nothing, and ends no plain access. **Any later read by the freeing thread itself counts, whatever has happened since, and no other thread's does.** So it makes no difference if the word was written again or freed in between, and a read by a thread that it has joined doesn't count.
+
+The block's words also stop carrying what was published on them. A free orders nothing on other words, leaves locks alone, and keeps the races that have been found. Its block may be empty, untouched, freed already or huge, as a stack is. It's refused if its thread isn't running, or if the block goes past word 2^64 - 1.
 
 - **No allocation is reported, so any access after a free counts as the next user's.** A use after free isn't found as such, and nor is a double free.
-- **Another thread's access that isn't ordered before the free isn't ended.** It's reported if the next user races with it, since it could as well have come after the free. So the last owner of a counted object has to acquire before it frees, and the others' updates have to release. The free itself is never named in a report.
+- **Any other access that isn't ordered before the free isn't ended.** It's reported if the next user races with it, since it could as well have come after the free. So the last owner of a counted object has to acquire before it frees, and the others have to release, by their updates or by fences before them. The free itself is never named in a report.
 
 ## Size and speed
 The method is FastTrack's. A word keeps 64 bits for its last store and 64 for its last load, each with a timestamp and an instruction, so it takes 16 bytes. Words are kept in pages of 256, and a page that's accessed under a lock takes 8 bytes more for each word. A word that's far from all others takes 6 KB, so use addresses or a count as words, and not hashes. Only while unordered threads are reading a word does it keep a timestamp for each of them, until its next store. That takes 8 bytes a reader in a table that's read often, and otherwise 16.
@@ -92,7 +96,7 @@ A clock takes 8 bytes for each slot up to the highest that it has heard from. Ea
 
 A thread may hold many locks at once, and release them in any order, at about the same cost for each. The locks of an access are only listed for the reports in `races()`, and each time that you call `first_race`.
 
-A word that has had an atomic access takes about 120 bytes more, and 16 for each further slot's last atomic load or last atomic write, until its next plain store. If it carries anything, that takes about 70 bytes and a clock. None of that grows with the number of accesses. Publishing and acquiring take time in proportion to the clock, and a plain access to such a word looks at each slot's atomic accesses. A thread keeps a clock for its release fence, and one for what awaits its acquire fence. So n threads that all release-update one word and make fences take up to 16n² bytes, which is 3.5 GB for 15,000.
+A word that has had an atomic access takes about 120 bytes more, and 32 for each further slot's last atomic load or last atomic write, until its next plain store or a free that ends them all. A slot that has had several threads may keep one more load. If it carries anything, that takes about 70 bytes and a clock. None of that grows with the number of accesses. Publishing and acquiring take time in proportion to the clock, and a plain access to such a word looks at each slot's atomic accesses. A thread keeps a clock for its release fence, and one for what awaits its acquire fence. So n threads that all release-update one word and make fences take up to 16n² bytes, which is 3.5 GB for 15,000.
 
 A page that has had an atomic access loses the quick paths until it's freed whole, so its plain accesses take about five times as long. Other pages keep them. A run with no atomics takes the same memory as before they were added, and at most 3% more instructions.
 

@@ -3,18 +3,40 @@
 // Atomic accesses needn't be in any order, so one only stands for those of its own slot. A word
 // therefore keeps each slot's last load and its last write, until a plain store stands for them
 // all.
+//
+// A free also ends the writes that its thread has since read, with their threads' earlier loads.
+// That goes by thread and not by slot, so a word keeps one more load for a slot: the last by a
+// thread that left the slot with no write after it. No later load is sure to last as long.
 import ./block { Free, Span, free_of }
-import ./clock { Clock, Slot, slot_of }
+import ./clock { Clock, Slot, Stamp, slot_of }
 import ./findings { Kind, Word, kinds_conflict }
 import ./marks { Mark, Marks, Trace, blank, survives }
 import ./shadow { Check, Rival }
 import ./sites { Held, Survivors }
 
-// With a Trace as a field, this would take 24 bytes and not 16.
-type Record { mark: Mark, held: Held, slot: Slot, kind: Kind }
+// The number of atomic accesses that came before one, on any word.
+type Time = u64
 
-pub type Atomics { words: Map<Word, List<Record>> = Map() }
-  // No key comes twice, so a word has at most two records for each slot.
+const not_yet = Time.max_value()
+
+type Role = stranded_load | last_load | last_write
+
+// `kind` is none once a free has ended the access, whose thread has still read what it has.
+// `written` is the time of that thread's first write to the word, from this access on. `read` is
+// that of its last read in this role, or else 0. With a Trace as a field, this would take 40 bytes
+// and not 32.
+type Record {
+  mark: Mark,
+  held: Held,
+  slot: Slot,
+  role: Role,
+  kind: Kind?,
+  written: Time,
+  read: Time,
+}
+
+pub type Atomics { words: Map<Word, List<Record>> = Map(), now: Time = 0 }
+  // No key comes twice, so a word has at most three records for each slot.
   claim every _, records in @words { is_by_key(records) }
 
 spec fn Atomics.records(self, word: Word) -> [Record] {
@@ -30,7 +52,7 @@ pub spec fn Atomics.remembers(self, word: Word, kind: Kind, mark: Mark) -> Bool 
 pub spec fn Atomics.is_valid(self, marks: Marks) -> Bool {
   every word: Word {
     every record in @records(word) {
-      record.kind.is_atomic
+      record.kind?.is_atomic != false
         and marks.can_read(record.mark)
         and slot_of(marks.stamp_in(record.mark)) == record.slot
     }
@@ -105,22 +127,34 @@ pub fn Atomics.new() -> Atomics { Atomics {} }
 
 pub inline fn Atomics.is_empty(self) -> Bool { @words.is_empty() }
 
+// Records an access by the thread whose first stamp was `since`.
 internal fn Atomics.record(
   edit self,
   kind: Kind,
   word: Word,
-  slot: Slot,
+  since: Stamp,
   trace: Trace,
+  marks: Marks,
   check: ProofOnly<Check>,
 ) {
   proved require check.kind == kind and check.word == word and check.mark == trace.mark
   proved require @is_valid(check.marks) and kind.is_atomic and check.marks.can_read(trace.mark)
   proved require check.marks.stamp_in(trace.mark) == check.clock.now
-    and slot_of(check.clock.now) == slot
+    and slot_of(check.clock.now) == slot_of(since)
   claim @has_recorded(check, old self)
 
-  record = Record { mark: trace.mark, held: trace.held, slot, kind }
-  put_record(edit @words.get_or_insert(word, []), record)
+  record = Record {
+    mark: trace.mark,
+    held: trace.held,
+    slot: slot_of(since),
+    role: if kind.writes { :last_write } else { :last_load },
+    kind,
+    written: if kind.writes { @now } else { not_yet },
+    read: if kind == :atomic_store { 0 } else { @now },
+  }
+
+  @now += 1
+  add_record(edit @words.get_or_insert(word, []), record, since, marks)
 }
 
 // Adds what a plain access races with to `rivals`, in the order of their slots.
@@ -145,22 +179,26 @@ pub fn Atomics.check(
   records = @words.get(word) else return
   for done, record in records {
     invariant if rivals.is_empty() {
-      every other in records[..done] { not was.has_rival(check, other.kind, other.mark) }
+      every other in records[..done] { other.rival(kind, clock, marks) is none }
     }
 
-    if kinds_conflict(record.kind, kind) and not clock.covers(marks.stamp(record.mark)) {
-      rivals.push(Rival {
-        kind: record.kind,
-        trace: Trace { mark: record.mark, held: record.held },
-      })
+    rival = record.rival(kind, clock, marks) else continue
+
+    // Only a slot's last load is named, for as long as that hasn't been ended.
+    if record.role == :stranded_load
+        and find(records, record.slot, :last_load)?.rival(kind, clock, marks) is not none {
+      continue
     }
+
+    rivals.push(rival)
   }
 
   if kind == :store { @words.swap_remove(word) }
 }
 
-// Has some words forget the marks that a clock comes after. Returns whether that was all of them.
-internal fn Atomics.free(edit self, span: Span, clock: Clock, marks: Marks) -> Bool {
+// Has some words forget the accesses that a free ends, by the thread whose clock and first stamp
+// are given. Returns whether that was all of them.
+internal fn Atomics.free(edit self, span: Span, clock: Clock, since: Stamp, marks: Marks) -> Bool {
   proved require @is_valid(marks)
   claim @has_freed(span.free(span.size, clock, marks), old self)
   claim if result {
@@ -174,7 +212,7 @@ internal fn Atomics.free(edit self, span: Span, clock: Clock, marks: Marks) -> B
       every word: Word { not (span.first <= word < span.first + n and @has(word)) }
     }
 
-    if not @free_word(span.word(n), clock, marks) { is_blank = false }
+    if not @free_word(span.word(n), clock, since, marks) { is_blank = false }
   }
 
   is_blank
@@ -199,20 +237,73 @@ pub fn Atomics.each_held(self, visit: fn(Held)) {
 }
 
 // Does for one word what `free` does.
-inline fn Atomics.free_word(edit self, word: Word, clock: Clock, marks: Marks) -> Bool {
+inline fn Atomics.free_word(
+  edit self,
+  word: Word,
+  clock: Clock,
+  since: Stamp,
+  marks: Marks,
+) -> Bool {
   proved require @is_valid(marks)
   claim @has_freed(free_of(word, clock, marks), old self) and result == not @has(word)
 
   edit records = @words.get(word) else return true
-  records.retain(record => not clock.covers(marks.stamp(record.mark)))
-  if not records.is_empty() { return false }
+  read =
+    max(read_in(records, :last_load, since, marks), read_in(records, :last_write, since, marks))
+  for edit record in records {
+    if record.written < read or clock.covers(marks.stamp(record.mark)) { record.kind = none }
+  }
+
+  if records.any(record => record.kind is not none) { return false }
 
   @words.swap_remove(word)
   true
 }
 
 // A record replaces the one that has its key.
-fn Record.key(self) -> Int { 2 * Int(@slot) + Int(@kind.writes) }
+fn Record.key(self) -> Int { key_of(@slot, @role) }
+
+fn key_of(slot: Slot, role: Role) -> Int { 3 * Int(slot) + Int(role) }
+
+// Returns this access, if a plain one races with it.
+inline fn Record.rival(self, plain: Kind, clock: Clock, marks: Marks) -> Rival? {
+  kind = try @kind
+  if not kinds_conflict(kind, plain) or clock.covers(marks.stamp(@mark)) { return none }
+  Rival { kind, trace: Trace { mark: @mark, held: @held } }
+}
+
+// Whether this is an access by the running thread in its slot, whose first stamp was `since`.
+inline fn Record.is_since(self, since: Stamp, marks: Marks) -> Bool { marks.stamp(@mark) >= since }
+
+inline fn find(records: [Record], slot: Slot, role: Role) -> Record? {
+  record = try records.get(position_for(records, key_of(slot, role)))
+  if record.key() == key_of(slot, role) { record } else { none }
+}
+
+// Returns when a running thread last read the word in one role, or else 0.
+inline fn read_in(records: [Record], role: Role, since: Stamp, marks: Marks) -> Time {
+  record = find(records, slot_of(since), role) else return 0
+  if record.is_since(since, marks) { record.read } else { 0 }
+}
+
+// Puts the record of a new access among its word's, and brings its slot's others up to date.
+inline fn add_record(edit records: List<Record>, record: Record, since: Stamp, marks: Marks) {
+  at = position_for(records, record.key())
+  if edit records.get(at - 1) is some(load)
+      and load.key() == key_of(record.slot, :last_load)
+      and load.written == not_yet
+      and load.is_since(since, marks) {
+    load.written = record.written
+  }
+
+  last = put_at(edit records, at, record) else return
+  if last.is_since(since, marks) {
+    records[at].read = max(last.read, record.read)
+  } else if last.written == not_yet {
+    stranded = Record { ..last, role: :stranded_load }
+    _ = put_at(edit records, position_for(records, stranded.key()), stranded)
+  }
+}
 
 spec fn is_by_key(records: [Record]) -> Bool {
   every j in 0..records.size {
@@ -228,16 +319,22 @@ fn keep_each(records: [Record], marks: Marks, edit survivors: Survivors) {
   for record in records { marks.keep(record.mark, edit survivors) }
 }
 
-fn put_record(edit records: List<Record>, record: Record) {
-  proved require is_by_key(records)
-  claim is_by_key(records) and records.has(record)
-  claim every other in records { other == record or (old records).has(other) }
-  claim every other in old records { other.key() == record.key() or records.has(other) }
-
-  at = records.partition_point(other => other.key() < record.key())
-  if at < records.size and records[at].key() == record.key() {
-    records[at] = record
-  } else {
-    records.insert(at, record)
+// Returns where the record with a key is, or where it belongs.
+inline fn position_for(records: [Record], key: Int) -> Int {
+  // Most words have few records, and then a scan is quicker than a search.
+  if records.size <= 16 {
+    return records.find_where(record => record.key() >= key) else records.size
   }
+
+  records.partition_point(record => record.key() < key)
+}
+
+// Returns the record that this one replaces.
+inline fn put_at(edit records: List<Record>, at: Int, record: Record) -> Record? {
+  if at < records.size and records[at].key() == record.key() {
+    return replace(edit records[at], record)
+  }
+
+  records.insert(at, record)
+  none
 }

@@ -348,7 +348,8 @@ pub fn Detector.join(edit self, waiter: Thread, finished: Thread) fails Refusal 
 }
 
 // Records that a thread has handed back `count` words, from `first` on. That ends the accesses to
-// them that the thread comes after. Any other can still race with the block's next user.
+// them that the thread comes after, and the atomic writes that it has since read, with their
+// threads' earlier atomic loads. Any other can still race with the block's next user.
 pub fn Detector.free(edit self, thread: Thread, first: Word, count: u64) fails Refusal {
   spec was = old self
 
@@ -370,7 +371,8 @@ pub fn Detector.free(edit self, thread: Thread, first: Word, count: u64) fails R
   spec settled = self
   clock = @threads.running(thread).clock
   spec free = Free { first: Int(first), end: Int(first) + Int(count), clock, marks: @marks }
-  free_block(Block { first, last }, clock, @marks, edit @shadow, edit @atomics, edit @relay)
+  since = @threads.first_stamp_of(thread)
+  free_block(Block { first, last }, clock, since, @marks, edit @shadow, edit @atomics, edit @relay)
   @visits = proof_only(@visits.filter(visit => not is_ended(visit, free)))
   proof free_continues(settled.ledger(), @ledger(), thread, free)
   prove every visit in was.visits {
@@ -600,7 +602,7 @@ fn Detector.check_atomic(
   spec check = before.check_of(visit, trace.mark)
   prove before.is_next(visit, trace.mark) and slot_of(visit.stamp) == slot_for(thread)
   @shadow.check_atomic(kind, word, state.clock, @marks, edit @rivals)
-  @atomics.record(kind, word, slot_for(thread), trace, proof_only(check))
+  @atomics.record(kind, word, @threads.first_stamp_of(thread), trace, @marks, proof_only(check))
 
   spec rivals = @rivals
   prove @shadow.keeps_watch(was.shadow)
@@ -795,11 +797,12 @@ fn Detector.acquire_reserved(edit self) {
   @collect_sites_if_due()
 }
 
-// Empties a block's words, and has them forget the accesses that a clock comes after. It skips
-// unused pages.
+// Empties a block's words, and has them forget the accesses that its free ends. `clock` and `since`
+// are the freeing thread's clock and first stamp. It skips unused pages.
 fn free_block(
   block: Block,
   clock: Clock,
+  since: Stamp,
   marks: Marks,
   edit shadow: Shadow,
   edit atomics: Atomics,
@@ -824,7 +827,7 @@ fn free_block(
     proof unused_words_are_freed(before, searched, Free { ..free, first: Int(next), end: skipped })
     proof frees_add_up(was, before, searched, Free { ..free, end: skipped }, Int(next))
     span = block.span_from(found else return) else return
-    free_span(span, clock, marks, edit shadow, edit atomics, edit relay)
+    free_span(span, clock, since, marks, edit shadow, edit atomics, edit relay)
     proof frees_add_up(
       was,
       searched,
@@ -841,6 +844,7 @@ fn free_block(
 fn free_span(
   span: Span,
   clock: Clock,
+  since: Stamp,
   marks: Marks,
   edit shadow: Shadow,
   edit atomics: Atomics,
@@ -861,7 +865,7 @@ fn free_span(
   var is_blank = shadow.free(span, clock, marks)
   prove shadow.has_freed(free, was.shadow)
   if is_watched {
-    if not atomics.free(span, clock, marks) { is_blank = false }
+    if not atomics.free(span, clock, since, marks) { is_blank = false }
     relay.free(span)
   }
 

@@ -398,7 +398,7 @@ internal inline fn Shadow.store(
 
 // Watches the page of an atomic access, and adds the plain ones that it races with to `rivals`. The
 // word forgets none of them, since an atomic access can't stand for a plain one.
-internal fn Shadow.check_atomic(
+internal inline fn Shadow.check_atomic(
   edit self,
   kind: Kind,
   word: Word,

@@ -179,6 +179,12 @@ internal fn Threads.owner_of(self, stamp: Stamp) -> Thread {
   Thread { number: tenants[at].number, slot: slot_of(stamp) }
 }
 
+// Returns a running thread's first stamp. The earlier ones in its slot were other threads'.
+pub inline fn Threads.first_stamp_of(self, thread: Thread) -> Stamp {
+  tenants = @tenants[thread.slot]
+  tenants[tenants.size - 1].since
+}
+
 // Calls `visit` with the locks of each slot's thread.
 pub fn Threads.each_held(self, visit: fn(Held)) {
   for state in @slots { visit(state.holding.name) }

@@ -13,8 +13,9 @@ fn within_budget(name: Str, megabytes: Int, program: concurrent fn() fails Refus
 }
 
 // Eight workers make and drop counted objects, in 1,000 blocks. An object's maker hands it to two
-// readers, who may be anyone, and the last of those drops it. Returns the number of racy words.
-fn recycle(objects: Int, reports_frees: Bool) -> Int {
+// readers, who may be anyone, and the last of those drops it. They release by their updates, or
+// else by fences. Returns the number of racy words.
+fn recycle(objects: Int, reports_frees: Bool, uses_fences: Bool) -> Int {
   var detector = Detector.new(), rng = random.new(1)
   workers = List.filled_by(8, _ => detector.start(main_thread))
   for _ in 0..objects {
@@ -29,7 +30,11 @@ fn recycle(objects: Int, reports_frees: Bool) -> Int {
       for word in count + 1..count + object_words { detector.load(reader, word, 4) }
     }
 
-    for reader in readers { detector.atomic_update(reader, count, 5, :release) }
+    for reader in readers {
+      if uses_fences { detector.fence(reader, :release) }
+      detector.atomic_update(reader, count, 5, if uses_fences { :relaxed } else { :release })
+    }
+
     detector.fence(readers[1], :acquire)
     if reports_frees { detector.free(readers[1], count, object_words) }
   }
@@ -38,8 +43,15 @@ fn recycle(objects: Int, reports_frees: Bool) -> Int {
 }
 
 fn counted_objects() {
-  if recycle(2_000_000, reports_frees: true) != 0 { panic("a correct program has no races") }
-  if recycle(10_000, reports_frees: false) == 0 { panic("the program should need its frees") }
+  for uses_fences in [false, true] {
+    if recycle(2_000_000, reports_frees: true, uses_fences) != 0 {
+      panic("a correct program has no races")
+    }
+
+    if recycle(10_000, reports_frees: false, uses_fences) == 0 {
+      panic("the program should need its frees")
+    }
+  }
 }
 
 // Two threads take turns on a stack of 2^40 words, which was once four million deep. There are

@@ -1,6 +1,6 @@
 // Small programs that free their memory.
 import racedetector { Kind, Refusal, Word, main_thread }
-import ./program { begin, d, e, f }
+import ./program { Program, begin, d, e, f }
 
 const last_word = Word.max_value()
 
@@ -279,4 +279,77 @@ test "reading one word of a block ends nothing on another" {
   for word in [e, f] { program.access(main_thread, :store, word) }
 
   expect program.racing_words() == [e]
+}
+
+fn named_instructions(program: Program) -> List<u64> {
+  program.detector.races().map(race => race.earlier.instruction)
+}
+
+test "a load ends with its thread's next write, and what follows the read doesn't end" {
+  var (program, a, b) = begin()
+  program.access(a, :atomic_load, f)
+  program.access(a, :atomic_store, f)
+  program.access(b, :atomic_load, f)
+  program.access(a, each(Kind.atomic_load, :atomic_store, :atomic_update), f)
+  program.detector.free(b, f, 1)
+  program.access(main_thread, :store, f)
+
+  expect named_instructions(program) == [4]
+}
+
+test "a read counts whatever its thread does next, and even if another free has ended it" {
+  var (program, a, b) = begin()
+  program.access(a, :atomic_store, f)
+  program.access(b, each(Kind.atomic_load, :atomic_update), f)
+  program.access(b, :atomic_store, f)
+  program.detector.free(program.detector.start(b), f, each(u64(0), 1))
+  program.detector.free(b, f, 1)
+  program.access(main_thread, :store, f)
+
+  expect program.racing_words().is_empty()
+}
+
+test "a read only counts for its own thread's free, and only if it's atomic" {
+  var (program, a, b) = begin()
+  kind = each(Kind.atomic_load, :atomic_update, :atomic_store, :load)
+  program.access(a, :atomic_store, f)
+  program.access(b, kind, f)
+  var freer = b
+  if kind is :atomic_load | :atomic_update {
+    // The new thread comes after the read, and has the reader's slot.
+    program.detector.join(main_thread, b)
+    freer = program.detector.start(main_thread)
+  }
+
+  program.detector.free(freer, f, 1)
+  program.access(freer, :store, f)
+
+  expect program.detector.races().last()?.later.kind == :store
+  expect named_instructions(program).all(instruction => instruction == 1)
+}
+
+test "a write that has been read doesn't end the load of an earlier thread in its slot" {
+  var (program, a, b) = begin()
+  program.access(a, :atomic_load, f)
+  program.detector.join(main_thread, a)
+  heir = program.detector.start(main_thread)
+  program.access(heir, each(Kind.atomic_load, :atomic_store), f)
+  program.access(heir, :atomic_store, f)
+  program.access(b, :atomic_load, f)
+  program.detector.free(b, f, 1)
+  program.access(b, :store, f)
+
+  expect named_instructions(program) == [1]
+}
+
+test "reading a word ends none of its plain accesses" {
+  var (program, a, b) = begin()
+  kind = each(Kind.load, :store)
+  program.access(a, kind, f)
+  program.access(a, :atomic_store, f)
+  program.access(b, :atomic_load, f)
+  program.detector.free(b, f, 1)
+  program.access(main_thread, :store, f)
+
+  expect program.racing_kinds().last() == (kind, :store)
 }

@@ -11,10 +11,10 @@ pub data PlainRace { earlier: Visit, later: Visit }
 type Clock = Map<Int, Int>
 
 type Epoch { slot: Int, counter: Int }
-type Mark { epoch: Epoch, visit: Visit }
+type Mark { epoch: Epoch, visit: Visit, is_ended: Bool = false }
 
 // `loads` has one for each slot, in their order. A word with more than one is shared. `atomics`
-// has a load and a write for each slot, in that order.
+// has every atomic access since the last plain store, as they came.
 type Cell { store: Mark? = none, loads: List<Mark> = [], atomics: List<Mark> = [] }
 
 // A lock is in `holds` once for each time that it's been acquired.
@@ -95,7 +95,7 @@ pub fn PlainDetector.free(edit self, thread: Int, first: u64, count: u64) {
     @shared_word_count -= Int(cell.loads.size > 1)
     if cell.store is some(store) and state.covers(store.epoch) { cell.store = none }
     cell.loads.retain(mark => not state.covers(mark.epoch))
-    cell.atomics.retain(mark => not state.covers(mark.epoch))
+    cell.free_atomics(thread, state)
     @shared_word_count += Int(cell.loads.size > 1)
     @carried.swap_remove(word)
   }
@@ -143,7 +143,8 @@ pub fn PlainDetector.access(
 // This and the next record an access, and return those that it races with.
 fn Cell.check(edit self, visit: Visit, state: PlainThread) -> List<Visit> {
   is_store = visit.kind == :store
-  atomic_rivals = state.unordered(@atomics).filter(other => is_store or other.kind != :atomic_load)
+  atomic_rivals =
+    state.unordered(@last_atomics()).filter(other => is_store or other.kind != :atomic_load)
   if is_store { @atomics.clear() }
 
   now = state.now()
@@ -169,15 +170,29 @@ fn Cell.check(edit self, visit: Visit, state: PlainThread) -> List<Visit> {
 }
 
 fn Cell.check_atomic(edit self, visit: Visit, state: PlainThread) -> List<Visit> {
-  mark = Mark { epoch: state.now(), visit }
-  @atomics.retain(other => other.rank() != mark.rank())
-  @atomics.push(mark)
-  @atomics.sort_by(other => other.rank())
+  @atomics.push(Mark { epoch: state.now(), visit })
 
   var rivals = List<Visit>()
   if @store is some(store) and not state.covers(store.epoch) { rivals.push(store.visit) }
   if visit.kind != :atomic_load { rivals += state.unordered(@loads) }
   rivals
+}
+
+// Goes back from the last access, so that it knows what came after each.
+fn Cell.free_atomics(edit self, thread: Int, state: PlainThread) {
+  var has_read = false, writers = Set<Int>()
+  for at in reverse 0..@atomics.size {
+    edit mark = @atomics[at]
+    if has_read and mark.visit.kind != :atomic_load { writers.add(mark.visit.thread) }
+    if writers.has(mark.visit.thread) or state.covers(mark.epoch) { mark.is_ended = true }
+    if mark.visit.thread == thread and mark.visit.kind != :atomic_store { has_read = true }
+  }
+}
+
+// Returns each slot's last load and its last write, of those that haven't been ended.
+fn Cell.last_atomics(self) -> List<Mark> {
+  last = Map.of(@atomics.filter(mark => not mark.is_ended), mark => (mark.rank(), mark))
+  last.values().sorted_by(mark => mark.rank())
 }
 
 fn Mark.rank(self) -> (Int, Bool) { (@epoch.slot, @visit.kind != :atomic_load) }
