@@ -130,7 +130,7 @@ These hold for any run of events. The claims are on the Detector's calls in core
 - **Each word's first race is found,** at the access that makes it. That's the word's first race in the whole run, and a free doesn't start the count again.
 - **A word's first race never changes,** and nor do its lists of locks.
 - **No pair of instructions is listed twice,** in either order. The pair of each word's first race is listed, and a report stays in the list for good.
-- **A free ends just the accesses to its block that its thread comes after,** which include all of that thread's own. None of those is reported against a later access. The block's words stop carrying what was published on them. Other words, the reports, the order, the fences and who holds each lock stay as they were.
+- **A free ends just the accesses to its block that its thread comes after, and the atomic writes there that it has since read,** with their writers' earlier atomic loads of the same word. That includes all of the thread's own accesses, and no plain access that it doesn't come after. None that's ended is reported against a later access. The block's words stop carrying what was published on them. Other words, the reports, the order, the fences and who holds each lock stay as they were.
 - **Just the impossible events are refused.** Those are any event of a thread that isn't running, a join of such a thread or of oneself, an acquire of a lock that another thread holds, a release of one that the thread doesn't hold, an atomic load that releases, an atomic store that acquires, a relaxed fence, and a free that goes past the last word. A start can also be refused, but only once all 65,536 thread slots have been used.
 - **A refused event changes nothing that these rules speak of:** the accesses so far, the reports, the order, the running threads, who holds each lock, what each word carries, and the fences.
 

@@ -7,15 +7,19 @@
 // A free also ends the writes that its thread has since read, with their threads' earlier loads.
 // That goes by thread and not by slot, so a word keeps one more load for a slot: the last by a
 // thread that left the slot with no write after it. No later load is sure to last as long.
+part proofs/atomics
+
 import ./block { Free, Span, free_of }
 import ./clock { Clock, Slot, Stamp, slot_of }
+import ./detector { Visit, has_since_read, is_plain, is_write_from, reads, writes }
 import ./findings { Kind, Word, kinds_conflict }
 import ./marks { Mark, Marks, Trace, blank, survives }
 import ./shadow { Check, Rival }
 import ./sites { Held, Survivors }
+import ./threads { Thread, main_thread, slot_for }
 
 // The number of atomic accesses that came before one, on any word.
-type Time = u64
+pub type Time = u64
 
 const not_yet = Time.max_value()
 
@@ -33,11 +37,20 @@ type Record {
   kind: Kind?,
   written: Time,
   read: Time,
+  time: ProofOnly<Time>,
+  stamp: ProofOnly<Stamp>,
 }
 
-pub type Atomics { words: Map<Word, List<Record>> = Map(), now: Time = 0 }
+// `log` has every atomic access so far, even those that a free has ended.
+pub type Atomics {
+  words: Map<Word, List<Record>> = Map(),
+  pub readonly now: Time = 0,
+  pub readonly log: ProofOnly<List<Visit>> = proof_only([]),
+}
   // No key comes twice, so a word has at most three records for each slot.
   claim every _, records in @words { is_by_key(records) }
+  claim @now == @log.size and is_in_time(@log)
+  claim every word: Word { is_true_to(@records(word), word, @log) }
 
 spec fn Atomics.records(self, word: Word) -> [Record] {
   if @words.get(word) is some(records) { records } else { [] }
@@ -55,7 +68,38 @@ pub spec fn Atomics.is_valid(self, marks: Marks) -> Bool {
       record.kind?.is_atomic != false
         and marks.can_read(record.mark)
         and slot_of(marks.stamp_in(record.mark)) == record.slot
+        and marks.is_mark_of(record.mark, record.stamp, record.visit(@log).instruction)
     }
+  }
+}
+
+// Whether an access has a record that no free has ended.
+pub spec fn Atomics.keeps(self, visit: Visit) -> Bool {
+  any record in @records(visit.word) { record.kind is not none and record.visit(@log) == visit }
+}
+
+pub spec fn Atomics.stands_in_for(self, visit: Visit) -> Bool {
+  any record in @records(visit.word) { record.stands_for(visit, @log) }
+}
+
+// Whether a thread's accesses in the log are just those in its slot from this stamp on.
+pub spec fn is_running_since(log: [Visit], thread: Thread, since: Stamp) -> Bool {
+  slot_of(since) == slot_for(thread) and every visit in log {
+    (visit.thread == thread) == (slot_of(visit.stamp) == slot_of(since) and visit.stamp >= since)
+  }
+}
+
+pub spec fn is_latest(visit: Visit, log: [Visit]) -> Bool {
+  every other in log {
+    slot_of(other.stamp) != slot_of(visit.stamp) or other.stamp <= visit.stamp
+  }
+}
+
+// Whether an access has been logged, and no other has lost its stand-in.
+pub spec fn Atomics.has_logged(self, visit: Visit, before: Atomics) -> Bool {
+  @log == before.log + [visit] and @stands_in_for(visit) and every other: Visit {
+    (if @keeps(other) { other == visit or before.keeps(other) })
+      and if before.stands_in_for(other) { @stands_in_for(other) }
   }
 }
 
@@ -95,23 +139,24 @@ pub spec fn Atomics.has_recorded(self, check: Check, before: Atomics) -> Bool {
 
 // What a plain access does. A store has its word forget every mark.
 pub spec fn Atomics.has_checked(self, check: Check, before: Atomics) -> Bool {
-  every word: Word {
+  @log == before.log and every word: Word {
     is_cleared = word == check.word and check.kind == :store
     @has(word) == (before.has(word) and not is_cleared)
       and @records(word) == if is_cleared { [] } else { before.records(word) }
   }
 }
 
-// What a free does. Each word keeps just the marks that it doesn't end.
-pub spec fn Atomics.has_freed(self, free: Free, before: Atomics) -> Bool {
-  @is_valid(free.marks) and every word: Word {
-    (before.has(word) or not @has(word)) and every kind: Kind {
-      every mark: Mark {
-        @remembers(word, kind, mark)
-          == (before.remembers(word, kind, mark) and not free.ends(word, mark))
-      }
+// What a thread's free does. No access that it ends is kept, and no other loses its stand-in.
+pub spec fn Atomics.has_freed(self, free: Free, thread: Thread, before: Atomics) -> Bool {
+  @is_valid(free.marks)
+    and @log == before.log
+    and (every word: Word { before.has(word) or not @has(word) })
+    and every visit: Visit {
+      is_ended = free.has(visit.word)
+        and (free.clock.covers(visit.stamp) or has_since_read(@log, thread, visit))
+      (if @keeps(visit) { before.keeps(visit) and not is_ended })
+        and if before.stands_in_for(visit) and not is_ended { @stands_in_for(visit) }
     }
-  }
 }
 
 // Whether each mark that a word remembers means what it did.
@@ -136,12 +181,17 @@ internal fn Atomics.record(
   trace: Trace,
   marks: Marks,
   check: ProofOnly<Check>,
+  visit: ProofOnly<Visit>,
 ) {
+  proved require identical(marks, check.marks) and visit.kind == kind and visit.word == word
+  proved require marks.is_mark_of(trace.mark, visit.stamp, visit.instruction)
+  proved require visit.time == @log.size and is_latest(visit, @log)
+  proved require is_running_since(@log + [visit], visit.thread, since)
   proved require check.kind == kind and check.word == word and check.mark == trace.mark
   proved require @is_valid(check.marks) and kind.is_atomic and check.marks.can_read(trace.mark)
   proved require check.marks.stamp_in(trace.mark) == check.clock.now
     and slot_of(check.clock.now) == slot_of(since)
-  claim @has_recorded(check, old self)
+  claim @has_recorded(check, old self) and @has_logged(visit, old self)
 
   record = Record {
     mark: trace.mark,
@@ -151,10 +201,25 @@ internal fn Atomics.record(
     kind,
     written: if kind.writes { @now } else { not_yet },
     read: if kind == :atomic_store { 0 } else { @now },
+    time: proof_only(visit.time),
+    stamp: proof_only(visit.stamp),
   }
 
+  spec was = self
+  prove every last in @records(word) { last.is_true_to(word, @log) }
   @now += 1
+  @log = proof_only(@log + [visit])
   add_record(edit @words.get_or_insert(word, []), record, since, marks)
+  prove has_added(@records(word), was.records(word), record, since)
+  prove every other: Word { other == word or @records(other) == was.records(other) }
+  proof adding_continues(was.records(word), @records(word), was.log, visit, record, since)
+  prove every other: Word { is_true_to(@records(other), other, @log) } by {
+    if other != word {
+      other_word_continues(was.records(other), other, was.log, visit)
+    }
+  }
+
+  proof recording_logs(was, self, record, since, check, visit)
 }
 
 // Adds what a plain access races with to `rivals`, in the order of their slots.
@@ -179,7 +244,10 @@ pub fn Atomics.check(
   records = @words.get(word) else return
   for done, record in records {
     invariant if rivals.is_empty() {
-      every other in records[..done] { other.rival(kind, clock, marks) is none }
+      every other in records[..done] {
+        not other.is_rival(check)
+          or any later in records[done..] { later.role == :last_load and later.is_rival(check) }
+      }
     }
 
     rival = record.rival(kind, clock, marks) else continue
@@ -198,21 +266,28 @@ pub fn Atomics.check(
 
 // Has some words forget the accesses that a free ends, by the thread whose clock and first stamp
 // are given. Returns whether that was all of them.
-internal fn Atomics.free(edit self, span: Span, clock: Clock, since: Stamp, marks: Marks) -> Bool {
-  proved require @is_valid(marks)
-  claim @has_freed(span.free(span.size, clock, marks), old self)
+internal fn Atomics.free(
+  edit self,
+  span: Span,
+  clock: Clock,
+  since: Stamp,
+  marks: Marks,
+  thread: ProofOnly<Thread>,
+) -> Bool {
+  proved require @is_valid(marks) and is_running_since(@log, thread, since)
+  claim @has_freed(span.free(span.size, clock, marks), thread, old self)
   claim if result {
     every word: Word { not (span.has(word) and @has(word)) }
   }
 
   var is_blank = true
   for n in 0..span.size {
-    invariant @has_freed(span.free(n, clock, marks), old self)
+    invariant @has_freed(span.free(n, clock, marks), thread, old self)
     invariant if is_blank {
       every word: Word { not (span.first <= word < span.first + n and @has(word)) }
     }
 
-    if not @free_word(span.word(n), clock, since, marks) { is_blank = false }
+    if not @free_word(span.word(n), clock, since, marks, thread) { is_blank = false }
   }
 
   is_blank
@@ -243,17 +318,31 @@ inline fn Atomics.free_word(
   clock: Clock,
   since: Stamp,
   marks: Marks,
+  thread: ProofOnly<Thread>,
 ) -> Bool {
-  proved require @is_valid(marks)
-  claim @has_freed(free_of(word, clock, marks), old self) and result == not @has(word)
+  proved require @is_valid(marks) and is_running_since(@log, thread, since)
+  claim @has_freed(free_of(word, clock, marks), thread, old self) and result == not @has(word)
 
   edit records = @words.get(word) else return true
   read =
     max(read_in(records, :last_load, since, marks), read_in(records, :last_write, since, marks))
+  spec before = records
+  prove before == (old self).records(word)
+  proof reads_are_known(before, word, (old self).log, thread, since, read)
   for edit record in records {
     if record.written < read or clock.covers(marks.stamp(record.mark)) { record.kind = none }
   }
 
+  prove records.size == before.size and every at, last in before {
+    records[at]
+      == if last.written < read or clock.covers(last.stamp) {
+        Record { ..last, kind: none }
+      } else {
+        last
+      }
+  }
+
+  proof ending_continues(before, records, word, (old self).log)
   if records.any(record => record.kind is not none) { return false }
 
   @words.swap_remove(word)
@@ -267,6 +356,9 @@ fn key_of(slot: Slot, role: Role) -> Int { 3 * Int(slot) + Int(role) }
 
 // Returns this access, if a plain one races with it.
 inline fn Record.rival(self, plain: Kind, clock: Clock, marks: Marks) -> Rival? {
+  claim (result is not none) == @is_rival(Check { kind: plain, word: 0, mark: blank, clock, marks })
+  claim if result is some(rival) { @kind == rival.kind and rival.trace.mark == @mark }
+
   kind = try @kind
   if not kinds_conflict(kind, plain) or clock.covers(marks.stamp(@mark)) { return none }
   Rival { kind, trace: Trace { mark: @mark, held: @held } }
@@ -276,18 +368,40 @@ inline fn Record.rival(self, plain: Kind, clock: Clock, marks: Marks) -> Rival? 
 inline fn Record.is_since(self, since: Stamp, marks: Marks) -> Bool { marks.stamp(@mark) >= since }
 
 inline fn find(records: [Record], slot: Slot, role: Role) -> Record? {
+  proved require is_by_key(records)
+  claim if result is some(found) {
+    records.has(found) and found.slot == slot and found.role == role
+  }
+
+  claim every record in records {
+    record.slot != slot or record.role != role or result == record
+  }
+
   record = try records.get(position_for(records, key_of(slot, role)))
   if record.key() == key_of(slot, role) { record } else { none }
 }
 
 // Returns when a running thread last read the word in one role, or else 0.
 inline fn read_in(records: [Record], role: Role, since: Stamp, marks: Marks) -> Time {
+  proved require is_by_key(records) and has_stamps(records, marks)
+  claim every record in records {
+    record.role != role or not record.is_own(since) or record.read <= result
+  }
+
+  claim result == 0 or any record in records { record.is_own(since) and record.read == result }
+
   record = find(records, slot_of(since), role) else return 0
   if record.is_since(since, marks) { record.read } else { 0 }
 }
 
 // Puts the record of a new access among its word's, and brings its slot's others up to date.
 inline fn add_record(edit records: List<Record>, record: Record, since: Stamp, marks: Marks) {
+  proved require is_by_key(records) and has_stamps(records, marks)
+  proved require record.slot == slot_of(since) and record.role != :stranded_load
+  proved require record.role == :last_write or record.written == not_yet
+  proved require every last in records { last.written != not_yet or last.role != :last_write }
+  claim is_by_key(records) and has_added(records, old records, record, since)
+
   at = position_for(records, record.key())
   if edit records.get(at - 1) is some(load)
       and load.key() == key_of(record.slot, :last_load)
@@ -296,18 +410,14 @@ inline fn add_record(edit records: List<Record>, record: Record, since: Stamp, m
     load.written = record.written
   }
 
+  prove records.size == (old records).size
+    and every n, last in old records { records[n] == last.after(record, since) }
   last = put_at(edit records, at, record) else return
   if last.is_since(since, marks) {
     records[at].read = max(last.read, record.read)
-  } else if last.written == not_yet {
+  } else if last.written == not_yet and last.kind is not none {
     stranded = Record { ..last, role: :stranded_load }
     _ = put_at(edit records, position_for(records, stranded.key()), stranded)
-  }
-}
-
-spec fn is_by_key(records: [Record]) -> Bool {
-  every j in 0..records.size {
-    every i in 0..j { records[i].key() < records[j].key() }
   }
 }
 
@@ -321,6 +431,10 @@ fn keep_each(records: [Record], marks: Marks, edit survivors: Survivors) {
 
 // Returns where the record with a key is, or where it belongs.
 inline fn position_for(records: [Record], key: Int) -> Int {
+  proved require is_by_key(records)
+  claim 0 <= result <= records.size
+  claim every at, record in records { (at < result) == (record.key() < key) }
+
   // Most words have few records, and then a scan is quicker than a search.
   if records.size <= 16 {
     return records.find_where(record => record.key() >= key) else records.size

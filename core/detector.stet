@@ -4,7 +4,7 @@
 // `pub`, the first release of every program that imports the package would prove it all again.
 part rules, proofs/detector, proofs/free
 
-import ./atomics { Atomics }
+import ./atomics { Atomics, Time, is_running_since }
 import ./block { Block, Free, Span }
 import ./clock { Clock, Slot, Stamp, before_all, slot_of }
 import ./findings {
@@ -363,6 +363,15 @@ pub fn Detector.free(edit self, thread: Thread, first: Word, count: u64) fails R
     }
   }
 
+  // It hides no race with a plain access, or with one that its thread had no way to know of.
+  claim every visit in was.visits {
+    @visits.has(visit)
+      or was.is_after(thread, visit)
+      or (not is_plain(visit.kind) and any read in was.atomics.log {
+        reads(read, thread, visit.word) and read.time > visit.time
+      })
+  }
+
   _ = @threads.running(thread)
   if count == 0 { return }
   last = first.checked_add(count - 1) else fail Refusal.past_last_word(first, count)
@@ -372,11 +381,22 @@ pub fn Detector.free(edit self, thread: Thread, first: Word, count: u64) fails R
   clock = @threads.running(thread).clock
   spec free = Free { first: Int(first), end: Int(first) + Int(count), clock, marks: @marks }
   since = @threads.first_stamp_of(thread)
-  free_block(Block { first, last }, clock, since, @marks, edit @shadow, edit @atomics, edit @relay)
-  @visits = proof_only(@visits.filter(visit => not is_ended(visit, free)))
+  free_block(
+    Block { first, last },
+    clock,
+    since,
+    @marks,
+    edit @shadow,
+    edit @atomics,
+    edit @relay,
+    proof_only(thread),
+  )
+  @visits = proof_only(@visits.filter(visit => not is_ended(visit, free, thread, @atomics.log)))
   proof free_continues(settled.ledger(), @ledger(), thread, free)
   prove every visit in was.visits {
-    is_ended(visit, free) == (is_in_block(visit.word, first, count) and was.is_after(thread, visit))
+    is_ended(visit, free, thread, @atomics.log)
+      == (is_in_block(visit.word, first, count)
+        and (was.is_after(thread, visit) or has_since_read(was.atomics.log, thread, visit)))
   }
 }
 
@@ -602,7 +622,15 @@ fn Detector.check_atomic(
   spec check = before.check_of(visit, trace.mark)
   prove before.is_next(visit, trace.mark) and slot_of(visit.stamp) == slot_for(thread)
   @shadow.check_atomic(kind, word, state.clock, @marks, edit @rivals)
-  @atomics.record(kind, word, @threads.first_stamp_of(thread), trace, @marks, proof_only(check))
+  @atomics.record(
+    kind,
+    word,
+    @threads.first_stamp_of(thread),
+    trace,
+    @marks,
+    proof_only(check),
+    proof_only(visit),
+  )
 
   spec rivals = @rivals
   prove @shadow.keeps_watch(was.shadow)
@@ -807,32 +835,40 @@ fn free_block(
   edit shadow: Shadow,
   edit atomics: Atomics,
   edit relay: Relay,
+  thread: ProofOnly<Thread>,
 ) {
   spec was = Memory { shadow: old shadow, atomics: old atomics, relay: old relay }
   spec free = Free { first: Int(block.first), end: Int(block.last) + 1, clock, marks }
 
   proved require Memory { shadow, atomics, relay }.is_valid(marks)
-  claim Memory { shadow, atomics, relay }.has_freed(free, was)
+  proved require is_running_since(atomics.log, thread, since)
+  claim Memory { shadow, atomics, relay }.has_freed(free, thread, was)
 
   var next = block.first
   loop {
     // The words before `next` have been freed, and the rest are as they were.
     invariant block.first <= next <= block.last
-      and Memory { shadow, atomics, relay }.has_freed(Free { ..free, end: Int(next) }, was)
+      and Memory { shadow, atomics, relay }.has_freed(Free { ..free, end: Int(next) }, thread, was)
 
     spec before = Memory { shadow, atomics, relay }
     found = shadow.next_in_use(next, proof_only(marks))
     spec searched = Memory { shadow, atomics, relay }
     spec skipped = min(Int(found else block.last) + Int(found is none), free.end)
-    proof unused_words_are_freed(before, searched, Free { ..free, first: Int(next), end: skipped })
-    proof frees_add_up(was, before, searched, Free { ..free, end: skipped }, Int(next))
+    proof unused_words_are_freed(
+      before,
+      searched,
+      Free { ..free, first: Int(next), end: skipped },
+      thread,
+    )
+    proof frees_add_up(was, before, searched, Free { ..free, end: skipped }, thread, Int(next))
     span = block.span_from(found else return) else return
-    free_span(span, clock, since, marks, edit shadow, edit atomics, edit relay)
+    free_span(span, clock, since, marks, edit shadow, edit atomics, edit relay, thread)
     proof frees_add_up(
       was,
       searched,
       Memory { shadow, atomics, relay },
       Free { ..free, end: skipped + span.size },
+      thread,
       skipped,
     )
     if span.last() == block.last { return }
@@ -849,12 +885,14 @@ fn free_span(
   edit shadow: Shadow,
   edit atomics: Atomics,
   edit relay: Relay,
+  thread: ProofOnly<Thread>,
 ) {
   spec was = Memory { shadow: old shadow, atomics: old atomics, relay: old relay }
   spec free = span.free(span.size, clock, marks)
 
   proved require Memory { shadow, atomics, relay }.is_valid(marks) and shadow.is_in_use(span.first)
-  claim Memory { shadow, atomics, relay }.has_freed(free, was)
+  proved require is_running_since(atomics.log, thread, since)
+  claim Memory { shadow, atomics, relay }.has_freed(free, thread, was)
 
   is_watched = shadow.watches(span.first)
   prove every word: Word {
@@ -865,13 +903,13 @@ fn free_span(
   var is_blank = shadow.free(span, clock, marks)
   prove shadow.has_freed(free, was.shadow)
   if is_watched {
-    if not atomics.free(span, clock, since, marks) { is_blank = false }
+    if not atomics.free(span, clock, since, marks, thread) { is_blank = false }
     relay.free(span)
   }
 
-  prove atomics.has_freed(free, was.atomics)
+  prove atomics.has_freed(free, thread, was.atomics)
   prove relay.has_freed(free.first, free.end, was.relay)
-  prove Memory { shadow, atomics, relay }.has_freed(free, was)
+  prove Memory { shadow, atomics, relay }.has_freed(free, thread, was)
   if is_blank and span.is_whole_page() { shadow.retire(span.first, proof_only(marks)) }
 }
 

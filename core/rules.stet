@@ -6,8 +6,15 @@
 // acquire fence.
 part of detector
 
-// An access that has been made. The claims don't look at its stamp.
-type Visit { thread: Thread, kind: Kind, word: Word, instruction: Instruction, stamp: Stamp }
+// An access that has been made, after `time` atomic ones. The claims don't look at its stamp.
+internal data Visit {
+  thread: Thread,
+  kind: Kind,
+  word: Word,
+  instruction: Instruction,
+  time: Time,
+  stamp: Stamp,
+}
 
 // What a plain load or store does. It orders nothing, and a store empties its word.
 spec fn Detector.has_handled(
@@ -88,8 +95,8 @@ spec fn Detector.has_fenced(self, thread: Thread, ordering: Ordering, before: De
     }
 }
 
-// What a free does. The history loses just the accesses to its block that its thread comes after,
-// the block's words are emptied, and nothing else changes.
+// What a free does. The history loses just the accesses to its block that its thread comes after
+// or has since read, the block's words are emptied, and nothing else changes.
 spec fn Detector.has_freed(
   self,
   thread: Thread,
@@ -98,7 +105,8 @@ spec fn Detector.has_freed(
   before: Detector,
 ) -> Bool {
   (every visit: Visit {
-    is_ended = is_in_block(visit.word, first, count) and before.is_after(thread, visit)
+    is_ended = is_in_block(visit.word, first, count)
+      and (before.is_after(thread, visit) or has_since_read(before.atomics.log, thread, visit))
     @visits.has(visit) == (before.visits.has(visit) and not is_ended)
   })
     and (every place: Place {
@@ -109,7 +117,30 @@ spec fn Detector.has_freed(
     })
     and @keeps_threads(before)
     and @keeps_locks(before)
+    and @atomics.log == before.atomics.log
     and identical(@findings, before.findings)
+}
+
+// Whether an access is an atomic write whose word a thread has since read, or an atomic load that
+// its own thread followed with such a write. `log` has every atomic access so far.
+internal spec fn has_since_read(log: [Visit], thread: Thread, visit: Visit) -> Bool {
+  opaque
+  not is_plain(visit.kind) and any write in log {
+    is_write_from(write, visit)
+      and any read in log { reads(read, thread, visit.word) and read.time > write.time }
+  }
+}
+
+// Whether `write` is a write to an access's word by its thread, and is that access or a later one.
+internal spec fn is_write_from(write: Visit, visit: Visit) -> Bool {
+  writes(write.kind)
+    and write.thread == visit.thread
+    and write.word == visit.word
+    and write.time >= visit.time
+}
+
+internal spec fn reads(visit: Visit, thread: Thread, word: Word) -> Bool {
+  visit.kind is :atomic_load | :atomic_update and visit.thread == thread and visit.word == word
 }
 
 spec fn is_in_block(word: Word, first: Word, count: u64) -> Bool { first <= word < first + count }
@@ -127,6 +158,9 @@ spec fn Detector.has_added(
   visit = @visits.last() else return false
   visit == Visit { ..visit, thread, kind, word, instruction }
     and @visits == before.visits + [visit]
+    and visit.time == before.atomics.log.size
+    and @atomics.log
+      == (if is_plain(kind) { before.atomics.log } else { before.atomics.log + [visit] })
     and (every other: Thread { @is_after(other, visit) == (other == thread) })
     and (every lock: Lock { not @hands_on(lock, visit) })
     and @keeps_locks(before)
@@ -166,9 +200,9 @@ spec fn can_race(a: Kind, b: Kind) -> Bool {
 }
 
 // These four don't read the tables' columns, so that the claims check those too.
-spec fn writes(kind: Kind) -> Bool { kind is :store | :atomic_store | :atomic_update }
+internal spec fn writes(kind: Kind) -> Bool { kind is :store | :atomic_store | :atomic_update }
 
-spec fn is_plain(kind: Kind) -> Bool { kind is :load | :store }
+internal spec fn is_plain(kind: Kind) -> Bool { kind is :load | :store }
 
 spec fn acquires(ordering: Ordering) -> Bool { ordering is :acquire | :both }
 
@@ -263,7 +297,9 @@ spec fn Detector.changes_holds(
 spec fn Detector.keeps_places(self, before: Detector) -> Bool { identical(@relay, before.relay) }
 
 spec fn Detector.keeps_history(self, before: Detector) -> Bool {
-  @visits == before.visits and identical(@findings, before.findings)
+  @visits == before.visits
+    and @atomics.log == before.atomics.log
+    and identical(@findings, before.findings)
 }
 
 // Whether all that the claims speak of is as it was. Work that was put off may have been done.

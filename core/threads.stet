@@ -180,7 +180,17 @@ internal fn Threads.owner_of(self, stamp: Stamp) -> Thread {
 }
 
 // Returns a running thread's first stamp. The earlier ones in its slot were other threads'.
-pub inline fn Threads.first_stamp_of(self, thread: Thread) -> Stamp {
+internal inline fn Threads.first_stamp_of(self, thread: Thread) -> Stamp {
+  proved require @is_tidy() and @is_running(thread)
+  claim slot_of(result) == thread.slot and result <= @clock_in(thread.slot).now
+  claim every owner: Thread {
+    every stamp: Stamp {
+      if @is_owner(owner, stamp) {
+        (owner == thread) == (slot_of(stamp) == thread.slot and stamp >= result)
+      }
+    }
+  }
+
   tenants = @tenants[thread.slot]
   tenants[tenants.size - 1].since
 }

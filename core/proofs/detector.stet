@@ -31,7 +31,7 @@ spec fn Detector.visit(
   word: Word,
   instruction: Instruction,
 ) -> Visit {
-  Visit { thread, kind, word, instruction, stamp: @clock_of(thread).now }
+  Visit { thread, kind, word, instruction, time: @atomics.now, stamp: @clock_of(thread).now }
 }
 
 spec fn Ledger.is_valid(self) -> Bool {
@@ -40,6 +40,7 @@ spec fn Ledger.is_valid(self) -> Bool {
     and @atomics.is_valid(@marks)
     and @has_fair_shortcuts()
     and @remembers_only_visits()
+    and @has_valid_log()
     and every visit in @visits {
       visit.stamp != before_all
         and @order.has_reached(visit.stamp)
@@ -85,6 +86,29 @@ spec fn Ledger.stands_in_for(self, visit: Visit) -> Bool {
         and can_stand_for(kind, visit.kind)
         and @order.stands_for(@marks.stamp_in(mark), visit.stamp)
     }
+  }
+}
+
+// A free can end an atomic access that it doesn't come after, so such an access needs more than a
+// mark that stands for it: a record that lasts as long as it does, or else a plain store.
+spec fn Ledger.has_valid_log(self) -> Bool {
+  opaque
+  (every visit in @atomics.log {
+    @order.has_reached(visit.stamp) and @order.threads.is_owner(visit.thread, visit.stamp)
+  })
+    and (every visit: Visit { not @atomics.keeps(visit) or @visits.has(visit) })
+    and every visit in @visits {
+      is_plain(visit.kind)
+        or @findings.first_by_word.has(visit.word)
+        or @atomics.stands_in_for(visit)
+        or @is_stored_over(visit)
+    }
+}
+
+spec fn Ledger.is_stored_over(self, visit: Visit) -> Bool {
+  any mark: Mark {
+    @shadow.remembers(visit.word, :store, mark)
+      and @order.stands_for(@marks.stamp_in(mark), visit.stamp)
   }
 }
 
@@ -271,6 +295,12 @@ proof fn ledger_continues(before: Ledger, after: Ledger) {
   prove every visit in before.visits {
     if before.stands_in_for(visit) { after.stands_in_for(visit) }
   }
+
+  prove every visit in before.visits {
+    if before.is_stored_over(visit) { after.is_stored_over(visit) }
+  }
+
+  prove after.has_valid_log()
 }
 
 spec fn Ledger.check_of(self, visit: Visit, mark: Mark) -> Check {
@@ -446,6 +476,11 @@ proof fn access_continues(before: Ledger, after: Ledger, visit: Visit, mark: Mar
   }
 
   require is_racy or before.passes(check)
+  require if is_plain(visit.kind) {
+    after.atomics.has_checked(check, before.atomics)
+  } else {
+    after.atomics.has_logged(visit, before.atomics)
+  }
 
   claim after.is_valid()
   claim is_racy or every earlier in before.visits {
@@ -463,6 +498,47 @@ proof fn access_continues(before: Ledger, after: Ledger, visit: Visit, mark: Mar
   } by {
     if not after.findings.first_by_word.has(earlier.word) {
       stand_in_continues(before, after, check, earlier)
+    }
+  }
+
+  log_continues(before, after, visit, check)
+}
+
+proof fn log_continues(before: Ledger, after: Ledger, visit: Visit, check: Check) {
+  require before.has_valid_log(),
+    after.has_recorded(check, before),
+    before.atomics.is_valid(check.marks)
+  require identical(after.order, before.order), identical(after.marks, before.marks)
+  require check.kind == visit.kind,
+    check.word == visit.word,
+    after.visits == before.visits + [visit]
+  require before.order.has_reached(visit.stamp),
+    before.order.threads.is_owner(visit.thread, visit.stamp)
+  require every word: Word {
+    if before.findings.first_by_word.has(word) { after.findings.first_by_word.has(word) }
+  }
+
+  require every earlier in before.visits {
+    after.findings.first_by_word.has(earlier.word) or after.stands_in_for(earlier)
+  }
+
+  require if is_plain(visit.kind) {
+    after.atomics.has_checked(check, before.atomics)
+  } else {
+    after.atomics.has_logged(visit, before.atomics)
+  }
+
+  claim after.has_valid_log()
+
+  prove every other: Visit { not after.atomics.keeps(other) or after.visits.has(other) }
+  prove every earlier in before.visits {
+    if visit.kind == :store and earlier.word == visit.word {
+      is_plain(earlier.kind)
+        or after.findings.first_by_word.has(earlier.word)
+        or after.is_stored_over(earlier)
+    } else {
+      (if before.is_stored_over(earlier) { after.is_stored_over(earlier) })
+        and if before.atomics.stands_in_for(earlier) { after.atomics.stands_in_for(earlier) }
     }
   }
 }
@@ -501,7 +577,9 @@ proof fn access_is_judged(
 
   require ledger.is_next(visit, trace.mark), identical(after.order(), before.order())
   require before.reserved.is_empty(), after.reserved.is_empty()
-  require after.visits == before.visits + [visit]
+  require after.visits == before.visits + [visit], visit.time == before.atomics.log.size
+  require after.atomics.log
+    == if is_plain(visit.kind) { before.atomics.log } else { before.atomics.log + [visit] }
   require every rival in rivals { ledger.has_rival(check, rival.kind, rival.trace.mark) }
   require not rivals.is_empty() or ledger.passes(check)
   require has_filed(

@@ -27,7 +27,11 @@ spec fn Threads.has_valid_tenants(self) -> Bool {
   @tenants.size == @slots.size <= slot_count and every slot, tenants in @tenants {
     (every j, tenant in tenants {
       tenant.since <= @clock_in(Slot(slot)).now
-        and every i in 0..j { tenants[i].since < tenant.since }
+        and slot_of(tenant.since) == slot
+        and tenant.number < @started
+        and every i in 0..j {
+          tenants[i].since < tenant.since and tenants[i].number < tenant.number
+        }
     }) and (@slots[slot].number == nobody or tenants.last()?.number == @slots[slot].number)
   }
 }
