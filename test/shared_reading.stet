@@ -1,0 +1,88 @@
+// Limits the memory of programs whose threads read the same words.
+import racedetector { Detector, Refusal, Thread, Word, main_thread }
+import tasks
+
+fn within_budget(name: Str, bytes: Int, program: concurrent fn() fails Refusal) {
+  budget = tasks.Limits { cpu: :total(60s), memory: bytes }
+  tasks.isolated(limits: budget, program) catch tasks.StopReport(report) {
+    panic("{name} was stopped: {report}")
+  }
+}
+
+fn start_threads(edit detector: Detector, count: Size) -> List<Thread> {
+  List.filled_by(count, _ => detector.start(main_thread))
+}
+
+fn expect_no_races(detector: Detector, shared_words: Int) {
+  if not detector.races().is_empty() { panic("a correct program has no races") }
+  if detector.shared_word_count() != shared_words { panic("the wrong words are left shared") }
+}
+
+// 64 threads read each chunk of a million words, which is then overwritten or freed.
+fn chunks(is_freed: Bool) {
+  var detector = Detector.new()
+  for first in 0..1 << 20 by 4_096 {
+    readers = start_threads(edit detector, 64)
+    for reader in readers {
+      for word in first..first + 4_096 { detector.load(reader, Word(word), 1) }
+    }
+
+    for reader in readers { detector.join(main_thread, reader) }
+    if is_freed {
+      detector.free(main_thread, Word(first), 4_096)
+    } else {
+      for word in first..first + 4_096 { detector.store(main_thread, Word(word), 2) }
+    }
+  }
+
+  expect_no_races(detector, shared_words: 0)
+}
+
+// Four million words are dealt out to 64 threads, which also read the word after each of theirs.
+fn dealt_array() {
+  var detector = Detector.new()
+  size = 1 << 22
+  for n, reader in start_threads(edit detector, 64) {
+    for word in n..size by 64 {
+      detector.load(reader, Word(word), 1)
+      detector.load(reader, Word((word + 1) % size), 2)
+    }
+  }
+
+  expect_no_races(detector, shared_words: size)
+  detector.store(main_thread, 5, 3)
+  named = detector.races().map(race => (race.earlier.thread.number, race.earlier.instruction))
+  if named != [(5, 2), (6, 1)] { panic("word 5 has the wrong readers") }
+}
+
+fn pass_barrier(edit detector: Detector, threads: [Thread]) {
+  for _ in 0..2 {
+    for thread in threads {
+      detector.acquire(thread, 0)
+      detector.release(thread, 0)
+    }
+  }
+}
+
+// In each round 256 threads read a word that's then overwritten, and two read one that isn't.
+fn one_busy_word() {
+  var detector = Detector.new()
+  workers = start_threads(edit detector, 256)
+  everyone = [main_thread] + workers
+  for round in 0..30_000 {
+    for worker in workers { detector.load(worker, 0, 1) }
+    pass_barrier(edit detector, everyone)
+    detector.store(main_thread, 0, 2)
+    for worker in workers[..2] { detector.load(worker, Word(1_024 + 16 * round), 3) }
+    pass_barrier(edit detector, everyone)
+  }
+
+  expect_no_races(detector, shared_words: 30_000)
+}
+
+fn main() {
+  within_budget("overwritten chunks", 40_000_000, () => chunks(is_freed: false))
+  within_budget("freed chunks", 40_000_000, () => chunks(is_freed: true))
+  within_budget("a dealt array", 500_000_000, () => dealt_array())
+  within_budget("one busy word", 30_000_000, () => one_busy_word())
+}
