@@ -52,8 +52,9 @@ type Load { mark: Mark, held: Held, slot: Slot }
 pub data Share { crowd: CrowdId, list: ListId?, stored: Stamp }
 
 // Each list is one word's, and is sorted by slot. `spare` has the positions of those that no word
-// is using, which are empty. If a slot has a word's load both in a list and on a sheet, the sheet's
-// is the later. Marks wait in `queue` while their places on the sheets are fetched.
+// is using, which are empty and have no memory. If a slot has a word's load both in a list and on a
+// sheet, the sheet's is the later. Marks wait in `queue` while their places on the sheets are
+// fetched.
 pub type Readers {
   pub readonly word_count: Int = 0,
   lists: List<List<Load>> = [],
@@ -340,7 +341,7 @@ internal fn Readers.unshare(
   @quick_words[crowd].remove(word)
 
   id = @find_rivals(crowd, word, list, clock, marks, edit rivals)
-  @lists[id].clear()
+  @lists[id] = []
   @spare.push(id)
   @shares = proof_only(@shares.without(word))
 }
@@ -420,6 +421,8 @@ fn Readers.add_list(edit self, _word: Word) -> ListId {
     ListId(@lists.size - 1)
   }
 
+  // Most shared words have two readers, and a list would start with room for four.
+  @lists[id].reserve_exact(2)
   @shares = proof_only(@shares.with_entry(_word, Share { ..@shares[_word], list: id }))
   id
 }
