@@ -27,6 +27,11 @@ const min_shared_words = 32
 const round_size = 1024
 const min_loads_in_round = round_size / sheet_slots
 
+// Past the first 2 MB of sheets, the slot also has to have this many loads in the page's lists. So
+// a sheet never takes more than 64 bytes for each of them.
+const ample_sheets = 1024
+const min_listed_for_sheet = 32
+
 // The first sheet in `sheets` is never used, so that 0 can mean none.
 const no_sheet: u32 = 0
 
@@ -62,6 +67,9 @@ pub type Readers {
   crowds: List<Crowd> = [],
   sheets: List<Mark> = List.filled(page_size, blank),
   queue: Queue = Queue.new(),
+
+  // For each crowd, how many loads each slot has in the lists of its words.
+  listed: List<[u16; sheet_slots]> = [],
 
   // These are all that a quick load reads, and are kept dense. Each crowd has a set of its shared
   // words. Each slot has its sheet for each crowd whose `stored` it's known to come after.
@@ -171,6 +179,7 @@ internal fn Readers.add_crowd(edit self, _word: Word) -> CrowdId {
   claim every word: Word { @keeps_word(word, old self) }
 
   @quick_words.push(WordSet {})
+  @listed.push([0; sheet_slots])
   @crowds.push(Crowd { page: proof_only(page_of(_word)) })
   CrowdId(@crowds.size - 1)
 }
@@ -249,7 +258,7 @@ internal inline fn Readers.put(
   }
 
   id = list else @add_list(word)
-  put_load(edit @lists[id], Load { mark: trace.mark, held: trace.held, slot })
+  put_load(edit @lists[id], Load { mark: trace.mark, held: trace.held, slot }, edit @listed[crowd])
   id
 }
 
@@ -268,6 +277,10 @@ internal fn Readers.count_load(edit self, id: CrowdId, clock: Clock) {
   edit crowd = @crowds[id]
   if not crowd.has_sheets or crowd.sheets[slot] == no_sheet {
     if not crowd.earns_sheet(slot) { return }
+    if @sheets.size / page_size > ample_sheets and @listed[id][slot] < min_listed_for_sheet {
+      return
+    }
+
     (crowd.sheets[slot], crowd.has_sheets) = (u32(@sheets.size / page_size), true)
     @sheets.grow_by(page_size, blank)
   }
@@ -307,6 +320,7 @@ internal inline fn Readers.find_rivals(
     shares: @shares,
     sheets: @sheets,
     queue: @queue,
+    listed: @listed,
   })
 
   claim was.has_found(rivals, old rivals, word, clock, marks)
@@ -341,6 +355,10 @@ internal fn Readers.unshare(
   @quick_words[crowd].remove(word)
 
   id = @find_rivals(crowd, word, list, clock, marks, edit rivals)
+  for load in @lists[id] {
+    if load.slot < sheet_slots { @listed[crowd][load.slot] -= 1 }
+  }
+
   @lists[id] = []
   @spare.push(id)
   @shares = proof_only(@shares.without(word))
@@ -431,7 +449,13 @@ fn Readers.move_to_list(edit self, crowd: CrowdId, word: Word, list: ListId) {
   proved require @is_valid() and @is_shared_as(word, crowd, list)
   claim @is_valid() and every other: Word { @keeps_word(other, old self) }
   claim every slot: Slot { @on_sheet(crowd, slot, word) == blank }
-  claim identical(self, Readers { ..old self, lists: @lists, sheets: @sheets, queue: @queue })
+  claim identical(self, Readers {
+    ..old self,
+    lists: @lists,
+    sheets: @sheets,
+    queue: @queue,
+    listed: @listed,
+  })
 
   @flush()
   for slot, sheet in @crowds[crowd].sheets {
@@ -444,7 +468,11 @@ fn Readers.move_to_list(edit self, crowd: CrowdId, word: Word, list: ListId) {
     if sheet == no_sheet { continue }
     mark = replace(edit @sheets[position(sheet, word)], blank)
     if mark != blank {
-      put_load(edit @lists[list], Load { mark, held: no_locks, slot: Slot(slot) })
+      put_load(
+        edit @lists[list],
+        Load { mark, held: no_locks, slot: Slot(slot) },
+        edit @listed[crowd],
+      )
     }
   }
 }
@@ -530,7 +558,8 @@ fn position(sheet: u32, word: Word) -> Size { Int(sheet) * page_size + word_in_p
 
 fn Load.trace(self) -> Trace { Trace { mark: @mark, held: @held } }
 
-fn put_load(edit loads: List<Load>, load: Load) {
+// Counts the load in `listed`, unless it replaces one.
+fn put_load(edit loads: List<Load>, load: Load, edit listed: [u16; sheet_slots]) {
   proved require is_by_slot(loads)
   claim is_by_slot(loads)
   claim every slot: Slot {
@@ -538,7 +567,12 @@ fn put_load(edit loads: List<Load>, load: Load) {
   }
 
   at = position_for(loads, load.slot)
-  if loads.get(at)?.slot == load.slot { loads[at] = load } else { loads.insert(at, load) }
+  if loads.get(at)?.slot == load.slot {
+    loads[at] = load
+  } else {
+    loads.insert(at, load)
+    if load.slot < sheet_slots { listed[load.slot] += 1 }
+  }
 }
 
 // Returns where a slot's load is, or where it belongs.

@@ -76,3 +76,27 @@ test "the shortcut is only for shared words whose stores a slot comes after" {
   readers.keep_loading(follower)
   expect not readers.is_quick(101, 1)
 }
+
+fn Readers.list_loads(edit self, slot: Slot, words: Int) -> List<ListId?> {
+  trace = Marks.new().trace(first_stamp(slot), no_locks, 1)
+  List.filled_by(words, word => @put(crowd, Word(word), none, slot, trace))
+}
+
+// Gives out enough sheets, on other pages, that the next ones have to be paid for.
+fn Readers.use_ample_sheets(edit self) {
+  for page in 1..=ample_sheets {
+    id = @add_crowd(Word(page * page_size))
+    for n in 0..min_shared_words { @share(id, Word(page * page_size + n), before_all) }
+    for _ in 0..min_loads_in_round { @count_load(id, clock_in(1)) }
+  }
+}
+
+test "once there are many sheets, a slot only gets one if it has many of the page's loads" {
+  count = each(min_listed_for_sheet - 1, min_listed_for_sheet)
+  var readers = sharing(page_size)
+  readers.use_ample_sheets()
+  _ = readers.list_loads(1, count)
+  for slot in [Slot(1), 2] { readers.keep_loading(clock_in(slot)) }
+
+  expect readers.is_quick(0, 1) == (count == min_listed_for_sheet) and not readers.is_quick(0, 2)
+}
