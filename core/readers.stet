@@ -3,6 +3,9 @@
 // A few such loads go in a list for each word. But a slot that keeps loading a page's shared words
 // gets a sheet, which has a mark for each word of that page. A sheet's mark is half the size, and
 // can be written without reading anything that's likely to be out of the processor's cache.
+//
+// Lists, sheets and crowds are all given back as stores and frees clear their loads, so that their
+// memory stays in proportion to the most loads that were ever kept at once.
 part proofs/readers
 
 import ./clock { Clock, Slot, Stamp, before_all, slot_of }
@@ -27,10 +30,13 @@ const min_shared_words = 32
 const round_size = 1024
 const min_loads_in_round = round_size / sheet_slots
 
-// Past the first 2 MB of sheets, the slot also has to have this many loads in the page's lists. So
+// Past the first 1 MB of sheets, the slot also has to have this many loads in the page's lists. So
 // a sheet never takes more than 64 bytes for each of them.
-const ample_sheets = 1024
+const ample_sheets = 512
 const min_listed_for_sheet = 32
+
+// A page loses its sheets if stores and frees leave one of their slots with fewer than this.
+const min_listed_to_keep = min_listed_for_sheet / 2
 
 // The first sheet in `sheets` is never used, so that 0 can mean none.
 const no_sheet: u32 = 0
@@ -66,6 +72,7 @@ pub type Readers {
   spare: List<ListId> = [],
   crowds: List<Crowd> = [],
   sheets: List<Mark> = List.filled(page_size, blank),
+  spare_sheets: List<u32> = [],
   queue: Queue = Queue.new(),
 
   // For each crowd, how many loads each slot has in the lists of its words.
@@ -274,18 +281,14 @@ internal fn Readers.count_load(edit self, id: CrowdId, clock: Clock) {
   slot = slot_of(clock.now)
   if slot >= sheet_slots or @quick_sheet(id, slot) != no_sheet { return }
 
-  edit crowd = @crowds[id]
-  if not crowd.has_sheets or crowd.sheets[slot] == no_sheet {
-    if not crowd.earns_sheet(slot) { return }
-    if @sheets.size / page_size > ample_sheets and @listed[id][slot] < min_listed_for_sheet {
-      return
-    }
-
-    (crowd.sheets[slot], crowd.has_sheets) = (u32(@sheets.size / page_size), true)
-    @sheets.grow_by(page_size, blank)
+  if not @crowds[id].has_sheets or @crowds[id].sheets[slot] == no_sheet {
+    if not @crowds[id].earns_sheet(slot) { return }
+    if @sheet_count() >= ample_sheets and @listed[id][slot] < min_listed_for_sheet { return }
+    @add_sheet(id, slot)
   }
 
   // In the epoch of its own store, a thread's load isn't recorded at all.
+  crowd = @crowds[id]
   if clock.covers(crowd.stored) and clock.now != crowd.stored {
     @quick_sheets.grow_to(Int(slot) + 1, [])
     @quick_sheets[slot].grow_to(Int(id) + 1, no_sheet)
@@ -325,12 +328,43 @@ internal inline fn Readers.find_rivals(
 
   claim was.has_found(rivals, old rivals, word, clock, marks)
 
-  id = list else @add_list(word)
-  if @crowds[crowd].has_sheets { @move_to_list(crowd, word, id) }
+  id = @gather(crowd, word, list)
   prove every slot: Slot { was.load_of(word, slot) == mark_in(@lists[id], slot) }
   prove every load in @lists[id] { load.mark == was.load_of(word, load.slot) }
   add_rivals(@lists[id], clock, marks, edit rivals)
   id
+}
+
+// Takes a shared word's loads off the sheets, and returns its list, which then has them all.
+internal inline fn Readers.gather(edit self, crowd: CrowdId, word: Word, list: ListId?) -> ListId {
+  id = list else @add_list(word)
+  if @crowds[crowd].has_sheets { @move_to_list(crowd, word, id) }
+  id
+}
+
+// Whether stores and frees have left a crowd with sheets that it shouldn't keep.
+pub fn Readers.has_wasted_sheets(self, id: CrowdId) -> Bool {
+  crowd = @crowds[id]
+  if not crowd.has_sheets { return false }
+  if crowd.shared_words == 0 { return true }
+  if @sheet_count() <= ample_sheets { return false }
+
+  for slot, sheet in crowd.sheets {
+    if sheet != no_sheet and @listed[id][slot] < min_listed_to_keep { return true }
+  }
+
+  false
+}
+
+// Takes back all of a crowd's sheets, once its words have been gathered.
+internal fn Readers.drop_sheets(edit self, id: CrowdId) {
+  edit crowd = @crowds[id]
+  for sheet in crowd.sheets {
+    if sheet != no_sheet { @spare_sheets.push(sheet) }
+  }
+
+  (crowd.sheets, crowd.has_sheets) = ([no_sheet; sheet_slots], false)
+  forget_crowd(edit @quick_sheets, id)
 }
 
 // Does what `find_rivals` does, and forgets the word's loads.
@@ -444,6 +478,20 @@ fn Readers.add_list(edit self, _word: Word) -> ListId {
   @shares = proof_only(@shares.with_entry(_word, Share { ..@shares[_word], list: id }))
   id
 }
+
+// Finds a blank sheet for a slot that has none.
+fn Readers.add_sheet(edit self, id: CrowdId, slot: Slot) {
+  sheet = @spare_sheets.pop() else {
+    @sheets.grow_by(page_size, blank)
+    u32(@sheets.size / page_size - 1)
+  }
+
+  edit crowd = @crowds[id]
+  (crowd.sheets[slot], crowd.has_sheets) = (sheet, true)
+}
+
+// Returns how many sheets are in use.
+fn Readers.sheet_count(self) -> Int { @sheets.size / page_size - 1 - @spare_sheets.size }
 
 fn Readers.move_to_list(edit self, crowd: CrowdId, word: Word, list: ListId) {
   proved require @is_valid() and @is_shared_as(word, crowd, list)

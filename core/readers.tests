@@ -100,3 +100,30 @@ test "once there are many sheets, a slot only gets one if it has many of the pag
 
   expect readers.is_quick(0, 1) == (count == min_listed_for_sheet) and not readers.is_quick(0, 2)
 }
+
+test "a page's sheets are wasted once it has no shared words, and the next sheet is one of them" {
+  var readers = sharing(min_shared_words)
+  readers.keep_loading(clock_in(1))
+  for word in 0..min_shared_words {
+    expect not readers.has_wasted_sheets(crowd)
+    _ = readers.store(Word(word), none, Marks.new())
+  }
+
+  expect readers.has_wasted_sheets(crowd)
+  readers.drop_sheets(crowd)
+  for word in 0..min_shared_words { readers.share(crowd, Word(word), before_all) }
+  readers.keep_loading(clock_in(2))
+  expect readers.is_quick(0, 2) and not readers.is_quick(0, 1)
+  expect readers.sheets.size == 2 * page_size
+}
+
+test "once there are many sheets, one is wasted when its slot has few of the page's loads left" {
+  var readers = sharing(page_size)
+  readers.use_ample_sheets()
+  lists = readers.list_loads(1, min_listed_for_sheet)
+  readers.keep_loading(clock_in(1))
+  for word, list in lists {
+    expect readers.has_wasted_sheets(crowd) == (lists.size - word < min_listed_to_keep)
+    _ = readers.store(Word(word), list, Marks.new())
+  }
+}

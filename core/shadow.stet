@@ -394,6 +394,7 @@ internal inline fn Shadow.store(
 
   @cells.put(store_at, trace)
   @cells.put(load_at, Trace { mark: blank })
+  if is_shared(last_load) { @trim_crowd(word, page, proof_only(marks)) }
 }
 
 // Watches the page of an atomic access, and adds the plain ones that it races with to `rivals`. The
@@ -482,6 +483,7 @@ internal fn Shadow.free(edit self, span: Span, clock: Clock, marks: Marks) -> Bo
     if not @free_word(entry.id, span.word(n), clock, marks) { is_blank = false }
   }
 
+  @trim_crowd(span.first, entry.id, proof_only(marks))
   is_blank
 }
 
@@ -854,6 +856,31 @@ fn Shadow.add_crowd(edit self, word: Word, marks: ProofOnly<Marks>) -> CrowdId {
 
   @pages[entry.id].crowd = crowd
   crowd
+}
+
+// Gives back what a word's page no longer needs for its readers, once some have been cleared.
+inline fn Shadow.trim_crowd(edit self, word: Word, page: PageId, marks: ProofOnly<Marks>) {
+  crowd = @pages[page].crowd else return
+  if @readers.has_wasted_sheets(crowd) { @drop_sheets(word, page, crowd, marks) }
+}
+
+// Moves every load on the sheets of a word's page to a list, and gives the sheets back.
+fn Shadow.drop_sheets(
+  edit self,
+  word: Word,
+  page: PageId,
+  crowd: CrowdId,
+  marks: ProofOnly<Marks>,
+) {
+  for n in 0..page_size {
+    neighbor = page_of(word) * page_size + Word(n)
+    load_at = position(start_of(page), neighbor, :load)
+    if not is_shared(@cells.mark(load_at)) { continue }
+    list = @readers.gather(crowd, neighbor, list_of(@cells.mark(load_at)))
+    @cells.put(load_at, Trace { mark: shared_mark(list) })
+  }
+
+  @readers.drop_sheets(crowd)
 }
 
 // Counts an access, and returns whether its slot should now try to own the page.

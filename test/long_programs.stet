@@ -12,4 +12,10 @@ fn main() {
     freeing = twins.any_freeing_shape(edit rng)
     twins.compare(Detector.new(), freeing, rng, steps: 10_000, (edit _) => {})
   }
+
+  for seed in 0..40 {
+    var rng = random.new(seed)
+    shape = twins.any_sweeping_shape(edit rng, workers: if seed % 2 == 0 { 4 } else { 110 })
+    twins.compare(Detector.new(), shape, rng, steps: 400, (edit _) => {})
+  }
 }

@@ -26,6 +26,9 @@ pub data Shape {
 
   // If this isn't 0, one step in so many is a free.
   free_odds: Int = 0,
+
+  // If this isn't 0, one step in so many reads much of the table, or overwrites part of it.
+  sweep_odds: Int = 0,
 }
 
 pub fn any_shape(edit rng: random.Rng) -> Shape {
@@ -47,6 +50,18 @@ pub fn any_atomic_shape(edit rng: random.Rng) -> Shape {
 pub fn any_freeing_shape(edit rng: random.Rng) -> Shape {
   shape = if rng.below(2) == 0 { any_shape(edit rng) } else { any_atomic_shape(edit rng) }
   Shape { ..shape, free_odds: one_of(edit rng, [5, 50, 500]) }
+}
+
+// These read enough to earn sheets, and with many workers, so many that they have to pay for them.
+pub fn any_sweeping_shape(edit rng: random.Rng, workers: Int) -> Shape {
+  Shape {
+    ..any_freeing_shape(edit rng),
+    idlers: 0,
+    workers,
+    array_words: 1_500,
+    word_stride: 0x1_00f0,
+    sweep_odds: 15,
+  }
 }
 
 fn one_of<T: Copy>(edit rng: random.Rng, choices: [T]) -> T { choices[rng.below(choices.size)] }
@@ -99,6 +114,11 @@ pub fn compare(
 fn Twins.step(edit self, thread: Int) {
   if @shape.atomic_odds != 0 and @rng.below(@shape.atomic_odds) == 0 {
     @step_atomically(thread)
+    return
+  }
+
+  if @shape.sweep_odds != 0 and @rng.below(@shape.sweep_odds) == 0 {
+    @sweep(thread)
     return
   }
 
@@ -158,6 +178,22 @@ fn Twins.step_atomically(edit self, thread: Int) {
       @detector.fence(@threads[thread], ordering)
       @plain.fence(thread, ordering)
     }
+  }
+}
+
+fn Twins.sweep(edit self, thread: Int) {
+  first = @rng.below(@shape.array_words)
+  if @rng.below(4) != 0 {
+    for n in first..min(first + @rng.below(400), @shape.array_words) {
+      @access(thread, table_array, n, :store)
+    }
+
+    return
+  }
+
+  gap = one_of(edit @rng, [3, 6, 20])
+  for reader in copy @busy {
+    for n in first % gap..@shape.array_words by gap { @access(reader, table_array, n, :load) }
   }
 }
 
