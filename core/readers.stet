@@ -16,7 +16,7 @@ import ./queue { Queue }
 import ./shadow { Rival }
 import ./sites { Held, Survivors, no_locks }
 
-// A page that has had a shared word has a crowd.
+// A page that has a shared word has a crowd.
 pub type CrowdId = u32
 
 pub type ListId = u32
@@ -45,11 +45,11 @@ const no_sheet: u32 = 0
 type WordSet { bits: [u64; page_size / 64] = [0; page_size / 64] }
 
 // One slot stored all of the crowd's quick words, no later than `stored`. `loads` counts each
-// slot's loads in this round.
+// slot's loads in this round. A spare crowd has no page.
 type Crowd {
-  page: ProofOnly<u64>,
+  page: ProofOnly<u64?>,
   stored: Stamp = before_all,
-  shared_words: u16 = 0,
+  shared_words: WordSet = WordSet {},
   round_loads: u16 = 0,
   has_sheets: Bool = false,
   loads: [u8; sheet_slots] = [0; sheet_slots],
@@ -71,6 +71,7 @@ pub type Readers {
   lists: List<List<Load>> = [],
   spare: List<ListId> = [],
   crowds: List<Crowd> = [],
+  spare_crowds: List<CrowdId> = [],
   sheets: List<Mark> = List.filled(page_size, blank),
   spare_sheets: List<u32> = [],
   queue: Queue = Queue.new(),
@@ -185,10 +186,26 @@ internal fn Readers.add_crowd(edit self, _word: Word) -> CrowdId {
   claim @is_valid() and @continues(old self) and @is_crowd_of(result, _word)
   claim every word: Word { @keeps_word(word, old self) }
 
+  crowd = Crowd { page: proof_only(page_of(_word)) }
+  if @spare_crowds.pop() is some(id) {
+    @crowds[id] = crowd
+    return id
+  }
+
   @quick_words.push(WordSet {})
   @listed.push([0; sheet_slots])
-  @crowds.push(Crowd { page: proof_only(page_of(_word)) })
+  @crowds.push(crowd)
   CrowdId(@crowds.size - 1)
+}
+
+// Takes back a crowd and returns true, if it has no shared words and no sheets.
+internal fn Readers.try_remove_crowd(edit self, id: CrowdId) -> Bool {
+  edit crowd = @crowds[id]
+  if crowd.has_sheets or not crowd.shared_words.is_empty() { return false }
+
+  crowd.page = proof_only(none)
+  @spare_crowds.push(id)
+  true
 }
 
 // Records a load whose mark is plain, if its word is shared and it plainly can't race. Otherwise
@@ -227,7 +244,7 @@ internal fn Readers.share(edit self, id: CrowdId, word: Word, stored: Stamp) {
   @shares = proof_only(@shares.with_entry(word, Share { crowd: id, list: none, stored }))
   @word_count += 1
   edit crowd = @crowds[id]
-  crowd.shared_words += 1
+  crowd.shared_words.add(word)
 
   is_same_writer = slot_of(stored) == slot_of(crowd.stored)
   if stored != before_all and (not is_same_writer or stored > crowd.stored) {
@@ -346,7 +363,7 @@ internal inline fn Readers.gather(edit self, crowd: CrowdId, word: Word, list: L
 pub fn Readers.has_wasted_sheets(self, id: CrowdId) -> Bool {
   crowd = @crowds[id]
   if not crowd.has_sheets { return false }
-  if crowd.shared_words == 0 { return true }
+  if crowd.shared_words.is_empty() { return true }
   if @sheet_count() <= ample_sheets { return false }
 
   for slot, sheet in crowd.sheets {
@@ -384,7 +401,7 @@ internal fn Readers.unshare(
   claim was.has_found(rivals, old rivals, word, clock, marks)
 
   @word_count -= 1
-  @crowds[crowd].shared_words -= 1
+  @crowds[crowd].shared_words.remove(word)
   @crowds[crowd].round_loads = round_size
   @quick_words[crowd].remove(word)
 
@@ -599,7 +616,7 @@ fn Crowd.earns_sheet(edit self, slot: Slot) -> Bool {
   if @round_loads == round_size { (@round_loads, @loads) = (0, [0; sheet_slots]) }
   @round_loads += 1
   if @loads[slot] < min_loads_in_round { @loads[slot] += 1 }
-  @loads[slot] == min_loads_in_round and @shared_words >= min_shared_words
+  @loads[slot] == min_loads_in_round and @shared_words.count() >= min_shared_words
 }
 
 fn position(sheet: u32, word: Word) -> Size { Int(sheet) * page_size + word_in_page(word) }
@@ -657,6 +674,8 @@ fn WordSet.remove(edit self, word: Word) {
 
   @bits[word_in_page(word) / 64] &= ~(u64(1) << (word % 64))
 }
+
+fn WordSet.count(self) -> Int { @bits.sum(chunk => chunk.count_ones()) }
 
 fn WordSet.is_empty(self) -> Bool {
   claim if result {

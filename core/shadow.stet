@@ -13,7 +13,7 @@
 // on: it has no owner and no quick paths, so the Detector sees each of its accesses.
 //
 // A page that's freed whole, and remembers nothing, is retired. It's then unused again, so later
-// frees skip it and its next user owns it, but it keeps its cells and its crowd.
+// frees skip it and its next user owns it, but it keeps its cells.
 part proofs/shadow
 
 import ./block { Free, Span, free_of }
@@ -52,7 +52,7 @@ type Streak { slot: Slot = 0, length: u16 = 0, patience: u16 = min_patience }
 const min_patience = 24
 const max_patience = 1024
 
-// A page keeps its crowd even while it has an owner, and so no shared words.
+// A page only has a crowd while it has shared words.
 type Page { number: ProofOnly<u64>, streak: Streak = Streak {}, crowd: CrowdId? = none }
 
 pub type Shadow {
@@ -626,8 +626,7 @@ fn Shadow.disown(edit self, word: Word, page: PageId, marks: ProofOnly<Marks>) {
   }
 
   @recent.forget(word)
-  role = if @pages[page].crowd is some(crowd) { first_crowd + crowd } else { unowned }
-  @entries.set(word, Entry { id: page, role })
+  @entries.set(word, Entry { id: page, role: unowned })
 }
 
 // Returns a word's page, which is watched until it's retired.
@@ -862,6 +861,12 @@ fn Shadow.add_crowd(edit self, word: Word, marks: ProofOnly<Marks>) -> CrowdId {
 inline fn Shadow.trim_crowd(edit self, word: Word, page: PageId, marks: ProofOnly<Marks>) {
   crowd = @pages[page].crowd else return
   if @readers.has_wasted_sheets(crowd) { @drop_sheets(word, page, crowd, marks) }
+  if not @readers.try_remove_crowd(crowd) { return }
+
+  @pages[page].crowd = none
+  if @entries.entry(word).role >= first_crowd {
+    @entries.set(word, Entry { id: page, role: unowned })
+  }
 }
 
 // Moves every load on the sheets of a word's page to a list, and gives the sheets back.

@@ -147,3 +147,22 @@ test "a retired page is skipped, until its next user owns it and has its old cel
   expect rig.access(:store, clock_in(2), 11).is_empty()
   expect rig.is_quick(clock_in(2)) and rig.shadow.pages.size == 1
 }
+
+test "a page gives up its crowd with its last shared word, whether that's stored to or freed" {
+  var rig = Rig {}, writer = clock_in(9)
+  for slot in [1, 2] {
+    _ = rig.access(:load, clock_in(Slot(slot)), 1)
+    writer.absorb(clock_in(Slot(slot)))
+  }
+
+  expect rig.shadow.pages[0].crowd == 0
+  if each(true, false) {
+    rig.store(0, writer)
+  } else {
+    span = Block { first: 0, last: 0 }.span_from(0) else panic("0 is in the block")
+    expect rig.shadow.free(span, writer, rig.marks)
+  }
+
+  expect rig.shadow.pages[0].crowd is none and rig.shadow.entries.entry(0).role == unowned
+  expect rig.shadow.readers.add_crowd(page_size) == 0
+}

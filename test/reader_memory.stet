@@ -8,9 +8,9 @@ const page_size = 256
 const max_pages = 4_096
 const max_loads = 3_000_000
 
-// The lists that hold these grow by an eighth at a time.
-const fixed_bytes = 3_500_000
-const bytes_per_page = 4_700
+// The limit also counts the room that a list has kept for growth.
+const fixed_bytes = 3_000_000
+const bytes_per_page = 4_200
 const bytes_per_shared_page = 1_700
 const bytes_per_reader = 100
 
@@ -65,7 +65,13 @@ fn Plan.loads(self) -> List<(Int, Int)> {
   if @is_interleaved { loads } else { loads.sorted() }
 }
 
-fn Plan.pages(self) -> Int { min(max_pages, max_loads / (@passes * @loads().size)) }
+// This is a power of two, so that the list of all the words is full.
+fn Plan.pages(self) -> Int {
+  var pages = max_pages
+  loads_per_page = @passes * @loads().size
+  while pages * loads_per_page > max_loads { pages /= 2 }
+  pages
+}
 
 // The busiest moment is when the last page has been read.
 fn Plan.budget(self) -> Int {
