@@ -111,7 +111,7 @@ pub spec fn Readers.suits(self, clock: Clock) -> Bool {
   }
 }
 
-// Whether every crowd has the page that it had, and every clock that suited still does.
+// Whether every crowd that had a page still has it, and every clock that suited still does.
 pub spec fn Readers.continues(self, before: Readers) -> Bool {
   @keeps_crowds(before) and every clock: Clock {
     if before.suits(clock) { @suits(clock) }
@@ -120,7 +120,30 @@ pub spec fn Readers.continues(self, before: Readers) -> Bool {
 
 pub spec fn Readers.keeps_crowds(self, before: Readers) -> Bool {
   @crowds.size >= before.crowds.size
-    and every id, crowd in before.crowds { @crowds[id].page == crowd.page }
+    and every id, crowd in before.crowds { crowd.page is none or @crowds[id].page == crowd.page }
+}
+
+// Whether nothing that a word's marks depend on has changed, though a crowd may have gone.
+pub spec fn Readers.keeps_all_but(self, removed: CrowdId, before: Readers) -> Bool {
+  (every word: Word {
+    @keeps_word(word, before) and every id: CrowdId {
+      if before.is_crowd_of(id, word) {
+        if id == removed {
+          not @shares.has(word) or @shares[word].crowd != id
+        } else {
+          @is_crowd_of(id, word)
+        }
+      }
+    }
+  })
+    and every clock: Clock {
+      if before.suits(clock) { @suits(clock) }
+    }
+}
+
+// Whether none of a word's loads is on a crowd's sheets.
+pub spec fn Readers.is_gathered(self, crowd: CrowdId, word: Word) -> Bool {
+  every slot: Slot { @on_sheet(crowd, slot, word) == blank }
 }
 
 pub spec fn Readers.keeps_word(self, word: Word, before: Readers) -> Bool {
@@ -188,7 +211,7 @@ internal fn Readers.add_crowd(edit self, _word: Word) -> CrowdId {
 
   crowd = Crowd { page: proof_only(page_of(_word)) }
   if @spare_crowds.pop() is some(id) {
-    @crowds[id] = crowd
+    (@crowds[id], @quick_words[id]) = (crowd, WordSet {})
     return id
   }
 
@@ -199,7 +222,11 @@ internal fn Readers.add_crowd(edit self, _word: Word) -> CrowdId {
 }
 
 // Takes back a crowd and returns true, if it has no shared words and no sheets.
-internal fn Readers.try_remove_crowd(edit self, id: CrowdId) -> Bool {
+internal fn Readers.try_remove_crowd(edit self, id: CrowdId, _word: Word) -> Bool {
+  proved require @is_valid() and @is_crowd_of(id, _word)
+  claim @is_valid()
+    and if result { @keeps_all_but(id, old self) } else { identical(self, old self) }
+
   edit crowd = @crowds[id]
   if crowd.has_sheets or not crowd.shared_words.is_empty() { return false }
 
@@ -289,7 +316,7 @@ internal inline fn Readers.put(
 // Counts a load of any word of the crowd's page. Its slot gets a sheet once it has earned one, and
 // may use that quickly once it comes after the stores.
 internal fn Readers.count_load(edit self, id: CrowdId, clock: Clock) {
-  proved require @is_valid()
+  proved require @is_valid() and any word: Word { @is_crowd_of(id, word) }
   claim @is_valid() and @keeps_crowds(old self) and every word: Word { @keeps_word(word, old self) }
   claim every other: Clock {
     if (old self).suits(other) and other.could_succeed(clock) { @suits(other) }
@@ -329,9 +356,8 @@ internal inline fn Readers.find_rivals(
   proved require @is_valid() and @is_shared_as(word, crowd, list)
   claim @is_valid() and @keeps_others(word, was)
   claim @shares.get(word) == Share { ..was.shares[word], list: result }
-  claim every slot: Slot {
-    @load_of(word, slot) == was.load_of(word, slot) and @on_sheet(crowd, slot, word) == blank
-  }
+  claim @is_gathered(crowd, word)
+    and every slot: Slot { @load_of(word, slot) == was.load_of(word, slot) }
 
   claim identical(self, Readers {
     ..was,
@@ -354,6 +380,27 @@ internal inline fn Readers.find_rivals(
 
 // Takes a shared word's loads off the sheets, and returns its list, which then has them all.
 internal inline fn Readers.gather(edit self, crowd: CrowdId, word: Word, list: ListId?) -> ListId {
+  spec was = old self
+
+  proved require @is_valid() and @is_shared_as(word, crowd, list)
+  claim @is_valid() and @keeps_others(word, was)
+  claim @shares.get(word) == Share { ..was.shares[word], list: result }
+  claim @is_gathered(crowd, word)
+    and every slot: Slot { @load_of(word, slot) == was.load_of(word, slot) }
+  claim every other: Word {
+    if was.is_gathered(crowd, other) { @is_gathered(crowd, other) }
+  }
+
+  claim identical(self, Readers {
+    ..was,
+    lists: @lists,
+    spare: @spare,
+    shares: @shares,
+    sheets: @sheets,
+    queue: @queue,
+    listed: @listed,
+  })
+
   id = list else @add_list(word)
   if @crowds[crowd].has_sheets { @move_to_list(crowd, word, id) }
   id
@@ -374,14 +421,31 @@ pub fn Readers.has_wasted_sheets(self, id: CrowdId) -> Bool {
 }
 
 // Takes back all of a crowd's sheets, once its words have been gathered.
-internal fn Readers.drop_sheets(edit self, id: CrowdId) {
-  edit crowd = @crowds[id]
-  for sheet in crowd.sheets {
-    if sheet != no_sheet { @spare_sheets.push(sheet) }
+internal fn Readers.drop_sheets(edit self, id: CrowdId, _word: Word) {
+  spec was = old self
+
+  proved require @is_valid() and @is_crowd_of(id, _word)
+  proved require every word: Word {
+    page_of(word) != page_of(_word) or not @shares.has(word) or @is_gathered(id, word)
   }
+
+  claim @is_valid() and @continues(was) and every word: Word { @keeps_word(word, was) }
+
+  proof sheets_are_blank(was, id, _word)
+  edit crowd = @crowds[id]
+  add_sheets(edit @spare_sheets, crowd.sheets)
 
   (crowd.sheets, crowd.has_sheets) = ([no_sheet; sheet_slots], false)
   forget_crowd(edit @quick_sheets, id)
+  prove every other: CrowdId {
+    every slot: Slot {
+      @sheet_of(other, slot) == if other == id { no_sheet } else { was.sheet_of(other, slot) }
+    }
+  }
+
+  prove @has_valid_sheets()
+  prove @has_valid_spare_sheets()
+  prove @has_valid_shares()
 }
 
 // Does what `find_rivals` does, and forgets the word's loads.
@@ -401,7 +465,6 @@ internal fn Readers.unshare(
   claim was.has_found(rivals, old rivals, word, clock, marks)
 
   @word_count -= 1
-  @crowds[crowd].shared_words.remove(word)
   @crowds[crowd].round_loads = round_size
   @quick_words[crowd].remove(word)
 
@@ -412,6 +475,7 @@ internal fn Readers.unshare(
 
   @lists[id] = []
   @spare.push(id)
+  @crowds[crowd].shared_words.remove(word)
   @shares = proof_only(@shares.without(word))
 }
 
@@ -498,13 +562,44 @@ fn Readers.add_list(edit self, _word: Word) -> ListId {
 
 // Finds a blank sheet for a slot that has none.
 fn Readers.add_sheet(edit self, id: CrowdId, slot: Slot) {
+  spec was = old self
+
+  proved require @is_valid()
+    and id < @crowds.size
+    and slot < sheet_slots
+    and @sheet_of(id, slot) == no_sheet
+  proved require @crowds[id].page is not none
+  claim @is_valid() and @continues(was) and every word: Word { @keeps_word(word, was) }
+  claim @quick_sheets == was.quick_sheets and @crowds.size == was.crowds.size
+  claim every other, crowd in @crowds { crowd.stored == was.crowds[other].stored }
+
   sheet = @spare_sheets.pop() else {
     @sheets.grow_by(page_size, blank)
     u32(@sheets.size / page_size - 1)
   }
 
+  prove every at: Size { @settled(at) == was.settled(at) }
+  prove every word: Word { @settled(position(sheet, word)) == blank }
   edit crowd = @crowds[id]
   (crowd.sheets[slot], crowd.has_sheets) = (sheet, true)
+  prove every other: CrowdId {
+    every reader: Slot {
+      @sheet_of(other, reader)
+        == if other == id and reader == slot { sheet } else { was.sheet_of(other, reader) }
+    }
+  }
+
+  prove every other: CrowdId {
+    every reader: Slot {
+      every word: Word {
+        @on_sheet(other, reader, word) == was.on_sheet(other, reader, word)
+      }
+    }
+  }
+
+  prove @has_valid_sheets()
+  prove @has_valid_spare_sheets()
+  prove @has_valid_shares()
 }
 
 // Returns how many sheets are in use.
@@ -513,7 +608,11 @@ fn Readers.sheet_count(self) -> Int { @sheets.size / page_size - 1 - @spare_shee
 fn Readers.move_to_list(edit self, crowd: CrowdId, word: Word, list: ListId) {
   proved require @is_valid() and @is_shared_as(word, crowd, list)
   claim @is_valid() and every other: Word { @keeps_word(other, old self) }
-  claim every slot: Slot { @on_sheet(crowd, slot, word) == blank }
+  claim @is_gathered(crowd, word)
+  claim every other: Word {
+    if (old self).is_gathered(crowd, other) { @is_gathered(crowd, other) }
+  }
+
   claim identical(self, Readers {
     ..old self,
     lists: @lists,
@@ -526,6 +625,10 @@ fn Readers.move_to_list(edit self, crowd: CrowdId, word: Word, list: ListId) {
   for slot, sheet in @crowds[crowd].sheets {
     invariant @is_valid() and @queue.pending.is_empty()
     invariant every other: Word { @keeps_word(other, old self) }
+    invariant every at: Size {
+      @settled(at) == blank or @settled(at) == (old self).settled(at)
+    }
+
     invariant every done: Slot {
       if done < slot { @on_sheet(crowd, done, word) == blank }
     }
@@ -582,6 +685,27 @@ fn Readers.flush(edit self) {
     spec done += 1
     sheets[at] = mark
   })
+}
+
+fn add_sheets(edit spare: List<u32>, sheets: [u32]) {
+  proved require is_unique(spare) and every slot, sheet in sheets {
+    sheet == no_sheet
+      or (not spare.has(sheet) and every other in 0..slot { sheets[other] != sheet })
+  }
+
+  claim is_unique(spare)
+  claim every sheet in spare {
+    (old spare).has(sheet) or (sheet != no_sheet and sheets.has(sheet))
+  }
+
+  for slot, sheet in sheets {
+    invariant is_unique(spare)
+    invariant every other in spare {
+      (old spare).has(other) or (other != no_sheet and sheets[..slot].has(other))
+    }
+
+    if sheet != no_sheet { spare.push(sheet) }
+  }
 }
 
 fn forget_crowd(edit quick_sheets: List<List<u32>>, id: CrowdId) {

@@ -110,7 +110,7 @@ test "a page's sheets are wasted once it has no shared words, and the next sheet
   }
 
   expect readers.has_wasted_sheets(crowd)
-  readers.drop_sheets(crowd)
+  readers.drop_sheets(crowd, 0)
   for word in 0..min_shared_words { readers.share(crowd, Word(word), before_all) }
   readers.keep_loading(clock_in(2))
   expect readers.is_quick(0, 2) and not readers.is_quick(0, 1)

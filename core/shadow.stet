@@ -176,6 +176,13 @@ pub spec fn Shadow.keeps_pages(self, before: Shadow) -> Bool {
   every word: Word { @entries.get(word) == before.entries.get(word) }
 }
 
+// Whether the same pages are in use, and the same ones are watched.
+pub spec fn Shadow.keeps_use(self, before: Shadow) -> Bool {
+  every word: Word {
+    @is_in_use(word) == before.is_in_use(word) and @is_watched(word) == before.is_watched(word)
+  }
+}
+
 pub spec fn Shadow.is_watched(self, word: Word) -> Bool { @entries.get(word).role == watched }
 
 pub spec fn Shadow.keeps_watch(self, before: Shadow) -> Bool {
@@ -386,15 +393,20 @@ internal inline fn Shadow.store(
   }
 
   if is_shared(last_load) {
-    crowd = @pages[page].crowd else panic("a shared word's page has a crowd")
-    @readers.unshare(crowd, word, list_of(last_load), clock, marks, edit rivals)
-  } else if not clock.covers(marks.stamp(last_load)) {
+    spec entered = self
+    prove @is_ready_for(check) and @continues(old self, check) and @remembers_same_as(old self)
+    prove every rival in rivals { entered.has_rival(check, rival.kind, rival.trace.mark) }
+    @store_to_shared_word(page, word, trace, clock, marks, edit rivals)
+    proof recording_continues(old self, entered, self, check)
+    return
+  }
+
+  if not clock.covers(marks.stamp(last_load)) {
     rivals.push(Rival { kind: :load, trace: @cells.trace(load_at) })
   }
 
   @cells.put(store_at, trace)
   @cells.put(load_at, Trace { mark: blank })
-  if is_shared(last_load) { @trim_crowd(word, page, proof_only(marks)) }
 }
 
 // Watches the page of an atomic access, and adds the plain ones that it races with to `rivals`. The
@@ -464,18 +476,24 @@ pub fn Shadow.watches(edit self, word: Word) -> Bool {
 // whether that was all of them.
 internal fn Shadow.free(edit self, span: Span, clock: Clock, marks: Marks) -> Bool {
   proved require @is_valid(marks) and @is_in_use(span.first)
-  claim @has_freed(span.free(span.size, clock, marks), old self) and @keeps_pages(old self)
+  claim @has_freed(span.free(span.size, clock, marks), old self) and @keeps_use(old self)
   claim if result {
     every word: Word { not span.has(word) or @is_blank(word) }
   }
 
   entry = @entries.entry(span.first)
   if entry.role < unused { @cells.flush() }
+  prove every word: Word {
+    page_of(word) != page_of(span.first) or @is_at_rest(word, entry.id)
+  }
 
   var is_blank = true
   for n in 0..span.size {
     invariant @has_freed(span.free(n, clock, marks), old self) and @keeps_pages(old self)
-    invariant every word: Word { not span.has(word) or @is_at_rest(word, entry.id) }
+    invariant every word: Word {
+      page_of(word) != page_of(span.first) or @is_at_rest(word, entry.id)
+    }
+
     invariant if is_blank {
       every word: Word { not (span.first <= word < span.first + n) or @is_blank(word) }
     }
@@ -753,6 +771,62 @@ fn Shadow.add_shared_load(
   proof recording_continues(old self, before, self, check)
 }
 
+// Records a store to a shared word, and adds the loads that it races with to `rivals`.
+fn Shadow.store_to_shared_word(
+  edit self,
+  page: PageId,
+  word: Word,
+  trace: Trace,
+  clock: Clock,
+  marks: Marks,
+  edit rivals: List<Rival>,
+) {
+  spec was = old self
+  spec check = Check { kind: :store, word, mark: trace.mark, clock, marks }
+
+  proved require @is_ready_for(check) and @is_open_to(slot_of(clock.now), word, page)
+  proved require is_shared(@cell(word, :load))
+  claim @has_recorded(check, was) and every rival in old rivals { rivals.has(rival) }
+  claim every rival in rivals {
+    (old rivals).has(rival) or was.has_rival(check, rival.kind, rival.trace.mark)
+  }
+
+  claim if rivals.is_empty() {
+    every mark: Mark { not was.has_rival(check, :load, mark) }
+  }
+
+  (store_at, load_at) = positions(page, word)
+  crowd = @pages[page].crowd else panic("a shared word's page has a crowd")
+  @readers.unshare(crowd, word, list_of(@cells.mark(load_at)), clock, marks, edit rivals)
+  prove every rival in rivals {
+    (old rivals).has(rival) or was.has_rival(check, rival.kind, rival.trace.mark)
+  }
+
+  prove if rivals.is_empty() {
+    every mark: Mark { not was.has_rival(check, :load, mark) }
+  }
+
+  @cells.put(store_at, trace)
+  @cells.put(load_at, Trace { mark: blank })
+
+  spec recorded = self
+  prove every other: Word {
+    other == word
+      or (@cell(other, :store) == was.cell(other, :store)
+        and @cell(other, :load) == was.cell(other, :load))
+  }
+
+  prove @cell(word, :store) == trace.mark and @cell(word, :load) == blank
+  prove every other: Word { @has_valid_page(other) }
+  prove every other: Word { @has_valid_marks(other, marks) }
+  prove @keeps_others(word, was)
+  prove @continues(was, check)
+  prove @remembers(word, :store, trace.mark)
+  prove @has_recorded(check, was)
+  @trim_crowd(word, page, proof_only(marks))
+  proof trimming_records(was, recorded, self, check)
+}
+
 // Does for one word what `free` does.
 inline fn Shadow.free_word(
   edit self,
@@ -859,14 +933,28 @@ fn Shadow.add_crowd(edit self, word: Word, marks: ProofOnly<Marks>) -> CrowdId {
 
 // Gives back what a word's page no longer needs for its readers, once some have been cleared.
 inline fn Shadow.trim_crowd(edit self, word: Word, page: PageId, marks: ProofOnly<Marks>) {
+  proved require @is_valid(marks) and @is_in_use(word) and @entries.get(word).id == page
+  proved require every other: Word { page_of(other) != page_of(word) or @is_at_rest(other, page) }
+  claim @has_trimmed(old self, marks)
+
   crowd = @pages[page].crowd else return
   if @readers.has_wasted_sheets(crowd) { @drop_sheets(word, page, crowd, marks) }
-  if not @readers.try_remove_crowd(crowd) { return }
+  spec before = self
+  if not @readers.try_remove_crowd(crowd, word) { return }
 
   @pages[page].crowd = none
   if @entries.entry(word).role >= first_crowd {
     @entries.set(word, Entry { id: page, role: unowned })
   }
+
+  prove every other: Word {
+    @cell(other, :store) == before.cell(other, :store)
+      and @cell(other, :load) == before.cell(other, :load)
+  }
+
+  prove every other: Word { @has_valid_page(other) }
+  prove every other: Word { @has_valid_marks(other, marks) }
+  prove @has_trimmed(before, marks)
 }
 
 // Moves every load on the sheets of a word's page to a list, and gives the sheets back.
@@ -877,15 +965,41 @@ fn Shadow.drop_sheets(
   crowd: CrowdId,
   marks: ProofOnly<Marks>,
 ) {
+  spec was = old self
+
+  proved require @is_valid(marks) and @pages.get(page)?.crowd == crowd
+  proved require every other: Word { page_of(other) != page_of(word) or @is_at_rest(other, page) }
+  claim @has_trimmed(was, marks)
+    and identical(self, Shadow { ..was, cells: @cells, readers: @readers })
+
   for n in 0..page_size {
+    invariant @has_trimmed(was, marks)
+      and identical(self, Shadow { ..was, cells: @cells, readers: @readers })
+    invariant every other: Word {
+      if page_of(other) == page_of(word)
+          and word_in_page(other) < n
+          and @readers.shares.has(other) {
+        @readers.is_gathered(crowd, other)
+      }
+    }
+
+    spec before = self
     neighbor = page_of(word) * page_size + Word(n)
+    prove page_of(neighbor) == page_of(word) and word_in_page(neighbor) == n
+    prove @is_at_rest(neighbor, page) and @has_valid_marks(neighbor, marks)
     load_at = position(start_of(page), neighbor, :load)
     if not is_shared(@cells.mark(load_at)) { continue }
     list = @readers.gather(crowd, neighbor, list_of(@cells.mark(load_at)))
     @cells.put(load_at, Trace { mark: shared_mark(list) })
+    proof gathering_trims(before, self, neighbor, marks)
   }
 
-  @readers.drop_sheets(crowd)
+  spec gathered = self
+  prove @has_valid_page(word)
+  @readers.drop_sheets(crowd, word)
+  prove every other: Word { @has_valid_page(other) }
+  prove every other: Word { @has_valid_marks(other, marks) }
+  prove @has_trimmed(gathered, marks)
 }
 
 // Counts an access, and returns whether its slot should now try to own the page.

@@ -2,7 +2,58 @@
 part of readers
 
 pub spec fn Readers.is_valid(self) -> Bool {
-  @has_room() and @has_valid_sheets() and @has_valid_lists() and @has_valid_shares()
+  @has_room()
+    and @has_valid_sheets()
+    and @has_valid_lists()
+    and @has_valid_shares()
+    and @has_valid_spare_sheets()
+    and @has_valid_spare_crowds()
+}
+
+// A spare sheet is blank, and is nobody's.
+spec fn Readers.has_valid_spare_sheets(self) -> Bool {
+  is_unique(@spare_sheets) and every sheet in @spare_sheets {
+    sheet != no_sheet
+      and Int(sheet) * page_size < @sheets.size
+      and (every at: Size { at / page_size != sheet or @settled(at) == blank })
+      and every crowd: CrowdId {
+        every slot: Slot { @sheet_of(crowd, slot) != sheet }
+      }
+  }
+}
+
+// A spare crowd has no page and no sheets.
+spec fn Readers.has_valid_spare_crowds(self) -> Bool {
+  is_unique(@spare_crowds) and every id in @spare_crowds {
+    id < @crowds.size and @crowds[id].page is none and not @crowds[id].has_sheets
+  }
+}
+
+spec fn is_unique(ids: [u32]) -> Bool {
+  every j in 0..ids.size {
+    every i in 0..j { ids[i] != ids[j] }
+  }
+}
+
+// Each place on a page's sheets is that of one of its words.
+proof fn sheets_are_blank(readers: Readers, id: CrowdId, word: Word) {
+  require readers.is_valid(), readers.is_crowd_of(id, word)
+  require every other: Word {
+    page_of(other) != page_of(word)
+      or not readers.shares.has(other)
+      or readers.is_gathered(id, other)
+  }
+
+  claim every slot: Slot {
+    every at: Size {
+      if readers.sheet_of(id, slot) != no_sheet and at / page_size == readers.sheet_of(id, slot) {
+        readers.settled(at) == blank
+      }
+    }
+  } by {
+    neighbor = Word(page_of(word) * page_size + at % page_size)
+    prove readers.is_crowd_of(id, neighbor) and readers.on_sheet(id, slot, neighbor) == blank
+  }
 }
 
 spec fn Readers.has_room(self) -> Bool {
@@ -53,7 +104,9 @@ spec fn Readers.has_valid_shares(self) -> Bool {
   @quick_words.size == @crowds.size
     and @crowds.size <= 1 << 32
     and (every word: Word {
-      if @shares.get(word) is some(share) { @is_crowd_of(share.crowd, word) }
+      if @shares.get(word) is some(share) {
+        @is_crowd_of(share.crowd, word) and @crowds[share.crowd].shared_words.has(word)
+      }
     })
     and every crowd: CrowdId {
       every word: Word {

@@ -270,3 +270,50 @@ pub proof fn meaning_is_kept(shadow: Shadow, before: Marks, after: Marks) {
     prove store == blank or shadow.remembers(word, :store, store)
   }
 }
+
+// Whether the words remember what they did, though their readers may be kept elsewhere.
+spec fn Shadow.has_trimmed(self, before: Shadow, marks: Marks) -> Bool {
+  @is_valid(marks)
+    and @remembers_same_as(before)
+    and @suits_as(before, marks)
+    and @keeps_use(before)
+    and (every at: Size { @cells.is_quiet(at) == before.cells.is_quiet(at) })
+    and every word: Word {
+      @entries.get(word).id == before.entries.get(word).id
+        and (if before.is_blank(word) { @is_blank(word) })
+    }
+}
+
+proof fn trimming_records(first: Shadow, before: Shadow, after: Shadow, check: Check) {
+  require before.has_recorded(check, first), after.has_trimmed(before, check.marks)
+  claim after.has_recorded(check, first)
+}
+
+// It makes no difference which list a shared word has.
+proof fn gathering_trims(before: Shadow, after: Shadow, word: Word, marks: Marks) {
+  require before.is_valid(marks),
+    is_shared(before.cell(word, :load)),
+    after.only_changes(word, before)
+  require after.readers.is_valid(),
+    after.readers.continues(before.readers),
+    after.readers.keeps_others(word, before.readers)
+  require is_shared(after.cell(word, :load)), after.cell(word, :store) == before.cell(word, :store)
+  require before.readers.shares.get(word) is some(share)
+    and after.readers.shares.get(word) == Share { ..share, list: list_of(after.cell(word, :load)) }
+  require every slot: Slot {
+    after.readers.load_of(word, slot) == before.readers.load_of(word, slot)
+  }
+
+  claim after.has_trimmed(before, marks)
+
+  prove every other: Word {
+    other == word
+      or (after.cell(other, :store) == before.cell(other, :store)
+        and after.cell(other, :load) == before.cell(other, :load))
+  }
+
+  prove every other: Word { after.has_valid_page(other) }
+  prove every other: Word { after.has_valid_marks(other, marks) }
+  prove after.remembers_same_as(before)
+  prove after.suits_as(before, marks)
+}
