@@ -14,6 +14,8 @@ None.
 8. A word's memory doesn't grow with the number of accesses to it, and a thread's doesn't grow as it locks hand over hand.
 9. A free ends each access to its block that its thread comes after, plain or atomic, which includes all of that thread's own. It also ends an atomic store or update of a word in its block if its thread has since read that word, by an atomic load or update, and with it the writer's earlier atomic loads of that word. It ends nothing else. An access that has been ended is never reported against a later one, and a free is never named in a report.
 10. A free leaves every word outside its block as it was, and changes no lock and nothing that a thread comes after. It takes no time or memory for each untouched word.
+11. The memory that's kept for readers stays in proportion to the sum of every word's readers at the run's busiest moment, whatever the order or spacing of the loads. It doesn't grow with readers that stores or frees have since cleared.
+12. Saving memory changes no report.
 
 Each word carries what has been published on it, which is nothing at first.
 - A store or update that releases publishes itself and all that its thread comes after. Any other atomic store or update publishes what its thread came after at its latest release fence, if it has made one.

@@ -86,9 +86,16 @@ The block's words also stop carrying what was published on them. A free orders n
 - **Any other access that isn't ordered before the free isn't ended.** It's reported if the next user races with it, since it could as well have come after the free. So the last owner of a counted object has to acquire before it frees, and the others have to release, by their updates or by fences before them. The free itself is never named in a report.
 
 ## Size and speed
-The method is FastTrack's. A word keeps 64 bits for its last store and 64 for its last load, each with a timestamp and an instruction, so it takes 16 bytes. Words are kept in pages of 256, and a page that's accessed under a lock takes 8 bytes more for each word. A word that's far from all others takes 6 KB, so use addresses or a count as words, and not hashes. Only while unordered threads are reading a word does it keep a timestamp for each of them, until its next store. That takes 8 bytes a reader in a table that's read often, and otherwise 16.
+The method is FastTrack's. A word keeps 64 bits for its last store and 64 for its last load, each with a timestamp and an instruction, so it takes 16 bytes. Words are kept in pages of 256, and a page that's accessed under a lock takes 8 bytes more for each word. A word that's far from all others takes 6 KB, so use addresses or a count as words, and not hashes.
 
-Two kinds of access are quickest, since they can't race and so needn't wait for memory: those to a page that only their thread is using, and loads from a table that many threads read. They're slower while their thread holds a lock, and table loads are slower past 128 thread slots. An access also takes longer, with the same answers, if it doesn't fit in 64 bits. That happens past 1,024 slots, past 2^27 releases and starts in one slot, or past 65,536 instructions that are over 2^24 away from the first one.
+Once unordered threads read a word it's shared, and keeps a timestamp for each of them until its next store, or a free that ends them.
+- **A shared word takes 24 bytes more, and 16 for each reader.** Its list doubles as it grows, so two readers take 56 bytes and five take 152. Four million words with two readers each take 320 MB in all.
+- **A page takes 1 to 1.5 KB more** while it has any shared word.
+- **A thread that has read 32 of a page's shared words may get 2 KB for that page,** which holds the rest of its loads there and makes them quick. That comes to about 12 bytes a reader if it reads the whole page, and 64 more than above if it only reads those 32. It's taken back once stores and frees leave the thread under 16 of them. The first 1 MB of these goes to threads that have read fewer.
+
+So a reader usually takes 12 to 30 bytes, and at worst about 165, besides its page. What stores and frees clear is used again, so the total goes by the readers of the run's busiest moment. A million words that 64 threads read 4,096 at a time, with each chunk then overwritten or freed, take 22 MB.
+
+Two kinds of access are quickest, since they can't race and so needn't wait for memory: those to a page that only their thread is using, and loads from a table that many threads read, once their thread has that page's 2 KB. They're slower while their thread holds a lock, and table loads are slower past 128 thread slots. An access also takes longer, with the same answers, if it doesn't fit in 64 bits. That happens past 1,024 slots, past 2^27 releases and starts in one slot, or past 65,536 instructions that are over 2^24 away from the first one.
 
 A timestamp has room for 65,536 thread slots, and for 2^48 releases and starts in each. A joined thread's slot is used again by a parent that's ordered after the join, so a run can have millions of short threads. Threads that are never joined, or whose parent never hears of the join, each use up a slot for good.
 
@@ -98,11 +105,11 @@ A thread may hold many locks at once, and release them in any order, at about th
 
 A word that has had an atomic access takes about 120 bytes more, and 32 for each further slot's last atomic load or last atomic write, until its next plain store or a free that ends them all. A slot that has had several threads may keep one more load. If it carries anything, that takes about 70 bytes and a clock. None of that grows with the number of accesses. Publishing and acquiring take time in proportion to the clock, and a plain access to such a word looks at each slot's atomic accesses. A thread keeps a clock for its release fence, and one for what awaits its acquire fence. So n threads that all release-update one word and make fences take up to 16n² bytes, which is 3.5 GB for 15,000.
 
-A page that has had an atomic access loses the quick paths until it's freed whole, so its plain accesses take about five times as long. Other pages keep them. A run with no atomics takes the same memory as before they were added, and at most 3% more instructions.
+A page that has had an atomic access loses the quick paths until it's freed whole, so its plain accesses take about five times as long. Other pages keep them.
 
-A free skips the pages that aren't in use, however many there are. In the others it takes about 8 ns for each word of its block, or up to 60 ns in a page that has had an atomic access, and more for a word with several readers. A page that's freed whole is no longer in use, unless it has an access that wasn't ended. Its memory is kept for that page's next user, and isn't given back. The first free that has to search for a page sorts those in use, which takes up to 1 µs for each, and they're then kept in order. A run with no frees takes the same memory as before they were added, and within 1% of the instructions.
+A free skips the pages that aren't in use, however many there are. In the others it takes about 8 ns for each word of its block, or up to 60 ns in a page that has had an atomic access, and more for a word with several readers. A page that's freed whole is no longer in use, unless it has an access that wasn't ended. Its memory is kept for that page's next user, and isn't given back. The first free that has to search for a page sorts those in use, which takes up to 1 µs for each, and they're then kept in order.
 
-bench/server.stet builds as the demo does, and simulates a server with 32 workers. Its 300 million events take about 8 s and 130 MB, and making them up is 2 s of that. bench/main.stet has the workloads below. All these are rough times on one core of a shared x86-64 machine, where a cache miss costs 140 ns.
+bench/server.stet builds as the demo does, and simulates a server with 32 workers. Its 300 million events take about 8 s and 150 MB, and making them up is 2 s of that. bench/main.stet has the workloads below. All these are rough times on one core of a shared x86-64 machine, where a cache miss costs 140 ns.
 
 | Workload | An event | Peak memory |
 |-|-:|-:|
@@ -116,7 +123,7 @@ bench/server.stet builds as the demo does, and simulates a server with 32 worker
 | 4,096 threads count under one lock | 1,600 ns | 170 MB |
 | 8 threads bump a relaxed counter | 45 ns | 0.5 MB |
 | 8 threads count under a spinlock | 45 ns | 0.5 MB |
-| 4 threads drop their references to a million objects | 130 ns | 430 MB |
+| 4 threads drop their references to a million objects | 130 ns | 490 MB |
 | The first workload, with a flag in every page of the arrays | 25 ns | 20 MB |
 | The same, with the 4,096 flags in other pages | 5 ns | 36 MB |
 | 7 threads fill and free blocks of 4 words, a million words in all | 30 ns | 19 MB |
@@ -141,6 +148,6 @@ These hold for any run of events. The claims are on the Detector's calls in core
 - **That no call panics or loops forever.** The proofs are about calls that return. Indexes and sums are checked at run time, so a counter that ran out would panic and not wrap.
 - That a joined thread's slot is used again, by a parent that's ordered after the join.
 - Which `Refusal` an event fails with, the threads' numbers, the order of `racy_words()`, `shared_word_count()`, and how a race prints.
-- Time and memory, including that the quick paths are taken, that a word's memory doesn't grow with its accesses, and that a free skips the pages that aren't in use.
+- Time and memory, including that the quick paths are taken, that a word's memory doesn't grow with its accesses, that the readers' memory stays in proportion to them, and that a free skips the pages that aren't in use.
 
-The tests check each event of generated programs against a model with no clocks, which keeps every event and all that came before it (tests/). They also compare the detector's exact answers with those of a plain FastTrack, tests/plain.stet, as test/long_programs.stet does on longer programs. test/spilled_marks.stet does so while a thread's counter passes 2^27, and with the table of distant instructions full. test/large.stet runs 65,536 threads, and 300,000 locks. test/held_locks.stet limits the time and memory of programs that hold up to 100,000 locks at once, test/hand_over_hand.stet those of a thread that locks hand over hand, test/busy_atomics.stet those of a word with millions of atomic accesses, and test/recycled_blocks.stet those of two million counted objects and of a huge stack that's freed over and over.
+The tests check each event of generated programs against a model with no clocks, which keeps every event and all that came before it (tests/). They also compare the detector's exact answers with those of a plain FastTrack, tests/plain.stet, as test/long_programs.stet does on longer programs. test/spilled_marks.stet does so while a thread's counter passes 2^27, and with the table of distant instructions full. test/large.stet runs 65,536 threads, and 300,000 locks. test/held_locks.stet limits the time and memory of programs that hold up to 100,000 locks at once, test/hand_over_hand.stet those of a thread that locks hand over hand, test/busy_atomics.stet those of a word with millions of atomic accesses, and test/recycled_blocks.stet those of two million counted objects and of a huge stack that's freed over and over. test/shared_reading.stet limits the memory of three programs whose threads read the same words, and test/reader_memory.stet that of 120 made-up ones.

@@ -1,5 +1,5 @@
 // Makes up programs that read and clear their words in many orders and spacings, and holds each to
-// the memory that README gives for the readers of its busiest moment.
+// memory that's in proportion to the readers of its busiest moment.
 import racedetector { Detector, Thread, Word, main_thread }
 import random
 import tasks
