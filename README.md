@@ -97,7 +97,9 @@ So a reader usually takes 12 to 30 bytes, and at worst about 165, besides its pa
 
 Two kinds of access are quickest, since they can't race and so needn't wait for memory: those to a page that only their thread is using, and loads from a table that many threads read, once their thread has that page's 2 KB. They're slower while their thread holds a lock, and table loads are slower past 128 thread slots. An access also takes longer, with the same answers, if it doesn't fit in 64 bits. That happens past 1,024 slots, past 2^27 releases and starts in one slot, or past 65,536 instructions that are over 2^24 away from the first one.
 
-A timestamp has room for 65,536 thread slots, and for 2^48 releases and starts in each. A joined thread's slot is used again by a parent that's ordered after the join, so a run can have millions of short threads. Threads that are never joined, or whose parent never hears of the join, each use up a slot for good.
+A timestamp has room for 65,536 thread slots, and for 2^48 releases and starts in each. A joined thread's slot is used again by a parent that's ordered after the join, so a run can have millions of short threads if their parents join them as they go. Threads that are never joined, or whose parent never hears of the join, each use up a slot for good.
+
+**Recursive fork and join runs out of slots at about 65,000 threads in all,** however few run at once, and even if each is joined by its own parent. A call starts its threads before it has heard of any join, so each takes a new slot. Take a fib(n) whose calls each start two threads and then join both. fib(22) starts 57,312 and is accepted. fib(23) would start 92,734, and its 65,536th start is refused with `too_many_threads`.
 
 A clock takes 8 bytes for each slot up to the highest that it has heard from. Each running thread has one, as does each lock that was ever released. Passing a lock, a start and a join take time in proportion. So n threads that all share a lock take about 10n² bytes, which is 4 GB for 20,000, and so do n threads whose parent has joined n others. With 1,000 threads that have heard from each other, 100,000 locks take 800 MB.
 

@@ -27,6 +27,25 @@ fn can_start(edit detector: Detector) -> Bool {
   true
 }
 
+// Each call starts two threads, which run the smaller calls to their ends, and then joins both.
+fn fib(edit detector: Detector, thread: Thread, n: Int) {
+  if n < 2 { return }
+  children = [detector.start(thread), detector.start(thread)]
+  fib(edit detector, children[0], n - 1)
+  fib(edit detector, children[1], n - 2)
+  for child in children { detector.join(thread, child) }
+}
+
+fn can_run_fib(n: Int) -> Bool {
+  var detector = Detector.new()
+  fib(edit detector, main_thread, n) catch :too_many_threads { return false }
+  true
+}
+
+fn recursive_fork_and_join() {
+  ensure(can_run_fib(22) and not can_run_fib(23), "the slots run out where README says")
+}
+
 // Each word is stored under a lock of its own, which makes enough sites for several collections.
 fn many_locks() {
   count = 300_000
@@ -52,5 +71,6 @@ fn many_locks() {
 
 fn main() {
   most_threads()
+  recursive_fork_and_join()
   many_locks()
 }
