@@ -38,14 +38,17 @@ fn chunks(is_freed: Bool) {
   expect_no_races(detector, shared_words: 0)
 }
 
-// Four million words are dealt out to 64 threads, which also read the word after each of theirs.
-fn dealt_array() {
+// Four million words are dealt out to some threads, which also read the word after each of theirs.
+fn dealt_array(threads: Size, passes: Int) {
   var detector = Detector.new()
   size = 1 << 22
-  for n, reader in start_threads(edit detector, 64) {
-    for word in n..size by 64 {
-      detector.load(reader, Word(word), 1)
-      detector.load(reader, Word((word + 1) % size), 2)
+  readers = start_threads(edit detector, threads)
+  for _ in 0..passes {
+    for n, reader in readers {
+      for word in n..size by threads {
+        detector.load(reader, Word(word), 1)
+        detector.load(reader, Word((word + 1) % size), 2)
+      }
     }
   }
 
@@ -83,6 +86,8 @@ fn one_busy_word() {
 fn main() {
   within_budget("overwritten chunks", 40_000_000, () => chunks(is_freed: false))
   within_budget("freed chunks", 40_000_000, () => chunks(is_freed: true))
-  within_budget("a dealt array", 500_000_000, () => dealt_array())
+  within_budget("a dealt array", 500_000_000, () => dealt_array(threads: 64, passes: 1))
+  within_budget("one for 8 threads", 500_000_000, () => dealt_array(threads: 8, passes: 2))
+  within_budget("one for 16 threads", 500_000_000, () => dealt_array(threads: 16, passes: 2))
   within_budget("one busy word", 30_000_000, () => one_busy_word())
 }
