@@ -91,9 +91,9 @@ The method is FastTrack's. A word keeps 64 bits for its last store and 64 for it
 Once unordered threads read a word it's shared, and keeps a timestamp for each of them until its next store, or a free that ends them.
 - **A shared word takes 24 bytes more, and 16 for each reader.** Its list doubles as it grows, so two readers take 56 bytes and five take 152. Four million words with two readers each take 320 MB in all.
 - **A page takes 1 to 1.5 KB more** while it has any shared word.
-- **A thread that has read 32 of a page's shared words may get 2 KB for that page,** which holds the rest of its loads there and makes them quick. That comes to about 12 bytes a reader if it reads the whole page, and 64 more than above if it only reads those 32. It's taken back once stores and frees leave the thread under 16 of them. The first 1 MB of these goes to threads that have read fewer.
+- **A thread that has read 32 of a page's shared words may get 2 KB for that page,** which holds the rest of its loads there and makes them quick. It needs 128 if those words average three readers or fewer, as in an array that's dealt out. That comes to about 12 bytes a reader if many threads read the whole page, and 64 more than above for one that only reads 32. It's taken back once stores and frees leave the thread under 16 of them. The first 1 MB of these goes to threads that have read fewer.
 
-So a reader usually takes 12 to 30 bytes, and at worst about 165, besides its page. What stores and frees clear is used again, so the total goes by the readers of the run's busiest moment. A million words that 64 threads read 4,096 at a time, with each chunk then overwritten or freed, take 22 MB.
+So a reader usually takes 12 to 45 bytes, and at worst about 165, besides its page. What stores and frees clear is used again, so the total goes by the readers of the run's busiest moment. A million words that 64 threads read 4,096 at a time, with each chunk then overwritten or freed, take 22 MB.
 
 Two kinds of access are quickest, since they can't race and so needn't wait for memory: those to a page that only their thread is using, and loads from a table that many threads read, once their thread has that page's 2 KB. They're slower while their thread holds a lock, and table loads are slower past 128 thread slots. An access also takes longer, with the same answers, if it doesn't fit in 64 bits. That happens past 1,024 slots, past 2^27 releases and starts in one slot, or past 65,536 instructions that are over 2^24 away from the first one.
 
@@ -116,7 +116,7 @@ bench/server.stet builds as the demo does, and simulates a server with 32 worker
 | Workload | An event | Peak memory |
 |-|-:|-:|
 | 8 threads update their own arrays, a million words in all | 8 ns | 19 MB |
-| 16 threads read one table | 12 ns | 18 MB |
+| 16 threads read one table | 12 ns | 20 MB |
 | 8 threads count under one lock | 27 ns | 0.5 MB |
 | Transfers among 10,000 accounts with a lock each | 43 ns | 4 MB |
 | A million short threads | 45 ns | 17 MB |

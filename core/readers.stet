@@ -30,10 +30,13 @@ const min_shared_words = 32
 const round_size = 1024
 const min_loads_in_round = round_size / sheet_slots
 
-// Past the first 1 MB of sheets, the slot also has to have this many loads in the page's lists. So
-// a sheet never takes more than 64 bytes for each of them.
+// Past the first 1 MB of sheets, the slot also has to have this many loads in the page's lists, so
+// a sheet starts at no more than 64 bytes for each. If the page's words have few readers, it's more
+// likely dealt out than read by all, and then the loads have to take as much as the sheet would.
 const ample_sheets = 512
 const min_listed_for_sheet = 32
+const few_readers = 3
+const min_listed_if_dealt = page_size / 2
 
 // A page loses its sheets if stores and frees leave one of their slots with fewer than this.
 const min_listed_to_keep = min_listed_for_sheet / 2
@@ -326,8 +329,7 @@ internal fn Readers.count_load(edit self, id: CrowdId, clock: Clock) {
   if slot >= sheet_slots or @quick_sheet(id, slot) != no_sheet { return }
 
   if not @crowds[id].has_sheets or @crowds[id].sheets[slot] == no_sheet {
-    if not @crowds[id].earns_sheet(slot) { return }
-    if @sheet_count() >= ample_sheets and @listed[id][slot] < min_listed_for_sheet { return }
+    if not @crowds[id].earns_sheet(slot) or not @can_pay_for_sheet(id, slot) { return }
     @add_sheet(id, slot)
   }
 
@@ -558,6 +560,13 @@ fn Readers.add_list(edit self, _word: Word) -> ListId {
   @lists[id].reserve_exact(2)
   @shares = proof_only(@shares.with_entry(_word, Share { ..@shares[_word], list: id }))
   id
+}
+
+fn Readers.can_pay_for_sheet(self, id: CrowdId, slot: Slot) -> Bool {
+  listed = @listed[id]
+  if @sheet_count() < ample_sheets or listed[slot] >= min_listed_if_dealt { return true }
+  listed[slot] >= min_listed_for_sheet
+    and listed.sum(count => Int(count)) > few_readers * @crowds[id].shared_words.count()
 }
 
 // Finds a blank sheet for a slot that has none.

@@ -92,13 +92,16 @@ fn Readers.use_ample_sheets(edit self) {
 }
 
 test "once there are many sheets, a slot only gets one if it has many of the page's loads" {
-  count = each(min_listed_for_sheet - 1, min_listed_for_sheet)
+  others = each(few_readers - 1, few_readers)
+  price = if others < few_readers { min_listed_if_dealt } else { min_listed_for_sheet }
+  count = each(price - 1, price)
   var readers = sharing(page_size)
   readers.use_ample_sheets()
+  for other in 0..others { _ = readers.list_loads(Slot(10 + other), page_size) }
   _ = readers.list_loads(1, count)
   for slot in [Slot(1), 2] { readers.keep_loading(clock_in(slot)) }
 
-  expect readers.is_quick(0, 1) == (count == min_listed_for_sheet) and not readers.is_quick(0, 2)
+  expect readers.is_quick(0, 1) == (count == price) and not readers.is_quick(0, 2)
 }
 
 test "a page's sheets are wasted once it has no shared words, and the next sheet is one of them" {
@@ -120,7 +123,7 @@ test "a page's sheets are wasted once it has no shared words, and the next sheet
 test "once there are many sheets, one is wasted when its slot has few of the page's loads left" {
   var readers = sharing(page_size)
   readers.use_ample_sheets()
-  lists = readers.list_loads(1, min_listed_for_sheet)
+  lists = readers.list_loads(1, min_listed_if_dealt)
   readers.keep_loading(clock_in(1))
   for word, list in lists {
     expect readers.has_wasted_sheets(crowd) == (lists.size - word < min_listed_to_keep)
