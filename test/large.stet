@@ -31,6 +31,8 @@ fn can_start(edit detector: Detector) -> Bool {
 fn fib(edit detector: Detector, thread: Thread, n: Int) {
   if n < 2 { return }
   children = [detector.start(thread), detector.start(thread)]
+
+  // allow(may-not-terminate): n gets smaller in each call, and starts at no more than 23.
   fib(edit detector, children[0], n - 1)
   fib(edit detector, children[1], n - 2)
   for child in children { detector.join(thread, child) }
