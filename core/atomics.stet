@@ -282,7 +282,6 @@ internal fn Atomics.free(
 
   var is_blank = true
   for n in 0..span.size {
-    invariant @has_freed(span.free(n, clock, marks), thread, old self)
     invariant if is_blank {
       every word: Word { not (span.first <= word < span.first + n and @has(word)) }
     }

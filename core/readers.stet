@@ -439,15 +439,6 @@ internal fn Readers.drop_sheets(edit self, id: CrowdId, _word: Word) {
 
   (crowd.sheets, crowd.has_sheets) = ([no_sheet; sheet_slots], false)
   forget_crowd(edit @quick_sheets, id)
-  prove every other: CrowdId {
-    every slot: Slot {
-      @sheet_of(other, slot) == if other == id { no_sheet } else { was.sheet_of(other, slot) }
-    }
-  }
-
-  prove @has_valid_sheets()
-  prove @has_valid_spare_sheets()
-  prove @has_valid_shares()
 }
 
 // Does what `find_rivals` does, and forgets the word's loads.
@@ -504,8 +495,6 @@ internal fn Readers.share_again(
   @share(crowd, word, stored)
   var list: ListId? = none
   for done, load in loads {
-    invariant @is_valid() and @continues(old self) and @keeps_others(word, old self)
-
     // The word has the loads that have been put so far.
     invariant @has_just(word, loads[..done], marks)
 
@@ -587,8 +576,6 @@ fn Readers.add_sheet(edit self, id: CrowdId, slot: Slot) {
     u32(@sheets.size / page_size - 1)
   }
 
-  prove every at: Size { @settled(at) == was.settled(at) }
-  prove every word: Word { @settled(position(sheet, word)) == blank }
   edit crowd = @crowds[id]
   (crowd.sheets[slot], crowd.has_sheets) = (sheet, true)
   prove every other: CrowdId {
@@ -605,10 +592,6 @@ fn Readers.add_sheet(edit self, id: CrowdId, slot: Slot) {
       }
     }
   }
-
-  prove @has_valid_sheets()
-  prove @has_valid_spare_sheets()
-  prove @has_valid_shares()
 }
 
 // Returns how many sheets are in use.
@@ -707,12 +690,7 @@ fn add_sheets(edit spare: List<u32>, sheets: [u32]) {
     (old spare).has(sheet) or (sheet != no_sheet and sheets.has(sheet))
   }
 
-  for slot, sheet in sheets {
-    invariant is_unique(spare)
-    invariant every other in spare {
-      (old spare).has(other) or (other != no_sheet and sheets[..slot].has(other))
-    }
-
+  for sheet in sheets {
     if sheet != no_sheet { spare.push(sheet) }
   }
 }

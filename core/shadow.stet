@@ -798,9 +798,6 @@ fn Shadow.store_to_shared_word(
   (store_at, load_at) = positions(page, word)
   crowd = @pages[page].crowd else panic("a shared word's page has a crowd")
   @readers.unshare(crowd, word, list_of(@cells.mark(load_at)), clock, marks, edit rivals)
-  prove every rival in rivals {
-    (old rivals).has(rival) or was.has_rival(check, rival.kind, rival.trace.mark)
-  }
 
   prove if rivals.is_empty() {
     every mark: Mark { not was.has_rival(check, :load, mark) }
@@ -809,7 +806,6 @@ fn Shadow.store_to_shared_word(
   @cells.put(store_at, trace)
   @cells.put(load_at, Trace { mark: blank })
 
-  spec recorded = self
   prove every other: Word {
     other == word
       or (@cell(other, :store) == was.cell(other, :store)
@@ -824,7 +820,6 @@ fn Shadow.store_to_shared_word(
   prove @remembers(word, :store, trace.mark)
   prove @has_recorded(check, was)
   @trim_crowd(word, page, proof_only(marks))
-  proof trimming_records(was, recorded, self, check)
 }
 
 // Does for one word what `free` does.

@@ -185,13 +185,7 @@ proof fn adding_continues(
     }
   }
 
-  prove every record in after {
-    if record.is_made_from(new, before, since) { record.is_true_to(visit.word, longer) }
-  }
-
   prove every record in after { record.is_true_to(visit.word, longer) }
-  prove has_old_strays(after)
-  prove has_last_reads(after, visit.word, longer)
 }
 
 proof fn other_word_continues(records: [Record], word: Word, log: [Visit], visit: Visit) {
@@ -226,16 +220,6 @@ proof fn reads_are_known(
       }
     }
   }
-
-  prove every record in records { record.is_true_to(word, log) }
-  prove every record in records { record.is_own(since) == (record.visit(log).thread == thread) }
-  prove read == 0 or any visit in log { reads(visit, thread, word) and visit.time == read }
-  prove every visit in log { visit.thread != thread or not has_left(visit, log) }
-  prove every visit in log {
-    every record in records {
-      if reads(visit, thread, word) and record.time < visit.time { visit.time <= read }
-    }
-  }
 }
 
 proof fn ending_continues(before: [Record], after: [Record], word: Word, log: [Visit]) {
@@ -267,8 +251,6 @@ pub proof fn marks_are_kept(atomics: Atomics, marks: Marks, word: Word, kind: Ki
       and marks.is_mark_of(mark, visit.stamp, visit.instruction)
   }
 
-  prove is_true_to(atomics.records(word), word, atomics.log)
-  prove every record in atomics.records(word) { record.is_true_to(word, atomics.log) }
   prove every record in atomics.records(word) {
     record.kind is none or atomics.keeps(record.visit(atomics.log))
   }
@@ -288,8 +270,6 @@ pub proof fn stand_in_is_remembered(atomics: Atomics, marks: Marks, visit: Visit
     }
   }
 
-  prove is_true_to(atomics.records(visit.word), visit.word, atomics.log)
-  prove every record in atomics.records(visit.word) { record.is_true_to(visit.word, atomics.log) }
   prove every record in atomics.records(visit.word) {
     record.kind is none
       or atomics.remembers(visit.word, record.visit(atomics.log).kind, record.mark)
@@ -359,12 +339,7 @@ proof fn recording_logs(
 
   prove after.is_valid(check.marks)
   prove after.remembers(word, check.kind, check.mark)
-  prove after.has_recorded(check, before)
   prove every other: Visit {
     if after.keeps(other) { other == visit or before.keeps(other) }
-  }
-
-  prove every other: Visit {
-    if before.stands_in_for(other) { after.stands_in_for(other) }
   }
 }

@@ -161,7 +161,6 @@ proof fn visit_outlives_free(
   }
 
   if before.atomics.stands_in_for(visit) {
-    prove after.atomics.stands_in_for(visit)
     atomics.stand_in_is_remembered(after.atomics, after.marks, visit)
     prove every kind: Kind {
       every mark: Mark {

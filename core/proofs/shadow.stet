@@ -284,11 +284,6 @@ spec fn Shadow.has_trimmed(self, before: Shadow, marks: Marks) -> Bool {
     }
 }
 
-proof fn trimming_records(first: Shadow, before: Shadow, after: Shadow, check: Check) {
-  require before.has_recorded(check, first), after.has_trimmed(before, check.marks)
-  claim after.has_recorded(check, first)
-}
-
 // It makes no difference which list a shared word has.
 proof fn gathering_trims(before: Shadow, after: Shadow, word: Word, marks: Marks) {
   require before.is_valid(marks),
