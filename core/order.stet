@@ -105,6 +105,11 @@ pub proof fn acquire_continues(before: Order, after: Order, slot: Slot, lock: Lo
   require after.released(lock) == before.released(lock)
   require slot_for(after.locks.state_of(lock).holder) == slot
   claim after.is_valid() and after.continues(before)
+
+  // Without these, the proof takes a long search.
+  prove after.threads.is_tidy()
+  prove after.threads.is_in_order()
+  prove every other: Lock { after.threads.admits(after.released(other)) }
 }
 
 pub proof fn release_continues(before: Order, after: Order, slot: Slot, lock: Lock) {
