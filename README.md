@@ -105,7 +105,7 @@ A clock takes 8 bytes for each slot up to the highest that it has heard from. Ea
 
 A thread may hold many locks at once, and release them in any order, at about the same cost for each. The locks of an access are only listed for the reports in `races()`, and each time that you call `first_race`.
 
-A word that has had an atomic access takes about 120 bytes more, and 32 for each further slot's last atomic load or last atomic write, until its next plain store or a free that ends them all. A slot that has had several threads may keep one more load. If it carries anything, that takes about 70 bytes and a clock. None of that grows with the number of accesses. Publishing and acquiring take time in proportion to the clock, and a plain access to such a word looks at each slot's atomic accesses. A thread keeps a clock for its release fence, and one for what awaits its acquire fence. So n threads that all release-update one word and make fences take up to 16n² bytes, which is 3.5 GB for 15,000.
+A word that has had an atomic access takes about 100 bytes more, and 40 for each further slot's last atomic load or last atomic write, until its next plain store or a free that ends them all. A slot that has had several threads may keep one more load. If it carries anything, that takes about 70 bytes and a clock. None of that grows with the number of accesses. Publishing and acquiring take time in proportion to the clock, and a plain access to such a word looks at each slot's atomic accesses. A thread keeps a clock for its release fence, and one for what awaits its acquire fence. So n threads that all release-update one word and make fences take up to 16n² bytes, which is 3.5 GB for 15,000.
 
 A page that has had an atomic access loses the quick paths until it's freed whole, so its plain accesses take about five times as long. Other pages keep them.
 
@@ -125,7 +125,7 @@ bench/server.stet builds as the demo does, and simulates a server with 32 worker
 | 4,096 threads count under one lock | 1,600 ns | 170 MB |
 | 8 threads bump a relaxed counter | 45 ns | 0.5 MB |
 | 8 threads count under a spinlock | 45 ns | 0.5 MB |
-| 4 threads drop their references to a million objects | 130 ns | 490 MB |
+| 4 threads drop their references to a million objects | 130 ns | 500 MB |
 | The first workload, with a flag in every page of the arrays | 25 ns | 20 MB |
 | The same, with the 4,096 flags in other pages | 5 ns | 36 MB |
 | 7 threads fill and free blocks of 4 words, a million words in all | 30 ns | 19 MB |
@@ -152,4 +152,4 @@ These hold for any run of events. The claims are on the Detector's calls in core
 - Which `Refusal` an event fails with, the threads' numbers, the order of `racy_words()`, `shared_word_count()`, and how a race prints.
 - Time and memory, including that the quick paths are taken, that a word's memory doesn't grow with its accesses, that the readers' memory stays in proportion to them, and that a free skips the pages that aren't in use.
 
-The tests check each event of generated programs against a model with no clocks, which keeps every event and all that came before it (tests/). They also compare the detector's exact answers with those of a plain FastTrack, tests/plain.stet, as test/long_programs.stet does on longer programs. test/spilled_marks.stet does so while a thread's counter passes 2^27, and with the table of distant instructions full. test/large.stet runs 65,536 threads, and 300,000 locks. test/held_locks.stet limits the time and memory of programs that hold up to 100,000 locks at once, test/hand_over_hand.stet those of a thread that locks hand over hand, test/busy_atomics.stet those of a word with millions of atomic accesses, and test/recycled_blocks.stet those of two million counted objects and of a huge stack that's freed over and over. test/shared_reading.stet limits the memory of three programs whose threads read the same words, and test/reader_memory.stet that of 120 made-up ones.
+The tests check each event of generated programs against a model with no clocks, which keeps every event and all that came before it (tests/). They also compare the detector's exact answers with those of a plain FastTrack, tests/plain.stet, as test/long_programs.stet does on longer programs. test/spilled_marks.stet does so while a thread's counter passes 2^27, and with the table of distant instructions full. test/large.stet runs 65,536 threads, 300,000 locks, and fib(22) and fib(23). test/held_locks.stet limits the time and memory of programs that hold up to 100,000 locks at once, test/hand_over_hand.stet those of a thread that locks hand over hand, test/busy_atomics.stet those of a word with millions of atomic accesses, and test/recycled_blocks.stet those of two million counted objects and of a huge stack that's freed over and over. test/shared_reading.stet limits the memory of three programs whose threads read the same words, and test/reader_memory.stet that of 120 made-up ones.

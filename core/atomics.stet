@@ -27,8 +27,8 @@ type Role = stranded_load | last_load | last_write
 
 // `kind` is none once a free has ended the access, whose thread has still read what it has.
 // `written` is the time of that thread's first write to the word, from this access on. `read` is
-// that of its last read in this role, or else 0. With a Trace as a field, this would take 40 bytes
-// and not 32.
+// that of its last read in this role, or else 0.
+// For proofs, `time` and `stamp` are the access's own.
 type Record {
   mark: Mark,
   held: Held,
