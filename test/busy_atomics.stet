@@ -1,18 +1,11 @@
 // Checks that a word's memory doesn't grow with its accesses, and runs atomics at the largest
 // sizes.
-import racedetector { Detector, Instruction, Lock, Refusal, Word, main_thread }
-import tasks
+import racedetector { Detector, Instruction, Lock, Word, main_thread }
+import /tests/helpers { mebibyte, within_budget }
 
 const rounds = 1_000_000
 const max_threads = 65_536
 const flag: Word = 0
-
-fn within_budget(name: Str, megabytes: Int, program: concurrent fn() fails Refusal) {
-  budget = tasks.Limits { cpu: :total(30s), memory: Size(megabytes << 20) }
-  tasks.isolated(limits: budget, program) catch tasks.StopReport(report) {
-    panic("{name} was stopped: {report}")
-  }
-}
 
 // Eight threads do all that's atomic to one word, under ever new instructions and sets of locks.
 // With over 1,024 idlers, their marks are spilled.
@@ -69,15 +62,26 @@ fn gather(worker_count: Size, flag_count: Int) {
 }
 
 fn main() {
-  within_budget("one busy word", 8, () => hammer(0))
-  within_budget("one busy word with spilled marks", 12, () => hammer(1_024))
-  within_budget("short threads", 32, () => come_and_go())
+  within_budget("one busy word", cpu: 30s, bytes: 8 * mebibyte, () => hammer(0))
+  within_budget(
+    "one busy word with spilled marks",
+    cpu: 30s,
+    bytes: 12 * mebibyte,
+    () => hammer(1_024),
+  )
+  within_budget("short threads", cpu: 30s, bytes: 32 * mebibyte, () => come_and_go())
   within_budget(
     "the most threads, with a flag each",
-    64,
+    cpu: 30s,
+    bytes: 64 * mebibyte,
     () => gather(max_threads - 1, max_threads),
   )
 
   // Like threads that share a lock, these take memory by the square of their number.
-  within_budget("4,096 threads with one counter", 128, () => gather(4_096, 1))
+  within_budget(
+    "4,096 threads with one counter",
+    cpu: 30s,
+    bytes: 128 * mebibyte,
+    () => gather(4_096, 1),
+  )
 }

@@ -1,13 +1,13 @@
 // Checks that a thread that locks hand over hand doesn't use ever more memory.
 import racedetector { Detector, Lock, Word, main_thread }
 import random
-import tasks
+import /tests/helpers { mebibyte, within_budget }
 
 const steps = 5_000_000
 const node_count = 1_000
 
 // Each walk needs under 8 MB. Keeping just 4 bytes for each step would be too much.
-const budget = tasks.Limits { cpu: :total(30s), memory: 16 << 20 }
+const bytes = 16 * mebibyte
 
 // A thread walks round a ring, and locks a node ahead before it lets go of the one behind. So it
 // never holds no locks, and never releases its newest. Its strides vary, so that its laps differ.
@@ -34,12 +34,8 @@ fn walk(most_held: Int, does_store: Bool) {
 fn main() {
   for most_held in [2, 3, 100] {
     for does_store in [false, true] {
-      tasks.isolated(
-        limits: budget,
-        () => walk(most_held, does_store),
-      ) catch tasks.StopReport(why) {
-        panic("a walk that holds {most_held} locks was stopped: {why}")
-      }
+      name = "a walk that holds {most_held} locks"
+      within_budget(name, cpu: 30s, bytes, () => walk(most_held, does_store))
     }
   }
 }

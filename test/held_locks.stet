@@ -1,24 +1,19 @@
 // Checks that an event costs no more time or memory when its thread holds many locks.
-import racedetector { Detector, Lock, Refusal, Thread, Word, main_thread }
+import racedetector { Detector, Lock, Thread, Word, main_thread }
 import random
-import tasks
+import /tests/helpers { mebibyte, within_budget }
 
 const row_count = 100_000
 
 // Each program here needs about a fifth of a second, and about 100 MB at most.
-const budget = tasks.Limits { cpu: :total(5s), memory: 256 << 20 }
+const cpu = 5s
+const bytes = 256 * mebibyte
 
 // Which of its locks a thread releases next.
 type Choice = newest | oldest | either_end | at_random
 
 // When another thread reads the rows that are written.
 type Scan = before | after
-
-fn within_budget(name: Str, program: concurrent fn() fails Refusal) {
-  tasks.isolated(limits: budget, program) catch tasks.StopReport(report) {
-    panic("{name} was stopped: {report}")
-  }
-}
 
 // A thread locks and writes each row, and never keeps more than `most_held` locks. At the end it
 // releases the rest.
@@ -81,13 +76,13 @@ fn main() {
   for most_held in [2, 30, 1_000, 30_000, row_count] {
     for choice in Choice.all {
       name = "holding {most_held} locks and releasing {choice.name}"
-      within_budget(name, () => {
+      within_budget(name, cpu, bytes, () => {
         var detector = Detector.new()
         write_rows(edit detector, most_held, choice)
       })
 
       for scan in Scan.all {
-        within_budget("{name}, with a scan {scan.name}", () => {
+        within_budget("{name}, with a scan {scan.name}", cpu, bytes, () => {
           var detector = Detector.new()
           write_and_scan(edit detector, most_held, choice, scan)
         })

@@ -1,11 +1,8 @@
 // Runs the detector at sizes that the other tests don't reach.
 import racedetector { Detector, Instruction, Lock, Thread, Word, main_thread }
+import /tests/helpers { ensure }
 
 const max_threads = 65_536
-
-fn ensure(is_true: Bool, what: Str) {
-  if not is_true { panic("expected that {what}") }
-}
 
 // Every thread that there's room for reads one word, and all but the last are joined.
 fn most_threads() {

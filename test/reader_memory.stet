@@ -1,8 +1,8 @@
 // Makes up programs that read and clear their words in many orders and spacings, and holds each to
 // memory that's in proportion to the readers of its busiest moment.
-import racedetector { Detector, Thread, Word, main_thread }
+import racedetector { Detector, Word, main_thread }
 import random
-import tasks
+import /tests/helpers { one_of, pass_barrier, within_budget }
 
 const page_size = 256
 const max_pages = 4_096
@@ -29,8 +29,6 @@ data Plan {
   is_interleaved: Bool,
   clearing: Clearing,
 }
-
-fn one_of<T: Copy>(edit rng: random.Rng, choices: [T]) -> T { choices[rng.below(choices.size)] }
 
 fn any_plan(edit rng: random.Rng) -> Plan {
   threads = one_of(edit rng, [4, 8, 16, 64, 127, 200])
@@ -84,15 +82,6 @@ fn Plan.budget(self) -> Int {
     + bytes_per_reader * (kept * (@pages() - 1) + loads.size)
 }
 
-fn pass_barrier(edit detector: Detector, threads: [Thread]) {
-  for _ in 0..2 {
-    for thread in threads {
-      detector.acquire(thread, 0)
-      detector.release(thread, 0)
-    }
-  }
-}
-
 fn Plan.run(self) {
   var detector = Detector.new()
   workers = List.filled_by(@threads, _ => detector.start(main_thread))
@@ -116,17 +105,11 @@ fn Plan.run(self) {
   if not detector.races().is_empty() { panic("a correct program has no races") }
 }
 
-fn main() -> u8 {
-  var failures: u8 = 0
+fn main() {
   for seed in 0..120 {
     var rng = random.new(seed)
     plan = any_plan(edit rng)
-    limits = tasks.Limits { cpu: :total(30s), memory: plan.budget() }
-    tasks.isolated(limits, () => plan.run()) catch tasks.StopReport(_) {
-      Log.line("seed {seed} was stopped, with {plan.budget()} bytes for {plan}")
-      failures += 1
-    }
+    bytes = plan.budget()
+    within_budget("seed {seed}, with {bytes} bytes for {plan},", cpu: 30s, bytes, () => plan.run())
   }
-
-  min(failures, 1)
 }

@@ -1,16 +1,9 @@
 // Runs programs that free their memory at full size, and limits their time and memory.
-import racedetector { Detector, Refusal, Word, main_thread }
+import racedetector { Detector, Word, main_thread }
 import random
-import tasks
+import /tests/helpers { mebibyte, within_budget }
 
 const object_words = 4
-
-fn within_budget(name: Str, megabytes: Int, program: concurrent fn() fails Refusal) {
-  budget = tasks.Limits { cpu: :total(30s), memory: Size(megabytes << 20) }
-  tasks.isolated(limits: budget, program) catch tasks.StopReport(report) {
-    panic("{name} was stopped: {report}")
-  }
-}
 
 // Eight workers make and drop counted objects, in 1,000 blocks. An object's maker hands it to two
 // readers, who may be anyone, and the last of those drops it. They release by their updates, or
@@ -99,8 +92,8 @@ fn unordered_frees() {
 }
 
 fn main() {
-  within_budget("counted objects", 8, () => counted_objects())
-  within_budget("a huge stack", 400, () => huge_stack())
-  within_budget("untouched blocks", 2, () => untouched_blocks())
-  within_budget("unordered frees", 2, () => unordered_frees())
+  within_budget("counted objects", cpu: 30s, bytes: 8 * mebibyte, () => counted_objects())
+  within_budget("a huge stack", cpu: 30s, bytes: 400 * mebibyte, () => huge_stack())
+  within_budget("untouched blocks", cpu: 30s, bytes: 2 * mebibyte, () => untouched_blocks())
+  within_budget("unordered frees", cpu: 30s, bytes: 2 * mebibyte, () => unordered_frees())
 }

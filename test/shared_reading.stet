@@ -1,13 +1,8 @@
 // Limits the memory of programs whose threads read the same words.
-import racedetector { Detector, Refusal, Thread, Word, main_thread }
-import tasks
+import racedetector { Detector, Thread, Word, main_thread }
+import /tests/helpers { pass_barrier, within_budget }
 
-fn within_budget(name: Str, bytes: Int, program: concurrent fn() fails Refusal) {
-  budget = tasks.Limits { cpu: :total(60s), memory: bytes }
-  tasks.isolated(limits: budget, program) catch tasks.StopReport(report) {
-    panic("{name} was stopped: {report}")
-  }
-}
+const cpu = 60s
 
 fn start_threads(edit detector: Detector, count: Size) -> List<Thread> {
   List.filled_by(count, _ => detector.start(main_thread))
@@ -58,15 +53,6 @@ fn dealt_array(threads: Size, passes: Int) {
   if named != [(5, 2), (6, 1)] { panic("word 5 has the wrong readers") }
 }
 
-fn pass_barrier(edit detector: Detector, threads: [Thread]) {
-  for _ in 0..2 {
-    for thread in threads {
-      detector.acquire(thread, 0)
-      detector.release(thread, 0)
-    }
-  }
-}
-
 // In each round 256 threads read a word that's then overwritten, and two read one that isn't.
 fn one_busy_word() {
   var detector = Detector.new()
@@ -84,10 +70,12 @@ fn one_busy_word() {
 }
 
 fn main() {
-  within_budget("overwritten chunks", 40_000_000, () => chunks(is_freed: false))
-  within_budget("freed chunks", 40_000_000, () => chunks(is_freed: true))
-  within_budget("a dealt array", 500_000_000, () => dealt_array(threads: 64, passes: 1))
-  within_budget("one for 8 threads", 500_000_000, () => dealt_array(threads: 8, passes: 2))
-  within_budget("one for 16 threads", 500_000_000, () => dealt_array(threads: 16, passes: 2))
-  within_budget("one busy word", 30_000_000, () => one_busy_word())
+  within_budget("overwritten chunks", cpu, bytes: 40_000_000, () => chunks(is_freed: false))
+  within_budget("freed chunks", cpu, bytes: 40_000_000, () => chunks(is_freed: true))
+  for (threads, passes) in [(64, 1), (8, 2), (16, 2)] {
+    name = "an array that's dealt to {threads} threads"
+    within_budget(name, cpu, bytes: 500_000_000, () => dealt_array(Size(threads), passes))
+  }
+
+  within_budget("one busy word", cpu, bytes: 30_000_000, () => one_busy_word())
 }

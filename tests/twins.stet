@@ -2,6 +2,7 @@
 // their answers ever differ.
 import racedetector { Access, Detector, Kind, Ordering, Race, Thread, main_thread }
 import random
+import ./helpers { ensure, one_of }
 import ./plain { PlainDetector, PlainRace, Visit }
 
 // What a program is like. Its threads mostly keep to their own arrays, load from a table, and lock
@@ -63,8 +64,6 @@ pub fn any_sweeping_shape(edit rng: random.Rng, workers: Int) -> Shape {
     sweep_odds: 15,
   }
 }
-
-fn one_of<T: Copy>(edit rng: random.Rng, choices: [T]) -> T { choices[rng.below(choices.size)] }
 
 const table_array = 0
 const record_array = 1
@@ -204,7 +203,10 @@ fn Twins.free(edit self, thread: Int, array: Int) {
   count = min(wanted, u64.max_value() - first)
   @detector.free(@threads[thread], first, count)
   @plain.free(thread, first, count)
-  ensure(@detector.shared_word_count() == @plain.shared_word_count, "the number of shared words")
+  ensure(
+    @detector.shared_word_count() == @plain.shared_word_count,
+    "both have as many shared words",
+  )
 }
 
 fn Twins.word_at(self, array: Int, n: Int) -> u64 { u64(array) *% @shape.word_stride +% u64(n) }
@@ -239,9 +241,15 @@ fn Twins.access(
   }
 
   @plain.access(thread, word, kind, instruction, ordering)
-  ensure(@detector.races().size == @plain.races.size, "the number of races")
-  ensure(@detector.shared_word_count() == @plain.shared_word_count, "the number of shared words")
-  ensure((@detector.first_race(word) is not none) == @plain.first_races.has(word), "a word's race")
+  ensure(@detector.races().size == @plain.races.size, "both have as many races")
+  ensure(
+    @detector.shared_word_count() == @plain.shared_word_count,
+    "both have as many shared words",
+  )
+  ensure(
+    (@detector.first_race(word) is not none) == @plain.first_races.has(word),
+    "both agree on whether a word has raced",
+  )
 }
 
 fn Twins.any_instruction(edit self) -> u64 {
@@ -259,11 +267,11 @@ fn Twins.start(edit self, parent: Int) -> Int {
 fn Twins.try_acquire(edit self, thread: Int, lock: u64) -> Bool {
   is_free = @busy.all(other => other == thread or not @plain.holds(other).has(lock))
   @detector.acquire(@threads[thread], lock) catch :held_by_other(_, _) {
-    ensure(not is_free, "whether a lock is free")
+    ensure(not is_free, "a free lock is granted")
     return false
   }
 
-  ensure(is_free, "whether a lock is free")
+  ensure(is_free, "a held lock is refused")
   @plain.acquire(thread, lock)
   true
 }
@@ -274,10 +282,13 @@ fn Twins.release(edit self, thread: Int, lock: u64) {
 }
 
 fn Twins.compare_reports(self) {
-  ensure(@detector.races().map(as_plain) == @plain.races, "the list of races")
-  ensure(@detector.racy_words() == @plain.first_races.keys(), "the racy words")
+  ensure(@detector.races().map(as_plain) == @plain.races, "both list the same races")
+  ensure(@detector.racy_words() == @plain.first_races.keys(), "both have the same racy words")
   for word, race in @plain.first_races {
-    ensure(@detector.first_race(word).map(as_plain) == race, "the first race on word {word}")
+    ensure(
+      @detector.first_race(word).map(as_plain) == race,
+      "both have the same first race on word {word}",
+    )
   }
 }
 
@@ -293,8 +304,4 @@ fn as_visit(word: u64, access: Access) -> Visit {
     instruction: access.instruction,
     locks: access.locks,
   }
-}
-
-fn ensure(do_agree: Bool, what: Str) {
-  if not do_agree { panic("the detector and the plain version differ in {what}") }
 }
