@@ -1,6 +1,7 @@
 // Gives the same events to the detector and to the model, and checks every rule after each one.
 import racedetector { Access, Detector, Kind, Ordering, Race, Thread, main_thread }
 import random
+import ./helpers
 import ./model { Model, Visit }
 
 // With so few words, locks and instructions, steps often share them.
@@ -71,13 +72,7 @@ fn Trial.access(
   listed_before = copy @detector.races()
   thread = @threads[number]
   was_accepted = is_accepted(() => {
-    match kind {
-      :load => @detector.load(thread, word, instruction)
-      :store => @detector.store(thread, word, instruction)
-      :atomic_load => @detector.atomic_load(thread, word, instruction, ordering)
-      :atomic_store => @detector.atomic_store(thread, word, instruction, ordering)
-      :atomic_update => @detector.atomic_update(thread, word, instruction, ordering)
-    }
+    helpers.access(edit @detector, thread, kind, word, instruction, ordering)
   })
 
   expect was_accepted == @model.can_access(number, kind, ordering)

@@ -1,5 +1,5 @@
 // What several tests and scripts need. The model and the plain version use none of it.
-import racedetector { Detector, Refusal, Thread }
+import racedetector { Detector, Instruction, Kind, Ordering, Refusal, Thread, Word }
 import random
 import tasks
 
@@ -24,6 +24,24 @@ pub fn within_budget(
 }
 
 pub fn one_of<T: Copy>(edit rng: random.Rng, choices: [T]) -> T { choices[rng.below(choices.size)] }
+
+// Makes the detector's call for a kind of access. A plain one ignores `ordering`.
+pub fn access(
+  edit detector: Detector,
+  thread: Thread,
+  kind: Kind,
+  word: Word,
+  instruction: Instruction,
+  ordering: Ordering = :relaxed,
+) {
+  match kind {
+    :load => detector.load(thread, word, instruction)
+    :store => detector.store(thread, word, instruction)
+    :atomic_load => detector.atomic_load(thread, word, instruction, ordering)
+    :atomic_store => detector.atomic_store(thread, word, instruction, ordering)
+    :atomic_update => detector.atomic_update(thread, word, instruction, ordering)
+  }
+}
 
 // Orders each of the threads after all that the others have done, by passing lock 0 round twice.
 pub fn pass_barrier(edit detector: Detector, threads: [Thread]) {

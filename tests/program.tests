@@ -1,5 +1,6 @@
 // A small program, as a user would report it. Each access has its own instruction.
 import racedetector { Detector, Kind, Ordering, Thread, Word, main_thread }
+import ./helpers
 
 pub const d: Word = 0x100
 pub const e: Word = 0x101
@@ -7,7 +8,7 @@ pub const f: Word = 0x102
 
 pub type Program { pub detector: Detector, instruction: u64 = 0 }
 
-// Returns a program whose main thread has started two others.
+// Returns a program whose main thread has started two others, which nothing orders.
 pub fn begin() -> (Program, Thread, Thread) {
   var detector = Detector.new()
   a = detector.start(main_thread)
@@ -23,13 +24,7 @@ pub fn Program.access(
   ordering: Ordering = :relaxed,
 ) {
   @instruction += 1
-  match kind {
-    :load => @detector.load(thread, word, @instruction)
-    :store => @detector.store(thread, word, @instruction)
-    :atomic_load => @detector.atomic_load(thread, word, @instruction, ordering)
-    :atomic_store => @detector.atomic_store(thread, word, @instruction, ordering)
-    :atomic_update => @detector.atomic_update(thread, word, @instruction, ordering)
-  }
+  helpers.access(edit @detector, thread, kind, word, @instruction, ordering)
 }
 
 pub fn Program.racing_words(self) -> List<Word> { @detector.races().map(race => race.word) }

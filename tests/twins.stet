@@ -232,14 +232,7 @@ fn Twins.access(
 ) {
   word = @word_at(array, n)
   instruction = @any_instruction()
-  match kind {
-    :load => @detector.load(@threads[thread], word, instruction)
-    :store => @detector.store(@threads[thread], word, instruction)
-    :atomic_load => @detector.atomic_load(@threads[thread], word, instruction, ordering)
-    :atomic_store => @detector.atomic_store(@threads[thread], word, instruction, ordering)
-    :atomic_update => @detector.atomic_update(@threads[thread], word, instruction, ordering)
-  }
-
+  helpers.access(edit @detector, @threads[thread], kind, word, instruction, ordering)
   @plain.access(thread, word, kind, instruction, ordering)
   ensure(@detector.races().size == @plain.races.size, "both have as many races")
   ensure(
