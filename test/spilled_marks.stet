@@ -1,7 +1,9 @@
 // Wears a detector until its marks no longer fit in 64 bits, and then compares it with the plain
-// version, so that packed and spilled marks meet on the same pages and words.
+// version, so that packed and spilled marks meet on the same pages and words. It also limits the
+// memory that spilled marks take.
 import racedetector { Detector, Instruction, Lock, Word, main_thread }
 import random
+import /tests/helpers { ensure, within_budget }
 import /tests/twins { Shape }
 
 const packed_counters = 1 << 27
@@ -66,7 +68,21 @@ fn with_no_room_for_instructions() {
   }
 }
 
+// Past 1,024 slots every store makes a site, and only collections keep those from piling up.
+fn with_a_high_slot() {
+  word: Word = 0x100
+  var detector = Detector.new()
+  threads = List.filled_by(1_026, _ => detector.start(main_thread))
+  (reader, writer) = (threads[0], threads[1_025])
+  for n in 1..=5_000_000 { detector.store(writer, word, Instruction(n)) }
+  detector.load(reader, word, 0)
+
+  named = detector.races().map(race => (race.earlier.thread.number, race.earlier.instruction))
+  ensure(named == [(1_026, 1)], "the only race is with the first store")
+}
+
 fn main() {
+  within_budget("stores from a high slot", cpu: 30s, bytes: 20_000_000, () => with_a_high_slot())
   with_a_high_counter()
   with_no_room_for_instructions()
 }

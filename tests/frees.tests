@@ -1,5 +1,5 @@
 // Small programs that free their memory.
-import racedetector { Kind, Refusal, Word, main_thread }
+import racedetector { Access, Kind, Race, Refusal, Word, main_thread }
 import ./program { Program, begin, d, e, f }
 
 const last_word = Word.max_value()
@@ -59,6 +59,20 @@ test "a block can end at the last word, and can't go past it" {
   expect program.racing_words() == if count == 1 { [] } else { [last_word] }
 }
 
+test "a block can have every word but the first" {
+  var (program, a, b) = begin()
+  (first, count) = (each(Word(1), 2), u64.max_value())
+  for word in [0, last_word] { program.access(a, :store, word) }
+  if first == 1 {
+    program.detector.free(a, first, count)
+  } else {
+    expect program.detector.free(a, first, count) fails Refusal.past_last_word(first, count)
+  }
+
+  for word in [0, last_word] { program.access(b, :store, word) }
+  expect program.detector.racy_words() == if first == 1 { [0] } else { [0, last_word] }
+}
+
 expect "{Refusal.past_last_word(last_word, 2)}"
   == "2 words from 0xffffffffffffffff go past the last word"
 
@@ -76,6 +90,20 @@ test "a free leaves locks alone, and a joined thread's is refused" {
   expect detector.free(a, e, each(u64(0), 1)) fails Refusal.not_running(a)
   detector.store(b, e, 3)
   expect detector.racy_words() == [e]
+}
+
+test "a lock that's named by its address keeps its order when its block is freed" {
+  var (program, a, b) = begin()
+  next_lock = each(d, 0x200)
+  program.access(a, :store, e)
+  program.detector.acquire(a, d)
+  program.detector.release(a, d)
+  program.detector.free(a, d, 1)
+  program.detector.acquire(b, next_lock)
+  program.access(b, :store, e)
+
+  expect program.detector.races().map(race => (race.word, race.earlier.thread, race.later.thread))
+    == if next_lock == d { [] } else { [(e, a, b)] }
 }
 
 test "a free ends another thread's access just if it comes after that" {
@@ -340,6 +368,23 @@ test "a write that has been read doesn't end the load of an earlier thread in it
   program.access(b, :store, f)
 
   expect named_instructions(program) == [1]
+}
+
+test "a load that outlasts its slot's later ones is named with its own thread and locks" {
+  var (program, a, b) = begin()
+  program.detector.acquire(a, 0xa)
+  program.access(a, :atomic_load, f)
+  program.detector.release(a, 0xa)
+  program.detector.join(main_thread, a)
+  heir = program.detector.start(main_thread)
+  for kind in [Kind.atomic_load, :atomic_store] { program.access(heir, kind, f) }
+  program.access(b, :atomic_load, f)
+  program.detector.free(b, f, 1)
+  program.access(b, :store, f)
+
+  earlier = Access { thread: a, kind: :atomic_load, instruction: 1, locks: [0xa] }
+  later = Access { thread: b, kind: :store, instruction: 5, locks: [] }
+  expect program.detector.races() == [Race { word: f, earlier, later }]
 }
 
 test "reading a word ends none of its plain accesses" {
