@@ -11,6 +11,12 @@ fn Detector.pairs(self) -> List<(Instruction, Instruction)> {
   @races().map(race => (race.earlier.instruction, race.later.instruction))
 }
 
+// Starts a thread whose slot doesn't fit in a packed mark, so that each of its accesses has a site.
+fn Detector.start_spilling(edit self) -> Thread {
+  for _ in 0..1_024 { _ = @start(main_thread) }
+  @start(main_thread)
+}
+
 test "a report names both accesses" {
   var (program, a, b) = begin()
   edit detector = program.detector
@@ -147,9 +153,22 @@ test "only a lock's holder can release it" {
   expect detector.release(a, red) fails Refusal.not_held(red, a)
 }
 
+// Collects, and then has new names take over whichever nodes that has freed.
+fn Detector.recycle_names(edit self) {
+  @collect_sites()
+  for lock in 100..110 {
+    @acquire(main_thread, Lock(lock))
+    @release(main_thread, Lock(lock))
+  }
+}
+
 test "old accesses and held locks are still named after a collection" {
   var (program, a, b) = begin()
   edit detector = program.detector
+  if each(false, true) {
+    (a, b) = (detector.start_spilling(), detector.start_spilling())
+  }
+
   shared_word = e + 1
   detector.acquire(a, red)
   detector.store(a, d, 1)
@@ -159,23 +178,13 @@ test "old accesses and held locks are still named after a collection" {
   detector.release(a, red)
   detector.acquire(main_thread, blue)
 
-  // The new sites take over whichever nodes the collection has freed.
-  detector.collect_sites()
+  detector.recycle_names()
   for n in 10..100 { detector.store(b, Word(n), Instruction(n)) }
   for word in [d, e, shared_word] { detector.store(main_thread, word, 5) }
 
   expect detector.pairs() == [(1, 5), (2, 5), (3, 5), (4, 5)]
   expect detector.races().map(race => race.earlier.locks) == [[red], [red], [red], []]
   expect detector.races().all(race => race.later.locks == [blue])
-}
-
-// Collects, and then has new names take over whichever nodes that has freed.
-fn Detector.recycle_names(edit self) {
-  @collect_sites()
-  for lock in 100..110 {
-    @acquire(main_thread, Lock(lock))
-    @release(main_thread, Lock(lock))
-  }
 }
 
 test "a collection keeps a name that only a free lock has" {
@@ -219,8 +228,8 @@ test "a collection keeps a name that only an atomic access has" {
   var (program, a, b) = begin()
   edit detector = program.detector
 
-  // Past 1,024 slots a mark is spilled, and its site has the name.
-  for _ in 0..each(0, 1_024) { a = detector.start(main_thread) }
+  // A spilled mark's site has the name.
+  if each(false, true) { a = detector.start_spilling() }
   for lock in [red, blue] { detector.acquire(a, lock) }
   access(edit detector, a, :atomic_update, d, 1)
   for lock in [red, blue] { detector.release(a, lock) }
@@ -250,7 +259,7 @@ test "a word's first race keeps its locks when nothing else has their names" {
     == ([red, blue], [1, 2])
 }
 
-test "a site from before a collection isn't handed out after it" {
+test "a name from before a collection isn't handed out after it" {
   var (program, a, b) = begin()
   edit detector = program.detector
   detector.acquire(a, red)
@@ -263,17 +272,24 @@ test "a site from before a collection isn't handed out after it" {
   expect detector.races().map(race => race.later.locks) == [[red]]
 }
 
-test "no event leaves a collection overdue" {
+// This and the next make more names than are allowed between two collections.
+test "no access leaves a collection overdue" {
   set_time_limit(120s)
   var detector = Detector.new()
-  event = each(0..3)
+  (thread, kind) = (detector.start_spilling(), each(Kind.all))
   for n in 0..70_000 {
-    match event {
-      0 => detector.load(main_thread, Word(n), Instruction(n))
-      1 => detector.store(main_thread, Word(n), Instruction(n))
-      else => detector.acquire(main_thread, Lock(n))
-    }
+    access(edit detector, thread, kind, Word(n), Instruction(n))
+    expect not detector.marks.sites.is_collection_due()
+  }
 
+  expect detector.marks.sites.has_made_sites
+}
+
+test "no acquire leaves a collection overdue" {
+  set_time_limit(120s)
+  var detector = Detector.new()
+  for n in 0..70_000 {
+    detector.acquire(main_thread, Lock(n))
     expect not detector.marks.sites.is_collection_due()
   }
 }

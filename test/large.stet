@@ -45,7 +45,7 @@ fn recursive_fork_and_join() {
   ensure(can_run_fib(22) and not can_run_fib(23), "the slots run out where README says")
 }
 
-// Each word is stored under a lock of its own, which makes enough sites for several collections.
+// Each word is stored under a lock of its own, which makes enough names for several collections.
 fn many_locks() {
   count = 300_000
   var detector = Detector.new()
