@@ -6,7 +6,8 @@
 //
 // A free also ends the writes that its thread has since read, with their threads' earlier loads.
 // That goes by thread and not by slot, so a word keeps one more load for a slot: the last by a
-// thread that left the slot with no write after it. No later load is sure to last as long.
+// thread that left the slot with no write after it. That load is stranded: no later one is sure to
+// last as long.
 part proofs/atomics
 
 import ./block { Free, Span, free_of }
@@ -21,22 +22,29 @@ import ./threads { Thread, main_thread, slot_for }
 // The number of atomic accesses that came before one, on any word.
 pub type Time = u64
 
-const not_yet = Time.max_value()
-
+// Which of its slot's accesses a record is. A word's records are sorted by slot, and then in the
+// order of these cases. So a slot's loads are reported before its write, and `add_record` finds its
+// last load just before its last write.
 type Role = stranded_load | last_load | last_write
 
-// `kind` is none once a free has ended the access, whose thread has still read what it has.
-// `written` is the time of that thread's first write to the word, from this access on. `read` is
-// that of its last read in this role, or else 0.
-// For proofs, `time` and `stamp` are the access's own.
+// One atomic access to a word.
 type Record {
   mark: Mark,
   held: Held,
   slot: Slot,
   role: Role,
-  kind: Kind?,
-  written: Time,
-  read: Time,
+  kind: Kind,
+
+  // Whether a free has ended the access. It then races with nothing, but `last_read` still counts.
+  is_ended: Bool = false,
+
+  // When its thread first wrote the word, from this access on.
+  first_write: Time?,
+
+  // When its thread last read the word, by this access or by one of its own that this replaced.
+  last_read: Time?,
+
+  // For proofs, these are the access's own.
   time: ProofOnly<Time>,
   stamp: ProofOnly<Stamp>,
 }
@@ -59,13 +67,15 @@ spec fn Atomics.records(self, word: Word) -> [Record] {
 pub spec fn Atomics.has(self, word: Word) -> Bool { @words.has(word) }
 
 pub spec fn Atomics.remembers(self, word: Word, kind: Kind, mark: Mark) -> Bool {
-  any record in @records(word) { record.kind == kind and record.mark == mark }
+  any record in @records(word) {
+    not record.is_ended and record.kind == kind and record.mark == mark
+  }
 }
 
 pub spec fn Atomics.is_valid(self, marks: Marks) -> Bool {
   every word: Word {
     every record in @records(word) {
-      record.kind?.is_atomic != false
+      record.kind.is_atomic
         and marks.can_read(record.mark)
         and slot_of(marks.stamp_in(record.mark)) == record.slot
         and marks.is_mark_of(record.mark, record.stamp, record.visit(@log).instruction)
@@ -75,7 +85,7 @@ pub spec fn Atomics.is_valid(self, marks: Marks) -> Bool {
 
 // Whether an access has a record that no free has ended.
 pub spec fn Atomics.keeps(self, visit: Visit) -> Bool {
-  any record in @records(visit.word) { record.kind is not none and record.visit(@log) == visit }
+  any record in @records(visit.word) { not record.is_ended and record.visit(@log) == visit }
 }
 
 pub spec fn Atomics.stands_in_for(self, visit: Visit) -> Bool {
@@ -199,8 +209,8 @@ internal fn Atomics.record(
     slot: slot_of(since),
     role: if kind.writes { :last_write } else { :last_load },
     kind,
-    written: if kind.writes { @now } else { not_yet },
-    read: if kind == :atomic_store { 0 } else { @now },
+    first_write: if kind.writes { @now } else { none },
+    last_read: if kind == :atomic_store { none } else { @now },
     time: proof_only(visit.time),
     stamp: proof_only(visit.stamp),
   }
@@ -323,26 +333,31 @@ inline fn Atomics.free_word(
   claim @has_freed(free_of(word, clock, marks), thread, old self) and result == not @has(word)
 
   edit records = @words.get(word) else return true
-  read =
-    max(read_in(records, :last_load, since, marks), read_in(records, :last_write, since, marks))
+  last_read = later_of(
+    last_read_in(records, :last_load, since, marks),
+    last_read_in(records, :last_write, since, marks),
+  )
+
   spec before = records
   prove before == (old self).records(word)
-  proof reads_are_known(before, word, (old self).log, thread, since, read)
+  proof reads_are_known(before, word, (old self).log, thread, since, last_read)
   for edit record in records {
-    if record.written < read or clock.covers(marks.stamp(record.mark)) { record.kind = none }
+    if record.is_written_before(last_read) or clock.covers(marks.stamp(record.mark)) {
+      record.is_ended = true
+    }
   }
 
   prove records.size == before.size and every at, last in before {
     records[at]
-      == if last.written < read or clock.covers(last.stamp) {
-        Record { ..last, kind: none }
+      == if is_before(last.first_write, last_read) or clock.covers(last.stamp) {
+        Record { ..last, is_ended: true }
       } else {
         last
       }
   }
 
   proof ending_continues(before, records, word, (old self).log)
-  if records.any(record => record.kind is not none) { return false }
+  if records.any(record => not record.is_ended) { return false }
 
   @words.swap_remove(word)
   true
@@ -351,20 +366,29 @@ inline fn Atomics.free_word(
 // A record replaces the one that has its key.
 fn Record.key(self) -> Int { key_of(@slot, @role) }
 
-fn key_of(slot: Slot, role: Role) -> Int { 3 * Int(slot) + Int(role) }
+fn key_of(slot: Slot, role: Role) -> Int { Role.all.size * Int(slot) + Int(role) }
 
 // Returns this access, if a plain one races with it.
 inline fn Record.rival(self, plain: Kind, clock: Clock, marks: Marks) -> Rival? {
   claim (result is not none) == @is_rival(Check { kind: plain, word: 0, mark: blank, clock, marks })
   claim if result is some(rival) { @kind == rival.kind and rival.trace.mark == @mark }
 
-  kind = try @kind
-  if not kinds_conflict(kind, plain) or clock.covers(marks.stamp(@mark)) { return none }
-  Rival { kind, trace: Trace { mark: @mark, held: @held } }
+  if @is_ended or not kinds_conflict(@kind, plain) or clock.covers(marks.stamp(@mark)) {
+    return none
+  }
+
+  Rival { kind: @kind, trace: Trace { mark: @mark, held: @held } }
 }
 
 // Whether this is an access by the running thread in its slot, whose first stamp was `since`.
 inline fn Record.is_since(self, since: Stamp, marks: Marks) -> Bool { marks.stamp(@mark) >= since }
+
+// Whether this access is a write that came before a read, or its thread followed it with one.
+inline fn Record.is_written_before(self, read: Time?) -> Bool {
+  @first_write is some(write_time) and read is some(read_time) and write_time < read_time
+}
+
+inline fn later_of(a: Time?, b: Time?) -> Time? { max(a else return b, b else return a) }
 
 inline fn find(records: [Record], slot: Slot, role: Role) -> Record? {
   proved require is_by_key(records)
@@ -380,43 +404,50 @@ inline fn find(records: [Record], slot: Slot, role: Role) -> Record? {
   if record.key() == key_of(slot, role) { record } else { none }
 }
 
-// Returns when a running thread last read the word in one role, or else 0.
-inline fn read_in(records: [Record], role: Role, since: Stamp, marks: Marks) -> Time {
+// Returns when a running thread last read the word in one role.
+inline fn last_read_in(records: [Record], role: Role, since: Stamp, marks: Marks) -> Time? {
   proved require is_by_key(records) and has_stamps(records, marks)
   claim every record in records {
-    record.role != role or not record.is_own(since) or record.read <= result
+    record.role != role or not record.is_own(since) or is_no_later(record.last_read, result)
   }
 
-  claim result == 0 or any record in records { record.is_own(since) and record.read == result }
+  claim result is none
+    or any record in records { record.is_own(since) and record.last_read == result }
 
-  record = find(records, slot_of(since), role) else return 0
-  if record.is_since(since, marks) { record.read } else { 0 }
+  record = try find(records, slot_of(since), role)
+  if record.is_since(since, marks) { record.last_read } else { none }
 }
 
 // Puts the record of a new access among its word's, and brings its slot's others up to date.
 inline fn add_record(edit records: List<Record>, record: Record, since: Stamp, marks: Marks) {
   proved require is_by_key(records) and has_stamps(records, marks)
   proved require record.slot == slot_of(since) and record.role != :stranded_load
-  proved require record.role == :last_write or record.written == not_yet
-  proved require every last in records { last.written != not_yet or last.role != :last_write }
+  proved require record.role == :last_write or record.first_write is none
+  proved require every last in records { last.first_write is not none or last.role != :last_write }
   claim is_by_key(records) and has_added(records, old records, record, since)
 
   at = position_for(records, record.key())
-  if edit records.get(at - 1) is some(load)
-      and load.key() == key_of(record.slot, :last_load)
-      and load.written == not_yet
-      and load.is_since(since, marks) {
-    load.written = record.written
-  }
+  if record.role == :last_write { note_write(edit records[..at], record, since, marks) }
 
   prove records.size == (old records).size
     and every n, last in old records { records[n] == last.after(record, since) }
   last = put_at(edit records, at, record) else return
   if last.is_since(since, marks) {
-    records[at].read = max(last.read, record.read)
-  } else if last.written == not_yet and last.kind is not none {
+    records[at].last_read = later_of(last.last_read, record.last_read)
+  } else if last.first_write is none and not last.is_ended {
     stranded = Record { ..last, role: :stranded_load }
     _ = put_at(edit records, position_for(records, stranded.key()), stranded)
+  }
+}
+
+// Tells a thread's last load of the first write that follows it. `earlier` has the records that
+// sort before the write's, so it ends with the slot's last load if there is one.
+inline fn note_write(edit earlier: [Record], write: Record, since: Stamp, marks: Marks) {
+  edit load = earlier.last() else return
+  if load.key() == key_of(write.slot, :last_load)
+      and load.first_write is none
+      and load.is_since(since, marks) {
+    load.first_write = write.first_write
   }
 }
 

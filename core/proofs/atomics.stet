@@ -7,6 +7,16 @@ spec fn is_by_key(records: [Record]) -> Bool {
   }
 }
 
+// Whether two things both happened, and in this order.
+spec fn is_before(a: Time?, b: Time?) -> Bool {
+  a is some(first) and b is some(second) and first < second
+}
+
+// Whether something never happened, or happened no later than something else that did.
+spec fn is_no_later(a: Time?, b: Time?) -> Bool {
+  if a is some(first) { b is some(second) and first <= second }
+}
+
 spec fn is_in_time(log: [Visit]) -> Bool {
   every at, visit in log {
     visit.time == at and slot_of(visit.stamp) == slot_for(visit.thread)
@@ -16,7 +26,7 @@ spec fn is_in_time(log: [Visit]) -> Bool {
 spec fn is_true_to(records: [Record], word: Word, log: [Visit]) -> Bool {
   opaque
   (every record in records { record.is_true_to(word, log) })
-    and has_old_strays(records)
+    and has_old_stranded_loads(records)
     and has_last_reads(records, word, log)
 }
 
@@ -25,9 +35,10 @@ spec fn Record.is_true_to(self, word: Word, log: [Visit]) -> Bool {
     and @visit(log).word == word
     and @is_of(@visit(log))
     and @has_first_write(log)
-    and (@read == 0
-      or any read in log { reads(read, @visit(log).thread, word) and read.time == @read })
-    and (@role != :stranded_load or (@written == not_yet and has_left(@visit(log), log)))
+    and (@last_read is none or any read in log {
+      reads(read, @visit(log).thread, word) and read.time == @last_read
+    })
+    and (@role != :stranded_load or (@first_write is none and has_left(@visit(log), log)))
 }
 
 // The access that a record is of. No record's time is past the end of the log.
@@ -41,24 +52,27 @@ spec fn Record.is_of(self, visit: Visit) -> Bool {
     and @stamp == visit.stamp
     and slot_of(@stamp) == @slot
     and not is_plain(visit.kind)
-    and (@kind is none or @kind == visit.kind)
+    and @kind == visit.kind
     and (@role == :last_write) == writes(visit.kind)
 }
 
 spec fn Record.has_first_write(self, log: [Visit]) -> Bool {
   (every write in log {
-    not is_write_from(write, @visit(log)) or @written <= write.time
+    not is_write_from(write, @visit(log)) or (@first_write is some(first) and first <= write.time)
   })
-    and (@written == not_yet
-      or any write in log { is_write_from(write, @visit(log)) and write.time == @written })
+    and (@first_write is none or any write in log {
+      is_write_from(write, @visit(log)) and write.time == @first_write
+    })
 }
 
 // A stranded load is older than its slot's last.
-spec fn has_old_strays(records: [Record]) -> Bool {
-  every stray in records {
+spec fn has_old_stranded_loads(records: [Record]) -> Bool {
+  every stranded in records {
     every last in records {
-      if stray.role == :stranded_load and last.role == :last_load and stray.slot == last.slot {
-        stray.stamp <= last.stamp
+      if stranded.role == :stranded_load
+          and last.role == :last_load
+          and stranded.slot == last.slot {
+        stranded.stamp <= last.stamp
       }
     }
   }
@@ -74,7 +88,9 @@ spec fn has_last_reads(records: [Record], word: Word, log: [Visit]) -> Bool {
 }
 
 spec fn Record.knows_of(self, read: Visit, log: [Visit]) -> Bool {
-  @role != :stranded_load and @visit(log).thread == read.thread and @read >= read.time
+  @role != :stranded_load
+    and @visit(log).thread == read.thread
+    and is_no_later(read.time, @last_read)
 }
 
 // Whether another thread has taken over the slot of an access's own.
@@ -89,7 +105,7 @@ spec fn has_left(visit: Visit, log: [Visit]) -> Bool {
 // Whether whatever races with an access races with this record, and no free could end the record
 // and not the access.
 spec fn Record.stands_for(self, visit: Visit, log: [Visit]) -> Bool {
-  @kind is not none
+  not @is_ended
     and not is_plain(visit.kind)
     and writes(visit.kind) == writes(@visit(log).kind)
     and slot_of(visit.stamp) == @slot
@@ -109,7 +125,7 @@ spec fn has_added(records: [Record], before: [Record], new: Record, since: Stamp
       } else {
         last.key() == new.key()
           or records.has(last.after(new, since))
-          or (last.key() == new.key() - 1
+          or (last.key() == key_of(new.slot, :stranded_load)
             and any other in before { other.is_stranded_by(new, since) })
       }
     })
@@ -128,22 +144,23 @@ spec fn Record.is_own(self, since: Stamp) -> Bool { @slot == slot_of(since) and 
 
 // Whether this is `new`, with the later read of its own and of the record that it replaces.
 spec fn Record.is_made_from(self, new: Record, before: [Record], since: Stamp) -> Bool {
-  self == Record { ..new, read: @read }
-    and @read >= new.read
+  self == Record { ..new, last_read: @last_read }
+    and is_no_later(new.last_read, @last_read)
     and (every last in before {
-      last.key() != new.key() or not last.is_own(since) or @read >= last.read
+      last.key() != new.key() or not last.is_own(since) or is_no_later(last.last_read, @last_read)
     })
-    and (@read == new.read or any last in before { last.is_own(since) and @read == last.read })
+    and (@last_read == new.last_read
+      or any last in before { last.is_own(since) and @last_read == last.last_read })
 }
 
 spec fn Record.is_stranded_by(self, new: Record, since: Stamp) -> Bool {
-  @key() == new.key() and not @is_own(since) and @written == not_yet and @kind is not none
+  @key() == new.key() and not @is_own(since) and @first_write is none and not @is_ended
 }
 
 // What becomes of a record that `new` doesn't replace.
 spec fn Record.after(self, new: Record, since: Stamp) -> Record {
-  is_written = @is_own(since) and @role == :last_load and @written == not_yet
-  if is_written { Record { ..self, written: new.written } } else { self }
+  is_written = @is_own(since) and @role == :last_load and @first_write is none
+  if is_written { Record { ..self, first_write: new.first_write } } else { self }
 }
 
 proof fn adding_continues(
@@ -156,12 +173,12 @@ proof fn adding_continues(
 ) {
   longer = log + [visit]
 
-  require is_true_to(before, visit.word, log), is_in_time(longer), visit.time < not_yet
+  require is_true_to(before, visit.word, log), is_in_time(longer)
   require is_by_key(before), has_added(after, before, new, since)
   require is_running_since(longer, visit.thread, since), is_latest(visit, log)
-  require new.is_of(visit), new.kind is not none, new.role != :stranded_load
-  require new.written == if writes(visit.kind) { visit.time } else { not_yet }
-  require new.read == if visit.kind == :atomic_store { 0 } else { visit.time }
+  require new.is_of(visit), not new.is_ended, new.role != :stranded_load
+  require new.first_write == if writes(visit.kind) { visit.time } else { none }
+  require new.last_read == if visit.kind == :atomic_store { none } else { visit.time }
 
   claim is_true_to(after, visit.word, longer)
   claim any record in after { record.stands_for(visit, longer) }
@@ -177,7 +194,7 @@ proof fn adding_continues(
   }
 
   prove every last in before { last.role != :stranded_load or not last.is_own(since) }
-  prove every last in before { last.written != not_yet or last.role != :last_write }
+  prove every last in before { last.first_write is not none or last.role != :last_write }
   prove every last in before { last.after(new, since).is_true_to(visit.word, longer) }
   prove every last in before {
     if last.is_stranded_by(new, since) {
@@ -200,22 +217,27 @@ proof fn reads_are_known(
   log: [Visit],
   thread: Thread,
   since: Stamp,
-  read: Time,
+  last_read: Time?,
 ) {
   require is_true_to(records, word, log), is_in_time(log), is_running_since(log, thread, since)
   require every record in records {
-    record.role == :stranded_load or not record.is_own(since) or record.read <= read
+    record.role == :stranded_load
+      or not record.is_own(since)
+      or is_no_later(record.last_read, last_read)
   }
 
-  require read == 0 or any record in records { record.is_own(since) and record.read == read }
+  require last_read is none
+    or any record in records { record.is_own(since) and record.last_read == last_read }
 
   claim every record in records {
-    (record.written < read) == has_since_read(log, thread, record.visit(log))
+    is_before(record.first_write, last_read) == has_since_read(log, thread, record.visit(log))
   }
 
   claim every record in records {
     every visit: Visit {
-      if visit.word == word and record.stands_for(visit, log) and record.written < read {
+      if visit.word == word
+          and record.stands_for(visit, log)
+          and is_before(record.first_write, last_read) {
         has_since_read(log, thread, visit)
       }
     }
@@ -225,7 +247,7 @@ proof fn reads_are_known(
 proof fn ending_continues(before: [Record], after: [Record], word: Word, log: [Visit]) {
   require is_true_to(before, word, log), after.size == before.size
   require every at, last in before {
-    after[at] == last or after[at] == Record { ..last, kind: none }
+    after[at] == last or after[at] == Record { ..last, is_ended: true }
   }
 
   claim is_true_to(after, word, log)
@@ -236,8 +258,8 @@ spec fn has_stamps(records: [Record], marks: Marks) -> Bool {
 }
 
 spec fn Record.is_rival(self, check: Check) -> Bool {
-  @kind is some(kind)
-    and kinds_conflict(kind, check.kind)
+  not @is_ended
+    and kinds_conflict(@kind, check.kind)
     and not check.clock.covers(check.marks.stamp_in(@mark))
 }
 
@@ -252,7 +274,7 @@ pub proof fn marks_are_kept(atomics: Atomics, marks: Marks, word: Word, kind: Ki
   }
 
   prove every record in atomics.records(word) {
-    record.kind is none or atomics.keeps(record.visit(atomics.log))
+    record.is_ended or atomics.keeps(record.visit(atomics.log))
   }
 }
 
@@ -271,8 +293,7 @@ pub proof fn stand_in_is_remembered(atomics: Atomics, marks: Marks, visit: Visit
   }
 
   prove every record in atomics.records(visit.word) {
-    record.kind is none
-      or atomics.remembers(visit.word, record.visit(atomics.log).kind, record.mark)
+    record.is_ended or atomics.remembers(visit.word, record.visit(atomics.log).kind, record.mark)
   }
 }
 
@@ -297,10 +318,7 @@ proof fn recording_logs(
   }
 
   require check.word == word, check.kind == visit.kind, check.clock.now == visit.stamp
-  require new.is_of(visit),
-    new.kind == visit.kind,
-    new.mark == check.mark,
-    new.role != :stranded_load
+  require new.is_of(visit), not new.is_ended, new.mark == check.mark, new.role != :stranded_load
   require check.marks.is_mark_of(new.mark, visit.stamp, visit.instruction)
   require any record in after.records(word) { record.stands_for(visit, after.log) }
   require every earlier: Visit {
@@ -319,12 +337,14 @@ proof fn recording_logs(
 
   prove every record in after.records(word) {
     (record.kind == new.kind
+        and not record.is_ended
         and record.mark == new.mark
         and record.time == new.time
         and record.stamp == new.stamp
         and record.slot == new.slot)
       or any last in before.records(word) {
         record.kind == last.kind
+          and record.is_ended == last.is_ended
           and record.mark == last.mark
           and record.time == last.time
           and record.stamp == last.stamp
@@ -334,7 +354,9 @@ proof fn recording_logs(
 
   prove every last in before.records(word) {
     (last.slot == new.slot and (last.role == :last_write) == (new.role == :last_write))
-      or any record in after.records(word) { record.kind == last.kind and record.mark == last.mark }
+      or any record in after.records(word) {
+        record.kind == last.kind and record.is_ended == last.is_ended and record.mark == last.mark
+      }
   }
 
   prove after.is_valid(check.marks)
