@@ -10,7 +10,7 @@
 // last as long.
 part proofs/atomics
 
-import ./block { Free, Span, free_of }
+import ./block { Free, Freer, Span, free_of }
 import ./clock { Clock, Slot, Stamp, slot_of }
 import ./detector { Visit, has_since_read, is_plain, is_write_from, reads, writes }
 import ./findings { Kind, Word, kinds_conflict }
@@ -274,18 +274,10 @@ pub fn Atomics.check(
   if kind == :store { @words.swap_remove(word) }
 }
 
-// Has some words forget the accesses that a free ends, by the thread whose clock and first stamp
-// are given. Returns whether that was all of them.
-internal fn Atomics.free(
-  edit self,
-  span: Span,
-  clock: Clock,
-  since: Stamp,
-  marks: Marks,
-  thread: ProofOnly<Thread>,
-) -> Bool {
-  proved require @is_valid(marks) and is_running_since(@log, thread, since)
-  claim @has_freed(span.free(span.size, clock, marks), thread, old self)
+// Has some words forget the accesses that a free ends. Returns whether that was all of them.
+internal fn Atomics.free(edit self, span: Span, freer: Freer, marks: Marks) -> Bool {
+  proved require @is_valid(marks) and is_running_since(@log, freer.thread, freer.since)
+  claim @has_freed(span.free(span.size, freer.clock, marks), freer.thread, old self)
   claim if result {
     every word: Word { not (span.has(word) and @has(word)) }
   }
@@ -296,7 +288,7 @@ internal fn Atomics.free(
       every word: Word { not (span.first <= word < span.first + n and @has(word)) }
     }
 
-    if not @free_word(span.word(n), clock, since, marks, thread) { is_blank = false }
+    if not @free_word(span.word(n), freer, marks) { is_blank = false }
   }
 
   is_blank
@@ -321,35 +313,29 @@ pub fn Atomics.each_held(self, visit: fn(Held)) {
 }
 
 // Does for one word what `free` does.
-inline fn Atomics.free_word(
-  edit self,
-  word: Word,
-  clock: Clock,
-  since: Stamp,
-  marks: Marks,
-  thread: ProofOnly<Thread>,
-) -> Bool {
-  proved require @is_valid(marks) and is_running_since(@log, thread, since)
-  claim @has_freed(free_of(word, clock, marks), thread, old self) and result == not @has(word)
+inline fn Atomics.free_word(edit self, word: Word, freer: Freer, marks: Marks) -> Bool {
+  proved require @is_valid(marks) and is_running_since(@log, freer.thread, freer.since)
+  claim @has_freed(free_of(word, freer.clock, marks), freer.thread, old self)
+    and result == not @has(word)
 
   edit records = @words.get(word) else return true
   last_read = later_of(
-    last_read_in(records, :last_load, since, marks),
-    last_read_in(records, :last_write, since, marks),
+    last_read_in(records, :last_load, freer.since, marks),
+    last_read_in(records, :last_write, freer.since, marks),
   )
 
   spec before = records
   prove before == (old self).records(word)
-  proof reads_are_known(before, word, (old self).log, thread, since, last_read)
+  proof reads_are_known(before, word, (old self).log, freer.thread, freer.since, last_read)
   for edit record in records {
-    if record.is_written_before(last_read) or clock.covers(marks.stamp(record.mark)) {
+    if record.is_written_before(last_read) or freer.clock.covers(marks.stamp(record.mark)) {
       record.is_ended = true
     }
   }
 
   prove records.size == before.size and every at, last in before {
     records[at]
-      == if is_before(last.first_write, last_read) or clock.covers(last.stamp) {
+      == if is_before(last.first_write, last_read) or freer.clock.covers(last.stamp) {
         Record { ..last, is_ended: true }
       } else {
         last

@@ -1,8 +1,9 @@
-// The words that a free hands back.
-import ./clock { Clock }
+// The words that a free hands back, and the thread that frees them.
+import ./clock { Clock, Stamp }
 import ./findings { Word }
 import ./marks { Mark, Marks }
 import ./pages { page_of, page_size, word_in_page }
+import ./threads { Thread }
 
 // Both ends are in it, so that it can end at the last word.
 pub data Block { first: Word, last: Word } where first <= last
@@ -10,6 +11,10 @@ pub data Block { first: Word, last: Word } where first <= last
 // The part of a block that's in one page.
 pub type Span { pub readonly first: Word, pub readonly size: Int }
   claim @size > 0 and word_in_page(@first) + @size <= page_size
+
+// The thread that makes a free. `since` is its first stamp, which tells its accesses from those of
+// the earlier threads in its slot.
+pub data Freer { clock: read Clock, since: Stamp, thread: ProofOnly<Thread> }
 
 // A free of the words from `first` up to `end`, by the thread whose clock is given.
 pub spec data Free { first: Int, end: Int, clock: Clock, marks: Marks }

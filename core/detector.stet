@@ -5,7 +5,7 @@
 part rules, proofs/detector, proofs/free
 
 import ./atomics { Atomics, Time, is_running_since }
-import ./block { Block, Free, Span }
+import ./block { Block, Free, Freer, Span }
 import ./clock { Clock, Slot, Stamp, before_all, slot_of }
 import ./findings {
   Clash, Findings, Instruction, Kind, Lock, Outline, Party, Race, Side, Word, is_between,
@@ -378,19 +378,20 @@ pub fn Detector.free(edit self, thread: Thread, first: Word, count: u64) fails R
 
   @settle()
   spec settled = self
-  clock = @threads.running(thread).clock
-  spec free = Free { first: Int(first), end: Int(first) + Int(count), clock, marks: @marks }
-  since = @threads.first_stamp_of(thread)
-  free_block(
-    Block { first, last },
-    clock,
-    since,
-    @marks,
-    edit @shadow,
-    edit @atomics,
-    edit @relay,
-    proof_only(thread),
-  )
+  freer = Freer {
+    clock: @threads.running(thread).clock,
+    since: @threads.first_stamp_of(thread),
+    thread: proof_only(thread),
+  }
+
+  spec free = Free {
+    first: Int(first),
+    end: Int(first) + Int(count),
+    clock: freer.clock,
+    marks: @marks,
+  }
+
+  free_block(Block { first, last }, freer, @marks, edit @shadow, edit @atomics, edit @relay)
   @visits = proof_only(@visits.filter(visit => not is_ended(visit, free, thread, @atomics.log)))
   proof free_continues(settled.ledger(), @ledger(), thread, free)
   prove every visit in was.visits {
@@ -825,23 +826,22 @@ fn Detector.acquire_reserved(edit self) {
   @collect_sites_if_due()
 }
 
-// Empties a block's words, and has them forget the accesses that its free ends. `clock` and `since`
-// are the freeing thread's clock and first stamp. It skips unused pages.
+// Empties a block's words, and has them forget the accesses that its free ends. It skips unused
+// pages.
 fn free_block(
   block: Block,
-  clock: Clock,
-  since: Stamp,
+  freer: Freer,
   marks: Marks,
   edit shadow: Shadow,
   edit atomics: Atomics,
   edit relay: Relay,
-  thread: ProofOnly<Thread>,
 ) {
+  spec thread = freer.thread
   spec was = Memory { shadow: old shadow, atomics: old atomics, relay: old relay }
-  spec free = Free { first: Int(block.first), end: Int(block.last) + 1, clock, marks }
+  spec free = Free { first: Int(block.first), end: Int(block.last) + 1, clock: freer.clock, marks }
 
   proved require Memory { shadow, atomics, relay }.is_valid(marks)
-  proved require is_running_since(atomics.log, thread, since)
+  proved require is_running_since(atomics.log, thread, freer.since)
   claim Memory { shadow, atomics, relay }.has_freed(free, thread, was)
 
   var next = block.first
@@ -862,7 +862,7 @@ fn free_block(
     )
     proof frees_add_up(was, before, searched, Free { ..free, end: skipped }, thread, Int(next))
     span = block.span_from(found else return) else return
-    free_span(span, clock, since, marks, edit shadow, edit atomics, edit relay, thread)
+    free_span(span, freer, marks, edit shadow, edit atomics, edit relay)
     proof frees_add_up(
       was,
       searched,
@@ -879,19 +879,18 @@ fn free_block(
 // Does the same in one page that's in use, and retires the page if that leaves nothing in it.
 fn free_span(
   span: Span,
-  clock: Clock,
-  since: Stamp,
+  freer: Freer,
   marks: Marks,
   edit shadow: Shadow,
   edit atomics: Atomics,
   edit relay: Relay,
-  thread: ProofOnly<Thread>,
 ) {
+  spec thread = freer.thread
   spec was = Memory { shadow: old shadow, atomics: old atomics, relay: old relay }
-  spec free = span.free(span.size, clock, marks)
+  spec free = span.free(span.size, freer.clock, marks)
 
   proved require Memory { shadow, atomics, relay }.is_valid(marks) and shadow.is_in_use(span.first)
-  proved require is_running_since(atomics.log, thread, since)
+  proved require is_running_since(atomics.log, thread, freer.since)
   claim Memory { shadow, atomics, relay }.has_freed(free, thread, was)
 
   is_watched = shadow.watches(span.first)
@@ -900,10 +899,10 @@ fn free_span(
   }
 
   proof same_marks_suit(was.shadow, shadow, marks)
-  var is_blank = shadow.free(span, clock, marks)
+  var is_blank = shadow.free(span, freer.clock, marks)
   prove shadow.has_freed(free, was.shadow)
   if is_watched {
-    if not atomics.free(span, clock, since, marks, thread) { is_blank = false }
+    if not atomics.free(span, freer, marks) { is_blank = false }
     relay.free(span)
   }
 
