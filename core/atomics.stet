@@ -305,10 +305,10 @@ internal fn Atomics.keep_marks(self, marks: Marks, edit survivors: Survivors) {
   for _, records in @words { keep_each(records, marks, edit survivors) }
 }
 
-// Calls `visit` with the locks of every packed mark.
-pub fn Atomics.each_held(self, visit: fn(Held)) {
+// Calls `action` with the locks of every packed mark.
+pub fn Atomics.each_held(self, action: fn(Held)) {
   for _, records in @words {
-    for record in records { visit(record.held) }
+    for record in records { action(record.held) }
   }
 }
 

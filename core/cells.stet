@@ -5,7 +5,7 @@
 // once.
 import ./findings { Kind, Word }
 import ./marks {
-  Mark, Marks, Trace, blank, has_same_epoch, is_locked, is_packed, is_plain, survives,
+  Mark, Marks, Trace, blank, has_same_epoch, is_bare, is_locked, is_packed, survives,
 }
 import ./pages { page_size, word_in_page }
 import ./queue { Queue }
@@ -28,7 +28,7 @@ pub type Cells {
   queue: Queue = Queue.new(),
 }
   claim @marks.size == @lock_blocks.size * marks_per_page
-  claim every (at, mark) in @queue.pending { at < @marks.size and is_plain(mark) }
+  claim every (at, mark) in @queue.pending { at < @marks.size and is_bare(mark) }
 
 pub spec fn Cells.page_count(self) -> Int { @lock_blocks.size }
 
@@ -61,8 +61,8 @@ pub spec fn written(last: Mark, at: Size, target: Size, mark: Mark) -> Mark {
 
 spec fn replayed(first: Mark, at: Size, writes: [(Size, Mark)]) -> Mark {
   claim if every (target, _) in writes { target / 2 != at / 2 } { result == first }
-  claim if every (_, mark) in writes { is_plain(mark) } {
-    result == first or result == blank or is_plain(result)
+  claim if every (_, mark) in writes { is_bare(mark) } {
+    result == first or result == blank or is_bare(result)
   }
 
   (target, mark) = writes.last() else return first
@@ -102,11 +102,11 @@ pub fn Cells.add_page(edit self) -> PageId {
   PageId(@lock_blocks.size - 1)
 }
 
-// Records an access whose mark is plain, and which comes after both of its word's marks. Nothing
+// Records an access whose mark is bare, and which comes after both of its word's marks. Nothing
 // else may be done with that word until `flush` has been called. Returns false, and does nothing,
 // if the queue is full.
 internal inline fn Cells.try_enqueue(edit self, at: Size, mark: Mark) -> Bool {
-  proved require at < @page_count() * marks_per_page and is_plain(mark)
+  proved require at < @page_count() * marks_per_page and is_bare(mark)
   claim if result { @has_enqueued(at, mark, old self) } else { identical(self, old self) }
 
   @queue.try_push(@marks, at, mark)
@@ -198,8 +198,8 @@ internal fn Cells.keep_marks(self, marks: Marks, edit survivors: Survivors) {
 }
 
 // This includes the locks of some marks that have been replaced.
-pub fn Cells.each_held(self, visit: fn(Held)) {
-  for held in @locks { visit(held) }
+pub fn Cells.each_held(self, action: fn(Held)) {
+  for held in @locks { action(held) }
 }
 
 fn Cells.add_lock_block(edit self, page: Int) -> u32 {

@@ -457,7 +457,7 @@ pub fn Detector.racy_words(self) -> List<Word> {
 // Returns how many words are being read by unordered threads, and so keep a timestamp for each.
 pub fn Detector.shared_word_count(self) -> Int { @shadow.shared_word_count() }
 
-// Records an access and returns true, if it's one of the many that plainly can't race.
+// Records an access and returns true, if it's one of the many that clearly can't race.
 inline fn Detector.try_quickly(
   edit self,
   kind: Kind,
@@ -977,9 +977,9 @@ fn Detector.collect_sites(edit self) {
   proof ledger_continues(before, @ledger())
 }
 
-fn Detector.each_held(self, visit: fn(Held)) {
-  @shadow.each_held(visit)
-  @atomics.each_held(visit)
-  @locks.each_held(visit)
-  @threads.each_held(visit)
+fn Detector.each_held(self, action: fn(Held)) {
+  @shadow.each_held(action)
+  @atomics.each_held(action)
+  @locks.each_held(action)
+  @threads.each_held(action)
 }

@@ -176,8 +176,8 @@ internal fn Locks.release(
   state.holding.remove(lock, edit sites)
 }
 
-pub fn Locks.each_held(self, visit: fn(Held)) {
-  for state in @states { visit(state.alone) }
+pub fn Locks.each_held(self, action: fn(Held)) {
+  for state in @states { action(state.alone) }
 }
 
 inline fn LockState.give_to(edit self, thread: Thread, edit state: ThreadState, edit sites: Sites) {

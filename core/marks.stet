@@ -2,8 +2,8 @@
 //
 // From its high bits down, a packed mark has its stamp's counter and slot, which together are its
 // epoch, a flag that's set if locks were held, and a code for its instruction. The locks are kept
-// beside the mark, since most accesses hold none. An access that doesn't fit is spilled: its mark
-// is the name of a site that has everything.
+// beside the mark, since most accesses hold none, and a packed mark with no flag is bare. An access
+// that doesn't fit is spilled: its mark is the name of a site that has everything.
 part proofs/marks
 
 import ./clock { Clock, Stamp, counter_of, slot_count, slot_of, stamp_of }
@@ -117,7 +117,7 @@ internal inline fn Marks.trace(
   Trace { mark: spilled_tag | u64(u32(@sites.site(held, instruction, stamp))) }
 }
 
-// Returns what makes plain marks with this stamp, if they can be packed.
+// Returns what makes bare marks with this stamp, if they can be packed.
 pub inline fn Marks.stencil(self, stamp: Stamp) -> Stencil? {
   Stencil { epoch: try epoch_of(stamp), window_start: try @window_start }
 }
@@ -163,10 +163,10 @@ pub spec fn survives(mark: Mark, survivors: Survivors) -> Bool {
   if spilled_site(mark) is some(site) { survivors.has_site(site) }
 }
 
-pub fn locked_trace(plain: Mark, held: Held) -> Trace { Trace { mark: plain | locked_flag, held } }
+pub fn locked_trace(bare: Mark, held: Held) -> Trace { Trace { mark: bare | locked_flag, held } }
 
 // Whether a mark is blank, or is packed and comes before what the clock's thread does next.
-pub inline fn is_plainly_before(mark: Mark, clock: Clock) -> Bool {
+pub inline fn is_packed_before(mark: Mark, clock: Clock) -> Bool {
   claim every marks: Marks {
     if result { not is_shared(mark) and clock.covers(marks.stamp_in(mark)) }
   }
@@ -177,8 +177,8 @@ pub inline fn is_plainly_before(mark: Mark, clock: Clock) -> Bool {
 // Whether the mark needs its locks to be kept beside it.
 pub fn is_locked(mark: Mark) -> Bool { mark & locked_flag != 0 and is_packed(mark) }
 
-// A plain mark is packed and holds no locks, so it needs nothing beside it.
-pub fn is_plain(mark: Mark) -> Bool { mark & locked_flag == 0 and is_packed(mark) }
+// A bare mark is packed and holds no locks, so it needs nothing beside it.
+pub fn is_bare(mark: Mark) -> Bool { mark & locked_flag == 0 and is_packed(mark) }
 
 // Whether a mark is blank, or is from an earlier epoch of the same slot as the packed mark `now`.
 // This has no branches, since a page's blank marks are hard to guess.

@@ -28,7 +28,7 @@ pub inline fn Queue.try_push(edit self, places: [Mark], at: Size, mark: Mark) ->
   true
 }
 
-// Visits the marks in the order that they came, and forgets them.
+// Calls `write` with the marks in the order that they came, and forgets them.
 pub inline fn Queue.drain(edit self, write: fn(Size, Mark)) {
   for n in 0..@size { write(@positions[n], @marks[n]) }
   (@size, @pending) = (0, proof_only([]))

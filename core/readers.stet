@@ -10,7 +10,7 @@ part proofs/readers
 
 import ./clock { Clock, Slot, Stamp, before_all, slot_of }
 import ./findings { Word }
-import ./marks { Mark, Marks, Trace, blank, is_plain, survives }
+import ./marks { Mark, Marks, Trace, blank, is_bare, survives }
 import ./pages { page_of, page_size, word_in_page }
 import ./queue { Queue }
 import ./shadow { Rival }
@@ -238,7 +238,7 @@ internal fn Readers.try_remove_crowd(edit self, id: CrowdId, _word: Word) -> Boo
   true
 }
 
-// Records a load whose mark is plain, if its word is shared and it plainly can't race. Otherwise
+// Records a load whose mark is bare, if its word is shared and it clearly can't race. Otherwise
 // this returns false, and does nothing.
 internal inline fn Readers.try_quickly(
   edit self,
@@ -247,7 +247,7 @@ internal inline fn Readers.try_quickly(
   slot: Slot,
   mark: Mark,
 ) -> Bool {
-  proved require @is_valid() and @is_crowd_of(crowd, word) and is_plain(mark)
+  proved require @is_valid() and @is_crowd_of(crowd, word) and is_bare(mark)
   claim @is_valid() and @continues(old self) and @shares == old @shares
   claim if result { @has_put(word, slot, mark, old self) } else { identical(self, old self) }
 
@@ -306,9 +306,9 @@ internal inline fn Readers.put(
     @enqueue(
       @crowds[crowd].sheets[slot],
       word,
-      if is_plain(trace.mark) { trace.mark } else { blank },
+      if is_bare(trace.mark) { trace.mark } else { blank },
     )
-    if is_plain(trace.mark) { return list }
+    if is_bare(trace.mark) { return list }
   }
 
   id = list else @add_list(word)
@@ -526,10 +526,10 @@ internal fn Readers.keep_marks(self, marks: Marks, edit survivors: Survivors) {
   }
 }
 
-// Visits every load that isn't on a sheet, which includes all those that aren't plain.
-pub fn Readers.each_listed(self, visit: fn(Trace)) {
+// Calls `action` with every load that isn't on a sheet, which includes all that aren't bare.
+pub fn Readers.each_listed(self, action: fn(Trace)) {
   for loads in @lists {
-    for load in loads { visit(load.trace()) }
+    for load in loads { action(load.trace()) }
   }
 }
 

@@ -27,11 +27,11 @@ fn Readers.is_quick(edit self, word: Word, slot: Slot) -> Bool {
   @try_quickly(crowd, word, slot, Marks.new().trace(first_stamp(slot), no_locks, 1).mark)
 }
 
-test "a word has the last load from each slot, in order" (visits: List<(u8, Bool, u8)>) {
+test "a word has the last load from each slot, in order" (loads: List<(u8, Bool, u8)>) {
   var readers = sharing(min_shared_words), marks = Marks.new(), list: ListId? = none
   var latest = Map<Slot, Trace>()
   one_lock = marks.sites.toggle(no_locks, 7)
-  for (choice, has_lock, instruction) in visits {
+  for (choice, has_lock, instruction) in loads {
     slot = Slot(choice % 4) * 50
     if instruction % 4 == 0 { readers.keep_loading(clock_in(slot)) }
     trace = marks.trace(first_stamp(slot), if has_lock { one_lock } else { no_locks }, instruction)

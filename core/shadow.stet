@@ -21,7 +21,7 @@ import ./cells { Cells, PageId, PageStart, position, positions, start_of }
 import ./clock { Clock, Slot, before_all, slot_of }
 import ./findings { Kind, Word }
 import ./marks {
-  Mark, Marks, Trace, blank, has_same_epoch, is_own_past, is_packed, is_plainly_before, is_plain,
+  Mark, Marks, Trace, blank, has_same_epoch, is_bare, is_own_past, is_packed, is_packed_before,
   is_shared, list_of, shared_mark, survives,
 }
 import ./page_set { PageSet }
@@ -221,7 +221,7 @@ pub fn Shadow.new() -> Shadow {
   Shadow {}
 }
 
-// Records an access whose mark is plain, if it's quick to see that it can't race. Otherwise this
+// Records an access whose mark is bare, if it's quick to see that it can't race. Otherwise this
 // returns false, and does nothing.
 internal inline fn Shadow.try_quickly(
   edit self,
@@ -234,7 +234,7 @@ internal inline fn Shadow.try_quickly(
 ) -> Bool {
   spec check = Check { kind, word, mark, clock, marks }
 
-  proved require @is_ready_for(check) and slot == slot_of(clock.now) and is_plain(mark)
+  proved require @is_ready_for(check) and slot == slot_of(clock.now) and is_bare(mark)
   claim if result {
     (old self).has_no_rival(check) and @has_recorded(check, old self)
   }
@@ -257,7 +257,7 @@ internal inline fn Shadow.try_quickly(
   @try_enqueue(start, word, kind, mark, proof_only(check))
 }
 
-// Records an access whose mark is packed, if its page has no owner and the word's marks plainly
+// Records an access whose mark is packed, if its page has no owner and the word's marks clearly
 // come before it. Otherwise this returns false, and does nothing.
 internal inline fn Shadow.try_in_order(
   edit self,
@@ -282,7 +282,7 @@ internal inline fn Shadow.try_in_order(
 
   (store_at, load_at) = positions(entry.id, word)
   (store, load) = @cells.word(store_at)
-  if not is_plainly_before(store, clock) or not is_plainly_before(load, clock) { return false }
+  if not is_packed_before(store, clock) or not is_packed_before(load, clock) { return false }
 
   has_stored = has_same_epoch(store, trace.mark)
   if kind == :load {
@@ -535,10 +535,10 @@ internal fn Shadow.keep_marks(self, marks: Marks, edit survivors: Survivors) {
   @readers.keep_marks(marks, edit survivors)
 }
 
-// Calls `visit` with the locks of every packed mark that has any.
-pub fn Shadow.each_held(self, visit: fn(Held)) {
-  @cells.each_held(visit)
-  @readers.each_listed(trace => visit(trace.held))
+// Calls `action` with the locks of every packed mark that has any.
+pub fn Shadow.each_held(self, action: fn(Held)) {
+  @cells.each_held(action)
+  @readers.each_listed(trace => action(trace.held))
 }
 
 // Returns how many words need more than one timestamp for their loads.
@@ -570,7 +570,7 @@ inline fn Shadow.enter_page(
   var entry = @entries.entry(word)
   if entry.role == unused { entry = @add_page(word, slot, proof_only(marks)) }
 
-  if entry.role == slot and is_plain(mark) {
+  if entry.role == slot and is_bare(mark) {
     spec owned = self
     while not @try_enqueue(start_of(entry.id), word, kind, mark, proof_only(check)) {
       invariant @is_ready_for(check) and @is_same_as(owned)
@@ -584,7 +584,7 @@ inline fn Shadow.enter_page(
   if entry.role < unused {
     @cells.flush()
     if entry.role != slot or not is_packed(mark) { @disown(word, entry.id, proof_only(marks)) }
-  } else if entry.role != watched and is_plain(mark) and @pages[entry.id].streak.extend(slot) {
+  } else if entry.role != watched and is_bare(mark) and @pages[entry.id].streak.extend(slot) {
     @try_to_own(word, entry.id, mark, clock, marks)
   }
 
@@ -600,7 +600,7 @@ inline fn Shadow.try_enqueue(
   mark: Mark,
   check: ProofOnly<Check>,
 ) -> Bool {
-  proved require check.word == word and check.kind == kind and check.mark == mark and is_plain(mark)
+  proved require check.word == word and check.kind == kind and check.mark == mark and is_bare(mark)
   proved require @is_ready_for(check) and @entries.get(word).role == slot_of(check.clock.now)
   proved require start == start_of(@entries.get(word).id)
   claim (old self).has_no_rival(check)

@@ -195,9 +195,9 @@ internal inline fn Threads.first_stamp_of(self, thread: Thread) -> Stamp {
   tenants[tenants.size - 1].since
 }
 
-// Calls `visit` with the locks of each slot's thread.
-pub fn Threads.each_held(self, visit: fn(Held)) {
-  for state in @slots { visit(state.holding.name) }
+// Calls `action` with the locks of each slot's thread.
+pub fn Threads.each_held(self, action: fn(Held)) {
+  for state in @slots { action(state.holding.name) }
 }
 
 // Takes a vacant slot for a child of `parent`, and returns the child's first stamp. The parent has

@@ -60,11 +60,11 @@ spec fn Readers.has_room(self) -> Bool {
   every (at, _) in @queue.pending { at < @sheets.size }
 }
 
-// No two slots or crowds have the same sheet, and a sheet only has plain marks.
+// No two slots or crowds have the same sheet, and a sheet only has bare marks.
 spec fn Readers.has_valid_sheets(self) -> Bool {
   @sheets.size > 0
     and @sheets.size % page_size == 0
-    and (every at: Size { @settled(at) == blank or is_plain(@settled(at)) })
+    and (every at: Size { @settled(at) == blank or is_bare(@settled(at)) })
     and every crowd: CrowdId {
       every slot: Slot {
         sheet = @sheet_of(crowd, slot)

@@ -141,7 +141,7 @@ spec fn is_ownable(cells: Cells, page: PageId, word: Word, clock: Clock, marks: 
 proof fn queueing_records(before: Shadow, after: Shadow, check: Check) {
   entry = before.entries.get(check.word)
 
-  require before.is_ready_for(check), is_plain(check.mark), entry.role == slot_of(check.clock.now)
+  require before.is_ready_for(check), is_bare(check.mark), entry.role == slot_of(check.clock.now)
   require identical(after, Shadow { ..before, cells: after.cells })
   require after.cells.has_enqueued(
     position(start_of(entry.id), check.word, check.kind),
