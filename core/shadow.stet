@@ -19,6 +19,7 @@ part proofs/shadow
 import ./block { Free, Span, free_of }
 import ./cells { Cells, PageId, PageStart, position, positions, start_of }
 import ./clock { Clock, Slot, before_all, slot_of }
+import ./entry { Entry, no_id }
 import ./findings { Kind, Word }
 import ./marks {
   Mark, Marks, Trace, blank, has_same_epoch, is_bare, is_own_past, is_packed, is_packed_before,
@@ -33,18 +34,6 @@ import ./sites { Held, Survivors }
 // An earlier access that the current one races with.
 pub data Rival { kind: Kind, trace: Trace }
 
-// A page's role is its owner's slot, or one of these, or `first_crowd` more than its crowd.
-const unused: u32 = 1 << 16
-const unowned: u32 = unused + 1
-const watched: u32 = unused + 2
-const first_crowd: u32 = unused + 3
-
-// The id of a page that has never been used.
-const no_id = PageId.max_value()
-
-// What the quick path needs to know about a page.
-type Entry { id: PageId = no_id, role: u32 = unused }
-
 // A slot that has made `patience` accesses in a row to a page tries to own it. That takes a look at
 // every word, so after a failure the next try has to wait longer.
 type Streak { slot: Slot = 0, length: u16 = 0, patience: u16 = min_patience }
@@ -57,7 +46,7 @@ type Page { number: ProofOnly<u64>, streak: Streak = Streak {}, crowd: CrowdId? 
 
 pub type Shadow {
   recent: RecentPages = RecentPages.new(),
-  entries: PageTable<Entry> = PageTable.new(Entry {}),
+  entries: PageTable<Entry> = PageTable.new(Entry.unused(no_id)),
   pages: List<Page> = [],
   cells: Cells = Cells.new(),
   readers: Readers = Readers.new(),
@@ -129,7 +118,7 @@ pub spec fn Shadow.has_recorded(self, check: Check, before: Shadow) -> Bool {
 // that its quick loads take for granted.
 pub spec fn Shadow.suits(self, clock: Clock, marks: Marks) -> Bool {
   @readers.suits(clock) and every word: Word {
-    if @entries.get(word).role == slot_of(clock.now) { @is_covered(word, clock, marks) }
+    if @entries.get(word).is_owned_by(slot_of(clock.now)) { @is_covered(word, clock, marks) }
   }
 }
 
@@ -170,7 +159,7 @@ pub spec fn Shadow.suits_as(self, before: Shadow, marks: Marks) -> Bool {
   }
 }
 
-pub spec fn Shadow.is_in_use(self, word: Word) -> Bool { @entries.get(word).role != unused }
+pub spec fn Shadow.is_in_use(self, word: Word) -> Bool { @entries.get(word).is_in_use() }
 
 pub spec fn Shadow.keeps_pages(self, before: Shadow) -> Bool {
   every word: Word { @entries.get(word) == before.entries.get(word) }
@@ -183,7 +172,7 @@ pub spec fn Shadow.keeps_use(self, before: Shadow) -> Bool {
   }
 }
 
-pub spec fn Shadow.is_watched(self, word: Word) -> Bool { @entries.get(word).role == watched }
+pub spec fn Shadow.is_watched(self, word: Word) -> Bool { @entries.get(word).is_watched() }
 
 pub spec fn Shadow.keeps_watch(self, before: Shadow) -> Bool {
   every word: Word {
@@ -244,10 +233,10 @@ internal inline fn Shadow.try_quickly(
 
   start = @recent.start(word, slot) else {
     entry = @entries.cached_entry(word) else return false
-    if entry.role != slot {
+    if not entry.is_owned_by(slot) {
       return kind == :load
-        and entry.role >= first_crowd
-        and @readers.try_quickly(entry.role - first_crowd, word, slot, mark)
+        and entry.crowd() is some(crowd)
+        and @readers.try_quickly(crowd, word, slot, mark)
     }
 
     @recent.remember(word, slot, start_of(entry.id))
@@ -278,7 +267,7 @@ internal inline fn Shadow.try_in_order(
   claim if not result { identical(self, old self) }
 
   entry = @entries.cached_entry(word) else return false
-  if entry.role < unowned or entry.role == watched { return false }
+  if not entry.is_ownerless() or entry.is_watched() { return false }
 
   (store_at, load_at) = positions(entry.id, word)
   (store, load) = @cells.word(store_at)
@@ -301,7 +290,7 @@ pub fn Shadow.prepare_for(edit self, word: Word) {
     if (old self).is_valid(marks) { @is_valid(marks) }
   }
 
-  if @entries.cached_entry(word) is some(entry) and entry.role != unused {
+  if @entries.cached_entry(word) is some(entry) and entry.is_in_use() {
     @cells.prefetch(position(start_of(entry.id), word, :store))
   }
 
@@ -453,11 +442,9 @@ internal fn Shadow.next_in_use(edit self, word: Word, marks: ProofOnly<Marks>) -
     if other >= word and @is_in_use(other) { result is some(found) and found <= other }
   }
 
-  if @entries.cached_entry(word) is some(entry) and entry.role != unused { return word }
+  if @entries.cached_entry(word) is some(entry) and entry.is_in_use() { return word }
 
-  if @in_use is none {
-    @in_use = @entries.pages_where(entry => entry.role != unused)
-  }
+  if @in_use is none { @in_use = @entries.pages_where(entry => entry.is_in_use()) }
 
   (try @in_use).next_from(word)
 }
@@ -469,7 +456,7 @@ pub fn Shadow.watches(edit self, word: Word) -> Bool {
     if (old self).is_valid(marks) { @is_valid(marks) }
   }
 
-  @entries.entry(word).role == watched
+  @entries.entry(word).is_watched()
 }
 
 // Has some words of a page that's in use forget the marks that a clock comes after. Returns
@@ -482,7 +469,7 @@ internal fn Shadow.free(edit self, span: Span, clock: Clock, marks: Marks) -> Bo
   }
 
   entry = @entries.entry(span.first)
-  if entry.role < unused { @cells.flush() }
+  if entry.has_owner() { @cells.flush() }
   prove every word: Word {
     page_of(word) != page_of(span.first) or @is_at_rest(word, entry.id)
   }
@@ -515,7 +502,7 @@ internal fn Shadow.retire(edit self, word: Word, marks: ProofOnly<Marks>) {
   }
 
   @recent.forget(word)
-  @entries.set(word, Entry { ..@entries.entry(word), role: unused })
+  @entries.set(word, Entry.unused(@entries.entry(word).id))
   if edit @in_use is some(pages) { pages.remove(word) }
 }
 
@@ -568,9 +555,9 @@ inline fn Shadow.enter_page(
 
   slot = slot_of(clock.now)
   var entry = @entries.entry(word)
-  if entry.role == unused { entry = @add_page(word, slot, proof_only(marks)) }
+  if not entry.is_in_use() { entry = @add_page(word, slot, proof_only(marks)) }
 
-  if entry.role == slot and is_bare(mark) {
+  if entry.is_owned_by(slot) and is_bare(mark) {
     spec owned = self
     while not @try_enqueue(start_of(entry.id), word, kind, mark, proof_only(check)) {
       invariant @is_ready_for(check) and @is_same_as(owned)
@@ -581,10 +568,12 @@ inline fn Shadow.enter_page(
     return none
   }
 
-  if entry.role < unused {
+  if entry.has_owner() {
     @cells.flush()
-    if entry.role != slot or not is_packed(mark) { @disown(word, entry.id, proof_only(marks)) }
-  } else if entry.role != watched and is_bare(mark) and @pages[entry.id].streak.extend(slot) {
+    if not entry.is_owned_by(slot) or not is_packed(mark) {
+      @disown(word, entry.id, proof_only(marks))
+    }
+  } else if not entry.is_watched() and is_bare(mark) and @pages[entry.id].streak.extend(slot) {
     @try_to_own(word, entry.id, mark, clock, marks)
   }
 
@@ -601,7 +590,7 @@ inline fn Shadow.try_enqueue(
   check: ProofOnly<Check>,
 ) -> Bool {
   proved require check.word == word and check.kind == kind and check.mark == mark and is_bare(mark)
-  proved require @is_ready_for(check) and @entries.get(word).role == slot_of(check.clock.now)
+  proved require @is_ready_for(check) and @entries.get(word).is_owned_by(slot_of(check.clock.now))
   proved require start == start_of(@entries.get(word).id)
   claim (old self).has_no_rival(check)
   claim if result { @has_recorded(check, old self) } else { identical(self, old self) }
@@ -614,19 +603,20 @@ inline fn Shadow.try_enqueue(
 
 // Gives a word's page its first user as its owner, and its cells unless it has had some.
 fn Shadow.add_page(edit self, word: Word, owner: Slot, marks: ProofOnly<Marks>) -> Entry {
-  proved require @is_valid(marks) and @entries.get(word).role == unused
+  proved require @is_valid(marks) and not @entries.get(word).is_in_use()
   claim @is_valid(marks) and @has_same_marks(old self)
-  claim @entries.get(word) == result and result.role == owner and @keeps_watch(old self)
+  claim @entries.get(word) == result and result.is_owned_by(owner) and @keeps_watch(old self)
   claim every clock: Clock {
     if (old self).suits(clock, marks) { @suits(clock, marks) }
   }
 
-  var entry = Entry { ..@entries.entry(word), role: owner }
-  if entry.id == no_id {
-    entry.id = @cells.add_page()
+  var id = @entries.entry(word).id
+  if id == no_id {
+    id = @cells.add_page()
     @pages.push(Page { number: proof_only(page_of(word)) })
   }
 
+  entry = Entry.owned(id, owner)
   @entries.set(word, entry)
   if edit @in_use is some(pages) { pages.add(word) }
   entry
@@ -634,17 +624,17 @@ fn Shadow.add_page(edit self, word: Word, owner: Slot, marks: ProofOnly<Marks>) 
 
 fn Shadow.disown(edit self, word: Word, page: PageId, marks: ProofOnly<Marks>) {
   proved require @is_valid(marks)
-    and @entries.get(word).role < unused
+    and @entries.get(word).has_owner()
     and @entries.get(word).id == page
   proved require every at: Size { @cells.is_quiet(at) }
   claim @is_valid(marks) and @has_same_marks(old self) and @keeps_watch(old self)
-  claim @entries.get(word).id == page and @entries.get(word).role >= unowned
+  claim @entries.get(word).id == page and @entries.get(word).is_ownerless()
   claim every clock: Clock {
     if (old self).suits(clock, marks) { @suits(clock, marks) }
   }
 
   @recent.forget(word)
-  @entries.set(word, Entry { id: page, role: unowned })
+  @entries.set(word, Entry.unowned(page))
 }
 
 // Returns a word's page, which is watched until it's retired.
@@ -657,15 +647,15 @@ fn Shadow.watch(edit self, word: Word, marks: ProofOnly<Marks>) -> PageId {
   }
 
   var entry = @entries.entry(word)
-  if entry.role == watched { return entry.id }
+  if entry.is_watched() { return entry.id }
 
-  if entry.role == unused { entry = @add_page(word, 0, marks) }
-  if entry.role < unused {
+  if not entry.is_in_use() { entry = @add_page(word, 0, marks) }
+  if entry.has_owner() {
     @cells.flush()
     @disown(word, entry.id, marks)
   }
 
-  @entries.set(word, Entry { ..entry, role: watched })
+  @entries.set(word, Entry.watched(entry.id))
   entry.id
 }
 
@@ -674,7 +664,7 @@ fn Shadow.try_to_own(edit self, word: Word, page: PageId, now: Mark, clock: Cloc
   spec check = Check { kind: :load, word, mark: now, clock, marks }
 
   proved require @is_ready_for(check) and is_packed(now) and not @is_watched(word)
-  proved require @entries.get(word).role >= unowned and @entries.get(word).id == page
+  proved require @entries.get(word).is_ownerless() and @entries.get(word).id == page
   claim @is_ready_for(check) and @continues(old self, check) and @has_same_marks(old self)
   claim @is_open_to(slot_of(clock.now), word, page)
 
@@ -690,7 +680,7 @@ fn Shadow.try_to_own(edit self, word: Word, page: PageId, now: Mark, clock: Cloc
     prove is_ownable(@cells, page, Word(word_in_page(other)), clock, marks)
   }
 
-  @entries.set(word, Entry { id: page, role: slot_of(clock.now) })
+  @entries.set(word, Entry.owned(page, slot_of(clock.now)))
   @pages[page].streak = Streak {}
 }
 
@@ -717,7 +707,7 @@ fn Shadow.add_shared_load(
   crowd = @pages[page].crowd else @add_crowd(word, proof_only(marks))
   spec before = self
   prove last_store == @cell(word, :store) and last_load == @cell(word, :load)
-  prove @is_ready_for(check) and @entries.get(word).role >= unowned
+  prove @is_ready_for(check) and @entries.get(word).is_ownerless()
   prove @remembers_same_as(old self) and @continues(old self, check)
   var list = if is_shared(last_load) {
     list_of(last_load)
@@ -900,11 +890,11 @@ fn Shadow.add_crowd(edit self, word: Word, marks: ProofOnly<Marks>) -> CrowdId {
   spec page = (old @entries).get(word).id
 
   proved require @is_valid(marks)
-    and @entries.get(word).role >= unowned
+    and @entries.get(word).is_ownerless()
     and @pages[page].crowd is none
   claim @is_valid(marks) and identical(@cells, old @cells) and @pages[page].crowd == result
   claim @entries.get(word).id == page
-    and @entries.get(word).role >= unowned
+    and @entries.get(word).is_ownerless()
     and @keeps_watch(old self)
   claim every other: Word {
     @cell(other, :store) == (old self).cell(other, :store)
@@ -918,9 +908,7 @@ fn Shadow.add_crowd(edit self, word: Word, marks: ProofOnly<Marks>) -> CrowdId {
 
   crowd = @readers.add_crowd(word)
   entry = @entries.entry(word)
-  if entry.role != watched {
-    @entries.set(word, Entry { ..entry, role: first_crowd + crowd })
-  }
+  if not entry.is_watched() { @entries.set(word, Entry.crowded(entry.id, crowd)) }
 
   @pages[entry.id].crowd = crowd
   crowd
@@ -938,9 +926,7 @@ inline fn Shadow.trim_crowd(edit self, word: Word, page: PageId, marks: ProofOnl
   if not @readers.try_remove_crowd(crowd, word) { return }
 
   @pages[page].crowd = none
-  if @entries.entry(word).role >= first_crowd {
-    @entries.set(word, Entry { id: page, role: unowned })
-  }
+  if @entries.entry(word).crowd() is not none { @entries.set(word, Entry.unowned(page)) }
 
   prove every other: Word {
     @cell(other, :store) == before.cell(other, :store)

@@ -101,7 +101,7 @@ test "a page that has had an atomic access is never owned again, and the next pa
   var rivals = List<Rival>()
   trace = rig.marks.trace(clock_in(1).now, no_locks, 13)
   rig.shadow.store(page_size, trace, clock_in(1), rig.marks, edit rivals)
-  expect rig.shadow.entries.entry(page_size).role == 1
+  expect rig.shadow.entries.entry(page_size).is_owned_by(1)
 }
 
 test "a store that follows another thread's load isn't taken for a repeat" {
@@ -163,6 +163,6 @@ test "a page gives up its crowd with its last shared word, whether that's stored
     expect rig.shadow.free(span, writer, rig.marks)
   }
 
-  expect rig.shadow.pages[0].crowd is none and rig.shadow.entries.entry(0).role == unowned
+  expect rig.shadow.pages[0].crowd is none and rig.shadow.entries.entry(0) == Entry.unowned(0)
   expect rig.shadow.readers.add_crowd(page_size) == 0
 }

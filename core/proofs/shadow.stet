@@ -10,14 +10,14 @@ pub spec fn Shadow.is_valid(self, marks: Marks) -> Bool {
     and every word: Word {
       every slot: Slot {
         if @recent.start(word, slot) is some(start) {
-          @entries.get(word).role == slot and start == start_of(@entries.get(word).id)
+          @entries.get(word).is_owned_by(slot) and start == start_of(@entries.get(word).id)
         }
       }
     }
 }
 
 spec fn Shadow.has_valid_index(self) -> Bool {
-  @entries.blank.role == unused
+  not @entries.blank.is_in_use()
     and if @in_use is some(pages) {
       every word: Word { pages.has(word) == @is_in_use(word) }
     }
@@ -27,14 +27,14 @@ spec fn Shadow.has_valid_index(self) -> Bool {
 // retired page's cells are blank.
 spec fn Shadow.has_valid_page(self, word: Word) -> Bool {
   entry = @entries.get(word)
-  if entry.role == unused and entry.id == no_id { return true }
+  if not entry.is_in_use() and entry.id == no_id { return true }
   entry.id < @pages.size
     and @pages[entry.id].number == page_of(word)
-    and (entry.role < unused or @cells.is_quiet(position(start_of(entry.id), word, :store)))
-    and (entry.role != unused
+    and (entry.has_owner() or @cells.is_quiet(position(start_of(entry.id), word, :store)))
+    and (entry.is_in_use()
       or (@cells.settled(position(start_of(entry.id), word, :store)) == blank
         and @cells.settled(position(start_of(entry.id), word, :load)) == blank))
-    and (entry.role < first_crowd or @readers.is_crowd_of(entry.role - first_crowd, word))
+    and (if entry.crowd() is some(crowd) { @readers.is_crowd_of(crowd, word) })
     and if @pages[entry.id].crowd is some(crowd) { @readers.is_crowd_of(crowd, word) }
 }
 
@@ -44,7 +44,7 @@ spec fn Shadow.has_valid_marks(self, word: Word, marks: Marks) -> Bool {
   (store, load) = (@cell(word, :store), @cell(word, :load))
   (store == blank or marks.can_read(store))
     and if is_shared(load) {
-      entry.role >= unowned
+      entry.is_ownerless()
         and @pages.get(entry.id)?.crowd is some(crowd)
         and @readers.shares.get(word)
           == Share { crowd, list: list_of(load), stored: marks.stamp_in(store) }
@@ -59,7 +59,7 @@ spec fn Shadow.has_valid_marks(self, word: Word, marks: Marks) -> Bool {
 
 spec fn Shadow.cell(self, word: Word, kind: Kind) -> Mark {
   entry = @entries.get(word)
-  if entry.role == unused {
+  if not entry.is_in_use() {
     blank
   } else {
     @cells.settled(position(start_of(entry.id), word, kind))
@@ -109,7 +109,7 @@ spec fn Shadow.is_covered(self, word: Word, clock: Clock, marks: Marks) -> Bool 
 spec fn Shadow.is_open_to(self, slot: Slot, word: Word, page: PageId) -> Bool {
   entry = @entries.get(word)
   entry.id == page
-    and (entry.role == slot or entry.role >= unowned)
+    and (entry.is_owned_by(slot) or entry.is_ownerless())
     and @cells.is_quiet(position(start_of(page), word, :store))
 }
 
@@ -141,7 +141,9 @@ spec fn is_ownable(cells: Cells, page: PageId, word: Word, clock: Clock, marks: 
 proof fn queueing_records(before: Shadow, after: Shadow, check: Check) {
   entry = before.entries.get(check.word)
 
-  require before.is_ready_for(check), is_bare(check.mark), entry.role == slot_of(check.clock.now)
+  require before.is_ready_for(check),
+    is_bare(check.mark),
+    entry.is_owned_by(slot_of(check.clock.now))
   require identical(after, Shadow { ..before, cells: after.cells })
   require after.cells.has_enqueued(
     position(start_of(entry.id), check.word, check.kind),
@@ -225,7 +227,7 @@ proof fn word_is_freed(before: Shadow, after: Shadow, word: Word, clock: Clock, 
   prove every other: Word { after.has_valid_marks(other, marks) }
   prove after.keeps_others(word, before)
   prove after.cell(word, :store) == blank or after.remembers(word, :store, after.cell(word, :store))
-  prove if before.entries.get(word).role < unused {
+  prove if before.entries.get(word).has_owner() {
     after.cell(word, :load) == blank or after.remembers(word, :load, after.cell(word, :load))
   }
 
