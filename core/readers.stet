@@ -3,6 +3,7 @@
 // A few such loads go in a list for each word. But a slot that keeps loading a page's shared words
 // gets a sheet, which has a mark for each word of that page. A sheet's mark is half the size, and
 // can be written without reading anything that's likely to be out of the processor's cache.
+// core/sheet_policy.stet decides who gets one.
 //
 // Lists, sheets and crowds are all given back as stores and frees clear their loads, so that their
 // memory stays in proportion to the most loads that were ever kept at once.
@@ -14,48 +15,26 @@ import ./marks { Mark, Marks, Trace, blank, is_bare, survives }
 import ./pages { page_of, page_size, word_in_page }
 import ./queue { Queue }
 import ./shadow { Rival }
+import ./sheet_policy { Listed, Round, earns_sheet, sheet_slots, wastes_sheets }
 import ./sites { Held, Survivors, no_locks }
+import ./word_set { WordSet }
 
 // A page that has a shared word has a crowd.
 pub type CrowdId = u32
 
 pub type ListId = u32
 
-// Higher slots only use the lists.
-const sheet_slots = 128
-
-// A sheet takes 2 KB, so a slot only gets one for a page with this many shared words, and only if
-// it makes its share of a round of the page's loads, with no shared word stored to.
-const min_shared_words = 32
-const round_size = 1024
-const min_loads_in_round = round_size / sheet_slots
-
-// Past the first 1 MB of sheets, the slot also has to have this many loads in the page's lists, so
-// a sheet starts at no more than 64 bytes for each. If the page's words have few readers, it's more
-// likely dealt out than read by all, and then the loads have to take as much as the sheet would.
-const ample_sheets = 512
-const min_listed_for_sheet = 32
-const few_readers = 3
-const min_listed_if_dealt = page_size / 2
-
-// A page loses its sheets if stores and frees leave one of their slots with fewer than this.
-const min_listed_to_keep = min_listed_for_sheet / 2
-
 // The first sheet in `sheets` is never used, so that 0 can mean none.
 const no_sheet: u32 = 0
 
-// Some of a page's words.
-type WordSet { bits: [u64; page_size / 64] = [0; page_size / 64] }
-
-// One slot stored all of the crowd's quick words, no later than `stored`. `loads` counts each
-// slot's loads in this round. A spare crowd has no page.
+// One slot stored all of the crowd's quick words, no later than `stored`. A spare crowd has no
+// page.
 type Crowd {
   page: ProofOnly<u64?>,
   stored: Stamp = before_all,
-  shared_words: WordSet = WordSet {},
-  round_loads: u16 = 0,
+  shared_words: WordSet = WordSet.new(),
   has_sheets: Bool = false,
-  loads: [u8; sheet_slots] = [0; sheet_slots],
+  round: Round = Round.new(),
   sheets: [u32; sheet_slots] = [no_sheet; sheet_slots],
 }
 
@@ -79,8 +58,9 @@ pub type Readers {
   spare_sheets: List<u32> = [],
   queue: Queue = Queue.new(),
 
-  // For each crowd, how many loads each slot has in the lists of its words.
-  listed: List<[u16; sheet_slots]> = [],
+  // Each crowd's counts. They change whenever a list does, so they're kept out of Crowd, and what
+  // only changes the lists can then claim to leave `crowds` as it was.
+  listed: List<Listed> = [],
 
   // These are all that a quick load reads, and are kept dense. Each crowd has a set of its shared
   // words. Each slot has its sheet for each crowd whose `stored` it's known to come after.
@@ -214,12 +194,12 @@ internal fn Readers.add_crowd(edit self, _word: Word) -> CrowdId {
 
   crowd = Crowd { page: proof_only(page_of(_word)) }
   if @spare_crowds.pop() is some(id) {
-    (@crowds[id], @quick_words[id]) = (crowd, WordSet {})
+    (@crowds[id], @quick_words[id]) = (crowd, WordSet.new())
     return id
   }
 
-  @quick_words.push(WordSet {})
-  @listed.push([0; sheet_slots])
+  @quick_words.push(WordSet.new())
+  @listed.push(Listed.new())
   @crowds.push(crowd)
   CrowdId(@crowds.size - 1)
 }
@@ -329,7 +309,10 @@ internal fn Readers.count_load(edit self, id: CrowdId, clock: Clock) {
   if slot >= sheet_slots or @quick_sheet(id, slot) != no_sheet { return }
 
   if not @crowds[id].has_sheets or @crowds[id].sheets[slot] == no_sheet {
-    if not @crowds[id].earns_sheet(slot) or not @can_pay_for_sheet(id, slot) { return }
+    @crowds[id].round.count_load(slot)
+    round = @crowds[id].round
+    shared_words = @crowds[id].shared_words
+    if not earns_sheet(slot, round, @listed[id], shared_words, @sheet_count()) { return }
     @add_sheet(id, slot)
   }
 
@@ -411,15 +394,13 @@ internal inline fn Readers.gather(edit self, crowd: CrowdId, word: Word, list: L
 // Whether stores and frees have left a crowd with sheets that it shouldn't keep.
 pub fn Readers.has_wasted_sheets(self, id: CrowdId) -> Bool {
   crowd = @crowds[id]
-  if not crowd.has_sheets { return false }
-  if crowd.shared_words.is_empty() { return true }
-  if @sheet_count() <= ample_sheets { return false }
-
-  for slot, sheet in crowd.sheets {
-    if sheet != no_sheet and @listed[id][slot] < min_listed_to_keep { return true }
-  }
-
-  false
+  crowd.has_sheets
+    and wastes_sheets(
+      @listed[id],
+      crowd.shared_words,
+      @sheet_count(),
+      slot => crowd.sheets[slot] != no_sheet,
+    )
 }
 
 // Takes back all of a crowd's sheets, once its words have been gathered.
@@ -458,13 +439,13 @@ internal fn Readers.unshare(
   claim was.has_found(rivals, old rivals, word, clock, marks)
 
   @word_count -= 1
-  @crowds[crowd].round_loads = round_size
+
+  // A page whose shared words are being cleared isn't a table, so its loads so far earn no sheet.
+  @crowds[crowd].round.end()
   @quick_words[crowd].remove(word)
 
   id = @find_rivals(crowd, word, list, clock, marks, edit rivals)
-  for load in @lists[id] {
-    if load.slot < sheet_slots { @listed[crowd][load.slot] -= 1 }
-  }
+  for load in @lists[id] { @listed[crowd].remove(load.slot) }
 
   @lists[id] = []
   @spare.push(id)
@@ -549,13 +530,6 @@ fn Readers.add_list(edit self, _word: Word) -> ListId {
   @lists[id].reserve_exact(2)
   @shares = proof_only(@shares.with_entry(_word, Share { ..@shares[_word], list: id }))
   id
-}
-
-fn Readers.can_pay_for_sheet(self, id: CrowdId, slot: Slot) -> Bool {
-  listed = @listed[id]
-  if @sheet_count() < ample_sheets or listed[slot] >= min_listed_if_dealt { return true }
-  listed[slot] >= min_listed_for_sheet
-    and listed.sum(count => Int(count)) > few_readers * @crowds[id].shared_words.count()
 }
 
 // Finds a blank sheet for a slot that has none.
@@ -722,20 +696,12 @@ fn add_rivals(loads: [Load], clock: Clock, marks: Marks, edit rivals: List<Rival
   }
 }
 
-// Counts a load by a slot that has no sheet.
-fn Crowd.earns_sheet(edit self, slot: Slot) -> Bool {
-  if @round_loads == round_size { (@round_loads, @loads) = (0, [0; sheet_slots]) }
-  @round_loads += 1
-  if @loads[slot] < min_loads_in_round { @loads[slot] += 1 }
-  @loads[slot] == min_loads_in_round and @shared_words.count() >= min_shared_words
-}
-
 fn position(sheet: u32, word: Word) -> Size { Int(sheet) * page_size + word_in_page(word) }
 
 fn Load.trace(self) -> Trace { Trace { mark: @mark, held: @held } }
 
 // Counts the load in `listed`, unless it replaces one.
-fn put_load(edit loads: List<Load>, load: Load, edit listed: [u16; sheet_slots]) {
+fn put_load(edit loads: List<Load>, load: Load, edit listed: Listed) {
   proved require is_by_slot(loads)
   claim is_by_slot(loads)
   claim every slot: Slot {
@@ -747,7 +713,7 @@ fn put_load(edit loads: List<Load>, load: Load, edit listed: [u16; sheet_slots])
     loads[at] = load
   } else {
     loads.insert(at, load)
-    if load.slot < sheet_slots { listed[load.slot] += 1 }
+    listed.add(load.slot)
   }
 }
 
@@ -764,34 +730,4 @@ fn position_for(loads: [Load], slot: Slot) -> Int {
   if loads.get(guess)?.slot == slot { return guess }
 
   loads.partition_point(load => load.slot < slot)
-}
-
-fn WordSet.has(self, word: Word) -> Bool {
-  (@bits[word_in_page(word) / 64] >> (word % 64)) & 1 != 0
-}
-
-fn WordSet.add(edit self, word: Word) {
-  claim every other: Word {
-    @has(other) == ((old self).has(other) or word_in_page(other) == word_in_page(word))
-  }
-
-  @bits[word_in_page(word) / 64] |= u64(1) << (word % 64)
-}
-
-fn WordSet.remove(edit self, word: Word) {
-  claim every other: Word {
-    @has(other) == ((old self).has(other) and word_in_page(other) != word_in_page(word))
-  }
-
-  @bits[word_in_page(word) / 64] &= ~(u64(1) << (word % 64))
-}
-
-fn WordSet.count(self) -> Int { @bits.sum(chunk => chunk.count_ones()) }
-
-fn WordSet.is_empty(self) -> Bool {
-  claim if result {
-    every word: Word { not @has(word) }
-  }
-
-  @bits.all(chunk => chunk == 0)
 }

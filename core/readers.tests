@@ -1,4 +1,8 @@
 import ./clock { first_stamp, next_stamp }
+import ./sheet_policy {
+  ample_sheets, few_readers, min_listed_for_sheet, min_listed_if_dealt, min_listed_to_keep,
+  min_loads_in_round, min_shared_words,
+}
 
 const crowd: CrowdId = 0
 
@@ -58,6 +62,16 @@ test "a page with few shared words gets no sheets" {
   readers.keep_loading(clock_in(1))
 
   expect readers.is_quick(0, 1) == (count == min_shared_words)
+}
+
+test "a store to a shared word starts the count toward a sheet again" {
+  is_stored = each(false, true)
+  var readers = sharing(min_shared_words + 1)
+  for _ in 1..min_loads_in_round { readers.count_load(crowd, clock_in(1)) }
+  if is_stored { _ = readers.store(1, none, Marks.new()) }
+  readers.count_load(crowd, clock_in(1))
+
+  expect readers.is_quick(0, 1) == not is_stored
 }
 
 test "the shortcut is only for shared words whose stores a slot comes after" {
