@@ -44,14 +44,14 @@ type Load { mark: Mark, held: Held, slot: Slot }
 // What Shadow has said of a shared word. `stored` is the stamp of its last store.
 pub data Share { crowd: CrowdId, list: ListId?, stored: Stamp }
 
-// Each list is one word's, and is sorted by slot. `spare` has the positions of those that no word
-// is using, which are empty and have no memory. If a slot has a word's load both in a list and on a
-// sheet, the sheet's is the later. Marks wait in `queue` while their places on the sheets are
+// Each list is one word's, and is sorted by slot. `spare_lists` has the positions of those that no
+// word is using, which are empty and have no memory. If a slot has a word's load both in a list and
+// on a sheet, the sheet's is the later. Marks wait in `queue` while their places on the sheets are
 // fetched.
 pub type Readers {
   pub readonly word_count: Int = 0,
   lists: List<List<Load>> = [],
-  spare: List<ListId> = [],
+  spare_lists: List<ListId> = [],
   crowds: List<Crowd> = [],
   spare_crowds: List<CrowdId> = [],
   sheets: List<Mark> = List.filled(page_size, blank),
@@ -170,14 +170,13 @@ pub spec fn Readers.has_found(
 }
 
 // Whether a word has each of these loads in its slot, and no others.
-pub spec fn Readers.has_just(self, word: Word, loads: [Rival], marks: Marks) -> Bool {
-  (every load in loads { @load_of(word, slot_in(load, marks)) == load.trace.mark })
-    and every slot: Slot {
-      @load_of(word, slot) == blank or any load in loads { slot_in(load, marks) == slot }
-    }
+pub spec fn Readers.has_just(self, word: Word, loads: [Trace], marks: Marks) -> Bool {
+  (every load in loads { @load_of(word, slot_in(load, marks)) == load.mark }) and every slot: Slot {
+    @load_of(word, slot) == blank or any load in loads { slot_in(load, marks) == slot }
+  }
 }
 
-pub spec fn slot_in(load: Rival, marks: Marks) -> Slot { slot_of(marks.stamp_in(load.trace.mark)) }
+pub spec fn slot_in(load: Trace, marks: Marks) -> Slot { slot_of(marks.stamp_in(load.mark)) }
 
 pub fn Readers.new() -> Readers {
   claim result.is_valid() and every word: Word { not result.shares.has(word) }
@@ -258,10 +257,13 @@ internal fn Readers.share(edit self, id: CrowdId, word: Word, stored: Stamp) {
 
   is_same_writer = slot_of(stored) == slot_of(crowd.stored)
   if stored != before_all and (not is_same_writer or stored > crowd.stored) {
+    // A quick load takes one slot's stores for granted. If the quick words are another slot's, this
+    // word is shared but isn't quick, so each of its loads is checked against its store.
     if not is_same_writer and crowd.stored != before_all and not @quick_words[id].is_empty() {
       return
     }
 
+    // Each reader has to show again that it comes after the crowd's stores.
     crowd.stored = stored
     forget_crowd(edit @quick_sheets, id)
   }
@@ -347,7 +349,7 @@ internal inline fn Readers.find_rivals(
   claim identical(self, Readers {
     ..was,
     lists: @lists,
-    spare: @spare,
+    spare_lists: @spare_lists,
     shares: @shares,
     sheets: @sheets,
     queue: @queue,
@@ -379,7 +381,7 @@ internal inline fn Readers.gather(edit self, crowd: CrowdId, word: Word, list: L
   claim identical(self, Readers {
     ..was,
     lists: @lists,
-    spare: @spare,
+    spare_lists: @spare_lists,
     shares: @shares,
     sheets: @sheets,
     queue: @queue,
@@ -422,7 +424,7 @@ internal fn Readers.drop_sheets(edit self, id: CrowdId, _word: Word) {
   forget_crowd(edit @quick_sheets, id)
 }
 
-// Does what `find_rivals` does, and forgets the word's loads.
+// For a store. Does what `find_rivals` does, and forgets the word's loads.
 internal fn Readers.unshare(
   edit self,
   crowd: CrowdId,
@@ -438,35 +440,54 @@ internal fn Readers.unshare(
   claim @is_valid() and @continues(was) and @keeps_others(word, was) and not @shares.has(word)
   claim was.has_found(rivals, old rivals, word, clock, marks)
 
-  @word_count -= 1
-
-  // A page whose shared words are being cleared isn't a table, so its loads so far earn no sheet.
-  @crowds[crowd].round.end()
-  @quick_words[crowd].remove(word)
-
   id = @find_rivals(crowd, word, list, clock, marks, edit rivals)
-  for load in @lists[id] { @listed[crowd].remove(load.slot) }
-
-  @lists[id] = []
-  @spare.push(id)
-  @crowds[crowd].shared_words.remove(word)
-  @shares = proof_only(@shares.without(word))
+  @forget(crowd, word, id)
 }
 
-// Shares a word again, with some of the loads that `unshare` gave. Returns its list if it has one.
+// For a free. Forgets a shared word's loads, and returns those that remain because the clock
+// doesn't come after them, in the order of their slots.
+internal fn Readers.take_remaining(
+  edit self,
+  crowd: CrowdId,
+  word: Word,
+  list: ListId?,
+  clock: Clock,
+  marks: Marks,
+) -> List<Trace> {
+  spec was = old self
+
+  proved require @is_valid() and @is_shared_as(word, crowd, list)
+  claim @is_valid() and @continues(was) and @keeps_others(word, was) and not @shares.has(word)
+  claim every load in result {
+    not clock.covers(marks.stamp_in(load.mark))
+      and any slot: Slot { load.mark == was.load_of(word, slot) }
+  }
+
+  claim every slot: Slot {
+    mark = was.load_of(word, slot)
+    clock.covers(marks.stamp_in(mark)) or any load in result { load.mark == mark }
+  }
+
+  id = @gather(crowd, word, list)
+  prove every slot: Slot { was.load_of(word, slot) == mark_in(@lists[id], slot) }
+  prove every load in @lists[id] { load.mark == was.load_of(word, load.slot) }
+  remaining = uncovered(@lists[id], clock, marks)
+  @forget(crowd, word, id)
+  remaining
+}
+
+// Shares a word again, with the loads that `take_remaining` gave. Returns its list if it has one.
 internal fn Readers.share_again(
   edit self,
   crowd: CrowdId,
   word: Word,
   stored: Stamp,
-  loads: [Rival],
+  loads: [Trace],
   marks: Marks,
 ) -> ListId? {
   proved require @is_valid() and @is_crowd_of(crowd, word) and not @shares.has(word)
   proved require every a in loads {
-    every b in loads {
-      slot_in(a, marks) != slot_in(b, marks) or a.trace.mark == b.trace.mark
-    }
+    every b in loads { slot_in(a, marks) != slot_in(b, marks) or a.mark == b.mark }
   }
 
   claim @is_valid() and @continues(old self) and @keeps_others(word, old self)
@@ -479,7 +500,7 @@ internal fn Readers.share_again(
     // The word has the loads that have been put so far.
     invariant @has_just(word, loads[..done], marks)
 
-    list = @put(crowd, word, list, slot_of(marks.stamp(load.trace.mark)), load.trace)
+    list = @put(crowd, word, list, slot_of(marks.stamp(load.mark)), load)
   }
 
   list
@@ -514,14 +535,39 @@ pub fn Readers.each_listed(self, action: fn(Trace)) {
   }
 }
 
+// Ends the sharing of a word whose loads are all in its list, and takes the list back.
+inline fn Readers.forget(edit self, crowd: CrowdId, word: Word, list: ListId) {
+  spec was = old self
+
+  proved require @is_valid() and @is_shared_as(word, crowd, list) and @is_gathered(crowd, word)
+  claim @is_valid() and @continues(was) and @keeps_others(word, was) and not @shares.has(word)
+
+  @word_count -= 1
+  @crowds[crowd].shared_words.remove(word)
+  @quick_words[crowd].remove(word)
+
+  // A page whose shared words are being cleared isn't a table, so its loads so far earn no sheet.
+  @crowds[crowd].round.end()
+
+  for load in @lists[list] { @listed[crowd].remove(load.slot) }
+  @lists[list] = []
+  @spare_lists.push(list)
+  @shares = proof_only(@shares.without(word))
+}
+
 // Finds an empty list for a shared word that has none.
 fn Readers.add_list(edit self, _word: Word) -> ListId {
   proved require @is_valid() and @shares.get(_word) is some(share) and share.list is none
   claim @is_valid() and @shares.get(_word) == Share { ..old @shares[_word], list: result }
   claim @keeps_others(_word, old self) and @lists[result].is_empty()
-  claim identical(self, Readers { ..old self, lists: @lists, spare: @spare, shares: @shares })
+  claim identical(self, Readers {
+    ..old self,
+    lists: @lists,
+    spare_lists: @spare_lists,
+    shares: @shares,
+  })
 
-  id = @spare.pop() else {
+  id = @spare_lists.pop() else {
     @lists.push([])
     ListId(@lists.size - 1)
   }
@@ -694,6 +740,18 @@ fn add_rivals(loads: [Load], clock: Clock, marks: Marks, edit rivals: List<Rival
       rivals.push(Rival { kind: :load, trace: load.trace() })
     }
   }
+}
+
+fn uncovered(loads: [Load], clock: Clock, marks: Marks) -> List<Trace> {
+  claim result
+    == loads.filter(load => not clock.covers(marks.stamp_in(load.mark))).map(load => load.trace())
+
+  var traces = List<Trace>()
+  for load in loads {
+    if not clock.covers(marks.stamp(load.mark)) { traces.push(load.trace()) }
+  }
+
+  traces
 }
 
 fn position(sheet: u32, word: Word) -> Size { Int(sheet) * page_size + word_in_page(word) }

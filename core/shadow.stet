@@ -853,10 +853,9 @@ fn Shadow.free_shared_word(edit self, page: PageId, word: Word, clock: Clock, ma
   }
 
   crowd = @pages[page].crowd else panic("a shared word's page has a crowd")
-  var loads = List<Rival>()
-  @readers.unshare(crowd, word, list_of(@cells.mark(load_at)), clock, marks, edit loads)
+  loads = @readers.take_remaining(crowd, word, list_of(@cells.mark(load_at)), clock, marks)
   prove every load in loads {
-    mark = load.trace.mark
+    mark = load.mark
     marks.can_read(mark)
       and not is_shared(mark)
       and not clock.covers(marks.stamp_in(mark))
@@ -865,20 +864,20 @@ fn Shadow.free_shared_word(edit self, page: PageId, word: Word, clock: Clock, ma
 
   prove every mark: Mark {
     (was.remembers(word, :load, mark) and not clock.covers(marks.stamp_in(mark)))
-      == any load in loads { load.trace.mark == mark }
+      == any load in loads { load.mark == mark }
   }
 
   if loads.size > 1 {
     list = @readers.share_again(crowd, word, marks.stamp(@cells.mark(store_at)), loads, marks)
     @cells.put(load_at, Trace { mark: shared_mark(list) })
   } else {
-    @cells.put(load_at, loads.first()?.trace else Trace { mark: blank })
+    @cells.put(load_at, loads.first() else Trace { mark: blank })
   }
 
   prove @only_changes(word, was)
   prove @has_valid_marks(word, marks)
   prove every mark: Mark {
-    @remembers(word, :load, mark) == any load in loads { load.trace.mark == mark }
+    @remembers(word, :load, mark) == any load in loads { load.mark == mark }
   }
 
   proof word_is_freed(was, self, word, clock, marks)

@@ -87,13 +87,13 @@ spec fn Readers.has_valid_sheets(self) -> Bool {
 // Each list is spare or is one word's.
 spec fn Readers.has_valid_lists(self) -> Bool {
   (every loads in @lists { is_by_slot(loads) })
-    and (every i, id in @spare {
-      id < @lists.size and @lists[id].is_empty() and every j in 0..i { @spare[j] != id }
+    and (every i, id in @spare_lists {
+      id < @lists.size and @lists[id].is_empty() and every j in 0..i { @spare_lists[j] != id }
     })
     and every word: Word {
       if @shares.get(word)?.list is some(id) {
         id < @lists.size
-          and not @spare.has(id)
+          and not @spare_lists.has(id)
           and every other: Word { other == word or @shares.get(other)?.list != id }
       }
     }
