@@ -1,7 +1,10 @@
-// Checks each event, and hands it to the threads, the locks or the words that it concerns.
+// The Detector's calls, and the claims about them. Each checks its event, and hands it to the
+// threads, the locks or the words that it concerns. The longer jobs are in detector/.
 //
 // This is in core/ so that each function with a `proved require` can be `internal`. If one were
 // `pub`, the first release of every program that imports the package would prove it all again.
+part detector/accesses, detector/relaying, detector/settling, detector/freeing
+part detector/reporting, detector/collecting
 part rules, proofs/detector, proofs/free
 
 import ./atomics { Atomics, Time, is_running_since }
@@ -456,530 +459,3 @@ pub fn Detector.racy_words(self) -> List<Word> {
 
 // Returns how many words are being read by unordered threads, and so keep a timestamp for each.
 pub fn Detector.shared_word_count(self) -> Int { @shadow.shared_word_count() }
-
-// Records an access and returns true, if it's one of the many that clearly can't race.
-inline fn Detector.try_quickly(
-  edit self,
-  kind: Kind,
-  thread: Thread,
-  word: Word,
-  instruction: Instruction,
-) -> Bool {
-  spec was = old self
-
-  proved require is_plain(kind)
-  claim if result {
-    was.is_running(thread) and @has_handled(kind, thread, word, instruction, was)
-  } else {
-    @is_same_as(was)
-  }
-
-  slot = slot_for(thread)
-  if thread.number != @runner.number or slot != @runner.slot { return false }
-  mark = @runner.stencil.mark(instruction) else return false
-  spec visit = @visit(kind, thread, word, instruction)
-  proof stencil_is_true(@marks, visit.stamp, @runner.stencil, instruction)
-  proof check_is_ready(@ledger(), visit, mark)
-  if not @shadow.try_quickly(
-    kind,
-    word,
-    slot,
-    mark,
-    proof_only(@clock_of(thread)),
-    proof_only(@marks),
-  ) {
-    proof ledger_continues(was.ledger(), @ledger())
-    return false
-  }
-
-  @visits = proof_only(@visits + [visit])
-  proof plain_access_records(was.ledger(), @ledger(), was.ledger().check_of(visit, mark))
-  proof access_continues(was.ledger(), @ledger(), visit, mark)
-  proof now_is_new(@order(), slot)
-  true
-}
-
-// Each kind of access has its own copy of `try_under_lock`, which all of its callers share.
-fn Detector.check_load(edit self, thread: Thread, word: Word, instruction: Instruction) {
-  claim succeeds == (old self).is_running(thread)
-  claim if fails {
-    @is_same_as(old self)
-  } else {
-    @has_handled(:load, thread, word, instruction, old self)
-  }
-
-  if not @try_under_lock(:load, thread, word, instruction) {
-    @check(:load, thread, word, instruction)
-  }
-}
-
-fn Detector.check_store(edit self, thread: Thread, word: Word, instruction: Instruction) {
-  claim succeeds == (old self).is_running(thread)
-  claim if fails {
-    @is_same_as(old self)
-  } else {
-    @has_handled(:store, thread, word, instruction, old self)
-  }
-
-  if not @try_under_lock(:store, thread, word, instruction) {
-    @empty(word)
-    @check(:store, thread, word, instruction)
-  }
-}
-
-// Records an access and returns true, if its thread holds a lock and it's quick to see that it
-// doesn't race.
-inline fn Detector.try_under_lock(
-  edit self,
-  kind: Kind,
-  thread: Thread,
-  word: Word,
-  instruction: Instruction,
-) -> Bool {
-  spec was = old self
-
-  proved require is_plain(kind)
-  claim succeeds == was.is_running(thread)
-  claim if succeeds and result {
-    @has_handled(kind, thread, word, instruction, was)
-  } else {
-    @is_same_as(was) and @reserved.is_empty()
-  }
-
-  if not @reserved.is_empty() {
-    // A lock and the word that it guards are both likely to be far away, so fetch them together.
-    @shadow.prepare_for(word)
-    @acquire_reserved()
-  }
-
-  spec settled = self
-  state = @threads.running(thread)
-  if state.holding.name == no_locks { return false }
-  stencil = @marks.stencil(state.clock.now) else return false
-  trace = locked_trace(stencil.mark(instruction) else return false, state.holding.name)
-  spec visit = @visit(kind, thread, word, instruction)
-  proof stencil_is_true(@marks, visit.stamp, stencil, instruction)
-  proof check_is_ready(@ledger(), visit, trace.mark)
-  if not @shadow.try_in_order(kind, word, trace, state.clock, proof_only(@marks)) { return false }
-
-  @visits = proof_only(@visits + [visit])
-  proof plain_access_records(
-    settled.ledger(),
-    @ledger(),
-    settled.ledger().check_of(visit, trace.mark),
-  )
-  proof now_is_new(@order(), slot_for(thread))
-  proof access_continues(settled.ledger(), @ledger(), visit, trace.mark)
-  prove @has_handled(kind, thread, word, instruction, settled)
-  true
-}
-
-fn Detector.access_atomically(
-  edit self,
-  kind: Kind,
-  thread: Thread,
-  word: Word,
-  instruction: Instruction,
-  ordering: Ordering,
-) {
-  spec was = old self
-
-  proved require not is_plain(kind)
-  proved require (writes(kind) or not releases(ordering))
-    and (kind != :atomic_store or not acquires(ordering))
-  claim succeeds == was.is_running(thread)
-  claim if fails {
-    @is_same_as(was)
-  } else {
-    @has_handled_atomic(kind, thread, word, instruction, ordering, was)
-  }
-
-  _ = @threads.running(thread)
-  @settle()
-  if kind == :atomic_store { @empty(word) } else { @receive(thread, word, ordering) }
-  @check_atomic(kind, thread, word, instruction)
-  if kind.writes { @publish(thread, word, ordering) }
-}
-
-// Does for an atomic access what `check` does for a plain one.
-fn Detector.check_atomic(
-  edit self,
-  kind: Kind,
-  thread: Thread,
-  word: Word,
-  instruction: Instruction,
-) {
-  spec was = old self
-
-  proved require @is_settled_for(thread) and not is_plain(kind)
-  claim succeeds and @has_checked(kind, thread, word, instruction, was)
-  claim @is_settled_for(thread) and @shadow.is_watched(word)
-
-  spec visit = @visit(kind, thread, word, instruction)
-  state = @threads.running(thread)
-  trace = @marks.trace(state.clock.now, state.holding.name, instruction)
-  proof ledger_continues(was.ledger(), @ledger())
-  spec before = @ledger()
-  spec check = before.check_of(visit, trace.mark)
-  prove before.is_next(visit, trace.mark) and slot_of(visit.stamp) == slot_for(thread)
-  @shadow.check_atomic(kind, word, state.clock, @marks, edit @rivals)
-  @atomics.record(
-    kind,
-    word,
-    @threads.first_stamp_of(thread),
-    trace,
-    @marks,
-    proof_only(check),
-    proof_only(visit),
-  )
-
-  spec rivals = @rivals
-  prove @shadow.keeps_watch(was.shadow)
-  prove every rival in rivals { before.has_rival(check, rival.kind, rival.trace.mark) }
-  prove if rivals.is_empty() { before.passes(check) }
-  if not @rivals.is_empty() {
-    report(edit @findings, word, Rival { kind, trace }, @rivals, @threads, @marks)
-    @rivals.clear()
-  }
-
-  @visits = proof_only(@visits + [visit])
-  proof atomic_access_records(before, @ledger(), check)
-  proof access_continues(before, @ledger(), visit, trace.mark)
-  prove @findings.is_spelled_by(@marks.sites)
-  proof access_is_judged(was, self, visit, trace, rivals)
-  @collect_sites_if_due()
-}
-
-// The next five each take one of the Relay's steps, and say what it does to the order.
-inline fn Detector.empty(edit self, word: Word) {
-  spec was = old self
-
-  claim identical(self, Detector { ..was, relay: @relay })
-  claim every place: Place {
-    every visit in @visits {
-      @carries(place, visit) == (was.carries(place, visit) and place != :word(word))
-    }
-  }
-
-  @relay.empty(word)
-  proof order.emptying_continues(was.order(), @order())
-  proof ledger_continues(was.ledger(), @ledger())
-}
-
-fn Detector.receive(edit self, thread: Thread, word: Word, ordering: Ordering) {
-  spec was = old self
-  spec source = Place.word(word)
-
-  proved require @is_settled_for(thread)
-  claim succeeds and @only_reorders(thread, was)
-  claim every visit in @visits {
-    @is_after(thread, visit)
-        == (was.is_after(thread, visit) or (acquires(ordering) and was.carries(source, visit)))
-      and every place: Place {
-        is_target = place == awaited_by(thread) and not acquires(ordering)
-        @carries(place, visit)
-          == (was.carries(place, visit) or (is_target and was.carries(source, visit)))
-      }
-  }
-
-  @relay.receive(word, ordering, edit @threads.running(thread).clock)
-  proof if ordering.acquires {
-    order.taking_continues(was.order(), @order(), slot_for(thread), source)
-  } else {
-    order.passing_continues(was.order(), @order(), slot_for(thread), source, awaited_by(thread))
-  }
-
-  proof ledger_continues(was.ledger(), @ledger())
-}
-
-fn Detector.publish(edit self, thread: Thread, word: Word, ordering: Ordering) {
-  spec was = old self
-  spec target = Place.word(word)
-
-  proved require @is_settled_for(thread) and @shadow.is_watched(word)
-  claim succeeds and @only_reorders(thread, was) and @keeps_thread(thread, was)
-  claim every place: Place {
-    every visit in @visits {
-      @carries(place, visit)
-        == (was.carries(place, visit)
-          or (place == target and was.publishes(thread, ordering, visit)))
-    }
-  }
-
-  @relay.publish(word, ordering, edit @threads.running(thread).clock)
-  proof if ordering.releases {
-    order.giving_continues(was.order(), @order(), slot_for(thread), target)
-  } else {
-    order.passing_continues(was.order(), @order(), slot_for(thread), released_by(thread), target)
-  }
-
-  proof ledger_continues(was.ledger(), @ledger())
-}
-
-fn Detector.acquire_fence(edit self, thread: Thread) {
-  spec was = old self
-
-  proved require @is_settled_for(thread)
-  claim succeeds and @only_reorders(thread, was) and @has_fenced(thread, :acquire, was)
-
-  @relay.acquire_fence(edit @threads.running(thread).clock)
-  spec taken = Ledger { ..was.ledger(), order: Order { ..was.order(), threads: @threads } }
-  proof order.taking_continues(was.order(), taken.order, slot_for(thread), awaited_by(thread))
-  proof ledger_continues(was.ledger(), taken)
-  proof order.emptying_continues(taken.order, @order())
-  proof ledger_continues(taken, @ledger())
-}
-
-fn Detector.release_fence(edit self, thread: Thread) {
-  spec was = old self
-
-  proved require @is_settled_for(thread)
-  claim succeeds and @only_reorders(thread, was) and @has_fenced(thread, :release, was)
-
-  @relay.release_fence(edit @threads.running(thread).clock)
-  proof order.giving_continues(was.order(), @order(), slot_for(thread), released_by(thread))
-  proof ledger_continues(was.ledger(), @ledger())
-}
-
-// Checks and records any plain access, once no lock is reserved.
-fn Detector.check(edit self, kind: Kind, thread: Thread, word: Word, instruction: Instruction) {
-  spec was = old self
-
-  proved require @is_running(thread) and @reserved.is_empty() and is_plain(kind)
-  claim succeeds and @has_checked(kind, thread, word, instruction, was)
-
-  spec visit = @visit(kind, thread, word, instruction)
-  state = @threads.running(thread)
-  trace = @marks.trace(state.clock.now, state.holding.name, instruction)
-  proof ledger_continues(was.ledger(), @ledger())
-  prove @findings.is_spelled_by(@marks.sites)
-  spec before = @ledger()
-  spec check = before.check_of(visit, trace.mark)
-  proof check_is_ready(before, visit, trace.mark)
-  if state.holding.name == no_locks and @marks.stencil(state.clock.now) is some(stencil) {
-    @runner = Runner { number: thread.number, slot: slot_for(thread), stencil }
-  }
-
-  if kind == :load {
-    @shadow.load(word, trace, state.clock, @marks, edit @rivals)
-  } else {
-    @shadow.store(word, trace, state.clock, @marks, edit @rivals)
-  }
-
-  if not @atomics.is_empty() {
-    @atomics.check(kind, word, state.clock, @marks, edit @rivals)
-  }
-
-  spec rivals = @rivals
-  prove @shadow.keeps_watch(was.shadow)
-  prove every rival in rivals { before.has_rival(check, rival.kind, rival.trace.mark) }
-  prove if rivals.is_empty() { before.passes(check) }
-  if not @rivals.is_empty() {
-    report(edit @findings, word, Rival { kind, trace }, @rivals, @threads, @marks)
-    @rivals.clear()
-  }
-
-  @visits = proof_only(@visits + [visit])
-  proof plain_access_records(before, @ledger(), check)
-  proof access_continues(before, @ledger(), visit, trace.mark)
-  prove @findings.is_spelled_by(@marks.sites)
-  proof access_is_judged(was, self, visit, trace, rivals)
-  @collect_sites_if_due()
-}
-
-// Brings every thread's state up to date, for an event that may change it.
-inline fn Detector.settle(edit self) {
-  claim @is_same_as(old self) and @reserved.is_empty() and @runner == Runner {}
-  claim @order().continues((old self).order())
-
-  @runner = Runner {}
-  if not @reserved.is_empty() { @acquire_reserved() }
-}
-
-fn Detector.acquire_reserved(edit self) {
-  proved require @runner.number == threads.nobody
-  claim @is_same_as(old self) and @reserved.is_empty() and @runner == old @runner
-  claim @order().continues((old self).order())
-
-  spec first = @order()
-  spec ledger = @ledger()
-  for done, (thread, lock) in @reserved {
-    spec before = Order { threads: @threads, locks: @locks, relay: @relay }
-
-    // The clocks stay in order, which is what makes the next lock's merge a whole one.
-    invariant before.is_valid() and before.continues(first)
-    invariant can_acquire(before, @reserved[done..])
-    invariant has_acquired(before, first, @reserved[..done])
-
-    edit state = @threads.running(thread) catch _ { panic("a join settles first") }
-    @locks.acquire_reserved(thread, lock, edit state, edit @marks.sites)
-    proof order.acquire_continues(
-      before,
-      Order { threads: @threads, locks: @locks, relay: @relay },
-      slot_for(thread),
-      lock,
-    )
-  }
-
-  @reserved.clear()
-  proof ledger_continues(ledger, @ledger())
-  @collect_sites_if_due()
-}
-
-// Empties a block's words, and has them forget the accesses that its free ends. It skips unused
-// pages.
-fn free_block(
-  block: Block,
-  freer: Freer,
-  marks: Marks,
-  edit shadow: Shadow,
-  edit atomics: Atomics,
-  edit relay: Relay,
-) {
-  spec thread = freer.thread
-  spec was = Memory { shadow: old shadow, atomics: old atomics, relay: old relay }
-  spec free = Free { first: Int(block.first), end: Int(block.last) + 1, clock: freer.clock, marks }
-
-  proved require Memory { shadow, atomics, relay }.is_valid(marks)
-  proved require is_running_since(atomics.log, thread, freer.since)
-  claim Memory { shadow, atomics, relay }.has_freed(free, thread, was)
-
-  var next = block.first
-  loop {
-    // The words before `next` have been freed, and the rest are as they were.
-    invariant block.first <= next <= block.last
-      and Memory { shadow, atomics, relay }.has_freed(Free { ..free, end: Int(next) }, thread, was)
-
-    spec before = Memory { shadow, atomics, relay }
-    found = shadow.next_in_use(next, proof_only(marks))
-    spec searched = Memory { shadow, atomics, relay }
-    spec skipped = min(Int(found else block.last) + Int(found is none), free.end)
-    proof unused_words_are_freed(
-      before,
-      searched,
-      Free { ..free, first: Int(next), end: skipped },
-      thread,
-    )
-    proof frees_add_up(was, before, searched, Free { ..free, end: skipped }, thread, Int(next))
-    span = block.span_from(found else return) else return
-    free_span(span, freer, marks, edit shadow, edit atomics, edit relay)
-    proof frees_add_up(
-      was,
-      searched,
-      Memory { shadow, atomics, relay },
-      Free { ..free, end: skipped + span.size },
-      thread,
-      skipped,
-    )
-    if span.last() == block.last { return }
-    next = span.last() + 1
-  }
-}
-
-// Does the same in one page that's in use, and retires the page if that leaves nothing in it.
-fn free_span(
-  span: Span,
-  freer: Freer,
-  marks: Marks,
-  edit shadow: Shadow,
-  edit atomics: Atomics,
-  edit relay: Relay,
-) {
-  spec thread = freer.thread
-  spec was = Memory { shadow: old shadow, atomics: old atomics, relay: old relay }
-  spec free = span.free(span.size, freer.clock, marks)
-
-  proved require Memory { shadow, atomics, relay }.is_valid(marks) and shadow.is_in_use(span.first)
-  proved require is_running_since(atomics.log, thread, freer.since)
-  claim Memory { shadow, atomics, relay }.has_freed(free, thread, was)
-
-  is_watched = shadow.watches(span.first)
-  prove every word: Word {
-    if span.has(word) { was.shadow.is_watched(word) == is_watched }
-  }
-
-  proof same_marks_suit(was.shadow, shadow, marks)
-  var is_blank = shadow.free(span, freer.clock, marks)
-  prove shadow.has_freed(free, was.shadow)
-  if is_watched {
-    if not atomics.free(span, freer, marks) { is_blank = false }
-    relay.free(span)
-  }
-
-  prove atomics.has_freed(free, thread, was.atomics)
-  prove relay.has_freed(free.first, free.end, was.relay)
-  prove Memory { shadow, atomics, relay }.has_freed(free, thread, was)
-  if is_blank and span.is_whole_page() { shadow.retire(span.first, proof_only(marks)) }
-}
-
-// Files a race between the current access and each of its rivals.
-fn report(
-  edit findings: Findings,
-  word: Word,
-  current: Rival,
-  rivals: [Rival],
-  threads: Threads,
-  marks: Marks,
-) {
-  proved require threads.is_tidy()
-  claim has_filed(findings, old findings, word, current, rivals, threads, marks)
-  claim if (old findings).is_spelled_by(marks.sites) { findings.is_spelled_by(marks.sites) }
-
-  instruction = marks.instruction(current.trace.mark)
-  for done, rival in rivals {
-    invariant has_filed(findings, old findings, word, current, rivals[..done], threads, marks)
-    invariant if (old findings).is_spelled_by(marks.sites) { findings.is_spelled_by(marks.sites) }
-
-    if not findings.lacks(word, marks.instruction(rival.trace.mark), instruction) { continue }
-    earlier = describe(rival, threads, marks)
-    findings.add(Clash { word, earlier, later: describe(current, threads, marks) }, marks.sites)
-  }
-}
-
-fn describe(rival: Rival, threads: Threads, marks: Marks) -> Party {
-  proved require threads.is_tidy()
-  claim describes(result.side(), rival, threads, marks)
-  claim marks.sites.spells(result.held, result.path)
-
-  held = marks.held(rival.trace)
-  marks.sites.check_name(held)
-  Party {
-    thread: threads.owner_of(marks.stamp(rival.trace.mark)),
-    kind: rival.kind,
-    instruction: marks.instruction(rival.trace.mark),
-    held,
-    path: proof_only(marks.sites.path_of(held)),
-  }
-}
-
-// This has to be the last step of an event, when every name in use has been stored.
-inline fn Detector.collect_sites_if_due(edit self) {
-  claim identical(self, Detector { ..old self, marks: @marks })
-
-  if @marks.sites.is_collection_due() { @collect_sites() }
-}
-
-fn Detector.collect_sites(edit self) {
-  claim identical(self, Detector { ..old self, marks: @marks })
-
-  spec before = @ledger()
-  var survivors = @marks.sites.no_survivors()
-  @each_held(held => @marks.sites.keep_held(held, edit survivors))
-
-  // Most programs spill no marks, and so are spared a look at every word.
-  if @marks.sites.has_made_sites {
-    @shadow.keep_marks(@marks, edit survivors)
-    @atomics.keep_marks(@marks, edit survivors)
-  }
-
-  @findings.keep_locks(@marks.sites, edit survivors)
-  @marks.sites.sweep(survivors)
-  proof ledger_continues(before, @ledger())
-}
-
-fn Detector.each_held(self, action: fn(Held)) {
-  @shadow.each_held(action)
-  @atomics.each_held(action)
-  @locks.each_held(action)
-  @threads.each_held(action)
-}
