@@ -44,7 +44,7 @@ inline fn Detector.try_quickly(
   true
 }
 
-// Each kind of access has its own copy of `try_under_lock`, which all of its callers share.
+// Each kind of access has its own copy of the slower paths, which all of its callers share.
 fn Detector.check_load(edit self, thread: Thread, word: Word, instruction: Instruction) {
   claim succeeds == (old self).is_running(thread)
   claim if fails {
@@ -119,7 +119,8 @@ inline fn Detector.try_under_lock(
   true
 }
 
-fn Detector.access_atomically(
+// Takes in what the word carries, checks the access, and then publishes.
+inline fn Detector.access_atomically(
   edit self,
   kind: Kind,
   thread: Thread,
@@ -142,12 +143,13 @@ fn Detector.access_atomically(
   _ = @threads.running(thread)
   @settle()
   if kind == :atomic_store { @empty(word) } else { @receive(thread, word, ordering) }
-  @check_atomic(kind, thread, word, instruction)
+  @check(kind, thread, word, instruction)
   if kind.writes { @publish(thread, word, ordering) }
 }
 
-// Does for an atomic access what `check` does for a plain one.
-fn Detector.check_atomic(
+// Checks and records any access, once no lock is reserved. It's inline so that each kind only pays
+// for its own branches.
+inline fn Detector.check(
   edit self,
   kind: Kind,
   thread: Thread,
@@ -156,72 +158,38 @@ fn Detector.check_atomic(
 ) {
   spec was = old self
 
-  proved require @is_settled_for(thread) and not is_plain(kind)
+  proved require @is_running(thread) and @reserved.is_empty()
+  proved require is_plain(kind) or @is_settled_for(thread)
   claim succeeds and @has_checked(kind, thread, word, instruction, was)
-  claim @is_settled_for(thread) and @shadow.is_watched(word)
+  claim is_plain(kind) or (@is_settled_for(thread) and @shadow.is_watched(word))
 
   spec visit = @visit(kind, thread, word, instruction)
   state = @threads.running(thread)
   trace = @marks.trace(state.clock.now, state.holding.name, instruction)
   proof ledger_continues(was.ledger(), @ledger())
+  prove @findings.is_spelled_by(@marks.sites)
   spec before = @ledger()
   spec check = before.check_of(visit, trace.mark)
   prove before.is_next(visit, trace.mark) and slot_of(visit.stamp) == slot_for(thread)
-  @shadow.check_atomic(kind, word, state.clock, @marks, edit @rivals)
-  @atomics.record(
-    kind,
-    word,
-    @threads.first_stamp_of(thread),
-    trace,
-    @marks,
-    proof_only(check),
-    proof_only(visit),
-  )
-
-  spec rivals = @rivals
-  prove @shadow.keeps_watch(was.shadow)
-  prove every rival in rivals { before.has_rival(check, rival.kind, rival.trace.mark) }
-  prove if rivals.is_empty() { before.passes(check) }
-  if not @rivals.is_empty() {
-    report(edit @findings, word, Rival { kind, trace }, @rivals, @threads, @marks)
-    @rivals.clear()
-  }
-
-  @visits = proof_only(@visits + [visit])
-  proof atomic_access_records(before, @ledger(), check)
-  proof access_continues(before, @ledger(), visit, trace.mark)
-  prove @findings.is_spelled_by(@marks.sites)
-  proof access_is_judged(was, self, visit, trace, rivals)
-  @collect_sites_if_due()
-}
-
-// Checks and records any plain access, once no lock is reserved.
-fn Detector.check(edit self, kind: Kind, thread: Thread, word: Word, instruction: Instruction) {
-  spec was = old self
-
-  proved require @is_running(thread) and @reserved.is_empty() and is_plain(kind)
-  claim succeeds and @has_checked(kind, thread, word, instruction, was)
-
-  spec visit = @visit(kind, thread, word, instruction)
-  state = @threads.running(thread)
-  trace = @marks.trace(state.clock.now, state.holding.name, instruction)
-  proof ledger_continues(was.ledger(), @ledger())
-  prove @findings.is_spelled_by(@marks.sites)
-  spec before = @ledger()
-  spec check = before.check_of(visit, trace.mark)
-  proof check_is_ready(before, visit, trace.mark)
-  if state.holding.name == no_locks and @marks.stencil(state.clock.now) is some(stencil) {
-    @runner = Runner { number: thread.number, slot: slot_for(thread), stencil }
-  }
-
-  if kind == :load {
-    @shadow.load(word, trace, state.clock, @marks, edit @rivals)
+  if kind.is_atomic {
+    since = @threads.first_stamp_of(thread)
+    @shadow.check_atomic(kind, word, state.clock, @marks, edit @rivals)
+    @atomics.record(kind, word, since, trace, @marks, proof_only(check), proof_only(visit))
   } else {
-    @shadow.store(word, trace, state.clock, @marks, edit @rivals)
-  }
+    proof check_is_ready(before, visit, trace.mark)
+    if state.holding.name == no_locks and @marks.stencil(state.clock.now) is some(stencil) {
+      @runner = Runner { number: thread.number, slot: slot_for(thread), stencil }
+    }
 
-  if not @atomics.is_empty() {
-    @atomics.check(kind, word, state.clock, @marks, edit @rivals)
+    if kind == :load {
+      @shadow.load(word, trace, state.clock, @marks, edit @rivals)
+    } else {
+      @shadow.store(word, trace, state.clock, @marks, edit @rivals)
+    }
+
+    if not @atomics.is_empty() {
+      @atomics.check(kind, word, state.clock, @marks, edit @rivals)
+    }
   }
 
   spec rivals = @rivals
@@ -234,7 +202,12 @@ fn Detector.check(edit self, kind: Kind, thread: Thread, word: Word, instruction
   }
 
   @visits = proof_only(@visits + [visit])
-  proof plain_access_records(before, @ledger(), check)
+  proof if is_plain(kind) {
+    plain_access_records(before, @ledger(), check)
+  } else {
+    atomic_access_records(before, @ledger(), check)
+  }
+
   proof access_continues(before, @ledger(), visit, trace.mark)
   prove @findings.is_spelled_by(@marks.sites)
   proof access_is_judged(was, self, visit, trace, rivals)
