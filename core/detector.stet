@@ -16,7 +16,7 @@ import ./findings {
 }
 import ./locks { Locks }
 import ./marks { Mark, Marks, Stencil, Trace, blank_stencil, locked_trace, stencil_is_true }
-import ./order { Order, now_is_new }
+import ./proofs/order { Order, now_is_new }
 import ./refusal { Refusal }
 import ./relay { Ordering, Place, Relay }
 import ./shadow { Check, Rival, Shadow, same_marks_suit }

@@ -1,10 +1,10 @@
 // What holds between the threads' clocks, the locks' and the relay, and why each event keeps it so.
 // This is only for proofs.
-import ./clock { Clock, Past, Slot, Stamp, before_all, slot_of }
-import ./findings { Lock }
-import ./locks { Locks }
-import ./relay { Place, Relay }
-import ./threads { Thread, Threads, join_keeps_order, nobody, slot_for, start_keeps_order }
+import ../clock { Clock, Past, Slot, Stamp, before_all, slot_of }
+import ../findings { Lock }
+import ../locks { Locks }
+import ../relay { Place, Relay }
+import ../threads { Thread, Threads, join_keeps_order, nobody, slot_for, start_keeps_order }
 
 pub spec data Order { threads: Threads, locks: Locks, relay: Relay }
 
