@@ -311,10 +311,10 @@ internal fn Readers.count_load(edit self, id: CrowdId, clock: Clock) {
   if slot >= sheet_slots or @quick_sheet(id, slot) != no_sheet { return }
 
   if not @crowds[id].has_sheets or @crowds[id].sheets[slot] == no_sheet {
-    @crowds[id].round.count_load(slot)
-    round = @crowds[id].round
-    shared_words = @crowds[id].shared_words
-    if not earns_sheet(slot, round, @listed[id], shared_words, @sheet_count()) { return }
+    sheet_count = @sheet_count()
+    edit crowd = @crowds[id]
+    crowd.round.count_load(slot)
+    if not earns_sheet(slot, crowd.round, @listed[id], crowd.shared_words, sheet_count) { return }
     @add_sheet(id, slot)
   }
 

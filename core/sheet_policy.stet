@@ -74,7 +74,7 @@ pub inline fn wastes_sheets(
 pub fn Round.new() -> Round { Round {} }
 
 pub inline fn Round.count_load(edit self, slot: Slot) {
-  if @size == round_size { self = Round {} }
+  if @size == round_size { (@size, @loads) = (0, [0; sheet_slots]) }
   @size += 1
   if @loads[slot] < min_loads_in_round { @loads[slot] += 1 }
 }
