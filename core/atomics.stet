@@ -327,21 +327,7 @@ inline fn Atomics.free_word(edit self, word: Word, freer: Freer, marks: Marks) -
   spec before = records
   prove before == (old self).records(word)
   proof reads_are_known(before, word, (old self).log, freer.thread, freer.since, last_read)
-  for edit record in records {
-    if record.is_written_before(last_read) or freer.clock.covers(marks.stamp(record.mark)) {
-      record.is_ended = true
-    }
-  }
-
-  prove records.size == before.size and every at, last in before {
-    records[at]
-      == if is_before(last.first_write, last_read) or freer.clock.covers(last.stamp) {
-        Record { ..last, is_ended: true }
-      } else {
-        last
-      }
-  }
-
+  end_records(edit records, last_read, freer.clock, marks)
   proof ending_continues(before, records, word, (old self).log)
   if records.any(record => not record.is_ended) { return false }
 
@@ -371,6 +357,8 @@ inline fn Record.is_since(self, since: Stamp, marks: Marks) -> Bool { marks.stam
 
 // Whether this access is a write that came before a read, or its thread followed it with one.
 inline fn Record.is_written_before(self, read: Time?) -> Bool {
+  claim result == is_before(@first_write, read)
+
   @first_write is some(write_time) and read is some(read_time) and write_time < read_time
 }
 
@@ -423,6 +411,21 @@ inline fn add_record(edit records: List<Record>, record: Record, since: Stamp, m
   } else if last.first_write is none and not last.is_ended {
     stranded = Record { ..last, role: :stranded_load }
     _ = put_at(edit records, position_for(records, stranded.key()), stranded)
+  }
+}
+
+// Ends the accesses that a clock comes after, and those that were written before a read.
+inline fn end_records(edit records: [Record], read: Time?, clock: Clock, marks: Marks) {
+  proved require has_stamps(records, marks)
+  claim records.size == (old records).size and every at, last in old records {
+    is_ended = last.is_ended or is_before(last.first_write, read) or clock.covers(last.stamp)
+    records[at] == Record { ..last, is_ended }
+  }
+
+  for edit record in records {
+    if record.is_written_before(read) or clock.covers(marks.stamp(record.mark)) {
+      record.is_ended = true
+    }
   }
 }
 
