@@ -3,13 +3,13 @@
 ## Rules that must always hold
 1. Two accesses are only reported if at least one writes, at least one is plain, and nothing puts them in order. Locks, starts, joins, atomics and fences all do that, however long the chain between the two.
 2. A report names two accesses that really happened, each with the locks that its thread held at that moment. An atomic is never listed as a lock.
-3. If a word has a race in the observed run, its first race is found. Neither a later atomic access nor a free hides a race with an access that hasn't been ended. Once found, that race and its lists of locks never change, even if the word is freed.
+3. If a word has a race in the observed run, its first race is found, and a later atomic access never hides it. Nor does a free hide a race with an access that it didn't end. Once found, a word's first race and its lists of locks never change, even if the word is freed.
 4. No pair of instructions is listed twice, in either order, and no pair that was found is left out.
 5. An event that no machine could produce is refused, and changes nothing. That includes a load that releases, a store that acquires, a relaxed fence and a free that goes past the last word.
 6. A free ends each access to its block that its thread comes after, plain or atomic, which includes all of that thread's own. It also ends an atomic store or update of a word in its block if its thread has since read that word, by an atomic load or update, and with it the writer's earlier atomic loads of that word. It ends nothing else. An access that has been ended is never reported against a later one, and a free is never named in a report.
 7. A free changes no word outside its block, no lock, nothing that a thread comes after, and nothing that awaits a thread's acquire fence. It takes no time or memory for each untouched word.
 8. A word's memory doesn't grow with the number of accesses to it, and a thread's doesn't grow as it locks hand over hand. What's kept for readers stays in proportion to the sum of every word's readers at the run's busiest moment, whatever the order or spacing of the loads, and doesn't grow with readers that stores or frees have since cleared.
-9. Atomics and fences order just what follows, and nothing more.
+9. Atomics and fences order nothing more than the rules below say.
 
 Each word carries what has been published on it, which is nothing at first.
 - A store or update that releases publishes itself and all that its thread comes after. Any other atomic store or update publishes what its thread came after at its latest release fence, if it has made one.
