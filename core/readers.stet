@@ -598,12 +598,6 @@ fn Readers.add_sheet(edit self, id: CrowdId, slot: Slot) {
 
   edit crowd = @crowds[id]
   (crowd.sheets[slot], crowd.has_sheets) = (sheet, true)
-  prove every other: CrowdId {
-    every reader: Slot {
-      @sheet_of(other, reader)
-        == if other == id and reader == slot { sheet } else { was.sheet_of(other, reader) }
-    }
-  }
 
   prove every other: CrowdId {
     every reader: Slot {
