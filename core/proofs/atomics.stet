@@ -203,6 +203,27 @@ proof fn adding_continues(
   }
 
   prove every record in after { record.is_true_to(visit.word, longer) }
+
+  // A record that's kept or stranded still stands for all that it did. If it's replaced, then the
+  // record that takes its place does.
+  prove every last in before {
+    every earlier: Visit {
+      if earlier.word == visit.word and last.stands_for(earlier, log) {
+        last.after(new, since).stands_for(earlier, longer)
+          and Record { ..last, role: :stranded_load }.stands_for(earlier, longer)
+          and (if last.key() == new.key() and not last.is_stranded_by(new, since) {
+            every record in after {
+              if record.is_made_from(new, before, since) { record.stands_for(earlier, longer) }
+            }
+          })
+          and every other in before {
+            if last.key() == key_of(new.slot, :stranded_load) and other.is_stranded_by(new, since) {
+              Record { ..other, role: :stranded_load }.stands_for(earlier, longer)
+            }
+          }
+      }
+    }
+  }
 }
 
 proof fn other_word_continues(records: [Record], word: Word, log: [Visit], visit: Visit) {
