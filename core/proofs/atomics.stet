@@ -196,11 +196,6 @@ proof fn adding_continues(
   prove every last in before { last.role != :stranded_load or not last.is_own(since) }
   prove every last in before { last.first_write is not none or last.role != :last_write }
   prove every last in before { last.after(new, since).is_true_to(visit.word, longer) }
-  prove every last in before {
-    if last.is_stranded_by(new, since) {
-      Record { ..last, role: :stranded_load }.is_true_to(visit.word, longer)
-    }
-  }
 
   prove every record in after { record.is_true_to(visit.word, longer) }
 
